@@ -1,0 +1,130 @@
+// Reads and writes a subtitle's text, with the tags that SubRip and WebVTT allow in it. Each word
+// carries its own tags, so italics and colors follow it wherever a repair puts it.
+import ./subtitle { Line, Run, Word }
+
+// Anything else in angle brackets, such as <laughs>, is text.
+const tag_names: List<Text> = ["i", "b", "u", "s", "font", "span", "c", "v", "lang", "ruby", "rt"]
+
+const dashes: List<Text> = ["-", "–", "—"]
+const blanks = ascii_set(" \t")
+
+// Reads the lines that have any words. Their speakers are still to be worked out.
+pub fn read(text: Str) -> List<Line> {
+  var open_tags = List<Text>(), lines = List<Line>()
+  for source in text.lines() {
+    words = into_words(read_runs(source, edit open_tags))
+    if not words.is_empty() { lines.push(with_dash_set_apart(words)) }
+  }
+
+  lines
+}
+
+fn read_runs(line: Str, edit open_tags: List<Text>) -> List<Run> {
+  var runs = List<Run>()
+  for index, piece in line.split_text("<") {
+    var text = if index == 0 { Text(piece) } else { "<{piece}" }
+    if index > 0
+        and piece.cut('>') is (inside, some(after))
+        and follow_tag(inside, edit open_tags) {
+      text = after
+    }
+
+    runs.push(Run { text, tags: copy open_tags })
+  }
+
+  runs
+}
+
+// Opens or closes a tag. Returns false if what's inside the brackets isn't one.
+fn follow_tag(inside: Str, edit open_tags: List<Text>) -> Bool {
+  // A time for a single word would be wrong after a repair, so it's left out.
+  if inside.has(':') and inside.trim_chars(ascii_set("0123456789:.")).is_empty() { return true }
+
+  name = tag_name(inside)
+  if not tag_names.has(name) { return false }
+  is_closing = inside.starts_with("/")
+
+  // A voice needn't be closed before the next one opens.
+  if is_closing or name == "v" {
+    if open_tags.find_last_where(tag => tag_name(tag) == name) is some(at) {
+      _ = open_tags.remove(at)
+    }
+  }
+
+  if not is_closing { open_tags.push("<{inside}>") }
+  true
+}
+
+pub fn tag_name(tag: Str) -> Text {
+  tag.trim_start_chars(ascii_set("</")).cut_in(ascii_set(" .>")).0.lower_ascii()
+}
+
+fn into_words(runs: [Run]) -> List<Word> {
+  var words = [Word { runs: [] }].list()
+  for run in runs {
+    for index, text in run.text.split_in(blanks) {
+      if index > 0 { words.push(Word { runs: [] }) }
+      if text.is_empty() { continue }
+      edit word = words[words.size - 1]
+      if edit word.runs.last() is some(last) and last.tags == run.tags {
+        last.text.add(text)
+      } else {
+        word.runs.push(Run { text, tags: copy run.tags })
+      }
+    }
+  }
+
+  words.filter(word => not word.runs.is_empty())
+}
+
+fn with_dash_set_apart(take words: List<Word>) -> Line {
+  first = copy words[0].runs[0]
+  if is_dash(words[0]) and words.size > 1 {
+    return Line { dash: Run { ..first, text: "{first.text} " }, words: words[1..].list() }
+  }
+
+  rest = first.text.strip_prefix("-") else return Line { words }
+  if not can_follow_bare_dash(rest) { return Line { words } }
+  words[0].runs[0].text = rest
+  Line { dash: Run { ..first, text: "-" }, words }
+}
+
+pub fn is_dash(word: Word) -> Bool { dashes.has(word.shown()) }
+
+pub fn starts_with_dash(word: Word) -> Bool { dashes.any(dash => word.shown().starts_with(dash)) }
+
+// In "-5 degrees" and "--and then", the dash belongs to the word.
+pub fn can_follow_bare_dash(text: Str) -> Bool {
+  text.get(0) is some(byte) and not byte.is_digit() and byte != '-'
+}
+
+// Each line closes its own tags, since some players forget them at a line's end.
+pub fn write(lines: [Line]) -> Text { lines.map(write_line).join("\n") }
+
+fn write_line(line: Line) -> Text {
+  var text = "", open_tags = List<Text>()
+  for run in runs_of(line) + [Run { text: "" }] {
+    kept = open_tags.common_prefix(run.tags).size
+    for tag in reverse open_tags[kept..] { text.add("</{tag_name(tag)}>") }
+    text.add(run.tags[kept..].join("") + run.text)
+    open_tags = copy run.tags
+  }
+
+  text
+}
+
+// All of a line's runs, with its dash and its spaces. A space has the tags that are on both sides.
+pub fn runs_of(line: Line) -> List<Run> {
+  var runs = List<Run>()
+  if line.dash is some(dash) { runs.push(dash) }
+  for index, word in line.words {
+    if index > 0 {
+      tags = runs[runs.size - 1].tags.common_prefix(word.runs[0].tags).list()
+      runs.push(Run { text: " ", tags })
+    }
+
+    runs.extend(word.runs)
+  }
+
+  runs
+}

@@ -1,0 +1,51 @@
+test "text with tags and dashes is written back as it came" {
+  text = each(
+    "Plain words\non two lines.",
+    "<i>All in italics.</i>",
+    "On the <i>Titanic</i>, it's un<b>believ</b>able.",
+    "- Who's there?\n- <i>Only me.</i>",
+    "<i>-Who's there?</i>\n-Only me.",
+    `<font color="#ffff00">Yellow <i>and slanted</i></font> then white.`,
+    "<v Mara>Fish &amp; chips.</v>",
+    "3 < 4 <laughs> and <3",
+  )
+  expect write(read(text)) == text
+}
+
+test "tags that run over a line's end are closed and opened again" {
+  expect write(read("<i>One\ntwo</i>")) == "<i>One</i>\n<i>two</i>"
+  expect write(read("<v Mara>One\n<v Tom>two")) == "<v Mara>One</v>\n<v Tom>two</v>"
+}
+
+test "spare spaces, empty lines and times for single words are left out" {
+  expect write(read("  One \t two<00:00:01.500> three \n<i> </i>\nfour")) == "One two three\nfour"
+}
+
+test "a line's length is the characters that a viewer sees" {
+  lines = read("<i>Fish &amp; chips</i>\n- Cafe\u{301} 👩‍🚒")
+  expect lines.map(line => line.length()) == [12, 8]
+}
+
+test "a dash marks a speaker unless it's part of a word" {
+  lines = read("- Yes\n-No\n– Maybe\n-5 degrees\n--and then\n-")
+  expect lines.map(line => line.dash?.text else "") == ["- ", "-", "– ", "", "", ""]
+  expect lines.map(line => line.words[0].shown()) == ["Yes", "No", "Maybe", "-5", "--and", "-"]
+}
+
+type Token = word | space | line_break | dash | italic | end_italic | voice | bracket
+
+table source(token: Token) -> Str {
+  :word       => "sea"
+  :space      => " "
+  :line_break => "\n"
+  :dash       => "-"
+  :italic     => "<i>"
+  :end_italic => "</i>"
+  :voice      => "<v Tom>"
+  :bracket    => "<"
+}
+
+test "any text reads the same after it has been written" (tokens: List<Token>) {
+  lines = read(tokens.map(token => Text(source(token))).join(""))
+  expect read(write(lines)) == lines
+}

@@ -1,0 +1,79 @@
+// A subtitle is lines of words, and each word knows who says it.
+import json { Json }
+import unicode
+import ../time/frames { Span }
+
+// Text in one style. `tags` are the opening tags around it, such as "<i>", outermost first.
+pub data Run { text: Text, tags: List<Text> = [] }
+
+// Where a file doesn't say who's talking, each turn in the dialogue gets a number of its own.
+pub type Speaker = named(Text) | unnamed(Int)
+
+// A word has several runs if its style changes partway, as in "<i>Titanic</i>,". A label is a word
+// that announces a speaker, such as "MARA:".
+pub data Word { runs: List<Run>, speaker: Speaker = :unnamed(0), is_label: Bool = false }
+
+// The dash that marks a speaker isn't a word, since it comes and goes as subtitles are merged and
+// split.
+pub data Line { words: List<Word>, dash: Run? = none }
+
+// Where a subtitle sits on the screen: a code such as {\an8} before its text, and whatever follows
+// its times.
+pub data Position { code: Text = "", settings: Text = "" }
+
+pub data Subtitle {
+  span: Span,
+  // These are the times that it came with, which stand for when the words are heard. Repairs are
+  // measured from here, so that several in a row can't carry it away from the speech.
+  spoken: Span,
+  lines: List<Line>,
+  position: Position = Position {},
+}
+
+pub Subtitle is Json
+
+// WebVTT has to escape these, and each is one character on the screen.
+const entities: List<(Text, Text)> = [
+  ("&lt;", "<"),
+  ("&gt;", ">"),
+  ("&nbsp;", "\u{a0}"),
+  ("&lrm;", ""),
+  ("&rlm;", ""),
+  ("&amp;", "&"),
+]
+
+pub fn Run.shown(self) -> Text {
+  var shown = copy @text
+  if shown.has('&') {
+    for (entity, character) in entities { shown = shown.replace(entity, character) }
+  }
+
+  shown
+}
+
+pub fn Word.shown(self) -> Text { @runs.map(run => run.shown()).join("") }
+
+pub fn Word.length(self) -> Int { unicode.grapheme_count(@shown()) }
+
+pub fn Line.shown(self) -> Text {
+  (@dash?.text else "") + @words.map(word => word.shown()).join(" ")
+}
+
+// The characters that a viewer sees, which include spaces and the dash, but no tags.
+pub fn Line.length(self) -> Int { unicode.grapheme_count(@shown()) }
+
+pub fn Subtitle.words(self) -> List<Word> { @lines.flat_map(line => copy line.words) }
+
+pub fn Subtitle.characters(self) -> Int { @lines.sum(line => line.length()) }
+
+pub fn Subtitle.longest_line(self) -> Int { @lines.map(line => line.length()).max() else 0 }
+
+pub fn Subtitle.shown(self, line_break: Str = " ") -> Text {
+  @lines.map(line => line.shown()).join(line_break)
+}
+
+pub fn Subtitle.speakers(self) -> List<Speaker> {
+  @words().chunks_by(word => copy word.speaker).map(turn => copy turn[0].speaker)
+}
+
+pub fn Subtitle.retimed(self, span: Span) -> Subtitle { Subtitle { ..self, span } }
