@@ -1,0 +1,38 @@
+// Gives each subtitle's speakers, with a number for each one that has no name.
+fn speakers_in(texts: [Str]) -> List<Text> {
+  var dialogue = Dialogue {}, numbers = Map<Int, Int>(), found = List<Text>()
+  for text in texts {
+    var lines = markup.read(text), names = List<Text>()
+    dialogue.assign_speakers(edit lines)
+    for word in lines.flat_map(line => copy line.words) {
+      name = match word.speaker {
+        :named(it) => copy it
+        :unnamed(turn) => "{numbers.get_or_insert(turn, numbers.size + 1)}"
+      }
+
+      if names.last() != name { names.push(name) }
+    }
+
+    found.push(names.join(" "))
+  }
+
+  found
+}
+
+test "each dash starts a turn" {
+  expect speakers_in(["- Ready?\n- Yes.", "Now?\n-No.", "- Why? - Rain."]) == ["1 2", "3 4", "5 6"]
+}
+
+test "a dash in the middle of a sentence is only punctuation" {
+  expect speakers_in(["- Wait - what?", "Fine. - Really."]) == ["1", "2"]
+}
+
+test "labels and voice tags give names" {
+  texts = ["MARA: Stop.\nDR. ASH: Why?", "<v Tom>- Go.\n<v.loud Ines Roe>- No!", "Listen: go."]
+  expect speakers_in(texts) == ["MARA DR. ASH", "Tom Ines Roe", "1"]
+}
+
+test "a speaker carries on only while the sentence does" {
+  texts = ["MARA: If you see him,", "Tom, you tell", "him to wait.", "he won't", "Will he?"]
+  expect speakers_in(texts) == ["MARA", "MARA", "MARA", "1", "2"]
+}

@@ -1,0 +1,135 @@
+// Reads and writes SubRip (.srt) and WebVTT (.vtt) files.
+import json { Json }
+import ../time/frames { Rate, Span }
+import ../time/timecode
+import ./markup
+import ./speakers { Dialogue }
+import ./subtitle { Position, Subtitle }
+
+// A WebVTT file's header is all that comes before its first subtitle, and may hold its styles.
+pub type Format = subrip | webvtt(header: Text)
+pub Format is Json
+
+pub data SubtitleFile { format: Format, subtitles: List<Subtitle> }
+
+pub data Unreadable { line_number: Int, reason: Text }
+
+// Lines that have no blank one between them, and that hold at most one subtitle.
+data Block { line_number: Int, lines: List<Str> }
+
+pub fn Format.extension(self) -> Str {
+  if self is :subrip { "srt" } else { "vtt" }
+}
+
+// Reads the subtitles in order of time, on their nearest frames. Text that belongs to no subtitle
+// is refused, since to skip it could lose someone's words.
+pub fn read(text: Str, rate: Rate) -> SubtitleFile {
+  source = text.trim_prefix("\u{feff}").replace("\r\n", "\n").replace("\r", "\n")
+  is_webvtt = source.trim_start().starts_with("WEBVTT")
+  var header = List<Text>(), subtitles = List<Subtitle>()
+  for block in blocks(source) {
+    first = block.lines[0]
+    if block.lines.any(is_timing) {
+      subtitles.push(read_subtitle(block, rate))
+    } else if is_webvtt and ["WEBVTT", "STYLE", "REGION", "NOTE"].any(it => first.starts_with(it)) {
+      if subtitles.is_empty() { header.push(block.lines.map(line => Text(line)).join("\n")) }
+    } else {
+      fail Unreadable { line_number: block.line_number, reason: "This text has no times above it." }
+    }
+  }
+
+  subtitles.retain(it => not it.lines.is_empty())
+  subtitles.sort_by(it => it.span.start)
+  var dialogue = Dialogue {}
+  for edit it in subtitles { dialogue.assign_speakers(edit it.lines) }
+  format: Format = if not is_webvtt {
+    :subrip
+  } else {
+    :webvtt(if header.is_empty() { "WEBVTT" } else { header.join("\n\n") })
+  }
+
+  SubtitleFile { format, subtitles }
+}
+
+pub fn is_timing(line: Str) -> Bool { line.contains("-->") }
+
+// A subtitle also starts a block where the blank line before it has been lost.
+fn blocks(source: Str) -> List<Block> {
+  lines = source.lines().map(line => line.trim())
+  var found = List<Block>(), is_open = false, has_times = false
+  for index, line in lines {
+    if line.is_empty() {
+      is_open = false
+      continue
+    }
+
+    is_number = line.to_int() is not none and lines.get(index + 1) is some(next) and is_timing(next)
+    if not is_open or has_times and (is_number or is_timing(line)) {
+      found.push(Block { line_number: index + 1, lines: [] })
+      (is_open, has_times) = (true, false)
+    }
+
+    found[found.size - 1].lines.push(line)
+    has_times = has_times or is_timing(line)
+  }
+
+  found
+}
+
+fn read_subtitle(block: Block, rate: Rate) -> Subtitle {
+  at = block.lines.find_where(is_timing) else panic("the block has no times")
+  if at > 1 {
+    fail Unreadable { line_number: block.line_number, reason: "This text has no times above it." }
+  }
+
+  (span, settings) = read_timing(block.lines[at], block.line_number + at, rate)
+  text = block.lines[at + 1..].map(line => Text(line)).join("\n")
+  (code, words) = cut_position_code(text)
+  Subtitle { span, spoken: span, lines: markup.read(words), position: Position { code, settings } }
+}
+
+fn read_timing(line: Str, line_number: Int, rate: Rate) -> (Span, Text) {
+  (before, after) = line.cut_text("-->")
+  (end_text, settings) = (after else "").trim().cut_in(ascii_set(" \t"))
+  start = read_time(before.trim(), line_number, rate)
+  end = read_time(end_text, line_number, rate)
+  if end < start {
+    fail Unreadable { line_number, reason: "This subtitle ends before it starts." }
+  }
+
+  // One that's shorter than a frame is given one, and turns up in the queue as too brief.
+  (Span { start, end: max(end, start + 1) }, (settings else "").trim())
+}
+
+fn read_time(text: Str, line_number: Int, rate: Rate) -> frames.Frame {
+  timecode.read(text, rate)
+    else fail Unreadable { line_number, reason: "“{text}” isn't a time at {rate.label} fps." }
+}
+
+fn cut_position_code(text: Str) -> (Text, Text) {
+  if text.starts_with(`{\`) and text.cut('}') is (code, some(rest)) and not code.has('\n') {
+    (code + "}", rest)
+  } else {
+    ("", text)
+  }
+}
+
+pub fn write(subtitles: [Subtitle], format: Format, rate: Rate) -> Text {
+  var parts = List<Text>()
+  if format is :webvtt(header) { parts.push(header + "\n") }
+  for index, it in subtitles {
+    parts.push(match format {
+      :subrip => "{index + 1}\n{write_subtitle(it, rate, ",")}"
+      :webvtt(_) => write_subtitle(it, rate, ".")
+    })
+  }
+
+  parts.join("\n")
+}
+
+fn write_subtitle(it: Subtitle, rate: Rate, decimal_mark: Str) -> Text {
+  start = timecode.write_clock(it.span.start, rate, decimal_mark)
+  end = timecode.write_clock(it.span.end, rate, decimal_mark)
+  timing = "{start} --> {end} {it.position.settings}"
+  "{timing.trim_end()}\n{it.position.code}{markup.write(it.lines)}\n"
+}

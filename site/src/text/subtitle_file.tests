@@ -1,0 +1,69 @@
+fn rewritten(text: Str) -> Text {
+  file = read(text, :pal)
+  write(file.subtitles, file.format, :pal)
+}
+
+test "a tidy SubRip file is written back as it came" {
+  text = """
+    1
+    00:00:01,000 --> 00:00:03,040
+    \{\\an8}<i>Up here.</i>
+
+    2
+    00:00:04,000 --> 00:00:06,000 X1:40 X2:600
+    - Who's that?
+    - 1984
+
+    """
+  expect rewritten(text) == text
+}
+
+test "a WebVTT file keeps its styles and positions, but not its later notes or its ids" {
+  text = "WEBVTT\n\nSTYLE\n::cue \{ color: red }\n\nintro\n00:01.000 --> 00:02.000 line:0\n<v Tom>Hi\n\nNOTE x"
+  expect rewritten(text)
+    == "WEBVTT\n\nSTYLE\n::cue \{ color: red }\n\n00:00:01.000 --> 00:00:02.000 line:0\n<v Tom>Hi</v>\n"
+}
+
+test "times move to their nearest frames, and subtitles are put in order" {
+  file = read("00:00:05,019 --> 00:00:06,020\nLater\n\n00:00:01:05 --> 00:00:01:05\nSooner", :pal)
+  expect file.subtitles.map(it => (it.shown(), it.span.start, it.span.end))
+    == [("Sooner", 30, 31), ("Later", 125, 151)]
+}
+
+test "a byte order mark, Windows line ends and lost blank lines do no harm" {
+  text =
+    "\u{feff}1\r\n00:00:01,000 --> 00:00:02,000\r\nOne\r\n2\r\n00:00:03,000 --> 00:00:04,000\r\nTwo"
+  expect read(text, :pal).subtitles.map(it => it.shown()) == ["One", "Two"]
+}
+
+test "a subtitle with no words is left out" {
+  expect read("1\n00:00:01,000 --> 00:00:02,000\n\n", :pal).subtitles.is_empty()
+}
+
+test "what can't be read is refused, with its line" {
+  good = "1\n00:00:01,000 --> 00:00:02,000\nOne\n\n"
+  expect read(good + "a stray line", :pal) fails Unreadable { line_number: 5, .. }
+  expect read(good + "stray\n2\n00:03,000 --> 00:04,000\nTwo", :pal) fails Unreadable {
+    line_number: 5,
+    ..,
+  }
+
+  expect read(good + "2\n00:00:03,000 -> 00:00:04,000\nTwo", :pal) fails Unreadable {
+    line_number: 5,
+    ..,
+  }
+
+  expect read(good + "2\n00:00:03:27 --> 00:00:04:00\nTwo", :pal) fails Unreadable {
+    line_number: 6,
+    reason: "“00:00:03:27” isn't a time at 25 fps.",
+  }
+
+  expect read(good + "2\n00:00:05,000 --> 00:00:04,000\nTwo", :pal) fails Unreadable {
+    line_number: 6,
+    reason: "This subtitle ends before it starts.",
+  }
+}
+
+test "any text is either read or refused" (text: Text, rate: Rate) {
+  _ = read("00:01,000 --> 00:02,000\n{text}", rate) catch _ { return }
+}
