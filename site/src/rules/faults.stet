@@ -1,0 +1,59 @@
+// The ways in which a subtitle can break the broadcaster's limits.
+import json { Json }
+import ../text/subtitle { Subtitle }
+import ../time/frames { Span }
+import ./limits { Rules }
+
+// Crowding is an overlap or too small a gap. It's counted against the earlier subtitle of the two.
+pub type Fault = too_fast | long_line | many_lines | too_brief | too_long | on_cut | crowding
+pub Fault is Json
+
+// A fault that a subtitle has, and how far it's over the limit, in frames, characters, lines or
+// cuts.
+pub data Finding { fault: Fault, excess: Int }
+pub Finding is Json
+
+pub fn findings(subtitles: [Subtitle], index: Int, rules: Rules) -> List<Finding> {
+  Fault.all
+    .map(fault => Finding { fault, excess: excess_at(subtitles, index, fault, rules) })
+    .filter(finding => finding.excess > 0)
+}
+
+pub fn excess_at(subtitles: [Subtitle], index: Int, fault: Fault, rules: Rules) -> Int {
+  if fault == :crowding and index + 1 < subtitles.size {
+    max(subtitles[index].span.end + rules.limits.gap - subtitles[index + 1].span.start, 0)
+  } else {
+    own_excess(subtitles[index], fault, rules)
+  }
+}
+
+// How far a subtitle is over a limit when it's taken by itself, or 0 if it's within it.
+pub fn own_excess(it: Subtitle, fault: Fault, rules: Rules) -> Int {
+  // A subtitle is too fast just when its characters a second are over the limit.
+  claim if fault == :too_fast {
+    (result > 0)
+      == (it.characters() * 10 * rules.rate.frames
+        > rules.limits.reading_speed.units * it.span.duration() * rules.rate.seconds)
+  }
+
+  claim if fault == :long_line {
+    (result > 0) == any line in it.lines { line.length() > rules.limits.line_length }
+  }
+
+  over = match fault {
+    :too_fast => rules.frames_to_read(it.characters()) - it.span.duration()
+    :long_line => it.longest_line() - rules.limits.line_length
+    :many_lines => it.lines.size - rules.limits.line_count
+    :too_brief => rules.limits.shortest_frames - it.span.duration()
+    :too_long => it.span.duration() - rules.longest_frames()
+    :on_cut => rules.cuts.count(cut => hangs_over(it.span, cut, rules.limits.cut_clearance))
+    :crowding => 0
+  }
+
+  max(over, 0)
+}
+
+// A subtitle that shows only briefly on one side of a cut makes the viewer read it again.
+pub fn hangs_over(span: Span, cut: Int, clearance: Int) -> Bool {
+  span.crosses(cut) and min(cut - span.start, span.end - cut) < clearance
+}
