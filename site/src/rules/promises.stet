@@ -1,0 +1,111 @@
+// What a safe repair means for the whole episode. `Repair.is_safe` only looks at a short stretch,
+// and these are proved for every subtitle, however long and however faulty the episode is.
+import ../text/subtitle { Subtitle }
+import ../time/frames { Frame }
+import ./faults { Fault, excess_at, hangs_over }
+import ./limits { Rules }
+import ./repair { Repair, all_words, shows_who_speaks }
+
+pub spec fn is_in_order(episode: [Subtitle]) -> Bool {
+  every later in 0..episode.size {
+    every earlier in 0..later { episode[earlier].span.start <= episode[later].span.start }
+  }
+}
+
+// `after` is what a safe repair makes of `before`.
+pub spec fn repairs(repair: Repair, before: [Subtitle], after: [Subtitle], rules: Rules) -> Bool {
+  is_in_order(before)
+    and repair.is_safe(before, rules)
+    and after == before[..repair.from] + repair.subtitles + before[repair.old_end()..]
+}
+
+pub proof fn keeps_the_order(repair: Repair, before: [Subtitle], after: [Subtitle], rules: Rules) {
+  require repairs(repair, before, after, rules)
+  claim is_in_order(after)
+}
+
+// Two subtitles only overlap if the two that they came from did.
+pub proof fn makes_no_overlap(
+  repair: Repair,
+  before: [Subtitle],
+  after: [Subtitle],
+  rules: Rules,
+  a: Size,
+  b: Size,
+) {
+  require repairs(repair, before, after, rules)
+  require a < b < after.size and after[a].span.overlaps(after[b].span)
+  claim repair.origin(a) < repair.origin(b)
+  claim before[repair.origin(a)].span.overlaps(before[repair.origin(b)].span)
+}
+
+// Every other subtitle keeps its lines, gains no fault, and has none made worse.
+pub proof fn spares_the_neighbors(
+  repair: Repair,
+  before: [Subtitle],
+  after: [Subtitle],
+  rules: Rules,
+  index: Size,
+  fault: Fault,
+) {
+  require repairs(repair, before, after, rules)
+  require index < after.size and not repair.is_subject(index)
+  claim after[index].lines == before[repair.origin(index)].lines
+  claim excess_at(after, index, fault, rules)
+    <= excess_at(before, repair.origin(index), fault, rules)
+}
+
+// The subtitle under repair gains no fault either, and a merged one has none at all.
+pub proof fn spares_its_subject(
+  repair: Repair,
+  before: [Subtitle],
+  after: [Subtitle],
+  rules: Rules,
+  index: Size,
+  fault: Fault,
+) {
+  require repairs(repair, before, after, rules)
+  require index < after.size and repair.is_subject(index)
+  require excess_at(after, index, fault, rules) > 0
+  claim repair.shape != :merged and excess_at(before, repair.at, fault, rules) > 0
+}
+
+// A word holds its speaker and its tags, so this covers those too.
+pub proof fn keeps_every_word(repair: Repair, before: [Subtitle], after: [Subtitle], rules: Rules) {
+  require repairs(repair, before, after, rules)
+  claim all_words(after) == all_words(before)
+}
+
+pub proof fn marks_the_speakers(
+  repair: Repair,
+  before: [Subtitle],
+  after: [Subtitle],
+  rules: Rules,
+  index: Size,
+) {
+  require repairs(repair, before, after, rules)
+  require index < after.size and after[index].lines != before[repair.origin(index)].lines
+  claim shows_who_speaks(after[index])
+}
+
+// A subtitle only crosses a cut if the one that it came from did, or one of the two for a merge.
+pub proof fn respects_the_cuts(
+  repair: Repair,
+  before: [Subtitle],
+  after: [Subtitle],
+  rules: Rules,
+  index: Size,
+  cut: Frame,
+) {
+  require repairs(repair, before, after, rules)
+  require index < after.size and rules.cuts.has(cut)
+
+  spec was = before[repair.origin(index)].span
+  claim if after[index].span.crosses(cut) {
+    was.crosses(cut) or repair.is_merged(index) and before[index + 1].span.crosses(cut)
+  }
+
+  claim if hangs_over(after[index].span, cut, rules.limits.cut_clearance) {
+    hangs_over(was, cut, rules.limits.cut_clearance)
+  }
+}

@@ -1,0 +1,129 @@
+// A repair, and the check that it has to pass before it's offered or applied. The search for
+// repairs can be as clever as it likes, since only this file is trusted. promises.stet proves what
+// follows for the whole episode.
+import ../text/subtitle { Subtitle, Word }
+import ./faults { Fault, hangs_over, own_excess }
+import ./limits { Rules }
+
+// What becomes of the subtitle under repair. A merge joins it to the one after it.
+pub table Shape | growth: Int {
+  whole         | 0
+  split         | 1
+  merged        | -1
+}
+
+// Puts `subtitles` in place of a stretch of the episode that starts at `from`. The one at `at` is
+// under repair, and the rest are neighbors that lend it time.
+pub data Repair { from: Size, at: Size, shape: Shape, subtitles: List<Subtitle> }
+
+// Where the stretch ends once it's repaired, and where it ended before.
+pub fn Repair.new_end(self) -> Int { @from + @subtitles.size }
+pub fn Repair.old_end(self) -> Int { @new_end() - @shape.growth }
+
+// Where the subtitle at `index` of the repaired episode came from.
+pub fn Repair.origin(self, index: Size) -> Int {
+  if index <= @at { index } else { index - @shape.growth }
+}
+
+// Whether the subtitle at `index` of the repaired episode is the one under repair, or a half of it.
+pub fn Repair.is_subject(self, index: Size) -> Bool {
+  index == @at or @shape == :split and index == @at + 1
+}
+
+pub fn Repair.applied_to(self, episode: [Subtitle]) -> List<Subtitle> {
+  episode[..@from].list() + @subtitles + episode[@old_end()..].list()
+}
+
+pub fn all_words(subtitles: [Subtitle]) -> List<Word> { subtitles.flat_map(it => it.words()) }
+
+pub fn Repair.is_safe(self, episode: [Subtitle], rules: Rules) -> Bool {
+  if not @fits(episode) or all_words(@subtitles) != all_words(episode[@from..@old_end()]) {
+    return false
+  }
+
+  for index in @from..@new_end() {
+    if not @is_safe_at(index, episode, rules) { return false }
+  }
+
+  true
+}
+
+pub fn Repair.fits(self, episode: [Subtitle]) -> Bool {
+  @from <= @at < @new_end() and @at < @old_end() <= episode.size
+}
+
+fn Repair.is_safe_at(self, index: Size, episode: [Subtitle], rules: Rules) -> Bool {
+  new = @subtitles[index - @from]
+  was = episode[@origin(index)]
+  @clears_earlier(index, episode, rules)
+    and @clears_later(index, episode, rules)
+    and @respects_cuts(index, episode, rules)
+    and @adds_no_fault(index, episode, rules)
+    and stays_with_speech(new, was, rules)
+    and (new.lines == was.lines or shows_who_speaks(new))
+}
+
+// A subtitle may only start sooner if that leaves a full gap after all that come before.
+fn Repair.clears_earlier(self, index: Size, episode: [Subtitle], rules: Rules) -> Bool {
+  start = @subtitles[index - @from].span.start
+  gap = rules.limits.gap
+  @subtitles[..index - @from].all(it => it.span.end + gap <= start)
+    and (start >= episode[@origin(index)].span.start
+      or episode[..@from].all(it => it.span.end + gap <= start))
+}
+
+// Likewise, it may only end later if that leaves a full gap. A merge always has to leave one.
+fn Repair.clears_later(self, index: Size, episode: [Subtitle], rules: Rules) -> Bool {
+  next = episode.get(@old_end()) else return true
+  span = @subtitles[index - @from].span
+  span.end + rules.limits.gap <= next.span.start
+    or not @is_merged(index)
+      and span.start <= next.span.start
+      and span.end <= episode[@origin(index)].span.end
+}
+
+pub fn Repair.is_merged(self, index: Size) -> Bool { @shape == :merged and index == @at }
+
+fn Repair.respects_cuts(self, index: Size, episode: [Subtitle], rules: Rules) -> Bool {
+  new = @subtitles[index - @from].span
+  was = episode[@origin(index)].span
+  clearance = rules.limits.cut_clearance
+  rules.cuts.all(cut => {
+    was_crossed = was.crosses(cut) or @is_merged(index) and episode[index + 1].span.crosses(cut)
+    (was_crossed or not new.crosses(cut))
+      and (hangs_over(was, cut, clearance) or not hangs_over(new, cut, clearance))
+  })
+}
+
+// A merged subtitle holds a neighbor's words, so it has to be faultless.
+fn Repair.adds_no_fault(self, index: Size, episode: [Subtitle], rules: Rules) -> Bool {
+  new = @subtitles[index - @from]
+  was = episode[@origin(index)]
+  if @is_merged(index) {
+    Fault.all.all(fault => own_excess(new, fault, rules) == 0)
+  } else if @is_subject(index) {
+    Fault.all.all(fault => own_excess(new, fault, rules) == 0 or own_excess(was, fault, rules) > 0)
+  } else {
+    new == was.retimed(new.span)
+      and Fault.all.all(fault => own_excess(new, fault, rules) <= own_excess(was, fault, rules))
+  }
+}
+
+fn stays_with_speech(new: Subtitle, was: Subtitle, rules: Rules) -> Bool {
+  new.span.overlaps(was.span) and drift(new) <= max(rules.limits.drift, drift(was))
+}
+
+// How many frames a subtitle's start is from the start of its speech.
+pub fn drift(it: Subtitle) -> Int { (it.span.start - it.spoken.start).abs() }
+
+// No line has two speakers, and a line that changes the speaker opens with a dash or a label.
+pub fn shows_who_speaks(it: Subtitle) -> Bool {
+  for index, line in it.lines {
+    first = line.words.first() else return false
+    if line.words.any(word => word.speaker != first.speaker) { return false }
+    is_new_speaker = index > 0 and it.lines[index - 1].words[0].speaker != first.speaker
+    if is_new_speaker and line.dash is none and not first.is_label { return false }
+  }
+
+  true
+}

@@ -1,0 +1,62 @@
+import ./fixtures { listing, one_second, script, two_seconds }
+import ../time/frames
+
+// The middle subtitle needs 50 frames, and has 40.
+fn episode() -> List<Subtitle> {
+  script([(0, 60, one_second), (70, 110, two_seconds), (120, 150, one_second)])
+}
+
+// Gives the three subtitles new times.
+fn retiming(times: [(frames.Frame, frames.Frame)]) -> Repair {
+  before = episode()
+  subtitles =
+    List.filled_by(3, i => before[i].retimed(frames.Span { start: times[i].0, end: times[i].1 }))
+  Repair { from: 0, at: 1, shape: :whole, subtitles }
+}
+
+test "a repair may borrow what a neighbor can spare, and no more" {
+  expect retiming([(0, 60), (70, 123), (125, 150)]).is_safe(episode(), Rules {})
+  expect not retiming([(0, 60), (70, 124), (126, 150)]).is_safe(episode(), Rules {})
+}
+
+test "a repair has to leave a gap" {
+  expect retiming([(0, 60), (62, 118), (120, 150)]).is_safe(episode(), Rules {})
+  expect not retiming([(0, 60), (61, 118), (120, 150)]).is_safe(episode(), Rules {})
+  expect not retiming([(0, 60), (62, 119), (120, 150)]).is_safe(episode(), Rules {})
+}
+
+test "a repair may reach a cut, but not cross it" {
+  repair = retiming([(0, 60), (66, 116), (120, 150)])
+  expect repair.is_safe(episode(), Rules { cuts: [66, 116] })
+  expect not repair.is_safe(episode(), Rules { cuts: [67] })
+  expect not repair.is_safe(episode(), Rules { cuts: [115] })
+}
+
+test "a repair can't carry a subtitle away from its speech" {
+  expect retiming([(0, 50), (58, 110), (120, 150)]).is_safe(episode(), Rules {})
+  expect not retiming([(0, 50), (57, 110), (120, 150)]).is_safe(episode(), Rules {})
+}
+
+test "a split can't lose a word or change its speaker" {
+  before = script([(0, 200, "- Who?\n- Me.")])
+  var halves = script([(0, 98, "Who?"), (100, 200, "Me.")])
+  for i in 0..2 { halves[i].lines[0].words = copy before[0].lines[i].words }
+  var split = Repair { from: 0, at: 0, shape: :split, subtitles: halves }
+  expect split.is_safe(before, Rules {})
+  expect listing(split.applied_to(before)) == ["0-98 Who?", "100-200 Me."]
+
+  split.subtitles[1].lines[0].words[0].speaker = copy before[0].lines[0].words[0].speaker
+  expect not split.is_safe(before, Rules {})
+  split.subtitles[1].lines = []
+  expect not split.is_safe(before, Rules {})
+}
+
+test "a merge has to mark its second speaker" {
+  before = script([(0, 15, "Who?"), (17, 60, "Me.")])
+  var both = before[0].retimed(frames.Span { start: 0, end: 60 })
+  both.lines.extend(before[1].lines)
+  var merge = Repair { from: 0, at: 0, shape: :merged, subtitles: [both] }
+  expect not merge.is_safe(before, Rules {})
+  merge.subtitles[0].lines[1].dash = subtitle.Run { text: "- " }
+  expect merge.is_safe(before, Rules {})
+}
