@@ -1,7 +1,7 @@
 import ./fixtures { one_second, script, two_seconds }
 import ./limits { Limits }
 
-fn found(rows: [(frames.Frame, frames.Frame, Str)], rules: Rules = Rules {}) -> List<(Fault, Int)> {
+fn found(rows: [(Int, Int, Str)], rules: Rules = Rules {}) -> List<(Fault, Int)> {
   findings(script(rows), 0, rules).map(it => (it.fault, it.excess))
 }
 

@@ -2,9 +2,9 @@
 import ../text/markup
 import ../text/speakers { Dialogue }
 import ../text/subtitle { Subtitle }
-import ../time/frames { Frame, Span }
+import ../time/frames { Span }
 
-pub fn script(rows: [(Frame, Frame, Str)]) -> List<Subtitle> {
+pub fn script(rows: [(Int, Int, Str)]) -> List<Subtitle> {
   var dialogue = Dialogue {}, subtitles = List<Subtitle>()
   for (start, end, text) in rows {
     var lines = markup.read(text)
