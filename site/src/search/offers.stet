@@ -1,0 +1,90 @@
+// Gathers the repairs to offer for a subtitle. The other files here only propose them, and nothing
+// is offered unless it passes `Repair.is_safe`.
+import ../rules/faults { Fault, findings }
+import ../rules/limits { Rules }
+import ../rules/repair { Repair }
+import ../text/layout
+import ../text/subtitle { Subtitle }
+import ./retiming
+import ./slot { Slot }
+
+const most_offers = 5
+
+// A refit moves both ends the same way, but by different amounts.
+pub type Kind = rebreak | extend | shift | refit | trim | delay_next | split | merge
+
+// `leaves` is the faults that the subtitle would still have.
+pub data Offer { kind: Kind, repair: Repair, cost: Int, leaves: List<Fault> = [] }
+
+// The workable repairs for the subtitle at `index`, gentlest first.
+pub fn offers(episode: [Subtitle], index: Size, rules: Rules) -> List<Offer> {
+  claim every offer in result { offer.repair.is_safe(episode, rules) }
+
+  safe = fullest_proposals(episode, index, rules).filter(it => it.repair.is_safe(episode, rules))
+  safe.first_items(most_offers).list()
+}
+
+// Looks for repairs that clear every fault. If there are none, it settles for leaving one fault,
+// then two, and so on.
+fn fullest_proposals(episode: [Subtitle], index: Size, rules: Rules) -> List<Offer> {
+  present = findings(episode, index, rules).map(it => it.fault)
+  choices = subsets(present)
+  for count in 0..present.size {
+    var found = choices
+      .filter(allowed => allowed.size == count)
+      .flat_map(allowed => propose(episode, index, allowed, rules))
+    found.retain(it => it.repair.is_safe(episode, rules))
+    for edit it in found { it.leaves = faults_left(it.repair, episode, rules) }
+    if not found.is_empty() { return found.sorted_by(it => it.cost) }
+  }
+
+  []
+}
+
+fn subsets(items: [Fault]) -> List<List<Fault>> {
+  var found: List<List<Fault>> = [[]]
+  for item in items { found.append(found.map(subset => subset + [item])) }
+  found
+}
+
+fn propose(episode: [Subtitle], index: Size, allowed: [Fault], rules: Rules) -> List<Offer> {
+  subject = with_lines_mended(episode, index, allowed, rules) else return []
+  retiming.propose(Slot(episode, index, index, subject, allowed, rules))
+}
+
+// The subtitle with its lines broken afresh if they have to be, or none if the words won't fit.
+fn with_lines_mended(
+  episode: [Subtitle],
+  index: Size,
+  allowed: [Fault],
+  rules: Rules,
+) -> Subtitle? {
+  it = episode[index]
+  needs_mending = [Fault.long_line, Fault.many_lines].any(
+    fault => faults.own_excess(it, fault, rules) > 0 and not allowed.has(fault)
+  )
+  if not needs_mending { return copy it }
+  keeps_dash = it.lines[0].dash is not none and it.speakers().size == 1
+  lines = try layout.arrange(it.words(), rules.limits, dash_style(episode), keeps_dash: keeps_dash)
+  Subtitle { ..it, lines }
+}
+
+// The way that this episode marks a speaker.
+pub fn dash_style(episode: [Subtitle]) -> Text {
+  for it in episode {
+    for line in it.lines {
+      if line.dash is some(dash) { return copy dash.text }
+    }
+  }
+
+  "- "
+}
+
+fn faults_left(repair: Repair, episode: [Subtitle], rules: Rules) -> List<Fault> {
+  stretch = repair.subtitles + episode[repair.old_end()..].first_items(1).list()
+  first = repair.at - repair.from
+  last = if repair.shape == :split { first + 1 } else { first }
+  Fault.all.filter(
+    fault => [first, last].any(at => faults.excess_at(stretch, at, fault, rules) > 0)
+  )
+}

@@ -1,0 +1,78 @@
+// Finds the repairs that keep a subtitle whole: extending, shifting and trimming it.
+import ../time/frames { Span }
+import ./offers { Kind, Offer }
+import ./slot { Edge, Slot, demand }
+
+data Timing { kind: Kind, start: read Edge, end: read Edge }
+
+fn Timing.cost(self) -> Int { @start.cost + @end.cost }
+
+// Whether it borrows from the earlier side, and from the later one.
+fn Timing.loans(self) -> (Bool, Bool) { (not @start.moves.is_empty(), not @end.moves.is_empty()) }
+
+// The cheapest timing of each kind and for each choice of lenders, without the pointless ones.
+pub fn propose(slot: Slot) -> List<Offer> {
+  timings = cheapest_timings(slot)
+  timings
+    .filter(it => not timings.any(other => makes_pointless(other, it, slot.subject.span)))
+    .map(it => {
+      retimed = slot.subject.retimed(Span { start: it.start.frame, end: it.end.frame })
+      Offer {
+        kind: it.kind,
+        cost: it.cost(),
+        repair: slot.repair(:whole, it.start, [retimed], it.end),
+      }
+    })
+}
+
+fn cheapest_timings(slot: Slot) -> List<Timing> {
+  wanted = demand(slot.subject, slot.allowed, slot.rules)
+  var cheapest = List<Timing>()
+  for start in slot.starts {
+    for end in slot.ends {
+      if not slot.suits(start.frame, end.frame, wanted) { continue }
+      timing = Timing { kind: kind_of(slot.subject.span, start, end), start, end }
+      if cheapest.find_where(it => it.kind == timing.kind and it.loans() == timing.loans())
+          is some(at) {
+        if timing.cost() < cheapest[at].cost() { cheapest[at] = timing }
+      } else {
+        cheapest.push(timing)
+      }
+    }
+  }
+
+  cheapest
+}
+
+fn kind_of(was: Span, start: Edge, end: Edge) -> Kind {
+  start_move = start.frame - was.start
+  end_move = end.frame - was.end
+  if start_move == 0 and end_move == 0 {
+    if end.moves.is_empty() { :rebreak } else { :delay_next }
+  } else if start_move <= 0 <= end_move {
+    :extend
+  } else if end_move <= 0 <= start_move {
+    :trim
+  } else if start_move == end_move {
+    :shift
+  } else {
+    :refit
+  }
+}
+
+// A timing is pointless if another one troubles no more neighbors, and is either of the same kind
+// or stops partway along the same path. A shift is still worth having beside a trim, because it
+// keeps all of the reading time.
+fn makes_pointless(other: Timing, timing: Timing, was: Span) -> Bool {
+  if other.kind == timing.kind and other.loans() == timing.loans() { return false }
+  if other.loans().0 and not timing.loans().0 or other.loans().1 and not timing.loans().1 {
+    return false
+  }
+
+  if other.kind == timing.kind or timing.kind == :refit { return true }
+  if other.kind == :refit or other.kind == :trim and timing.kind == :shift { return false }
+  is_between(other.start.frame, was.start, timing.start.frame)
+    and is_between(other.end.frame, was.end, timing.end.frame)
+}
+
+fn is_between(frame: Int, a: Int, b: Int) -> Bool { min(a, b) <= frame <= max(a, b) }

@@ -1,0 +1,158 @@
+// The place in the episode that a repair has to fill: every start and end that it could use, and
+// what each would cost the neighbors.
+import ../rules/faults { Fault, hangs_over }
+import ../rules/limits { Rules }
+import ../rules/repair { Repair, Shape }
+import ../text/subtitle { Subtitle }
+import ../time/frames { Frame, Span }
+import ./borrowing { Lenders, leeway, most_lenders }
+
+// A start or an end, with the neighbors' new times, nearest first. A cost is roughly the frames
+// that move, weighted by how much a viewer would notice.
+pub data Edge { frame: Frame, moves: List<Span>, cost: Int }
+
+// What a subtitle asks of its times.
+pub data Demand { least: Int, most: Int, may_hang: Bool }
+
+// The slot holds the subtitles from `first` to `last`, which are two for a merge. `subject` is what
+// they make together, and `allowed` is the faults that the repair may leave.
+pub data Slot {
+  episode: [Subtitle],
+  first: Size,
+  last: Size,
+  subject: Subtitle,
+  allowed: List<Fault>,
+  rules: Rules,
+  starts: List<Edge> = [],
+  ends: List<Edge> = [],
+}
+
+pub fn Slot.new(
+  episode: [Subtitle],
+  first: Size,
+  last: Size,
+  take subject: Subtitle,
+  allowed: [Fault],
+  rules: Rules,
+) -> Slot {
+  nearby = episode[max(first - most_lenders, 0)..min(last + most_lenders + 1, episode.size)]
+  var slot = Slot {
+    episode,
+    first,
+    last,
+    subject,
+    allowed: allowed.list(),
+    rules: with_cuts_near(nearby, rules),
+  }
+
+  slot.starts = slot.find_starts()
+  slot.ends = slot.find_ends()
+  slot
+}
+
+// The search looks at the cuts thousands of times, so it only gets those within reach.
+fn with_cuts_near(nearby: [Subtitle], rules: Rules) -> Rules {
+  rooms = nearby.map(it => leeway(it, rules))
+  from = rooms.map(it => it.earliest_start).min() else 0
+  to = rooms.map(it => it.latest_end).max() else 0
+  Rules {
+    rate: rules.rate,
+    limits: rules.limits,
+    cuts: rules.cuts.filter(cut => from <= cut <= to),
+  }
+}
+
+fn Slot.find_starts(self) -> List<Edge> {
+  lenders = Lenders.before(@episode, @first, @rules)
+  room = leeway(@subject, @rules)
+  now = @subject.span.start
+  var edges = List<Edge>()
+  for frame in room.earliest_start..=room.latest_start {
+    moves: List<Span> = if frame >= now { [] } else { lenders.make_room(frame) else continue }
+    cost = 2 * (frame - now).abs() + @cost_of_loan(moves, @first - 1, -1)
+    edges.push(Edge { frame, moves, cost })
+  }
+
+  edges
+}
+
+fn Slot.find_ends(self) -> List<Edge> {
+  lenders = Lenders.after(@episode, @last, @rules)
+  now = @subject.span.end
+  var edges = List<Edge>()
+  for frame in @end_frames() {
+    is_excused = frame <= now and @allowed.has(:crowding)
+    moves: List<Span> = if is_excused { [] } else { lenders.make_room(frame) else continue }
+    own_cost = if frame >= now { frame - now } else { 2 * (now - frame) }
+    edges.push(Edge { frame, moves, cost: own_cost + @cost_of_loan(moves, @last + 1, 1) })
+  }
+
+  edges
+}
+
+// A subtitle ends near the end of its speech. One that stays too long or runs into the next may
+// also be cut short, as far as it has to be.
+fn Slot.end_frames(self) -> List<Frame> {
+  room = leeway(@subject, @rules)
+  var ends = List<Frame>()
+  for frame in room.earliest_end..=room.latest_end { ends.push(frame) }
+
+  var must_end_by = @subject.span.start + @rules.longest_frames()
+  if @episode.get(@last + 1) is some(next) {
+    must_end_by = min(must_end_by, next.span.start - @rules.limits.gap)
+  }
+
+  if must_end_by < room.earliest_end {
+    from = max(must_end_by - @rules.limits.cut_clearance, 1)
+    for frame in from..=must_end_by { ends.push(frame) }
+  }
+
+  ends
+}
+
+fn Slot.cost_of_loan(self, moves: [Span], nearest: Int, direction: Int) -> Int {
+  var cost = 0
+  for distance, span in moves {
+    was = @episode[nearest + distance * direction].span
+    cost += 5 + 2 * ((span.start - was.start).abs() + (span.end - was.end).abs())
+  }
+
+  cost
+}
+
+pub fn demand(it: Subtitle, allowed: [Fault], rules: Rules) -> Demand {
+  to_read = if allowed.has(:too_fast) { 1 } else { rules.frames_to_read(it.characters()) }
+  shortest = if allowed.has(:too_brief) { 1 } else { rules.limits.shortest_frames }
+  most = if allowed.has(:too_long) { frames.last_frame } else { rules.longest_frames() }
+  Demand { least: max(to_read, shortest), most, may_hang: allowed.has(:on_cut) }
+}
+
+// Whether a subtitle could run from `start` to `end` in this slot.
+pub fn Slot.suits(self, start: Int, end: Int, wanted: Demand) -> Bool {
+  if not wanted.least <= end - start <= wanted.most { return false }
+  span = Span { start, end }
+  span.overlaps(@episode[@first].span) and @rules.cuts.all(cut => @suits_cut(span, cut, wanted))
+}
+
+fn Slot.suits_cut(self, span: Span, cut: Frame, wanted: Demand) -> Bool {
+  if not span.crosses(cut) { return true }
+  clearance = @rules.limits.cut_clearance
+  if hangs_over(span, cut, clearance) {
+    wanted.may_hang and hangs_over(@subject.span, cut, clearance)
+  } else {
+    @episode[@first..=@last].any(it => it.span.crosses(cut))
+  }
+}
+
+// The repair that fills the slot with `filling`, from one edge to the other.
+pub fn Slot.repair(self, shape: Shape, start: Edge, filling: [Subtitle], end: Edge) -> Repair {
+  from = @first - start.moves.size
+  var subtitles = List<Subtitle>()
+  for offset, span in start.moves.reversed() {
+    subtitles.push(@episode[from + offset].retimed(span))
+  }
+
+  subtitles.extend(filling)
+  for offset, span in end.moves { subtitles.push(@episode[@last + 1 + offset].retimed(span)) }
+  Repair { from, at: @first, shape, subtitles }
+}
