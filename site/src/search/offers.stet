@@ -5,10 +5,16 @@ import ../rules/limits { Rules }
 import ../rules/repair { Repair }
 import ../text/layout
 import ../text/subtitle { Subtitle }
+import ./merging
 import ./retiming
 import ./slot { Slot }
+import ./splitting
 
 const most_offers = 5
+
+// There's nearly always some way to split, so one that's this much worse than the best repair isn't
+// worth showing.
+const most_extra_cost = 40
 
 // A refit moves both ends the same way, but by different amounts.
 pub type Kind = rebreak | extend | shift | refit | trim | delay_next | split | merge
@@ -29,13 +35,16 @@ pub fn offers(episode: [Subtitle], index: Size, rules: Rules) -> List<Offer> {
 fn fullest_proposals(episode: [Subtitle], index: Size, rules: Rules) -> List<Offer> {
   present = findings(episode, index, rules).map(it => it.fault)
   choices = subsets(present)
-  for count in 0..present.size {
+  if present.is_empty() { return [] }
+  for count in 0..=present.size {
     var found = choices
       .filter(allowed => allowed.size == count)
       .flat_map(allowed => propose(episode, index, allowed, rules))
     found.retain(it => it.repair.is_safe(episode, rules))
     for edit it in found { it.leaves = faults_left(it.repair, episode, rules) }
-    if not found.is_empty() { return found.sorted_by(it => it.cost) }
+    best = found.map(it => it.cost).min() else continue
+    found.retain(it => it.kind != :split or it.cost <= best + most_extra_cost)
+    return found.sorted_by(it => it.cost)
   }
 
   []
@@ -48,8 +57,16 @@ fn subsets(items: [Fault]) -> List<List<Fault>> {
 }
 
 fn propose(episode: [Subtitle], index: Size, allowed: [Fault], rules: Rules) -> List<Offer> {
-  subject = with_lines_mended(episode, index, allowed, rules) else return []
-  retiming.propose(Slot(episode, index, index, subject, allowed, rules))
+  var found = splitting.propose(Slot(episode, index, episode[index], :split, allowed, rules))
+
+  // Only a split can help while it leaves every fault, since its first half is then done with.
+  if allowed.size == findings(episode, index, rules).size { return found }
+  if with_lines_mended(episode, index, allowed, rules) is some(subject) {
+    found.append(retiming.propose(Slot(episode, index, subject, :whole, allowed, rules)))
+  }
+
+  if allowed.is_empty() { found.append(merging.propose(episode, index, rules)) }
+  found
 }
 
 // The subtitle with its lines broken afresh if they have to be, or none if the words won't fit.
@@ -64,8 +81,7 @@ fn with_lines_mended(
     fault => faults.own_excess(it, fault, rules) > 0 and not allowed.has(fault)
   )
   if not needs_mending { return copy it }
-  keeps_dash = it.lines[0].dash is not none and it.speakers().size == 1
-  lines = try layout.arrange(it.words(), rules.limits, dash_style(episode), keeps_dash: keeps_dash)
+  lines = try layout.relay(it, it.words(), rules.limits, dash_style(episode))
   Subtitle { ..it, lines }
 }
 

@@ -55,18 +55,70 @@ test "a subtitle that stays too long is trimmed" {
   expect offered([(100, 90_000, "Hello.")], 0) == ["trim 100-275"]
 }
 
-test "a long line is broken, and keeps its times and its lone dash" {
-  [offer] = offers(
-    script([(0, 100, "- If he comes, tell him that the boat has gone.")]),
-    0,
-    Rules {},
-  ) else panic("expected one offer")
-  expect offer.kind == :rebreak
-  expect listing(offer.repair.subtitles)
-    == ["0-100 - If he comes,/tell him that the boat has gone."]
+test "a long line can be broken or split, and keeps its lone dash" {
+  rows = [(0, 100, "- If he comes, tell him that the boat has gone.")]
+  expect offered(rows, 0) == ["rebreak 0-100", "split 0-28 30-100"]
+  expect made_by(:rebreak, rows, 0) == [["0-100 - If he comes,/tell him that the boat has gone."]]
+  expect made_by(:split, rows, 0)
+    == [["0-28 - If he comes,", "30-100 tell him that the boat has gone."]]
 }
 
 test "a repair that clears only some faults is a last resort, and says what it leaves" {
   rows = [(100, 130, "If he comes, tell him that the boat has gone.")]
   expect offered(rows, 0, cuts: [100, 130]) == ["rebreak 100-130, leaves too_fast"]
+}
+
+// Writes out the subtitles that each offer of one kind would make.
+fn made_by(
+  kind: Kind,
+  rows: [(Int, Int, Str)],
+  index: Size,
+  cuts: List<Frame> = [],
+) -> List<List<Text>> {
+  offers(script(rows), index, Rules { cuts })
+    .filter(it => it.kind == kind)
+    .map(it => listing(it.repair.subtitles))
+}
+
+test "too much text is split at a sentence's end, when that's about to be spoken" {
+  text =
+    "He left the harbour just after six last night.\nNobody has seen him or his boat since then."
+  expect made_by(:split, [(100, 260, text)], 0)[0] == [
+    "100-180 He left the harbour/just after six last night.",
+    "182-260 Nobody has seen him/or his boat since then.",
+  ]
+}
+
+test "a split falls on a cut that's near, and gives each speaker their own subtitle" {
+  rows = [(100, 200, "- Where were you last night?\n- At home.\n- With me.")]
+  expect made_by(:split, rows, 0, cuts: [150])[0]
+    == ["100-148 Where were you last night?", "150-200 - At home./- With me."]
+}
+
+test "text for three subtitles is split a piece at a time" {
+  var episode = script([(0, 500, "The tide came in at four. ".repeat(8))])
+  while episode.find_where(it => it.longest_line() > 37) is some(index) {
+    episode = offers(episode, index, Rules {})[0].repair.applied_to(episode)
+  }
+
+  expect 3 <= episode.size <= 4
+  for index in 0..episode.size { expect findings(episode, index, Rules {}).is_empty() }
+}
+
+test "a sentence that runs on is merged as one speaker's, and others get a dash each" {
+  rows = [(50, 98, "Who's there?"), (100, 112, "Only"), (114, 160, "the ferryman.")]
+  expect made_by(:merge, rows, 1)
+    == [["50-112 - Who's there?/- Only"], ["100-160 Only the ferryman."]]
+}
+
+test "nothing is merged across a cut or a long pause" {
+  rows = [(20, 74, "Who's there?"), (100, 112, "Only"), (114, 160, "the ferryman.")]
+  expect made_by(:merge, rows, 1, cuts: [114]).is_empty()
+}
+
+test "a sign at the top of the screen isn't merged with dialogue" {
+  var episode = script([(50, 98, "HARBOUR OFFICE"), (100, 112, "Hello?")])
+  expect offers(episode, 1, Rules {}).any(it => it.kind == :merge)
+  episode[0].position.code = `{\an8}`
+  expect not offers(episode, 1, Rules {}).any(it => it.kind == :merge)
 }

@@ -17,12 +17,15 @@ pub fn propose(slot: Slot) -> List<Offer> {
     .filter(it => not timings.any(other => makes_pointless(other, it, slot.subject.span)))
     .map(it => {
       retimed = slot.subject.retimed(Span { start: it.start.frame, end: it.end.frame })
-      Offer {
-        kind: it.kind,
-        cost: it.cost(),
-        repair: slot.repair(:whole, it.start, [retimed], it.end),
-      }
+      Offer { kind: it.kind, cost: it.cost(), repair: slot.repair(it.start, [retimed], it.end) }
     })
+}
+
+// The cheapest start and end of all.
+pub fn cheapest_edges(slot: Slot) -> (Edge, Edge)? {
+  timings = cheapest_timings(slot)
+  best = try timings.min_by(it => it.cost())
+  (copy best.start, copy best.end)
 }
 
 fn cheapest_timings(slot: Slot) -> List<Timing> {

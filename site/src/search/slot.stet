@@ -15,12 +15,14 @@ pub data Edge { frame: Frame, moves: List<Span>, cost: Int }
 pub data Demand { least: Int, most: Int, may_hang: Bool }
 
 // The slot holds the subtitles from `first` to `last`, which are two for a merge. `subject` is what
-// they make together, and `allowed` is the faults that the repair may leave.
+// they make together, `shape` is what's to become of it, and `allowed` is the faults that it may
+// keep.
 pub data Slot {
   episode: [Subtitle],
   first: Size,
   last: Size,
   subject: Subtitle,
+  shape: Shape,
   allowed: List<Fault>,
   rules: Rules,
   starts: List<Edge> = [],
@@ -30,17 +32,19 @@ pub data Slot {
 pub fn Slot.new(
   episode: [Subtitle],
   first: Size,
-  last: Size,
   take subject: Subtitle,
+  shape: Shape,
   allowed: [Fault],
   rules: Rules,
 ) -> Slot {
+  last = if shape == :merged { first + 1 } else { first }
   nearby = episode[max(first - most_lenders, 0)..min(last + most_lenders + 1, episode.size)]
   var slot = Slot {
     episode,
     first,
     last,
     subject,
+    shape,
     allowed: allowed.list(),
     rules: with_cuts_near(nearby, rules),
   }
@@ -91,7 +95,7 @@ fn Slot.find_ends(self) -> List<Edge> {
 }
 
 // A subtitle ends near the end of its speech. One that stays too long or runs into the next may
-// also be cut short, as far as it has to be.
+// also be cut short, as far as it has to be, but not in the course of a split or a merge.
 fn Slot.end_frames(self) -> List<Frame> {
   room = leeway(@subject, @rules)
   var ends = List<Frame>()
@@ -102,7 +106,7 @@ fn Slot.end_frames(self) -> List<Frame> {
     must_end_by = min(must_end_by, next.span.start - @rules.limits.gap)
   }
 
-  if must_end_by < room.earliest_end {
+  if @shape == :whole and must_end_by < room.earliest_end {
     from = max(must_end_by - @rules.limits.cut_clearance, 1)
     for frame in from..=must_end_by { ends.push(frame) }
   }
@@ -145,7 +149,7 @@ fn Slot.suits_cut(self, span: Span, cut: Frame, wanted: Demand) -> Bool {
 }
 
 // The repair that fills the slot with `filling`, from one edge to the other.
-pub fn Slot.repair(self, shape: Shape, start: Edge, filling: [Subtitle], end: Edge) -> Repair {
+pub fn Slot.repair(self, start: Edge, filling: [Subtitle], end: Edge) -> Repair {
   from = @first - start.moves.size
   var subtitles = List<Subtitle>()
   for offset, span in start.moves.reversed() {
@@ -154,5 +158,5 @@ pub fn Slot.repair(self, shape: Shape, start: Edge, filling: [Subtitle], end: Ed
 
   subtitles.extend(filling)
   for offset, span in end.moves { subtitles.push(@episode[@last + 1 + offset].retimed(span)) }
-  Repair { from, at: @first, shape, subtitles }
+  Repair { from, at: @first, shape: @shape, subtitles }
 }

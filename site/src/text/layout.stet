@@ -3,7 +3,7 @@
 import ../rules/limits { Limits }
 import ./markup
 import ./speakers
-import ./subtitle { Line, Run, Word }
+import ./subtitle { Line, Run, Subtitle, Word }
 
 // A break reads well before these, and badly after them.
 const joining_words = Set.of(
@@ -17,7 +17,7 @@ const joining_words = Set.of(
 // These belong to the word that follows them.
 const clinging_words = Set.of(
   """
-    a an the my your his its our their i i'm i'll i've we he she they mr. mrs. ms. dr. st.
+    a an the my your his its our their i i'm i'll i've we he she they just very mr. mrs. ms. dr. st.
     """.words()
     .map(word => Text(word))
 )
@@ -54,6 +54,13 @@ pub fn arrange(words: [Word], limits: Limits, dash: Str, keeps_dash: Bool = fals
   }
 
   if lines.size <= limits.line_count { lines } else { none }
+}
+
+// Lays out words that open as `source` does. Some files give a dash to a subtitle's only speaker,
+// and that one is kept.
+pub fn relay(source: Subtitle, words: [Word], limits: Limits, dash: Str) -> List<Line>? {
+  keeps_dash = source.lines[0].dash is not none and source.speakers().size == 1
+  arrange(words, limits, dash, keeps_dash: keeps_dash)
 }
 
 fn into_turns(words: [Word]) -> List<[Word]> {

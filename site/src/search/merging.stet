@@ -1,0 +1,38 @@
+// Finds the merges of a subtitle with the one before or after it. The two then share their time,
+// and the gap between them too.
+import ../rules/limits { Rules }
+import ../text/layout
+import ../text/subtitle { Subtitle }
+import ../time/frames { Span }
+import ./offers { Offer, dash_style }
+import ./retiming
+import ./slot { Slot }
+
+// A merge changes more than a retiming does, so it starts with a handicap.
+const base_cost = 25
+
+pub fn propose(episode: [Subtitle], index: Size, rules: Rules) -> List<Offer> {
+  [index - 1, index].filter_map(first => merge(episode, first, rules))
+}
+
+fn merge(episode: [Subtitle], first: Int, rules: Rules) -> Offer? {
+  both = try joined(try episode.get(first), try episode.get(first + 1), rules, dash_style(episode))
+  slot = Slot(episode, first, both, :merged, [], rules)
+  (start, end) = try retiming.cheapest_edges(slot)
+  filling = [slot.subject.retimed(Span { start: start.frame, end: end.frame })]
+  cost = base_cost + start.cost + end.cost
+  Offer { kind: :merge, cost, repair: slot.repair(start, filling, end) }
+}
+
+fn joined(early: Subtitle, late: Subtitle, rules: Rules, dash: Str) -> Subtitle? {
+  // After a pause of over a second, the later words would be given away too soon.
+  is_far = late.span.start - early.span.end > rules.rate.nominal
+  if is_far or early.position != late.position { return none }
+  lines = try layout.relay(early, early.words() + late.words(), rules.limits, dash)
+  Subtitle {
+    span: Span { start: early.span.start, end: max(early.span.end, late.span.end) },
+    spoken: Span { start: early.spoken.start, end: max(early.spoken.end, late.spoken.end) },
+    lines,
+    position: copy early.position,
+  }
+}

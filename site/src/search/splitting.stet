@@ -1,0 +1,119 @@
+// Finds the best places to split a subtitle in two. The time at which the second half is spoken is
+// estimated from its share of the characters.
+import ../rules/faults { Fault }
+import ../text/layout
+import ../text/subtitle { Line, Subtitle, Word }
+import ../time/frames { Frame, Span }
+import ./offers { Offer, dash_style }
+import ./slot { Edge, Slot, demand }
+
+const most_splits = 2
+
+// A split changes more than a retiming does, so it starts with a handicap.
+const base_cost = 20
+
+// It's best for the second half to start on a cut, and worst for either half to cross one.
+const cost_of_missing_cut = 4
+const cost_of_crossing = 25
+
+pub fn propose(slot: Slot) -> List<Offer> {
+  if not is_called_for(slot) { return [] }
+  words = slot.subject.words()
+  dash = dash_style(slot.episode)
+  var found = List<Offer>()
+  for at in 1..words.size {
+    first = layout.relay(slot.subject, words[..at], slot.rules.limits, dash) else continue
+    awkwardness = layout.awkwardness(words, at) else continue
+    rest = lines_of_rest(slot, words, at, dash) else continue
+    (early, late) = halves(slot.subject, first, rest) else continue
+    offer = best_timing(slot, early, late) else continue
+    imbalance = (early.characters() - late.characters()).abs() / 4
+    found.push(Offer { ..offer, cost: offer.cost + base_cost + 6 * awkwardness + imbalance })
+  }
+
+  found.sort_by(it => it.cost)
+  found.first_items(most_splits).list()
+}
+
+// Splitting makes no more time to read, so it's only tried for what it can cure. It may leave the
+// second half too large only if the subtitle needs more than one split.
+fn is_called_for(slot: Slot) -> Bool {
+  (it, rules) = (slot.subject, slot.rules)
+  of_size = [Fault.long_line, Fault.many_lines, Fault.too_long]
+  if of_size.any(fault => slot.allowed.has(fault)) { return needs_several_splits(slot) }
+  has = [Fault.long_line, Fault.many_lines, Fault.on_cut].any(
+    fault => faults.own_excess(it, fault, rules) > 0 and not slot.allowed.has(fault)
+  )
+  lasts = max(it.span.duration(), rules.frames_to_read(it.characters()))
+  has or lasts > rules.longest_frames() and it.characters() > rules.limits.line_length
+}
+
+// Lines are seldom more than four fifths full.
+fn needs_several_splits(slot: Slot) -> Bool {
+  limits = slot.rules.limits
+  slot.subject.characters() * 5 > 2 * limits.line_count * limits.line_length * 4
+    or slot.subject.speakers().size > 2 * limits.line_count
+}
+
+// If the rest is still too large for one subtitle, it keeps the lines that it had.
+fn lines_of_rest(slot: Slot, words: [Word], at: Int, dash: Str) -> List<Line>? {
+  if layout.arrange(words[at..], slot.rules.limits, dash) is some(lines) { return lines }
+  if not (slot.allowed.has(:long_line) or slot.allowed.has(:many_lines)) { return none }
+  var lines = List<Line>(), to_skip = at
+  for line in slot.subject.lines {
+    if to_skip <= 0 {
+      lines.push(line)
+    } else if to_skip < line.words.size {
+      lines.push(Line { words: line.words[to_skip..].list() })
+    }
+
+    to_skip -= line.words.size
+  }
+
+  lines
+}
+
+fn halves(whole: Subtitle, first: [Line], rest: [Line]) -> (Subtitle, Subtitle)? {
+  var early = Subtitle { ..whole, lines: first.list() }
+  var late = Subtitle { ..whole, lines: rest.list() }
+  spoken = whole.spoken
+  total = max(early.characters() + late.characters(), 1)
+  middle = spoken.start + spoken.duration() * early.characters() / total
+  if not spoken.start < middle < spoken.end { return none }
+  early.spoken = Span { start: spoken.start, end: middle }
+  late.spoken = Span { start: middle, end: spoken.end }
+  (early, late)
+}
+
+// Once the second half's start is chosen, the two outer edges don't depend on each other.
+fn best_timing(slot: Slot, early: Subtitle, late: Subtitle) -> Offer? {
+  limits = slot.rules.limits
+  first_wants = demand(early, slot.allowed.filter(fault => fault == :too_fast), slot.rules)
+  rest_wants = demand(late, slot.allowed, slot.rules)
+  var best: Offer? = none
+  for middle in late.spoken.start - limits.drift..=late.spoken.start + limits.drift {
+    pause = middle - limits.gap
+    start = cheapest(slot.starts, it => slot.suits(it.frame, pause, first_wants)) else continue
+    end = cheapest(slot.ends, it => slot.suits(middle, it.frame, rest_wants)) else continue
+    spans = [Span { start: start.frame, end: pause }, Span { start: middle, end: end.frame }]
+    cost = start.cost
+      + end.cost
+      + (middle - late.spoken.start).abs()
+      + cost_of_cuts(spans, slot.rules.cuts)
+    if best is some(it) and it.cost <= cost { continue }
+    filling = [early.retimed(spans[0]), late.retimed(spans[1])]
+    best = Offer { kind: :split, cost, repair: slot.repair(start, filling, end) }
+  }
+
+  best
+}
+
+fn cost_of_cuts(spans: [Span], cuts: [Frame]) -> Int {
+  crossings = cuts.count(cut => spans.any(span => span.crosses(cut)))
+  cost_of_crossing * crossings + (if cuts.has(spans[1].start) { 0 } else { cost_of_missing_cut })
+}
+
+fn cheapest(edges: [Edge], is_usable: fn(Edge) -> Bool) -> read Edge? {
+  edge = try edges.min_by(it => (not is_usable(it), it.cost))
+  if is_usable(edge) { edge } else { none }
+}
