@@ -1,0 +1,111 @@
+// Tries the search on generated episodes that are crowded and full of faults. The promises of
+// safety are proved, so this asks what a proof of the check can't: that repairs are found, that
+// they help, and that the written file says the same as the episode.
+import ../rules/faults { findings }
+import ../rules/fixtures { script }
+import ../rules/limits { Rules }
+import ../text/subtitle { Subtitle }
+import ../text/subtitle_file
+import ../time/frames { Frame, Span }
+import ./offers { offers }
+
+const texts: List<Text> = [
+  "No.",
+  "Where were you on Monday night?",
+  "and then the lights went out,",
+  "- Is he alive?\n- We don't know.",
+  "<i>Harbour control to all boats. Come in, please.</i>",
+  "MARA: Tell me about the key.\nTOM: What key?",
+  "He took the boat out after dark - with no lights,\nand nobody has seen him or heard from him since.",
+  "One,\ntwo,\nthree.",
+]
+
+// A pause below zero is an overlap.
+type Pause = Int where -8 <= it <= 30
+type Length = Int where 10 <= it <= 200
+data Row { pause: Pause, length: Length, text: u8, cut_after: u8? }
+
+fn build(rows: [Row]) -> (List<Subtitle>, Rules) {
+  var timed = List<(Int, Int, Str)>(), cuts = List<Frame>(), time = 10
+  for row in rows.first_items(8) {
+    start = time + row.pause
+    time = start + row.length
+    timed.push((start, time, texts[row.text % texts.size]))
+    if row.cut_after is some(frames) { cuts.push(start + frames) }
+  }
+
+  (script(timed), Rules { cuts: Set.of(cuts).keys().sorted() })
+}
+
+test "an offer leaves just the faults that it says, and always helps" (rows: List<Row>) {
+  (episode, rules) = build(rows)
+  for index in 0..episode.size {
+    had = findings(episode, index, rules).size
+    for offer in offers(episode, index, rules) {
+      (at, after) = (offer.repair.at, offer.repair.applied_to(episode))
+      last = if offer.kind == :split { at + 1 } else { at }
+      left = findings(after, at, rules) + findings(after, last, rules)
+      expect Set.of(left.map(it => it.fault)) == Set.of(offer.leaves)
+      expect offer.leaves.size < had or after[at].characters() < episode[at].characters()
+    }
+  }
+}
+
+test "if free time alone can clear a subtitle's faults, a full repair is offered" (
+  rows: List<Row>,
+) {
+  (episode, rules) = build(rows)
+  for index, it in episode {
+    if findings(episode, index, rules).is_empty() { continue }
+    if not can_use_free_time(episode, index, rules) { continue }
+    expect offers(episode, index, rules).any(offer => offer.leaves.is_empty())
+  }
+}
+
+// Tries every start and end within the default leeway, the slow way.
+fn can_use_free_time(episode: [Subtitle], index: Int, rules: Rules) -> Bool {
+  was = episode[index].span
+  free_from = episode[..index].map(it => it.span.end + 2).max() else 0
+  var trial = episode.list()
+  for start in max(was.start - 12, min(free_from, was.start))..=min(was.start + 12, was.end - 1) {
+    for end in max(was.end - 12, max(start, was.start) + 1)..=was.end + 37 {
+      if rules.cuts.any(cut => start < cut < end and not was.crosses(cut)) { continue }
+      trial[index].span = Span { start, end }
+      if findings(trial, index, rules).is_empty() { return true }
+    }
+  }
+
+  false
+}
+
+test "after any run of repairs, the file has the same words and the same times" (
+  rows: List<Row>,
+  picks: List<(u8, u8)>,
+) {
+  (original, rules) = build(rows)
+  if original.is_empty() { return }
+  var episode = copy original
+  for (index, choice) in picks.first_items(10) {
+    found = offers(episode, index % episode.size, rules)
+    if not found.is_empty() {
+      episode = found[choice % found.size].repair.applied_to(episode)
+    }
+  }
+
+  text = subtitle_file.write(episode, :subrip, rules.rate)
+  read_back = subtitle_file.read(text, rules.rate).subtitles
+  expect read_back.map(it => (it.span, it.shown("/")))
+    == episode.map(it => (it.span, it.shown("/")))
+  expect styled_words(read_back) == styled_words(original)
+
+  // A viewer can still tell where the speaker changes within each subtitle.
+  expect read_back.map(it => turn_sizes(it)) == episode.map(it => turn_sizes(it))
+}
+
+fn styled_words(episode: [Subtitle]) -> List<List<subtitle.Run>> {
+  episode.flat_map(it => it.words()).map(word => copy word.runs)
+}
+
+fn turn_sizes(it: Subtitle) -> List<Int> {
+  it.words().chunks_by(word => copy word.speaker).map(turn => Int(turn.size))
+}
