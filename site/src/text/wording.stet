@@ -1,0 +1,67 @@
+// The editor's own changes to a subtitle's words.
+import ./markup
+import ./speakers { Dialogue }
+import ./subtitle { Line, Subtitle }
+import ./subtitle_file
+
+pub type Refusal = no_words | has_arrow
+
+// The text for the editor to work on. Tags that wrap the whole subtitle would only be in her way,
+// so they're taken off here, and `reworded` puts them back.
+pub fn editable(it: Subtitle) -> Text {
+  count = outer_tags(it).size
+  markup.write(retagged(it.lines, tags => tags[count..].list()))
+}
+
+// The lines that `text` gives the subtitle at `index`.
+pub fn reworded(episode: [Subtitle], index: Size, text: Str) -> List<Line> {
+  if subtitle_file.is_timing(text) { fail Refusal.has_arrow }
+  was = episode[index]
+  outer = outer_tags(was)
+  var lines = retagged(markup.read(text), tags => outer + tags.filter(tag => not outer.has(tag)))
+  if lines.is_empty() { fail Refusal.no_words }
+
+  var dialogue = Dialogue { turns: last_turn(episode) }
+  dialogue.assign_speakers(edit lines)
+
+  // A lone speaker is still the same person, who may go on talking in the next subtitle.
+  if was.speakers() is [speaker] and (Subtitle { ..was, lines }).speakers() is [:unnamed(_)] {
+    for edit line in lines {
+      for edit word in line.words { word.speaker = copy speaker }
+    }
+  }
+
+  lines
+}
+
+fn outer_tags(it: Subtitle) -> List<Text> {
+  runs = it.lines.flat_map(markup.runs_of)
+  var shared = copy runs[0].tags
+  for run in runs { shared = shared.common_prefix(run.tags).list() }
+  shared
+}
+
+fn retagged(lines: [Line], retag: fn([Text]) -> List<Text>) -> List<Line> {
+  var changed = lines.list()
+  for edit line in changed {
+    if edit line.dash is some(dash) { dash.tags = retag(dash.tags) }
+    for edit word in line.words {
+      for edit run in word.runs { run.tags = retag(run.tags) }
+    }
+  }
+
+  changed
+}
+
+fn last_turn(episode: [Subtitle]) -> Int {
+  var last = 0
+  for it in episode {
+    for line in it.lines {
+      for word in line.words {
+        if word.speaker is :unnamed(turn) { last = max(last, turn) }
+      }
+    }
+  }
+
+  last
+}
