@@ -13,6 +13,15 @@ pub Fault is Json
 pub data Finding { fault: Fault, excess: Int }
 pub Finding is Json
 
+// The editor's acceptance of a subtitle's faults, as they were at the time.
+pub data Waiver { reason: Text, findings: List<Finding> }
+pub Waiver is Json
+
+// A waiver doesn't stretch to a fault that's new or worse, as after the limits are tightened.
+pub fn Waiver.covers(self, now: [Finding]) -> Bool {
+  now.all(it => @findings.any(waived => waived.fault == it.fault and it.excess <= waived.excess))
+}
+
 pub fn findings(subtitles: [Subtitle], index: Int, rules: Rules) -> List<Finding> {
   Fault.all
     .map(fault => Finding { fault, excess: excess_at(subtitles, index, fault, rules) })

@@ -4,7 +4,7 @@ import ../text/subtitle { Subtitle }
 import ../time/frames { Frame }
 import ./faults { Fault, excess_at, hangs_over }
 import ./limits { Rules }
-import ./repair { Repair, all_words, shows_who_speaks }
+import ./repair { Repair, dialogue, shows_who_speaks }
 
 pub spec fn is_in_order(episode: [Subtitle]) -> Bool {
   every later in 0..episode.size {
@@ -70,10 +70,9 @@ pub proof fn spares_its_subject(
   claim repair.shape != :merged and excess_at(before, repair.at, fault, rules) > 0
 }
 
-// A word holds its speaker and its tags, so this covers those too.
 pub proof fn keeps_every_word(repair: Repair, before: [Subtitle], after: [Subtitle], rules: Rules) {
   require repairs(repair, before, after, rules)
-  claim all_words(after) == all_words(before)
+  claim dialogue(after) == dialogue(before)
 }
 
 pub proof fn marks_the_speakers(

@@ -30,11 +30,29 @@ pub fn Repair.is_subject(self, index: Size) -> Bool {
   index == @at or @shape == :split and index == @at + 1
 }
 
-pub fn Repair.applied_to(self, episode: [Subtitle]) -> List<Subtitle> {
-  episode[..@from].list() + @subtitles + episode[@old_end()..].list()
+pub fn Repair.apply(self, edit episode: List<Subtitle>) {
+  require @fits(episode)
+  claim episode == (old episode)[..@from] + @subtitles + (old episode)[@old_end()..]
+
+  episode.replace_range(@from, @old_end(), @subtitles)
 }
 
-pub fn all_words(subtitles: [Subtitle]) -> List<Word> { subtitles.flat_map(it => it.words()) }
+pub fn Repair.applied_to(self, episode: [Subtitle]) -> List<Subtitle> {
+  var repaired = episode.list()
+  @apply(edit repaired)
+  repaired
+}
+
+fn all_words(subtitles: [Subtitle]) -> List<Word> {
+  claim result == dialogue(subtitles)
+
+  subtitles.flat_map(it => it.words())
+}
+
+// Every word of every line, in order. A word holds its speaker and its tags.
+pub spec fn dialogue(subtitles: [Subtitle]) -> [Word] {
+  subtitles.flat_map(it => it.lines.flat_map(line => line.words))
+}
 
 pub fn Repair.is_safe(self, episode: [Subtitle], rules: Rules) -> Bool {
   if not @fits(episode) or all_words(@subtitles) != all_words(episode[@from..@old_end()]) {

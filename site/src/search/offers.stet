@@ -22,6 +22,15 @@ pub type Kind = rebreak | extend | shift | refit | trim | delay_next | split | m
 // `leaves` is the faults that the subtitle would still have.
 pub data Offer { kind: Kind, repair: Repair, cost: Int, leaves: List<Fault> = [] }
 
+// Whether it's safe to apply unseen: it clears every fault, moves no other subtitle, and doesn't
+// take the words away while they're still being spoken.
+pub fn Offer.is_easy(self, rules: Rules) -> Bool {
+  [it] = @repair.subtitles else return false
+  @repair.shape == :whole
+    and @leaves.is_empty()
+    and it.span.end >= it.spoken.end - rules.limits.drift
+}
+
 // The workable repairs for the subtitle at `index`, gentlest first.
 pub fn offers(episode: [Subtitle], index: Size, rules: Rules) -> List<Offer> {
   claim every offer in result { offer.repair.is_safe(episode, rules) }
@@ -57,11 +66,13 @@ fn subsets(items: [Fault]) -> List<List<Fault>> {
 }
 
 fn propose(episode: [Subtitle], index: Size, allowed: [Fault], rules: Rules) -> List<Offer> {
-  var found = splitting.propose(Slot(episode, index, episode[index], :split, allowed, rules))
+  // A waiver that has lapsed was for the subtitle as it used to be, so a repair drops it.
+  it = Subtitle { ..episode[index], waiver: none }
+  var found = splitting.propose(Slot(episode, index, it, :split, allowed, rules))
 
   // Only a split can help while it leaves every fault, since its first half is then done with.
   if allowed.size == findings(episode, index, rules).size { return found }
-  if with_lines_mended(episode, index, allowed, rules) is some(subject) {
+  if with_lines_mended(it, allowed, rules, dash_style(episode)) is some(subject) {
     found.append(retiming.propose(Slot(episode, index, subject, :whole, allowed, rules)))
   }
 
@@ -70,18 +81,12 @@ fn propose(episode: [Subtitle], index: Size, allowed: [Fault], rules: Rules) -> 
 }
 
 // The subtitle with its lines broken afresh if they have to be, or none if the words won't fit.
-fn with_lines_mended(
-  episode: [Subtitle],
-  index: Size,
-  allowed: [Fault],
-  rules: Rules,
-) -> Subtitle? {
-  it = episode[index]
+fn with_lines_mended(it: Subtitle, allowed: [Fault], rules: Rules, dash: Str) -> Subtitle? {
   needs_mending = [Fault.long_line, Fault.many_lines].any(
     fault => faults.own_excess(it, fault, rules) > 0 and not allowed.has(fault)
   )
   if not needs_mending { return copy it }
-  lines = try layout.relay(it, it.words(), rules.limits, dash_style(episode))
+  lines = try layout.relay(it, it.words(), rules.limits, dash)
   Subtitle { ..it, lines }
 }
 

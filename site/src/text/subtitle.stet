@@ -1,6 +1,7 @@
 // A subtitle is lines of words, and each word knows who says it.
 import json { Json }
 import unicode
+import ../rules/faults { Waiver }
 import ../time/frames { Span }
 
 // Text in one style. `tags` are the opening tags around it, such as "<i>", outermost first.
@@ -28,6 +29,7 @@ pub data Subtitle {
   spoken: Span,
   lines: List<Line>,
   position: Position = Position {},
+  waiver: Waiver? = none,
 }
 
 pub Subtitle is Json

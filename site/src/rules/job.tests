@@ -1,0 +1,70 @@
+import ../text/markup
+import ./fixtures { listing, one_second, script, two_seconds }
+
+fn job_of(rows: [(Int, Int, Str)], cuts: List<Frame> = []) -> Job {
+  Job("Test", SubtitleFile { format: :subrip, subtitles: script(rows) }, Rules { cuts })
+}
+
+fn waivers(job: Job) -> List<Text?> { job.issues().map(it => copy it.waiver) }
+
+test "an offer that has gone stale is refused" {
+  var job = job_of([(100, 140, two_seconds)])
+  repair = copy offers(job.subtitles, 0, job.rules)[0].repair
+  job.set_rules(Limits {}, [145])
+  expect not job.apply(repair)
+  job.set_rules(Limits {}, [])
+  expect job.apply(repair)
+  expect listing(job.subtitles) == ["100-150 {two_seconds}"]
+  expect job.issues().is_empty() and job.repair_count == 1
+}
+
+test "the easy repairs leave whatever needs a neighbor, a deep trim or a waiver lifted" {
+  var job = job_of(
+    [
+      (0, 40, two_seconds),
+      (100, 144, two_seconds),
+      (146, 250, "Next."),
+      (300, 340, two_seconds),
+      (400, 700, "Hello."),
+    ],
+    cuts: [100],
+  )
+  job.waive(3, "Agreed")
+  expect job.apply_easy_repairs() == 1
+  expect job.subtitles.map(it => it.span.end) == [50, 144, 250, 340, 700]
+}
+
+test "a waiver lapses if the fault gets worse, or another one appears" {
+  var job = job_of([(100, 140, two_seconds)])
+  job.waive(0, "Agreed")
+  expect waivers(job) == [some("Agreed")]
+  job.set_rules(Limits { reading_speed: 18.0 }, [])
+  expect waivers(job) == [some("Agreed")]
+  job.set_rules(Limits { reading_speed: 15.0 }, [])
+  expect waivers(job) == [none]
+  job.set_rules(Limits {}, [105])
+  expect waivers(job) == [none]
+}
+
+test "a waiver doesn't outlive the words that it was for" {
+  var job = job_of([(100, 120, two_seconds)])
+  job.waive(0, "Agreed")
+  job.reword(0, markup.read(one_second))
+  expect waivers(job) == [none]
+}
+
+test "a lapsed waiver doesn't come back after a repair" {
+  var job = job_of([(100, 140, two_seconds)])
+  job.waive(0, "Agreed")
+  job.set_rules(Limits {}, [102])
+  expect job.apply(offers(job.subtitles, 0, job.rules)[0].repair)
+  expect job.subtitles[0].waiver is none
+}
+
+test "a job is saved whole, and one that's out of order isn't read" {
+  var job = job_of([(100, 140, "<i>- Who?\n- Me."), (130, 150, "TOM: No.")])
+  job.waive(0, "Agreed")
+  text = json.encode(job)
+  expect json.try_decode<Job>(text) == job
+  expect json.try_decode<Job>(text.replace(`"start":130`, `"start":30`)) is none
+}
