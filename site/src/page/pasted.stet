@@ -1,0 +1,58 @@
+// Reads what the editor has pasted, and tells her what was made of it.
+import ../text/subtitle { Subtitle }
+import ../text/subtitle_file { SubtitleFile }
+import ../time/cuts
+import ../time/frames { Frame, Rate }
+import ../time/timecode
+import ./fields { Reading }
+
+// `value` is none if the text can't be used.
+pub data Pasted<T> { value: T?, reading: Reading }
+
+pub fn read_subtitles(text: Str, rate: Rate) -> Pasted<SubtitleFile> {
+  if text.is_blank() {
+    return Pasted {
+      value: none,
+      reading: :hint("SubRip (.srt) or WebVTT (.vtt). Paste it, or drop a file."),
+    }
+  }
+
+  file = subtitle_file.read(text, rate) catch problem {
+    return Pasted { value: none, reading: :refused("Line {problem.line_number}: {problem.reason}") }
+  }
+
+  last = file.subtitles.last()
+    else return Pasted { value: none, reading: :refused("There are no subtitles in this.") }
+  count = file.subtitles.size.with_noun("subtitle", "subtitles")
+  summary = "{count}, {between(file.subtitles[0].span.start, last.span.end, rate)}"
+  Pasted { value: file, reading: :understood(summary) }
+}
+
+pub fn read_cuts(text: Str, rate: Rate, subtitles: [Subtitle]) -> Pasted<List<Frame>> {
+  frames = cuts.read(text, rate) catch problem {
+    reason = "Line {problem.line_number}: “{problem.text}” isn't a time at {rate.label} fps."
+    return Pasted { value: none, reading: :refused(reason) }
+  }
+
+  last = frames.last() else return Pasted {
+    value: frames,
+    reading: :hint("Timecodes or seconds, one to a line. Optional."),
+  }
+
+  summary = "{frames.size.with_noun("cut", "cuts")}, {between(frames[0], last, rate)}"
+
+  // A picture's timecode often starts at 10:00:00:00, while a subtitle file starts at zero.
+  is_apart = subtitles.last() is some(final)
+    and (frames[0] > final.span.end or last < subtitles[0].span.start)
+  reading: Reading = if is_apart {
+    :doubtful("{summary} None falls among the subtitles. Do both count from the same start?")
+  } else {
+    :understood(summary)
+  }
+
+  Pasted { value: frames, reading }
+}
+
+fn between(first: Frame, last: Frame, rate: Rate) -> Text {
+  "from {timecode.write(first, rate)} to {timecode.write(last, rate)}."
+}

@@ -1,0 +1,33 @@
+.queue {
+  display: block;
+  overflow-y: auto;
+  padding: 0.25rem 0.5rem 1rem;
+  border-right: 1px solid var(--border);
+  background: var(--sidebar);
+}
+
+h2 { display: flex; gap: 0.5rem; align-items: center; padding: 0.6rem 0.5rem; font-size: 0.9rem; }
+ol { display: grid; grid-template-columns: minmax(0, 1fr); gap: 2px; margin: 0; padding: 0; list-style: none; }
+li { margin: 0; }
+
+li button {
+  display: grid;
+  grid-template-columns: minmax(0, 1fr);
+  gap: 0.1rem;
+  width: 100%;
+  padding: 0.5rem 0.6rem;
+  border-radius: var(--radius);
+  text-align: left;
+}
+
+li button:hover { background: var(--muted); }
+li button[aria-current="true"] { background: var(--secondary); box-shadow: inset 3px 0 var(--primary); }
+
+.words { overflow: hidden; font-size: 0.9rem; text-overflow: ellipsis; white-space: nowrap; }
+.facts { display: flex; gap: 0.5rem; justify-content: space-between; align-items: baseline; font-size: 0.78rem; }
+.faults { color: var(--fault); }
+.place { flex: none; color: var(--muted-foreground); font: 0.72rem var(--figures); }
+
+@media (max-width: 52rem) {
+  .queue { max-height: 12.5rem; border-right: 0; border-bottom: 1px solid var(--border); }
+}

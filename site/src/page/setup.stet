@@ -1,0 +1,76 @@
+// The first screen, where the editor pastes an episode and sets the limits.
+import icons { Icon }
+import ../rules/job { Job }
+import ../rules/limits { Limits, Rules }
+import ../sample/sample
+import ../time/frames { Rate }
+import ./desk
+import ./fields { LimitFields, PasteField }
+import ./pasted
+
+// These outlast the screen, so that coming back to correct the frame rate doesn't mean pasting
+// again.
+var title = ""
+var subtitle_text = ""
+var cut_text = ""
+var rate = Rate.pal
+var chosen_limits = Limits {}
+
+live pasted_subtitles = pasted.read_subtitles(@subtitle_text, @rate)
+live pasted_cuts = pasted.read_cuts(@cut_text, @rate, @pasted_subtitles.value?.subtitles else [])
+live is_ready = @pasted_subtitles.value is not none and @pasted_cuts.value is not none
+
+fn begin() {
+  file = @pasted_subtitles.value else return
+  cuts = @pasted_cuts.value else return
+  name = if @title.is_blank() { "Untitled episode" } else { @title.trim() }
+  desk.begin(Job(name, file, Rules { rate: @rate, limits: @chosen_limits, cuts }))
+}
+
+pub view Setup() {
+  <main class="setup">
+    <section class="hero">
+      <div>
+        <h1>"Subtitles " <em>"too fast"</em> " to read"</h1>
+        <p>
+          "Check an episode against the broadcaster's limits, then work down the queue. Each fault comes with repairs that borrow time from its neighbors, respect the cuts and leave your words alone."
+        </p>
+        <button on.click={desk.begin(sample.job())}>
+          <Icon name={icons.clapperboard}/>"Try a sample episode"
+        </button>
+      </div>
+    </section>
+    <form on.submit={begin()}>
+      <PasteField
+        name="Subtitles"
+        text={edit @subtitle_text}
+        example={"1\n00:00:08,560 --> 00:00:10,160\nSince the tide turned. Six hours."}
+        reading={@pasted_subtitles.reading}
+        on.opened={@title = value.cut_last('.').0}
+      />
+      <PasteField
+        name="Picture cuts"
+        text={edit @cut_text}
+        example={"00:00:06:00\n00:00:13:00"}
+        reading={@pasted_cuts.reading}
+      />
+      <section class="delivery">
+        <h2>"The broadcaster's limits"</h2>
+        <LimitFields limits={edit @chosen_limits}/>
+      </section>
+      <footer>
+        <label>"Title" <input placeholder="Untitled episode" value={edit @title}/></label>
+        <label>
+          "Frames a second"
+          <select value={edit @rate}>
+            for choice in Rate.all { <option value={choice.name}>{choice.label}</option> }
+          </select>
+        </label>
+        <p class="muted">"Nothing leaves this browser."</p>
+        <button class="primary" disabled={not @is_ready}>
+          "Find the faults" <Icon name={icons.arrow_right}/>
+        </button>
+      </footer>
+    </form>
+  </main>
+}

@@ -1,0 +1,39 @@
+// The frame around an episode that's under review.
+import icons { Icon }
+import widgets/dialog
+import ../rules/job { Job }
+import ./desk
+import ./queue { Queue }
+
+action ask_to_close() {
+  skip if running
+
+  detail = "Its repairs and waivers will be lost, so download what you need first."
+  if await dialog.confirm(
+    "Close this episode?",
+    detail: detail,
+    accept: "Close it",
+    is_destructive: true,
+  ) {
+    desk.close()
+  }
+}
+
+pub view Workbench(job: Job) {
+  <div class="workbench">
+    <header class="bar">
+      <hgroup>
+        <h1>{job.title}</h1>
+        <p>
+          "{job.subtitles.size.with_noun("subtitle", "subtitles")} · {job.rules.cuts.size.with_noun("cut", "cuts")} · {job.rules.rate.label} fps"
+        </p>
+      </hgroup>
+      <div class="tools">
+        <button class="ghost" on.click={ask_to_close()}>
+          <Icon name={icons.file_plus}/><span>"New episode"</span>
+        </button>
+      </div>
+    </header>
+    <main class="review"><Queue job={job}/></main>
+  </div>
+}
