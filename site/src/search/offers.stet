@@ -22,13 +22,16 @@ pub type Kind = rebreak | extend | shift | refit | trim | delay_next | split | m
 // `leaves` is the faults that the subtitle would still have.
 pub data Offer { kind: Kind, repair: Repair, cost: Int, leaves: List<Fault> = [] }
 
-// Whether it's safe to apply unseen: it clears every fault, moves no other subtitle, and doesn't
-// take the words away while they're still being spoken.
+// Whether it's fit to apply unseen.
 pub fn Offer.is_easy(self, rules: Rules) -> Bool {
-  [it] = @repair.subtitles else return false
-  @repair.shape == :whole
-    and @leaves.is_empty()
-    and it.span.end >= it.spoken.end - rules.limits.drift
+  moves_only_itself = @repair.shape == :whole and @repair.subtitles.size == 1
+  moves_only_itself and @leaves.is_empty() and not @cuts_speech_short(rules)
+}
+
+// Whether it takes the words away well before the time that they came with.
+pub fn Offer.cuts_speech_short(self, rules: Rules) -> Bool {
+  it = @repair.subtitles[@repair.at - @repair.from]
+  @repair.shape == :whole and it.span.end < it.spoken.end - rules.limits.drift
 }
 
 // The workable repairs for the subtitle at `index`, gentlest first.

@@ -1,0 +1,48 @@
+import ../rules/fixtures { one_second, script, two_seconds }
+import ../time/frames { Frame }
+
+// Each offer's title, effects and cautions.
+fn told(rows: [(Int, Int, Str)], index: Size, cuts: List<Frame> = []) -> List<List<Text>> {
+  (episode, rules) = (script(rows), Rules { cuts })
+  found = offers.offers(episode, index, rules)
+  axis = scene.axis(episode, index, found, rules)
+  found.map(offer => {
+    blocks = scene.after(offer.repair, episode, axis, rules)
+    lines = effects(offer, blocks, episode, rules).map(it => "{it.label} {it.change}, {it.speed}")
+    [title(offer, episode, index)].list() + lines + cautions(offer, episode, rules)
+  })
+}
+
+test "a loan that's passed along tells of each neighbor" {
+  rows = [(100, 146, two_seconds), (148, 173, one_second), (175, 225, one_second)]
+  expect told(rows, 0, cuts: [100])[0] == [
+    "Extend, borrowing from #2 and #3",
+    "1 ends 4 frames later, 18.5 → 17.0 cps",
+    "2 moves 4 frames later, 17.0 cps",
+    "3 starts 4 frames later, 8.5 → 9.3 cps",
+  ]
+}
+
+test "a merge owns up to not knowing the speakers" {
+  merges = told([(100, 150, "Who's there?"), (152, 162, "Me.")], 1)
+    .filter(it => it[0].starts_with("Merge"))
+  expect merges == [
+    [
+      "Merge with #1",
+      "1+2 shows for 62 frames, 7.7 cps",
+      "The file doesn't say who speaks, so these are marked as different speakers.",
+    ],
+  ]
+}
+
+test "a deep trim and a partial repair each carry a caution" {
+  expect told([(0, 300, "Hello.")], 0)[0][2] == "Check that nobody is still speaking when it goes."
+  expect told([(100, 130, "If he comes, tell him that the boat has gone.")], 0, cuts: [100, 130])
+    == [
+      [
+        "Break the lines afresh",
+        "1 keeps its times, 37.5 → 36.7 cps",
+        "Stays in the queue: too fast.",
+      ],
+    ]
+}
