@@ -1,5 +1,7 @@
 // Subtitles Too Fast to Read: a queue of subtitle faults, each with the repairs that would work.
 import widgets/dialog
+import widgets/toasts
+import widgets/tooltips
 import ./page/desk
 import ./page/setup { Setup }
 import ./page/workbench { Workbench }
@@ -8,5 +10,7 @@ view Page() {
   <div class="app dark">
     if desk.current is some(job) { <Workbench job={job}/> } else { <Setup/> }
     <dialog.ConfirmDialog/>
+    <toasts.ToastList/>
+    <tooltips.Tooltips/>
   </div>
 }

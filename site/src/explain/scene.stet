@@ -14,7 +14,21 @@ const most_seconds_after = 35
 pub type Role = subject | lender | bystander
 
 // `was` is the time that these words had before the repair.
-pub data Block { key label: Text, subtitle: Subtitle, was: Span, role: Role, is_faulty: Bool }
+pub data Block {
+  key label: Text,
+  subtitle: Subtitle,
+  was: Span,
+  role: Role,
+  is_half: Bool,
+  is_faulty: Bool,
+}
+
+pub fn Block.gained(self) -> List<Span> { outside(@subtitle.span, @was) }
+
+// What one half of a split doesn't have, the other does, so neither has given anything up.
+pub fn Block.given_up(self) -> List<Span> {
+  if @is_half { [] } else { outside(@was, @subtitle.span) }
+}
 
 // The frames that all of an offender's timelines cover, so that they line up with each other.
 pub fn axis(episode: [Subtitle], index: Size, offers: [Offer], rules: Rules) -> Span {
@@ -56,6 +70,7 @@ pub fn after(repair: Repair, episode: [Subtitle], axis: Span, rules: Rules) -> L
       subtitle: copy stretch[index - from],
       was: former_span(repair, index, episode),
       role: role(repair, index),
+      is_half: repair.shape == :split and repair.is_subject(index),
       is_faulty: not findings(stretch, index - from, rules).is_empty(),
     })
   }
@@ -111,7 +126,7 @@ fn sliver(span: Span, cut: Frame, rules: Rules) -> Span? {
 }
 
 // The parts of `span` that lie outside `other`.
-pub fn outside(span: Span, other: Span) -> List<Span> {
+fn outside(span: Span, other: Span) -> List<Span> {
   var parts = List<Span>()
   if span.start < other.start {
     parts.push(Span { start: span.start, end: min(other.start, span.end) })

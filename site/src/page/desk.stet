@@ -1,31 +1,82 @@
 // The page's state: the job, which is kept in the browser, and where the editor is in it.
 import json { Json }
 import storage
+import extra/undo
 import ../rules/job { Issue, Job }
+import ../rules/repair { Repair }
 
 data Saved { job: Job? = none }
 Saved is Json
 
-live saved = storage.slot("job", Saved {}, area: :unsent)
+// Undo would erase another tab's work, so it starts afresh when that arrives.
+live saved = storage.slot("job", Saved {}, area: :unsent, on.outside_change: @history.clear())
 
 pub live current = @saved.value.job
 pub live issues: List<Issue> = @current?.issues() else []
 pub live open_issues = @issues.filter(it => it.waiver is none)
 pub live waived_issues = @issues.filter(it => it.waiver is not none)
 
-// The position in the episode that the editor has reached.
-var position: Size = 0
+// The editor has either picked a subtitle, or is working on from one.
+type Cursor = picked(Size) | onward(Size)
+var cursor = Cursor.onward(0)
 
-// The issue at that position, or else the next open one, going round to the start.
-pub live selected: Issue? = @issues.first_where(it => it.index == @position and it.waiver is none)
-  else @open_issues.first_where(it => it.index > @position)
-  else @open_issues.first()
+pub live selected: Issue? = match @cursor {
+  :picked(index) => copy @issues.first_where(it => it.index == index) else next_open(index)
+  :onward(index) => next_open(index)
+}
 
-pub fn select(index: Size) { @position = index }
+fn next_open(from: Size) -> Issue? {
+  copy (@open_issues.first_where(it => it.index >= from) else @open_issues.first())
+}
+
+pub fn select(index: Size) { @cursor = :picked(index) }
 
 pub fn begin(take job: Job) {
   @saved.set(Saved { job })
-  @position = 0
+  @history.clear()
+  @cursor = :onward(0)
 }
 
-pub fn close() { @saved.set(Saved {}) }
+pub fn close() {
+  @saved.set(Saved {})
+  @history.clear()
+}
+
+// Undo also goes back to the subtitle that was being looked at.
+data Checkpoint { job: Job, cursor: Cursor }
+var history = undo.History<Checkpoint>.new(max_steps: 100)
+
+pub live can_undo = @history.can_undo()
+pub live can_redo = @history.can_redo()
+
+fn checkpoint() -> Checkpoint? {
+  Checkpoint { job: try @current, cursor: :picked(@selected?.index else 0) }
+}
+
+fn restore(take point: Checkpoint) {
+  @saved.set(Saved { job: point.job })
+  @cursor = point.cursor
+}
+
+pub fn step_back() {
+  var point = checkpoint() else return
+  if @history.undo(edit point) { restore(point) }
+}
+
+pub fn step_forward() {
+  var point = checkpoint() else return
+  if @history.redo(edit point) { restore(point) }
+}
+
+// Saves a changed job as one step, and goes on to the first open issue at `next` or after it.
+fn commit(take job: Job, next: Size) {
+  @history.record(checkpoint() else return)
+  restore(Checkpoint { job, cursor: :onward(next) })
+}
+
+pub fn apply(repair: Repair) -> Bool {
+  var job = @current else return false
+  if not job.apply(repair) { return false }
+  commit(job, repair.at)
+  true
+}

@@ -5,12 +5,12 @@ import ../time/timecode
 import ./desk
 
 pub view Queue(job: Job) {
-  <nav class="queue" aria-label="Faults">
+  <aside class="queue" aria-label="Faults">
     <h2>"To review " <span class="badge">"{desk.open_issues.size}"</span></h2>
     <ol id="open-issues">
       for issue in desk.open_issues { <Entry job={job} issue={issue}/> }
     </ol>
-  </nav>
+  </aside>
 }
 
 view Entry(job: Job, issue: Issue) {

@@ -13,3 +13,5 @@ pub fn queue(tab: BrowserTab) -> List<Text> {
   faults = tab.texts(css("#open-issues .faults"))
   List.filled_by(places.size, i => "{places[i]} {faults[i]}")
 }
+
+pub fn selected(tab: BrowserTab) -> Text { tab.name_of(css(".queue [aria-current=true]")) }

@@ -3,6 +3,7 @@ import icons { Icon }
 import widgets/dialog
 import ../rules/job { Job }
 import ./desk
+import ./inspector { Inspector }
 import ./queue { Queue }
 
 action ask_to_close() {
@@ -29,11 +30,32 @@ pub view Workbench(job: Job) {
         </p>
       </hgroup>
       <div class="tools">
+        <button
+          class="ghost icon"
+          aria-label="Undo"
+          data-tip="Undo"
+          disabled={not desk.can_undo}
+          on.click={desk.step_back()}
+        >
+          <Icon name={icons.undo_2}/>
+        </button>
+        <button
+          class="ghost icon"
+          aria-label="Redo"
+          data-tip="Redo"
+          disabled={not desk.can_redo}
+          on.click={desk.step_forward()}
+        >
+          <Icon name={icons.redo_2}/>
+        </button>
         <button class="ghost" on.click={ask_to_close()}>
           <Icon name={icons.file_plus}/><span>"New episode"</span>
         </button>
       </div>
     </header>
-    <main class="review"><Queue job={job}/></main>
+    <main class="review">
+      <Queue job={job}/>
+      if desk.selected is some(issue) { <Inspector key={issue.index} job={job} issue={issue}/> }
+    </main>
   </div>
 }

@@ -62,7 +62,7 @@ say is that he was really frightened.
 <v Dr. Ash>Mind the weed, it's like glass.
 
 00:01:05.000 --> 00:01:06.880
-<v Dr. Ash>The boat came in on its own, dry.
+<v Dr. Ash>The boat came in by itself, bone dry.
 
 00:01:06.960 --> 00:01:08.240
 <v Tom>That's not possible.

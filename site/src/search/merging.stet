@@ -9,7 +9,7 @@ import ./retiming
 import ./slot { Slot }
 
 // A merge changes more than a retiming does, so it starts with a handicap.
-const base_cost = 25
+const base_cost = 45
 
 pub fn propose(episode: [Subtitle], index: Size, rules: Rules) -> List<Offer> {
   [index - 1, index].filter_map(first => merge(episode, first, rules))

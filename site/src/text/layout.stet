@@ -30,12 +30,17 @@ pub fn awkwardness(words: [Word], at: Int) -> Int? {
 
   // A label stays with its words, and a dash at the start of a line would look like a new speaker.
   if before.is_label or markup.starts_with_dash(after) { return none }
-  if clinging_words.has(before.shown().lower_ascii()) { return 12 }
+  if is_clinging(before) { return 12 }
   if speakers.ends_sentence(before) { return 0 }
   if speakers.last_mark(before) is some(',' | ';' | ':') { return 1 }
+  is_first_of_sentence =
+    at > 1 and speakers.ends_sentence(words[at - 2]) and not is_clinging(words[at - 2])
+  if is_first_of_sentence { return 12 }
   if joining_words.has(before.shown().lower_ascii()) { return 9 }
   if joining_words.has(after.shown().lower_ascii()) { 3 } else { 6 }
 }
+
+fn is_clinging(word: Word) -> Bool { clinging_words.has(word.shown().lower_ascii()) }
 
 fn starts_turn(words: [Word], at: Int) -> Bool {
   words[at].speaker != words[at - 1].speaker or words[at].is_label and not words[at - 1].is_label

@@ -1,0 +1,86 @@
+import test_tabs { BrowserTab, css, open_tab }
+import ./steps { open_sample, queue, selected }
+
+with test_tabs
+
+fn titles(tab: BrowserTab) -> List<Text> { tab.texts(css(".offer h3")) }
+
+test "the first offender is explained, with each repair's effect on its neighbors" {
+  tab = open_sample()
+  expect tab.texts(css(".inspector h2")) == ["Subtitle 3 00:00:08:14 → 00:00:10:04"]
+  expect tab.texts(css(".findings li"))
+    == ["Too fast. 20.7 characters a second, against a limit of 17. It needs 9 more frames."]
+  expect titles(tab)
+    == ["Extend, borrowing from #4", "Extend, borrowing from #2", "Merge with #2", "Merge with #4"]
+  expect tab.texts(css(".offer:nth-child(1) .effects li"))
+    == ["#3 ends 9 frames later (20.7 → 16.9 cps)", "#4 starts 9 frames later (8.8 → 10.3 cps)"]
+}
+
+// Where each of a lane's boxes begins and ends, in frames, on an axis from 138 to 328.
+fn drawn(tab: BrowserTab, lane: Str, part: Str) -> List<(Int, Int)> {
+  whole = tab.bounding_box(css(lane))
+  tab.bounding_boxes(css("{lane} {part}")).map(box => {
+    [start, end] = [box.x, box.x + box.width].map(
+      x => (138.0 + (x - whole.x) / whole.width * 190.0).round().to_int_clamped(0, 999)
+    ) else panic("there are two")
+    (Int(start), Int(end))
+  })
+}
+
+test "the timelines put subtitles, cuts and borrowed time on their frames" {
+  tab = open_sample()
+  tab.resize(1360, 900)
+  now = `[aria-label="As it is"]`
+  expect drawn(tab, now, ".tile") == [(150, 212), (214, 254), (256, 316)]
+  expect drawn(tab, now, ".trouble") == [(254, 263)]
+  expect drawn(tab, now, ".cut") == [(150, 150), (325, 325)]
+  expect drawn(tab, ".ruler", ".tick")[0].0 == 150 and tab.texts(css(".tick"))[0] == "00:00:06:00"
+
+  repaired = `[aria-label="After repair 1"]`
+  expect drawn(tab, repaired, ".tile") == [(150, 212), (214, 263), (265, 316)]
+  expect drawn(tab, repaired, ".gained") == [(254, 263)]
+  expect drawn(tab, repaired, ".given") == [(256, 265)]
+  expect tab.texts(css("{now} .faulty b")) == ["#3"] and tab.count(css("{repaired} .faulty")) == 0
+  expect tab.texts(css("{repaired} .heading b")) == ["#2", "#3", "#4"]
+}
+
+test "a repair moves on to the next offender, and Undo comes back" {
+  tab = open_sample()
+  expect tab.is_disabled("Undo")
+  tab.click("Subtitle 7")
+  tab.click("Apply repair 1")
+  expect selected(tab) == "Subtitle 8" and queue(tab).size == 10
+  tab.click("Undo")
+  expect selected(tab) == "Subtitle 7" and queue(tab).size == 11
+  tab.click("Redo")
+  expect selected(tab) == "Subtitle 8" and queue(tab).size == 10
+}
+
+test "after the last offender, the queue goes round to the first" {
+  tab = open_sample()
+  tab.click("Subtitle 28")
+  tab.click("Apply repair 1")
+  expect selected(tab) == "Subtitle 3"
+}
+
+test "a double click applies one repair" {
+  tab = open_sample()
+  tab.double_click("Apply repair 1")
+  expect queue(tab).size == 10
+}
+
+test "a subtitle that's boxed in by cuts is offered nothing, and says why" {
+  tab = open_sample()
+  expect tab.count(css(".no-offers")) == 0
+  tab.click("Subtitle 16")
+  expect titles(tab).is_empty() and tab.has_text(css(".no-offers"), "No repair fits.")
+}
+
+test "two tabs share the work, and neither can undo the other's" {
+  first = open_sample()
+  first.click("Apply repair 1")
+  second = open_tab("/")
+  second.click("Apply repair 1")
+  expect queue(first).size == 9 and queue(second) == queue(first)
+  expect first.is_disabled("Undo")
+}
