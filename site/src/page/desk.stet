@@ -4,12 +4,25 @@ import storage
 import extra/undo
 import ../rules/job { Issue, Job }
 import ../rules/repair { Repair }
+import ../text/subtitle { Line }
 
 data Saved { job: Job? = none }
 Saved is Json
 
-// Undo would erase another tab's work, so it starts afresh when that arrives.
-live saved = storage.slot("job", Saved {}, area: :unsent, on.outside_change: @history.clear())
+live saved = storage.slot("job", Saved {}, area: :unsent, on.outside_change: follow_other_tab())
+
+// Undo would erase the other tab's work, and an open dialog may now be about the wrong subtitle.
+fn follow_other_tab() {
+  @history.clear()
+  dismiss()
+}
+
+// The dialog that's open.
+pub type Prompt = reword(Size) | waive(Size)
+pub var prompt: Prompt? = none
+
+pub fn ask(question: Prompt) { @prompt = question }
+pub fn dismiss() { @prompt = none }
 
 pub live current = @saved.value.job
 pub live issues: List<Issue> = @current?.issues() else []
@@ -56,6 +69,7 @@ fn checkpoint() -> Checkpoint? {
 fn restore(take point: Checkpoint) {
   @saved.set(Saved { job: point.job })
   @cursor = point.cursor
+  dismiss()
 }
 
 pub fn step_back() {
@@ -79,4 +93,22 @@ pub fn apply(repair: Repair) -> Bool {
   if not job.apply(repair) { return false }
   commit(job, repair.at)
   true
+}
+
+pub fn reword(index: Size, take lines: List<Line>) {
+  var job = @current else return
+  job.reword(index, lines)
+  commit(job, index)
+}
+
+pub fn waive(index: Size, reason: Str) {
+  var job = @current else return
+  job.waive(index, reason)
+  commit(job, index)
+}
+
+pub fn reopen(index: Size) {
+  var job = @current else return
+  job.reopen(index)
+  commit(job, index)
 }

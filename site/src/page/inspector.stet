@@ -1,4 +1,5 @@
 // One offender: what's wrong with it, where it sits, and the repairs that would work.
+import icons { Icon }
 import widgets/toasts
 import ../explain/faults_in_words { detail, headline }
 import ../explain/offers_in_words { cautions, effects, title }
@@ -47,6 +48,7 @@ pub view Inspector(job: Job, issue: Issue) {
               </li>
             }
           </ul>
+          <Choices issue={issue}/>
         </div>
       </header>
       <section class="track">
@@ -72,6 +74,23 @@ pub view Inspector(job: Job, issue: Issue) {
       </p>
     }
   </article>
+}
+
+// What the editor can do besides picking a repair.
+view Choices(issue: Issue) {
+  <div class="row choices">
+    if issue.waiver is some(reason) {
+      <p class="warning">"Waived: {reason}"</p>
+      <button on.click={desk.reopen(issue.index)}>
+        <Icon name={icons.list_restart}/>"Put back in the queue"
+      </button>
+    } else {
+      <button class.primary={@offered.is_empty()} on.click={desk.ask(:reword(issue.index))}>
+        <Icon name={icons.pencil_line}/>"Shorten the wording"
+      </button>
+      <button on.click={desk.ask(:waive(issue.index))}><Icon name={icons.flag}/>"Waive"</button>
+    }
+  </div>
 }
 
 view OfferCard(number: Int, offer: Offer, job: Job, index: Size, axis: Span) {

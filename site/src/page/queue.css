@@ -26,6 +26,7 @@ li button[aria-current="true"] { background: var(--secondary); box-shadow: inset
 .words { overflow: hidden; font-size: 0.9rem; text-overflow: ellipsis; white-space: nowrap; }
 .facts { display: flex; gap: 0.5rem; justify-content: space-between; align-items: baseline; font-size: 0.78rem; }
 .faults { color: var(--fault); }
+#waived-issues .faults { color: var(--warning); }
 .place { flex: none; color: var(--muted-foreground); font: 0.72rem var(--figures); }
 
 @media (max-width: 52rem) {

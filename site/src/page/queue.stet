@@ -10,6 +10,12 @@ pub view Queue(job: Job) {
     <ol id="open-issues">
       for issue in desk.open_issues { <Entry job={job} issue={issue}/> }
     </ol>
+    if not desk.waived_issues.is_empty() {
+      <h2>"Waived " <span class="badge">"{desk.waived_issues.size}"</span></h2>
+      <ol id="waived-issues">
+        for issue in desk.waived_issues { <Entry job={job} issue={issue}/> }
+      </ol>
+    }
   </aside>
 }
 

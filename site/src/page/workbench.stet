@@ -5,6 +5,8 @@ import ../rules/job { Job }
 import ./desk
 import ./inspector { Inspector }
 import ./queue { Queue }
+import ./reword { RewordDialog }
+import ./waive { WaiveDialog }
 
 action ask_to_close() {
   skip if running
@@ -57,5 +59,10 @@ pub view Workbench(job: Job) {
       <Queue job={job}/>
       if desk.selected is some(issue) { <Inspector key={issue.index} job={job} issue={issue}/> }
     </main>
+    match desk.prompt {
+      some(:reword(index)) => <RewordDialog job={job} index={index}/>
+      some(:waive(index)) => <WaiveDialog job={job} index={index}/>
+      none => {}
+    }
   </div>
 }

@@ -1,0 +1,56 @@
+import test_tabs { BrowserTab, css, open_tab }
+import ./steps { open_sample, queue, selected }
+
+with test_tabs
+
+fn reword(number: Int, text: Str) -> BrowserTab {
+  tab = open_sample()
+  tab.click("Subtitle {number}")
+  tab.click("Shorten the wording")
+  tab.type("Wording", text)
+  tab
+}
+
+test "the gauges follow the wording, and a subtitle that fits leaves the queue" {
+  tab = reword(16, "I suppose what I'm trying to say\nis that he was really frightened.")
+  expect tab.texts(css(".figure"))
+    == ["65 of 51 characters", "32 of 37 characters", "33 of 37 characters"]
+  expect tab.texts(css(".over .figure")) == ["65 of 51 characters"]
+  expect tab.texts(css(".verdict"))
+    == ["21.7 characters a second. Not there yet (too fast), and no repair clears it."]
+  tab.type("Wording", "I suppose he was really frightened.")
+  expect tab.texts(css(".verdict")) == ["11.7 characters a second. Within the limits."]
+  tab.click("Save wording")
+  expect selected(tab) == "Subtitle 20" and queue(tab).size == 10
+}
+
+test "a wording that needs a repair too stays selected, and gets the promised repair" {
+  tab = reword(27, "It's the last time anyone\ncould walk to the island.")
+  expect tab.has_text(css(".verdict"), "but a repair can do the rest.")
+  tab.press_in("Wording", "ctrl+enter")
+  expect selected(tab) == "Subtitle 27"
+  tab.click("Apply repair 1")
+  expect selected(tab) == "Subtitle 28"
+}
+
+test "wording that's empty, unwritable or unchanged can't be saved" {
+  tab = reword(3, each(" ", "a --> b", "Since the tide  turned. Six hours. "))
+  expect tab.is_disabled("Save wording")
+  tab.press_in("Wording", "ctrl+enter")
+  tab.click("Cancel")
+  expect tab.is_disabled("Undo")
+}
+
+test "a canceled wording is forgotten" {
+  tab = reword(3, "Six hours.")
+  tab.press("escape")
+  tab.click("Shorten the wording")
+  expect tab.value("Wording") == "Since the tide turned. Six hours."
+}
+
+test "a dialog closes if another tab renumbers the subtitles under it" {
+  tab = reword(16, "He was frightened.")
+  other = open_tab("/")
+  other.click("Apply repair 3")
+  expect tab.count(css("dialog")) == 0
+}
