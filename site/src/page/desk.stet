@@ -17,6 +17,15 @@ fn follow_other_tab() {
   dismiss()
 }
 
+pub table Stage | label: Str {
+  review        | "Review"
+  deliver       | "Deliver"
+}
+
+pub var stage = Stage.review
+
+pub fn go_to(next: Stage) { @stage = next }
+
 // The dialog that's open.
 pub type Prompt = reword(Size) | waive(Size)
 pub var prompt: Prompt? = none
@@ -48,6 +57,7 @@ pub fn begin(take job: Job) {
   @saved.set(Saved { job })
   @history.clear()
   @cursor = :onward(0)
+  @stage = :review
 }
 
 pub fn close() {

@@ -37,9 +37,7 @@ pub view Inspector(job: Job, issue: Issue) {
         <div class="diagnosis">
           <h2>
             "Subtitle {issue.index + 1} "
-            <small>
-              "{timecode.write(it.span.start, job.rules.rate)} → {timecode.write(it.span.end, job.rules.rate)}"
-            </small>
+            <small>{timecode.write_span(it.span, job.rules.rate)}</small>
           </h2>
           <ul class="findings">
             for finding in issue.findings key finding.fault {

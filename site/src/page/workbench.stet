@@ -1,7 +1,9 @@
 // The frame around an episode that's under review.
 import icons { Icon }
 import widgets/dialog
+import widgets/tabs
 import ../rules/job { Job }
+import ./delivery { Delivery }
 import ./desk
 import ./inspector { Inspector }
 import ./queue { Queue }
@@ -31,6 +33,15 @@ pub view Workbench(job: Job) {
           "{job.subtitles.size.with_noun("subtitle", "subtitles")} · {job.rules.cuts.size.with_noun("cut", "cuts")} · {job.rules.rate.label} fps"
         </p>
       </hgroup>
+      <tabs.Tabs
+        id="stages"
+        aria-label="Stage"
+        items={desk.Stage.all}
+        selected={desk.stage}
+        on.select={desk.go_to(value)}
+      >
+        view label(it) { {it.label} }
+      </tabs.Tabs>
       <div class="tools">
         <button
           class="ghost icon"
@@ -55,14 +66,32 @@ pub view Workbench(job: Job) {
         </button>
       </div>
     </header>
-    <main class="review">
-      <Queue job={job}/>
-      if desk.selected is some(issue) { <Inspector key={issue.index} job={job} issue={issue}/> }
-    </main>
+    <tabs.Panel id="stages" class="stage">
+      match desk.stage {
+        :review => <Review job={job}/>
+        :deliver => <Delivery job={job}/>
+      }
+    </tabs.Panel>
     match desk.prompt {
       some(:reword(index)) => <RewordDialog job={job} index={index}/>
       some(:waive(index)) => <WaiveDialog job={job} index={index}/>
       none => {}
     }
   </div>
+}
+
+view Review(job: Job) {
+  <main class="review">
+    <Queue job={job}/>
+    if desk.selected is some(issue) {
+      <Inspector key={issue.index} job={job} issue={issue}/>
+    } else {
+      <section class="all-clear">
+        <Icon name={icons.circle_check_big}/>
+        <h2>"The queue is empty"</h2>
+        <p class="muted">"Every subtitle is within the limits, or waived with a reason."</p>
+        <button class="primary" on.click={desk.go_to(:deliver)}>"Go to delivery"</button>
+      </section>
+    }
+  </main>
 }

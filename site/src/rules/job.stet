@@ -4,7 +4,8 @@ import json { Json }
 import ../search/offers { Offer, offers }
 import ../text/subtitle { Line, Subtitle }
 import ../text/subtitle_file { Format, SubtitleFile }
-import ../time/frames { Frame }
+import ../time/frames { Frame, Rate }
+import ../time/timecode
 import ./faults { Fault, Finding, Waiver, excess_at, findings }
 import ./limits { Limits, Rules }
 import ./promises
@@ -15,7 +16,7 @@ pub type Job {
   pub readonly format: Format,
   pub readonly rules: Rules,
   pub readonly subtitles: List<Subtitle>,
-  // The file as it came, to compare with at the end.
+  // The transcript as it came, to compare with at the end.
   pub readonly original: Text,
   pub readonly repair_count: Int = 0,
   pub readonly rewording_count: Int = 0,
@@ -25,8 +26,8 @@ pub type Job {
 pub Job is Json
 
 pub fn Job.new(title: Str, take file: SubtitleFile, rules: Rules) -> Job {
-  original = subtitle_file.write(file.subtitles, file.format, rules.rate)
   file.subtitles.sort_by(it => it.span.start)
+  original = transcribe(file.subtitles, rules.rate)
   Job { title, format: file.format, rules, subtitles: file.subtitles, original }
 }
 
@@ -142,3 +143,12 @@ pub fn Job.issue_at(self, index: Size) -> Issue? {
 }
 
 pub fn Job.corrected_file(self) -> Text { subtitle_file.write(@subtitles, @format, @rules.rate) }
+
+// The times and words alone. It has no numbers, since one split would change all that follow.
+pub fn Job.transcript(self) -> Text { transcribe(@subtitles, @rules.rate) }
+
+fn transcribe(subtitles: [Subtitle], rate: Rate) -> Text {
+  subtitles
+    .map(it => "{timecode.write_span(it.span, rate)}\n{it.shown(line_break: "\n")}\n")
+    .join("\n")
+}

@@ -1,6 +1,6 @@
 // Times as people and files write them: timecodes such as 00:01:02:12, and clock times such as
 // 00:01:02,480.
-import ./frames { Frame, Milliseconds, Rate }
+import ./frames { Frame, Milliseconds, Rate, Span }
 
 // Drop-frame timecode keeps up with the clock by skipping the numbers 00 and 01 at the start of
 // each minute, except for every tenth minute.
@@ -13,6 +13,10 @@ pub fn write(frame: Frame, rate: Rate) -> Text {
   count = if is_drop_frame { frame + numbers_skipped_before(frame) } else { frame }
   separator = if is_drop_frame { ";" } else { ":" }
   "{clock_face(count / rate.nominal)}{separator}{(count % rate.nominal).zero_pad(2)}"
+}
+
+pub fn write_span(span: Span, rate: Rate) -> Text {
+  "{write(span.start, rate)} → {write(span.end, rate)}"
 }
 
 // Writes a frame as a subtitle file does, with `mark` before the milliseconds.
