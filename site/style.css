@@ -13,3 +13,6 @@
 }
 
 .app { min-height: 100dvh; }
+
+/* In their usual corner, toasts would cover the Apply buttons. */
+.toasts { --toasts-inset: auto auto 0.75rem 0.75rem; max-width: 18.5rem; }

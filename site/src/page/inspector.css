@@ -2,9 +2,9 @@
 
 .present { padding: 1rem 0 0.75rem; background: var(--background); }
 .present > header { display: flex; flex-wrap: wrap; gap: 0.75rem 1.5rem; margin-bottom: 0.6rem; }
-.diagnosis { display: grid; flex: 1 1 18rem; gap: 0.5rem; align-content: start; }
+.diagnosis { display: flex; flex: 1 1 18rem; flex-direction: column; gap: 0.5rem; }
 
-.choices { --gap: 0.5rem; }
+.choices { --gap: 0.5rem; margin-top: auto; }
 
 h2 { font-size: 1.25rem; }
 h2 small { margin-left: 0.4rem; font: 0.8rem var(--figures); white-space: nowrap; }

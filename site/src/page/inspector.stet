@@ -3,13 +3,14 @@ import icons { Icon }
 import widgets/toasts
 import ../explain/faults_in_words { detail, headline }
 import ../explain/offers_in_words { cautions, effects, title }
-import ../explain/scene
+import ../explain/scene { Block }
 import ../rules/job { Issue, Job }
 import ../search/offers { Offer }
 import ../time/frames { Span }
 import ../time/timecode
 import ./desk
 import ./timeline { Lane, Ruler }
+import ./monitor { Monitor, PlayButton }
 
 pub live offered: List<Offer> = if desk.current is some(job)
     and desk.selected is some(issue)
@@ -27,56 +28,82 @@ pub fn apply_offer(number: Int) {
   if desk.apply(offer.repair) { toasts.show(summary, kind: :success, duration: 3s) }
 }
 
+// What one of the timelines shows. Lane 0 is the episode as it is.
+fn lane_blocks(job: Job, index: Size, lane: Int, axis: Span) -> List<Block> {
+  offer = @offered.get(lane - 1) else return scene.as_it_is(job.subtitles, index, axis, job.rules)
+  scene.after(offer.repair, job.subtitles, axis, job.rules)
+}
+
 pub view Inspector(job: Job, issue: Issue) {
-  it = job.subtitles.get(issue.index) else return
-  axis = scene.axis(job.subtitles, issue.index, @offered, job.rules)
+  live axis = scene.axis(job.subtitles, issue.index, @offered, job.rules)
+  live watched_lane = monitor.playhead?.lane else 0
+  live watched = lane_blocks(job, issue.index, @watched_lane, @axis).map(it => copy it.subtitle)
+
+  task stop_playing_what_has_changed {
+    restart on @offered, @axis
+
+    monitor.stop()
+  }
 
   <article class="inspector">
     <div class="present">
       <header>
-        <div class="diagnosis">
-          <h2>
-            "Subtitle {issue.index + 1} "
-            <small>{timecode.write_span(it.span, job.rules.rate)}</small>
-          </h2>
-          <ul class="findings">
-            for finding in issue.findings key finding.fault {
-              <li>
-                <strong>"{headline(finding, job.rules)}. "</strong>{detail(finding, it, job.rules)}
-              </li>
-            }
-          </ul>
-          <Choices issue={issue}/>
-        </div>
+        <Monitor
+          subtitles={@watched}
+          frame={monitor.playhead?.frame else job.subtitles[issue.index].span.start}
+          caption={if @watched_lane == 0 { "As it is" } else { "Repair {@watched_lane}" }}
+          rules={job.rules}
+        />
+        <Diagnosis job={job} issue={issue} axis={@axis}/>
       </header>
       <section class="track">
-        <Ruler axis={axis} rules={job.rules}/>
+        <Ruler axis={@axis} rules={job.rules}/>
         <Lane
           label="As it is"
-          blocks={scene.as_it_is(job.subtitles, issue.index, axis, job.rules)}
+          blocks={lane_blocks(job, issue.index, 0, @axis)}
           trouble={scene.trouble(job.subtitles, issue.index, job.rules)}
-          axis={axis}
+          playhead={monitor.frame_in(0)}
+          axis={@axis}
           rules={job.rules}
         />
       </section>
     </div>
     <ol class="offers" aria-label="Repairs">
       for position, offer in @offered key position {
-        <OfferCard number={position + 1} offer={offer} job={job} index={issue.index} axis={axis}/>
+        <OfferCard number={position + 1} offer={offer} job={job} index={issue.index} axis={@axis}/>
       }
     </ol>
     if @offered.is_empty() and issue.waiver is none {
       <p class="no-offers">
         <strong>"No repair fits. "</strong>
-        "There isn't room without crossing a cut, harming a neighbor or leaving the speech. Shorten the wording, or waive it."
+        "None was found that keeps to the limits, the cuts and the speech without harming a neighbor. Shorten the wording, or waive it."
       </p>
     }
   </article>
 }
 
+view Diagnosis(job: Job, issue: Issue, axis: Span) {
+  it = job.subtitles[issue.index]
+
+  <div class="diagnosis">
+    <h2>
+      "Subtitle {issue.index + 1} " <small>{timecode.write_span(it.span, job.rules.rate)}</small>
+    </h2>
+    <ul class="findings">
+      for finding in issue.findings key finding.fault {
+        <li><strong>"{headline(finding, job.rules)}. "</strong>{detail(finding, it, job.rules)}</li>
+      }
+    </ul>
+    <Choices issue={issue}>
+      <PlayButton lane={0} what="it as it is" axis={axis} rate={job.rules.rate}/>
+    </Choices>
+  </div>
+}
+
 // What the editor can do besides picking a repair.
-view Choices(issue: Issue) {
+view Choices(issue: Issue, children: view()) {
   <div class="row choices">
+    children()
     if issue.waiver is some(reason) {
       <p class="warning">"Waived: {reason}"</p>
       <button on.click={desk.reopen(issue.index)}>
@@ -92,12 +119,19 @@ view Choices(issue: Issue) {
 }
 
 view OfferCard(number: Int, offer: Offer, job: Job, index: Size, axis: Span) {
-  blocks = scene.after(offer.repair, job.subtitles, axis, job.rules)
+  live blocks = scene.after(offer.repair, job.subtitles, axis, job.rules)
 
   <li class="offer">
     <header>
       <kbd>"{number}"</kbd>
       <h3>{title(offer, job.subtitles, index)}</h3>
+      <PlayButton
+        class="ghost small"
+        lane={number}
+        what="repair {number}"
+        axis={axis}
+        rate={job.rules.rate}
+      />
       // The next offender takes this one's place at once, so a double click mustn't repair it
       // unseen.
       <button
@@ -109,9 +143,15 @@ view OfferCard(number: Int, offer: Offer, job: Job, index: Size, axis: Span) {
         "Apply"
       </button>
     </header>
-    <Lane label="After repair {number}" blocks={blocks} axis={axis} rules={job.rules}/>
+    <Lane
+      label="After repair {number}"
+      blocks={@blocks}
+      playhead={monitor.frame_in(number)}
+      axis={axis}
+      rules={job.rules}
+    />
     <ul class="effects">
-      for effect in effects(offer, blocks, job.subtitles, job.rules) {
+      for effect in effects(offer, @blocks, job.subtitles, job.rules) {
         <li class.own={effect.is_subject}>
           <b>"#{effect.label}"</b>" {effect.change} "<span>"({effect.speed})"</span>
         </li>

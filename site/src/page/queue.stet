@@ -3,9 +3,11 @@ import ../explain/faults_in_words { headline }
 import ../rules/job { Issue, Job }
 import ../time/timecode
 import ./desk
+import ./overview { Overview }
 
 pub view Queue(job: Job) {
   <aside class="queue" aria-label="Faults">
+    <Overview job={job}/>
     <h2>"To review " <span class="badge">"{desk.open_issues.size}"</span></h2>
     <ol id="open-issues">
       for issue in desk.open_issues { <Entry job={job} issue={issue}/> }

@@ -1,4 +1,5 @@
-form { width: min(32rem, 100%); max-width: none; }
+.reword { width: min(36rem, calc(100vw - 2rem)); max-width: none; }
+form { max-width: none; }
 .was { overflow-wrap: anywhere; }
 
 textarea { min-height: 5.5rem; background: #000; color: #fff; font-size: 1.2rem; text-align: center; }

@@ -34,7 +34,7 @@ pub view RewordDialog(job: Job, index: Size) {
     toasts.show("#{index + 1}: Reworded.", kind: :success, duration: 3s)
   }
 
-  <dialog.AlertDialog aria-label="Shorten the wording" on.close={desk.dismiss()}>
+  <dialog.AlertDialog class="reword" aria-label="Shorten the wording" on.close={desk.dismiss()}>
     <form on.submit={save()}>
       <h2>"Shorten subtitle {index + 1}"</h2>
       <p class="muted was">"It says: {job.subtitles[index].shown()}"</p>

@@ -16,6 +16,7 @@
 .lane > div { position: absolute; }
 
 .cut { z-index: 3; top: 0; bottom: 0; width: 2px; margin-left: -1px; background: var(--cut); }
+.playhead { z-index: 4; top: 0; bottom: 0; width: 2px; background: var(--primary); box-shadow: 0 0 8px var(--primary); }
 
 .tile {
   top: 0.5rem;

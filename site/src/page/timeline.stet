@@ -3,7 +3,7 @@ import icons { Icon }
 import ../explain/faults_in_words { speed_of }
 import ../explain/scene { Block }
 import ../rules/limits { Rules }
-import ../time/frames { Span }
+import ../time/frames { Frame, Span }
 import ../time/timecode
 
 const most_ticks = 7
@@ -45,7 +45,14 @@ pub view Ruler(axis: Span, rules: Rules) {
 }
 
 // `trouble` is the frames to mark in red.
-pub view Lane(label: Str, blocks: [Block], axis: Span, rules: Rules, trouble: [Span] = []) {
+pub view Lane(
+  label: Str,
+  blocks: [Block],
+  axis: Span,
+  rules: Rules,
+  trouble: [Span] = [],
+  playhead: Frame? = none,
+) {
   <div class="lane" role="img" aria-label={label}>
     for block in blocks { <Tile block={block} axis={axis} rules={rules}/> }
     for block in blocks {
@@ -57,6 +64,9 @@ pub view Lane(label: Str, blocks: [Block], axis: Span, rules: Rules, trouble: [S
     for i, part in trouble key i { <Band class="trouble" span={part} axis={axis}/> }
     for cut in rules.cuts.filter(it => axis.crosses(it)) {
       <div class="cut" style.left="{percent(cut, axis)}%"></div>
+    }
+    if playhead is some(frame) {
+      <div class="playhead" style.left="{percent(frame, axis)}%"></div>
     }
   </div>
 }

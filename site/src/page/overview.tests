@@ -1,0 +1,26 @@
+import test_tabs { css }
+import ./steps { open_sample, selected }
+
+with test_tabs
+
+test "each subtitle has a bar, whose height is its speed and whose color is its state" {
+  tab = open_sample()
+  tab.click("Waive")
+  tab.click("Song lyric")
+  tab.click("Add to exceptions")
+  expect ["sound", "open", "waived"].map(state => tab.count(css(".overview .{state}")))
+    == [18, 10, 1]
+
+  // The third subtitle runs at 20.7, and the limit of 17 is at 60.
+  expect tab.attribute(css(".overview .waived"), "x") == "2.1"
+  expect tab.attribute(css(".overview .waived"), "height") == "73"
+  expect tab.attribute(css(".overview .here"), "x") == "4"
+}
+
+test "a click goes to the nearest offender" {
+  tab = open_sample()
+  tab.point_at(css(".overview svg"), 16.5, 20.0)
+  tab.pointer_down()
+  tab.pointer_up()
+  expect selected(tab) == "Subtitle 16"
+}
