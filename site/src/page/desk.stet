@@ -3,8 +3,10 @@ import json { Json }
 import storage
 import extra/undo
 import ../rules/job { Issue, Job }
+import ../rules/limits { Limits }
 import ../rules/repair { Repair }
 import ../text/subtitle { Line }
+import ../time/frames { Frame }
 
 data Saved { job: Job? = none }
 Saved is Json
@@ -27,7 +29,7 @@ pub var stage = Stage.review
 pub fn go_to(next: Stage) { @stage = next }
 
 // The dialog that's open.
-pub type Prompt = reword(Size) | waive(Size)
+pub type Prompt = reword(Size) | waive(Size) | rules
 pub var prompt: Prompt? = none
 
 pub fn ask(question: Prompt) { @prompt = question }
@@ -121,4 +123,11 @@ pub fn reopen(index: Size) {
   var job = @current else return
   job.reopen(index)
   commit(job, index)
+}
+
+pub fn set_rules(limits: Limits, cuts: [Frame]) {
+  var job = @current else return
+  if limits == job.rules.limits and cuts == job.rules.cuts { return dismiss() }
+  job.set_rules(limits, cuts)
+  commit(job, 0)
 }

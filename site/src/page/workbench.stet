@@ -8,6 +8,7 @@ import ./desk
 import ./inspector { Inspector }
 import ./queue { Queue }
 import ./reword { RewordDialog }
+import ./rules_dialog { RulesDialog }
 import ./waive { WaiveDialog }
 
 action ask_to_close() {
@@ -61,6 +62,9 @@ pub view Workbench(job: Job) {
         >
           <Icon name={icons.redo_2}/>
         </button>
+        <button class="ghost" on.click={desk.ask(:rules)}>
+          <Icon name={icons.sliders_horizontal}/><span>"Limits and cuts"</span>
+        </button>
         <button class="ghost" on.click={ask_to_close()}>
           <Icon name={icons.file_plus}/><span>"New episode"</span>
         </button>
@@ -75,6 +79,7 @@ pub view Workbench(job: Job) {
     match desk.prompt {
       some(:reword(index)) => <RewordDialog job={job} index={index}/>
       some(:waive(index)) => <WaiveDialog job={job} index={index}/>
+      some(:rules) => <RulesDialog job={job}/>
       none => {}
     }
   </div>
