@@ -3,11 +3,12 @@ import widgets/dialog
 import widgets/toasts
 import widgets/tooltips
 import ./page/desk
+import ./page/keys
 import ./page/setup { Setup }
 import ./page/workbench { Workbench }
 
 view Page() {
-  <div class="app dark">
+  <div class="app dark" on.keydown={keys.press(event)}>
     if desk.current is some(job) { <Workbench job={job}/> } else { <Setup/> }
     <dialog.ConfirmDialog/>
     <toasts.ToastList/>

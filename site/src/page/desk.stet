@@ -29,7 +29,7 @@ pub var stage = Stage.review
 pub fn go_to(next: Stage) { @stage = next }
 
 // The dialog that's open.
-pub type Prompt = reword(Size) | waive(Size) | rules
+pub type Prompt = reword(Size) | waive(Size) | rules | keys
 pub var prompt: Prompt? = none
 
 pub fn ask(question: Prompt) { @prompt = question }
@@ -54,6 +54,18 @@ fn next_open(from: Size) -> Issue? {
 }
 
 pub fn select(index: Size) { @cursor = :picked(index) }
+
+pub fn select_next() {
+  here = @selected?.index else return
+  select((next_open(here + 1) else return).index)
+}
+
+pub fn select_previous() {
+  here = @selected?.index else return
+  select(
+    (@open_issues.last_where(it => it.index < here) else @open_issues.last() else return).index
+  )
+}
 
 pub fn begin(take job: Job) {
   @saved.set(Saved { job })
@@ -105,6 +117,14 @@ pub fn apply(repair: Repair) -> Bool {
   if not job.apply(repair) { return false }
   commit(job, repair.at)
   true
+}
+
+// Returns how many there were.
+pub fn apply_easy_repairs() -> Int {
+  var job = @current else return 0
+  count = job.apply_easy_repairs()
+  if count > 0 { commit(job, 0) }
+  count
 }
 
 pub fn reword(index: Size, take lines: List<Line>) {

@@ -28,6 +28,12 @@ pub fn apply_offer(number: Int) {
   if desk.apply(offer.repair) { toasts.show(summary, kind: :success, duration: 3s) }
 }
 
+pub fn play_as_it_is() {
+  job = desk.current else return
+  issue = desk.selected else return
+  monitor.toggle(0, scene.axis(job.subtitles, issue.index, @offered, job.rules), job.rules.rate)
+}
+
 // What one of the timelines shows. Lane 0 is the episode as it is.
 fn lane_blocks(job: Job, index: Size, lane: Int, axis: Span) -> List<Block> {
   offer = @offered.get(lane - 1) else return scene.as_it_is(job.subtitles, index, axis, job.rules)

@@ -6,6 +6,7 @@
   background: var(--sidebar);
 }
 
+header { display: flex; justify-content: space-between; align-items: center; padding-right: 0.5rem; }
 h2 { margin: 0; display: flex; gap: 0.5rem; align-items: center; padding: 0.6rem 0.5rem; font-size: 0.9rem; }
 ol { display: grid; grid-template-columns: minmax(0, 1fr); gap: 2px; margin: 0; padding: 0; list-style: none; }
 li { margin: 0; }

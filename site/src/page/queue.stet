@@ -1,14 +1,44 @@
 // The list of subtitles that break the limits.
+import icons { Icon }
+import widgets/toasts
 import ../explain/faults_in_words { headline }
 import ../rules/job { Issue, Job }
 import ../time/timecode
 import ./desk
 import ./overview { Overview }
 
+fn fix_easy_ones() {
+  count = desk.apply_easy_repairs()
+  if count == 0 {
+    toasts.show("There are no easy ones. The rest need your decision.")
+  } else {
+    toasts.show(
+      "Repaired {count.with_noun("subtitle", "subtitles")} without moving a neighbor.",
+      kind: :success,
+    )
+  }
+}
+
 pub view Queue(job: Job) {
+  task keep_selection_in_sight {
+    restart on desk.selected?.index
+
+    if desk.selected is some(issue) { Window.scroll_into_view("issue-{issue.index}") }
+  }
+
   <aside class="queue" aria-label="Faults">
     <Overview job={job}/>
-    <h2>"To review " <span class="badge">"{desk.open_issues.size}"</span></h2>
+    <header>
+      <h2>"To review " <span class="badge">"{desk.open_issues.size}"</span></h2>
+      <button
+        class="small"
+        data-tip="Applies each repair that clears a subtitle without moving another"
+        disabled={desk.open_issues.is_empty()}
+        on.click={fix_easy_ones()}
+      >
+        <Icon name={icons.wand_sparkles}/>"Fix the easy ones"
+      </button>
+    </header>
     <ol id="open-issues">
       for issue in desk.open_issues { <Entry job={job} issue={issue}/> }
     </ol>
@@ -24,7 +54,7 @@ pub view Queue(job: Job) {
 view Entry(job: Job, issue: Issue) {
   it = job.subtitles.get(issue.index) else return
 
-  <li>
+  <li id="issue-{issue.index}">
     <button
       class="plain"
       aria-label="Subtitle {issue.index + 1}"

@@ -6,6 +6,7 @@ import ../rules/job { Job }
 import ./delivery { Delivery }
 import ./desk
 import ./inspector { Inspector }
+import ./keys { KeysDialog }
 import ./queue { Queue }
 import ./reword { RewordDialog }
 import ./rules_dialog { RulesDialog }
@@ -62,6 +63,14 @@ pub view Workbench(job: Job) {
         >
           <Icon name={icons.redo_2}/>
         </button>
+        <button
+          class="ghost icon wide-only"
+          aria-label="Keys"
+          data-tip="Keys"
+          on.click={desk.ask(:keys)}
+        >
+          <Icon name={icons.keyboard}/>
+        </button>
         <button class="ghost" on.click={desk.ask(:rules)}>
           <Icon name={icons.sliders_horizontal}/><span>"Limits and cuts"</span>
         </button>
@@ -80,6 +89,7 @@ pub view Workbench(job: Job) {
       some(:reword(index)) => <RewordDialog job={job} index={index}/>
       some(:waive(index)) => <WaiveDialog job={job} index={index}/>
       some(:rules) => <RulesDialog job={job}/>
+      some(:keys) => <KeysDialog/>
       none => {}
     }
   </div>

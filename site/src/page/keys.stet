@@ -1,0 +1,68 @@
+// Keyboard shortcuts, so that a long queue can be worked without the mouse.
+import widgets/dialog
+import widgets/shortcuts { Command }
+import ./desk
+import ./inspector
+
+type Action = next | previous | apply(Int) | play | reword | waive | undo | redo | help
+
+var listener = shortcuts.Listener()
+
+live commands: List<Command<Action>> = if desk.current is none {
+  []
+} else {
+  @review_commands + [
+    Command { id: :undo, label: "Undo", keys: "mod+z" },
+    Command { id: :redo, label: "Redo", keys: "mod+shift+z" },
+    Command { id: :help, label: "Show these keys", keys: "?" },
+  ]
+}
+
+live review_commands: List<Command<Action>> = if desk.stage != :review {
+  []
+} else {
+  List.filled_by(inspector.offered.size, i => Command {
+    id: Action.apply(i + 1),
+    label: "Apply repair {i + 1}",
+    keys: "{i + 1}",
+  })
+    + [
+      Command { id: :next, label: "Next in the queue", keys: "j" },
+      Command { id: :previous, label: "Previous in the queue", keys: "k" },
+      Command { id: :play, label: "Play it as it is", keys: "p" },
+      Command { id: :reword, label: "Shorten the wording", keys: "s" },
+      Command { id: :waive, label: "Waive", keys: "w" },
+    ]
+}
+
+pub fn press(key: KeyEvent) {
+  action = @listener.press(key, @commands) else return
+
+  // A key that's held down mustn't run on through the queue, repairing what nobody has seen.
+  if key.repeat and action is not :next | :previous { return }
+  open_index = if desk.selected is some(issue) and issue.waiver is none {
+    some(issue.index)
+  } else {
+    none
+  }
+
+  match action {
+    :next => desk.select_next()
+    :previous => desk.select_previous()
+    :apply(number) => inspector.apply_offer(number)
+    :play => inspector.play_as_it_is()
+    :reword => desk.ask(:reword(open_index else return))
+    :waive => desk.ask(:waive(open_index else return))
+    :undo => desk.step_back()
+    :redo => desk.step_forward()
+    :help => desk.ask(:keys)
+  }
+}
+
+pub view KeysDialog() {
+  <dialog.Dialog aria-label="Keys" on.close={desk.dismiss()}>
+    <h2>"Keys"</h2>
+    <shortcuts.Sheet commands={@commands}/>
+    <footer><button on.click={desk.dismiss()}>"Close"</button></footer>
+  </dialog.Dialog>
+}

@@ -1,0 +1,25 @@
+import test_tabs { css }
+import ./steps { open_sample, queue }
+
+with test_tabs
+
+test "the easy faults are fixed in one step, which leaves those that need a decision" {
+  tab = open_sample()
+  tab.click("Fix the easy ones")
+  expect tab.is_visible("Repaired 5 subtitles without moving a neighbor.")
+  expect queue(tab).map(entry => Text(entry.cut(' ').0))
+    == ["#3", "#14", "#16", "#20", "#27", "#28"]
+
+  tab.click("Fix the easy ones")
+  expect tab.is_visible("There are no easy ones. The rest need your decision.")
+  tab.click("Undo")
+  expect queue(tab).size == 11 and tab.is_disabled("Undo")
+}
+
+test "the queue scrolls to keep the selected subtitle in sight" {
+  tab = open_sample()
+  tab.resize(1200, 500)
+  tab.press("k")
+  entry = tab.bounding_box(css(".queue [aria-current=true]"))
+  expect entry.y + entry.height <= 501.0
+}
