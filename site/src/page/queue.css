@@ -1,10 +1,12 @@
 .queue {
-  display: block;
-  overflow-y: auto;
-  padding: 0.25rem 0.5rem 1rem;
+  display: flex;
+  flex-direction: column;
+  padding: 0.25rem 0.5rem 0;
   border-right: 1px solid var(--border);
   background: var(--sidebar);
 }
+
+.entries { flex: 1; min-height: 0; overflow-y: auto; padding-bottom: 1rem; }
 
 header { display: flex; justify-content: space-between; align-items: center; padding-right: 0.5rem; }
 h2 { margin: 0; display: flex; gap: 0.5rem; align-items: center; padding: 0.6rem 0.5rem; font-size: 0.9rem; }
@@ -31,5 +33,6 @@ li button[aria-current="true"] { background: var(--secondary); box-shadow: inset
 .place { flex: none; color: var(--muted-foreground); font: 0.72rem var(--figures); }
 
 @media (max-width: 52rem) {
-  .queue { max-height: 12.5rem; border-right: 0; border-bottom: 1px solid var(--border); }
+  .queue { border-right: 0; border-bottom: 1px solid var(--border); }
+  .entries { flex: none; max-height: 9.5rem; }
 }

@@ -39,15 +39,17 @@ pub view Queue(job: Job) {
         <Icon name={icons.wand_sparkles}/>"Fix the easy ones"
       </button>
     </header>
-    <ol id="open-issues">
-      for issue in desk.open_issues { <Entry job={job} issue={issue}/> }
-    </ol>
-    if not desk.waived_issues.is_empty() {
-      <h2>"Waived " <span class="badge">"{desk.waived_issues.size}"</span></h2>
-      <ol id="waived-issues">
-        for issue in desk.waived_issues { <Entry job={job} issue={issue}/> }
+    <div class="entries">
+      <ol id="open-issues">
+        for issue in desk.open_issues { <Entry job={job} issue={issue}/> }
       </ol>
-    }
+      if not desk.waived_issues.is_empty() {
+        <h2>"Waived " <span class="badge">"{desk.waived_issues.size}"</span></h2>
+        <ol id="waived-issues">
+          for issue in desk.waived_issues { <Entry job={job} issue={issue}/> }
+        </ol>
+      }
+    </div>
   </aside>
 }
 

@@ -8,12 +8,12 @@
 
 .hero {
   display: grid;
-  grid-template-columns: minmax(0, 5fr) minmax(0, 6fr);
+  grid-template-columns: minmax(0, 5fr) minmax(0, 7fr);
   gap: 1.5rem 3rem;
   align-items: center;
 }
 
-h1 { font-size: clamp(1.9rem, 3.2vw, 2.6rem); line-height: 1.1; letter-spacing: -0.02em; }
+h1 { font-size: clamp(1.8rem, 2.7vw, 2.3rem); line-height: 1.1; letter-spacing: -0.02em; }
 h1 em { color: var(--primary-text); }
 h2 { font-size: 1rem; }
 .hero p { margin: 0.9rem 0 1.2rem; color: var(--muted-foreground); }
@@ -43,8 +43,9 @@ footer {
   border-top: 1px solid var(--border);
 }
 
-footer label:first-child { flex: 0 1 18rem; }
-footer p { margin-left: auto; padding-bottom: 0.45rem; font-size: 0.875rem; }
+footer label { flex: 0 1 11rem; }
+footer label:first-child { flex-basis: 18rem; }
+footer p { margin: 0 0 0 auto; padding-bottom: 0.45rem; font-size: 0.875rem; }
 
 @media (max-width: 60rem) {
   .hero, form { grid-template-columns: minmax(0, 1fr); }

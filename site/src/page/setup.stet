@@ -7,6 +7,7 @@ import ../time/frames { Rate }
 import ./desk
 import ./fields { LimitFields, PasteField }
 import ./pasted
+import ./teaser { Teaser }
 
 // These outlast the screen, so that coming back to correct the frame rate doesn't mean pasting
 // again.
@@ -39,6 +40,7 @@ pub view Setup() {
           <Icon name={icons.clapperboard}/>"Try a sample episode"
         </button>
       </div>
+      <Teaser/>
     </section>
     <form on.submit={begin()}>
       <PasteField

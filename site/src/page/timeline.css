@@ -35,7 +35,18 @@
 .tile[data-role="subject"] { z-index: 1; background: #163526e6; color: #fff; box-shadow: inset 0 0 0 1.5px var(--gain); }
 .tile[data-role="subject"].faulty { background: #451f1ed9; box-shadow: inset 0 0 0 1.5px var(--fault); }
 
-.heading { display: flex; gap: 0.5rem; padding: 0.25rem 0.45rem 0.1rem; font-size: 0.68rem; white-space: nowrap; }
+/* Whatever doesn't fit wraps out of sight, so that nothing shows half cut off. */
+.heading {
+  display: flex;
+  flex-wrap: wrap;
+  gap: 0.5rem;
+  height: 1.2rem;
+  overflow: hidden;
+  padding: 0.25rem 0.2rem 0 0.45rem;
+  font-size: 0.68rem;
+  white-space: nowrap;
+}
+
 .heading span { opacity: 0.8; }
 .words { overflow: hidden; padding: 0 0.3rem 0 0.45rem; text-overflow: ellipsis; white-space: pre; }
 
@@ -49,7 +60,7 @@
   top: 0.5rem;
   bottom: 0.12rem;
   border-bottom: 0.28rem solid var(--fault);
-  background: repeating-linear-gradient(135deg, #ff7a7059 0 2px, transparent 2px 7px);
+  background: repeating-linear-gradient(135deg, #ff7a7040 0 2px, transparent 2px 7px);
 }
 
 @container (max-width: 40rem) {

@@ -25,7 +25,7 @@ pub view WaiveDialog(job: Job, index: Size) {
     <form on.submit={waive()}>
       <h2>"Waive subtitle {index + 1}"</h2>
       <p class="muted">
-        "“{job.subtitles[index].shown()}” stays as it is, and goes on the list of exceptions."
+        "“{job.subtitles[index].shown()}” goes on the list of exceptions, with your reason."
       </p>
       <label>"Reason" <input autofocus value={edit @reason}/></label>
       <div class="row">
