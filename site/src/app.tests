@@ -65,11 +65,13 @@ test "a mistake in either box is pointed out, and stops the check" {
   expect tab.is_disabled("Find the faults")
 }
 
-test "cuts that count from another start get a warning" {
+test "cuts that count from another start get a warning, and can be lined up" {
   tab = open_tab("/")
   tab.type("Subtitles", two_subtitles)
   tab.type("Picture cuts", "10:00:10:00")
   expect tab.has_text(css(".reading .warning"), "None falls among the subtitles.")
+  tab.click("Line up the hours")
+  expect tab.value("Picture cuts") == "00:00:10:00" and tab.count(css(".reading .warning")) == 0
 }
 
 test "a limit that's blank or out of range stops the check" {

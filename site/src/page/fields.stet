@@ -90,8 +90,12 @@ view Limit(name: Str, unit: Str, children: view()) {
   <label><span class="name">{name}</span> children() <small>{unit}</small></label>
 }
 
-// What a field makes of its text, as it's typed.
-pub type Reading = hint(Text) | understood(Text) | doubtful(Text) | refused(Text)
+// What a field makes of its text, as it's typed. A remedy is the text as it was probably meant.
+pub type Reading =
+  | hint(Text)
+  | understood(Text)
+  | doubtful(words: Text, remedy: Text?)
+  | refused(Text)
 
 // A box to paste into, which also takes a file. `on.opened` gives the file's name.
 pub view PasteField(name: Str, edit text: Text, example: Str, reading: Reading, on.opened: Text) {
@@ -136,7 +140,14 @@ pub view PasteField(name: Str, edit text: Text, example: Str, reading: Reading, 
         match reading {
           :hint(words) => <span class="muted">{words}</span>
           :understood(words) => <span class="success">{words}</span>
-          :doubtful(words) => <span class="warning">{words}</span>
+          :doubtful(words, remedy) => {
+            <span class="warning">"{words} "</span>
+            if remedy is some(mended) {
+              <button type="button" class="link" on.click={@text = mended}>
+                "Line up the hours"
+              </button>
+            }
+          }
           :refused(words) => <span class="danger">{words}</span>
         }
       }

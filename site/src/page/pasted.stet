@@ -41,16 +41,29 @@ pub fn read_cuts(text: Str, rate: Rate, subtitles: [Subtitle]) -> Pasted<List<Fr
 
   summary = "{frames.size.with_noun("cut", "cuts")}, {between(frames[0], last, rate)}"
 
-  // A picture's timecode often starts at 10:00:00:00, while a subtitle file starts at zero.
-  is_apart = subtitles.last() is some(final)
-    and (frames[0] > final.span.end or last < subtitles[0].span.start)
-  reading: Reading = if is_apart {
-    :doubtful("{summary} None falls among the subtitles. Do both count from the same start?")
+  reading: Reading = if are_apart(frames, subtitles) {
+    :doubtful(
+      words: "{summary} None falls among the subtitles.",
+      remedy: lined_up(text, rate, subtitles),
+    )
   } else {
     :understood(summary)
   }
 
   Pasted { value: frames, reading }
+}
+
+fn are_apart(frames: [Frame], subtitles: [Subtitle]) -> Bool {
+  last = subtitles.last() else return false
+  not frames.any(cut => subtitles[0].span.start <= cut <= last.span.end)
+}
+
+// The same cuts, counted from the hour in which the subtitles start, if that brings them together.
+fn lined_up(text: Str, rate: Rate, subtitles: [Subtitle]) -> Text? {
+  hour = try timecode.write(subtitles[0].span.start, rate).cut(':').0.to_int()
+  moved = try cuts.starting_in_hour(text, hour)
+  frames = cuts.read(moved, rate) catch _ { return none }
+  if are_apart(frames, subtitles) { none } else { moved }
 }
 
 fn between(first: Frame, last: Frame, rate: Rate) -> Text {
