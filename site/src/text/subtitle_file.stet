@@ -28,10 +28,10 @@ pub fn read(text: Str, rate: Rate) -> SubtitleFile {
   is_webvtt = source.trim_start().starts_with("WEBVTT")
   var header = List<Text>(), subtitles = List<Subtitle>()
   for block in blocks(source) {
-    first = block.lines[0]
+    first_word = block.lines[0].cut_in(ascii_set(" \t")).0
     if block.lines.any(is_timing) {
-      subtitles.push(read_subtitle(block, rate))
-    } else if is_webvtt and ["WEBVTT", "STYLE", "REGION", "NOTE"].any(it => first.starts_with(it)) {
+      subtitles.push(read_subtitle(block, rate, is_webvtt))
+    } else if is_webvtt and ["WEBVTT", "STYLE", "REGION", "NOTE"].has(first_word) {
       if subtitles.is_empty() { header.push(block.lines.map(line => Text(line)).join("\n")) }
     } else {
       fail Unreadable { line_number: block.line_number, reason: "This text has no times above it." }
@@ -76,9 +76,12 @@ fn blocks(source: Str) -> List<Block> {
   found
 }
 
-fn read_subtitle(block: Block, rate: Rate) -> Subtitle {
+fn read_subtitle(block: Block, rate: Rate, is_webvtt: Bool) -> Subtitle {
   at = block.lines.find_where(is_timing) else panic("the block has no times")
-  if at > 1 {
+
+  // One line may come before the times. In SubRip that's a number, and in WebVTT any name.
+  is_named = at == 1 and (is_webvtt or block.lines[0].to_int() is not none)
+  if at > 0 and not is_named {
     fail Unreadable { line_number: block.line_number, reason: "This text has no times above it." }
   }
 

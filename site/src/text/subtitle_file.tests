@@ -42,6 +42,12 @@ test "a subtitle with no words is left out" {
 
 test "what can't be read is refused, with its line" {
   good = "1\n00:00:01,000 --> 00:00:02,000\nOne\n\n"
+  expect read(good + "stray\n00:03,000 --> 00:04,000\nTwo", :pal) fails Unreadable {
+    line_number: 5,
+    ..,
+  }
+
+  expect read("WEBVTT\n\n{good}NOTED, sir.", :pal) fails Unreadable { line_number: 7, .. }
   expect read(good + "a stray line", :pal) fails Unreadable { line_number: 5, .. }
   expect read(good + "stray\n2\n00:03,000 --> 00:04,000\nTwo", :pal) fails Unreadable {
     line_number: 5,
