@@ -24,7 +24,9 @@ pub proof fn keeps_the_order(repair: Repair, before: [Subtitle], after: [Subtitl
   claim is_in_order(after)
 }
 
-// Two subtitles only overlap if the two that they came from did.
+spec fn is_showing(it: Subtitle, frame: Frame) -> Bool { it.span.start <= frame < it.span.end }
+
+// Two subtitles only share a frame if the two that they came from shared that very frame.
 pub proof fn makes_no_overlap(
   repair: Repair,
   before: [Subtitle],
@@ -32,11 +34,12 @@ pub proof fn makes_no_overlap(
   rules: Rules,
   a: Size,
   b: Size,
+  frame: Frame,
 ) {
   require repairs(repair, before, after, rules)
-  require a < b < after.size and after[a].span.overlaps(after[b].span)
+  require a < b < after.size and is_showing(after[a], frame) and is_showing(after[b], frame)
   claim repair.origin(a) < repair.origin(b)
-  claim before[repair.origin(a)].span.overlaps(before[repair.origin(b)].span)
+  claim is_showing(before[repair.origin(a)], frame) and is_showing(before[repair.origin(b)], frame)
 }
 
 // Every other subtitle keeps its lines, gains no fault, and has none made worse.

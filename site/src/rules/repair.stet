@@ -81,16 +81,20 @@ fn Repair.is_safe_at(self, index: Size, episode: [Subtitle], rules: Rules) -> Bo
     and (new.lines == was.lines or shows_who_speaks(new))
 }
 
-// A subtitle may only start sooner if that leaves a full gap after all that come before.
+// A subtitle has to leave a full gap after each one before it. Where it already didn't, it mustn't
+// start sooner, or stay longer while the other is still showing.
 fn Repair.clears_earlier(self, index: Size, episode: [Subtitle], rules: Rules) -> Bool {
-  start = @subtitles[index - @from].span.start
+  new = @subtitles[index - @from].span
+  was = episode[@origin(index)].span
   gap = rules.limits.gap
-  @subtitles[..index - @from].all(it => it.span.end + gap <= start)
-    and (start >= episode[@origin(index)].span.start
-      or episode[..@from].all(it => it.span.end + gap <= start))
+  @subtitles[..index - @from].all(it => it.span.end + gap <= new.start)
+    and episode[..@from].all(it => {
+      is_no_worse = new.start >= was.start and min(new.end, it.span.end) <= was.end
+      it.span.end + gap <= new.start or is_no_worse
+    })
 }
 
-// Likewise, it may only end later if that leaves a full gap. A merge always has to leave one.
+// It may only end later if that leaves a full gap before the next. A merge always has to leave one.
 fn Repair.clears_later(self, index: Size, episode: [Subtitle], rules: Rules) -> Bool {
   next = episode.get(@old_end()) else return true
   span = @subtitles[index - @from].span

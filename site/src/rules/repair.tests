@@ -60,3 +60,9 @@ test "a merge has to mark its second speaker" {
   merge.subtitles[0].lines[1].dash = subtitle.Run { text: "- " }
   expect merge.is_safe(before, Rules {})
 }
+
+test "a subtitle that lies within another can't be extended further into it" {
+  before = script([(0, 100, "A sign."), (10, 40, two_seconds)])
+  longer = before[1].retimed(frames.Span { start: 10, end: 60 })
+  expect not Repair { from: 1, at: 1, shape: :whole, subtitles: [longer] }.is_safe(before, Rules {})
+}

@@ -1,12 +1,13 @@
 // Tries the search on generated episodes that are crowded and full of faults. The promises of
 // safety are proved, so this asks what a proof of the check can't: that repairs are found, that
 // they help, and that the written file says the same as the episode.
+import ../explain/scene
 import ../rules/faults { findings }
 import ../rules/fixtures { script }
-import ../rules/limits { Rules }
+import ../rules/limits { Limits, Rules }
 import ../text/subtitle { Subtitle }
 import ../text/subtitle_file
-import ../time/frames { Frame, Span }
+import ../time/frames { Frame, Rate, Span }
 import ./offers { offers }
 
 const texts: List<Text> = [
@@ -108,4 +109,41 @@ fn styled_words(episode: [Subtitle]) -> List<List<subtitle.Run>> {
 
 fn turn_sizes(it: Subtitle) -> List<Int> {
   it.words().chunks_by(word => copy word.speaker).map(turn => Int(turn.size))
+}
+
+// Here subtitles may start together or lie within each other, under any limits and at any rate.
+test "in a tangle, no repair puts two subtitles on screen together for the first time" (
+  rows: List<(u8, u8, u8)>,
+  cuts: List<u8>,
+  limits: Limits,
+  rate: Rate,
+) {
+  timed = rows.first_items(5)
+    .sorted()
+    .map(
+      ((start, length, text)) => (Int(start), Int(start) + length + 1, texts[text % texts.size][..])
+    )
+  episode = script(timed)
+  rules = Rules { rate, limits, cuts: Set.of(cuts.map(cut => Frame(cut))).keys().sorted() }
+  for index in 0..episode.size {
+    found = offers(episode, index, rules)
+    axis = scene.axis(episode, index, found, rules)
+    _ = scene.trouble(episode, index, rules)
+    for offer in found {
+      _ = scene.after(offer.repair, episode, axis, rules)
+      after = offer.repair.applied_to(episode)
+      for frame in 0..700 {
+        expect showing(after, frame) <= max(showing(episode, frame), 1)
+      }
+    }
+  }
+}
+
+fn showing(episode: [Subtitle], frame: Int) -> Int {
+  episode.count(it => it.span.start <= frame < it.span.end)
+}
+
+test "a whole transcript in one subtitle doesn't stall the search" {
+  episode = script([(0, 60_000, "The tide came in at four. ".repeat(1500))])
+  expect offers(episode, 0, Rules {})[0].kind == :split
 }

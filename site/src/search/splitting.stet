@@ -21,8 +21,11 @@ pub fn propose(slot: Slot) -> List<Offer> {
   words = slot.subject.words()
   dash = dash_style(slot.episode)
   var found = List<Offer>()
-  for at in 1..words.size {
-    first = layout.relay(slot.subject, words[..at], slot.rules.limits, dash) else continue
+  limits = slot.rules.limits
+
+  // The first half can't have more words than it has room for characters.
+  for at in 1..min(words.size, limits.line_count * limits.line_length) {
+    first = layout.relay(slot.subject, words[..at], limits, dash) else continue
     awkwardness = layout.awkwardness(words, at) else continue
     rest = lines_of_rest(slot, words, at, dash) else continue
     (early, late) = halves(slot.subject, first, rest) else continue
