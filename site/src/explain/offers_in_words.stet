@@ -8,7 +8,7 @@ import ./scene { Block }
 // `index` is the offender's, which for a merge may be the second of the two.
 pub fn title(offer: Offer, episode: [Subtitle], index: Size) -> Text {
   repair = offer.repair
-  it = repair.subtitles[repair.at - repair.from]
+  it = repair.subject()
   was = episode[repair.at]
   action: Text = match offer.kind {
     :rebreak => "Break the lines afresh"
@@ -20,7 +20,7 @@ pub fn title(offer: Offer, episode: [Subtitle], index: Size) -> Text {
     :merge => "Merge with #{if repair.at == index { index + 2 } else { index }}"
   }
 
-  has_new_lines = repair.shape == :whole and offer.kind != :rebreak and it.lines != was.lines
+  has_new_lines = repair.shape == :whole and offer.kind != :rebreak and offer.rearranges(episode)
   action + borrowing(offer) + (if has_new_lines { ", with new line breaks" } else { "" })
 }
 

@@ -30,6 +30,20 @@ li { margin: 0; }
 .offer header { display: flex; gap: 0.5rem; align-items: center; margin-bottom: 0.45rem; }
 h3 { flex: 1; margin: 0; font-size: 0.95rem; }
 
+.new-lines { display: flex; flex-wrap: wrap; gap: 0.4rem; align-items: start; margin-top: 0.45rem; }
+
+.new-lines p {
+  margin: 0;
+  padding: 0.25rem 0.7rem;
+  border-radius: 4px;
+  background: #000;
+  color: #fff;
+  font-size: 0.9rem;
+  line-height: 1.3;
+  text-align: center;
+  white-space: pre-line;
+}
+
 .effects { display: flex; flex-wrap: wrap; gap: 0.1rem 1.25rem; margin-top: 0.4rem; font-size: 0.82rem; }
 .effects span { color: var(--muted-foreground); }
 .effects .own b { color: var(--gain); }

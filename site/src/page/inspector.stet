@@ -9,7 +9,7 @@ import ../search/offers { Offer }
 import ../time/frames { Span }
 import ../time/timecode
 import ./desk
-import ./timeline { Lane, Ruler }
+import ./timeline { Lane, Legend, Ruler }
 import ./monitor { Monitor, PlayButton }
 
 pub live offered: List<Offer> = if desk.current is some(job)
@@ -85,6 +85,7 @@ pub view Inspector(job: Job, issue: Issue) {
         "None was found that keeps to the limits, the cuts and the speech without harming a neighbor. Shorten the wording, or waive it."
       </p>
     }
+    <Legend/>
   </article>
 }
 
@@ -156,6 +157,7 @@ view OfferCard(number: Int, offer: Offer, job: Job, index: Size, axis: Span) {
       axis={axis}
       rules={job.rules}
     />
+    if offer.rearranges(job.subtitles) { <NewLines blocks={@blocks}/> }
     <ul class="effects">
       for effect in effects(offer, @blocks, job.subtitles, job.rules) {
         <li class.own={effect.is_subject}>
@@ -167,4 +169,13 @@ view OfferCard(number: Int, offer: Offer, job: Job, index: Size, axis: Span) {
       }
     </ul>
   </li>
+}
+
+// A brief subtitle's tile is too narrow for its words, so new lines are also shown in full.
+view NewLines(blocks: [Block]) {
+  <div class="new-lines">
+    for block in blocks.filter(it => it.role == :subject) {
+      <p>{block.subtitle.shown(line_break: "\n")}</p>
+    }
+  </div>
 }

@@ -84,3 +84,16 @@ test "two tabs share the work, and neither can undo the other's" {
   expect queue(first).size == 9 and queue(second) == queue(first)
   expect first.is_disabled("Undo")
 }
+
+test "a repair that changes the lines shows them in full" {
+  tab = open_sample()
+  expect tab.count(css(".offer:nth-child(1) .new-lines")) == 0
+  tab.click("Subtitle 14")
+  expect titles(tab) == ["Split after “off.”"]
+  expect tab.texts(css(".new-lines p")) == [
+    "He sat at the back and wouldn't take his coat off.",
+    "Then he left before the second hymn had started.",
+  ]
+  expect tab.texts(css(".effects li"))
+    == ["#14a shows for 88 frames (14.0 cps)", "#14b shows for 80 frames (14.7 cps)"]
+}

@@ -10,7 +10,7 @@
   box-shadow: 0 0 0 1px var(--border);
 }
 
-/* A moon over water, a lamp indoors, a dawn and a green sea. */
+/* A moon over water, a lamp indoors, a dawn and an island. */
 [data-backdrop="0"] {
   background:
     radial-gradient(circle at 76% 34%, #e8efff 0 3.5%, #9db4e833 4.5%, transparent 30%),
@@ -31,8 +31,9 @@
 
 [data-backdrop="3"] {
   background:
-    radial-gradient(ellipse 34% 22% at 80% 52%, #0b1f21 0 98%, transparent),
-    linear-gradient(#1d3f47, #5b8b88 50%, #10302f 50.5%, #071615);
+    linear-gradient(transparent 54%, #173b3a 54.5%, #071615),
+    radial-gradient(ellipse 22% 15% at 72% 57%, #0b1f21 0 97%, transparent),
+    linear-gradient(#1d3f47, #6b9b96 55%);
 }
 
 figcaption {

@@ -1,4 +1,5 @@
-// The whole episode at a glance: a bar for each subtitle, as tall as it's fast.
+// The whole episode at a glance: a bar for each subtitle, as tall as it's fast. A click on it is
+// only a short cut, since the queue reaches the same subtitles.
 import ../explain/faults_in_words { speed_limit, speed_of }
 import ../rules/job { Job }
 import ./desk
@@ -35,8 +36,7 @@ pub view Overview(job: Job) {
     <svg
       viewBox="0 0 {@count} 100"
       preserveAspectRatio="none"
-      role="img"
-      aria-label="Reading speed through the episode"
+      role="presentation"
       on.click={select_nearest((event.x / event.width * F64(@count)).to_int_clamped(0, @count))}
     >
       for index, bar in bars(job) key index {

@@ -63,6 +63,22 @@
   background: repeating-linear-gradient(135deg, #ff7a7040 0 2px, transparent 2px 7px);
 }
 
+.legend {
+  display: flex;
+  flex-wrap: wrap;
+  gap: 0.25rem 1.25rem;
+  margin: 0.9rem 0 0;
+  padding: 0 0.75rem;
+  color: var(--muted-foreground);
+  font-size: 0.78rem;
+  list-style: none;
+}
+
+.legend li { display: flex; gap: 0.4rem; align-items: center; margin: 0; }
+.legend span { z-index: auto; width: 1.1rem; }
+.legend .cut { width: 2px; height: 0.9rem; }
+.legend .trouble { height: 0.9rem; }
+
 @container (max-width: 40rem) {
   .tick:nth-child(even) { display: none; }
 }

@@ -104,3 +104,13 @@ view Band(span: Span, axis: Span, children: view(), ...div) {
     <div ... style.left="{left}%" style.width="{right - left}%">children()</div>
   }
 }
+
+pub view Legend() {
+  <ul class="legend">
+    <li><span class="cut"></span>"Picture cut"</li>
+    <li><span class="trouble"></span>"The fault"</li>
+    <li><span class="gained"></span>"Time gained"</li>
+    <li><span class="given"></span>"Time given up"</li>
+    <li>"cps: characters a second"</li>
+  </ul>
+}

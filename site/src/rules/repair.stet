@@ -20,6 +20,9 @@ pub data Repair { from: Size, at: Size, shape: Shape, subtitles: List<Subtitle> 
 pub fn Repair.new_end(self) -> Int { @from + @subtitles.size }
 pub fn Repair.old_end(self) -> Int { @new_end() - @shape.growth }
 
+// What the subtitle under repair becomes, or the first half of that.
+pub fn Repair.subject(self) -> read Subtitle { @subtitles[@at - @from] }
+
 // Where the subtitle at `index` of the repaired episode came from.
 pub fn Repair.origin(self, index: Size) -> Int {
   if index <= @at { index } else { index - @shape.growth }

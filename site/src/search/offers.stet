@@ -28,9 +28,14 @@ pub fn Offer.is_easy(self, rules: Rules) -> Bool {
   moves_only_itself and @leaves.is_empty() and not @cuts_speech_short(rules)
 }
 
+// Whether it puts the words on different lines.
+pub fn Offer.rearranges(self, episode: [Subtitle]) -> Bool {
+  @repair.subject().lines != episode[@repair.at].lines
+}
+
 // Whether it takes the words away well before the time that they came with.
 pub fn Offer.cuts_speech_short(self, rules: Rules) -> Bool {
-  it = @repair.subtitles[@repair.at - @repair.from]
+  it = @repair.subject()
   @repair.shape == :whole and it.span.end < it.spoken.end - rules.limits.drift
 }
 
