@@ -104,3 +104,13 @@ test "an episode outlasts a reload, and is only closed after asking" {
   tab.reload()
   expect tab.is_visible("Try a sample episode")
 }
+
+test "a damaged save is owned up to, and doesn't stop a new start" {
+  tab = open_tab("/")
+  expect tab.count(css(".alert")) == 0
+  tab.store(:unsent, "job", `{"job":{"title":7}}`)
+  tab.reload()
+  expect tab.has_text(css(".alert"), "can't be read")
+  tab.click("Try a sample episode")
+  expect queue(tab).size == 11
+}

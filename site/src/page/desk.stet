@@ -36,6 +36,7 @@ pub fn ask(question: Prompt) { @prompt = question }
 pub fn dismiss() { @prompt = none }
 
 pub live current = @saved.value.job
+pub live is_damaged = @saved.is_unreadable
 pub live issues: List<Issue> = @current?.issues() else []
 pub live open_issues = @issues.filter(it => it.waiver is none)
 pub live waived_issues = @issues.filter(it => it.waiver is not none)

@@ -42,6 +42,11 @@ pub view Setup() {
       </div>
       <Teaser/>
     </section>
+    if desk.is_damaged {
+      <p class="alert warning" role="alert">
+        "The episode that was saved in this browser can't be read, so it has to be pasted again."
+      </p>
+    }
     <form on.submit={begin()}>
       <PasteField
         name="Subtitles"
