@@ -100,6 +100,7 @@ spec fn differ_only_in_waivers(a: [Subtitle], b: [Subtitle]) -> Bool {
 // The frame rate can't change, since all of the times are counted in its frames.
 pub fn Job.set_rules(edit self, limits: Limits, cuts: [Frame]) {
   claim identical(@subtitles, old @subtitles)
+  claim @rules.rate == old @rules.rate and @rules.limits == limits and @rules.cuts == cuts
 
   @rules = Rules { rate: @rules.rate, limits, cuts: cuts.list() }
 }
@@ -130,6 +131,13 @@ pub fn Job.issues(self) -> List<Issue> {
 }
 
 pub fn Job.issue_at(self, index: Size) -> Issue? {
+  // It only counts as waived if the editor accepted each of its faults when that was as bad as now.
+  claim if result is some(issue) and issue.waiver is not none {
+    @subtitles[index].waiver is some(given) and every now in issue.findings {
+      any then in given.findings { then.fault == now.fault and then.excess >= now.excess }
+    }
+  }
+
   it = try @subtitles.get(index)
   found = findings(@subtitles, index, @rules)
   if found.is_empty() { return none }

@@ -4,7 +4,7 @@ import ../text/subtitle { Subtitle }
 import ../time/frames { Frame }
 import ./faults { Fault, excess_at, hangs_over }
 import ./limits { Rules }
-import ./repair { Repair, dialogue, shows_who_speaks }
+import ./repair { Repair, dialogue, drift, shows_who_speaks }
 
 pub spec fn is_in_order(episode: [Subtitle]) -> Bool {
   every later in 0..episode.size {
@@ -110,4 +110,28 @@ pub proof fn respects_the_cuts(
   claim if hangs_over(after[index].span, cut, rules.limits.cut_clearance) {
     hangs_over(was, cut, rules.limits.cut_clearance)
   }
+}
+
+// However many repairs a subtitle goes through, its start stays near the time that it came with.
+// The second half of a split has an estimate in place of that time, and the estimate isn't proved.
+pub proof fn stays_with_the_speech(
+  repair: Repair,
+  before: [Subtitle],
+  after: [Subtitle],
+  rules: Rules,
+  index: Size,
+) {
+  require repairs(repair, before, after, rules) and index < after.size
+
+  spec (new, was) = (after[index], before[repair.origin(index)])
+  claim drift(new) <= max(rules.limits.drift, drift(was))
+  claim new.spoken.start == was.spoken.start or repair.shape == :split and index == repair.at + 1
+}
+
+// Crowding only looks at the next subtitle, and yet no overlap escapes it.
+pub proof fn every_overlap_is_a_fault(episode: [Subtitle], rules: Rules, a: Size, b: Size) {
+  require is_in_order(episode)
+    and a < b < episode.size
+    and episode[a].span.overlaps(episode[b].span)
+  claim excess_at(episode, a, :crowding, rules) > 0
 }

@@ -80,7 +80,7 @@ fn Repair.is_safe_at(self, index: Size, episode: [Subtitle], rules: Rules) -> Bo
     and @clears_later(index, episode, rules)
     and @respects_cuts(index, episode, rules)
     and @adds_no_fault(index, episode, rules)
-    and stays_with_speech(new, was, rules)
+    and @stays_with_speech(index, new, was, rules)
     and (new.lines == was.lines or shows_who_speaks(new))
 }
 
@@ -134,8 +134,12 @@ fn Repair.adds_no_fault(self, index: Size, episode: [Subtitle], rules: Rules) ->
   }
 }
 
-fn stays_with_speech(new: Subtitle, was: Subtitle, rules: Rules) -> Bool {
-  new.span.overlaps(was.span) and drift(new) <= max(rules.limits.drift, drift(was))
+// Only the second half of a split gets a new time for the start of its speech.
+fn Repair.stays_with_speech(self, index: Size, new: Subtitle, was: Subtitle, rules: Rules) -> Bool {
+  is_second_half = @shape == :split and index == @at + 1
+  (is_second_half or new.spoken.start == was.spoken.start)
+    and new.span.overlaps(was.span)
+    and drift(new) <= max(rules.limits.drift, drift(was))
 }
 
 // How many frames a subtitle's start is from the start of its speech.
