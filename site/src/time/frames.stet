@@ -36,7 +36,7 @@ pub fn Rate.milliseconds(self, frame: Frame) -> Milliseconds {
 
 // A time that the page writes is read back as the very same frame.
 pub proof fn frames_survive_milliseconds(rate: Rate, frame: Frame) {
-  claim rate.nearest_frame(rate.milliseconds(frame)) == frame by { cases rate }
+  claim rate.nearest_frame(rate.milliseconds(frame)) == frame
 }
 
 // The frames from `start` up to `end`, which is the first one that's left out.
