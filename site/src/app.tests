@@ -1,6 +1,6 @@
 // The first screen, and the queue that it leads to.
 import test_tabs { css, open_tab }
-import ./page/steps { open_sample, queue }
+import ./page/steps { open_sample, queue, selected }
 
 with test_tabs
 
@@ -113,4 +113,15 @@ test "a damaged save is owned up to, and doesn't stop a new start" {
   expect tab.has_text(css(".alert"), "can't be read")
   tab.click("Try a sample episode")
   expect queue(tab).size == 11
+}
+
+test "a new episode starts at the top of its queue, with nothing to undo" {
+  tab = open_sample()
+  tab.click("Subtitle 20")
+  tab.click("Apply repair 1")
+  tab.click("Deliver")
+  tab.click("New episode")
+  tab.click("Close it")
+  tab.click("Try a sample episode")
+  expect selected(tab) == "Subtitle 3" and tab.is_disabled("Undo")
 }

@@ -97,3 +97,13 @@ test "a repair that changes the lines shows them in full" {
   expect tab.texts(css(".effects li"))
     == ["#14a shows for 88 frames (14.0 cps)", "#14b shows for 80 frames (14.7 cps)"]
 }
+
+test "each tile has the speed and the speakers that its timeline gives it" {
+  tab = open_sample()
+  expect tab.texts(css(".track .heading span"))
+    == ["12.5 cps", "Mara", "20.7 cps", "Tom", "8.8 cps", "Mara"]
+  expect tab.texts(css(".offer:nth-child(1) .heading span"))
+    == ["12.5 cps", "Mara", "16.9 cps", "Tom", "10.3 cps", "Mara"]
+  expect tab.texts(css(".offer:nth-child(3) .heading span"))
+    == ["16.4 cps", "Mara, Tom", "8.8 cps", "Mara"]
+}

@@ -1,0 +1,13 @@
+import ../rules/fixtures { one_second, script, two_seconds }
+import ../text/markup
+
+// The second subtitle starts on a cut, so any more time has to come from the third.
+fn outlook_beside(next_ends: Int) -> Outlook {
+  episode = script([(0, 50, "First."), (100, 144, "Second."), (146, next_ends, one_second)])
+  forecast(episode, 1, markup.read(two_seconds), Rules { cuts: [100, 171] }).outlook
+}
+
+test "a repair is only promised if the neighbors can afford it" {
+  expect outlook_beside(220) == :repairable
+  expect outlook_beside(171) == :stuck
+}
