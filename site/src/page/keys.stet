@@ -8,31 +8,30 @@ type Action = next | previous | apply(Int) | play | reword | waive | undo | redo
 
 var listener = shortcuts.Listener()
 
-live commands: List<Command<Action>> = if desk.current is none {
-  []
-} else {
-  @review_commands + [
-    Command { id: :undo, label: "Undo", keys: "mod+z" },
-    Command { id: :redo, label: "Redo", keys: "mod+shift+z" },
-    Command { id: :help, label: "Show these keys", keys: "?" },
-  ]
+const queue_commands: List<Command<Action>> = [
+  Command { id: :next, label: "Next in the queue", keys: "j" },
+  Command { id: :previous, label: "Previous in the queue", keys: "k" },
+  Command { id: :play, label: "Play it as it is", keys: "p" },
+  Command { id: :reword, label: "Shorten the wording", keys: "s" },
+  Command { id: :waive, label: "Waive", keys: "w" },
+]
+
+const general_commands: List<Command<Action>> = [
+  Command { id: :undo, label: "Undo", keys: "mod+z" },
+  Command { id: :redo, label: "Redo", keys: "mod+shift+z" },
+  Command { id: :help, label: "Show these keys", keys: "?" },
+]
+
+fn repair_command(number: Int) -> Command<Action> {
+  Command { id: :apply(number), label: "Apply repair {number}", keys: "{number}" }
 }
 
-live review_commands: List<Command<Action>> = if desk.stage != :review {
-  []
-} else {
-  List.filled_by(inspector.offered.size, i => Command {
-    id: Action.apply(i + 1),
-    label: "Apply repair {i + 1}",
-    keys: "{i + 1}",
-  })
-    + [
-      Command { id: :next, label: "Next in the queue", keys: "j" },
-      Command { id: :previous, label: "Previous in the queue", keys: "k" },
-      Command { id: :play, label: "Play it as it is", keys: "p" },
-      Command { id: :reword, label: "Shorten the wording", keys: "s" },
-      Command { id: :waive, label: "Waive", keys: "w" },
-    ]
+live repair_commands = List.filled_by(inspector.offered.size, i => repair_command(i + 1))
+
+live commands: List<Command<Action>> = match (desk.current, desk.stage) {
+  (none, _) => []
+  (_, :review) => @repair_commands + queue_commands + general_commands
+  (_, :deliver) => general_commands
 }
 
 pub fn press(key: KeyEvent) {

@@ -43,6 +43,7 @@ pub fn Offer.cuts_speech_short(self, rules: Rules) -> Bool {
 pub fn offers(episode: [Subtitle], index: Size, rules: Rules) -> List<Offer> {
   claim every offer in result { offer.repair.is_safe(episode, rules) }
 
+  // The search has checked these already. Checking again here keeps it out of the proof.
   safe = fullest_proposals(episode, index, rules).filter(it => it.repair.is_safe(episode, rules))
   safe.first_items(most_offers).list()
 }
