@@ -39,8 +39,8 @@ The brief leaves these open, and broadcasters differ. This is what the page does
 
 The search for repairs (site/src/search) isn't proved. Instead, one small check
 (site/src/rules/repair.stet) runs on every repair before it's offered, and again before it's
-applied. It's proved that nothing gets around that check, and what follows from passing it, for any
-episode (site/src/rules/promises.stet).
+applied. It's proved that a repair which fails the check is refused, and what follows from passing
+it, for any episode (site/src/rules/promises.stet).
 
 **Proved**, for calls that return:
 
@@ -55,8 +55,8 @@ episode (site/src/rules/promises.stet).
 - **Cuts are respected.** A repair never makes a subtitle cross a cut that it didn't (or, for a
   merge, that neither part did), or hang over one that it didn't.
 - **A start stays near the speech.** However many repairs there are, none takes a subtitle's start
-  further than the limit from the time that it came with. For the second half of a split that time
-  is estimated from the characters, and the estimate is only tested.
+  further from the time that it came with than the limit allows, or than it already was. For the
+  second half of a split that time is estimated from the characters, which is only tested.
 - **All times are whole frames,** since there's no other way to hold one. Milliseconds go to their
   nearest frame, and a frame's milliseconds lead back to the same frame. Reading and writing them as
   text is only tested.
