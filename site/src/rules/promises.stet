@@ -90,6 +90,19 @@ pub proof fn marks_the_speakers(
   claim shows_who_speaks(after[index])
 }
 
+// Both halves of a split stay where the whole was, and a merge stays where both of its parts were.
+pub proof fn keeps_its_place_on_screen(
+  repair: Repair,
+  before: [Subtitle],
+  after: [Subtitle],
+  rules: Rules,
+  index: Size,
+) {
+  require repairs(repair, before, after, rules) and index < after.size
+  claim after[index].position == before[repair.origin(index)].position
+  claim if repair.is_merged(index) { after[index].position == before[index + 1].position }
+}
+
 // A subtitle only crosses a cut if the one that it came from did, or one of the two for a merge.
 pub proof fn respects_the_cuts(
   repair: Repair,

@@ -81,6 +81,8 @@ fn Repair.is_safe_at(self, index: Size, episode: [Subtitle], rules: Rules) -> Bo
     and @respects_cuts(index, episode, rules)
     and @adds_no_fault(index, episode, rules)
     and @stays_with_speech(index, new, was, rules)
+    and new.position == was.position
+    and (not @is_merged(index) or new.position == episode[index + 1].position)
     and (new.lines == was.lines or shows_who_speaks(new))
 }
 

@@ -1,4 +1,5 @@
 import ./fixtures { listing, one_second, script, two_seconds }
+import ../text/subtitle { Position }
 import ../time/frames
 
 // The middle subtitle needs 50 frames, and has 40.
@@ -65,4 +66,45 @@ test "a subtitle that lies within another can't be extended further into it" {
   before = script([(0, 100, "A sign."), (10, 40, two_seconds)])
   longer = before[1].retimed(frames.Span { start: 10, end: 60 })
   expect not Repair { from: 1, at: 1, shape: :whole, subtitles: [longer] }.is_safe(before, Rules {})
+}
+
+// Splits a subtitle of two lines between them, at `middle`.
+fn split_at(whole: Subtitle, middle: frames.Frame) -> Repair {
+  early = frames.Span { start: whole.span.start, end: middle - 2 }
+  late = frames.Span { start: middle, end: whole.span.end }
+  subtitles = [
+    Subtitle {
+      ..whole,
+      span: early,
+      spoken: frames.Span { ..early, end: middle },
+      lines: [whole.lines[0]],
+    },
+    Subtitle { ..whole, span: late, spoken: late, lines: [whole.lines[1]] },
+  ].list()
+  Repair { from: 0, at: 0, shape: :split, subtitles }
+}
+
+// Merges two subtitles, each keeping its own lines.
+fn merge_of(early: Subtitle, late: Subtitle) -> Repair {
+  span = frames.Span { start: early.span.start, end: late.span.end }
+  both = Subtitle { ..early, span, spoken: span, lines: early.lines + late.lines }
+  Repair { from: 0, at: 0, shape: :merged, subtitles: [both] }
+}
+
+test "neither half of a split can leave its place on the screen" {
+  var before = script([(0, 100, "Only\nthe ferryman.")])
+  before[0].position = each(Position { code: `{\an8}` }, Position { settings: "line:0" })
+  var split = split_at(before[0], 40)
+  expect split.is_safe(before, Rules {})
+  split.subtitles[each(0, 1)].position = Position {}
+  expect not split.is_safe(before, Rules {})
+}
+
+test "a merge can't move either of its parts on the screen" {
+  var before = script([(0, 15, "Only"), (17, 60, "the ferryman.")])
+  for edit it in before { it.position.code = `{\an8}` }
+  merge = merge_of(before[0], before[1])
+  expect merge.is_safe(before, Rules {})
+  before[each(0, 1)].position = Position {}
+  expect not merge.is_safe(before, Rules {})
 }

@@ -8,35 +8,8 @@ import ../rules/limits { Limits, Rules }
 import ../text/subtitle { Subtitle }
 import ../text/subtitle_file
 import ../time/frames { Frame, Rate, Span }
+import ./crowded { Row, build, texts }
 import ./offers { offers }
-
-const texts: List<Text> = [
-  "No.",
-  "Where were you on Monday night?",
-  "and then the lights went out,",
-  "- Is he alive?\n- We don't know.",
-  "<i>Harbour control to all boats. Come in, please.</i>",
-  "MARA: Tell me about the key.\nTOM: What key?",
-  "He took the boat out after dark - with no lights,\nand nobody has seen him or heard from him since.",
-  "One,\ntwo,\nthree.",
-]
-
-// A pause below zero is an overlap.
-type Pause = Int where -8 <= it <= 30
-type Length = Int where 10 <= it <= 200
-data Row { pause: Pause, length: Length, text: u8, cut_after: u8? }
-
-fn build(rows: [Row]) -> (List<Subtitle>, Rules) {
-  var timed = List<(Int, Int, Str)>(), cuts = List<Frame>(), time = 10
-  for row in rows.first_items(8) {
-    start = time + row.pause
-    time = start + row.length
-    timed.push((start, time, texts[row.text % texts.size]))
-    if row.cut_after is some(frames) { cuts.push(start + frames) }
-  }
-
-  (script(timed), Rules { cuts: Set.of(cuts).keys().sorted() })
-}
 
 test "an offer leaves just the faults that it says, and always helps" (rows: List<Row>) {
   (episode, rules) = build(rows)
@@ -103,8 +76,9 @@ test "after any run of repairs, the file has the same words and the same times" 
   expect read_back.map(it => turn_sizes(it)) == episode.map(it => turn_sizes(it))
 }
 
-fn styled_words(episode: [Subtitle]) -> List<List<subtitle.Run>> {
-  episode.flat_map(it => it.words()).map(word => copy word.runs)
+// Each word's text and tags, with its place on the screen.
+fn styled_words(episode: [Subtitle]) -> List<(List<subtitle.Run>, subtitle.Position)> {
+  episode.flat_map(it => it.words().map(word => (copy word.runs, copy it.position)))
 }
 
 fn turn_sizes(it: Subtitle) -> List<Int> {

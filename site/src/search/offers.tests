@@ -1,5 +1,7 @@
 import ../rules/fixtures { listing, one_second, script, two_seconds }
+import ../text/subtitle { Position }
 import ../time/frames { Frame }
+import ./crowded { Row, build }
 
 // Writes each offer as its kind, and then the new times of all that it touches.
 fn offered(rows: [(Int, Int, Str)], index: Size, cuts: List<Frame> = []) -> List<Text> {
@@ -121,4 +123,38 @@ test "a sign at the top of the screen isn't merged with dialogue" {
   expect offers(episode, 1, Rules {}).any(it => it.kind == :merge)
   episode[0].position.code = `{\an8}`
   expect not offers(episode, 1, Rules {}).any(it => it.kind == :merge)
+}
+
+test "subtitles at the top of the screen are split and merged there" {
+  top = each(Position { code: `{\an8}` }, Position { settings: "line:0" })
+  var episode = script([
+    (100, 112, "Only"),
+    (114, 160, "the ferryman."),
+    (300, 400, "If he comes, tell him that the boat has gone."),
+  ])
+  for edit it in episode { it.position = copy top }
+  made = (offers(episode, 0, Rules {}) + offers(episode, 2, Rules {}))
+    .filter(it => it.repair.shape != :whole)
+    .map(it => (it.kind, it.repair.subtitles.map(part => copy part.position)))
+  expect made == [(:merge, [top]), (:split, [top, top])]
+}
+
+// The check would hide a slip in the search, and the editor would just be offered less.
+test "the check passes what the search proposes" (rows: List<Row>) {
+  (episode, rules) = build(rows)
+  for index in 0..episode.size {
+    present = findings(episode, index, rules).map(it => it.fault)
+    if present.is_empty() { continue }
+    for allowed in subsets(present) {
+      for it in propose(episode, index, allowed, rules) {
+        expect it.repair.is_safe(episode, rules) == not jumps_the_next(it.repair, episode)
+      }
+    }
+  }
+}
+
+// When a repair leaves an overlap, the search relies on the check to keep the subtitles in order.
+fn jumps_the_next(repair: Repair, episode: [Subtitle]) -> Bool {
+  next = episode.get(repair.old_end()) else return false
+  repair.subtitles.any(it => it.span.start > next.span.start)
 }

@@ -1,0 +1,42 @@
+// Builds episodes that are crowded and full of faults, out of generated rows.
+import ../rules/fixtures { script }
+import ../rules/limits { Rules }
+import ../text/subtitle { Position, Subtitle }
+import ../time/frames { Frame }
+
+pub const texts: List<Text> = [
+  "No.",
+  "Where were you on Monday night?",
+  "and then the lights went out,",
+  "- Is he alive?\n- We don't know.",
+  "<i>Harbour control to all boats. Come in, please.</i>",
+  "MARA: Tell me about the key.\nTOM: What key?",
+  "He took the boat out after dark - with no lights,\nand nobody has seen him or heard from him since.",
+  "One,\ntwo,\nthree.",
+]
+
+// A pause below zero is an overlap.
+pub type Pause = Int where -8 <= it <= 30
+pub type Length = Int where 10 <= it <= 200
+pub data Row { pause: Pause, length: Length, text: u8, cut_after: u8?, place: u8 }
+
+pub fn build(rows: [Row]) -> (List<Subtitle>, Rules) {
+  var timed = List<(Int, Int, Str)>(), cuts = List<Frame>(), time = 10
+  for row in rows.first_items(8) {
+    start = time + row.pause
+    time = start + row.length
+    timed.push((start, time, texts[row.text % texts.size]))
+    if row.cut_after is some(frames) { cuts.push(start + frames) }
+  }
+
+  var episode = script(timed)
+  for index, edit it in episode { it.position = position(rows[index].place) }
+  (episode, Rules { cuts: Set.of(cuts).keys().sorted() })
+}
+
+// Most are in the usual place, so that neighbors can often be merged.
+table position(place: u8) -> Position {
+  1..=3 => Position { code: `{\an8}` }
+  4     => Position { settings: "X1:40 X2:600" }
+  else  => Position {}
+}
