@@ -24,6 +24,17 @@ test "a WebVTT file keeps its styles and positions, but not its later notes or i
     == "WEBVTT\n\nSTYLE\n::cue \{ color: red }\n\n00:00:01.000 --> 00:00:02.000 line:0\n<v Tom>Hi</v>\n"
 }
 
+test "a position code is found wherever it stands, and is no part of a word" {
+  (text, code, words) = each(
+    (`<font size="20">{\an8}Up here.</font>`, `{\an8}`, `<font size="20">Up here.</font>`),
+    (`{\an7}{\pos(10,20)}Up here.`, `{\an7}{\pos(10,20)}`, "Up here."),
+    (`Up here.{\an7\pos(10,20)}`, `{\an7\pos(10,20)}`, "Up here."),
+    (`Not {\i1}up{\i0} {\an8`, "", `Not {\i1}up{\i0} {\an8`),
+  )
+  it = read("00:01,000 --> 00:02,000\n{text}", :pal).subtitles[0]
+  expect (it.position.code[..], markup.write(it.lines)[..]) == (code, words)
+}
+
 test "times move to their nearest frames, and subtitles are put in order" {
   file = read("00:00:05,019 --> 00:00:06,020\nLater\n\n00:00:01:05 --> 00:00:01:05\nSooner", :pal)
   expect file.subtitles.map(it => (it.shown(), it.span.start, it.span.end))
