@@ -47,3 +47,6 @@ pub fn Rules.speed(self, characters: Int, duration: Int) -> Speed {
 }
 
 pub fn Rules.longest_frames(self) -> Int { @limits.longest_seconds * @rate.frames / @rate.seconds }
+
+// Viewers don't mind a subtitle that stays for a second and a half after its speech.
+pub fn Rules.lingering_frames(self) -> Int { 3 * @rate.frames / (2 * @rate.seconds) }

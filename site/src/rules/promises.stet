@@ -127,7 +127,7 @@ pub proof fn respects_the_cuts(
 
 // However many repairs a subtitle goes through, its start stays near the time that it came with.
 // The second half of a split has an estimate in place of that time, and the estimate isn't proved.
-pub proof fn stays_with_the_speech(
+pub proof fn starts_with_the_speech(
   repair: Repair,
   before: [Subtitle],
   after: [Subtitle],
@@ -139,6 +139,69 @@ pub proof fn stays_with_the_speech(
   spec (new, was) = (after[index], before[repair.origin(index)])
   claim drift(new) <= max(rules.limits.drift, drift(was))
   claim new.spoken.start == was.spoken.start or repair.shape == :split and index == repair.at + 1
+}
+
+// It's at most a second and a half from `from` to `to`, at the true frame rate.
+spec fn is_soon_after(from: Int, to: Int, rules: Rules) -> Bool {
+  2 * (to - from) * rules.rate.seconds <= 3 * rules.rate.frames
+}
+
+// An end only moves later if it's then within a second and a half of the end that the subtitle came
+// with. That end never moves later itself, so several repairs can't add up to more.
+pub spec fn lingers_no_more(new: Subtitle, was: Subtitle, rules: Rules) -> Bool {
+  new.span.end <= was.span.end or is_soon_after(was.spoken.end, new.span.end, rules)
+}
+
+pub proof fn goes_soon_after_the_speech(
+  repair: Repair,
+  before: [Subtitle],
+  after: [Subtitle],
+  rules: Rules,
+  index: Size,
+) {
+  require repairs(repair, before, after, rules) and index < after.size
+
+  spec (new, was) = (after[index], before[repair.origin(index)])
+  claim lingers_no_more(new, was, rules)
+    or repair.is_merged(index) and lingers_no_more(new, before[index + 1], rules)
+  claim if repair.is_merged(index) {
+    new.spoken.end == max(was.spoken.end, before[index + 1].spoken.end)
+  } else if repair.is_first_half(index) {
+    was.spoken.start < new.spoken.end < was.spoken.end
+  } else {
+    new.spoken.end == was.spoken.end
+  }
+}
+
+// It ends sooner than it did, and further before the end that it came with than the limit allows.
+pub spec fn is_cut_short(new: Subtitle, was: Subtitle, rules: Rules) -> Bool {
+  new.span.end < was.span.end and new.span.end < was.spoken.end - rules.limits.drift
+}
+
+// No neighbor is ever cut short, and nor is a split or a merge. The subtitle under repair may be,
+// if it stayed too long or crowded the next, by no more than that fault and a cut's clearance.
+pub proof fn lasts_for_the_speech(
+  repair: Repair,
+  before: [Subtitle],
+  after: [Subtitle],
+  rules: Rules,
+  index: Size,
+) {
+  require repairs(repair, before, after, rules) and index < after.size
+
+  spec (new, was) = (after[index], before[repair.origin(index)])
+  claim if repair.is_first_half(index) {
+    after[index + 1].span.start == new.span.end + rules.limits.gap
+  } else if is_cut_short(new, was, rules) {
+    spec excess =
+      max(excess_at(before, index, :too_long, rules), excess_at(before, index, :crowding, rules))
+    repair.shape == :whole
+      and index == repair.at
+      and excess > 0
+      and was.span.end - new.span.end <= excess + rules.limits.cut_clearance
+  }
+
+  claim if repair.is_merged(index) { not is_cut_short(new, before[index + 1], rules) }
 }
 
 // Crowding only looks at the next subtitle, and yet no overlap escapes it.

@@ -33,6 +33,9 @@ pub fn Repair.is_subject(self, index: Size) -> Bool {
   index == @at or @shape == :split and index == @at + 1
 }
 
+pub fn Repair.is_merged(self, index: Size) -> Bool { @shape == :merged and index == @at }
+pub fn Repair.is_first_half(self, index: Size) -> Bool { @shape == :split and index == @at }
+
 pub fn Repair.apply(self, edit episode: List<Subtitle>) {
   require @fits(episode)
   claim episode == (old episode)[..@from] + @subtitles + (old episode)[@old_end()..]
@@ -80,7 +83,8 @@ fn Repair.is_safe_at(self, index: Size, episode: [Subtitle], rules: Rules) -> Bo
     and @clears_later(index, episode, rules)
     and @respects_cuts(index, episode, rules)
     and @adds_no_fault(index, episode, rules)
-    and @stays_with_speech(index, new, was, rules)
+    and @starts_with_speech(index, new, was, rules)
+    and @ends_with_speech(index, episode, rules)
     and new.position == was.position
     and (not @is_merged(index) or new.position == episode[index + 1].position)
     and (new.lines == was.lines or shows_who_speaks(new))
@@ -109,8 +113,6 @@ fn Repair.clears_later(self, index: Size, episode: [Subtitle], rules: Rules) -> 
       and span.end <= episode[@origin(index)].span.end
 }
 
-pub fn Repair.is_merged(self, index: Size) -> Bool { @shape == :merged and index == @at }
-
 fn Repair.respects_cuts(self, index: Size, episode: [Subtitle], rules: Rules) -> Bool {
   new = @subtitles[index - @from].span
   was = episode[@origin(index)].span
@@ -137,11 +139,52 @@ fn Repair.adds_no_fault(self, index: Size, episode: [Subtitle], rules: Rules) ->
 }
 
 // Only the second half of a split gets a new time for the start of its speech.
-fn Repair.stays_with_speech(self, index: Size, new: Subtitle, was: Subtitle, rules: Rules) -> Bool {
+fn Repair.starts_with_speech(
+  self,
+  index: Size,
+  new: Subtitle,
+  was: Subtitle,
+  rules: Rules,
+) -> Bool {
   is_second_half = @shape == :split and index == @at + 1
   (is_second_half or new.spoken.start == was.spoken.start)
     and new.span.overlaps(was.span)
     and drift(new) <= max(rules.limits.drift, drift(was))
+}
+
+// The first half of a split hands over to the second, and a merge ends with the later of its parts.
+fn Repair.ends_with_speech(self, index: Size, episode: [Subtitle], rules: Rules) -> Bool {
+  new = @subtitles[index - @from]
+  if @is_first_half(index) {
+    rest = @subtitles[index + 1 - @from]
+    return new.span.end + rules.limits.gap == rest.span.start
+      and new.spoken.end == rest.spoken.start
+  }
+
+  was = episode[@origin(index)]
+  other = if @is_merged(index) { episode[index + 1] } else { was }
+  was_end = max(was.span.end, other.span.end)
+  speech_end = max(was.spoken.end, other.spoken.end)
+  is_cut_short = new.span.end < min(was_end, speech_end - rules.limits.drift)
+  new.spoken.end == speech_end
+    and new.span.end <= max(was_end, speech_end + rules.lingering_frames())
+    and (not is_cut_short or @has_to_give_way(index, episode, rules))
+}
+
+// The subtitle under repair may be cut short if it stays too long or crowds the next, but only as
+// far as that takes, with a little more to clear a cut.
+fn Repair.has_to_give_way(self, index: Size, episode: [Subtitle], rules: Rules) -> Bool {
+  if @shape != :whole or index != @at { return false }
+  deadline = must_end_by(episode[index], episode.get(index + 1), rules)
+  deadline < episode[index].span.end
+    and deadline - rules.limits.cut_clearance <= @subject().span.end
+}
+
+// The latest end at which a subtitle neither stays too long nor crowds the next.
+pub fn must_end_by(it: Subtitle, next: read Subtitle?, rules: Rules) -> Int {
+  longest_end = it.span.start + rules.longest_frames()
+  following = next else return longest_end
+  min(longest_end, following.span.start - rules.limits.gap)
 }
 
 // How many frames a subtitle's start is from the start of its speech.

@@ -38,11 +38,45 @@ test "a repair can't carry a subtitle away from its speech" {
   expect not retiming([(0, 50), (57, 110), (120, 150)]).is_safe(episode(), Rules {})
 }
 
+test "a neighbor can't be cut off before its speech ends, or be held long after it" {
+  expect retiming([(0, 48), (70, 110), (120, 187)]).is_safe(episode(), Rules {})
+  expect not retiming([(0, 47), (70, 110), (120, 150)]).is_safe(episode(), Rules {})
+  expect not retiming([(0, 60), (70, 110), (120, 188)]).is_safe(episode(), Rules {})
+}
+
+test "a repair can't move the speech to suit itself" {
+  var repair = retiming([(0, 60), (70, 118), (120, 150)])
+  repair.subtitles[1].spoken =
+    each(frames.Span { start: 70, end: 118 }, frames.Span { start: 69, end: 110 })
+  expect not repair.is_safe(episode(), Rules {})
+}
+
+// Whether the first subtitle may be given a new end.
+fn may_end_at(end: frames.Frame, rows: [(Int, Int, Str)]) -> Bool {
+  before = script(rows)
+  trimmed = before[0].retimed(frames.Span { ..before[0].span, end })
+  Repair { from: 0, at: 0, shape: :whole, subtitles: [trimmed] }.is_safe(before, Rules {})
+}
+
+test "a subtitle is only cut short as far as its fault calls for" {
+  expect may_end_at(88, [(0, 100, "Fine.")]) and not may_end_at(87, [(0, 100, "Fine.")])
+  expect may_end_at(163, [(0, 300, "Long.")]) and not may_end_at(162, [(0, 300, "Long.")])
+  overlap = [(0, 100, "One."), (60, 140, "Two.")]
+  expect may_end_at(46, overlap) and not may_end_at(45, overlap)
+}
+
+test "a split leaves no more than a gap between its halves" {
+  before = script([(0, 200, "Only\nthe ferryman.")])
+  var split = split_at(before[0], 100)
+  expect split.is_safe(before, Rules {})
+  split.subtitles[0].span.end -= 1
+  expect not split.is_safe(before, Rules {})
+}
+
 test "a split can't lose a word or change its speaker" {
   before = script([(0, 200, "- Who?\n- Me.")])
-  var halves = script([(0, 98, "Who?"), (100, 200, "Me.")])
-  for i in 0..2 { halves[i].lines[0].words = copy before[0].lines[i].words }
-  var split = Repair { from: 0, at: 0, shape: :split, subtitles: halves }
+  var split = split_at(before[0], 100)
+  for edit half in split.subtitles { half.lines[0].dash = none }
   expect split.is_safe(before, Rules {})
   expect listing(split.applied_to(before)) == ["0-98 Who?", "100-200 Me."]
 
@@ -54,9 +88,7 @@ test "a split can't lose a word or change its speaker" {
 
 test "a merge has to mark its second speaker" {
   before = script([(0, 15, "Who?"), (17, 60, "Me.")])
-  var both = before[0].retimed(frames.Span { start: 0, end: 60 })
-  both.lines.extend(before[1].lines)
-  var merge = Repair { from: 0, at: 0, shape: :merged, subtitles: [both] }
+  var merge = merge_of(before[0], before[1])
   expect not merge.is_safe(before, Rules {})
   merge.subtitles[0].lines[1].dash = subtitle.Run { text: "- " }
   expect merge.is_safe(before, Rules {})

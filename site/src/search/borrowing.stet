@@ -17,10 +17,7 @@ pub data Leeway {
 }
 
 pub fn leeway(it: Subtitle, rules: Rules) -> Leeway {
-  drift = rules.limits.drift
-
-  // Viewers don't mind a subtitle that stays for a second and a half after its speech.
-  lingering = rules.rate.nominal * 3 / 2
+  (drift, lingering) = (rules.limits.drift, rules.lingering_frames())
   Leeway {
     earliest_start: min(max(it.spoken.start - drift, 0), it.span.start),
     latest_start: max(min(it.spoken.start + drift, last_frame), it.span.start),

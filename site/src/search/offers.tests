@@ -1,6 +1,6 @@
 import ../rules/fixtures { listing, one_second, script, two_seconds }
 import ../text/subtitle { Position }
-import ../time/frames { Frame }
+import ../time/frames { Frame, Rate }
 import ./crowded { Row, build }
 
 // Writes each offer as its kind, and then the new times of all that it touches.
@@ -33,6 +33,18 @@ test "both neighbors lend when neither has enough" {
 test "an extension stops at a cut" {
   expect offered([(100, 140, two_seconds)], 0, cuts: [145]) == ["extend 95-145"]
   expect offered([(100, 140, two_seconds)], 0, cuts: [96, 145]).is_empty()
+}
+
+test "an extension stops a second and a half after the speech, at the true frame rate" {
+  (rate, most) =
+    each((Rate.pal, 37), (Rate.film, 36), (Rate.ntsc_film, 35), (Rate.ntsc, 44), (Rate.fifty, 75))
+  rules = Rules { rate, cuts: [100] }
+  end = 100 + rules.frames_to_read(34)
+  expect offers(script([(100, end - most, two_seconds)]), 0, rules)
+      .map(it => Int(it.repair.subject().span.end))
+    == [end]
+  expect not offers(script([(100, end - most - 1, two_seconds)]), 0, rules)
+    .any(it => it.leaves.is_empty())
 }
 
 test "a subtitle that hangs over a cut can be trimmed, shifted or extended clear of it" {

@@ -2,7 +2,7 @@
 // what each would cost the neighbors.
 import ../rules/faults { Fault, hangs_over }
 import ../rules/limits { Rules }
-import ../rules/repair { Repair, Shape }
+import ../rules/repair { Repair, Shape, must_end_by }
 import ../text/subtitle { Subtitle }
 import ../time/frames { Frame, Span }
 import ./borrowing { Lenders, leeway, most_lenders }
@@ -101,14 +101,10 @@ fn Slot.end_frames(self) -> List<Frame> {
   var ends = List<Frame>()
   for frame in room.earliest_end..=room.latest_end { ends.push(frame) }
 
-  var must_end_by = @subject.span.start + @rules.longest_frames()
-  if @episode.get(@last + 1) is some(next) {
-    must_end_by = min(must_end_by, next.span.start - @rules.limits.gap)
-  }
-
-  if @shape == :whole and must_end_by < room.earliest_end {
-    from = max(must_end_by - @rules.limits.cut_clearance, 1)
-    for frame in from..=must_end_by { ends.push(frame) }
+  deadline = must_end_by(@subject, @episode.get(@last + 1), @rules)
+  if @shape == :whole and deadline < room.earliest_end {
+    from = max(deadline - @rules.limits.cut_clearance, 1)
+    for frame in from..=deadline { ends.push(frame) }
   }
 
   ends

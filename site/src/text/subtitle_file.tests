@@ -39,6 +39,7 @@ test "times move to their nearest frames, and subtitles are put in order" {
   file = read("00:00:05,019 --> 00:00:06,020\nLater\n\n00:00:01:05 --> 00:00:01:05\nSooner", :pal)
   expect file.subtitles.map(it => (it.shown(), it.span.start, it.span.end))
     == [("Sooner", 30, 31), ("Later", 125, 151)]
+  expect file.subtitles.all(it => it.spoken == it.span)
 }
 
 test "a byte order mark, Windows line ends and lost blank lines do no harm" {
