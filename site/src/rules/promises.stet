@@ -204,6 +204,18 @@ pub proof fn lasts_for_the_speech(
   claim if repair.is_merged(index) { not is_cut_short(new, before[index + 1], rules) }
 }
 
+pub proof fn merges_across_a_second_at_most(
+  repair: Repair,
+  before: [Subtitle],
+  after: [Subtitle],
+  rules: Rules,
+) {
+  require repairs(repair, before, after, rules) and repair.shape == :merged
+
+  spec pause = before[repair.at + 1].span.start - before[repair.at].span.end
+  claim pause * rules.rate.seconds <= rules.rate.frames
+}
+
 // Crowding only looks at the next subtitle, and yet no overlap escapes it.
 pub proof fn every_overlap_is_a_fault(episode: [Subtitle], rules: Rules, a: Size, b: Size) {
   require is_in_order(episode)

@@ -86,8 +86,14 @@ fn Repair.is_safe_at(self, index: Size, episode: [Subtitle], rules: Rules) -> Bo
     and @starts_with_speech(index, new, was, rules)
     and @ends_with_speech(index, episode, rules)
     and new.position == was.position
-    and (not @is_merged(index) or new.position == episode[index + 1].position)
+    and (not @is_merged(index) or can_merge(was, episode[index + 1], rules))
     and (new.lines == was.lines or shows_who_speaks(new))
+}
+
+// After a pause of over a second, the later words would be given away too soon.
+pub fn can_merge(early: Subtitle, late: Subtitle, rules: Rules) -> Bool {
+  pause = late.span.start - early.span.end
+  pause <= rules.rate.frames / rules.rate.seconds and early.position == late.position
 }
 
 // A subtitle has to leave a full gap after each one before it. Where it already didn't, it mustn't

@@ -1,6 +1,7 @@
 // Finds the merges of a subtitle with the one before or after it. The two then share their time,
 // and the gap between them too.
 import ../rules/limits { Rules }
+import ../rules/repair { can_merge }
 import ../text/layout
 import ../text/subtitle { Subtitle }
 import ../time/frames { Span }
@@ -25,9 +26,7 @@ fn merge(episode: [Subtitle], first: Int, rules: Rules) -> Offer? {
 }
 
 fn joined(early: Subtitle, late: Subtitle, rules: Rules, dash: Str) -> Subtitle? {
-  // After a pause of over a second, the later words would be given away too soon.
-  is_far = late.span.start - early.span.end > rules.rate.nominal
-  if is_far or early.position != late.position { return none }
+  if not can_merge(early, late, rules) { return none }
   lines = try layout.relay(early, early.words() + late.words(), rules.limits, dash)
   Subtitle {
     span: Span { start: early.span.start, end: max(early.span.end, late.span.end) },

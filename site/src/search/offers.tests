@@ -130,6 +130,13 @@ test "nothing is merged across a cut or a long pause" {
   expect made_by(:merge, rows, 1, cuts: [114]).is_empty()
 }
 
+test "a merge can span a pause of a second, at the true frame rate" {
+  (rate, most) = each((Rate.pal, 25), (Rate.film, 24), (Rate.ntsc_film, 23), (Rate.ntsc, 29))
+  pause = each(most, most + 1)
+  episode = script([(100, 112, "Only"), (112 + pause, 200, "the ferryman.")])
+  expect offers(episode, 0, Rules { rate }).any(it => it.kind == :merge) == (pause == most)
+}
+
 test "a sign at the top of the screen isn't merged with dialogue" {
   var episode = script([(50, 98, "HARBOUR OFFICE"), (100, 112, "Hello?")])
   expect offers(episode, 1, Rules {}).any(it => it.kind == :merge)
