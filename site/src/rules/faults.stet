@@ -1,15 +1,14 @@
 // The ways in which a subtitle can break the broadcaster's limits.
 import json { Json }
 import ../text/subtitle { Subtitle }
-import ../time/frames { Span }
+import ../time/frames { Frame, Span }
 import ./limits { Rules }
 
 // Crowding is an overlap or too small a gap. It's counted against the earlier subtitle of the two.
 pub type Fault = too_fast | long_line | many_lines | too_brief | too_long | on_cut | crowding
 pub Fault is Json
 
-// A fault that a subtitle has, and how far it's over the limit, in frames, characters, lines or
-// cuts.
+// A fault that a subtitle has, and how far it's over the limit, in frames, characters or lines.
 pub data Finding { fault: Fault, excess: Int }
 pub Finding is Json
 
@@ -49,13 +48,19 @@ pub fn own_excess(it: Subtitle, fault: Fault, rules: Rules) -> Int {
     (result > 0) == any line in it.lines { line.length() > rules.limits.line_length }
   }
 
+  claim if fault == :on_cut {
+    (result > 0) == any cut in rules.cuts {
+      0 < min(cut - it.span.start, it.span.end - cut) < rules.limits.cut_clearance
+    }
+  }
+
   over = match fault {
     :too_fast => rules.frames_to_read(it.characters()) - it.span.duration()
     :long_line => it.longest_line() - rules.limits.line_length
     :many_lines => it.lines.size - rules.limits.line_count
     :too_brief => rules.limits.shortest_frames - it.span.duration()
     :too_long => it.span.duration() - rules.longest_frames()
-    :on_cut => rules.cuts.count(cut => hangs_over(it.span, cut, rules.limits.cut_clearance))
+    :on_cut => rules.cuts.sum(cut => frames_lacking(it.span, cut, rules.limits.cut_clearance))
     :crowding => 0
   }
 
@@ -65,4 +70,19 @@ pub fn own_excess(it: Subtitle, fault: Fault, rules: Rules) -> Int {
 // A subtitle that shows only briefly on one side of a cut makes the viewer read it again.
 pub fn hangs_over(span: Span, cut: Int, clearance: Int) -> Bool {
   span.crosses(cut) and min(cut - span.start, span.end - cut) < clearance
+}
+
+// How many more frames a subtitle needs, on the two sides together, to cross a cut cleanly.
+fn frames_lacking(span: Span, cut: Frame, clearance: Int) -> Int {
+  if not span.crosses(cut) { return 0 }
+  max(clearance - (cut - span.start), 0) + max(clearance - (span.end - cut), 0)
+}
+
+// Whether new times are no worse for a cut than the old ones. They can't cross it afresh, or take a
+// frame from a side that's then short of its clearance.
+pub fn spares_cut(new: Span, was: Span, cut: Frame, clearance: Int) -> Bool {
+  not new.crosses(cut)
+    or was.crosses(cut)
+      and new.start <= max(was.start, cut - clearance)
+      and new.end >= min(was.end, cut + clearance)
 }

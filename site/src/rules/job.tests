@@ -46,6 +46,15 @@ test "a waiver lapses if the fault gets worse, or another one appears" {
   expect waivers(job) == [none]
 }
 
+test "a waiver for hanging over a cut lapses if fewer frames are left there" {
+  var job = job_of([(100, 150, one_second)], cuts: [110])
+  job.waive(0, "Agreed")
+  job.set_rules(Limits {}, [111])
+  expect waivers(job) == [some("Agreed")]
+  job.set_rules(Limits {}, [109])
+  expect waivers(job) == [none]
+}
+
 test "a waiver doesn't outlive the words that it was for" {
   var job = job_of([(100, 120, two_seconds)])
   job.waive(0, "Agreed")

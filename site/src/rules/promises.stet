@@ -1,7 +1,7 @@
 // What a safe repair means for the whole episode. `Repair.is_safe` only looks at a short stretch,
 // and these are proved for every subtitle, however long and however faulty the episode is.
 import ../text/subtitle { Subtitle }
-import ../time/frames { Frame }
+import ../time/frames { Frame, Span }
 import ./faults { Fault, excess_at, hangs_over }
 import ./limits { Rules }
 import ./repair { Repair, dialogue, drift, shows_who_speaks }
@@ -123,6 +123,31 @@ pub proof fn respects_the_cuts(
   claim if hangs_over(after[index].span, cut, rules.limits.cut_clearance) {
     hangs_over(was, cut, rules.limits.cut_clearance)
   }
+}
+
+// On each side of a cut that it still crosses, a subtitle shows for the full clearance, or for at
+// least as long as it did.
+pub spec fn hangs_no_worse(new: Span, was: Span, rules: Rules) -> Bool {
+  every cut in rules.cuts {
+    if new.start < cut < new.end {
+      was.start < cut < was.end
+        and cut - new.start >= min(cut - was.start, rules.limits.cut_clearance)
+        and new.end - cut >= min(was.end - cut, rules.limits.cut_clearance)
+    }
+  }
+}
+
+// This goes cut by cut, so a neighbor's loss at one can't be set against a gain at another.
+pub proof fn spares_the_neighbors_at_each_cut(
+  repair: Repair,
+  before: [Subtitle],
+  after: [Subtitle],
+  rules: Rules,
+  index: Size,
+) {
+  require repairs(repair, before, after, rules)
+  require index < after.size and not repair.is_subject(index)
+  claim hangs_no_worse(after[index].span, before[repair.origin(index)].span, rules)
 }
 
 // However many repairs a subtitle goes through, its start stays near the time that it came with.

@@ -2,7 +2,7 @@
 // repairs can be as clever as it likes, since only this file is trusted. promises.stet proves what
 // follows for the whole episode.
 import ../text/subtitle { Subtitle, Word }
-import ./faults { Fault, hangs_over, own_excess }
+import ./faults { Fault, hangs_over, own_excess, spares_cut }
 import ./limits { Rules }
 
 // What becomes of the subtitle under repair. A merge joins it to the one after it.
@@ -140,6 +140,7 @@ fn Repair.adds_no_fault(self, index: Size, episode: [Subtitle], rules: Rules) ->
     Fault.all.all(fault => own_excess(new, fault, rules) == 0 or own_excess(was, fault, rules) > 0)
   } else {
     new == was.retimed(new.span)
+      and rules.cuts.all(cut => spares_cut(new.span, was.span, cut, rules.limits.cut_clearance))
       and Fault.all.all(fault => own_excess(new, fault, rules) <= own_excess(was, fault, rules))
   }
 }

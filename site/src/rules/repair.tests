@@ -33,6 +33,15 @@ test "a repair may reach a cut, but not cross it" {
   expect not repair.is_safe(episode(), Rules { cuts: [115] })
 }
 
+test "a neighbor that hangs over a cut can't be left with fewer frames there" {
+  before = script([(50, 87, two_seconds), (89, 140, one_second)])
+  rules = Rules { cuts: [100, 139] }
+  (start, end, is_safe) =
+    each((89, 140, true), (90, 140, false), (99, 140, false), (100, 140, true), (90, 151, false))
+  subtitles = [copy before[0], before[1].retimed(frames.Span { start, end })].list()
+  expect Repair { from: 0, at: 0, shape: :whole, subtitles }.is_safe(before, rules) == is_safe
+}
+
 test "a repair can't carry a subtitle away from its speech" {
   expect retiming([(0, 50), (58, 110), (120, 150)]).is_safe(episode(), Rules {})
   expect not retiming([(0, 50), (57, 110), (120, 150)]).is_safe(episode(), Rules {})

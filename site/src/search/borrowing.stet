@@ -1,6 +1,6 @@
 // Borrows time from a subtitle's neighbors. Each gives up the frames that it doesn't need, and if
 // that isn't enough it moves over, and borrows from the next in turn.
-import ../rules/faults { hangs_over }
+import ../rules/faults { spares_cut }
 import ../rules/limits { Rules }
 import ../text/subtitle { Subtitle }
 import ../time/frames { Frame, Span, last_frame }
@@ -120,13 +120,8 @@ fn Lenders.step_aside(self, lender: Lender, from: Int) -> Span? {
     end = max(lender.span.end, start + lender.keeps)
     if end > lender.latest_end { return none }
     moved = Span { start, end }
-    if @cuts.all(cut => respects_cut(moved, lender.span, cut, @clearance)) { return moved }
+    if @cuts.all(cut => spares_cut(moved, lender.span, cut, @clearance)) { return moved }
   }
 
   none
-}
-
-fn respects_cut(new: Span, was: Span, cut: Frame, clearance: Int) -> Bool {
-  (was.crosses(cut) or not new.crosses(cut))
-    and (hangs_over(was, cut, clearance) or not hangs_over(new, cut, clearance))
 }

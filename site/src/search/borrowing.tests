@@ -49,6 +49,12 @@ test "a neighbor that would be left hanging over a cut starts on it instead" {
   expect pushed([(0, 90, "First."), (100, 160, one_second)], 99, cuts: [112]) == some([(112, 160)])
 }
 
+test "a neighbor that already hangs over a cut is moved clear of it, or not at all" {
+  rows = [(0, 90, "First."), (100, 160, one_second)]
+  expect pushed(rows, 108, cuts: [111]) == some([(111, 160)])
+  expect pushed([(0, 90, "First."), (100, 125, one_second)], 99, cuts: [111, 130]) is none
+}
+
 test "earlier neighbors lend in the same way, but can't start before the programme" {
   lenders = Lenders.before(
     script([(2, 27, one_second), (29, 56, one_second), (58, 99, "Last.")]),
