@@ -12,6 +12,9 @@ pub const not_reviewed = "Not reviewed"
 
 pub fn exceptions(job: Job, issues: [Issue]) -> List<Exception> {
   claim result.map(it => it.number) == issues.map(it => it.index + 1)
+  claim every at, it in result {
+    if issues[at].waiver is some(reason) { it.reason == reason } else { it.reason == not_reviewed }
+  }
 
   issues.map(issue => {
     it = job.subtitles[issue.index]

@@ -36,6 +36,7 @@ pub fn Job.apply(edit self, repair: Repair) -> Bool {
   claim result == repair.is_safe(old @subtitles, @rules)
   claim if result { promises.repairs(repair, old @subtitles, @subtitles, @rules) }
   claim result or identical(self, old self)
+  claim @rules == old @rules
   claim dialogue(@subtitles) == dialogue(old @subtitles)
 
   if not repair.is_safe(@subtitles, @rules) { return false }
@@ -63,7 +64,7 @@ pub fn Job.apply_easy_repairs(edit self) -> Int {
 // The new words haven't been waived, so any waiver goes.
 pub fn Job.reword(edit self, index: Size, take lines: List<Line>) {
   require index < @subtitles.size
-  claim @subtitles.size == old @subtitles.size
+  claim @rules == old @rules and @subtitles.size == old @subtitles.size
   claim every at, was in old @subtitles {
     @subtitles[at]
       == if at == index { Subtitle { ..was, lines: old lines, waiver: none } } else { was }
@@ -76,20 +77,46 @@ pub fn Job.reword(edit self, index: Size, take lines: List<Line>) {
 
 pub fn Job.waive(edit self, index: Size, reason: Str) {
   require index < @subtitles.size
-  claim differ_only_in_waivers(@subtitles, old @subtitles)
+  claim changes_only_a_waiver(old self, self, index)
+
+  // She accepts the faults that it has now, and nothing more.
+  claim is_waived(@subtitles, index, @rules)
+  claim @subtitles[index].waiver is some(given)
+    and given.reason == reason
+    and are_real(given.findings, old @subtitles, index, @rules)
 
   @subtitles[index].waiver = Waiver { reason, findings: findings(@subtitles, index, @rules) }
 }
 
 pub fn Job.reopen(edit self, index: Size) {
   require index < @subtitles.size
-  claim differ_only_in_waivers(@subtitles, old @subtitles)
+  claim changes_only_a_waiver(old self, self, index) and @subtitles[index].waiver is none
 
   @subtitles[index].waiver = none
 }
 
-spec fn differ_only_in_waivers(a: [Subtitle], b: [Subtitle]) -> Bool {
-  a.size == b.size and every at, it in a { it == Subtitle { ..b[at], waiver: it.waiver } }
+spec fn changes_only_a_waiver(before: Job, after: Job, index: Size) -> Bool {
+  after.rules == before.rules
+    and after.subtitles.size == before.subtitles.size
+    and every at, was in before.subtitles {
+      after.subtitles[at]
+        == if at == index { Subtitle { ..was, waiver: after.subtitles[at].waiver } } else { was }
+    }
+}
+
+// The editor accepted each of this subtitle's faults when that was at least as bad as it is now.
+spec fn is_waived(episode: [Subtitle], index: Size, rules: Rules) -> Bool {
+  episode[index].waiver is some(given) and every fault: Fault {
+    spec excess = excess_at(episode, index, fault, rules)
+    excess == 0 or any then in given.findings { then.fault == fault and then.excess >= excess }
+  }
+}
+
+// Each is a fault that this subtitle has, with its true size.
+spec fn are_real(found: [Finding], episode: [Subtitle], index: Size, rules: Rules) -> Bool {
+  every it in found {
+    it.excess > 0 and it.excess == excess_at(episode, index, it.fault, rules)
+  }
 }
 
 // The frame rate can't change, since all of the times are counted in its frames.
@@ -117,6 +144,10 @@ pub fn Job.issues(self) -> List<Issue> {
     }
   }
 
+  // Nothing else is, and no subtitle is listed twice.
+  claim every issue in result { is_true(issue, @subtitles, @rules) }
+  claim every at in 1..result.size { result[at - 1].index < result[at].index }
+
   var found = List<Issue>()
   for index in 0..@subtitles.size {
     if @issue_at(index) is some(issue) { found.push(issue) }
@@ -125,13 +156,20 @@ pub fn Job.issues(self) -> List<Issue> {
   found
 }
 
-pub fn Job.issue_at(self, index: Size) -> Issue? {
-  // It only counts as waived if the editor accepted each of its faults when that was as bad as now.
-  claim if result is some(issue) and issue.waiver is not none {
-    @subtitles[index].waiver is some(given) and every now in issue.findings {
-      any then in given.findings { then.fault == now.fault and then.excess >= now.excess }
+// It has only real faults, and it has the editor's reason just when her waiver still holds.
+spec fn is_true(issue: Issue, episode: [Subtitle], rules: Rules) -> Bool {
+  issue.index < episode.size
+    and not issue.findings.is_empty()
+    and are_real(issue.findings, episode, issue.index, rules)
+    and if is_waived(episode, issue.index, rules) {
+      episode[issue.index].waiver is some(given) and issue.waiver == some(given.reason)
+    } else {
+      issue.waiver is none
     }
-  }
+}
+
+pub fn Job.issue_at(self, index: Size) -> Issue? {
+  claim if result is some(issue) { issue.index == index and is_true(issue, @subtitles, @rules) }
 
   it = try @subtitles.get(index)
   found = findings(@subtitles, index, @rules)

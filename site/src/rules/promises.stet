@@ -73,6 +73,22 @@ pub proof fn spares_its_subject(
   claim repair.shape != :merged and excess_at(before, repair.at, fault, rules) > 0
 }
 
+// Only the editor waives a fault. A repair drops its subject's waiver, and leaves the others alone.
+pub proof fn waives_nothing(
+  repair: Repair,
+  before: [Subtitle],
+  after: [Subtitle],
+  rules: Rules,
+  index: Size,
+) {
+  require repairs(repair, before, after, rules) and index < after.size
+  claim if repair.is_subject(index) {
+    after[index].waiver is none
+  } else {
+    after[index].waiver == before[repair.origin(index)].waiver
+  }
+}
+
 pub proof fn keeps_every_word(repair: Repair, before: [Subtitle], after: [Subtitle], rules: Rules) {
   require repairs(repair, before, after, rules)
   claim dialogue(after) == dialogue(before)

@@ -85,6 +85,7 @@ fn Repair.is_safe_at(self, index: Size, episode: [Subtitle], rules: Rules) -> Bo
     and @adds_no_fault(index, episode, rules)
     and @starts_with_speech(index, new, was, rules)
     and @ends_with_speech(index, episode, rules)
+    and (new.waiver is none or not @is_subject(index))
     and new.position == was.position
     and (not @is_merged(index) or can_merge(was, episode[index + 1], rules))
     and (new.lines == was.lines or shows_who_speaks(new))
