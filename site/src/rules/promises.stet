@@ -73,6 +73,22 @@ pub proof fn spares_its_subject(
   claim repair.shape != :merged and excess_at(before, repair.at, fault, rules) > 0
 }
 
+// An offer names just the faults that its subtitle would still have.
+pub proof fn says_what_it_leaves(
+  repair: Repair,
+  before: [Subtitle],
+  after: [Subtitle],
+  rules: Rules,
+  fault: Fault,
+) {
+  require repairs(repair, before, after, rules)
+  claim if repair.faults_left(before, rules) returns left {
+    left.has(fault)
+      == (excess_at(after, repair.at, fault, rules) > 0
+        or repair.shape == :split and excess_at(after, repair.at + 1, fault, rules) > 0)
+  }
+}
+
 // Only the editor waives a fault. A repair drops its subject's waiver, and leaves the others alone.
 pub proof fn waives_nothing(
   repair: Repair,

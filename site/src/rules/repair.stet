@@ -2,7 +2,7 @@
 // repairs can be as clever as it likes, since only this file is trusted. promises.stet proves what
 // follows for the whole episode.
 import ../text/subtitle { Subtitle, Word }
-import ./faults { Fault, hangs_over, own_excess, spares_cut }
+import ./faults { Fault, excess_at, hangs_over, own_excess, spares_cut }
 import ./limits { Rules }
 
 // What becomes of the subtitle under repair. A merge joins it to the one after it.
@@ -36,6 +36,11 @@ pub fn Repair.is_subject(self, index: Size) -> Bool {
 pub fn Repair.is_merged(self, index: Size) -> Bool { @shape == :merged and index == @at }
 pub fn Repair.is_first_half(self, index: Size) -> Bool { @shape == :split and index == @at }
 
+// Whether it repairs the subtitle that's now at `index`, which may be either part of a merge.
+pub fn Repair.is_for(self, index: Size) -> Bool {
+  index == @at or @shape == :merged and index == @at + 1
+}
+
 pub fn Repair.apply(self, edit episode: List<Subtitle>) {
   require @fits(episode)
   claim episode == (old episode)[..@from] + @subtitles + (old episode)[@old_end()..]
@@ -47,6 +52,17 @@ pub fn Repair.applied_to(self, episode: [Subtitle]) -> List<Subtitle> {
   var repaired = episode.list()
   @apply(edit repaired)
   repaired
+}
+
+// The faults that the subtitle under repair would still have, in either half if it's split.
+pub fn Repair.faults_left(self, episode: [Subtitle], rules: Rules) -> List<Fault> {
+  stretch = @subtitles + episode[@old_end()..].first_items(1).list()
+  first = @at - @from
+  last = if @shape == :split { first + 1 } else { first }
+  Fault.all.filter(
+    fault => excess_at(stretch, first, fault, rules) > 0
+      or excess_at(stretch, last, fault, rules) > 0
+  )
 }
 
 fn all_words(subtitles: [Subtitle]) -> List<Word> {

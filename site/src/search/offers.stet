@@ -41,11 +41,17 @@ pub fn Offer.cuts_speech_short(self, rules: Rules) -> Bool {
 
 // The workable repairs for the subtitle at `index`, gentlest first.
 pub fn offers(episode: [Subtitle], index: Size, rules: Rules) -> List<Offer> {
-  claim every offer in result { offer.repair.is_safe(episode, rules) }
+  claim every offer in result {
+    offer.repair.is_safe(episode, rules) and offer.repair.is_for(index)
+  }
+
+  claim every offer in result { offer.leaves == offer.repair.faults_left(episode, rules) }
 
   // The search has checked these already. Checking again here keeps it out of the proof.
-  safe = fullest_proposals(episode, index, rules).filter(it => it.repair.is_safe(episode, rules))
-  safe.first_items(most_offers).list()
+  safe = fullest_proposals(episode, index, rules)
+    .filter(it => it.repair.is_safe(episode, rules) and it.repair.is_for(index))
+  safe.first_items(most_offers)
+    .map(it => Offer { ..it, leaves: it.repair.faults_left(episode, rules) })
 }
 
 // Looks for repairs that clear every fault. If there are none, it settles for leaving one fault,
@@ -59,7 +65,6 @@ fn fullest_proposals(episode: [Subtitle], index: Size, rules: Rules) -> List<Off
       .filter(allowed => allowed.size == count)
       .flat_map(allowed => propose(episode, index, allowed, rules))
     found.retain(it => it.repair.is_safe(episode, rules))
-    for edit it in found { it.leaves = faults_left(it.repair, episode, rules) }
     best = found.map(it => it.cost).min() else continue
     found.retain(it => it.kind != :split or it.cost <= best + most_extra_cost)
     return found.sorted_by(it => it.cost)
@@ -108,13 +113,4 @@ pub fn dash_style(episode: [Subtitle]) -> Text {
   }
 
   "- "
-}
-
-fn faults_left(repair: Repair, episode: [Subtitle], rules: Rules) -> List<Fault> {
-  stretch = repair.subtitles + episode[repair.old_end()..].first_items(1).list()
-  first = repair.at - repair.from
-  last = if repair.shape == :split { first + 1 } else { first }
-  Fault.all.filter(
-    fault => [first, last].any(at => faults.excess_at(stretch, at, fault, rules) > 0)
-  )
 }
