@@ -48,17 +48,53 @@ pub fn Job.apply(edit self, repair: Repair) -> Bool {
 // Applies each repair that clears a subtitle's faults without touching a neighbor, and returns how
 // many there were.
 pub fn Job.apply_easy_repairs(edit self) -> Int {
-  claim dialogue(@subtitles) == dialogue(old @subtitles)
+  claim @rules == old @rules and dialogue(@subtitles) == dialogue(old @subtitles)
+  claim @subtitles.size == old @subtitles.size
+  claim promises.adds_no_overlap(old @subtitles, @subtitles)
+  claim promises.worsens_no_fault(old @subtitles, @subtitles, @rules)
+
+  // A subtitle is either untouched, or it was in the queue and has been gently cleared.
+  claim every index, was in old @subtitles {
+    @subtitles[index] == was or is_easily_cleared(old @subtitles, @subtitles, index, @rules)
+  }
 
   var applied = 0
   for index in 0..@subtitles.size {
-    if @issue_at(index) is not some(issue) or issue.waiver is not none { continue }
-    found = offers(@subtitles, index, @rules)
-    easy = found.first_where(it => it.is_easy(@rules)) else continue
-    if @apply(easy.repair) { applied += 1 }
+    if @apply_easy_repair(index) { applied += 1 }
   }
 
   applied
+}
+
+// Returns false if the subtitle at `index` isn't in the queue, or has no easy repair.
+fn Job.apply_easy_repair(edit self, index: Size) -> Bool {
+  claim @rules == old @rules and dialogue(@subtitles) == dialogue(old @subtitles)
+  claim @subtitles.size == old @subtitles.size
+  claim promises.adds_no_overlap(old @subtitles, @subtitles)
+  claim promises.worsens_no_fault(old @subtitles, @subtitles, @rules)
+  claim every at, was in old @subtitles { @subtitles[at] == was or result and at == index }
+  claim if result { is_easily_cleared(old @subtitles, @subtitles, index, @rules) }
+
+  issue = @issue_at(index) else return false
+  if issue.waiver is not none { return false }
+  prove excess_at(@subtitles, index, issue.findings[0].fault, @rules) > 0
+  found = offers(@subtitles, index, @rules)
+  easy = found.first_where(it => it.is_easy(@rules)) else return false
+  if not @apply(easy.repair) { return false }
+  proof promises.clears_gently(easy.repair, old @subtitles, @subtitles, @rules)
+  true
+}
+
+spec fn is_easily_cleared(
+  before: [Subtitle],
+  after: [Subtitle],
+  index: Size,
+  rules: Rules,
+) -> Bool {
+  not is_waived(before, index, rules)
+    and (any fault: Fault { excess_at(before, index, fault, rules) > 0 })
+    and (every fault: Fault { excess_at(after, index, fault, rules) == 0 })
+    and promises.is_gentle(after[index], before[index], rules)
 }
 
 // The new words haven't been waived, so any waiver goes.

@@ -1,3 +1,4 @@
+import ../search/crowded { Row, build }
 import ../text/markup
 import ./fixtures { listing, one_second, script, two_seconds }
 
@@ -32,6 +33,24 @@ test "the easy repairs leave whatever needs a neighbor, a deep trim or a waiver 
   job.waive(3, "Agreed")
   expect job.apply_easy_repairs() == 1
   expect job.subtitles.map(it => it.span.end) == [50, 144, 250, 340, 700]
+}
+
+test "the easy repairs are counted, and none is passed over" (rows: List<Row>) {
+  (episode, rules) = build(rows)
+  var job = Job("Test", SubtitleFile { format: :subrip, subtitles: episode }, rules)
+  count = job.apply_easy_repairs()
+  var changed = 0
+  for index, it in job.subtitles {
+    if it != episode[index] {
+      changed += 1
+    } else {
+      // Each one's turn comes after those before it have been repaired.
+      at_its_turn = job.subtitles[..index].list() + episode[index..].list()
+      expect not offers(at_its_turn, index, rules).any(offer => offer.is_easy(rules))
+    }
+  }
+
+  expect count == changed and job.repair_count == changed
 }
 
 test "a waiver lapses if the fault gets worse, or another one appears" {

@@ -280,3 +280,65 @@ pub proof fn every_overlap_is_a_fault(episode: [Subtitle], rules: Rules, a: Size
     and episode[a].span.overlaps(episode[b].span)
   claim excess_at(episode, a, :crowding, rules) > 0
 }
+
+// These three say what the easy repairs may do. Those never split or merge, so each subtitle keeps
+// its index.
+pub spec fn adds_no_overlap(before: [Subtitle], after: [Subtitle]) -> Bool {
+  every b in 0..after.size {
+    every a in 0..b {
+      every frame: Frame {
+        if is_showing(after[a], frame) and is_showing(after[b], frame) {
+          is_showing(before[a], frame) and is_showing(before[b], frame)
+        }
+      }
+    }
+  }
+}
+
+pub spec fn worsens_no_fault(before: [Subtitle], after: [Subtitle], rules: Rules) -> Bool {
+  every index in 0..after.size {
+    every fault: Fault {
+      excess_at(after, index, fault, rules) <= excess_at(before, index, fault, rules)
+    }
+  }
+}
+
+// It keeps its words and its place on the screen, respects the cuts, and stays with its speech.
+pub spec fn is_gentle(new: Subtitle, was: Subtitle, rules: Rules) -> Bool {
+  new.lines.flat_map(line => line.words) == was.lines.flat_map(line => line.words)
+    and (new.lines == was.lines or shows_who_speaks(new))
+    and new.position == was.position
+    and hangs_no_worse(new.span, was.span, rules)
+    and new.spoken == was.spoken
+    and drift(new) <= max(rules.limits.drift, drift(was))
+    and lingers_no_more(new, was, rules)
+    and not is_cut_short(new, was, rules)
+}
+
+// What follows for a repair that moves only its own subtitle, and leaves that no fault.
+pub proof fn clears_gently(repair: Repair, before: [Subtitle], after: [Subtitle], rules: Rules) {
+  require repairs(repair, before, after, rules)
+  require repair.shape == :whole and repair.subtitles.size == 1
+  require repair.faults_left(before, rules).is_empty()
+  require not is_cut_short(after[repair.at], before[repair.at], rules)
+  claim every fault: Fault { excess_at(after, repair.at, fault, rules) == 0 }
+  claim worsens_no_fault(before, after, rules)
+  claim is_gentle(after[repair.at], before[repair.at], rules)
+
+  prove every fault: Fault { excess_at(after, repair.at, fault, rules) == 0 } by {
+    says_what_it_leaves(repair, before, after, rules, fault)
+  }
+
+  prove every index in 0..after.size {
+    every fault: Fault {
+      excess_at(after, index, fault, rules) <= excess_at(before, index, fault, rules)
+    }
+  } by {
+    if index != repair.at {
+      spares_the_neighbors(repair, before, after, rules, index, fault)
+    }
+  }
+
+  starts_with_the_speech(repair, before, after, rules, repair.at)
+  goes_soon_after_the_speech(repair, before, after, rules, repair.at)
+}
