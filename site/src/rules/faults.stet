@@ -28,6 +28,14 @@ pub fn findings(subtitles: [Subtitle], index: Int, rules: Rules) -> List<Finding
 }
 
 pub fn excess_at(subtitles: [Subtitle], index: Int, fault: Fault, rules: Rules) -> Int {
+  claim if fault == :crowding {
+    (result > 0)
+      == (subtitles.get(index + 1) is some(next)
+        and next.span.start - subtitles[index].span.end < rules.limits.gap)
+  } else {
+    result == own_excess(subtitles[index], fault, rules)
+  }
+
   if fault == :crowding and index + 1 < subtitles.size {
     max(subtitles[index].span.end + rules.limits.gap - subtitles[index + 1].span.start, 0)
   } else {
@@ -46,6 +54,17 @@ pub fn own_excess(it: Subtitle, fault: Fault, rules: Rules) -> Int {
 
   claim if fault == :long_line {
     (result > 0) == any line in it.lines { line.length() > rules.limits.line_length }
+  }
+
+  claim if fault == :many_lines { (result > 0) == (it.lines.size > rules.limits.line_count) }
+  claim if fault == :too_brief {
+    (result > 0) == (it.span.end - it.span.start < rules.limits.shortest_frames)
+  }
+
+  claim if fault == :too_long {
+    (result > 0)
+      == ((it.span.end - it.span.start) * rules.rate.seconds
+        > rules.limits.longest_seconds * rules.rate.frames)
   }
 
   claim if fault == :on_cut {
@@ -69,6 +88,10 @@ pub fn own_excess(it: Subtitle, fault: Fault, rules: Rules) -> Int {
 
 // A subtitle that shows only briefly on one side of a cut makes the viewer read it again.
 pub fn hangs_over(span: Span, cut: Int, clearance: Int) -> Bool {
+  claim result
+    == (span.start < cut < span.end
+      and (cut < span.start + clearance or span.end < cut + clearance))
+
   span.crosses(cut) and min(cut - span.start, span.end - cut) < clearance
 }
 

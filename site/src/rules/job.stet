@@ -26,6 +26,8 @@ pub type Job {
 pub Job is Json
 
 pub fn Job.new(title: Str, take file: SubtitleFile, rules: Rules) -> Job {
+  claim is_permutation(result.subtitles, old file.subtitles) and result.rules == rules
+
   file.subtitles.sort_by(it => it.span.start)
   original = transcribe(file.subtitles, rules.rate)
   Job { title, format: file.format, rules, subtitles: file.subtitles, original }

@@ -4,7 +4,7 @@ import ../text/subtitle { Subtitle }
 import ../time/frames { Frame, Span }
 import ./faults { Fault, excess_at, hangs_over }
 import ./limits { Rules }
-import ./repair { Repair, dialogue, drift, shows_who_speaks }
+import ./repair { Repair, dialogue, shows_who_speaks }
 
 pub spec fn is_in_order(episode: [Subtitle]) -> Bool {
   every later in 0..episode.size {
@@ -56,6 +56,29 @@ pub proof fn spares_the_neighbors(
   claim after[index].lines == before[repair.origin(index)].lines
   claim excess_at(after, index, fault, rules)
     <= excess_at(before, repair.origin(index), fault, rules)
+}
+
+// This doesn't go by the size of a fault, so it would catch one that's measured too coarsely.
+pub proof fn leaves_the_neighbors_time_to_read(
+  repair: Repair,
+  before: [Subtitle],
+  after: [Subtitle],
+  rules: Rules,
+  index: Size,
+) {
+  require repairs(repair, before, after, rules)
+  require index < after.size and not repair.is_subject(index)
+
+  spec (new, was) = (after[index], before[repair.origin(index)])
+  spec shown_for = new.span.end - new.span.start
+  claim if shown_for < was.span.end - was.span.start {
+    shown_for >= rules.limits.shortest_frames
+      and new.characters() * 10 * rules.rate.frames
+        <= rules.limits.reading_speed.units * shown_for * rules.rate.seconds
+  }
+
+  spares_the_neighbors(repair, before, after, rules, index, :too_brief)
+  spares_the_neighbors(repair, before, after, rules, index, :too_fast)
 }
 
 // The subtitle under repair gains no fault either, and a merged one has none at all.
@@ -135,6 +158,11 @@ pub proof fn keeps_its_place_on_screen(
   claim if repair.is_merged(index) { after[index].position == before[index + 1].position }
 }
 
+// A cut is the first frame of its new shot.
+spec fn shows_on_both_sides(span: Span, cut: Frame) -> Bool {
+  span.start <= cut - 1 and cut < span.end
+}
+
 // A subtitle only crosses a cut if the one that it came from did, or one of the two for a merge.
 pub proof fn respects_the_cuts(
   repair: Repair,
@@ -148,8 +176,9 @@ pub proof fn respects_the_cuts(
   require index < after.size and rules.cuts.has(cut)
 
   spec was = before[repair.origin(index)].span
-  claim if after[index].span.crosses(cut) {
-    was.crosses(cut) or repair.is_merged(index) and before[index + 1].span.crosses(cut)
+  claim if shows_on_both_sides(after[index].span, cut) {
+    shows_on_both_sides(was, cut)
+      or repair.is_merged(index) and shows_on_both_sides(before[index + 1].span, cut)
   }
 
   claim if hangs_over(after[index].span, cut, rules.limits.cut_clearance) {
@@ -161,8 +190,8 @@ pub proof fn respects_the_cuts(
 // least as long as it did.
 pub spec fn hangs_no_worse(new: Span, was: Span, rules: Rules) -> Bool {
   every cut in rules.cuts {
-    if new.start < cut < new.end {
-      was.start < cut < was.end
+    if shows_on_both_sides(new, cut) {
+      shows_on_both_sides(was, cut)
         and cut - new.start >= min(cut - was.start, rules.limits.cut_clearance)
         and new.end - cut >= min(was.end - cut, rules.limits.cut_clearance)
     }
@@ -182,6 +211,12 @@ pub proof fn spares_the_neighbors_at_each_cut(
   claim hangs_no_worse(after[index].span, before[repair.origin(index)].span, rules)
 }
 
+// Its start is within the limit of its speech's, or no further from that than it was.
+spec fn starts_no_further(new: Subtitle, was: Subtitle, rules: Rules) -> Bool {
+  (new.span.start - new.spoken.start).abs()
+    <= max(rules.limits.drift, (was.span.start - was.spoken.start).abs())
+}
+
 // However many repairs a subtitle goes through, its start stays near the time that it came with.
 // The second half of a split has an estimate in place of that time, and the estimate isn't proved.
 pub proof fn starts_with_the_speech(
@@ -194,7 +229,7 @@ pub proof fn starts_with_the_speech(
   require repairs(repair, before, after, rules) and index < after.size
 
   spec (new, was) = (after[index], before[repair.origin(index)])
-  claim drift(new) <= max(rules.limits.drift, drift(was))
+  claim starts_no_further(new, was, rules)
   claim new.spoken.start == was.spoken.start or repair.shape == :split and index == repair.at + 1
 }
 
@@ -274,10 +309,15 @@ pub proof fn merges_across_a_second_at_most(
 }
 
 // Crowding only looks at the next subtitle, and yet no overlap escapes it.
-pub proof fn every_overlap_is_a_fault(episode: [Subtitle], rules: Rules, a: Size, b: Size) {
-  require is_in_order(episode)
-    and a < b < episode.size
-    and episode[a].span.overlaps(episode[b].span)
+pub proof fn every_overlap_is_a_fault(
+  episode: [Subtitle],
+  rules: Rules,
+  a: Size,
+  b: Size,
+  frame: Frame,
+) {
+  require is_in_order(episode) and a < b < episode.size
+  require is_showing(episode[a], frame) and is_showing(episode[b], frame)
   claim excess_at(episode, a, :crowding, rules) > 0
 }
 
@@ -310,7 +350,7 @@ pub spec fn is_gentle(new: Subtitle, was: Subtitle, rules: Rules) -> Bool {
     and new.position == was.position
     and hangs_no_worse(new.span, was.span, rules)
     and new.spoken == was.spoken
-    and drift(new) <= max(rules.limits.drift, drift(was))
+    and starts_no_further(new, was, rules)
     and lingers_no_more(new, was, rules)
     and not is_cut_short(new, was, rules)
 }

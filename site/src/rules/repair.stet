@@ -212,10 +212,19 @@ pub fn must_end_by(it: Subtitle, next: read Subtitle?, rules: Rules) -> Int {
 }
 
 // How many frames a subtitle's start is from the start of its speech.
-pub fn drift(it: Subtitle) -> Int { (it.span.start - it.spoken.start).abs() }
+fn drift(it: Subtitle) -> Int { (it.span.start - it.spoken.start).abs() }
 
 // No line has two speakers, and a line that changes the speaker opens with a dash or a label.
 pub fn shows_who_speaks(it: Subtitle) -> Bool {
+  claim result == every index, line in it.lines {
+    not line.words.is_empty()
+      and (every word in line.words { word.speaker == line.words[0].speaker })
+      and (index == 0
+        or line.dash is not none
+        or line.words[0].is_label
+        or every word in it.lines[index - 1].words { word.speaker == line.words[0].speaker })
+  }
+
   for index, line in it.lines {
     first = line.words.first() else return false
     if line.words.any(word => word.speaker != first.speaker) { return false }

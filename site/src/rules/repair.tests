@@ -149,3 +149,12 @@ test "a merge can't move either of its parts on the screen" {
   before[each(0, 1)].position = Position {}
   expect not merge.is_safe(before, Rules {})
 }
+
+test "a line can't be empty, or hold two speakers" {
+  before = script([(0, 100, "- Who?\n- Me.")])
+  var it = copy before[0]
+  it.lines =
+    each([subtitle.Line { words: it.words() }].list(), it.lines + [subtitle.Line { words: [] }])
+  repair = Repair { from: 0, at: 0, shape: :whole, subtitles: [it] }
+  expect not repair.is_safe(before, Rules { limits: limits.Limits { line_count: 3 } })
+}
