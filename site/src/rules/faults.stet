@@ -28,12 +28,12 @@ pub fn findings(subtitles: [Subtitle], index: Int, rules: Rules) -> List<Finding
 }
 
 pub fn excess_at(subtitles: [Subtitle], index: Int, fault: Fault, rules: Rules) -> Int {
-  claim if fault == :crowding {
-    (result > 0)
-      == (subtitles.get(index + 1) is some(next)
-        and next.span.start - subtitles[index].span.end < rules.limits.gap)
-  } else {
+  claim if fault != :crowding {
     result == own_excess(subtitles[index], fault, rules)
+  } else if subtitles.get(index + 1) is some(next) {
+    is_shortfall(result, next.span.start - subtitles[index].span.end, rules.limits.gap)
+  } else {
+    result == 0
   }
 
   if fault == :crowding and index + 1 < subtitles.size {
@@ -43,33 +43,48 @@ pub fn excess_at(subtitles: [Subtitle], index: Int, fault: Fault, rules: Rules) 
   }
 }
 
-// How far a subtitle is over a limit when it's taken by itself, or 0 if it's within it.
+// `excess` is the least that has to be added to `has`, for that to reach `needs`.
+spec fn is_shortfall(excess: Int, has: Int, needs: Int) -> Bool {
+  excess >= 0 and has + excess >= needs and (excess == 0 or has + excess - 1 < needs)
+}
+
+pub spec fn can_be_read(it: Subtitle, frames: Int, rules: Rules) -> Bool {
+  it.characters() * 10 * rules.rate.frames
+    <= rules.limits.reading_speed.units * frames * rules.rate.seconds
+}
+
+spec fn is_within_longest(frames: Int, rules: Rules) -> Bool {
+  frames * rules.rate.seconds <= rules.limits.longest_seconds * rules.rate.frames
+}
+
+// How far a subtitle is over a limit when it's taken by itself, or 0 if it's within it. "No worse"
+// goes by this, for neighbors and for waivers, so each claim says that it's just enough to clear
+// the fault.
 pub fn own_excess(it: Subtitle, fault: Fault, rules: Rules) -> Int {
-  // A subtitle is too fast just when its characters a second are over the limit.
+  spec limits = rules.limits
+  spec frames = it.span.end - it.span.start
+  claim result >= 0
   claim if fault == :too_fast {
-    (result > 0)
-      == (it.characters() * 10 * rules.rate.frames
-        > rules.limits.reading_speed.units * it.span.duration() * rules.rate.seconds)
+    can_be_read(it, frames + result, rules)
+      and (result == 0 or not can_be_read(it, frames + result - 1, rules))
   }
 
   claim if fault == :long_line {
-    (result > 0) == any line in it.lines { line.length() > rules.limits.line_length }
+    (every line in it.lines { line.length() - result <= limits.line_length })
+      and (result == 0 or any line in it.lines { line.length() - result == limits.line_length })
   }
 
-  claim if fault == :many_lines { (result > 0) == (it.lines.size > rules.limits.line_count) }
-  claim if fault == :too_brief {
-    (result > 0) == (it.span.end - it.span.start < rules.limits.shortest_frames)
-  }
-
+  claim if fault == :many_lines { is_shortfall(result, limits.line_count, it.lines.size) }
+  claim if fault == :too_brief { is_shortfall(result, frames, limits.shortest_frames) }
   claim if fault == :too_long {
-    (result > 0)
-      == ((it.span.end - it.span.start) * rules.rate.seconds
-        > rules.limits.longest_seconds * rules.rate.frames)
+    is_within_longest(frames - result, rules)
+      and (result == 0 or not is_within_longest(frames - result + 1, rules))
   }
 
+  // This one adds up several cuts, and its size is only tested.
   claim if fault == :on_cut {
     (result > 0) == any cut in rules.cuts {
-      0 < min(cut - it.span.start, it.span.end - cut) < rules.limits.cut_clearance
+      0 < min(cut - it.span.start, it.span.end - cut) < limits.cut_clearance
     }
   }
 

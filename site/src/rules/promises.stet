@@ -2,7 +2,7 @@
 // and these are proved for every subtitle, however long and however faulty the episode is.
 import ../text/subtitle { Subtitle }
 import ../time/frames { Frame, Span }
-import ./faults { Fault, excess_at, hangs_over }
+import ./faults { Fault, can_be_read, excess_at, hangs_over }
 import ./limits { Rules }
 import ./repair { Repair, dialogue, shows_who_speaks }
 
@@ -72,9 +72,7 @@ pub proof fn leaves_the_neighbors_time_to_read(
   spec (new, was) = (after[index], before[repair.origin(index)])
   spec shown_for = new.span.end - new.span.start
   claim if shown_for < was.span.end - was.span.start {
-    shown_for >= rules.limits.shortest_frames
-      and new.characters() * 10 * rules.rate.frames
-        <= rules.limits.reading_speed.units * shown_for * rules.rate.seconds
+    shown_for >= rules.limits.shortest_frames and can_be_read(new, shown_for, rules)
   }
 
   spares_the_neighbors(repair, before, after, rules, index, :too_brief)

@@ -17,6 +17,11 @@ test "a lone speaker stays the same, and a second one is somebody new" {
   expect episode.all(it => not it.speakers().has(second))
 }
 
+test "what's left of a dialogue isn't put down to either speaker" {
+  episode = script([(0, 50, "MARA: Who?\nTOM: Me.")])
+  expect reworded(episode, 0, "Me.")[0].words[0].speaker is :unnamed(_)
+}
+
 test "wording that couldn't be written to a file is refused" {
   episode = script([(0, 50, "Hello.")])
   expect reworded(episode, 0, " \n<i></i>") fails Refusal.no_words
