@@ -360,6 +360,7 @@ pub proof fn clears_gently(repair: Repair, before: [Subtitle], after: [Subtitle]
   require repair.faults_left(before, rules).is_empty()
   require not is_cut_short(after[repair.at], before[repair.at], rules)
   claim every fault: Fault { excess_at(after, repair.at, fault, rules) == 0 }
+  claim adds_no_overlap(before, after)
   claim worsens_no_fault(before, after, rules)
   claim is_gentle(after[repair.at], before[repair.at], rules)
 
@@ -375,6 +376,19 @@ pub proof fn clears_gently(repair: Repair, before: [Subtitle], after: [Subtitle]
     if index != repair.at {
       spares_the_neighbors(repair, before, after, rules, index, fault)
     }
+  }
+
+  // Without this step, the search for a proof only sometimes succeeds.
+  prove every b in 0..after.size {
+    every a in 0..b {
+      every frame: Frame {
+        if is_showing(after[a], frame) and is_showing(after[b], frame) {
+          is_showing(before[a], frame) and is_showing(before[b], frame)
+        }
+      }
+    }
+  } by {
+    makes_no_overlap(repair, before, after, rules, a, b, frame)
   }
 
   starts_with_the_speech(repair, before, after, rules, repair.at)
