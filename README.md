@@ -46,43 +46,68 @@ it, for any episode (site/src/rules/promises.stet).
 
 - **No new overlap.** After a repair, two subtitles share a frame only if they shared it before.
 - **No harm to a neighbor.** Every other subtitle keeps its lines, gains no fault, and has none made
-  worse. The repaired one gains no new kind of fault, and a merged one has none at all.
+  worse. It only gives up frames that it doesn't need for reading, and none from a side of a cut
+  that would then be short of its clearance. The repaired one gains no new kind of fault, and a
+  merged one has none at all.
 - **Every word stays in order,** with its speaker and its tags. Where a repair makes new lines, no
-  line has two speakers, and a change of speaker has a dash or a label. Working out the speakers
-  from the file is only tested.
+  line has two speakers, and a change of speaker between them has a dash or a label. Working out the
+  speakers from the file is only tested.
+- **A subtitle keeps its place on the screen,** in both halves of a split. Only subtitles in the
+  same place are merged, and never across a pause of over a second. Finding the place in the file
+  is only tested, and a code that's typed into a rewording counts as text.
 - **Only the editor changes wording.** Repairs, waivers and new limits change no word, and a
   rewording changes just the one subtitle.
 - **Cuts are respected.** A repair never makes a subtitle cross a cut that it didn't (or, for a
   merge, that neither part did), or hang over one that it didn't.
-- **A start stays near the speech.** However many repairs there are, none takes a subtitle's start
-  further from the time that it came with than the limit allows, or than it already was. For the
-  second half of a split that time is estimated from the characters, which is only tested.
+- **A subtitle stays with its speech,** which is taken to be the times that it came with. However
+  many repairs there are, none takes a start further from that than the limit allows, or than it
+  already was, and none extends an end to more than a second and a half after it. A merge counts as
+  one speech, from its first part's start to the later end. The halves of a split divide their
+  speech at an estimate, which is only tested, and the first ends just a gap before the second.
+- **No neighbor is cut short,** that is, trimmed to end further before its speech than the limit
+  allows. The repaired subtitle may be, but only if it stayed too long or crowded the next, and by
+  no more than that fault and a cut's clearance.
+- **An offer names just the faults that it leaves.**
+- **Fixing the easy ones** adds no overlap and makes no fault worse. It only changes subtitles that
+  were in the queue, and leaves each of those with no fault. They keep their words and their place,
+  cross no new cut, stay with their speech and aren't cut short.
 - **All times are whole frames,** since there's no other way to hold one. Milliseconds go to their
   nearest frame, and a frame's milliseconds lead back to the same frame. Reading and writing them as
   text is only tested.
-- **No fault is left off the list** that the queue and the exceptions are made from. Every overlap
-  is a fault, and so is every speed or line that's over its limit. A subtitle only counts as waived
-  while its faults are no worse than the ones that were waived. Counting characters, and the
-  definitions of the other faults, are only tested.
+- **The list of faults is exact.** The queue and the exceptions are made from one list, which has
+  every fault, only real ones, and no subtitle twice. A subtitle has a fault just when it breaks
+  that limit, and every overlap is one. Counting characters, and the size of a hang over a cut, are
+  only tested.
+- **A waiver only covers what was waived.** A subtitle is listed as waived, with the editor's
+  reason, just while its faults are no worse than those that she accepted. No repair makes a waiver,
+  and a rewording drops one.
+
+**Checked by the compiler** (site/src/app.stet): only the editor's two dialogs can reword or waive,
+and the page's code uses no network.
 
 **Only tested:**
 
-- That repairs are found, and that they help. On generated episodes, each offer leaves just the
-  faults that it says, and there's a full repair whenever a slow search can make one from free time.
-  The search can still miss one that needs its neighbors.
+- That repairs are found, and that they help, since a page that offered none would keep every rule
+  above. On generated episodes, there's a full repair whenever a slow search can make one from free
+  time, no easy repair is passed over, and the check refuses nothing that the search proposes,
+  unless it would put subtitles out of order. The search can still miss one that needs its
+  neighbors.
 - Reading and writing files, timecodes (including drop-frame) and tags, and choosing line breaks.
+  After generated repairs, a plain model reads the delivered file, and has to find the pasted words
+  in their places, every time on a whole frame, and just the faults that are listed.
 - All that the page shows and does: its figures, timelines, downloads, Undo, keys and saving, two
-  tabs at once, a phone's width, and an episode of 1,200 subtitles.
+  tabs at once, a phone's width, and an episode of 1,200 subtitles. That includes sorting the list
+  into open and waived, and the caution on a repair that cuts a subtitle short.
 
 ## Other things that you'd notice
 
 - The faults are: too fast, a long line, too many lines, too brief, staying too long, hanging over a
   cut, and an overlap or too small a gap, which counts against the earlier subtitle.
+- Hanging over a cut is measured in the frames that the subtitle lacks on each side, added up over
+  its cuts. So 1 frame before a cut is worse than 11, and a waiver for 11 doesn't cover it.
 - Besides extending, shifting, splitting and merging, a repair can trim a subtitle, delay the next
   one or break the lines afresh. At most five are shown, gentlest first.
-- A repair borrows from up to three subtitles on each side, and holds none for more than a second
-  and a half after its original end. Nothing is merged across a pause of over a second, or with a
-  subtitle that's placed elsewhere on the screen.
+- A repair borrows from up to three subtitles on each side.
 - If no repair clears every fault, those that clear some are offered, and say what they leave. What
   they leave can get worse, as when trimming an overlap makes a fast subtitle faster.
 - A subtitle that's still in the queue at delivery is listed as an exception, marked "Not reviewed".
@@ -90,7 +115,8 @@ it, for any episode (site/src/rules/promises.stet).
   subtitles, the page offers to line them up. To change the frame rate, start the episode again.
 - The corrected file is in the format that came in, in order of time, with its tags and positions.
   It leaves out spare spaces, subtitles with no words, and WebVTT's cue names, word timings and any
-  notes after the first subtitle. Text that belongs to no subtitle is refused, with its line number.
+  notes after the first subtitle. A position code such as `{\an8}` moves to the front of its
+  subtitle. Text that belongs to no subtitle is refused, with its line number.
 - Lines break only at spaces, and the choice of break is tuned for English.
 - Undo goes back 100 steps, and starts afresh after a reload or a change in another tab.
 
