@@ -26,6 +26,11 @@ test "a line's length is the characters that a viewer sees" {
   expect lines.map(line => line.length()) == [12, 8]
 }
 
+test "an escaped character counts once, and a mark of direction not at all" {
+  lines = read("It&#39;s &quot;fine&quot;\n&rlm;- Yes.\n\u{200f}Yes.\u{200f}")
+  expect lines.map(line => line.length()) == [11, 6, 4]
+}
+
 test "a dash marks a speaker unless it's part of a word" {
   lines = read("- Yes\n-No\n– Maybe\n-5 degrees\n--and then\n-")
   expect lines.map(line => line.dash?.text else "") == ["- ", "-", "– ", "", "", ""]
