@@ -54,3 +54,36 @@ test "any text reads the same after it has been written" (tokens: List<Token>) {
   lines = read(tokens.map(token => Text(source(token))).join(""))
   expect read(write(lines)) == lines
 }
+
+// `seen` is what a viewer makes of the character.
+table Glyph     | code: Int | entity: Str | seen: Str {
+  letter        | 0xe9      | "eacute"    | "é"
+  quote         | 0x22      | "quot"      | "\""
+  apostrophe    | 0x27      | "apos"      | "'"
+  ellipsis      | 0x2026    | "hellip"    | "…"
+  right_to_left | 0x200f    | "rlm"       | ""
+  left_to_right | 0x200e    | "lrm"       | ""
+  soft_hyphen   | 0xad      | "shy"       | ""
+}
+
+type Spelling = plain | named | decimal | hexadecimal
+
+fn spelled(glyphs: [(Glyph, Spelling)]) -> Text {
+  glyphs
+    .map(((glyph, spelling)) => match spelling {
+      :plain => "{Char.of(glyph.code) else panic("not a character")}"
+      :named => "&{glyph.entity};"
+      :decimal => "&#{glyph.code};"
+      :hexadecimal => "&#x{glyph.code.hex(4)};"
+    })
+    .join("")
+}
+
+test "however its characters are spelled, a line is measured as it's seen" (
+  glyphs: List<(Glyph, Spelling)>,
+) {
+  seen = glyphs.map(it => Text(it.0.seen)).join("")
+  line = read("{spelled(glyphs)}- Go{spelled(glyphs)}")[0]
+  expect line.shown() == "{seen}- Go{seen}"
+  expect line.length() == 4 + 2 * seen.char_count()
+}
