@@ -80,7 +80,8 @@ fn into_words(runs: [Run]) -> List<Word> {
 fn with_dash_set_apart(take words: List<Word>) -> Line {
   first = copy words[0].runs[0]
   if is_dash(words[0]) and words.size > 1 {
-    return Line { dash: Run { ..first, text: "{first.text} " }, words: words[1..].list() }
+    text = words[0].runs.map(run => copy run.text).join("") + " "
+    return Line { dash: Run { ..first, text }, words: words[1..].list() }
   }
 
   rest = first.text.strip_prefix("-") else return Line { words }

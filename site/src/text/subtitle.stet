@@ -1,4 +1,5 @@
 // A subtitle is lines of words, and each word knows who says it.
+import html
 import json { Json }
 import unicode
 import ../rules/faults { Waiver }
@@ -34,23 +35,22 @@ pub data Subtitle {
 
 pub Subtitle is Json
 
-// WebVTT has to escape these, and each is one character on the screen.
-const entities: List<(Text, Text)> = [
-  ("&lt;", "<"),
-  ("&gt;", ">"),
-  ("&nbsp;", "\u{a0}"),
-  ("&lrm;", ""),
-  ("&rlm;", ""),
-  ("&amp;", "&"),
-]
-
+// The text as a viewer sees it. An escape such as &amp; is one character on the screen.
 pub fn Run.shown(self) -> Text {
-  var shown = copy @text
-  if shown.has('&') {
-    for (entity, character) in entities { shown = shown.replace(entity, character) }
+  text = if @text.has('&') { html.unescape(@text) } else { copy @text }
+  if text.bytes.all(byte => byte < 128) { return text }
+  var shown = ""
+  for character in text.chars {
+    if not is_unseen(character) { shown.push_char(character) }
   }
 
   shown
+}
+
+// These set the text's direction or where it may break, and take no room.
+fn is_unseen(character: Char) -> Bool {
+  character is '\u{ad}' | '\u{61c}' | '\u{200b}' | '\u{200e}' | '\u{200f}' | '\u{202a}'..='\u{202e}'
+    | '\u{2060}'..='\u{2069}' | '\u{feff}'
 }
 
 pub fn Word.shown(self) -> Text { @runs.map(run => run.shown()).join("") }
@@ -58,7 +58,7 @@ pub fn Word.shown(self) -> Text { @runs.map(run => run.shown()).join("") }
 pub fn Word.length(self) -> Int { unicode.grapheme_count(@shown()) }
 
 pub fn Line.shown(self) -> Text {
-  (@dash?.text else "") + @words.map(word => word.shown()).join(" ")
+  (@dash?.shown() else "") + @words.map(word => word.shown()).join(" ")
 }
 
 // The characters that a viewer sees, which include spaces and the dash, but no tags.
