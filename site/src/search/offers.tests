@@ -109,6 +109,28 @@ test "a split falls on a cut that's near, and gives each speaker their own subti
     == ["100-148 Where were you last night?", "150-200 - At home./- With me."]
 }
 
+test "a reply stays with its speaker's mark, and off the other speaker's line" {
+  (mark, reply) = each(
+    ("-", "\n-<i>At home.</i>"),
+    ("–", "\n–At home."),
+    ("-", "\n-20 miles off."),
+    ("&lrm;-", "\n&lrm;-At home."),
+    ("-", " -At home."),
+    ("", " - At home."),
+    ("<v Mara>- ", "\n- At home."),
+    ("MARA: ", " TOM: At home."),
+    ("Mara: ", "\nTom: At home."),
+    ("[Mara] ", "\n[Tom] At home."),
+    (">> ", "\n>> At home."),
+  )
+  episode = script([(100, 250, "{mark}Where were you on the Monday night, then?{reply}")])
+  found = offers(episode, 0, Rules {})
+  expect found.any(it => it.leaves.is_empty())
+  for line in found.flat_map(it => it.repair.subtitles.flat_map(part => copy part.lines)) {
+    expect not line.shown().contains("then? ")
+  }
+}
+
 test "text for three subtitles is split a piece at a time" {
   var episode = script([(0, 500, "The tide came in at four. ".repeat(8))])
   while episode.find_where(it => it.longest_line() > 37) is some(index) {
