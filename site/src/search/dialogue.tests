@@ -1,0 +1,79 @@
+// The proofs take each word's speaker on trust. Here the test knows who speaks, since each
+// speaker's words are made of one letter, and it judges just the lines that a viewer would see.
+import ../rules/fixtures { script }
+import ../rules/limits { Limits, Rules }
+import ../text/subtitle { Subtitle }
+import ./offers { offers }
+
+const letters = ["x", "y", "z"]
+
+table Mark   | source: Str {
+  hyphen     | "- "
+  bare       | "-"
+  en_dash    | "– "
+  bare_en    | "–"
+  bare_em    | "—"
+  directed   | "&lrm;-"
+  label      | "TOM: "
+  title      | "DR. ASH: "
+  name       | "Tom: "
+  full_name  | "Ines Roe: "
+  bracket    | "[Tom] "
+  dash_label | "- TOM: "
+  chevrons   | ">> "
+}
+
+type Style = plain | italic_words | italic_mark | number_first
+type WordCount = Int where 1 <= it <= 6
+data Turn { words: WordCount, style: Style, shares_line: Bool }
+
+fn spoken(turn: Turn, mark: Mark, letter: Str) -> Text {
+  words = letter.upper_ascii() + letter + " {letter.repeat(5)}".repeat(turn.words - 1) + "."
+  match turn.style {
+    :plain => mark.source + words
+    :italic_words => "{mark.source}<i>{words}</i>"
+    :italic_mark => "<i>{mark.source}{words}</i>"
+    :number_first => "{mark.source}20{words}"
+  }
+}
+
+fn speakers_in(text: Str) -> List<Str> {
+  letters.filter(letter => text.lower_ascii().contains(letter))
+}
+
+fn expect_plain_who_speaks(it: Subtitle) {
+  lines = it.shown(line_break: "\n").lines().map(line => Text(line))
+  for index, line in lines {
+    // A line is one speaker's, and no mark is left at its end.
+    expect speakers_in(line).size == 1
+    expect speakers_in(line.cut_last(' ').1 else line).size == 1
+
+    // After the first, a line has a mark just when the speaker changes.
+    if index > 0 {
+      has_mark = not line.lower_ascii().trim_prefix("20").starts_with(speakers_in(line)[0])
+      expect has_mark == (speakers_in(line) != speakers_in(lines[index - 1]))
+    }
+  }
+}
+
+test "however a file marks its speakers, no repair mixes them or parts one from their mark" (
+  mark: Mark,
+  first: Turn,
+  second: Turn,
+  third: Turn?,
+  limits: Limits,
+) {
+  var text = spoken(first, mark, letters[0])
+  for index, turn in [some(second), third].filter_map(it => it) {
+    text.add((if turn.shares_line { " " } else { "\n" }) + spoken(turn, mark, letters[index + 1]))
+  }
+
+  episode = script([(100, 250, text)])
+  rules = Rules {
+    limits: Limits { line_length: limits.line_length, line_count: limits.line_count },
+  }
+
+  for offer in offers(episode, 0, rules).filter(it => it.rearranges(episode)) {
+    for it in offer.repair.subtitles { expect_plain_who_speaks(it) }
+  }
+}
