@@ -6,6 +6,7 @@ import ../text/subtitle { Subtitle }
 import ./offers { offers }
 
 const letters = ["x", "y", "z"]
+const names = ["Tom", "Ann", "Bob"]
 
 table Mark   | source: Str {
   hyphen     | "- "
@@ -15,9 +16,9 @@ table Mark   | source: Str {
   bare_em    | "—"
   directed   | "&lrm;-"
   label      | "TOM: "
-  title      | "DR. ASH: "
+  title      | "DR. TOM: "
   name       | "Tom: "
-  full_name  | "Ines Roe: "
+  full_name  | "Tom Roe: "
   bracket    | "[Tom] "
   dash_label | "- TOM: "
   chevrons   | ">> "
@@ -27,13 +28,15 @@ type Style = plain | italic_words | italic_mark | number_first
 type WordCount = Int where 1 <= it <= 6
 data Turn { words: WordCount, style: Style, shares_line: Bool }
 
-fn spoken(turn: Turn, mark: Mark, letter: Str) -> Text {
+fn spoken(turn: Turn, mark: Mark, speaker: Int) -> Text {
+  (letter, name) = (letters[speaker], names[speaker])
+  opening = mark.source.replace("Tom", name).replace("TOM", name.upper_ascii())
   words = letter.upper_ascii() + letter + " {letter.repeat(5)}".repeat(turn.words - 1) + "."
   match turn.style {
-    :plain => mark.source + words
-    :italic_words => "{mark.source}<i>{words}</i>"
-    :italic_mark => "<i>{mark.source}{words}</i>"
-    :number_first => "{mark.source}20{words}"
+    :plain => opening + words
+    :italic_words => "{opening}<i>{words}</i>"
+    :italic_mark => "<i>{opening}{words}</i>"
+    :number_first => "{opening}20{words}"
   }
 }
 
@@ -63,9 +66,9 @@ test "however a file marks its speakers, no repair mixes them or parts one from 
   third: Turn?,
   limits: Limits,
 ) {
-  var text = spoken(first, mark, letters[0])
+  var text = spoken(first, mark, 0)
   for index, turn in [some(second), third].filter_map(it => it) {
-    text.add((if turn.shares_line { " " } else { "\n" }) + spoken(turn, mark, letters[index + 1]))
+    text.add((if turn.shares_line { " " } else { "\n" }) + spoken(turn, mark, index + 1))
   }
 
   episode = script([(100, 250, text)])

@@ -61,10 +61,11 @@ pub fn arrange(words: [Word], limits: Limits, dash: Str, keeps_dash: Bool = fals
   if lines.size <= limits.line_count { lines } else { none }
 }
 
-// Lays out words that open as `source` does. Some files give a dash to a subtitle's only speaker,
-// and that one is kept.
+// Lays out words that open as `source` does. Its first dash is kept if a reply still follows, and
+// also in files that give a dash to a subtitle's only speaker.
 pub fn relay(source: Subtitle, words: [Word], limits: Limits, dash: Str) -> List<Line>? {
-  keeps_dash = source.lines[0].dash is not none and source.speakers().size == 1
+  keeps_dash =
+    source.lines[0].dash is not none and (source.speakers().size == 1 or into_turns(words).size > 1)
   arrange(words, limits, dash, keeps_dash: keeps_dash)
 }
 
@@ -81,12 +82,13 @@ fn into_turns(words: [Word]) -> List<[Word]> {
 }
 
 fn dash_before(word: Word, dash: Str) -> Run? {
-  if word.is_label and markup.is_dash(word) { return none }
-  text = if dash == "-" and not markup.can_follow_bare_dash(word.runs[0].text) {
-    "- "
-  } else {
-    dash
+  // Such a label is a dash already, or may not be a speaker's at all.
+  if word.is_label and (markup.starts_with_dash(word) or word.speaker is :unnamed(_)) {
+    return none
   }
+
+  fits = dash.ends_with(" ") or markup.can_follow_bare_dash(dash, word.shown())
+  text = if fits { dash } else { "{dash} " }
 
   Run { text, tags: copy word.runs[0].tags }
 }

@@ -1,5 +1,6 @@
 // Reads and writes a subtitle's text, with the tags that SubRip and WebVTT allow in it. Each word
 // carries its own tags, so italics and colors follow it wherever a repair puts it.
+import unicode
 import ./subtitle { Line, Run, Word }
 
 // Anything else in angle brackets, such as <laughs>, is text.
@@ -84,19 +85,33 @@ fn with_dash_set_apart(take words: List<Word>) -> Line {
     return Line { dash: Run { ..first, text }, words: words[1..].list() }
   }
 
-  rest = first.text.strip_prefix("-") else return Line { words }
-  if not can_follow_bare_dash(rest) { return Line { words } }
-  words[0].runs[0].text = rest
-  Line { dash: Run { ..first, text: "-" }, words }
+  // A mark of direction may come before a bare dash, and a tag after it.
+  for dash in dashes {
+    (before, some(rest)) = first.text.cut_text(dash) else continue
+    speech = words[0].shown().trim_prefix(dash)
+    if (Run { text: before }).shown() != "" or not can_follow_bare_dash(dash, speech) { continue }
+    words[0].runs[0].text = rest
+    words[0].runs.retain(run => not run.text.is_empty())
+    return Line { dash: Run { ..first, text: before + dash }, words }
+  }
+
+  Line { words }
 }
 
 pub fn is_dash(word: Word) -> Bool { dashes.has(word.shown()) }
 
 pub fn starts_with_dash(word: Word) -> Bool { dashes.any(dash => word.shown().starts_with(dash)) }
 
-// In "-5 degrees" and "--and then", the dash belongs to the word.
-pub fn can_follow_bare_dash(text: Str) -> Bool {
-  text.get(0) is some(byte) and not byte.is_digit() and byte != '-'
+// Whether it's like "-Yes" or "-20", which may open a speaker's turn.
+pub fn has_bare_dash(word: Word) -> Bool {
+  starts_with_dash(word) and not is_dash(word) and not word.shown().starts_with("--")
+}
+
+// In "-5 degrees", "--and then" and "—and then", the dash belongs to the word.
+pub fn can_follow_bare_dash(dash: Str, text: Str) -> Bool {
+  text.char_list().first() is some(first)
+    and not (first.is_digit() or first == '-')
+    and (dash.ends_with("-") or not unicode.is_lower(first))
 }
 
 // Each line closes its own tags, since some players forget them at a line's end.

@@ -5,36 +5,56 @@ import ./markup
 import ./subtitle { Line, Speaker, Word }
 
 const most_words_in_label = 3
+const titles: List<Text> = ["mr.", "mrs.", "ms.", "dr."]
 
 // Follows the dialogue from one subtitle to the next.
 pub data Dialogue { turns: Int = 0, last_word: Word? = none }
 
+// Who's talking at some point in a subtitle, and whether somebody else could come in there.
+data Turn { speaker: Speaker, voice: Text? = none, may_end: Bool }
+
 pub fn Dialogue.assign_speakers(edit self, edit lines: [Line]) {
   first_line = lines.first() else return
-  var speaker = if @last_word is some(last) and runs_on(last, first_line.words[0]) {
+  speaker = if @last_word is some(last) and runs_on(last, first_line.words[0]) {
     copy last.speaker
   } else {
     @new_turn()
   }
 
-  for edit line in lines { @assign_line(edit line, edit speaker) }
+  // An opening such as "Listen:" or "-5" is only a speaker's mark if another speaker follows.
+  var turn = Turn { speaker, may_end: is_exchange(lines) }
+  for edit line in lines {
+    @assign_line(edit line, edit turn)
+    turn.may_end = true
+  }
+
   @last_word = copy lines[lines.size - 1].words.last()
 }
 
-fn Dialogue.assign_line(edit self, edit line: Line, edit speaker: Speaker) {
-  label = label_size(line.words)
-  if label > 0 {
-    speaker = :named(line.words[..label].map(word => word.shown()).join(" ").trim_suffix(":"))
-  } else if line.dash is not none {
-    speaker = @new_turn()
-  }
+fn Dialogue.assign_line(edit self, edit line: Line, edit turn: Turn) {
+  var label_end = 0
+  for at in 0..line.words.size {
+    if at >= label_end {
+      label_end = at + label_size(line, at, turn)
+      label = line.words[at..label_end]
+      voice = voice_of(line.words[min(label_end, line.words.size - 1)])
 
-  for index in 0..line.words.size {
-    is_reply = starts_reply(line, index)
-    if is_reply { speaker = @new_turn() }
-    if voice_of(line.words[index]) is some(name) { speaker = :named(name) }
-    line.words[index].speaker = copy speaker
-    line.words[index].is_label = index < label or is_reply
+      // A voice that was never closed doesn't hide the next speaker's dash or label.
+      if voice is some(name) and voice != turn.voice {
+        turn.speaker = :named(copy name)
+      } else if name_in_capitals(label) is some(name) {
+        turn.speaker = :named(name)
+      } else if not label.is_empty() or at == 0 and line.dash is not none {
+        turn.speaker = @new_turn()
+      }
+
+      turn.voice = voice
+    }
+
+    edit word = line.words[at]
+    word.speaker = copy turn.speaker
+    word.is_label = at < label_end
+    turn.may_end = ends_sentence(word) and (not word.is_label or markup.has_bare_dash(word))
   }
 }
 
@@ -43,20 +63,72 @@ fn Dialogue.new_turn(edit self) -> Speaker {
   :unnamed(@turns)
 }
 
-// Whether a dash brings in a second speaker partway along a line, as in "- Ready? - Yes."
-fn starts_reply(line: Line, index: Int) -> Bool {
-  line.dash is not none
-    and 0 < index < line.words.size - 1
-    and markup.is_dash(line.words[index])
-    and ends_sentence(line.words[index - 1])
+fn is_exchange(lines: [Line]) -> Bool {
+  words = lines.flat_map(line => copy line.words)
+  for at in 1..words.size {
+    if ends_sentence(words[at - 1]) and mark_size(words[at..]) > 0 { return true }
+  }
+
+  lines.any(line => line.dash is not none)
 }
 
-// How many of a line's first words make up a label such as "DR. ASH:".
-fn label_size(words: [Word]) -> Int {
-  opening = words.first_items(most_words_in_label).map(word => word.shown())
-  last = opening.find_where(word => word.ends_with(":")) else return 0
-  letters = opening[..=last].join("").char_list()
-  if letters.any(unicode.is_upper) and not letters.any(unicode.is_lower) { last + 1 } else { 0 }
+// How many words announce a speaker at `at`. A mark that's mistaken does little harm, since it only
+// keeps a line of its own, but one that's missed gives words to the wrong speaker.
+fn label_size(line: Line, at: Int, turn: Turn) -> Int {
+  words = line.words[at..]
+  name = name_size(words)
+  if name_in_capitals(words[..name]) is not none and (at == 0 or turn.may_end) { return name }
+  if not turn.may_end or at == 0 and line.dash is not none { return 0 }
+
+  // In "Wait... - what?" the dash is punctuation, and where a voice is named, "Listen:" is speech.
+  is_doubtful = if markup.is_dash(words[0]) {
+    line.dash is none and words.get(1) is some(next) and starts_small(next)
+  } else {
+    name > 0 and voice_of(words[0]) is not none
+  }
+
+  if is_doubtful { 0 } else { mark_size(words) }
+}
+
+// How many of these words make up a name, a dash or the ">>" of American captions.
+fn mark_size(words: [Word]) -> Int {
+  name = name_size(words)
+  if name > 0 { return name }
+  stands_alone = markup.is_dash(words[0]) or words[0].shown() == ">>"
+  if markup.has_bare_dash(words[0]) or stands_alone and words.size > 1 { 1 } else { 0 }
+}
+
+// How many of these words make up a name such as "DR. ASH:", "Tom:" or "[Tom]".
+fn name_size(words: [Word]) -> Int {
+  opening = words.first_items(most_words_in_label)
+  ending = match opening[0].shown().get(0) {
+    some('[') => "]"
+    some('(') => ")"
+    else => ":"
+  }
+
+  last = opening.find_where(word => word.shown().ends_with(ending)) else return 0
+  name = opening[..=last]
+  is_name = name.any(word => first_letter(word) is not none) and not name.any(starts_small)
+
+  // With no words after it, "[SIGHS]" is a sound.
+  if is_name and (ending == ":" or name.size < words.size) { name.size } else { 0 }
+}
+
+// Only a label such as "MARA:" is surely a name.
+fn name_in_capitals(label: [Word]) -> Text? {
+  text = label.filter(word => not markup.is_dash(word)).map(word => word.shown()).join(" ")
+  name = try text.strip_suffix(":")
+  letters = name.char_list()
+  if letters.any(unicode.is_upper) and not letters.any(unicode.is_lower) { name } else { none }
+}
+
+fn first_letter(word: Word) -> Char? {
+  copy word.shown().char_list().first_where(unicode.is_letter)
+}
+
+fn starts_small(word: Word) -> Bool {
+  first_letter(word) is some(first) and unicode.is_lower(first)
 }
 
 fn voice_of(word: Word) -> Text? {
@@ -74,6 +146,7 @@ fn runs_on(last: Word, next: Word) -> Bool {
 // The end of a sound's description, a song's line or an interruption counts too.
 pub fn ends_sentence(word: Word) -> Bool {
   last_mark(word) is some(mark)
+    and not titles.has(word.shown().lower_ascii())
     and mark is '.' | '?' | '!' | '…' | ']' | ')' | '♪' | '-' | '–' | '—' | '。' | '？' | '！' | '؟'
 }
 

@@ -24,7 +24,16 @@ test "each dash starts a turn" {
 }
 
 test "a dash in the middle of a sentence is only punctuation" {
-  expect speakers_in(["- Wait - what?", "Fine. - Really."]) == ["1", "2"]
+  expect speakers_in(["- Wait - what?", "Fine... - really."]) == ["1", "2"]
+}
+
+test "a dash between two sentences brings in a reply, even if the first has no dash" {
+  expect speakers_in(["Fine. - Really."]) == ["1 2"]
+}
+
+test "a name or a number in the course of one speaker's words isn't a mark" {
+  texts = ["I saw Dr. Ash: he lied.", "-5 degrees.", "[SIGHS] Fine.", "<v Tom>No. Listen: go."]
+  expect speakers_in(texts) == ["1", "2", "3", "Tom"]
 }
 
 test "labels and voice tags give names" {

@@ -24,8 +24,12 @@ pub fn reworded(episode: [Subtitle], index: Size, text: Str) -> List<Line> {
   var dialogue = Dialogue { turns: last_turn(episode) }
   dialogue.assign_speakers(edit lines)
 
-  // A lone speaker is still the same person, who may go on talking in the next subtitle.
-  if was.speakers() is [speaker] and (Subtitle { ..was, lines }).speakers() is [:unnamed(_)] {
+  // A lone speaker is still the same person, who may go on talking in the next subtitle. A dash
+  // that she adds says otherwise.
+  adds_dash = lines[0].dash is not none and was.lines[0].dash is none
+  if not adds_dash
+      and was.speakers() is [speaker]
+      and (Subtitle { ..was, lines }).speakers() is [:unnamed(_)] {
     for edit line in lines {
       for edit word in line.words { word.speaker = copy speaker }
     }

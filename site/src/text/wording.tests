@@ -13,6 +13,8 @@ test "a lone speaker stays the same, and a second one is somebody new" {
   speaker = episode[1].speakers()[0]
   expect reworded(episode, 0, "If he comes,")[0].words[0].speaker == speaker
 
+  expect reworded(episode, 1, "- Never.")[0].words[0].speaker != speaker
+
   second = reworded(episode, 1, "- Tell me.\n- No.")[1].words[0].speaker
   expect episode.all(it => not it.speakers().has(second))
 }
