@@ -129,7 +129,15 @@ fn expect_no_lingering(episode: [Shown], edit ends: List<Int>, rate: Rate) {
   var from = 0
   for it in episode {
     to = from + words(it).size
-    latest = ends[from..to].max() else continue  // It may have nothing but a dash.
+
+    // A split can leave nothing but dashes, which may then be merged with the word before them.
+    // They came with the same end as the word after them.
+    if from == to {
+      if 0 < from < ends.size { ends[from - 1] = max(ends[from - 1], ends[from]) }
+      continue
+    }
+
+    latest = ends[from..to].max() else panic("it has words")
     expect 2 * (it.end - latest) * rate.seconds <= 3 * rate.frames
     ends[from..to].fill(latest)
     from = to
