@@ -147,6 +147,12 @@ test "a sentence that runs on is merged as one speaker's, and others get a dash 
     == [["50-112 - Who's there?/- Only"], ["100-160 Only the ferryman."]]
 }
 
+test "a reply to an unfinished sentence isn't merged into it" {
+  (question, reply) = each(("Tell me", "“No.”"), ("어디 가", "집에 가"))
+  expect made_by(:merge, [(100, 110, question), (112, 160, reply)], 0)
+    == [["100-160 - {question}/- {reply}"]]
+}
+
 test "nothing is merged across a cut or a long pause" {
   rows = [(20, 74, "Who's there?"), (100, 112, "Only"), (114, 160, "the ferryman.")]
   expect made_by(:merge, rows, 1, cuts: [114]).is_empty()
