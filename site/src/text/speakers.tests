@@ -45,3 +45,33 @@ test "a speaker carries on only while the sentence does" {
   texts = ["MARA: If you see him,", "Tom, you tell", "him to wait.", "he won't", "Will he?"]
   expect speakers_in(texts) == ["MARA", "MARA", "MARA", "1", "2"]
 }
+
+table Opening | source: Str {
+  nothing     | ""
+  quote       | "“"
+  apostrophe  | "'"
+  question    | "¿"
+  dots        | "..."
+  number      | "20 "
+  italic      | "<i>"
+}
+
+table Sequel | source: Str | shows_it_runs_on: Bool {
+  small      | "home"      | true
+  accented   | "été"       | true
+  cyrillic   | "домой"     | true
+  capital    | "Home"      | false
+  greek      | "Σπίτι"     | false
+  korean     | "집에"      | false
+  arabic     | "البيت"     | false
+  figures    | "1984"      | false
+}
+
+// A wrong guess of two speakers carries a caution, but a wrong guess of one doesn't.
+test "with no punctuation to go by, one speaker is only assumed if the next words show it" (
+  openings: List<Opening>,
+  sequel: Sequel,
+) {
+  text = openings.map(it => Text(it.source)).join("") + sequel.source
+  expect (speakers_in(["Where are you going", text]) == ["1", "1"]) == sequel.shows_it_runs_on
+}
