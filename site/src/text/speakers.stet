@@ -15,7 +15,7 @@ data Turn { speaker: Speaker, voice: Text? = none, may_end: Bool }
 
 pub fn Dialogue.assign_speakers(edit self, edit lines: [Line]) {
   first_line = lines.first() else return
-  speaker = if @last_word is some(last) and runs_on(last, first_line.words[0]) {
+  speaker = if @last_word is some(last) and runs_on(last, first_line.words) {
     copy last.speaker
   } else {
     @new_turn()
@@ -137,10 +137,12 @@ fn voice_of(word: Word) -> Text? {
   if name.is_empty() { none } else { name }
 }
 
-fn runs_on(last: Word, next: Word) -> Bool {
-  starts_afresh = next.shown().char_list().first() is some(first)
-    and (unicode.is_upper(first) or first is '[' | '(' | '♪')
-  last_mark(last) == ',' or not (ends_sentence(last) or starts_afresh)
+// It takes a comma, or else a small letter after an unfinished sentence.
+fn runs_on(last: Word, next: [Word]) -> Bool {
+  if last_mark(last) is some(',' | '،' | '、' | '，') { return true }
+  is_sound = next[0].shown().char_list().first() is some('[' | '(' | '♪')
+  opening = next.first_where(word => first_letter(word) is not none) else return false
+  starts_small(opening) and not is_sound and not ends_sentence(last)
 }
 
 // The end of a sound's description, a song's line or an interruption counts too.
