@@ -53,6 +53,14 @@ test "the easy repairs are counted, and none is passed over" (rows: List<Row>) {
   expect count == changed and job.repair_count == changed
 }
 
+test "an extension doesn't open the way to a merge across a long silence" {
+  // There are 56 frames of silence between the two, and the extension takes up 35 of them.
+  var job = job_of([(100, 120, "If you see him\nat the harbour tonight,"), (176, 184, "tell him.")])
+  expect job.apply(offers(job.subtitles, 0, job.rules)[0].repair)
+  expect job.subtitles[0].span.end == 155
+  expect not offers(job.subtitles, 1, job.rules).any(it => it.kind == :merge)
+}
+
 test "a waiver lapses if the fault gets worse, or another one appears" {
   var job = job_of([(100, 140, two_seconds)])
   job.waive(0, "Agreed")
