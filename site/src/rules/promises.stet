@@ -302,8 +302,11 @@ pub proof fn merges_across_a_second_at_most(
 ) {
   require repairs(repair, before, after, rules) and repair.shape == :merged
 
-  spec pause = before[repair.at + 1].span.start - before[repair.at].span.end
-  claim pause * rules.rate.seconds <= rules.rate.frames
+  spec (early, late) = (before[repair.at], before[repair.at + 1])
+  claim (late.span.start - early.span.end) * rules.rate.seconds <= rules.rate.frames
+
+  // Earlier repairs may have narrowed the pause on the screen, but not the one in the speech.
+  claim (late.spoken.start - early.spoken.end) * rules.rate.seconds <= rules.rate.frames
 }
 
 // Crowding only looks at the next subtitle, and yet no overlap escapes it.
