@@ -109,7 +109,7 @@ fn Repair.is_safe_at(self, index: Size, episode: [Subtitle], rules: Rules) -> Bo
 
 // After a pause of over a second, the later words would be given away too soon.
 pub fn can_merge(early: Subtitle, late: Subtitle, rules: Rules) -> Bool {
-  pause = late.span.start - early.span.end
+  pause = max(late.span.start - early.span.end, late.spoken.start - early.spoken.end)
   pause <= rules.rate.frames / rules.rate.seconds and early.position == late.position
 }
 
