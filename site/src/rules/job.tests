@@ -61,6 +61,15 @@ test "an extension doesn't open the way to a merge across a long silence" {
   expect not offers(job.subtitles, 1, job.rules).any(it => it.kind == :merge)
 }
 
+test "italics that are written as codes stay on their own words in a split" {
+  text = `{\i1}Titanic{\i0} was her name, and he took her out after dark with no lights on at all.`
+  var job = Job("Test", subtitle_file.read("00:04,000 --> 00:10,000\n{text}", :pal), Rules {})
+  expect job.apply(offers(job.subtitles, 0, job.rules)[0].repair)
+  expect job.subtitles.map(it => it.position.code + markup.write(it.lines))[1]
+    == "and he took her out after dark\nwith no lights on at all."
+  expect job.subtitles[0].shown() == "Titanic was her name,"
+}
+
 test "a waiver lapses if the fault gets worse, or another one appears" {
   var job = job_of([(100, 140, two_seconds)])
   job.waive(0, "Agreed")
