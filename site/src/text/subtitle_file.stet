@@ -2,6 +2,7 @@
 import json { Json }
 import ../time/frames { Rate, Span }
 import ../time/timecode
+import ./codes
 import ./markup
 import ./speakers { Dialogue }
 import ./subtitle { Position, Subtitle }
@@ -87,8 +88,9 @@ fn read_subtitle(block: Block, rate: Rate, is_webvtt: Bool) -> Subtitle {
 
   (span, settings) = read_timing(block.lines[at], block.line_number + at, rate)
   text = block.lines[at + 1..].map(line => Text(line)).join("\n")
-  (code, words) = cut_position_codes(text)
-  Subtitle { span, spoken: span, lines: markup.read(words), position: Position { code, settings } }
+  parts = codes.separate(text)
+  position = Position { code: parts.position, settings }
+  Subtitle { span, spoken: span, lines: markup.read(parts.text), position }
 }
 
 fn read_timing(line: Str, line_number: Int, rate: Rate) -> (Span, Text) {
@@ -107,39 +109,6 @@ fn read_timing(line: Str, line_number: Int, rate: Rate) -> (Span, Text) {
 fn read_time(text: Str, line_number: Int, rate: Rate) -> frames.Frame {
   timecode.read(text, rate)
     else fail Unreadable { line_number, reason: "“{text}” isn't a time at {rate.label} fps." }
-}
-
-// A code places the whole subtitle wherever it stands, as in <i>{\an8}Hello</i>. If it were left
-// in a word, only one half of a split would get it.
-fn cut_position_codes(text: Str) -> (Text, Text) {
-  (opening, rest) = cut_opening_code(text)
-  var codes = opening, words = ""
-  for index, piece in rest.split_text(`{\`) {
-    if index == 0 {
-      words.add(piece)
-    } else if piece.cut('}') is (inside, some(after)) and is_placing(inside) {
-      codes.add("\{\\{inside}}")
-      words.add(after)
-    } else {
-      words.add(`{\` + piece)
-    }
-  }
-
-  (codes, words)
-}
-
-// Other codes, such as {\i1}, are about the words that follow them.
-fn is_placing(inside: Str) -> Bool {
-  not inside.has('\n')
-    and inside.split('\\').all(it => it.starts_with("an") or it.starts_with("pos("))
-}
-
-fn cut_opening_code(text: Str) -> (Text, Text) {
-  if text.starts_with(`{\`) and text.cut('}') is (code, some(rest)) and not code.has('\n') {
-    (code + "}", rest)
-  } else {
-    ("", text)
-  }
 }
 
 pub fn write(subtitles: [Subtitle], format: Format, rate: Rate) -> Text {

@@ -29,7 +29,8 @@ test "a position code is found wherever it stands, and is no part of a word" {
     (`<font size="20">{\an8}Up here.</font>`, `{\an8}`, `<font size="20">Up here.</font>`),
     (`{\an7}{\pos(10,20)}Up here.`, `{\an7}{\pos(10,20)}`, "Up here."),
     (`Up here.{\an7\pos(10,20)}`, `{\an7\pos(10,20)}`, "Up here."),
-    (`Not {\i1}up{\i0} {\an8`, "", `Not {\i1}up{\i0} {\an8`),
+    (`Not {\i1}up{\i0} {\an8`, "", `Not <i>up</i> {\an8`),
+    (`{\an8}{\i1\fs20}Up {\fs9}here.`, `{\an8}{\fs20}`, `<i>Up {\fs9}here.</i>`),
   )
   it = read("00:01,000 --> 00:02,000\n{text}", :pal).subtitles[0]
   expect (it.position.code[..], markup.write(it.lines)[..]) == (code, words)
