@@ -54,3 +54,9 @@ test "a dialog closes if another tab renumbers the subtitles under it" {
   other.click("Apply repair 3")
   expect tab.count(css("dialog")) == 0
 }
+
+test "a position code can't be saved as if it were wording" {
+  tab = reword(3, `{\an8}Six hours.`)
+  expect tab.is_disabled("Save wording")
+  expect tab.has_text(css(".verdict"), "whole subtitle")
+}
