@@ -30,3 +30,32 @@ test "wording that couldn't be written to a file is refused" {
   expect reworded(episode, 0, "Go --> there") fails Refusal.has_arrow
   expect markup.write(reworded(episode, 0, "One\n\nTwo")) == "One\nTwo"
 }
+
+table Typed  | source: Str | is_plain: Bool {
+  word       | "sea"       | true
+  space      | " "         | true
+  line_break | "\n"        | true
+  italic     | "<i>"       | true
+  end_italic | "</i>"      | true
+  slant      | `{\i1}`     | true
+  end_slant  | `{\i0}`     | true
+  dashes     | "--"        | false
+  angle      | ">"         | false
+  raise      | `{\an8}`    | false
+  size       | `{\fs20}`   | false
+}
+
+test "a rewording is either refused, or is delivered as just what the page measured" (
+  keys: List<Typed>,
+) {
+  var episode = script([(0, 50, "Hello.")])
+  text = keys.map(it => Text(it.source)).join("") + "Go."
+  episode[0].lines = reworded(episode, 0, text) catch _ {
+    expect not keys.all(it => it.is_plain)
+    return
+  }
+
+  delivered = subtitle_file.read(subtitle_file.write(episode, :subrip, :pal), :pal).subtitles
+  expect delivered.map(it => (it.shown("\n"), copy it.position))
+    == [(episode[0].shown("\n"), copy episode[0].position)]
+}
