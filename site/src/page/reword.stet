@@ -12,8 +12,9 @@ import ./desk
 type Draft = usable(List<Line>) | unusable(Refusal)
 
 table explanation(refusal: Refusal) -> Str {
-  :no_words  => "A subtitle needs at least one word."
-  :has_arrow => "A subtitle file can't have “-->” in its text."
+  :no_words     => "A subtitle needs at least one word."
+  :has_arrow    => "A subtitle file can't have “-->” in its text."
+  :has_position => "A code that moves or restyles the whole subtitle can't go in its wording."
 }
 
 fn read_draft(job: Job, index: Size, text: Str) -> Draft {

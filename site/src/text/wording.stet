@@ -1,10 +1,11 @@
 // The editor's own changes to a subtitle's words.
+import ./codes
 import ./markup
 import ./speakers { Dialogue }
 import ./subtitle { Line, Subtitle }
 import ./subtitle_file
 
-pub type Refusal = no_words | has_arrow
+pub type Refusal = no_words | has_arrow | has_position
 
 // The text for the editor to work on. Tags that wrap the whole subtitle would only be in her way,
 // so they're taken off here, and `reworded` puts them back.
@@ -15,11 +16,17 @@ pub fn editable(it: Subtitle) -> Text {
 
 // The lines that `text` gives the subtitle at `index`.
 pub fn reworded(episode: [Subtitle], index: Size, text: Str) -> List<Line> {
-  if subtitle_file.is_timing(text) { fail Refusal.has_arrow }
   was = episode[index]
   outer = outer_tags(was)
-  var lines = retagged(markup.read(text), tags => outer + tags.filter(tag => not outer.has(tag)))
+  typed = codes.separate(text)
+  var lines =
+    retagged(markup.read(typed.text), tags => outer + tags.filter(tag => not outer.has(tag)))
   if lines.is_empty() { fail Refusal.no_words }
+
+  // Without its spare spaces and empty tags, the text may mean something else in a file.
+  written = markup.write(lines)
+  if subtitle_file.is_timing(written) { fail Refusal.has_arrow }
+  if typed.position != "" or codes.separate(written).position != "" { fail Refusal.has_position }
 
   var dialogue = Dialogue { turns: last_turn(episode) }
   dialogue.assign_speakers(edit lines)
