@@ -131,6 +131,13 @@ test "a reply stays with its speaker's mark, and off the other speaker's line" {
   }
 }
 
+test "a word that's hyphenated at a line's end stays in one piece" {
+  rows = [(100, 250, "It was a very well-\nknown fact, in all of the harbour towns.")]
+  expect made_by(:rebreak, rows, 0).is_empty()
+  expect made_by(:split, rows, 0)[0].map(it => Text(it.cut(' ').1 else ""))
+    == ["It was a very well-/known fact,", "in all of the harbour towns."]
+}
+
 test "text for three subtitles is split a piece at a time" {
   var episode = script([(0, 500, "The tide came in at four. ".repeat(8))])
   while episode.find_where(it => it.longest_line() > 37) is some(index) {
