@@ -18,6 +18,7 @@ table Token  | source: Str {
   label      | "TOM: "
   dash       | "- "
   line_break | "\n"
+  hyphenated | "well-\nknown "
   reply      | "\n- "
   italic     | "<i>"
   end_italic | "</i>"
@@ -115,9 +116,16 @@ fn has_fault(episode: [Shown], index: Int, fault: Fault, rules: Rules) -> Bool {
   }
 }
 
-// A dash isn't a word, since it comes and goes with a change of speaker.
+// A dash isn't a word, since it comes and goes with a change of speaker. A viewer reads a word
+// that's hyphenated at a line's end as one with the next line's first.
 fn words(it: Shown) -> List<Text> {
-  it.lines.join(" ").words().map(word => Text(word)).filter(word => word != "-")
+  var text = ""
+  for line in it.lines {
+    is_hyphenated = line.strip_suffix("-") is some(rest) and rest.bytes.last() is some('a'..='z')
+    text.add(if is_hyphenated { copy line } else { "{line} " })
+  }
+
+  text.words().map(word => Text(word)).filter(word => word != "-")
 }
 
 fn placed_words(episode: [Shown]) -> List<(Text, Bool)> {
@@ -129,6 +137,7 @@ fn expect_no_lingering(episode: [Shown], edit ends: List<Int>, rate: Rate) {
   var from = 0
   for it in episode {
     to = from + words(it).size
+    expect to <= ends.size
 
     // A split can leave nothing but dashes, which may then be merged with the word before them.
     // They came with the same end as the word after them.
