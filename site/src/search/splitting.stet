@@ -25,6 +25,7 @@ pub fn propose(slot: Slot) -> List<Offer> {
 
   // The first half can't have more words than it has room for characters.
   for at in 1..min(words.size, limits.line_count * limits.line_length) {
+    if words[at - 1].is_hyphenated and words[at - 1].speaker == words[at].speaker { continue }
     first = layout.relay(slot.subject, words[..at], limits, dash) else continue
     awkwardness = layout.awkwardness(words, at) else continue
     rest = lines_of_rest(slot, words, at, dash) else continue

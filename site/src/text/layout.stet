@@ -111,13 +111,13 @@ data Wrapping { lines: List<Line>, cost: Int }
 fn best_lines(words: [Word], dash: Run?, count: Int, most: Int) -> Wrapping? {
   if count == 1 {
     line = Line { words: words.list(), dash: copy dash }
-    return if line.length() <= most { Wrapping { lines: [line], cost: 0 } } else { none }
+    return if can_stand(line, most) { Wrapping { lines: [line], cost: 0 } } else { none }
   }
 
   var options = List<Wrapping>()
   for at in 1..words.size {
     first = Line { words: words[..at].list(), dash: copy dash }
-    if first.length() > most { break }
+    if not can_stand(first, most) { break }
     break_cost = awkwardness(words, at) else continue
     rest = best_lines(words[at..], none, count - 1, most) else continue
     raggedness = (first.length() - rest.lines[0].length()).abs()
@@ -126,4 +126,8 @@ fn best_lines(words: [Word], dash: Run?, count: Int, most: Int) -> Wrapping? {
   }
 
   copy options.min_by(option => option.cost)
+}
+
+fn can_stand(line: Line, most: Int) -> Bool {
+  line.length() <= most and not line.words[..line.words.size - 1].any(word => word.is_hyphenated)
 }

@@ -14,10 +14,24 @@ pub fn read(text: Str) -> List<Line> {
   var open_tags = List<Text>(), lines = List<Line>()
   for source in text.lines() {
     words = into_words(read_runs(source, edit open_tags))
-    if not words.is_empty() { lines.push(with_dash_set_apart(words)) }
+    if words.is_empty() { continue }
+    line = with_dash_set_apart(words)
+    if line.dash is none
+        and edit lines.last() is some(above)
+        and edit above.words.last() is some(last) {
+      last.is_hyphenated = ends_in_hyphen(last)
+    }
+
+    lines.push(line)
   }
 
   lines
+}
+
+fn ends_in_hyphen(word: Word) -> Bool {
+  word.shown().strip_suffix("-") is some(stem)
+    and stem.char_list().last() is some(last)
+    and unicode.is_word_char(last)
 }
 
 fn read_runs(line: Str, edit open_tags: List<Text>) -> List<Run> {

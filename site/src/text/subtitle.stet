@@ -13,7 +13,13 @@ pub type Speaker = named(Text) | unnamed(Int)
 
 // A word has several runs if its style changes partway, as in "<i>Titanic</i>,". A label is a word
 // that announces a speaker, such as "MARA:", or the "-Yes." in "-Ready? -Yes."
-pub data Word { runs: List<Run>, speaker: Speaker = :unnamed(0), is_label: Bool = false }
+pub data Word {
+  runs: List<Run>,
+  speaker: Speaker = :unnamed(0),
+  is_label: Bool = false,
+  // It may go on in the next line, as "well-" does in "known", so it has to stay at a line's end.
+  is_hyphenated: Bool = false,
+}
 
 // The dash that marks a speaker isn't a word, since it comes and goes as subtitles are merged and
 // split.
