@@ -21,6 +21,10 @@ test "spare spaces, empty lines and times for single words are left out" {
   expect write(read("  One \t two<00:00:01.500> three \n<i> </i>\nfour")) == "One two three\nfour"
 }
 
+test "a time of day in angle brackets is text" {
+  expect write(read("Sent <10:30> by Tom")) == "Sent <10:30> by Tom"
+}
+
 test "a line's length is the characters that a viewer sees" {
   lines = read("<i>Fish &amp; chips</i>\n- Cafe\u{301} 👩‍🚒")
   expect lines.map(line => line.length()) == [12, 8]
