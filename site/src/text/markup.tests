@@ -1,3 +1,6 @@
+import ../time/frames
+import ../time/timecode
+
 test "text with tags and dashes is written back as it came" {
   text = each(
     "Plain words\non two lines.",
@@ -23,6 +26,15 @@ test "spare spaces, empty lines and times for single words are left out" {
 
 test "a time of day in angle brackets is text" {
   expect write(read("Sent <10:30> by Tom")) == "Sent <10:30> by Tom"
+}
+
+test "of figures in angle brackets, only a word's timing is left out" (
+  figures: List<u8>,
+  frame: frames.Frame,
+) {
+  caption = "Go <{figures.map(it => "{it}").join(":")}>"
+  timing = timecode.write_clock(frame, :pal, ".")
+  expect write(read("<{timing}>{caption}<{timing[3..]}>")) == caption
 }
 
 test "a line's length is the characters that a viewer sees" {
