@@ -53,7 +53,7 @@ fn read_runs(line: Str, edit open_tags: List<Text>) -> List<Run> {
 // Opens or closes a tag. Returns false if what's inside the brackets isn't one.
 fn follow_tag(inside: Str, edit open_tags: List<Text>) -> Bool {
   // A time for a single word would be wrong after a repair, so it's left out.
-  if inside.has(':') and inside.trim_chars(ascii_set("0123456789:.")).is_empty() { return true }
+  if is_word_timing(inside) { return true }
 
   name = tag_name(inside)
   if not tag_names.has(name) { return false }
@@ -68,6 +68,12 @@ fn follow_tag(inside: Str, edit open_tags: List<Text>) -> Bool {
 
   if not is_closing { open_tags.push("<{inside}>") }
   true
+}
+
+// WebVTT always gives the milliseconds, as in <01:02.500>.
+fn is_word_timing(inside: Str) -> Bool {
+  (clock, some(fraction)) = inside.cut('.') else return false
+  clock.has(':') and fraction.size == 3 and inside.trim_chars(ascii_set("0123456789:.")).is_empty()
 }
 
 pub fn tag_name(tag: Str) -> Text {
