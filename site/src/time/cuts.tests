@@ -7,6 +7,11 @@ test "an entry that isn't a time is refused, with its line" {
   expect read("1\n2 scene", :pal) fails NotATime { line_number: 2, text: "scene" }
 }
 
+test "a drop-frame list isn't counted as if it had every number" {
+  expect read("00:50:00;00", :ntsc_drop) == [89_910]
+  expect read("00:50:00;00", each(Rate.ntsc, Rate.thirty, Rate.pal)) fails NotATime { .. }
+}
+
 test "cuts read back as they were written" (rate: Rate) {
   expect read(write([0, 1800, 99_999], rate), rate) == [0, 1800, 99_999]
 }
