@@ -43,3 +43,25 @@ test "what's written reads back as the same frame" (frame: FrameOfADay, rate: Ra
   expect read(write(frame, rate), rate) == frame
   expect read(write_clock(frame, rate, ","), rate) == frame
 }
+
+// Other timecodes don't say what their rate is, so there the editor's choice has to be trusted.
+test "a time that says how it's counted is read as that moment, or not at all" (
+  frame: FrameOfADay,
+  is_drop_frame: Bool,
+  rate: Rate,
+) {
+  moment = frame / 2
+  text = if is_drop_frame {
+    write(moment, :ntsc_drop)
+  } else {
+    write_clock(moment, :ntsc_drop, ".")
+  }
+
+  found = read(text, rate) else {
+    expect is_drop_frame and rate != :ntsc_drop
+    return
+  }
+
+  // This is half a frame at the slowest rate.
+  expect (rate.milliseconds(found) - Rate.ntsc_drop.milliseconds(moment)).abs() <= 21
+}
