@@ -37,8 +37,10 @@ fn numbers_skipped_before(frame: Frame) -> Int {
 // Reads a timecode, a clock time or a number of seconds, and gives the nearest frame.
 pub fn read(text: Str, rate: Rate) -> Frame? {
   fields = text.split_in(ascii_set(":;"))
+
+  // A semicolon marks a drop-frame timecode, which would be another moment at any other rate.
+  if text.has(';') and (fields.size != 4 or rate != :ntsc_drop) { return none }
   if fields.size == 4 { return read_timecode(fields, rate) }
-  if text.has(';') { return none }
   Frame.of(rate.nearest_frame(try read_clock(text)))
 }
 
