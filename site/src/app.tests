@@ -74,6 +74,16 @@ test "cuts that count from another start get a warning, and can be lined up" {
   expect tab.value("Picture cuts") == "00:00:10:00" and tab.count(css(".reading .warning")) == 0
 }
 
+test "cuts from 01:00:00:00 are noticed in an episode of over an hour" {
+  tab = open_tab("/")
+  tab.type("Subtitles", two_subtitles + "\n\n3\n01:02:00,000 --> 01:02:02,000\nGoodbye.")
+  tab.type("Picture cuts", "01:00:10:00\n01:30:00:00\n02:01:00:00")
+  expect tab.count(css(".reading .warning")) == 1
+  tab.click("Line up the hours")
+  expect tab.value("Picture cuts") == "00:00:10:00\n00:30:00:00\n01:01:00:00"
+  expect tab.count(css(".reading .warning")) == 0
+}
+
 test "a limit that's blank or out of range stops the check" {
   tab = open_tab("/")
   tab.type("Subtitles", two_subtitles)
