@@ -40,30 +40,22 @@ pub fn read_cuts(text: Str, rate: Rate, subtitles: [Subtitle]) -> Pasted<List<Fr
   }
 
   summary = "{frames.size.with_noun("cut", "cuts")}, {between(frames[0], last, rate)}"
+  Pasted { value: frames, reading: compare(text, frames, subtitles, rate, summary) }
+}
 
-  reading: Reading = if are_apart(frames, subtitles) {
-    :doubtful(
-      words: "{summary} None falls among the subtitles.",
-      remedy: lined_up(text, rate, subtitles),
-    )
+// Says whether the cuts seem to belong with the subtitles.
+fn compare(text: Str, frames: [Frame], subtitles: [Subtitle], rate: Rate, summary: Str) -> Reading {
+  last = subtitles.last()?.span else return :understood(summary)
+  first = subtitles[0].span
+  hours = cuts.hours_to_add(frames, first.start, last.start, rate)
+  remedy = if hours is some(more) { cuts.moved_by(more, text) } else { none }
+  if not frames.any(cut => first.start <= cut <= last.end) {
+    :doubtful(words: "{summary} None falls among the subtitles.", remedy: remedy)
+  } else if hours is not none {
+    :doubtful(words: "{summary} They seem to count from another hour.", remedy: remedy)
   } else {
     :understood(summary)
   }
-
-  Pasted { value: frames, reading }
-}
-
-fn are_apart(frames: [Frame], subtitles: [Subtitle]) -> Bool {
-  last = subtitles.last() else return false
-  not frames.any(cut => subtitles[0].span.start <= cut <= last.span.end)
-}
-
-// The same cuts, counted from the hour in which the subtitles start, if that brings them together.
-fn lined_up(text: Str, rate: Rate, subtitles: [Subtitle]) -> Text? {
-  hour = try timecode.write(subtitles[0].span.start, rate).cut(':').0.to_int()
-  moved = try cuts.starting_in_hour(text, hour)
-  frames = cuts.read(moved, rate) catch _ { return none }
-  if are_apart(frames, subtitles) { none } else { moved }
 }
 
 fn between(first: Frame, last: Frame, rate: Rate) -> Text {

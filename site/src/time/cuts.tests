@@ -17,9 +17,9 @@ test "cuts read back as they were written" (rate: Rate) {
 }
 
 test "cuts can be moved by whole hours, if they're written with hours" {
-  expect starting_in_hour("10:59:59:24 11:00:02,500", 0) == "00:59:59:24\n01:00:02,500"
-  expect starting_in_hour("00:00:05:00", 10) == "10:00:05:00"
-  expect starting_in_hour("10:00:05:00 36010", 0) is none
-  expect starting_in_hour("10:05", 0) is none
-  expect starting_in_hour("10:00:05:00 09:59:00:00", 0) is none
+  expect moved_by(-10, "10:59:59:24 11:00:02,500") == "00:59:59:24\n01:00:02,500"
+  expect moved_by(10, "00:00:05:00") == "10:00:05:00"
+  expect moved_by(-10, "10:00:05:00 36010") is none
+  expect moved_by(-10, "10:05") is none
+  expect moved_by(-10, "10:00:05:00 09:59:00:00") == "00:00:05:00"
 }
