@@ -91,6 +91,13 @@ test "a waiver for hanging over a cut lapses if fewer frames are left there" {
   expect waivers(job) == [none]
 }
 
+test "a waiver for starting just before a cut doesn't cover ending just after another" {
+  var job = job_of([(100, 200, one_second)], cuts: [101])
+  job.waive(0, "Held to the picture")
+  job.set_rules(Limits {}, [100, 198])
+  expect waivers(job) == [none]
+}
+
 test "a waiver doesn't outlive the words that it was for" {
   var job = job_of([(100, 120, two_seconds)])
   job.waive(0, "Agreed")
