@@ -98,6 +98,23 @@ test "a waiver for starting just before a cut doesn't cover ending just after an
   expect waivers(job) == [none]
 }
 
+// A cut that's this many frames in from one end of a subtitle. At 0 it isn't crossed.
+type Inset = Int where 0 <= it <= 14
+
+test "a waiver outlasts new cuts just if neither end hangs more briefly than it did" (
+  waived: (Inset, Inset),
+  now: (Inset, Inset),
+) {
+  // It's too fast as well, so that it's always listed.
+  var job = job_of([(100, 140, two_seconds)], cuts: [100 + waived.0, 140 - waived.1])
+  job.waive(0, "Agreed")
+  job.set_rules(Limits {}, [100 + now.0, 140 - now.1])
+  is_accepted = [(waived.0, now.0), (waived.1, now.1)].all(
+    ((was, inset)) => inset == 0 or inset >= 12 or 0 < was <= inset
+  )
+  expect waivers(job) == [if is_accepted { some("Agreed") } else { none }]
+}
+
 test "a waiver doesn't outlive the words that it was for" {
   var job = job_of([(100, 120, two_seconds)])
   job.waive(0, "Agreed")
