@@ -12,12 +12,21 @@ pub Fault is Json
 pub data Finding { fault: Fault, excess: Int }
 pub Finding is Json
 
-// The editor's acceptance of a subtitle's faults, as they were at the time.
-pub data Waiver { reason: Text, findings: List<Finding> }
+// The frames that a subtitle lacks before the cuts that it crosses, and those that it lacks after.
+pub data Hang { at_start: Int, at_end: Int }
+pub Hang is Json
+
+// The editor's acceptance of a subtitle's faults, as they were at the time. One that an earlier
+// version saved has no `hang`, and goes by its findings alone.
+pub data Waiver { reason: Text, findings: List<Finding>, hang: Hang? = none }
 pub Waiver is Json
 
 // A waiver doesn't stretch to a fault that's new or worse, as after the limits are tightened.
-pub fn Waiver.covers(self, now: [Finding]) -> Bool {
+pub fn Waiver.covers(self, now: [Finding], hang: Hang) -> Bool {
+  if @hang is some(was) and (hang.at_start > was.at_start or hang.at_end > was.at_end) {
+    return false
+  }
+
   now.all(it => @findings.any(waived => waived.fault == it.fault and it.excess <= waived.excess))
 }
 
@@ -112,8 +121,24 @@ pub fn hangs_over(span: Span, cut: Int, clearance: Int) -> Bool {
 
 // How many more frames a subtitle needs, on the two sides together, to cross a cut cleanly.
 fn frames_lacking(span: Span, cut: Frame, clearance: Int) -> Int {
-  if not span.crosses(cut) { return 0 }
-  max(clearance - (cut - span.start), 0) + max(clearance - (span.end - cut), 0)
+  lacks = hang_at(span, cut, clearance)
+  lacks.at_start + lacks.at_end
+}
+
+fn hang_at(span: Span, cut: Frame, clearance: Int) -> Hang {
+  if not span.crosses(cut) { return Hang { at_start: 0, at_end: 0 } }
+  Hang {
+    at_start: max(clearance - (cut - span.start), 0),
+    at_end: max(clearance - (span.end - cut), 0),
+  }
+}
+
+pub fn hang_of(span: Span, rules: Rules) -> Hang {
+  clearance = rules.limits.cut_clearance
+  Hang {
+    at_start: rules.cuts.sum(cut => hang_at(span, cut, clearance).at_start),
+    at_end: rules.cuts.sum(cut => hang_at(span, cut, clearance).at_end),
+  }
 }
 
 // Whether new times are no worse for a cut than the old ones. They can't cross it afresh, or take a

@@ -6,7 +6,7 @@ import ../text/subtitle { Line, Subtitle }
 import ../text/subtitle_file { Format, SubtitleFile }
 import ../time/frames { Frame, Rate }
 import ../time/timecode
-import ./faults { Fault, Finding, Waiver, excess_at, findings }
+import ./faults { Fault, Finding, Waiver, excess_at, findings, hang_of }
 import ./limits { Limits, Rules }
 import ./promises
 import ./repair { Repair, dialogue }
@@ -122,8 +122,10 @@ pub fn Job.waive(edit self, index: Size, reason: Str) {
   claim @subtitles[index].waiver is some(given)
     and given.reason == reason
     and are_real(given.findings, old @subtitles, index, @rules)
+    and given.hang == some(hang_of(@subtitles[index].span, @rules))
 
-  @subtitles[index].waiver = Waiver { reason, findings: findings(@subtitles, index, @rules) }
+  hang = hang_of(@subtitles[index].span, @rules)
+  @subtitles[index].waiver = Waiver { reason, findings: findings(@subtitles, index, @rules), hang }
 }
 
 pub fn Job.reopen(edit self, index: Size) {
@@ -143,11 +145,17 @@ spec fn changes_only_a_waiver(before: Job, after: Job, index: Size) -> Bool {
 }
 
 // The editor accepted each of this subtitle's faults when that was at least as bad as it is now.
+// A hang at one end can't be set against one that has gone from the other.
 spec fn is_waived(episode: [Subtitle], index: Size, rules: Rules) -> Bool {
-  episode[index].waiver is some(given) and every fault: Fault {
-    spec excess = excess_at(episode, index, fault, rules)
-    excess == 0 or any then in given.findings { then.fault == fault and then.excess >= excess }
-  }
+  spec hang = hang_of(episode[index].span, rules)
+  episode[index].waiver is some(given)
+    and (if given.hang is some(then) {
+      hang.at_start <= then.at_start and hang.at_end <= then.at_end
+    })
+    and every fault: Fault {
+      spec excess = excess_at(episode, index, fault, rules)
+      excess == 0 or any then in given.findings { then.fault == fault and then.excess >= excess }
+    }
 }
 
 // Each is a fault that this subtitle has, with its true size.
@@ -212,7 +220,7 @@ pub fn Job.issue_at(self, index: Size) -> Issue? {
   it = try @subtitles.get(index)
   found = findings(@subtitles, index, @rules)
   if found.is_empty() { return none }
-  reason = if it.waiver is some(waiver) and waiver.covers(found) {
+  reason = if it.waiver is some(waiver) and waiver.covers(found, hang_of(it.span, @rules)) {
     some(copy waiver.reason)
   } else {
     none

@@ -130,6 +130,14 @@ test "a lapsed waiver doesn't come back after a repair" {
   expect job.subtitles[0].waiver is none
 }
 
+test "a waiver that was saved without its hang still holds" {
+  var job = job_of([(100, 200, one_second)], cuts: [101])
+  job.waive(0, "Agreed")
+  (before, some(after)) = json.encode(job).cut_text(`,"hang":{"at_start":11,"at_end":0}`)
+    else panic("the hang wasn't saved")
+  expect waivers(json.decode<Job>(before + after)) == [some("Agreed")]
+}
+
 test "a job is saved whole, and one that's out of order isn't read" {
   var job = job_of([(100, 140, "<i>- Who?\n- Me."), (130, 150, "TOM: No.")])
   job.waive(0, "Agreed")
