@@ -46,3 +46,8 @@ test "a deep trim and a partial repair each carry a caution" {
       ],
     ]
 }
+
+test "a repair that leaves an overlap calls it that" {
+  rows = [(100, 200, "Where were you on Monday night, then, Tom?"), (110, 250, "Home.")]
+  expect told(rows, 0)[0][2] == "Stays in the queue: overlap."
+}
