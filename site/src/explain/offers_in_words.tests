@@ -1,4 +1,6 @@
+import ../rules/faults { findings }
 import ../rules/fixtures { one_second, script, two_seconds }
+import ../search/crowded { Row, build }
 import ../time/frames { Frame }
 
 // Each offer's title, effects and cautions.
@@ -50,4 +52,27 @@ test "a deep trim and a partial repair each carry a caution" {
 test "a repair that leaves an overlap calls it that" {
   rows = [(100, 200, "Where were you on Monday night, then, Tom?"), (110, 250, "Home.")]
   expect told(rows, 0)[0][2] == "Stays in the queue: overlap."
+}
+
+test "an offer names what it leaves just as the queue then will" (rows: List<Row>, inset: u8) {
+  (built, rules) = build(rows)
+  var episode = built
+
+  // The second subtitle may start so early that no repair can clear it.
+  if episode.size > 1 {
+    episode[1].span.start = min(episode[1].span.start, episode[0].span.start + inset)
+  }
+
+  for index in 0..episode.size {
+    for offer in offers.offers(episode, index, rules) {
+      (at, after) = (offer.repair.at, offer.repair.applied_to(episode))
+      last = if offer.kind == :split { at + 1 } else { at }
+      queued = (findings(after, at, rules) + findings(after, last, rules))
+        .sorted_by(it => Int(it.fault))
+        .map(it => faults_in_words.headline(it, rules).lower_ascii())
+      names = listed(Set.of(queued).keys())
+      expect cautions(offer, episode, rules).filter(it => it.starts_with("Stays in"))
+        == if queued.is_empty() { [] } else { ["Stays in the queue: {names}."] }
+    }
+  }
 }
