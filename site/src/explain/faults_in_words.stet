@@ -4,7 +4,7 @@ import ../rules/limits { Rules, Speed }
 import ../text/subtitle { Subtitle }
 import ../time/timecode
 
-pub table name(fault: Fault) -> Str {
+table name(fault: Fault) -> Str {
   :too_fast   => "Too fast"
   :long_line  => "Long line"
   :many_lines => "Too many lines"

@@ -1,8 +1,9 @@
 // Says what a repair does, to the offender and to each neighbor.
+import ../rules/faults { Finding, excess_at }
 import ../rules/limits { Rules }
 import ../search/offers { Offer }
 import ../text/subtitle { Subtitle }
-import ./faults_in_words { frames, speed_of }
+import ./faults_in_words { frames, headline, speed_of }
 import ./scene { Block }
 
 // `index` is the offender's, which for a merge may be the second of the two.
@@ -48,7 +49,13 @@ pub fn cautions(offer: Offer, episode: [Subtitle], rules: Rules) -> List<Text> {
   repair = offer.repair
   var notes = List<Text>()
   if not offer.leaves.is_empty() {
-    names = offer.leaves.map(fault => faults_in_words.name(fault).lower_ascii())
+    // Only crowding's name depends on its size, and in a split it's the second half that has it.
+    after = repair.applied_to(episode)
+    last = repair.at + max(repair.shape.growth, 0)
+    names = offer.leaves.map(fault => {
+      headline(Finding { fault, excess: excess_at(after, last, fault, rules) }, rules).lower_ascii()
+    })
+
     notes.push("Stays in the queue: {listed(names)}.")
   }
 
