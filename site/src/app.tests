@@ -115,6 +115,18 @@ test "an episode outlasts a reload, and is only closed after asking" {
   expect tab.is_visible("Try a sample episode")
 }
 
+test "a question that was left open doesn't close the episode that another tab began" {
+  first = open_sample()
+  first.click("New episode")
+  second = open_tab("/")
+  second.click("New episode")
+  second.click("Close it")
+  second.type("Subtitles", two_subtitles)
+  second.click("Find the faults")
+  first.click("Close it")
+  expect queue(second) == ["#1 · 00:00:04:00 Too fast"]
+}
+
 test "a damaged save is owned up to, and doesn't stop a new start" {
   tab = open_tab("/")
   expect tab.count(css(".alert")) == 0
