@@ -74,6 +74,26 @@ test "work carries on when the browser can't save it" {
   expect tab.count(test_tabs.role(:alert)) == 1
 }
 
+test "no dialog that's left open can undo what another tab has saved since" {
+  (opener, field, answer) = each(
+    ("Shorten the wording", some("Wording"), "Save wording"),
+    ("Waive", some("Reason"), "Add to exceptions"),
+    ("Limits and cuts", some("Picture cuts"), "Check again"),
+    ("New episode", none, "Close it"),
+  )
+  first = open_sample()
+  first.click(opener)
+  if field is some(name) { first.type(name, "20") }
+  expect first.is_visible(answer)
+
+  second = open_tab("/")
+  second.click(each("Apply repair 3", "Fix the easy ones"))
+  saved = queue(second)
+  if first.is_visible(answer) { first.click(answer) }
+  second.reload()
+  expect queue(second) == saved
+}
+
 test "random clicks and typing never break the page" {
   set_time_limit(120s)
   tab = open_sample()
