@@ -75,9 +75,12 @@ pub fn begin(take job: Job) {
   @stage = :review
 }
 
-pub fn close() {
+// Returns false if another tab has changed the job since the editor was asked about it.
+pub fn close(asked_about: Job) -> Bool {
+  if @current != asked_about { return false }
   @saved.set(Saved {})
   @history.clear()
+  true
 }
 
 // Undo also goes back to the subtitle that was being looked at.

@@ -2,6 +2,7 @@
 import icons { Icon }
 import widgets/dialog
 import widgets/tabs
+import widgets/toasts
 import ../rules/job { Job }
 import ./delivery { Delivery }
 import ./desk
@@ -12,17 +13,18 @@ import ./reword { RewordDialog }
 import ./rules_dialog { RulesDialog }
 import ./waive { WaiveDialog }
 
-action ask_to_close() {
+action ask_to_close(job: Job) {
   skip if running
 
   detail = "Its repairs and waivers will be lost, so download what you need first."
-  if await dialog.confirm(
+  is_sure = await dialog.confirm(
     "Close this episode?",
     detail: detail,
     accept: "Close it",
     is_destructive: true,
-  ) {
-    desk.close()
+  )
+  if is_sure and not desk.close(job) {
+    toasts.show("Another tab has changed the episode since, so it wasn't closed.")
   }
 }
 
@@ -74,7 +76,7 @@ pub view Workbench(job: Job) {
         <button class="ghost" on.click={desk.ask(:rules)}>
           <Icon name={icons.sliders_horizontal}/><span>"Limits and cuts"</span>
         </button>
-        <button class="ghost" on.click={ask_to_close()}>
+        <button class="ghost" on.click={ask_to_close(job)}>
           <Icon name={icons.file_plus}/><span>"New episode"</span>
         </button>
       </div>
