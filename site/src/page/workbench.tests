@@ -74,6 +74,14 @@ test "work carries on when the browser can't save it" {
   expect tab.count(test_tabs.role(:alert)) == 1
 }
 
+test "a reload asks first if the night's work couldn't be saved" {
+  tab = open_sample()
+  tab.set_storage_full(true)
+  tab.click("Apply repair 1")
+  tab.reload()
+  expect tab.browser_messages() == ["Leave site?"]
+}
+
 test "no dialog that's left open can undo what another tab has saved since" {
   (opener, field, answer) = each(
     ("Shorten the wording", some("Wording"), "Save wording"),
