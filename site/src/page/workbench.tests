@@ -82,6 +82,25 @@ test "a reload asks first if the night's work couldn't be saved" {
   expect tab.browser_messages() == ["Leave site?"]
 }
 
+test "on every screen, a reload asks first just when something has been typed there" {
+  (opener, field) = each(
+    (none, "Subtitles"),
+    (none, "Picture cuts"),
+    (none, "Line length"),
+    (none, "Title"),
+    (some("Shorten the wording"), "Wording"),
+    (some("Waive"), "Reason"),
+    (some("Limits and cuts"), "Picture cuts"),
+    (some("Limits and cuts"), "Line length"),
+  )
+  types = each(false, true)
+  tab = if opener is none { open_tab("/") } else { open_sample() }
+  if opener is some(button) { tab.click(button) }
+  if types { tab.type(field, "20") }
+  tab.reload()
+  expect tab.browser_messages() == if types { ["Leave site?"] } else { [] }
+}
+
 test "no dialog that's left open can undo what another tab has saved since" {
   (opener, field, answer) = each(
     ("Shorten the wording", some("Wording"), "Save wording"),
