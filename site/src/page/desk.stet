@@ -37,6 +37,7 @@ pub fn dismiss() { @prompt = none }
 
 pub live current = @saved.value.job
 pub live is_damaged = @saved.is_unreadable
+pub live is_unsaved = @saved.has_failed
 pub live issues: List<Issue> = @current?.issues() else []
 pub live open_issues = @issues.filter(it => it.waiver is none)
 pub live waived_issues = @issues.filter(it => it.waiver is not none)

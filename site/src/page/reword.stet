@@ -8,6 +8,7 @@ import ../rules/limits { Rules }
 import ../text/subtitle { Line }
 import ../text/wording { Refusal }
 import ./desk
+import ./leaving { AskBeforeLeaving }
 
 type Draft = usable(List<Line>) | unusable(Refusal)
 
@@ -58,6 +59,7 @@ pub view RewordDialog(job: Job, index: Size) {
         <button class="primary" disabled={not @can_save}>"Save wording"</button>
       </footer>
     </form>
+    <AskBeforeLeaving is_unsaved={@text != @original}/>
   </dialog.AlertDialog>
 }
 

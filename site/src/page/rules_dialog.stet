@@ -4,6 +4,7 @@ import ../rules/job { Job }
 import ../time/cuts
 import ./desk
 import ./fields { LimitFields, PasteField }
+import ./leaving { AskBeforeLeaving }
 import ./pasted
 
 pub view RulesDialog(job: Job) {
@@ -36,5 +37,8 @@ pub view RulesDialog(job: Job) {
         <button class="primary" disabled={@pasted_cuts.value is none}>"Check again"</button>
       </footer>
     </form>
+    <AskBeforeLeaving
+      is_unsaved={@limits != job.rules.limits or @pasted_cuts.value != job.rules.cuts}
+    />
   </dialog.AlertDialog>
 }

@@ -6,6 +6,7 @@ import ../sample/sample
 import ../time/frames { Rate }
 import ./desk
 import ./fields { LimitFields, PasteField }
+import ./leaving { AskBeforeLeaving }
 import ./pasted
 import ./teaser { Teaser }
 
@@ -20,6 +21,11 @@ var chosen_limits = Limits {}
 live pasted_subtitles = pasted.read_subtitles(@subtitle_text, @rate)
 live pasted_cuts = pasted.read_cuts(@cut_text, @rate, @pasted_subtitles.value?.subtitles else [])
 live is_ready = @pasted_subtitles.value is not none and @pasted_cuts.value is not none
+
+live is_touched = @title != ""
+  or @subtitle_text != ""
+  or @cut_text != ""
+  or @chosen_limits != Limits {}
 
 fn begin() {
   file = @pasted_subtitles.value else return
@@ -79,5 +85,6 @@ pub view Setup() {
         </button>
       </footer>
     </form>
+    <AskBeforeLeaving is_unsaved={@is_touched}/>
   </main>
 }

@@ -3,6 +3,7 @@ import widgets/dialog
 import widgets/toasts
 import ../rules/job { Job }
 import ./desk
+import ./leaving { AskBeforeLeaving }
 
 const usual_reasons: List<Text> = [
   "Must be verbatim",
@@ -38,5 +39,6 @@ pub view WaiveDialog(job: Job, index: Size) {
         <button class="primary" disabled={@reason.is_blank()}>"Add to exceptions"</button>
       </footer>
     </form>
+    <AskBeforeLeaving is_unsaved={not @reason.is_blank()}/>
   </dialog.AlertDialog>
 }

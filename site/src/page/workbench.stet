@@ -8,6 +8,7 @@ import ./delivery { Delivery }
 import ./desk
 import ./inspector { Inspector }
 import ./keys { KeysDialog }
+import ./leaving { AskBeforeLeaving }
 import ./queue { Queue }
 import ./reword { RewordDialog }
 import ./rules_dialog { RulesDialog }
@@ -87,6 +88,7 @@ pub view Workbench(job: Job) {
         :deliver => <Delivery job={job}/>
       }
     </tabs.Panel>
+    <AskBeforeLeaving is_unsaved={desk.is_unsaved}/>
     match desk.prompt {
       some(:reword(index)) => <RewordDialog job={job} index={index}/>
       some(:waive(index)) => <WaiveDialog job={job} index={index}/>
