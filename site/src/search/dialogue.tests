@@ -26,12 +26,14 @@ table Mark   | source: Str {
 
 type Style = plain | italic_words | italic_mark | number_first
 type WordCount = Int where 1 <= it <= 6
-data Turn { words: WordCount, style: Style, shares_line: Bool }
+data Turn { words: WordCount, style: Style, shares_line: Bool, adds_sentence: Bool }
 
 fn spoken(turn: Turn, mark: Mark, speaker: Int) -> Text {
   (letter, name) = (letters[speaker], names[speaker])
   opening = mark.source.replace("Tom", name).replace("TOM", name.upper_ascii())
-  words = letter.upper_ascii() + letter + " {letter.repeat(5)}".repeat(turn.words - 1) + "."
+  first_word = letter.upper_ascii() + letter
+  sentence = first_word + " {letter.repeat(5)}".repeat(turn.words - 1) + "."
+  words = if turn.adds_sentence { "{sentence} {first_word}?" } else { sentence }
   match turn.style {
     :plain => opening + words
     :italic_words => "{opening}<i>{words}</i>"

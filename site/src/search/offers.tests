@@ -148,6 +148,12 @@ test "text for three subtitles is split a piece at a time" {
   for index in 0..episode.size { expect findings(episode, index, Rules {}).is_empty() }
 }
 
+test "a very long line can be split a piece at a time, even if it has two speakers" {
+  speech = "The tide came in at four. ".repeat(4)
+  episode = script([(0, 500, "MARA: {speech}{each("TOM:", "-", "[Tom]")} {speech}")])
+  expect offers(episode, 0, Rules {}).any(it => it.kind == :split)
+}
+
 test "a sentence that runs on is merged as one speaker's, and others get a dash each" {
   rows = [(50, 98, "Who's there?"), (100, 112, "Only"), (114, 160, "the ferryman.")]
   expect made_by(:merge, rows, 1)
