@@ -59,16 +59,17 @@ fn needs_several_splits(slot: Slot) -> Bool {
     or slot.subject.speakers().size > 2 * limits.line_count
 }
 
-// If the rest is still too large for one subtitle, it keeps the lines that it had.
+// If the rest is still too large for one subtitle, it keeps the lines that it had, and only breaks
+// them where the speaker changes.
 fn lines_of_rest(slot: Slot, words: [Word], at: Int, dash: Str) -> List<Line>? {
   if layout.arrange(words[at..], slot.rules.limits, dash) is some(lines) { return lines }
   if not (slot.allowed.has(:long_line) or slot.allowed.has(:many_lines)) { return none }
   var lines = List<Line>(), to_skip = at
   for line in slot.subject.lines {
-    if to_skip <= 0 {
-      lines.push(line)
-    } else if to_skip < line.words.size {
-      lines.push(Line { words: line.words[to_skip..].list() })
+    kept = line.words[to_skip.clamp(0, line.words.size)..]
+    for index, turn in kept.chunks_by(word => copy word.speaker) {
+      mark = if index == 0 and to_skip <= 0 { copy line.dash } else { none }
+      lines.push(Line { words: turn.list(), dash: mark })
     }
 
     to_skip -= line.words.size

@@ -75,9 +75,10 @@ fn is_exchange(lines: [Line]) -> Bool {
 // How many words announce a speaker at `at`. A mark that's mistaken does little harm, since it only
 // keeps a line of its own, but one that's missed gives words to the wrong speaker.
 fn label_size(line: Line, at: Int, turn: Turn) -> Int {
+  if at > 0 and not turn.may_end { return 0 }
   words = line.words[at..]
   name = name_size(words)
-  if name_in_capitals(words[..name]) is not none and (at == 0 or turn.may_end) { return name }
+  if name_in_capitals(words[..name]) is not none { return name }
   if not turn.may_end or at == 0 and line.dash is not none { return 0 }
 
   // In "Wait... - what?" the dash is punctuation, and where a voice is named, "Listen:" is speech.
@@ -109,10 +110,18 @@ fn name_size(words: [Word]) -> Int {
 
   last = opening.find_where(word => word.shown().ends_with(ending)) else return 0
   name = opening[..=last]
-  is_name = name.any(word => first_letter(word) is not none) and not name.any(starts_small)
+  is_name = name.any(word => first_letter(word) is not none)
+    and not name.any(starts_small)
+    and not name[..last].any(is_sentence)
 
   // With no words after it, "[SIGHS]" is a sound.
   if is_name and (ending == ":" or name.size < words.size) { name.size } else { 0 }
+}
+
+// The "Why?" in "Why? TOM:" is no part of the name, but the "SGT." in "SGT. ROE:" is.
+fn is_sentence(word: Word) -> Bool {
+  is_short_form = last_mark(word) == '.' and not word.shown().char_list().any(unicode.is_lower)
+  ends_sentence(word) and not is_short_form and not markup.is_dash(word)
 }
 
 // Only a label such as "MARA:" is surely a name.
