@@ -29,11 +29,22 @@ The brief leaves these open, and broadcasters differ. This is what the page does
 - **What does it mean to respect a cut?** A subtitle that crosses one has to show for 12 frames on
   each side (a setting), and no repair adds a crossing. Starting or ending near a cut without
   crossing it isn't a fault.
-- **Who's speaking, if the file doesn't say?** Voice tags, labels such as `MARA:` and dashes say so.
-  Without them, two subtitles are only one speaker's if a sentence runs on between them. Any others
-  are merged as two speakers, each with a dash, and the offer says that this is a guess.
+- **Who's speaking, if the file doesn't say?** Voice tags say so, and so does a dash, a name
+  (`MARA:`, `Mara:` or `[Mara]`) or `>>` at the start of a line or after a sentence. One that could
+  be something else, such as `Listen:` or `-5`, keeps a line of its own to be safe. Without them,
+  two subtitles are only one speaker's if the first ends in a comma, or is unfinished and the second
+  goes on in small letters. Any others are merged as two speakers, each with a dash, and the offer
+  says that this is a guess. So a reply that interrupts at a comma is merged with no caution.
 - **What counts toward reading speed?** Each character that a viewer sees, with spaces and dashes,
   but not tags or line breaks. The three presets are typical figures, and not any broadcaster's own.
+  Their limits in frames stay the same at every rate, so at 50 they're half as long as at 25.
+- **How long may a merge hold its words?** It shows them all from the first part's start to the
+  later end, so a short "No." can stay for six seconds. Only the longest time on screen limits that.
+- **May a repair worsen a fault that it leaves?** If none clears every fault, those that clear some
+  are offered, and say what they leave. That can get worse, as when trimming an overlap makes a fast
+  subtitle faster. Such a repair is never applied unseen.
+- **May a waived subtitle be moved?** It lends time and is merged like any other neighbor, even if
+  the reason was "Held to the picture". Its faults get no worse.
 
 ## The rules, and how they're kept
 
@@ -51,10 +62,11 @@ it, for any episode (site/src/rules/promises.stet).
   merged one has none at all.
 - **Every word stays in order,** with its speaker and its tags. Where a repair makes new lines, no
   line has two speakers, and a change of speaker between them has a dash or a label. Working out the
-  speakers from the file is only tested.
+  speakers from the file is only tested. So is keeping a label or a hyphenated word with what
+  follows it, and adding no dash within one speaker's words.
 - **A subtitle keeps its place on the screen,** in both halves of a split. Only subtitles in the
-  same place are merged, and never across a pause of over a second. Finding the place in the file
-  is only tested, and a code that's typed into a rewording counts as text.
+  same place are merged, and never across a pause of over a second, on the screen or in the speech.
+  Finding the place in the file, and refusing one that's typed into a rewording, are only tested.
 - **Only the editor changes wording.** Repairs, waivers and new limits change no word, and a
   rewording changes just the one subtitle.
 - **Cuts are respected.** A repair never makes a subtitle cross a cut that it didn't (or, for a
@@ -67,7 +79,7 @@ it, for any episode (site/src/rules/promises.stet).
 - **No neighbor is cut short,** that is, trimmed to end further before its speech than the limit
   allows. The repaired subtitle may be, but only if it stayed too long or crowded the next, and by
   no more than that fault and a cut's clearance.
-- **An offer names just the faults that it leaves.**
+- **An offer names just the faults that it leaves.** Putting them into words is only tested.
 - **Fixing the easy ones** adds no overlap and makes no fault worse. It only changes subtitles that
   were in the queue, and leaves each of those with no fault. They keep their words and their place,
   cross no new cut, stay with their speech and aren't cut short.
@@ -79,8 +91,8 @@ it, for any episode (site/src/rules/promises.stet).
   that limit, and every overlap is one. Counting characters, and the size of a hang over a cut, are
   only tested.
 - **A waiver only covers what was waived.** A subtitle is listed as waived, with the editor's
-  reason, just while its faults are no worse than those that she accepted. No repair makes a waiver,
-  and a rewording drops one.
+  reason, just while its faults are no worse than those that she accepted, and neither end hangs
+  worse over a cut. No repair makes a waiver, and a rewording drops one.
 
 **Checked by the compiler** (site/src/app.stet): only the editor's two dialogs can reword or waive,
 and the page's code uses no network.
@@ -94,7 +106,8 @@ and the page's code uses no network.
   neighbors.
 - Reading and writing files, timecodes (including drop-frame) and tags, and choosing line breaks.
   After generated repairs, a plain model reads the delivered file, and has to find the pasted words
-  in their places, every time on a whole frame, and just the faults that are listed.
+  in their places, every time on a whole frame, and just the faults that are listed. Others check
+  each letter's style, and that a viewer can tell who's speaking however the file marks it.
 - All that the page shows and does: its figures, timelines, downloads, Undo, keys and saving, two
   tabs at once, a phone's width, and an episode of 1,200 subtitles. That includes sorting the list
   into open and waived, and the caution on a repair that cuts a subtitle short.
@@ -104,20 +117,26 @@ and the page's code uses no network.
 - The faults are: too fast, a long line, too many lines, too brief, staying too long, hanging over a
   cut, and an overlap or too small a gap, which counts against the earlier subtitle.
 - Hanging over a cut is measured in the frames that the subtitle lacks on each side, added up over
-  its cuts. So 1 frame before a cut is worse than 11, and a waiver for 11 doesn't cover it.
+  its cuts. So 1 frame before a cut is worse than 11, and a waiver for 11 doesn't cover it. Nor does
+  a waiver for the start cover the end, unless an earlier version of the page saved it.
 - Besides extending, shifting, splitting and merging, a repair can trim a subtitle, delay the next
   one or break the lines afresh. At most five are shown, gentlest first.
 - A repair borrows from up to three subtitles on each side.
-- If no repair clears every fault, those that clear some are offered, and say what they leave. What
-  they leave can get worse, as when trimming an overlap makes a fast subtitle faster.
 - A subtitle that's still in the queue at delivery is listed as an exception, marked "Not reviewed".
 - Cuts can be timecodes, clock times or plain seconds. If they count from another hour than the
-  subtitles, the page offers to line them up. To change the frame rate, start the episode again.
+  subtitles, the page offers to line them up, and leaves out any that would then come before zero. A
+  timecode with a semicolon is only read at 29.97 drop-frame. To change the frame rate, start the
+  episode again.
 - The corrected file is in the format that came in, in order of time, with its tags and positions.
   It leaves out spare spaces, subtitles with no words, and WebVTT's cue names, word timings and any
   notes after the first subtitle. A position code such as `{\an8}` moves to the front of its
-  subtitle. Text that belongs to no subtitle is refused, with its line number.
-- Lines break only at spaces, and the choice of break is tuned for English.
+  subtitle, and one for a style, such as `{\i1}`, becomes a tag. Any other code among the words
+  counts as text, and stays in one half of a split. Text that belongs to no subtitle is refused,
+  with its line number.
+- Lines break only at spaces, and the choice of break is tuned for English. A word that's hyphenated
+  at a line's end stays there.
+- The browser asks before a reload loses typing, or work that it had no room to save. A change in
+  another tab closes a dialog without asking.
 - Undo goes back 100 steps, and starts afresh after a reload or a change in another tab.
 
 ## The code
