@@ -76,3 +76,10 @@ test "an offer names what it leaves just as the queue then will" (rows: List<Row
     }
   }
 }
+
+test "a reply that interrupts at a comma isn't merged into the sentence without a word" {
+  merges =
+    told([(250, 285, "If you go,"), (287, 297, "No!")], 1).filter(it => it[0] == "Merge with #1")
+  expect merges.map(it => it[2..].list())
+    == [["The file doesn't say who speaks, so one speaker is a guess."]]
+}
