@@ -63,14 +63,18 @@ pub fn cautions(offer: Offer, episode: [Subtitle], rules: Rules) -> List<Text> {
     notes.push("Check that nobody is still speaking when it goes.")
   }
 
-  if repair.shape == :merged and guesses_speakers(episode[repair.at], episode[repair.at + 1]) {
+  if offer.guess(episode) is some(join) {
+    notes.push("The file doesn't say who speaks, so {join.label.lower_ascii()} is a guess.")
+  } else if repair.shape == :merged
+      and has_unnamed_turn(episode[repair.at], episode[repair.at + 1]) {
     notes.push("The file doesn't say who speaks, so these are marked as different speakers.")
   }
 
   notes
 }
 
-fn guesses_speakers(early: Subtitle, late: Subtitle) -> Bool {
+// A mark shows that a turn begins, but without both names it may still be the same person's.
+fn has_unnamed_turn(early: Subtitle, late: Subtitle) -> Bool {
   last = early.speakers().last() else return false
   next = late.speakers()[0]
   last != next and (last is :unnamed(_) or next is :unnamed(_))

@@ -32,7 +32,7 @@ test "a merge owns up to not knowing the speakers" {
     [
       "Merge with #1",
       "1+2 shows for 62 frames, 7.7 cps",
-      "The file doesn't say who speaks, so these are marked as different speakers.",
+      "The file doesn't say who speaks, so two speakers is a guess.",
     ],
   ]
 }
@@ -82,4 +82,11 @@ test "a reply that interrupts at a comma isn't merged into the sentence without 
     told([(250, 285, "If you go,"), (287, 297, "No!")], 1).filter(it => it[0] == "Merge with #1")
   expect merges.map(it => it[2..].list())
     == [["The file doesn't say who speaks, so one speaker is a guess."]]
+}
+
+test "a name after a comma keeps a line of its own" {
+  reply = each("Tom: No!", "[Tom] No!", ">> No!")
+  episode = script([(250, 285, "If you go,"), (287, 297, reply)])
+  merges = offers.offers(episode, 1, Rules {}).filter(it => it.kind == :merge)
+  expect merges.map(it => it.repair.subject().shown("/")) == ["If you go,/{reply}"]
 }

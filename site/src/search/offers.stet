@@ -3,6 +3,7 @@
 import ../rules/faults { Fault, findings }
 import ../rules/limits { Rules }
 import ../rules/repair { Repair }
+import ../text/joins { Join }
 import ../text/layout
 import ../text/subtitle { Subtitle }
 import ./merging
@@ -37,6 +38,13 @@ pub fn Offer.rearranges(self, episode: [Subtitle]) -> Bool {
 pub fn Offer.cuts_speech_short(self, rules: Rules) -> Bool {
   it = @repair.subject()
   @repair.shape == :whole and it.span.end < it.spoken.end - rules.limits.drift
+}
+
+// What the page guesses about the speakers, if it's a merge and the file doesn't say.
+pub fn Offer.guess(self, episode: [Subtitle]) -> Join? {
+  if @repair.shape != :merged { return none }
+  (early, late) = (episode[@repair.at], episode[@repair.at + 1])
+  if joins.is_guess(early, late) { joins.between(early, late) } else { none }
 }
 
 // The workable repairs for the subtitle at `index`, gentlest first.

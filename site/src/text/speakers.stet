@@ -15,14 +15,15 @@ data Turn { speaker: Speaker, voice: Text? = none, may_end: Bool }
 
 pub fn Dialogue.assign_speakers(edit self, edit lines: [Line]) {
   first_line = lines.first() else return
-  speaker = if @last_word is some(last) and runs_on(last, first_line.words) {
-    copy last.speaker
+  (speaker, is_interrupted) = if @last_word is some(last) and runs_on(last, first_line.words) {
+    (copy last.speaker, opens_with_name(first_line.words))
   } else {
-    @new_turn()
+    (@new_turn(), false)
   }
 
-  // An opening such as "Listen:" or "-5" is only a speaker's mark if another speaker follows.
-  var turn = Turn { speaker, may_end: is_exchange(lines) }
+  // An opening such as "Listen:" or "-5" is only a speaker's mark if another speaker follows, or if
+  // a merge would otherwise put a name in the middle of somebody else's sentence.
+  var turn = Turn { speaker, may_end: is_interrupted or is_exchange(lines) }
   for edit line in lines {
     @assign_line(edit line, edit turn)
     turn.may_end = true
@@ -70,6 +71,17 @@ fn is_exchange(lines: [Line]) -> Bool {
   }
 
   lines.any(line => line.dash is not none)
+}
+
+// Whether the word is a speaker's mark, or has a voice tag.
+pub fn is_announced(word: Word) -> Bool { word.is_label or voice_of(word) is not none }
+
+// Whether the words open with "Tom:", "[Tom]" or ">>". "[SIGHS]" and "(Sighs)" are likelier sounds.
+pub fn opens_with_name(words: [Word]) -> Bool {
+  mark = words[..mark_size(words)].map(word => word.shown()).join(" ")
+  mark == ">>"
+    or mark.ends_with(":")
+    or mark.ends_with("]") and mark.char_list().any(unicode.is_lower)
 }
 
 // How many words announce a speaker at `at`. A mark that's mistaken does little harm, since it only

@@ -67,7 +67,6 @@ table Sequel | source: Str | shows_it_runs_on: Bool {
   figures    | "1984"      | false
 }
 
-// A wrong guess of two speakers carries a caution, but a wrong guess of one doesn't.
 test "with no punctuation to go by, one speaker is only assumed if the next words show it" (
   openings: List<Opening>,
   sequel: Sequel,
