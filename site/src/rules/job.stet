@@ -2,6 +2,7 @@
 // only `reword` here changes any word.
 import json { Json }
 import ../search/offers { Offer, offers }
+import ../text/joins
 import ../text/subtitle { Line, Subtitle }
 import ../text/subtitle_file { Format, SubtitleFile }
 import ../time/frames { Frame, Rate }
@@ -97,6 +98,14 @@ spec fn is_easily_cleared(
     and (any fault: Fault { excess_at(before, index, fault, rules) > 0 })
     and (every fault: Fault { excess_at(after, index, fault, rules) == 0 })
     and promises.is_gentle(after[index], before[index], rules)
+}
+
+// The editor says that the guess at who speaks after the subtitle at `index` is wrong.
+pub fn Job.switch_join(edit self, index: Size) {
+  require index + 1 < @subtitles.size
+  claim @rules == old @rules and joins.changes_only_speakers(old @subtitles, @subtitles)
+
+  @subtitles = joins.switched(@subtitles, index)
 }
 
 // The new words haven't been waived, so any waiver goes.

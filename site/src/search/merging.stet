@@ -2,6 +2,7 @@
 // and the gap between them too.
 import ../rules/limits { Rules }
 import ../rules/repair { can_merge }
+import ../text/joins
 import ../text/layout
 import ../text/subtitle { Subtitle }
 import ../time/frames { Span }
@@ -14,6 +15,26 @@ const base_cost = 45
 
 pub fn propose(episode: [Subtitle], index: Size, rules: Rules) -> List<Offer> {
   [index - 1, index].filter_map(first => merge(episode, first, rules))
+}
+
+// The same merge with its speakers read the other way, if it guessed them and the other way fits.
+// That has to be applied after `Job.switch_join`.
+pub fn other_reading(offer: Offer, episode: [Subtitle], rules: Rules) -> Offer? {
+  claim if result is some(other) {
+    other.is_switched and other.repair.is_safe(joins.switched(episode, other.repair.at), rules)
+  }
+
+  if offer.guess(episode) is none { return none }
+  first = offer.repair.at
+  switched = joins.switched(episode, first)
+
+  // If the later subtitle goes back to the earlier one's voice, one speaker would hide that change.
+  if layout.count_turns(switched[first + 1]) < layout.count_turns(episode[first + 1]) {
+    return none
+  }
+
+  other = try merge(switched, first, rules)
+  if other.repair.is_safe(switched, rules) { Offer { ..other, is_switched: true } } else { none }
 }
 
 fn merge(episode: [Subtitle], first: Int, rules: Rules) -> Offer? {

@@ -20,8 +20,9 @@ const most_extra_cost = 40
 // A refit moves both ends the same way, but by different amounts.
 pub type Kind = rebreak | extend | shift | refit | trim | delay_next | split | merge
 
-// `leaves` is the faults that the subtitle would still have.
-pub data Offer { kind: Kind, repair: Repair, cost: Int, leaves: List<Fault> = [] }
+// `leaves` is the faults that the subtitle would still have. A merge is switched if it reads the
+// speakers the other way from the page's guess.
+pub data Offer { kind: Kind, repair: Repair, cost: Int, leaves: List<Fault> = [], is_switched: Bool = false }
 
 // Whether it's fit to apply unseen.
 pub fn Offer.is_easy(self, rules: Rules) -> Bool {

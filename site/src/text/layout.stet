@@ -69,6 +69,8 @@ pub fn relay(source: Subtitle, words: [Word], limits: Limits, dash: Str) -> List
   arrange(words, limits, dash, keeps_dash: keeps_dash)
 }
 
+pub fn count_turns(it: Subtitle) -> Int { into_turns(it.words()).size }
+
 fn into_turns(words: [Word]) -> List<[Word]> {
   var turns = List<[Word]>(), from = 0
   for at in 1..=words.size {

@@ -2,7 +2,7 @@
 // a dash. Where it doesn't, words are only taken for one speaker's while a sentence runs on.
 import unicode
 import ./markup
-import ./subtitle { Line, Speaker, Word }
+import ./subtitle { Line, Speaker, Subtitle, Word }
 
 const most_words_in_label = 3
 const titles: List<Text> = ["mr.", "mrs.", "ms.", "dr."]
@@ -62,6 +62,20 @@ fn Dialogue.assign_line(edit self, edit line: Line, edit turn: Turn) {
 fn Dialogue.new_turn(edit self) -> Speaker {
   @turns += 1
   :unnamed(@turns)
+}
+
+// The highest number that any unnamed speaker has.
+pub fn last_turn(episode: [Subtitle]) -> Int {
+  var last = 0
+  for it in episode {
+    for line in it.lines {
+      for word in line.words {
+        if word.speaker is :unnamed(turn) { last = max(last, turn) }
+      }
+    }
+  }
+
+  last
 }
 
 fn is_exchange(lines: [Line]) -> Bool {

@@ -28,7 +28,7 @@ pub fn reworded(episode: [Subtitle], index: Size, text: Str) -> List<Line> {
   if subtitle_file.is_timing(written) { fail Refusal.has_arrow }
   if typed.position != "" or codes.separate(written).position != "" { fail Refusal.has_position }
 
-  var dialogue = Dialogue { turns: last_turn(episode) }
+  var dialogue = Dialogue { turns: speakers.last_turn(episode) }
   dialogue.assign_speakers(edit lines)
 
   // A lone speaker is still the same person, who may go on talking in the next subtitle. A dash
@@ -62,17 +62,4 @@ fn retagged(lines: [Line], retag: fn([Text]) -> List<Text>) -> List<Line> {
   }
 
   changed
-}
-
-fn last_turn(episode: [Subtitle]) -> Int {
-  var last = 0
-  for it in episode {
-    for line in it.lines {
-      for word in line.words {
-        if word.speaker is :unnamed(turn) { last = max(last, turn) }
-      }
-    }
-  }
-
-  last
 }
