@@ -18,7 +18,8 @@ It's written in Stet. Stet's pages are experimental, and this one has only been 
 2. Each offender is shown on a timeline, with its repairs lined up beneath it and their effects on
    nearby lines. **Play** runs any of them at real speed. **Apply** one, **Shorten the wording** or
    **Waive** it with a reason. **Fix the easy ones** applies every full repair that moves no other
-   subtitle and doesn't split, merge or cut one short. All of these can be undone, and `?` lists
+   subtitle and doesn't split, merge or cut one short. A merge that has to guess who speaks can be
+   switched between **One speaker** and **Two speakers**. All of these can be undone, and `?` lists
    the keys.
 3. **Deliver** has the corrected file, the list of exceptions and a comparison with the original.
 
@@ -29,12 +30,10 @@ The brief leaves these open, and broadcasters differ. This is what the page does
 - **What does it mean to respect a cut?** A subtitle that crosses one has to show for 12 frames on
   each side (a setting), and no repair adds a crossing. Starting or ending near a cut without
   crossing it isn't a fault.
-- **Who's speaking, if the file doesn't say?** Voice tags say so, and so does a dash, a name
-  (`MARA:`, `Mara:` or `[Mara]`) or `>>` at the start of a line or after a sentence. One that could
-  be something else, such as `Listen:` or `-5`, keeps a line of its own to be safe. Without them,
-  two subtitles are only one speaker's if the first ends in a comma, or is unfinished and the second
-  goes on in small letters. Any others are merged as two speakers, each with a dash, and the offer
-  says that this is a guess. So a reply that interrupts at a comma is merged with no caution.
+- **Which openings are a speaker's mark?** `Listen:` and `[Sighs]` can't be told from `Tom:` and
+  `[Tom]`, and a dash from an earlier merge can't be told from the file's own if it brings in a new
+  speaker. So a merge gives them a line of their own and a caution, but no choice. `[SIGHS]`,
+  `(Sighs)` and `-5` don't count as marks, so their merges are guesses.
 - **What counts toward reading speed?** Each character that a viewer sees, with spaces and dashes,
   but not tags or line breaks. The three presets are typical figures, and not any broadcaster's own.
   Their limits in frames stay the same at every rate, so at 50 they're half as long as at 25.
@@ -45,6 +44,18 @@ The brief leaves these open, and broadcasters differ. This is what the page does
   subtitle faster. Such a repair is never applied unseen.
 - **May a waived subtitle be moved?** It lends time and is merged like any other neighbor, even if
   the reason was "Held to the picture". Its faults get no worse.
+
+## Settled rules
+
+- **Who's speaking.** Voice tags say so, and so does a dash, a name (`MARA:`, `Mara:` or `[Mara]`)
+  or `>>` at the start of a line or after a sentence. Unless the later subtitle opens with such a
+  mark, a merge is a guess, and its offer says so. The guess is one speaker if the first ends in a
+  comma, or is unfinished and the second goes on in small letters, and otherwise two.
+- **The editor can switch a guess,** with the offer's buttons, or with `b` for the merge with the
+  subtitle before and `n` for the one with the next. A merge is only offered where the guess fits,
+  and the other reading can only be chosen if it fits too. Her choice is just about the join. A
+  sentence that runs on from the later subtitle goes with it, and other changes of speaker stay, so
+  a reading that would hide one doesn't fit. Once it's applied, her choice is saved with the words.
 
 ## The rules, and how they're kept
 

@@ -2,6 +2,7 @@
 import ../rules/faults { Finding, excess_at }
 import ../rules/limits { Rules }
 import ../search/offers { Offer }
+import ../text/joins { Join }
 import ../text/subtitle { Subtitle }
 import ./faults_in_words { frames, headline, speed_of }
 import ./scene { Block }
@@ -64,13 +65,22 @@ pub fn cautions(offer: Offer, episode: [Subtitle], rules: Rules) -> List<Text> {
   }
 
   if offer.guess(episode) is some(join) {
-    notes.push("The file doesn't say who speaks, so {join.label.lower_ascii()} is a guess.")
+    notes.push(about_guess(join, offer.is_switched))
   } else if repair.shape == :merged
       and has_unnamed_turn(episode[repair.at], episode[repair.at + 1]) {
     notes.push("The file doesn't say who speaks, so these are marked as different speakers.")
   }
 
   notes
+}
+
+fn about_guess(guess: Join, is_switched: Bool) -> Text {
+  (guessed, other) = (guess.label.lower_ascii(), guess.other().label.lower_ascii())
+  if is_switched {
+    "The file doesn't say who speaks. The guess was {guessed}, and you've chosen {other}."
+  } else {
+    "The file doesn't say who speaks, so {guessed} is a guess."
+  }
 }
 
 // A mark shows that a turn begins, but without both names it may still be the same person's.

@@ -4,7 +4,7 @@ import storage
 import extra/undo
 import ../rules/job { Issue, Job }
 import ../rules/limits { Limits }
-import ../rules/repair { Repair }
+import ../search/offers { Offer }
 import ../text/subtitle { Line }
 import ../time/frames { Frame }
 
@@ -117,10 +117,12 @@ fn commit(take job: Job, next: Size) {
   restore(Checkpoint { job, cursor: :onward(next) })
 }
 
-pub fn apply(repair: Repair) -> Bool {
+// The editor's choice of speakers is only saved along with its merge, so one Undo takes back both.
+pub fn apply(offer: Offer) -> Bool {
   var job = @current else return false
-  if not job.apply(repair) { return false }
-  commit(job, repair.at)
+  if offer.is_switched { job.switch_join(offer.repair.at) }
+  if not job.apply(offer.repair) { return false }
+  commit(job, offer.repair.at)
   true
 }
 

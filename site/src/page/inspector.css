@@ -48,6 +48,8 @@ h3 { flex: 1; margin: 0; font-size: 0.95rem; }
 .effects span { color: var(--muted-foreground); }
 .effects .own b { color: var(--gain); }
 
+.speakers { --gap: 0.6rem; margin-top: 0.45rem; font-size: 0.82rem; }
+
 .no-offers { padding: 1.25rem; border: 1px dashed var(--input); border-radius: 10px; color: var(--muted-foreground); }
 .no-offers strong { color: var(--foreground); }
 

@@ -1,23 +1,61 @@
 // One offender: what's wrong with it, where it sits, and the repairs that would work.
 import icons { Icon }
+import widgets/shortcuts
 import widgets/toasts
 import ../explain/faults_in_words { detail, headline }
 import ../explain/offers_in_words { cautions, effects, title }
 import ../explain/scene { Block }
 import ../rules/job { Issue, Job }
+import ../rules/repair { Repair }
+import ../search/merging
 import ../search/offers { Offer }
+import ../text/joins { Join }
 import ../time/frames { Span }
 import ../time/timecode
 import ./desk
 import ./timeline { Lane, Legend, Ruler }
 import ./monitor { Monitor, PlayButton }
 
-pub live offered: List<Offer> = if desk.current is some(job)
+// A merge that guesses who speaks has an `other` reading, if that fits.
+data Proposal { offer: Offer, other: Offer? }
+
+live proposals: List<Proposal> = if desk.current is some(job)
     and desk.selected is some(issue)
     and issue.waiver is none {
   offers.offers(job.subtitles, issue.index, job.rules)
+    .map(offer => Proposal { offer, other: merging.other_reading(offer, job.subtitles, job.rules) })
 } else {
   []
+}
+
+// The merges that the editor has switched to their other reading.
+var switched = List<Repair>()
+
+task start_at_the_guesses {
+  restart on @proposals
+
+  @switched = []
+}
+
+// Everything that shows, plays or applies a repair takes it from here.
+pub live offered: List<Offer> = @proposals.map(it => {
+  if it.other is some(other) and @switched.has(it.offer.repair) {
+    copy other
+  } else {
+    copy it.offer
+  }
+})
+
+pub fn can_switch(number: Int) -> Bool { @proposals.get(number - 1)?.other is not none }
+
+// There's at most one merge with the subtitle before, and one with the next.
+pub fn switch_key(number: Int) -> shortcuts.Keys {
+  if @offered.get(number - 1)?.repair.at == desk.selected?.index { "n" } else { "b" }
+}
+
+pub fn switch_speakers(number: Int) {
+  repair = (@proposals.get(number - 1) else return).offer.repair
+  if @switched.has(repair) { @switched.retain(it => it != repair) } else { @switched.push(repair) }
 }
 
 pub fn apply_offer(number: Int) {
@@ -25,7 +63,7 @@ pub fn apply_offer(number: Int) {
   issue = desk.selected else return
   offer = @offered.get(number - 1) else return
   summary = "#{issue.index + 1}: {title(offer, job.subtitles, issue.index)}."
-  if desk.apply(offer.repair) { toasts.show(summary, kind: :success, duration: 3s) }
+  if desk.apply(offer) { toasts.show(summary, kind: :success, duration: 3s) }
 }
 
 pub fn play_as_it_is() {
@@ -37,7 +75,11 @@ pub fn play_as_it_is() {
 // What one of the timelines shows. Lane 0 is the episode as it is.
 fn lane_blocks(job: Job, index: Size, lane: Int, axis: Span) -> List<Block> {
   offer = @offered.get(lane - 1) else return scene.as_it_is(job.subtitles, index, axis, job.rules)
-  scene.after(offer.repair, job.subtitles, axis, job.rules)
+  if not offer.is_switched {
+    return scene.after(offer.repair, job.subtitles, axis, job.rules)
+  }
+
+  scene.after(offer.repair, joins.switched(job.subtitles, offer.repair.at), axis, job.rules)
 }
 
 pub view Inspector(job: Job, issue: Issue) {
@@ -126,7 +168,7 @@ view Choices(issue: Issue, children: view()) {
 }
 
 view OfferCard(number: Int, offer: Offer, job: Job, index: Size, axis: Span) {
-  live blocks = scene.after(offer.repair, job.subtitles, axis, job.rules)
+  live blocks = lane_blocks(job, index, number, axis)
 
   <li class="offer">
     <header>
@@ -168,7 +210,35 @@ view OfferCard(number: Int, offer: Offer, job: Job, index: Size, axis: Span) {
         <li class="warning">{caution}</li>
       }
     </ul>
+    if offer.guess(job.subtitles) is some(guess) {
+      <SpeakerChoice
+        number={number}
+        chosen={if offer.is_switched { guess.other() } else { guess }}
+      />
+    }
   </li>
+}
+
+view SpeakerChoice(number: Int, chosen: Join) {
+  <div class="row speakers">
+    <div class="segmented" role="group" aria-label="Who speaks in repair {number}">
+      for join in Join.all {
+        <button
+          class="small"
+          aria-pressed={join == chosen}
+          disabled={join != chosen and not can_switch(number)}
+          on.click={if join != chosen { switch_speakers(number) }}
+        >
+          {join.label}
+        </button>
+      }
+    </div>
+    if can_switch(number) {
+      <span class="wide-only"><shortcuts.KeyCaps keys={switch_key(number)}/></span>
+    } else {
+      <p class="muted">"As {chosen.other().label.lower_ascii()}, this merge doesn't fit."</p>
+    }
+  </div>
 }
 
 // A brief subtitle's tile is too narrow for its words, so new lines are also shown in full.

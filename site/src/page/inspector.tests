@@ -1,9 +1,7 @@
 import test_tabs { BrowserTab, css, open_tab }
-import ./steps { open_sample, queue, selected }
+import ./steps { open_sample, queue, selected, titles }
 
 with test_tabs
-
-fn titles(tab: BrowserTab) -> List<Text> { tab.texts(css(".offer h3")) }
 
 test "the first offender is explained, with each repair's effect on its neighbors" {
   tab = open_sample()

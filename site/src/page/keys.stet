@@ -4,7 +4,17 @@ import widgets/shortcuts { Command }
 import ./desk
 import ./inspector
 
-type Action = next | previous | apply(Int) | play | reword | waive | undo | redo | help
+type Action =
+  | next
+  | previous
+  | apply(Int)
+  | switch_speakers(Int)
+  | play
+  | reword
+  | waive
+  | undo
+  | redo
+  | help
 
 var listener = shortcuts.Listener()
 
@@ -22,11 +32,22 @@ const general_commands: List<Command<Action>> = [
   Command { id: :help, label: "Show these keys", keys: "?" },
 ]
 
-fn repair_command(number: Int) -> Command<Action> {
-  Command { id: :apply(number), label: "Apply repair {number}", keys: "{number}" }
+fn commands_for(number: Int) -> List<Command<Action>> {
+  var found: List<Command<Action>> = [
+    Command { id: :apply(number), label: "Apply repair {number}", keys: "{number}" },
+  ]
+  if inspector.can_switch(number) {
+    found.push(Command {
+      id: :switch_speakers(number),
+      label: "One speaker or two in repair {number}",
+      keys: inspector.switch_key(number),
+    })
+  }
+
+  found
 }
 
-live repair_commands = List.filled_by(inspector.offered.size, i => repair_command(i + 1))
+live repair_commands = List.filled_by(inspector.offered.size, i => i + 1).flat_map(commands_for)
 
 live commands: List<Command<Action>> = match (desk.current, desk.stage) {
   (none, _) => []
@@ -49,6 +70,7 @@ pub fn press(key: KeyEvent) {
     :next => desk.select_next()
     :previous => desk.select_previous()
     :apply(number) => inspector.apply_offer(number)
+    :switch_speakers(number) => inspector.switch_speakers(number)
     :play => inspector.play_as_it_is()
     :reword => desk.ask(:reword(open_index else return))
     :waive => desk.ask(:waive(open_index else return))

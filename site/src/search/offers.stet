@@ -22,7 +22,13 @@ pub type Kind = rebreak | extend | shift | refit | trim | delay_next | split | m
 
 // `leaves` is the faults that the subtitle would still have. A merge is switched if it reads the
 // speakers the other way from the page's guess.
-pub data Offer { kind: Kind, repair: Repair, cost: Int, leaves: List<Fault> = [], is_switched: Bool = false }
+pub data Offer {
+  kind: Kind,
+  repair: Repair,
+  cost: Int,
+  leaves: List<Fault> = [],
+  is_switched: Bool = false,
+}
 
 // Whether it's fit to apply unseen.
 pub fn Offer.is_easy(self, rules: Rules) -> Bool {

@@ -8,6 +8,10 @@ pub table Join | label: Str {
   two_speakers | "Two speakers"
 }
 
+pub fn Join.other(self) -> Join {
+  if self == :one_speaker { :two_speakers } else { :one_speaker }
+}
+
 pub fn between(early: Subtitle, late: Subtitle) -> Join {
   if early.speakers().last() == late.speakers().first() { :one_speaker } else { :two_speakers }
 }
@@ -59,7 +63,8 @@ fn hand_over(edit it: Subtitle, from: Speaker, to: Speaker) -> Bool {
 }
 
 pub spec fn changes_only_speakers(before: [Subtitle], after: [Subtitle]) -> Bool {
-  after.size == before.size and every index, was in before { has_only_new_speakers(after[index], was) }
+  after.size == before.size
+    and every index, was in before { has_only_new_speakers(after[index], was) }
 }
 
 spec fn has_only_new_speakers(new: Subtitle, was: Subtitle) -> Bool {
@@ -70,10 +75,9 @@ spec fn has_only_new_speakers(new: Subtitle, was: Subtitle) -> Bool {
 
 // A word that has its own mark keeps its speaker too.
 spec fn has_the_same_words(new: Line, was: Line) -> Bool {
-  new.dash == was.dash
-    and new.words.size == was.words.size
-    and every at, word in was.words {
-      new.words[at] == word
-        or new.words[at] == Word { ..word, speaker: new.words[at].speaker } and not speakers.is_announced(word)
-    }
+  new.dash == was.dash and new.words.size == was.words.size and every at, word in was.words {
+    new.words[at] == word
+      or new.words[at] == Word { ..word, speaker: new.words[at].speaker }
+        and not speakers.is_announced(word)
+  }
 }
