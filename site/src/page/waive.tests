@@ -1,5 +1,5 @@
-import test_tabs { css }
-import ./steps { open_sample, queue, selected }
+import test_tabs { BrowserTab, css }
+import ./steps { open_episode, open_sample, queue, selected, titles }
 
 with test_tabs
 
@@ -28,4 +28,37 @@ test "one subtitle's half-typed reason isn't offered for the next" {
   tab.click("Subtitle 5")
   tab.click("Waive")
   expect tab.value("Reason") == ""
+}
+
+fn waive_the_first(tab: BrowserTab) {
+  tab.click("Waive")
+  tab.click("Held to the picture")
+  tab.click("Add to exceptions")
+}
+
+fn open_with_a_sign() -> BrowserTab {
+  open_episode([
+    ("10.000", "19.000", "HARBOUR OFFICE"),
+    ("19.080", "20.680", "Where were you on Tuesday night?"),
+    ("20.760", "22.440", "I told you, at my sister's."),
+  ])
+}
+
+test "a waived sign lends no time until it's back in the queue" {
+  tab = open_with_a_sign()
+  waive_the_first(tab)
+  expect titles(tab) == ["Extend, borrowing from #3", "Merge with #3"]
+  tab.click("Subtitle 1")
+  tab.click("Put back in the queue")
+  tab.click("Subtitle 2")
+  expect titles(tab).has("Extend, borrowing from #1")
+}
+
+test "a waived subtitle isn't merged" {
+  tab = open_episode([
+    ("10.000", "10.400", "No!"),
+    ("10.480", "12.080", "Where were you on Tuesday night?"),
+  ])
+  waive_the_first(tab)
+  expect titles(tab) == ["Extend into free time"]
 }

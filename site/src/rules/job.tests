@@ -130,6 +130,18 @@ test "a lapsed waiver doesn't come back after a repair" {
   expect job.subtitles[0].waiver is none
 }
 
+test "a lapsed waiver doesn't come back once its subtitle has lent time" {
+  var job = job_of([(250, 475, "HARBOUR OFFICE"), (477, 517, two_seconds)], cuts: [517])
+  job.waive(0, "Held to the picture")
+
+  // The sign is either back in the queue, or has no fault left.
+  job.set_rules(Limits { longest_seconds: each(6, 10) }, [517])
+  expect job.apply(offers(job.subtitles, 1, job.rules)[0].repair)
+  expect job.subtitles[0].span.end == 465
+  job.set_rules(Limits {}, [517])
+  expect waivers(job) == [none]
+}
+
 test "a waiver that was saved without its hang still holds" {
   var job = job_of([(100, 200, one_second)], cuts: [101])
   job.waive(0, "Agreed")
