@@ -9,7 +9,7 @@ import ../time/frames { Frame, Rate }
 import ../time/timecode
 import ./faults { Fault, Finding, Waiver, excess_at, findings, hang_of }
 import ./limits { Limits, Rules }
-import ./promises
+import ./promises { is_waived }
 import ./repair { Repair, dialogue }
 
 pub type Job {
@@ -150,20 +150,6 @@ spec fn changes_only_a_waiver(before: Job, after: Job, index: Size) -> Bool {
     and every at, was in before.subtitles {
       after.subtitles[at]
         == if at == index { Subtitle { ..was, waiver: after.subtitles[at].waiver } } else { was }
-    }
-}
-
-// The editor accepted each of this subtitle's faults when that was at least as bad as it is now.
-// A hang at one end can't be set against one that has gone from the other.
-spec fn is_waived(episode: [Subtitle], index: Size, rules: Rules) -> Bool {
-  spec hang = hang_of(episode[index].span, rules)
-  episode[index].waiver is some(given)
-    and (if given.hang is some(then) {
-      hang.at_start <= then.at_start and hang.at_end <= then.at_end
-    })
-    and every fault: Fault {
-      spec excess = excess_at(episode, index, fault, rules)
-      excess == 0 or any then in given.findings { then.fault == fault and then.excess >= excess }
     }
 }
 
