@@ -42,8 +42,6 @@ The brief leaves these open, and broadcasters differ. This is what the page does
 - **May a repair worsen a fault that it leaves?** If none clears every fault, those that clear some
   are offered, and say what they leave. That can get worse, as when trimming an overlap makes a fast
   subtitle faster. Such a repair is never applied unseen.
-- **May a waived subtitle be moved?** It lends time and is merged like any other neighbor, even if
-  the reason was "Held to the picture". Its faults get no worse.
 
 ## Settled rules
 
@@ -56,6 +54,9 @@ The brief leaves these open, and broadcasters differ. This is what the page does
   and the other reading can only be chosen if it fits too. Her choice is just about the join. A
   sentence that runs on from the later subtitle goes with it, and other changes of speaker stay, so
   a reading that would hide one doesn't fit. Once it's applied, her choice is saved with the words.
+- **A waiver means "leave this as it is",** whatever the reason. While a subtitle is listed as
+  waived, no repair moves or merges it. Once it's back in the queue, or has no fault left, it lends
+  time like any other. If it does, its old waiver is gone for good.
 
 ## The rules, and how they're kept
 
@@ -104,6 +105,8 @@ it, for any episode (site/src/rules/promises.stet).
 - **A waiver only covers what was waived.** A subtitle is listed as waived, with the editor's
   reason, just while its faults are no worse than those that she accepted, and neither end hangs
   worse over a cut. No repair makes a waiver, and a rewording drops one.
+- **A waived subtitle is left alone.** No repair moves, splits or merges one that's listed as
+  waived, or leaves a lapsed waiver on one that it has moved.
 
 **Checked by the compiler** (site/src/app.stet): only the editor's two dialogs can reword or waive,
 and the page's code uses no network.

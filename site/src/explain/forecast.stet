@@ -19,6 +19,7 @@ pub fn forecast(episode: [Subtitle], index: Size, lines: [Line], rules: Rules) -
   at = index - from
   var trial = episode[from..].first_items(at + reach + 1).list()
   trial[at].lines = lines.list()
+  trial[at].waiver = none
 
   left = listed(findings(trial, at, rules).map(it => headline(it, rules).lower_ascii()))
   (outlook, verdict): (Outlook, Text) = if left.is_empty() {

@@ -11,3 +11,13 @@ test "a repair is only promised if the neighbors can afford it" {
   expect outlook_beside(220) == :repairable
   expect outlook_beside(171) == :stuck
 }
+
+test "a lapsed waiver that would cover the new wording doesn't hide its repairs" {
+  var episode = script([(100, 140, "{two_seconds} Go.")])
+  episode[0].waiver = faults.Waiver {
+    reason: "Agreed",
+    findings: [faults.Finding { fault: :too_fast, excess: 10 }],
+  }
+
+  expect forecast(episode, 0, markup.read(two_seconds), Rules {}).outlook == :repairable
+}

@@ -30,6 +30,30 @@ pub fn Waiver.covers(self, now: [Finding], hang: Hang) -> Bool {
   now.all(it => @findings.any(waived => waived.fault == it.fault and it.excess <= waived.excess))
 }
 
+// Whether the subtitle is on the list of waived ones: it has faults, and a waiver that covers them.
+pub fn is_listed_as_waived(subtitles: [Subtitle], index: Size, rules: Rules) -> Bool {
+  claim result == (is_waived(subtitles, index, rules) and any fault: Fault { excess_at(subtitles, index, fault, rules) > 0 })
+
+  it = subtitles[index]
+  waiver = it.waiver else return false
+  found = findings(subtitles, index, rules)
+  not found.is_empty() and waiver.covers(found, hang_of(it.span, rules))
+}
+
+// The editor accepted each of this subtitle's faults when that was at least as bad as it is now.
+// A hang at one end can't be set against one that has gone from the other.
+pub spec fn is_waived(episode: [Subtitle], index: Size, rules: Rules) -> Bool {
+  spec hang = hang_of(episode[index].span, rules)
+  episode[index].waiver is some(given)
+    and (if given.hang is some(then) {
+      hang.at_start <= then.at_start and hang.at_end <= then.at_end
+    })
+    and every fault: Fault {
+      spec excess = excess_at(episode, index, fault, rules)
+      excess == 0 or any then in given.findings { then.fault == fault and then.excess >= excess }
+    }
+}
+
 pub fn findings(subtitles: [Subtitle], index: Int, rules: Rules) -> List<Finding> {
   Fault.all
     .map(fault => Finding { fault, excess: excess_at(subtitles, index, fault, rules) })

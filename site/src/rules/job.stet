@@ -7,9 +7,11 @@ import ../text/subtitle { Line, Subtitle }
 import ../text/subtitle_file { Format, SubtitleFile }
 import ../time/frames { Frame, Rate }
 import ../time/timecode
-import ./faults { Fault, Finding, Waiver, excess_at, findings, hang_of }
+import ./faults {
+  Fault, Finding, Waiver, excess_at, findings, hang_of, is_listed_as_waived, is_waived,
+}
 import ./limits { Limits, Rules }
-import ./promises { is_waived }
+import ./promises
 import ./repair { Repair, dialogue }
 
 pub type Job {
@@ -215,7 +217,7 @@ pub fn Job.issue_at(self, index: Size) -> Issue? {
   it = try @subtitles.get(index)
   found = findings(@subtitles, index, @rules)
   if found.is_empty() { return none }
-  reason = if it.waiver is some(waiver) and waiver.covers(found, hang_of(it.span, @rules)) {
+  reason = if it.waiver is some(waiver) and is_listed_as_waived(@subtitles, index, @rules) {
     some(copy waiver.reason)
   } else {
     none

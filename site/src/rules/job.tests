@@ -142,6 +142,36 @@ test "a lapsed waiver doesn't come back once its subtitle has lent time" {
   expect waivers(job) == [none]
 }
 
+test "an offer that borrows from a subtitle is refused once that has been waived" {
+  var job = job_of([(250, 475, "HARBOUR OFFICE"), (477, 517, two_seconds)], cuts: [517])
+  repair = copy offers(job.subtitles, 1, job.rules)[0].repair
+  job.waive(0, "Held to the picture")
+  expect not job.apply(repair) and offers(job.subtitles, 1, job.rules).is_empty()
+}
+
+// The stretches of the episode that the offers would change.
+fn reaches(job: Job, index: Size) -> List<(Int, Int)> {
+  found = offers(job.subtitles, index, job.rules)
+  Set.of(found.map(it => (Int(it.repair.from), it.repair.old_end()))).keys().sorted()
+}
+
+test "a loan isn't passed along to a waived subtitle, on either side" {
+  var job = job_of([
+    (48, 73, two_seconds),
+    (75, 100, one_second),
+    (102, 148, two_seconds),
+    (150, 175, one_second),
+    (177, 202, two_seconds),
+  ])
+
+  // The inner neighbors have nothing to spare, so every repair needs time from an outer one.
+  expect reaches(job, 2) == [(0, 3), (2, 5)]
+  job.waive(4, "Agreed")
+  expect reaches(job, 2) == [(0, 3), (0, 4)]
+  job.waive(0, "Agreed")
+  expect reaches(job, 2).is_empty()
+}
+
 test "a waiver that was saved without its hang still holds" {
   var job = job_of([(100, 200, one_second)], cuts: [101])
   job.waive(0, "Agreed")

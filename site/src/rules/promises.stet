@@ -2,7 +2,7 @@
 // and these are proved for every subtitle, however long and however faulty the episode is.
 import ../text/subtitle { Subtitle }
 import ../time/frames { Frame, Span }
-import ./faults { Fault, can_be_read, excess_at, hang_of, hangs_over }
+import ./faults { Fault, can_be_read, excess_at, hangs_over, is_waived }
 import ./limits { Rules }
 import ./repair { Repair, dialogue, shows_who_speaks }
 
@@ -110,20 +110,6 @@ pub proof fn says_what_it_leaves(
   }
 }
 
-// The editor accepted each of this subtitle's faults when that was at least as bad as it is now.
-// A hang at one end can't be set against one that has gone from the other.
-pub spec fn is_waived(episode: [Subtitle], index: Size, rules: Rules) -> Bool {
-  spec hang = hang_of(episode[index].span, rules)
-  episode[index].waiver is some(given)
-    and (if given.hang is some(then) {
-      hang.at_start <= then.at_start and hang.at_end <= then.at_end
-    })
-    and every fault: Fault {
-      spec excess = excess_at(episode, index, fault, rules)
-      excess == 0 or any then in given.findings { then.fault == fault and then.excess >= excess }
-    }
-}
-
 // A subtitle that's listed as waived isn't repaired or merged, and comes through just as it was.
 pub proof fn leaves_the_waived_alone(
   repair: Repair,
@@ -151,7 +137,8 @@ pub proof fn leaves_no_waiver_untrue(
   claim after[index].waiver is none or after[index] == before[repair.origin(index)]
 }
 
-// Only the editor waives a fault. A repair drops its subject's waiver, and leaves the others alone.
+// Only the editor waives a fault. A repair drops the lapsed waivers of the subtitles that it
+// changes, and leaves the others alone.
 pub proof fn waives_nothing(
   repair: Repair,
   before: [Subtitle],
@@ -160,7 +147,7 @@ pub proof fn waives_nothing(
   index: Size,
 ) {
   require repairs(repair, before, after, rules) and index < after.size
-  claim if repair.is_subject(index) {
+  claim if repair.is_subject(index) or repair.from <= index < repair.new_end() {
     after[index].waiver is none
   } else {
     after[index].waiver == before[repair.origin(index)].waiver

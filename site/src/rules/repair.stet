@@ -2,7 +2,7 @@
 // repairs can be as clever as it likes, since only this file is trusted. promises.stet proves what
 // follows for the whole episode.
 import ../text/subtitle { Subtitle, Word }
-import ./faults { Fault, excess_at, hangs_over, own_excess, spares_cut }
+import ./faults { Fault, excess_at, hangs_over, is_listed_as_waived, own_excess, spares_cut }
 import ./limits { Rules }
 
 // What becomes of the subtitle under repair. A merge joins it to the one after it.
@@ -81,6 +81,10 @@ pub fn Repair.is_safe(self, episode: [Subtitle], rules: Rules) -> Bool {
     return false
   }
 
+  for index in @from..@old_end() {
+    if is_listed_as_waived(episode, index, rules) { return false }
+  }
+
   for index in @from..@new_end() {
     if not @is_safe_at(index, episode, rules) { return false }
   }
@@ -101,7 +105,7 @@ fn Repair.is_safe_at(self, index: Size, episode: [Subtitle], rules: Rules) -> Bo
     and @adds_no_fault(index, episode, rules)
     and @starts_with_speech(index, new, was, rules)
     and @ends_with_speech(index, episode, rules)
-    and (new.waiver is none or not @is_subject(index))
+    and new.waiver is none
     and new.position == was.position
     and (not @is_merged(index) or can_merge(was, episode[index + 1], rules))
     and (new.lines == was.lines or shows_who_speaks(new))

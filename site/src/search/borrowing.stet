@@ -1,6 +1,6 @@
 // Borrows time from a subtitle's neighbors. Each gives up the frames that it doesn't need, and if
 // that isn't enough it moves over, and borrows from the next in turn.
-import ../rules/faults { spares_cut }
+import ../rules/faults { is_listed_as_waived, spares_cut }
 import ../rules/limits { Rules }
 import ../text/subtitle { Subtitle }
 import ../time/frames { Frame, Span, last_frame }
@@ -44,8 +44,9 @@ pub type Lenders {
 }
 
 pub fn Lenders.after(episode: [Subtitle], index: Int, rules: Rules) -> Lenders {
-  row = episode[index + 1..].first_items(most_lenders + 1).map(it => {
-    room = leeway(it, rules)
+  row = List.filled_by(min(episode.size - index - 1, most_lenders + 1), distance => {
+    it = episode[index + 1 + distance]
+    room = room_to_lend(episode, index + 1 + distance, rules)
     Lender {
       span: it.span,
       keeps: keeps(it, rules),
@@ -65,8 +66,9 @@ pub fn Lenders.after(episode: [Subtitle], index: Int, rules: Rules) -> Lenders {
 }
 
 pub fn Lenders.before(episode: [Subtitle], index: Int, rules: Rules) -> Lenders {
-  row = episode[..index].last_items(most_lenders + 1).reversed().map(it => {
-    room = leeway(it, rules)
+  row = List.filled_by(min(index, most_lenders + 1), distance => {
+    it = episode[index - 1 - distance]
+    room = room_to_lend(episode, index - 1 - distance, rules)
     Lender {
       span: mirrored_span(it.span),
       keeps: keeps(it, rules),
@@ -83,6 +85,13 @@ pub fn Lenders.before(episode: [Subtitle], index: Int, rules: Rules) -> Lenders 
     clearance: limits.cut_clearance,
     is_backward: true,
   }
+}
+
+// A waived subtitle stays just where it is.
+fn room_to_lend(episode: [Subtitle], index: Int, rules: Rules) -> Leeway {
+  if not is_listed_as_waived(episode, index, rules) { return leeway(episode[index], rules) }
+  (start, end) = (episode[index].span.start, episode[index].span.end)
+  Leeway { earliest_start: start, latest_start: start, earliest_end: end, latest_end: end }
 }
 
 // One that's already short of time has nothing to spare, though it may still move.

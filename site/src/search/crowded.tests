@@ -1,4 +1,5 @@
 // Builds episodes that are crowded and full of faults, out of generated rows.
+import ../rules/faults { Waiver, findings }
 import ../rules/fixtures { script }
 import ../rules/limits { Rules }
 import ../text/subtitle { Position, Subtitle }
@@ -32,6 +33,19 @@ pub fn build(rows: [Row]) -> (List<Subtitle>, Rules) {
   var episode = script(timed)
   for index, edit it in episode { it.position = position(rows[index].place) }
   (episode, Rules { cuts: Set.of(cuts).keys().sorted() })
+}
+
+// The same, with the faults of the chosen subtitles waived.
+pub fn build_with_waivers(rows: [Row], chosen: [u8]) -> (List<Subtitle>, Rules) {
+  (built, rules) = build(rows)
+  var episode = copy built
+  for index, edit it in episode {
+    if chosen.first_items(3).any(pick => pick % built.size == index) {
+      it.waiver = Waiver { reason: "Agreed", findings: findings(built, index, rules) }
+    }
+  }
+
+  (episode, rules)
 }
 
 // Most are in the usual place, so that neighbors can often be merged.

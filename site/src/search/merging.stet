@@ -1,5 +1,6 @@
 // Finds the merges of a subtitle with the one before or after it. The two then share their time,
 // and the gap between them too.
+import ../rules/faults { is_listed_as_waived }
 import ../rules/limits { Rules }
 import ../rules/repair { can_merge }
 import ../text/joins
@@ -39,6 +40,7 @@ pub fn other_reading(offer: Offer, episode: [Subtitle], rules: Rules) -> Offer? 
 
 fn merge(episode: [Subtitle], first: Int, rules: Rules) -> Offer? {
   both = try joined(try episode.get(first), try episode.get(first + 1), rules, dash_style(episode))
+  if [first, first + 1].any(it => is_listed_as_waived(episode, it, rules)) { return none }
   slot = Slot(episode, first, both, :merged, [], rules)
   (start, end) = try retiming.cheapest_edges(slot)
   filling = [slot.subject.retimed(Span { start: start.frame, end: end.frame })]

@@ -95,8 +95,7 @@ fn subsets(items: [Fault]) -> List<List<Fault>> {
 }
 
 fn propose(episode: [Subtitle], index: Size, allowed: [Fault], rules: Rules) -> List<Offer> {
-  // A waiver that has lapsed was for the subtitle as it used to be, so a repair drops it.
-  it = Subtitle { ..episode[index], waiver: none }
+  it = episode[index]
   var found = splitting.propose(Slot(episode, index, it, :split, allowed, rules))
 
   // Only a split can help while it leaves every fault, since its first half is then done with.

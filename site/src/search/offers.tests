@@ -1,7 +1,7 @@
 import ../rules/fixtures { listing, one_second, script, two_seconds }
 import ../text/subtitle { Position }
 import ../time/frames { Frame, Rate }
-import ./crowded { Row, build }
+import ./crowded { Row, build_with_waivers }
 
 // Writes each offer as its kind, and then the new times of all that it touches.
 fn offered(rows: [(Int, Int, Str)], index: Size, cuts: List<Frame> = []) -> List<Text> {
@@ -200,11 +200,11 @@ test "subtitles at the top of the screen are split and merged there" {
 }
 
 // The check would hide a slip in the search, and the editor would just be offered less.
-test "the check passes what the search proposes" (rows: List<Row>) {
-  (episode, rules) = build(rows)
+test "the check passes what the search proposes" (rows: List<Row>, waived: List<u8>) {
+  (episode, rules) = build_with_waivers(rows, waived)
   for index in 0..episode.size {
     present = findings(episode, index, rules).map(it => it.fault)
-    if present.is_empty() { continue }
+    if present.is_empty() or episode[index].waiver is not none { continue }
     for allowed in subsets(present) {
       for it in propose(episode, index, allowed, rules) {
         expect it.repair.is_safe(episode, rules) == not jumps_the_next(it.repair, episode)

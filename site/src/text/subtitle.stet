@@ -84,4 +84,5 @@ pub fn Subtitle.speakers(self) -> List<Speaker> {
   @words().chunks_by(word => copy word.speaker).map(turn => copy turn[0].speaker)
 }
 
-pub fn Subtitle.retimed(self, span: Span) -> Subtitle { Subtitle { ..self, span } }
+// A waiver that has lapsed was for the subtitle as it used to be, so it mustn't come back.
+pub fn Subtitle.retimed(self, span: Span) -> Subtitle { Subtitle { ..self, span, waiver: none } }
