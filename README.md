@@ -55,8 +55,8 @@ The brief leaves these open, and broadcasters differ. This is what the page does
   sentence that runs on from the later subtitle goes with it, and other changes of speaker stay, so
   a reading that would hide one doesn't fit. Once it's applied, her choice is saved with the words.
 - **A waiver means "leave this as it is",** whatever the reason. While a subtitle is listed as
-  waived, no repair moves or merges it. Once it's back in the queue, or has no fault left, it lends
-  time like any other. If it does, its old waiver is gone for good.
+  waived, no repair moves or merges it, and the timelines mark it. Once it's back in the queue, or
+  has no fault left, it lends time like any other. If it does, its old waiver is gone for good.
 
 ## The rules, and how they're kept
 

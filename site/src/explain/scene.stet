@@ -1,5 +1,5 @@
 // What a timeline shows: the few subtitles around an offender, before or after a repair.
-import ../rules/faults { findings, hangs_over }
+import ../rules/faults { findings, hangs_over, is_listed_as_waived }
 import ../rules/limits { Rules }
 import ../rules/repair { Repair }
 import ../search/offers { Offer }
@@ -21,6 +21,7 @@ pub data Block {
   role: Role,
   is_half: Bool,
   is_faulty: Bool,
+  is_waived: Bool,
 }
 
 pub fn Block.gained(self) -> List<Span> { outside(@subtitle.span, @was) }
@@ -72,6 +73,7 @@ pub fn after(repair: Repair, episode: [Subtitle], axis: Span, rules: Rules) -> L
       role: role(repair, index),
       is_half: repair.shape == :split and repair.is_subject(index),
       is_faulty: not findings(stretch, index - from, rules).is_empty(),
+      is_waived: is_listed_as_waived(episode, repair.origin(index), rules),
     })
   }
 

@@ -35,6 +35,10 @@
 .tile[data-role="subject"] { z-index: 1; background: #163526e6; color: #fff; box-shadow: inset 0 0 0 1.5px var(--gain); }
 .tile[data-role="subject"].faulty { background: #451f1ed9; box-shadow: inset 0 0 0 1.5px var(--fault); }
 
+/* The border still shows where a tile is too narrow for the word. */
+.waived { border: 1.5px dashed var(--warning); }
+.tile.waived[data-role] { background: #2a2417; box-shadow: none; }
+
 /* Whatever doesn't fit wraps out of sight, so that nothing shows half cut off. */
 .heading {
   display: flex;
@@ -47,6 +51,7 @@
   white-space: nowrap;
 }
 
+.heading em { color: var(--warning); font-style: normal; }
 .heading span { opacity: 0.8; }
 .words { overflow: hidden; padding: 0 0.3rem 0 0.45rem; text-overflow: ellipsis; white-space: pre; }
 
@@ -77,7 +82,7 @@
 .legend li { display: flex; gap: 0.4rem; align-items: center; margin: 0; }
 .legend span { z-index: auto; width: 1.1rem; }
 .legend .cut { width: 2px; height: 0.9rem; }
-.legend .trouble { height: 0.9rem; }
+.legend .trouble, .legend .waived { height: 0.9rem; }
 
 @container (max-width: 40rem) {
   .tick:nth-child(even) { display: none; }

@@ -78,11 +78,13 @@ view Tile(block: Block, axis: Span, rules: Rules) {
     class="tile"
     data-role={block.role.name}
     class.faulty={block.is_faulty}
+    class.waived={block.is_waived}
     span={it.span}
     axis={axis}
   >
     <div class="heading">
       <b>"#{block.label}"</b>
+      if block.is_waived { <em>"Waived"</em> }
       <span>"{speed_of(it, rules)} cps"</span>
       <span>{speaker_names(block)}</span>
     </div>
@@ -111,6 +113,7 @@ pub view Legend() {
     <li><span class="trouble"></span>"The fault"</li>
     <li><span class="gained"></span>"Time gained"</li>
     <li><span class="given"></span>"Time given up"</li>
+    <li><span class="waived"></span>"Waived, so it lends nothing"</li>
     <li>"cps: characters a second"</li>
   </ul>
 }

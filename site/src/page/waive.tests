@@ -62,3 +62,17 @@ test "a waived subtitle isn't merged" {
   waive_the_first(tab)
   expect titles(tab) == ["Extend into free time"]
 }
+
+test "every timeline marks a waived neighbor, for as long as it's listed as waived" {
+  tab = open_with_a_sign()
+  waive_the_first(tab)
+  expect tab.texts(css(".tile.waived b")) == ["#1", "#1", "#1"]
+  expect tab.texts(css(".track .tile em")) == ["Waived"]
+
+  // The sign is either back in the queue, or has no fault left.
+  tab.click("Limits and cuts")
+  tab.type("Longest", each("6", "10"))
+  tab.click("Check again")
+  tab.click("Subtitle 2")
+  expect tab.count(css(".tile.waived")) == 0 and titles(tab).has("Extend, borrowing from #1")
+}
