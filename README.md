@@ -35,8 +35,7 @@ The brief leaves these open, and broadcasters differ. This is what the page does
   speaker. So a merge gives them a line of their own and a caution, but no choice. `[SIGHS]`,
   `(Sighs)` and `-5` don't count as marks, so their merges are guesses.
 - **What counts toward reading speed?** Each character that a viewer sees, with spaces and dashes,
-  but not tags or line breaks. The three presets are typical figures, and not any broadcaster's own.
-  Their limits in frames stay the same at every rate, so at 50 they're half as long as at 25.
+  but not tags or line breaks.
 - **How long may a merge hold its words?** It shows them all from the first part's start to the
   later end, so a short "No." can stay for six seconds. Only the longest time on screen limits that.
 - **May a repair worsen a fault that it leaves?** If none clears every fault, those that clear some
@@ -57,6 +56,10 @@ The brief leaves these open, and broadcasters differ. This is what the page does
 - **A waiver means "leave this as it is",** whatever the reason. While a subtitle is listed as
   waived, no repair moves or merges it, and the timelines mark it. Once it's back in the queue, or
   has no fault left, it lends time like any other. If it does, its old waiver is gone for good.
+- **The three presets** are typical figures, and not any broadcaster's own. Their four figures in
+  frames are those for 25, and at another rate each is the nearest to the same length of time.
+  Limits that match a preset follow it when the rate changes. Others stay as they were typed, and a
+  saved episode keeps its own.
 
 ## The rules, and how they're kept
 
@@ -98,6 +101,8 @@ it, for any episode (site/src/rules/promises.stet).
 - **All times are whole frames,** since there's no other way to hold one. Milliseconds go to their
   nearest frame, and a frame's milliseconds lead back to the same frame. Reading and writing them as
   text is only tested.
+- **A preset's figures in frames** are within half a frame of the same times at every rate.
+  Following a change of rate is only tested.
 - **The list of faults is exact.** The queue and the exceptions are made from one list, which has
   every fault, only real ones, and no subtitle twice. A subtitle has a fault just when it breaks
   that limit, and every overlap is one. Counting characters, and the size of a hang over a cut, are

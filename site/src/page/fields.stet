@@ -2,21 +2,17 @@
 import icons { Icon }
 import uploads
 import ../rules/limits { Limits }
+import ../rules/presets { Preset }
+import ../time/frames { Rate }
 
-table Preset | label: Str   | limits: Limits {
-  broadcast  | "Broadcast"  | Limits {}
-  streaming  | "Streaming"  | Limits { reading_speed: 20.0, line_length: 42 }
-  children   | "Children's" | Limits { reading_speed: 13.0, shortest_frames: 30 }
-}
-
-pub view LimitFields(edit limits: Limits) {
+pub view LimitFields(edit limits: Limits, rate: Rate) {
   <div class="limit-fields">
     <div class="segmented" role="group" aria-label="Typical limits">
       for preset in Preset.all {
         <button
           type="button"
-          aria-pressed={@limits == preset.limits}
-          on.click={@limits = preset.limits}
+          aria-pressed={@limits == preset.limits(rate)}
+          on.click={@limits = preset.limits(rate)}
         >
           {preset.label}
         </button>

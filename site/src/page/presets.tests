@@ -57,3 +57,36 @@ test "in “Limits and cuts”, a preset stands for the same times at every rate
     expect_same_times(tab, preset, rate)
   }
 }
+
+test "the starting figures follow the rate, and aren't taken for typing" {
+  (rate, expected) = each(
+    ("50", [4, 40, 24, 24]),
+    ("29.97 drop-frame", [2, 24, 14, 14]),
+    ("29.97 non-drop", [2, 24, 14, 14]),
+    ("24", [2, 19, 12, 12]),
+  )
+  tab = open_tab("/")
+  tab.type("Frames a second", rate)
+  expect figures(tab) == expected
+  tab.reload()
+  expect tab.browser_messages().is_empty()
+}
+
+test "a preset that's chosen after the rate has that rate's figures" {
+  tab = open_tab("/")
+  tab.type("Frames a second", "50")
+  tab.click("Children's")
+  expect figures(tab) == [4, 60, 24, 24] and tab.value("Reading speed") == "13.0"
+}
+
+test "limits that match no preset stay as they were typed, and a saved episode keeps them" {
+  tab = open_tab("/")
+  tab.type("Shortest", "25")
+  tab.type("Frames a second", "50")
+  expect figures(tab) == [2, 25, 12, 12]
+  paste(tab, [("10.000", "10.600", "No!")])
+  tab.click("Find the faults")
+  tab.reload()
+  tab.click("Limits and cuts")
+  expect figures(tab) == [2, 25, 12, 12]
+}

@@ -21,7 +21,7 @@ pub view RulesDialog(job: Job) {
     <form on.submit={save()}>
       <section>
         <h2>"The broadcaster's limits"</h2>
-        <LimitFields limits={edit @limits}/>
+        <LimitFields limits={edit @limits} rate={job.rules.rate}/>
       </section>
       <PasteField
         name="Picture cuts"

@@ -1,7 +1,8 @@
 // The first screen, where the editor pastes an episode and sets the limits.
 import icons { Icon }
 import ../rules/job { Job }
-import ../rules/limits { Limits, Rules }
+import ../rules/limits { Rules }
+import ../rules/presets { Preset }
 import ../sample/sample
 import ../time/frames { Rate }
 import ./desk
@@ -16,7 +17,7 @@ var title = ""
 var subtitle_text = ""
 var cut_text = ""
 var rate = Rate.pal
-var chosen_limits = Limits {}
+var chosen_limits = Preset.broadcast.limits(Rate.pal)
 
 live pasted_subtitles = pasted.read_subtitles(@subtitle_text, @rate)
 live pasted_cuts = pasted.read_cuts(@cut_text, @rate, @pasted_subtitles.value?.subtitles else [])
@@ -25,7 +26,12 @@ live is_ready = @pasted_subtitles.value is not none and @pasted_cuts.value is no
 live is_touched = @title != ""
   or @subtitle_text != ""
   or @cut_text != ""
-  or @chosen_limits != Limits {}
+  or @chosen_limits != Preset.broadcast.limits(@rate)
+
+fn choose_rate(chosen: Rate) {
+  @chosen_limits = presets.carried_over(@chosen_limits, @rate, chosen)
+  @rate = chosen
+}
 
 fn begin() {
   file = @pasted_subtitles.value else return
@@ -69,13 +75,13 @@ pub view Setup() {
       />
       <section class="delivery">
         <h2>"The broadcaster's limits"</h2>
-        <LimitFields limits={edit @chosen_limits}/>
+        <LimitFields limits={edit @chosen_limits} rate={@rate}/>
       </section>
       <footer>
         <label>"Title" <input placeholder="Untitled episode" value={edit @title}/></label>
         <label>
           "Frames a second"
-          <select value={edit @rate}>
+          <select value={@rate} on.change={choose_rate(value)}>
             for choice in Rate.all { <option value={choice.name}>{choice.label}</option> }
           </select>
         </label>
