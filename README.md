@@ -82,6 +82,8 @@ it, for any episode (site/src/rules/promises.stet).
 - **A subtitle keeps its place on the screen,** in both halves of a split. Only subtitles in the
   same place are merged, and never across a pause of over a second, on the screen or in the speech.
   Finding the place in the file, and refusing one that's typed into a rewording, are only tested.
+- **A subtitle with a code among its words** is never split or merged. Finding the code is only
+  tested.
 - **Only the editor changes wording.** Repairs, waivers and new limits change no word, and a
   rewording changes just the one subtitle.
 - **Cuts are respected.** A repair never makes a subtitle cross a cut that it didn't (or, for a
@@ -149,9 +151,12 @@ and the page's code uses no network.
 - The corrected file is in the format that came in, in order of time, with its tags and positions.
   It leaves out spare spaces, subtitles with no words, and WebVTT's cue names, word timings and any
   notes after the first subtitle. A position code such as `{\an8}` moves to the front of its
-  subtitle, and one for a style, such as `{\i1}`, becomes a tag. Any other code among the words
-  counts as text, and stays in one half of a split. Text that belongs to no subtitle is refused,
-  with its line number.
+  subtitle, and one for a style, such as `{\i1}`, becomes a tag. Text that belongs to no subtitle
+  is refused, with its line number.
+- Any other code among the words, such as `{\fs20}`, counts as no characters and is delivered where
+  it stood, or with the next word if it had a line to itself. The page can't tell what it does, so
+  **that subtitle is never split or merged.** It can still be retimed, or have its lines broken
+  afresh.
 - Lines break only at spaces, and the choice of break is tuned for English. A word that's hyphenated
   at a line's end stays there.
 - The browser asks before a reload loses typing, or work that it had no room to save. A change in

@@ -32,7 +32,9 @@ pub fn Waiver.covers(self, now: [Finding], hang: Hang) -> Bool {
 
 // Whether the subtitle is on the list of waived ones: it has faults, and a waiver that covers them.
 pub fn is_listed_as_waived(subtitles: [Subtitle], index: Size, rules: Rules) -> Bool {
-  claim result == (is_waived(subtitles, index, rules) and any fault: Fault { excess_at(subtitles, index, fault, rules) > 0 })
+  claim result
+    == (is_waived(subtitles, index, rules)
+      and any fault: Fault { excess_at(subtitles, index, fault, rules) > 0 })
 
   it = subtitles[index]
   waiver = it.waiver else return false

@@ -184,6 +184,19 @@ pub proof fn keeps_its_place_on_screen(
   claim if repair.is_merged(index) { after[index].position == before[index + 1].position }
 }
 
+// A code among the words may be meant for all that follow it, and for no others.
+pub proof fn never_splits_or_merges_a_code(
+  repair: Repair,
+  before: [Subtitle],
+  after: [Subtitle],
+  rules: Rules,
+  index: Size,
+) {
+  require repairs(repair, before, after, rules) and index < before.size
+  require repair.is_for(index) and before[index].has_code()
+  claim repair.shape == :whole
+}
+
 // A cut is the first frame of its new shot.
 spec fn shows_on_both_sides(span: Span, cut: Frame) -> Bool {
   span.start <= cut - 1 and cut < span.end

@@ -108,13 +108,17 @@ fn Repair.is_safe_at(self, index: Size, episode: [Subtitle], rules: Rules) -> Bo
     and new.waiver is none
     and new.position == was.position
     and (not @is_merged(index) or can_merge(was, episode[index + 1], rules))
+    and not (@is_first_half(index) and was.has_code())
     and (new.lines == was.lines or shows_who_speaks(new))
 }
 
 // After a pause of over a second, the later words would be given away too soon.
 pub fn can_merge(early: Subtitle, late: Subtitle, rules: Rules) -> Bool {
   pause = max(late.span.start - early.span.end, late.spoken.start - early.spoken.end)
-  pause <= rules.rate.frames / rules.rate.seconds and early.position == late.position
+  pause <= rules.rate.frames / rules.rate.seconds
+    and early.position == late.position
+    and not early.has_code()
+    and not late.has_code()
 }
 
 // A subtitle has to leave a full gap after each one before it. Where it already didn't, it mustn't

@@ -14,6 +14,7 @@ pub const texts: List<Text> = [
   "MARA: Tell me about the key.\nTOM: What key?",
   "He took the boat out after dark - with no lights,\nand nobody has seen him or heard from him since.",
   "One,\ntwo,\nthree.",
+  `Where were you {\fs20}on the night that the boat went out?`,
 ]
 
 // A pause below zero is an overlap.

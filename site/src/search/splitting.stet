@@ -17,7 +17,7 @@ const cost_of_missing_cut = 4
 const cost_of_crossing = 25
 
 pub fn propose(slot: Slot) -> List<Offer> {
-  if not is_called_for(slot) { return [] }
+  if slot.subject.has_code() or not is_called_for(slot) { return [] }
   words = slot.subject.words()
   dash = dash_style(slot.episode)
   var found = List<Offer>()

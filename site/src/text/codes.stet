@@ -1,21 +1,44 @@
 // Codes in braces, such as {\an8} and {\i1}, which many SubRip files have beside their tags.
 
+// A whole code, with its braces, or some of the text between codes.
+pub data Piece { text: Text, is_code: Bool = false }
+
+pub fn pieces(source: Str) -> List<Piece> {
+  var found = List<Piece>()
+  for index, rest in source.split_text(`{\`) {
+    if index == 0 {
+      found.push(Piece { text: rest })
+    } else if rest.cut('}') is (inside, some(after)) and not inside.has('\n') {
+      found.push(Piece { text: `{\` + inside + "}", is_code: true })
+      found.push(Piece { text: after })
+    } else {
+      found.push(Piece { text: `{\` + rest })
+    }
+  }
+
+  found
+}
+
+pub fn has_code(text: Str) -> Bool { text.has('{') and pieces(text).any(it => it.is_code) }
+
+pub fn without_codes(text: Str) -> Text {
+  pieces(text).filter(it => not it.is_code).map(it => copy it.text).join("")
+}
+
 // `position` is the codes that are about the whole subtitle, and `text` is all the rest.
 pub data Parts { position: Text = "", text: Text = "" }
 
 // A code that's left in a word goes to just one half of a split. So one that opens the subtitle, or
-// places it as in <i>{\an8}Hello</i>, is taken out, and one for a style becomes a tag.
+// places it as in <i>{\an8}Hello</i>, is taken out, and one for a style becomes a tag. Any other
+// stays in its word, and that subtitle is never split or merged.
 pub fn separate(source: Str) -> Parts {
-  pieces = source.split_text(`{\`)
-  var parts = Parts { text: pieces[0] }, is_opening = pieces[0].is_empty()
-  for piece in pieces[1..] {
-    if piece.cut('}') is (inside, some(after)) and not inside.has('\n') {
-      parts.add_code(inside.split_text("\\"), is_opening)
-      parts.text.add(after)
-      is_opening = is_opening and after.is_empty()
+  var parts = Parts {}, is_opening = true
+  for piece in pieces(source) {
+    if piece.is_code {
+      parts.add_code(piece.text[2..piece.text.size - 1].split_text("\\"), is_opening)
     } else {
-      parts.text.add(`{\` + piece)
-      is_opening = false
+      parts.text.add(piece.text)
+      is_opening = is_opening and piece.text.is_empty()
     }
   }
 

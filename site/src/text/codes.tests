@@ -4,7 +4,7 @@ import ../rules/limits { Limits, Rules }
 import ../search/offers { offers }
 import ./subtitle_file
 
-table Piece  | source: Str              | is_code: Bool {
+table Token  | source: Str              | is_code: Bool {
   word       | "harbour"                | false
   phrase     | " Nobody has seen him. " | false
   space      | " "                      | false
@@ -18,9 +18,9 @@ table Piece  | source: Str              | is_code: Bool {
   turned     | `{\frz-10\c&H00FFFF&}`   | true
 }
 
-// The middle subtitle has the pieces, and its neighbors are too brief.
-fn file_of(pieces: [Piece]) -> Text {
-  text = "Go" + pieces.map(it => Text(it.source)).join("")
+// The middle subtitle has the tokens, and its neighbors are too brief.
+fn file_of(tokens: [Token]) -> Text {
+  text = "Go" + tokens.map(it => Text(it.source)).join("")
   lines = text.lines().filter(line => not line.is_blank()).map(line => Text(line))
   """
     00:03,000 --> 00:03,400
@@ -35,9 +35,9 @@ fn file_of(pieces: [Piece]) -> Text {
 }
 
 test "a subtitle is measured and its speakers are read as if its codes weren't there" (
-  pieces: List<Piece>,
+  tokens: List<Token>,
 ) {
-  [coded, plain] = [pieces, pieces.filter(it => not it.is_code)].map(
+  [coded, plain] = [tokens, tokens.filter(it => not it.is_code)].map(
     it => copy subtitle_file.read(file_of(it), :pal).subtitles[1]
   ) else panic("there are two")
   expect coded.shown("\n") == plain.shown("\n")
@@ -54,11 +54,11 @@ fn coded_subtitles(file: Str) -> List<Text> {
 }
 
 test "after any repairs, each code is between the same letters of the same subtitle" (
-  pieces: List<Piece>,
+  tokens: List<Token>,
   picks: List<(u8, u8)>,
   line_count: limits.LineCount,
 ) {
-  file = file_of(pieces.first_items(12))
+  file = file_of(tokens.first_items(12))
   var job = Job("Test", subtitle_file.read(file, :pal), Rules { limits: Limits { line_count } })
   for (index, choice) in picks.first_items(4) {
     found = offers(job.subtitles, index % job.subtitles.size, job.rules)

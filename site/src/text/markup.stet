@@ -1,6 +1,7 @@
 // Reads and writes a subtitle's text, with the tags that SubRip and WebVTT allow in it. Each word
 // carries its own tags, so italics and colors follow it wherever a repair puts it.
 import unicode
+import ./codes
 import ./subtitle { Line, Run, Word }
 
 // Anything else in angle brackets, such as <laughs>, is text.
@@ -11,11 +12,17 @@ const blanks = ascii_set(" \t")
 
 // Reads the lines that have any words. Their speakers are still to be worked out.
 pub fn read(text: Str) -> List<Line> {
-  var open_tags = List<Text>(), lines = List<Line>()
+  var open_tags = List<Text>(), lines = List<Line>(), lone_codes = List<Run>()
   for source in text.lines() {
-    words = into_words(read_runs(source, edit open_tags))
-    if words.is_empty() { continue }
-    line = with_dash_set_apart(words)
+    words = into_words(replace(edit lone_codes, []) + read_runs(source, edit open_tags))
+
+    // The codes on a line with no words go to the next word, or else to the last.
+    if words.all(is_only_codes) {
+      lone_codes = words.flat_map(word => copy word.runs)
+      continue
+    }
+
+    line = with_dash_set_apart(with_lone_codes_attached(words))
     if line.dash is none
         and edit lines.last() is some(above)
         and edit above.words.last() is some(last) {
@@ -25,6 +32,7 @@ pub fn read(text: Str) -> List<Line> {
     lines.push(line)
   }
 
+  if edit lines.last() is some(line) { line.words[line.words.size - 1].runs.append(lone_codes) }
   lines
 }
 
@@ -83,14 +91,17 @@ pub fn tag_name(tag: Str) -> Text {
 fn into_words(runs: [Run]) -> List<Word> {
   var words = [Word { runs: [] }].list()
   for run in runs {
-    for index, text in run.text.split_in(blanks) {
-      if index > 0 { words.push(Word { runs: [] }) }
-      if text.is_empty() { continue }
-      edit word = words[words.size - 1]
-      if edit word.runs.last() is some(last) and last.tags == run.tags {
-        last.text.add(text)
-      } else {
-        word.runs.push(Run { text, tags: copy run.tags })
+    for piece in codes.pieces(run.text) {
+      texts: List<Str> = if piece.is_code { [piece.text[..]] } else { piece.text.split_in(blanks) }
+      for index, text in texts {
+        if index > 0 { words.push(Word { runs: [] }) }
+        if text.is_empty() { continue }
+        edit word = words[words.size - 1]
+        if edit word.runs.last() is some(last) and last.tags == run.tags {
+          last.text.add(text)
+        } else {
+          word.runs.push(Run { text, tags: copy run.tags })
+        }
       }
     }
   }
@@ -98,9 +109,34 @@ fn into_words(runs: [Run]) -> List<Word> {
   words.filter(word => not word.runs.is_empty())
 }
 
+fn is_only_codes(word: Word) -> Bool { word.runs.all(run => run.is_only_codes()) }
+
+// A code that stands alone is no word. It goes with the next one, or at a line's end with the last,
+// and holds the space between them.
+fn with_lone_codes_attached(take words: List<Word>) -> List<Word> {
+  var attached = List<Word>(), waiting = List<Run>()
+  for word in take words {
+    if is_only_codes(word) {
+      waiting.extend(word.runs)
+      waiting[waiting.size - 1].text.add(" ")
+    } else {
+      attached.push(Word { runs: replace(edit waiting, []) + word.runs })
+    }
+  }
+
+  if edit waiting.last() is some(last) {
+    last.text = last.text.trim_end()
+    waiting[0].text = " {waiting[0].text}"
+    attached[attached.size - 1].runs.append(waiting)
+  }
+
+  attached
+}
+
+// A dash may be dropped when the lines are broken afresh, so one that has a code stays a word.
 fn with_dash_set_apart(take words: List<Word>) -> Line {
   first = copy words[0].runs[0]
-  if is_dash(words[0]) and words.size > 1 {
+  if is_dash(words[0]) and not words[0].has_code() and words.size > 1 {
     text = words[0].runs.map(run => copy run.text).join("") + " "
     return Line { dash: Run { ..first, text }, words: words[1..].list() }
   }
@@ -108,6 +144,7 @@ fn with_dash_set_apart(take words: List<Word>) -> Line {
   // A mark of direction may come before a bare dash, and a tag after it.
   for dash in dashes {
     (before, some(rest)) = first.text.cut_text(dash) else continue
+    if codes.has_code(before) { continue }
     speech = words[0].shown().trim_prefix(dash)
     if (Run { text: before }).shown() != "" or not can_follow_bare_dash(dash, speech) { continue }
     words[0].runs[0].text = rest

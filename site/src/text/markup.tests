@@ -103,3 +103,20 @@ test "however its characters are spelled, a line is measured as it's seen" (
   expect line.shown() == "{seen}- Go{seen}"
   expect line.length() == 4 + 2 * seen.char_count()
 }
+
+test "a code is written back just where it stood, and takes no room" {
+  (text, lengths) = each(
+    (`Go {\fs20} on`, [5].list()),
+    (`Go on {\fs20} {\fs9}`, [5].list()),
+    (`G{\fnTimes New Roman}o on`, [5].list()),
+    ("- Go\n" + `{\c&H00FFFF&}- On`, [4, 4].list()),
+    (`Go {\fs20`, [9].list()),
+    (`Go {on}`, [7].list()),
+  )
+  expect write(read(text)) == text
+  expect read(text).map(line => line.length()) == lengths
+}
+
+test "a code on a line with no words goes to the next word, or else to the last" {
+  expect write(read("Go\n\{\\fs20}\non\n\{\\fs9}")) == "Go\n\{\\fs20}on\{\\fs9}"
+}

@@ -38,7 +38,10 @@ fn Dialogue.assign_line(edit self, edit line: Line, edit turn: Turn) {
     if at >= label_end {
       label_end = at + label_size(line, at, turn)
       label = line.words[at..label_end]
-      voice = voice_of(line.words[min(label_end, line.words.size - 1)])
+
+      // The voice is that of the first spoken word, which in "-Yes." is the label itself.
+      spoken = if markup.has_bare_dash(line.words[at]) and label.size == 1 { at } else { label_end }
+      voice = voice_of(line.words[min(spoken, line.words.size - 1)])
 
       // A voice that was never closed doesn't hide the next speaker's dash or label.
       if voice is some(name) and voice != turn.voice {
@@ -84,7 +87,12 @@ fn is_exchange(lines: [Line]) -> Bool {
     if ends_sentence(words[at - 1]) and mark_size(words[at..]) > 0 { return true }
   }
 
-  lines.any(line => line.dash is not none)
+  lines.any(opens_with_dash)
+}
+
+// A dash that has a code isn't set apart from the line's words.
+fn opens_with_dash(line: Line) -> Bool {
+  line.dash is not none or line.words[0].has_code() and markup.starts_with_dash(line.words[0])
 }
 
 // Whether the word is a speaker's mark, or has a voice tag.
@@ -109,7 +117,7 @@ fn label_size(line: Line, at: Int, turn: Turn) -> Int {
 
   // In "Wait... - what?" the dash is punctuation, and where a voice is named, "Listen:" is speech.
   is_doubtful = if markup.is_dash(words[0]) {
-    line.dash is none and words.get(1) is some(next) and starts_small(next)
+    not opens_with_dash(line) and words.get(1) is some(next) and starts_small(next)
   } else {
     name > 0 and voice_of(words[0]) is not none
   }
@@ -167,7 +175,8 @@ fn starts_small(word: Word) -> Bool {
 }
 
 fn voice_of(word: Word) -> Text? {
-  tag = try word.runs[0].tags.first_where(it => markup.tag_name(it) == "v")
+  run = try word.runs.first_where(it => not it.is_only_codes())
+  tag = try run.tags.first_where(it => markup.tag_name(it) == "v")
   name = (try tag.trim_suffix(">").cut(' ').1).trim()
   if name.is_empty() { none } else { name }
 }

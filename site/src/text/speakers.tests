@@ -41,6 +41,11 @@ test "labels and voice tags give names" {
   expect speakers_in(texts) == ["MARA DR. ASH", "Tom Ines Roe", "1"]
 }
 
+test "a dash that has a code marks a speaker as any other does" {
+  expect speakers_in(["Go\n" + `{\fs20}-Yes- - harbour`]) == ["1 2 3"]
+  expect speakers_in(["Go\n" + `{\fs20}-Yes<v Tom> Nobody`]) == ["1 2 Tom"]
+}
+
 test "a speaker carries on only while the sentence does" {
   texts = ["MARA: If you see him,", "Tom, you tell", "him to wait.", "he won't", "Will he?"]
   expect speakers_in(texts) == ["MARA", "MARA", "MARA", "1", "2"]

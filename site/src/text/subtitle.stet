@@ -4,6 +4,7 @@ import json { Json }
 import unicode
 import ../rules/faults { Waiver }
 import ../time/frames { Span }
+import ./codes
 
 // Text in one style. `tags` are the opening tags around it, such as "<i>", outermost first.
 pub data Run { text: Text, tags: List<Text> = [] }
@@ -41,9 +42,16 @@ pub data Subtitle {
 
 pub Subtitle is Json
 
-// The text as a viewer sees it. An escape such as &amp; is one character on the screen.
+// The text as a viewer sees it. An escape such as &amp; is one character on the screen. A code is
+// none, and nor is the spare space that's kept beside one that stood alone.
 pub fn Run.shown(self) -> Text {
-  text = if @text.has('&') { html.unescape(@text) } else { copy @text }
+  var text = if codes.has_code(@text) {
+    codes.without_codes(@text).replace(" ", "")
+  } else {
+    copy @text
+  }
+
+  if text.has('&') { text = html.unescape(text) }
   if text.bytes.all(byte => byte < 128) { return text }
   var shown = ""
   for character in text.chars {
@@ -53,6 +61,8 @@ pub fn Run.shown(self) -> Text {
   shown
 }
 
+pub fn Run.is_only_codes(self) -> Bool { codes.has_code(@text) and @shown().is_empty() }
+
 // These set the text's direction or where it may break, and take no room.
 fn is_unseen(character: Char) -> Bool {
   character is '\u{ad}' | '\u{61c}' | '\u{200b}' | '\u{200e}' | '\u{200f}' | '\u{202a}'..='\u{202e}'
@@ -60,6 +70,8 @@ fn is_unseen(character: Char) -> Bool {
 }
 
 pub fn Word.shown(self) -> Text { @runs.map(run => run.shown()).join("") }
+
+pub fn Word.has_code(self) -> Bool { @runs.any(run => codes.has_code(run.text)) }
 
 pub fn Word.length(self) -> Int { unicode.grapheme_count(@shown()) }
 
@@ -71,6 +83,11 @@ pub fn Line.shown(self) -> Text {
 pub fn Line.length(self) -> Int { unicode.grapheme_count(@shown()) }
 
 pub fn Subtitle.words(self) -> List<Word> { @lines.flat_map(line => copy line.words) }
+
+// The page can't tell what such a code does, or which words it's meant for.
+pub fn Subtitle.has_code(self) -> Bool {
+  @lines.any(line => line.words.any(word => word.has_code()))
+}
 
 pub fn Subtitle.characters(self) -> Int { @lines.sum(line => line.length()) }
 
