@@ -1,8 +1,9 @@
 // What a safe repair means for the whole episode. `Repair.is_safe` only looks at a short stretch,
 // and these are proved for every subtitle, however long and however faulty the episode is.
+import ../text/joins
 import ../text/subtitle { Subtitle }
 import ../time/frames { Frame, Span }
-import ./faults { Fault, can_be_read, excess_at, hangs_over, is_waived }
+import ./faults { Fault, can_be_read, excess_at, hangs_over, is_waived, own_excess }
 import ./limits { Rules }
 import ./repair { Repair, dialogue, shows_who_speaks }
 
@@ -123,6 +124,24 @@ pub proof fn leaves_the_waived_alone(
   require is_waived(before, index, rules) and excess_at(before, index, fault, rules) > 0
   claim not repair.is_for(index)
   claim after[if index < repair.at { index } else { index + repair.shape.growth }] == before[index]
+}
+
+// Switching a merge's speakers comes before the check, and can't free a waived subtitle for it. It
+// keeps every time and every waiver, and this is the rest of what being listed as waived goes by.
+pub proof fn a_switch_changes_no_fault(
+  before: [Subtitle],
+  after: [Subtitle],
+  rules: Rules,
+  index: Size,
+  fault: Fault,
+) {
+  require joins.changes_only_speakers(before, after) and index < before.size
+  claim own_excess(after[index], fault, rules) == own_excess(before[index], fault, rules)
+
+  joins.measures_the_same(after[index], before[index])
+  prove own_excess(after[index], fault, rules) == own_excess(before[index], fault, rules) by {
+    cases fault
+  }
 }
 
 // Even a waiver that has lapsed could come back, so none is ever left on a subtitle that has moved.

@@ -81,3 +81,23 @@ spec fn has_the_same_words(new: Line, was: Line) -> Bool {
         and not speakers.is_announced(word)
   }
 }
+
+// Whoever speaks, the lines are just as long.
+pub proof fn measures_the_same(new: Subtitle, was: Subtitle) {
+  require has_only_new_speakers(new, was)
+  claim new.characters() == was.characters() and new.longest_line() == was.longest_line()
+
+  prove every number, line in was.lines { new.lines[number].length() == line.length() } by {
+    is_as_long(new.lines[number], line)
+  }
+
+  prove new.lines.map(line => line.length()) == was.lines.map(line => line.length())
+}
+
+proof fn is_as_long(new: Line, was: Line) {
+  require has_the_same_words(new, was)
+  claim new.length() == was.length()
+
+  prove every at, word in was.words { new.words[at].shown() == word.shown() }
+  prove new.words.map(word => word.shown()) == was.words.map(word => word.shown())
+}
