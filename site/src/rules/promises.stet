@@ -139,9 +139,6 @@ pub proof fn a_switch_changes_no_fault(
   claim own_excess(after[index], fault, rules) == own_excess(before[index], fault, rules)
 
   joins.measures_the_same(after[index], before[index])
-  prove own_excess(after[index], fault, rules) == own_excess(before[index], fault, rules) by {
-    cases fault
-  }
 }
 
 // Even a waiver that has lapsed could come back, so none is ever left on a subtitle that has moved.

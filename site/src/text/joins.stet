@@ -90,14 +90,9 @@ pub proof fn measures_the_same(new: Subtitle, was: Subtitle) {
   prove every number, line in was.lines { new.lines[number].length() == line.length() } by {
     is_as_long(new.lines[number], line)
   }
-
-  prove new.lines.map(line => line.length()) == was.lines.map(line => line.length())
 }
 
 proof fn is_as_long(new: Line, was: Line) {
   require has_the_same_words(new, was)
   claim new.length() == was.length()
-
-  prove every at, word in was.words { new.words[at].shown() == word.shown() }
-  prove new.words.map(word => word.shown()) == was.words.map(word => word.shown())
 }
