@@ -34,13 +34,6 @@ The brief leaves these open, and broadcasters differ. This is what the page does
   `[Tom]`, and a dash from an earlier merge can't be told from the file's own if it brings in a new
   speaker. So a merge gives them a line of their own and a caution, but no choice. `[SIGHS]`,
   `(Sighs)` and `-5` don't count as marks, so their merges are guesses.
-- **What counts toward reading speed?** Each character that a viewer sees, with spaces and dashes,
-  but not tags or line breaks.
-- **How long may a merge hold its words?** It shows them all from the first part's start to the
-  later end, so a short "No." can stay for six seconds. Only the longest time on screen limits that.
-- **May a repair worsen a fault that it leaves?** If none clears every fault, those that clear some
-  are offered, and say what they leave. That can get worse, as when trimming an overlap makes a fast
-  subtitle faster. Such a repair is never applied unseen.
 
 ## Settled rules
 
@@ -60,6 +53,18 @@ The brief leaves these open, and broadcasters differ. This is what the page does
   frames are those for 25, and at another rate each is the nearest to the same length of time.
   Limits that match a preset follow it when the rate changes. Others stay as they were typed, and a
   saved episode keeps its own.
+- **Reading speed** counts each character that a viewer sees, with spaces and dashes, but not tags,
+  codes or line breaks.
+- **A merge holds all its words** from the first part's start to the later end, so a short "No." can
+  stay for six seconds. Only the longest time on screen limits that.
+- **A partial repair may worsen a fault that it leaves.** If no repair clears every fault, those
+  that clear some are offered, and say what they leave. That can get worse, as when trimming an
+  overlap makes a fast subtitle faster. Such a repair is never applied unseen.
+- **An episode that an earlier version saved** isn't read afresh. It keeps that version's reading of
+  speakers, codes and hyphens until it's pasted again, though a code that was left within a word
+  counts as no characters. Its waivers for hanging over a cut go by the frames lacking in all, and
+  not at each end, and one that counted cuts and not frames returns to the queue once.
+- **When another tab saves,** an open dialog closes without asking, even if it has typing in it.
 
 ## The rules, and how they're kept
 
@@ -79,6 +84,10 @@ it, for any episode (site/src/rules/promises.stet).
   line has two speakers, and a change of speaker between them has a dash or a label. Working out the
   speakers from the file is only tested. So is keeping a label or a hyphenated word with what
   follows it, and adding no dash within one speaker's words.
+- **Either reading of a merge** passes the same check, and so keeps all of these. The editor's
+  switch comes first, and changes no word, time, waiver or fault. It only gives a new speaker to
+  words after the join that have no mark of their own. That it turns the join the other way, and
+  leaves the other changes of speaker, is only tested.
 - **A subtitle keeps its place on the screen,** in both halves of a split. Only subtitles in the
   same place are merged, and never across a pause of over a second, on the screen or in the speech.
   Finding the place in the file, and refusing one that's typed into a rewording, are only tested.
@@ -103,8 +112,8 @@ it, for any episode (site/src/rules/promises.stet).
 - **All times are whole frames,** since there's no other way to hold one. Milliseconds go to their
   nearest frame, and a frame's milliseconds lead back to the same frame. Reading and writing them as
   text is only tested.
-- **A preset's figures in frames** are within half a frame of the same times at every rate.
-  Following a change of rate is only tested.
+- **A preset's figures in frames** stand for the same times at every rate, to within half a frame.
+  That the fields show them, and follow a change of rate, is only tested.
 - **The list of faults is exact.** The queue and the exceptions are made from one list, which has
   every fault, only real ones, and no subtitle twice. A subtitle has a fault just when it breaks
   that limit, and every overlap is one. Counting characters, and the size of a hang over a cut, are
@@ -125,10 +134,13 @@ and the page's code uses no network.
   time, no easy repair is passed over, and the check refuses nothing that the search proposes,
   unless it would put subtitles out of order. The search can still miss one that needs its
   neighbors.
+- That a merge which guesses its speakers says so, and which way. A test draws each kind of opening
+  and ending, and compares the caution with the lines that a viewer would see.
 - Reading and writing files, timecodes (including drop-frame) and tags, and choosing line breaks.
   After generated repairs, a plain model reads the delivered file, and has to find the pasted words
   in their places, every time on a whole frame, and just the faults that are listed. Others check
-  each letter's style, and that a viewer can tell who's speaking however the file marks it.
+  each letter's style, each code's place, and that a viewer can tell who's speaking however the file
+  marks it.
 - All that the page shows and does: its figures, timelines, downloads, Undo, keys and saving, two
   tabs at once, a phone's width, and an episode of 1,200 subtitles. That includes sorting the list
   into open and waived, and the caution on a repair that cuts a subtitle short.
@@ -139,7 +151,7 @@ and the page's code uses no network.
   cut, and an overlap or too small a gap, which counts against the earlier subtitle.
 - Hanging over a cut is measured in the frames that the subtitle lacks on each side, added up over
   its cuts. So 1 frame before a cut is worse than 11, and a waiver for 11 doesn't cover it. Nor does
-  a waiver for the start cover the end, unless an earlier version of the page saved it.
+  a waiver for the start cover the end.
 - Besides extending, shifting, splitting and merging, a repair can trim a subtitle, delay the next
   one or break the lines afresh. At most five are shown, gentlest first.
 - A repair borrows from up to three subtitles on each side.
@@ -159,8 +171,7 @@ and the page's code uses no network.
   afresh.
 - Lines break only at spaces, and the choice of break is tuned for English. A word that's hyphenated
   at a line's end stays there.
-- The browser asks before a reload loses typing, or work that it had no room to save. A change in
-  another tab closes a dialog without asking.
+- The browser asks before a reload loses typing, or work that it had no room to save.
 - Undo goes back 100 steps, and starts afresh after a reload or a change in another tab.
 
 ## The code
@@ -168,8 +179,8 @@ and the page's code uses no network.
 | In site/src | |
 |-|-|
 | time | Frames, timecodes and lists of cuts |
-| text | Subtitles, speakers, tags, line breaks and files |
-| rules | Limits, faults, the check on a repair, its proofs, and the job that the editor works on |
+| text | Subtitles, speakers, tags, codes, line breaks and files |
+| rules | Limits, presets, faults, the check on a repair, its proofs, and the job that the editor works on |
 | search | Borrowing time, retiming, splitting and merging |
 | explain | What the timelines show, and the words for faults, repairs and exceptions |
 | page | The state and the views |
