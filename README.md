@@ -17,30 +17,39 @@ It's written in Stet. Stet's pages are experimental, and this one has only been 
    frame rate. Or press **Try a sample episode**.
 2. Each offender is shown on a timeline, with its repairs lined up beneath it and their effects on
    nearby lines. **Play** runs any of them at real speed. **Apply** one, **Shorten the wording** or
-   **Waive** it with a reason. **Fix the easy ones** applies every full repair that moves no other
-   subtitle and doesn't split, merge or cut one short. A merge that has to guess who speaks can be
-   switched between **One speaker** and **Two speakers**. All of these can be undone, and `?` lists
-   the keys.
+   **Waive** it with a reason. **Fix the easy ones** applies every easy repair (see below). A merge
+   that has to guess who speaks can be switched between **One speaker** and **Two speakers**. All of
+   these can be undone, and `?` lists the keys.
 3. **Deliver** has the corrected file, the list of exceptions and a comparison with the original.
-
-## Open questions
-
-The brief leaves these open, and broadcasters differ. This is what the page does today.
-
-- **What does it mean to respect a cut?** A subtitle that crosses one has to show for 12 frames on
-  each side (a setting), and no repair adds a crossing. Starting or ending near a cut without
-  crossing it isn't a fault.
-- **Which openings are a speaker's mark?** `Listen:` and `[Sighs]` can't be told from `Tom:` and
-  `[Tom]`, and a dash from an earlier merge can't be told from the file's own if it brings in a new
-  speaker. So a merge gives them a line of their own and a caution, but no choice. `[SIGHS]`,
-  `(Sighs)` and `-5` don't count as marks, so their merges are guesses.
 
 ## Settled rules
 
+- **Respecting a cut.** A subtitle that crosses one has to show for 12 frames on each side (a
+  setting), and no repair adds a crossing.
+- **Near misses** are three faults, and none is worse at one distance than at another. A subtitle
+  *starts just after a cut* if that's by fewer frames than **Near a cut**, and it isn't on any cut.
+  It *ends just before a cut* in the same way, but an end up to Gap before a cut counts as on it. It
+  *flickers* if the gap to the next is more than Gap, but less than **Shortest pause**. Each limit
+  is 0 to 50 frames, and 0 turns it off. An episode that was saved without them opens with both off.
+- **Every start or end that a repair moves or makes lands clear:** not just after or just before a
+  cut, and not beside a gap that flickers. That goes for partial repairs and for neighbors too, so
+  an extension may go further than reading needs. No repair gives a neighbor a near miss, even one
+  that it doesn't move. To keep a flicker from opening, a repair may draw a neighbor's nearer start
+  or end along, which is shown and worded as a loan.
+- **The order of offers.** Moving onto the cut and closing the gap come first, and keeping the
+  earlier subtitle up comes ahead of bringing the later one forward. Backing away comes after
+  those, even where it moves fewer frames.
+- **An easy repair** is a full one that splits, merges and cuts short nothing, and moves no other
+  subtitle. For a subtitle with a near miss, it may also move the end of the one just before and the
+  start of the one just after. One press leaves none for a second press.
 - **Who's speaking.** Voice tags say so, and so does a dash, a name (`MARA:`, `Mara:` or `[Mara]`)
   or `>>` at the start of a line or after a sentence. Unless the later subtitle opens with such a
   mark, a merge is a guess, and its offer says so. The guess is one speaker if the first ends in a
   comma, or is unfinished and the second goes on in small letters, and otherwise two.
+- **Which openings are a speaker's mark.** `Listen:` and `[Sighs]` can't be told from `Tom:` and
+  `[Tom]`, and a dash from an earlier merge can't be told from the file's own if it brings in a new
+  speaker. So a merge gives them a line of their own and a caution, but no choice. `[SIGHS]`,
+  `(Sighs)` and `-5` don't count as marks, so their merges are guesses.
 - **The editor can switch a guess,** with the offer's buttons, or with `b` for the merge with the
   subtitle before and `n` for the one with the next. A merge is only offered where the guess fits,
   and the other reading can only be chosen if it fits too. Her choice is just about the join. A
@@ -49,7 +58,7 @@ The brief leaves these open, and broadcasters differ. This is what the page does
 - **A waiver means "leave this as it is",** whatever the reason. While a subtitle is listed as
   waived, no repair moves or merges it, and the timelines mark it. Once it's back in the queue, or
   has no fault left, it lends time like any other. If it does, its old waiver is gone for good.
-- **The three presets** are typical figures, and not any broadcaster's own. Their four figures in
+- **The three presets** are typical figures, and not any broadcaster's own. Their six figures in
   frames are those for 25, and at another rate each is the nearest to the same length of time.
   Limits that match a preset follow it when the rate changes. Others stay as they were typed, and a
   saved episode keeps its own.
@@ -148,7 +157,8 @@ and the page's code uses no network.
 ## Other things that you'd notice
 
 - The faults are: too fast, a long line, too many lines, too brief, staying too long, hanging over a
-  cut, and an overlap or too small a gap, which counts against the earlier subtitle.
+  cut, the three near misses, and an overlap or too small a gap. Like a flicker, that counts against
+  the earlier subtitle.
 - Hanging over a cut is measured in the frames that the subtitle lacks on each side, added up over
   its cuts. So 1 frame before a cut is worse than 11, and a waiver for 11 doesn't cover it. Nor does
   a waiver for the start cover the end.
