@@ -37,7 +37,7 @@ pub fn report(job: Job) -> Text {
   entries = found.map(
     it => "#{it.number}  {it.starts}\n  {it.text}\n  {it.faults}\n  Reason: {it.reason}\n"
   )
-  "{job.title}: exceptions\n\n{limits_in_words(job)}\n{summary}\n"
+  "{job.title}: exceptions\n\n{limits_in_words(job)}{optional_limits(job)}\n{summary}\n"
     + entries.map(it => "\n{it}").join("")
 }
 
@@ -52,4 +52,13 @@ fn limits_in_words(job: Job) -> Text {
     Across a cut: {frames(limits.cut_clearance)} on each side ({rules.cuts.size.with_noun("cut", "cuts")} given)
 
     """
+}
+
+// A limit that's turned off isn't listed.
+fn optional_limits(job: Job) -> Text {
+  limits = job.rules.limits
+  [("Near a cut", limits.near_cut), ("Shortest pause", limits.shortest_pause)]
+    .filter(((_, count)) => count > 0)
+    .map(((name, count)) => "{name}: {frames(count)}\n")
+    .join("")
 }

@@ -70,6 +70,17 @@ pub view LimitFields(edit limits: Limits, rate: Rate) {
           value={edit @limits.cut_clearance}
         />
       </Limit>
+      <Limit name="Near a cut" unit="frames, or 0 for off">
+        <input aria-label="Near a cut" required inputmode="numeric" value={edit @limits.near_cut}/>
+      </Limit>
+      <Limit name="Shortest pause" unit="frames, or 0 for off">
+        <input
+          aria-label="Shortest pause"
+          required
+          inputmode="numeric"
+          value={edit @limits.shortest_pause}
+        />
+      </Limit>
       <Limit name="Repairs may move" unit="frames from the speech">
         <input
           aria-label="Repairs may move"

@@ -23,6 +23,11 @@ pub data Limits {
   cut_clearance: Margin = 12,
   // A repair may move a subtitle's start this many frames from the speech.
   drift: Margin = 12,
+  // A start this many frames after a cut, or an end this many before one, is clear of it. This
+  // limit and the next are off at 0, which is how an episode that was saved without them opens.
+  near_cut: Margin = 0,
+  // Blank frames that are more than the gap, but fewer than this, flicker.
+  shortest_pause: Margin = 0,
 }
 
 pub Limits is Json
