@@ -19,7 +19,7 @@ pub fn exceptions(job: Job, issues: [Issue]) -> List<Exception> {
   issues.map(issue => {
     it = job.subtitles[issue.index]
     faults = issue.findings.map(
-      finding => "{headline(finding, job.rules)}. {detail(finding, it, job.rules)}"
+      finding => "{headline(finding, job.rules)}. {detail(finding, job.subtitles, issue.index, job.rules)}"
     )
     Exception {
       number: issue.index + 1,

@@ -1,5 +1,5 @@
 // Says what's wrong with a subtitle, in the editor's terms.
-import ../rules/faults { Fault, Finding, hangs_over }
+import ../rules/faults { Fault, Finding, hangs_over, missed_frames }
 import ../rules/limits { Rules, Speed }
 import ../text/subtitle { Subtitle }
 import ../time/timecode
@@ -12,6 +12,9 @@ table name(fault: Fault) -> Str {
   :too_long   => "Stays too long"
   :on_cut     => "Hangs over a cut"
   :crowding   => "No gap"
+  :after_cut  => "Starts just after a cut"
+  :before_cut => "Ends just before a cut"
+  :flicker    => "Flickers"
 }
 
 // Crowding by more than the whole gap is an overlap.
@@ -20,8 +23,8 @@ pub fn headline(finding: Finding, rules: Rules) -> Str {
   if is_overlap { "Overlap" } else { name(finding.fault) }
 }
 
-pub fn detail(finding: Finding, it: Subtitle, rules: Rules) -> Text {
-  limits = rules.limits
+pub fn detail(finding: Finding, episode: [Subtitle], index: Size, rules: Rules) -> Text {
+  (it, limits) = (episode[index], rules.limits)
   match finding.fault {
     :too_fast => "{speed_of(it, rules)} characters a second, against a limit of {speed_limit(rules)}. It needs {frames(finding.excess, "more ")}."
     :long_line =>
@@ -32,6 +35,18 @@ pub fn detail(finding: Finding, it: Subtitle, rules: Rules) -> Text {
     :too_long => "It shows for {frames(finding.excess)} more than the limit of {limits.longest_seconds} seconds."
     :on_cut => hanging(it, rules)
     :crowding => crowding(limits.gap - finding.excess, limits.gap)
+    :after_cut => {
+      missed = missed_frames(episode, index, :after_cut, rules)
+      "It starts {frames(missed.duration())} after the cut at {timecode.write(missed.start, rules.rate)}, and has to start on it or at least {limits.near_cut} after."
+    }
+    :before_cut => {
+      missed = missed_frames(episode, index, :before_cut, rules)
+      "It ends {frames(missed.duration())} before the cut at {timecode.write(missed.end, rules.rate)}, and has to end on it or at least {limits.near_cut} before."
+    }
+    :flicker => {
+      missed = missed_frames(episode, index, :flicker, rules)
+      "It leaves {frames(missed.duration())} before the next subtitle, and has to leave {limits.gap} or at least {limits.shortest_pause}."
+    }
   }
 }
 

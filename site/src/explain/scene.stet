@@ -1,5 +1,7 @@
 // What a timeline shows: the few subtitles around an offender, before or after a repair.
-import ../rules/faults { findings, hangs_over, is_listed_as_waived }
+import ../rules/faults {
+  excess_at, findings, hangs_over, is_listed_as_waived, missed_frames, near_misses,
+}
 import ../rules/limits { Rules }
 import ../rules/repair { Repair }
 import ../search/offers { Offer }
@@ -40,6 +42,9 @@ pub fn axis(episode: [Subtitle], index: Size, offers: [Offer], rules: Rules) -> 
     .map(it => it.span)
     .filter(it => it.end >= subject.start - reach and it.start <= subject.end + reach)
   for offer in offers { spans.append(offer.repair.subtitles.map(it => it.span)) }
+  for fault in near_misses.filter(it => excess_at(episode, index, it, rules) > 0) {
+    spans.push(missed_frames(episode, index, fault, rules))
+  }
 
   first = spans.map(it => it.start).min() else subject.start
   last = spans.map(it => it.end).max() else subject.end
@@ -111,6 +116,8 @@ pub fn trouble(episode: [Subtitle], index: Size, rules: Rules) -> List<Span> {
       :too_long | :crowding =>
         marks.push(Span { start: max(span.end - finding.excess, span.start), end: span.end })
       :on_cut => marks.append(rules.cuts.filter_map(cut => sliver(span, cut, rules)))
+      :after_cut | :before_cut | :flicker =>
+        marks.push(missed_frames(episode, index, finding.fault, rules))
       :long_line | :many_lines => {}
     }
   }

@@ -1,4 +1,5 @@
-import ../rules/fixtures { script, two_seconds }
+import ../rules/fixtures { script, strict, two_seconds }
+import ../rules/limits { Limits }
 
 fn marks(rows: [(Int, Int, Str)], cuts: List<Frame> = []) -> List<(Int, Int)> {
   trouble(script(rows), 0, Rules { cuts }).map(it => (Int(it.start), Int(it.end)))
@@ -24,4 +25,15 @@ test "a neighbor's own faults show, even one with a subtitle beyond the edge" {
   blocks = as_it_is(episode, 1, Span { start: 40, end: 140 }, Rules {})
   expect blocks.map(it => (it.label[..], it.role, it.is_faulty))
     == [("1", :bystander, false), ("2", :subject, true), ("3", :bystander, true)]
+}
+
+test "a near miss is marked over the frames that it misses by" {
+  episode = script([(255, 293, "One."), (302, 350, "Two.")])
+  expect trouble(episode, 0, strict(cuts: [250, 300])).map(it => (Int(it.start), Int(it.end)))
+    == [(250, 255), (293, 300), (293, 302)]
+}
+
+test "the axis takes in a cut that's just missed, however wide the limit is" {
+  rules = Rules { limits: Limits { near_cut: 50 }, cuts: [60, 190] }
+  expect axis(script([(100, 150, "One.")]), 0, [], rules) == Span { start: 48, end: 202 }
 }

@@ -113,6 +113,16 @@ fn has_fault(episode: [Shown], index: Int, fault: Fault, rules: Rules) -> Bool {
     :too_long => frames * rate.seconds > limits.longest_seconds * rate.frames
     :on_cut => rules.cuts.any(cut => 0 < min(cut - it.start, it.end - cut) < limits.cut_clearance)
     :crowding => episode[index + 1..].any(later => later.start < it.end + limits.gap)
+    :after_cut => {
+      last = rules.cuts.last_where(cut => cut <= it.start) else return false
+      1 <= it.start - last < limits.near_cut
+    }
+    :before_cut => {
+      next = rules.cuts.first_where(cut => cut >= it.end) else return false
+      limits.gap < next - it.end < limits.near_cut
+    }
+    :flicker => episode.get(index + 1) is some(next)
+      and limits.gap < next.start - it.end < limits.shortest_pause
   }
 }
 

@@ -4,11 +4,27 @@ import ../text/subtitle { Subtitle }
 import ../time/frames { Frame, Span }
 import ./limits { Rules }
 
-// Crowding is an overlap or too small a gap. It's counted against the earlier subtitle of the two.
-pub type Fault = too_fast | long_line | many_lines | too_brief | too_long | on_cut | crowding
+// Crowding is an overlap or too small a gap. Like a flicker, it's counted against the earlier
+// subtitle of the two.
+pub type Fault =
+  | too_fast
+  | long_line
+  | many_lines
+  | too_brief
+  | too_long
+  | on_cut
+  | crowding
+  | after_cut
+  | before_cut
+  | flicker
+
 pub Fault is Json
 
+// These just miss a cut or the next subtitle, and are no worse at one distance than at another.
+pub const near_misses: List<Fault> = [:after_cut, :before_cut, :flicker]
+
 // A fault that a subtitle has, and how far it's over the limit, in frames, characters or lines.
+// For a near miss, that's always 1.
 pub data Finding { fault: Fault, excess: Int }
 pub Finding is Json
 
@@ -63,18 +79,25 @@ pub fn findings(subtitles: [Subtitle], index: Int, rules: Rules) -> List<Finding
 }
 
 pub fn excess_at(subtitles: [Subtitle], index: Int, fault: Fault, rules: Rules) -> Int {
-  claim if fault != :crowding {
+  claim if fault is not :crowding | :flicker {
     result == own_excess(subtitles[index], fault, rules)
   } else if subtitles.get(index + 1) is some(next) {
-    is_shortfall(result, next.span.start - subtitles[index].span.end, rules.limits.gap)
+    spec blank = next.span.start - subtitles[index].span.end
+    if fault == :crowding {
+      is_shortfall(result, blank, rules.limits.gap)
+    } else {
+      result == if rules.limits.gap < blank < rules.limits.shortest_pause { 1 } else { 0 }
+    }
   } else {
     result == 0
   }
 
-  if fault == :crowding and index + 1 < subtitles.size {
-    max(subtitles[index].span.end + rules.limits.gap - subtitles[index + 1].span.start, 0)
-  } else {
-    own_excess(subtitles[index], fault, rules)
+  it = subtitles[index]
+  next = subtitles.get(index + 1) else return own_excess(it, fault, rules)
+  match fault {
+    :crowding => max(it.span.end + rules.limits.gap - next.span.start, 0)
+    :flicker => if flickers(next.span.start - it.span.end, rules) { 1 } else { 0 }
+    else => own_excess(it, fault, rules)
   }
 }
 
@@ -123,6 +146,14 @@ pub fn own_excess(it: Subtitle, fault: Fault, rules: Rules) -> Int {
     }
   }
 
+  claim if fault == :after_cut {
+    result == if starts_off_a_cut(it.span.start, rules) { 1 } else { 0 }
+  }
+
+  claim if fault == :before_cut {
+    result == if ends_off_a_cut(it.span.end, rules) { 1 } else { 0 }
+  }
+
   over = match fault {
     :too_fast => rules.frames_to_read(it.characters()) - it.span.duration()
     :long_line => it.longest_line() - rules.limits.line_length
@@ -130,10 +161,62 @@ pub fn own_excess(it: Subtitle, fault: Fault, rules: Rules) -> Int {
     :too_brief => rules.limits.shortest_frames - it.span.duration()
     :too_long => it.span.duration() - rules.longest_frames()
     :on_cut => rules.cuts.sum(cut => frames_lacking(it.span, cut, rules.limits.cut_clearance))
-    :crowding => 0
+    :after_cut => if is_just_after_cut(it.span.start, rules) { 1 } else { 0 }
+    :before_cut => if is_just_before_cut(it.span.end, rules) { 1 } else { 0 }
+    :crowding | :flicker => 0
   }
 
   max(over, 0)
+}
+
+pub spec fn starts_off_a_cut(start: Frame, rules: Rules) -> Bool {
+  (any cut in rules.cuts { cut + 1 <= start and start < cut + rules.limits.near_cut })
+    and every cut in rules.cuts { start != cut }
+}
+
+pub spec fn ends_off_a_cut(end: Frame, rules: Rules) -> Bool {
+  (any cut in rules.cuts {
+    end + rules.limits.gap < cut and cut < end + rules.limits.near_cut
+  }) and every cut in rules.cuts { cut < end or end + rules.limits.gap < cut }
+}
+
+// A subtitle that comes up a few frames after a cut makes the picture seem to jump twice.
+pub fn is_just_after_cut(start: Frame, rules: Rules) -> Bool {
+  near = rules.limits.near_cut
+  near > 0 and rules.cuts.any(cut => 0 < start - cut < near) and not rules.cuts.has(start)
+}
+
+pub fn is_just_before_cut(end: Frame, rules: Rules) -> Bool {
+  near = rules.limits.near_cut
+  near > 0 and rules.cuts.any(cut => 0 < cut - end < near) and not ends_on_cut(end, rules)
+}
+
+// It may leave room for the gap before a subtitle that starts on the cut.
+pub fn ends_on_cut(end: Frame, rules: Rules) -> Bool {
+  rules.cuts.any(cut => 0 <= cut - end <= rules.limits.gap)
+}
+
+// Whether this many blank frames between two subtitles make them blink.
+pub fn flickers(blank: Int, rules: Rules) -> Bool {
+  rules.limits.gap < blank < rules.limits.shortest_pause
+}
+
+// The frames by which a subtitle that has this near miss is off the nearest cut, or the next
+// subtitle.
+pub fn missed_frames(subtitles: [Subtitle], index: Int, fault: Fault, rules: Rules) -> Span {
+  span = subtitles[index].span
+  match fault {
+    :after_cut => {
+      cut = rules.cuts.filter(it => it < span.start).max() else panic("it follows a cut")
+      Span { start: cut, end: span.start }
+    }
+    :before_cut => {
+      cut = rules.cuts.filter(it => it > span.end).min() else panic("a cut follows it")
+      Span { start: span.end, end: cut }
+    }
+    :flicker => Span { start: span.end, end: subtitles[index + 1].span.start }
+    else => panic("it isn't a near miss")
+  }
 }
 
 // A subtitle that shows only briefly on one side of a cut makes the viewer read it again.

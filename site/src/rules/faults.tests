@@ -1,4 +1,4 @@
-import ./fixtures { one_second, script, two_seconds }
+import ./fixtures { one_second, script, strict, two_seconds }
 import ./limits { Limits }
 
 fn found(rows: [(Int, Int, Str)], rules: Rules = Rules {}) -> List<(Fault, Int)> {
@@ -54,4 +54,38 @@ test "a small gap or an overlap counts against the earlier subtitle" {
   expect found([(0, 50, "One."), (51, 90, "Two.")]) == [(:crowding, 1)]
   expect found([(0, 50, "One."), (45, 90, "Two.")]) == [(:crowding, 7)]
   expect findings(script([(0, 50, "One."), (45, 90, "Two.")]), 1, Rules {}).is_empty()
+}
+
+test "a start is on a cut, or clear of the one before it" {
+  start = each(250..=263)
+  expected: List<(Fault, Int)> = if 251 <= start <= 261 { [(:after_cut, 1)] } else { [] }
+  expect found([(start, 300, "No.")], strict(cuts: [250])) == expected
+}
+
+test "an end is on a cut, up to a gap before it, or clear of it" {
+  end = each(287..=300)
+  expected: List<(Fault, Int)> = if 289 <= end <= 297 { [(:before_cut, 1)] } else { [] }
+  expect found([(250, end, "No.")], strict(cuts: [300])) == expected
+}
+
+test "a start or an end that's on one cut is fine, however near another is" {
+  expect found([(250, 298, "No.")], strict(cuts: [245, 250, 300, 305])).is_empty()
+  expect found([(251, 297, "No.")], strict(cuts: [245, 250, 300, 305]))
+    == [(:after_cut, 1), (:before_cut, 1)]
+}
+
+test "a gap between the least and a pause flickers, which counts against the earlier subtitle" {
+  start = each(302..=313)
+  rows = [(250, 300, "One."), (start, 350, "Two.")]
+  expected: List<(Fault, Int)> = if 303 <= start <= 311 { [(:flicker, 1)] } else { [] }
+  expect found(rows, strict()) == expected and findings(script(rows), 1, strict()).is_empty()
+}
+
+test "each limit turns off its own near misses at 0" {
+  rows = [(255, 293, "One."), (300, 350, "Two.")]
+  expect found(rows, Rules { cuts: [250, 300] }).is_empty()
+  expect found(rows, Rules { limits: Limits { near_cut: 12 }, cuts: [250, 300] })
+    == [(:after_cut, 1), (:before_cut, 1)]
+  expect found(rows, Rules { limits: Limits { shortest_pause: 12 }, cuts: [250, 300] })
+    == [(:flicker, 1)]
 }

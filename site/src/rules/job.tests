@@ -1,6 +1,6 @@
 import ../search/crowded { Row, build }
 import ../text/markup
-import ./fixtures { listing, one_second, script, two_seconds }
+import ./fixtures { listing, one_second, script, strict, two_seconds }
 
 fn job_of(rows: [(Int, Int, Str)], cuts: List<Frame> = []) -> Job {
   Job("Test", SubtitleFile { format: :subrip, subtitles: script(rows) }, Rules { cuts })
@@ -113,6 +113,16 @@ test "a waiver outlasts new cuts just if neither end hangs more briefly than it 
     ((was, inset)) => inset == 0 or inset >= 12 or 0 < was <= inset
   )
   expect waivers(job) == [if is_accepted { some("Agreed") } else { none }]
+}
+
+test "a waiver for a near miss covers it at any distance, but doesn't cover another" {
+  var job = job_of([(100, 150, one_second)])
+  job.set_rules(strict().limits, [95])
+  job.waive(0, "Agreed")
+  job.set_rules(strict().limits, [each(Frame(89), Frame(99))])
+  expect waivers(job) == [some("Agreed")]
+  job.set_rules(strict().limits, [95, 155])
+  expect waivers(job) == [none]
 }
 
 test "a waiver doesn't outlive the words that it was for" {
