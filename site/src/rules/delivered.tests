@@ -168,10 +168,17 @@ test "the delivered file has the pasted words in their places, and just the list
   steps: List<Step>,
   rate: Rate,
   is_webvtt: Bool,
+  near_cut: limits.Margin,
+  shortest_pause: limits.Margin,
 ) {
   if cues.is_empty() { return }
   (file, cuts) = pasted(cues, rate, is_webvtt)
-  var job = Job("Test", subtitle_file.read(file, rate), Rules { rate, cuts })
+  var job = Job("Test", subtitle_file.read(file, rate), Rules {
+    rate,
+    limits: Limits { near_cut, shortest_pause },
+    cuts,
+  })
+
   original = watch(file, rate)
   var ends = original.flat_map(it => words(it).map(_ => it.end))
   for step in steps.first_items(12) {

@@ -2,7 +2,10 @@
 // repairs can be as clever as it likes, since only this file is trusted. promises.stet proves what
 // follows for the whole episode.
 import ../text/subtitle { Subtitle, Word }
-import ./faults { Fault, excess_at, hangs_over, is_listed_as_waived, own_excess, spares_cut }
+import ./faults {
+  Fault, excess_at, flickers, hangs_over, is_just_after_cut, is_just_before_cut,
+  is_listed_as_waived, own_excess, spares_cut,
+}
 import ./limits { Rules }
 
 // What becomes of the subtitle under repair. A merge joins it to the one after it.
@@ -35,6 +38,7 @@ pub fn Repair.is_subject(self, index: Size) -> Bool {
 
 pub fn Repair.is_merged(self, index: Size) -> Bool { @shape == :merged and index == @at }
 pub fn Repair.is_first_half(self, index: Size) -> Bool { @shape == :split and index == @at }
+fn Repair.is_second_half(self, index: Size) -> Bool { @shape == :split and index == @at + 1 }
 
 // Whether it repairs the subtitle that's now at `index`, which may be either part of a merge.
 pub fn Repair.is_for(self, index: Size) -> Bool {
@@ -102,6 +106,8 @@ fn Repair.is_safe_at(self, index: Size, episode: [Subtitle], rules: Rules) -> Bo
   @clears_earlier(index, episode, rules)
     and @clears_later(index, episode, rules)
     and @respects_cuts(index, episode, rules)
+    and @starts_clear(index, episode, rules)
+    and @ends_clear(index, episode, rules)
     and @adds_no_fault(index, episode, rules)
     and @starts_with_speech(index, new, was, rules)
     and @ends_with_speech(index, episode, rules)
@@ -155,6 +161,31 @@ fn Repair.respects_cuts(self, index: Size, episode: [Subtitle], rules: Rules) ->
   })
 }
 
+// A start that's moved or made can't be just after a cut, or leave a flicker before it.
+fn Repair.starts_clear(self, index: Size, episode: [Subtitle], rules: Rules) -> Bool {
+  start = @subtitles[index - @from].span.start
+  if start == episode[@origin(index)].span.start and not @is_second_half(index) { return true }
+  if is_just_after_cut(start, rules) { return false }
+  if index == 0 { return true }
+  previous = if index == @from {
+    episode[index - 1].span
+  } else {
+    @subtitles[index - 1 - @from].span
+  }
+
+  not flickers(start - previous.end, rules)
+}
+
+// The same goes for an end. A merge's counts as made, since it has to be faultless.
+fn Repair.ends_clear(self, index: Size, episode: [Subtitle], rules: Rules) -> Bool {
+  end = @subtitles[index - @from].span.end
+  is_made = @is_first_half(index) or @is_merged(index)
+  if end == episode[@origin(index)].span.end and not is_made { return true }
+  if is_just_before_cut(end, rules) { return false }
+  next = @subtitles.get(index + 1 - @from) else episode.get(@old_end()) else return true
+  not flickers(next.span.start - end, rules)
+}
+
 // A merged subtitle holds a neighbor's words, so it has to be faultless.
 fn Repair.adds_no_fault(self, index: Size, episode: [Subtitle], rules: Rules) -> Bool {
   new = @subtitles[index - @from]
@@ -178,8 +209,7 @@ fn Repair.starts_with_speech(
   was: Subtitle,
   rules: Rules,
 ) -> Bool {
-  is_second_half = @shape == :split and index == @at + 1
-  (is_second_half or new.spoken.start == was.spoken.start)
+  (@is_second_half(index) or new.spoken.start == was.spoken.start)
     and new.span.overlaps(was.span)
     and drift(new) <= max(rules.limits.drift, drift(was))
 }

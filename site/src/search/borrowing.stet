@@ -1,6 +1,8 @@
 // Borrows time from a subtitle's neighbors. Each gives up the frames that it doesn't need, and if
 // that isn't enough it moves over, and borrows from the next in turn.
-import ../rules/faults { is_listed_as_waived, spares_cut }
+import ../rules/faults {
+  flickers, is_just_after_cut, is_just_before_cut, is_listed_as_waived, spares_cut,
+}
 import ../rules/limits { Rules }
 import ../text/subtitle { Subtitle }
 import ../time/frames { Frame, Span, last_frame }
@@ -35,13 +37,7 @@ data Lender { span: Span, keeps: Int, latest_start: Frame, latest_end: Frame }
 
 // The neighbors on one side, nearest first. Those on the earlier side are held with time running
 // backward, so that one search serves for both.
-pub type Lenders {
-  row: List<Lender>,
-  cuts: List<Frame>,
-  gap: Int,
-  clearance: Int,
-  is_backward: Bool,
-}
+pub type Lenders { row: List<Lender>, rules: Rules, is_backward: Bool }
 
 pub fn Lenders.after(episode: [Subtitle], index: Int, rules: Rules) -> Lenders {
   row = List.filled_by(min(episode.size - index - 1, most_lenders + 1), distance => {
@@ -55,14 +51,7 @@ pub fn Lenders.after(episode: [Subtitle], index: Int, rules: Rules) -> Lenders {
     }
   })
 
-  limits = rules.limits
-  Lenders {
-    row,
-    cuts: copy rules.cuts,
-    gap: limits.gap,
-    clearance: limits.cut_clearance,
-    is_backward: false,
-  }
+  Lenders { row, rules, is_backward: false }
 }
 
 pub fn Lenders.before(episode: [Subtitle], index: Int, rules: Rules) -> Lenders {
@@ -77,14 +66,7 @@ pub fn Lenders.before(episode: [Subtitle], index: Int, rules: Rules) -> Lenders 
     }
   })
 
-  limits = rules.limits
-  Lenders {
-    row,
-    cuts: rules.cuts.map(mirrored),
-    gap: limits.gap,
-    clearance: limits.cut_clearance,
-    is_backward: true,
-  }
+  Lenders { row, rules, is_backward: true }
 }
 
 // A waived subtitle stays just where it is.
@@ -103,19 +85,32 @@ fn mirrored_span(span: Span) -> Span {
   Span { start: mirrored(span.end), end: mirrored(span.start) }
 }
 
-// The neighbors' new times, nearest first, if they can leave a full gap beyond `edge`.
-pub fn Lenders.make_room(self, edge: Frame) -> List<Span>? {
-  if not @is_backward { return @push_from(edge) }
-  (try @push_from(mirrored(edge))).map(mirrored_span)
+// Turns a true time into one of the row's, or back again.
+fn Lenders.turned(self, frame: Frame) -> Frame {
+  if @is_backward { mirrored(frame) } else { frame }
 }
 
-fn Lenders.push_from(self, edge: Frame) -> List<Span>? {
-  var moves = List<Span>(), taken_until: Int = edge
-  for lender in @row {
-    if taken_until + @gap <= lender.span.start { break }
+fn Lenders.turned_span(self, span: Span) -> Span {
+  if @is_backward { mirrored_span(span) } else { span }
+}
+
+// Whether the blank frames between `edge` and the nearest neighbor would flicker.
+pub fn Lenders.flickers_at(self, edge: Frame) -> Bool { @flickers_before(0, @turned(edge)) }
+
+fn Lenders.flickers_before(self, distance: Int, end: Frame) -> Bool {
+  @row.get(distance) is some(lender) and flickers(lender.span.start - end, @rules)
+}
+
+// The neighbors' new times, nearest first, if they can leave a full gap beyond `edge`, and one that
+// doesn't flicker.
+pub fn Lenders.make_room(self, edge: Frame) -> List<Span>? {
+  var moves = List<Span>(), taken_until = @turned(edge)
+  for distance, lender in @row {
+    has_room = taken_until + @rules.limits.gap <= lender.span.start
+    if has_room and not @flickers_before(distance, taken_until) { break }
     if moves.size == most_lenders { return none }
-    moved = try @step_aside(lender, taken_until + @gap)
-    moves.push(moved)
+    moved = try @step_aside(distance, taken_until)
+    moves.push(@turned_span(moved))
     if moved.end == lender.span.end { break }
     taken_until = moved.end
   }
@@ -123,14 +118,50 @@ fn Lenders.push_from(self, edge: Frame) -> List<Span>? {
   moves
 }
 
-// The smallest move that has a neighbor start at `from` or later, and does it no harm.
-fn Lenders.step_aside(self, lender: Lender, from: Int) -> Span? {
+// The smallest move that gets a neighbor clear of `taken_until`, and does it no harm.
+fn Lenders.step_aside(self, distance: Int, taken_until: Frame) -> Span? {
+  lender = @row[distance]
+  from = max(taken_until + @rules.limits.gap, lender.span.start)
   for start in from..=min(lender.latest_start, lender.span.end - 1) {
-    end = max(lender.span.end, start + lender.keeps)
-    if end > lender.latest_end { return none }
-    moved = Span { start, end }
-    if @cuts.all(cut => spares_cut(moved, lender.span, cut, @clearance)) { return moved }
+    if flickers(start - taken_until, @rules) or @start_misses_cut(start) { continue }
+    moved = Span { start, end: try @first_end(distance, start + lender.keeps) }
+    if @spares(lender, moved) { return moved }
   }
 
   none
+}
+
+// A neighbor's end stays if it can. Otherwise it goes on from `least` until it lands clear.
+fn Lenders.first_end(self, distance: Int, least: Int) -> Frame? {
+  lender = @row[distance]
+  if least <= lender.span.end { return lender.span.end }
+  for end in least..=lender.latest_end {
+    if not @end_misses_cut(end) and not @flickers_before(distance + 1, end) { return end }
+  }
+
+  none
+}
+
+// With time running backward, a start in the row is really an end.
+fn Lenders.start_misses_cut(self, start: Frame) -> Bool {
+  if @is_backward {
+    is_just_before_cut(mirrored(start), @rules)
+  } else {
+    is_just_after_cut(start, @rules)
+  }
+}
+
+fn Lenders.end_misses_cut(self, end: Frame) -> Bool {
+  if @is_backward {
+    is_just_after_cut(mirrored(end), @rules)
+  } else {
+    is_just_before_cut(end, @rules)
+  }
+}
+
+// Whether new times leave a neighbor no worse off at any cut, and don't keep it up too long.
+fn Lenders.spares(self, lender: Lender, moved: Span) -> Bool {
+  (new, was) = (@turned_span(moved), @turned_span(lender.span))
+  new.duration() <= max(was.duration(), @rules.longest_frames())
+    and @rules.cuts.all(cut => spares_cut(new, was, cut, @rules.limits.cut_clearance))
 }

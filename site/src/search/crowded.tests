@@ -1,6 +1,6 @@
 // Builds episodes that are crowded and full of faults, out of generated rows.
 import ../rules/faults { Waiver, findings }
-import ../rules/fixtures { script }
+import ../rules/fixtures { script, strict }
 import ../rules/limits { Rules }
 import ../text/subtitle { Position, Subtitle }
 import ../time/frames { Frame }
@@ -22,7 +22,8 @@ pub type Pause = Int where -8 <= it <= 30
 pub type Length = Int where 10 <= it <= 200
 pub data Row { pause: Pause, length: Length, text: u8, cut_after: u8?, place: u8 }
 
-pub fn build(rows: [Row]) -> (List<Subtitle>, Rules) {
+// Near misses are only faults if it's strict.
+pub fn build(rows: [Row], is_strict: Bool = false) -> (List<Subtitle>, Rules) {
   var timed = List<(Int, Int, Str)>(), cuts = List<Frame>(), time = 10
   for row in rows.first_items(8) {
     start = time + row.pause
@@ -33,12 +34,13 @@ pub fn build(rows: [Row]) -> (List<Subtitle>, Rules) {
 
   var episode = script(timed)
   for index, edit it in episode { it.position = position(rows[index].place) }
-  (episode, Rules { cuts: Set.of(cuts).keys().sorted() })
+  cuts = Set.of(cuts).keys().sorted()
+  (episode, if is_strict { strict(cuts: cuts) } else { Rules { cuts } })
 }
 
 // The same, with the faults of the chosen subtitles waived.
-pub fn build_with_waivers(rows: [Row], chosen: [u8]) -> (List<Subtitle>, Rules) {
-  (built, rules) = build(rows)
+pub fn build_with_waivers(rows: [Row], chosen: [u8], is_strict: Bool) -> (List<Subtitle>, Rules) {
+  (built, rules) = build(rows, is_strict: is_strict)
   var episode = copy built
   for index, edit it in episode {
     if chosen.first_items(3).any(pick => pick % built.size == index) {

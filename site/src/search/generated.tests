@@ -11,8 +11,11 @@ import ../time/frames { Frame, Rate, Span }
 import ./crowded { Row, build, texts }
 import ./offers { offers }
 
-test "an offer leaves just the faults that it says, and always helps" (rows: List<Row>) {
-  (episode, rules) = build(rows)
+test "an offer leaves just the faults that it says, and always helps" (
+  rows: List<Row>,
+  is_strict: Bool,
+) {
+  (episode, rules) = build(rows, is_strict: is_strict)
   for index in 0..episode.size {
     had = findings(episode, index, rules).size
     for offer in offers(episode, index, rules) {
@@ -27,8 +30,9 @@ test "an offer leaves just the faults that it says, and always helps" (rows: Lis
 
 test "if free time alone can clear a subtitle's faults, a full repair is offered" (
   rows: List<Row>,
+  is_strict: Bool,
 ) {
-  (episode, rules) = build(rows)
+  (episode, rules) = build(rows, is_strict: is_strict)
   for index, it in episode {
     if findings(episode, index, rules).is_empty() { continue }
     if not can_use_free_time(episode, index, rules) { continue }
@@ -44,6 +48,12 @@ fn can_use_free_time(episode: [Subtitle], index: Int, rules: Rules) -> Bool {
   for start in max(was.start - 12, min(free_from, was.start))..=min(was.start + 12, was.end - 1) {
     for end in max(was.end - 12, max(start, was.start) + 1)..=was.end + 37 {
       if rules.cuts.any(cut => start < cut < end and not was.crosses(cut)) { continue }
+      if start != was.start
+          and index > 0
+          and 2 < start - episode[index - 1].span.end < rules.limits.shortest_pause {
+        continue
+      }
+
       trial[index].span = Span { start, end }
       if findings(trial, index, rules).is_empty() { return true }
     }
@@ -54,9 +64,10 @@ fn can_use_free_time(episode: [Subtitle], index: Int, rules: Rules) -> Bool {
 
 test "after any run of repairs, the file has the same words and the same times" (
   rows: List<Row>,
+  is_strict: Bool,
   picks: List<(u8, u8)>,
 ) {
-  (original, rules) = build(rows)
+  (original, rules) = build(rows, is_strict: is_strict)
   if original.is_empty() { return }
   var episode = copy original
   for (index, choice) in picks.first_items(10) {

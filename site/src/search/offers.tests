@@ -200,8 +200,12 @@ test "subtitles at the top of the screen are split and merged there" {
 }
 
 // The check would hide a slip in the search, and the editor would just be offered less.
-test "the check passes what the search proposes" (rows: List<Row>, waived: List<u8>) {
-  (episode, rules) = build_with_waivers(rows, waived)
+test "the check passes what the search proposes" (
+  rows: List<Row>,
+  waived: List<u8>,
+  is_strict: Bool,
+) {
+  (episode, rules) = build_with_waivers(rows, waived, is_strict)
   for index in 0..episode.size {
     present = findings(episode, index, rules).map(it => it.fault)
     if present.is_empty() or episode[index].waiver is not none { continue }

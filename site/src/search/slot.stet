@@ -1,6 +1,6 @@
 // The place in the episode that a repair has to fill: every start and end that it could use, and
 // what each would cost the neighbors.
-import ../rules/faults { Fault, hangs_over }
+import ../rules/faults { Fault, hangs_over, is_just_after_cut, is_just_before_cut }
 import ../rules/limits { Rules }
 import ../rules/repair { Repair, Shape, must_end_by }
 import ../text/subtitle { Subtitle }
@@ -59,10 +59,11 @@ fn with_cuts_near(nearby: [Subtitle], rules: Rules) -> Rules {
   rooms = nearby.map(it => leeway(it, rules))
   from = rooms.map(it => it.earliest_start).min() else 0
   to = rooms.map(it => it.latest_end).max() else 0
+  near = rules.limits.near_cut
   Rules {
     rate: rules.rate,
     limits: rules.limits,
-    cuts: rules.cuts.filter(cut => from <= cut <= to),
+    cuts: rules.cuts.filter(cut => from - near <= cut <= to + near),
   }
 }
 
@@ -72,7 +73,13 @@ fn Slot.find_starts(self) -> List<Edge> {
   now = @subject.span.start
   var edges = List<Edge>()
   for frame in room.earliest_start..=room.latest_start {
-    moves: List<Span> = if frame >= now { [] } else { lenders.make_room(frame) else continue }
+    if is_just_after_cut(frame, @rules) and not (frame == now and @allowed.has(:after_cut)) {
+      continue
+    }
+
+    // The gap before it is the earlier subtitle's business, so long as this leaves that no worse.
+    is_excused = frame == now or frame > now and not lenders.flickers_at(frame)
+    moves: List<Span> = if is_excused { [] } else { lenders.make_room(frame) else continue }
     cost = 2 * (frame - now).abs() + @cost_of_loan(moves, @first - 1, -1)
     edges.push(Edge { frame, moves, cost })
   }
@@ -85,7 +92,16 @@ fn Slot.find_ends(self) -> List<Edge> {
   now = @subject.span.end
   var edges = List<Edge>()
   for frame in @end_frames() {
-    is_excused = frame <= now and @allowed.has(:crowding)
+    if is_just_before_cut(frame, @rules) and not (frame == now and @allowed.has(:before_cut)) {
+      continue
+    }
+
+    is_excused = if lenders.flickers_at(frame) {
+      frame == now and @allowed.has(:flicker)
+    } else {
+      frame <= now and @allowed.has(:crowding)
+    }
+
     moves: List<Span> = if is_excused { [] } else { lenders.make_room(frame) else continue }
     own_cost = if frame >= now { frame - now } else { 2 * (now - frame) }
     edges.push(Edge { frame, moves, cost: own_cost + @cost_of_loan(moves, @last + 1, 1) })

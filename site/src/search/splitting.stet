@@ -1,6 +1,6 @@
 // Finds the best places to split a subtitle in two. The time at which the second half is spoken is
 // estimated from its share of the characters.
-import ../rules/faults { Fault }
+import ../rules/faults { Fault, is_just_after_cut, is_just_before_cut }
 import ../text/layout
 import ../text/subtitle { Line, Subtitle, Word }
 import ../time/frames { Frame, Span }
@@ -100,6 +100,7 @@ fn best_timing(slot: Slot, early: Subtitle, late: Subtitle) -> Offer? {
     pause = middle - limits.gap
     start = cheapest(slot.starts, it => slot.suits(it.frame, pause, first_wants)) else continue
     end = cheapest(slot.ends, it => slot.suits(middle, it.frame, rest_wants)) else continue
+    if is_just_before_cut(pause, slot.rules) or is_just_after_cut(middle, slot.rules) { continue }
     spans = [Span { start: start.frame, end: pause }, Span { start: middle, end: end.frame }]
     cost = start.cost
       + end.cost
