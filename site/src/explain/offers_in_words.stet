@@ -18,6 +18,7 @@ pub fn title(offer: Offer, episode: [Subtitle], index: Size) -> Text {
     :shift | :refit => if it.span.start > was.span.start { "Shift later" } else { "Shift earlier" }
     :trim => "Trim"
     :delay_next => "Delay #{index + 2}"
+    :advance_next => "Bring #{index + 2} forward"
     :split => "Split after “{it.words().last()?.shown() else ""}”"
     :merge => "Merge with #{if repair.at == index { index + 2 } else { index }}"
   }
@@ -33,7 +34,7 @@ fn borrowing(offer: Offer) -> Text {
     if not repair.is_subject(index) { lenders.push("#{repair.origin(index) + 1}") }
   }
 
-  if lenders.is_empty() or offer.kind == :delay_next {
+  if lenders.is_empty() or offer.kind is :delay_next | :advance_next {
     ""
   } else {
     ", borrowing from {listed(lenders)}"

@@ -1,11 +1,16 @@
 import ../rules/faults { findings }
-import ../rules/fixtures { one_second, script, two_seconds }
+import ../rules/fixtures { one_second, script, strict, two_seconds }
 import ../search/crowded { Row, build }
 import ../time/frames { Frame }
 
 // Each offer's title, effects and cautions.
-fn told(rows: [(Int, Int, Str)], index: Size, cuts: List<Frame> = []) -> List<List<Text>> {
-  (episode, rules) = (script(rows), Rules { cuts })
+fn told(
+  rows: [(Int, Int, Str)],
+  index: Size,
+  cuts: List<Frame> = [],
+  is_strict: Bool = false,
+) -> List<List<Text>> {
+  (episode, rules) = (script(rows), if is_strict { strict(cuts: cuts) } else { Rules { cuts } })
   found = offers.offers(episode, index, rules)
   axis = scene.axis(episode, index, found, rules)
   found.map(offer => {
@@ -22,6 +27,19 @@ test "a loan that's passed along tells of each neighbor" {
     "1 ends 4 frames later, 18.5 → 17.0 cps",
     "2 moves 4 frames later, 17.0 cps",
     "3 starts 4 frames later, 8.5 → 9.3 cps",
+  ]
+}
+
+test "a neighbor that's drawn along is told of as a lender is" {
+  expect told([(250, 305, "One."), (307, 350, "Two.")], 0, cuts: [300], is_strict: true)[0] == [
+    "Trim, borrowing from #2",
+    "1 ends 7 frames earlier, 1.9 → 2.1 cps",
+    "2 starts 7 frames earlier, 2.4 → 2.0 cps",
+  ]
+  expect told([(250, 298, "One."), (307, 350, "Two.")], 0, cuts: [300], is_strict: true)[0] == [
+    "Bring #2 forward",
+    "1 keeps its times, 2.1 cps",
+    "2 starts 7 frames earlier, 2.4 → 2.0 cps",
   ]
 }
 
@@ -54,8 +72,12 @@ test "a repair that leaves an overlap calls it that" {
   expect told(rows, 0)[0][2] == "Stays in the queue: overlap."
 }
 
-test "an offer names what it leaves just as the queue then will" (rows: List<Row>, inset: u8) {
-  (built, rules) = build(rows)
+test "an offer names what it leaves just as the queue then will" (
+  rows: List<Row>,
+  inset: u8,
+  is_strict: Bool,
+) {
+  (built, rules) = build(rows, is_strict: is_strict)
   var episode = built
 
   // The second subtitle may start so early that no repair can clear it.

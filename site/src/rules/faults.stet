@@ -78,6 +78,10 @@ pub fn findings(subtitles: [Subtitle], index: Int, rules: Rules) -> List<Finding
     .filter(finding => finding.excess > 0)
 }
 
+pub fn has_near_miss(subtitles: [Subtitle], index: Int, rules: Rules) -> Bool {
+  near_misses.any(fault => excess_at(subtitles, index, fault, rules) > 0)
+}
+
 pub fn excess_at(subtitles: [Subtitle], index: Int, fault: Fault, rules: Rules) -> Int {
   claim if fault is not :crowding | :flicker {
     result == own_excess(subtitles[index], fault, rules)

@@ -1,5 +1,6 @@
 // Borrows time from a subtitle's neighbors. Each gives up the frames that it doesn't need, and if
-// that isn't enough it moves over, and borrows from the next in turn.
+// that isn't enough it moves over, and borrows from the next in turn. The nearest may also be
+// drawn along, so that no flicker opens.
 import ../rules/faults {
   flickers, is_just_after_cut, is_just_before_cut, is_listed_as_waived, spares_cut,
 }
@@ -33,7 +34,13 @@ pub fn frames_needed(it: Subtitle, rules: Rules) -> Int {
 }
 
 // `keeps` is the frames that it can't do without.
-data Lender { span: Span, keeps: Int, latest_start: Frame, latest_end: Frame }
+data Lender {
+  span: Span,
+  keeps: Int,
+  earliest_start: Frame,
+  latest_start: Frame,
+  latest_end: Frame,
+}
 
 // The neighbors on one side, nearest first. Those on the earlier side are held with time running
 // backward, so that one search serves for both.
@@ -46,6 +53,7 @@ pub fn Lenders.after(episode: [Subtitle], index: Int, rules: Rules) -> Lenders {
     Lender {
       span: it.span,
       keeps: keeps(it, rules),
+      earliest_start: room.earliest_start,
       latest_start: room.latest_start,
       latest_end: room.latest_end,
     }
@@ -61,6 +69,7 @@ pub fn Lenders.before(episode: [Subtitle], index: Int, rules: Rules) -> Lenders 
     Lender {
       span: mirrored_span(it.span),
       keeps: keeps(it, rules),
+      earliest_start: mirrored(room.latest_end),
       latest_start: mirrored(room.earliest_end),
       latest_end: mirrored(room.earliest_start),
     }
@@ -99,6 +108,23 @@ pub fn Lenders.flickers_at(self, edge: Frame) -> Bool { @flickers_before(0, @tur
 
 fn Lenders.flickers_before(self, distance: Int, end: Frame) -> Bool {
   @row.get(distance) is some(lender) and flickers(lender.span.start - end, @rules)
+}
+
+// Each way in which the neighbors could move to suit `edge`. A flicker can be closed or opened.
+pub fn Lenders.ways_to_suit(self, edge: Frame) -> List<List<Span>> {
+  var ways = List<List<Span>>()
+  if @draw_along(edge) is some(drawn) { ways.push([drawn]) }
+  if @make_room(edge) is some(moves) { ways.push(moves) }
+  ways
+}
+
+// The nearest neighbor's new times, if it can close a flicker by coming to a gap from `edge`.
+fn Lenders.draw_along(self, edge: Frame) -> Span? {
+  if not @flickers_at(edge) { return none }
+  (lender, start) = (@row[0], @turned(edge) + @rules.limits.gap)
+  if start < lender.earliest_start or @start_misses_cut(start) { return none }
+  drawn = Span { start, end: lender.span.end }
+  if @spares(lender, drawn) { @turned_span(drawn) } else { none }
 }
 
 // The neighbors' new times, nearest first, if they can leave a full gap beyond `edge`, and one that

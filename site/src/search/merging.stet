@@ -1,6 +1,6 @@
 // Finds the merges of a subtitle with the one before or after it. The two then share their time,
 // and the gap between them too.
-import ../rules/faults { is_listed_as_waived }
+import ../rules/faults { has_near_miss, is_listed_as_waived }
 import ../rules/limits { Rules }
 import ../rules/repair { can_merge }
 import ../text/joins
@@ -8,6 +8,7 @@ import ../text/layout
 import ../text/subtitle { Subtitle }
 import ../time/frames { Span }
 import ./offers { Offer, dash_style }
+import ./ranking
 import ./retiming
 import ./slot { Slot }
 
@@ -15,7 +16,11 @@ import ./slot { Slot }
 const base_cost = 45
 
 pub fn propose(episode: [Subtitle], index: Size, rules: Rules) -> List<Offer> {
-  [index - 1, index].filter_map(first => merge(episode, first, rules))
+  // It's a roundabout way to deal with a near miss, so it ranks no better than backing away.
+  least = if has_near_miss(episode, index, rules) { ranking.backing_away } else { 0 }
+  [index - 1, index]
+    .filter_map(first => merge(episode, first, rules))
+    .map(it => Offer { ..it, rank: max(it.rank, least) })
 }
 
 // The same merge with its speakers read the other way, if it guessed them and the other way fits.
@@ -42,10 +47,15 @@ fn merge(episode: [Subtitle], first: Int, rules: Rules) -> Offer? {
   both = try joined(try episode.get(first), try episode.get(first + 1), rules, dash_style(episode))
   if [first, first + 1].any(it => is_listed_as_waived(episode, it, rules)) { return none }
   slot = Slot(episode, first, both, :merged, [], rules)
-  (start, end) = try retiming.cheapest_edges(slot)
+  (start, end) = try retiming.best_edges(slot)
   filling = [slot.subject.retimed(Span { start: start.frame, end: end.frame })]
   cost = base_cost + start.cost + end.cost
-  Offer { kind: :merge, cost, repair: slot.repair(start, filling, end) }
+  Offer {
+    kind: :merge,
+    rank: start.rank + end.rank,
+    cost,
+    repair: slot.repair(start, filling, end),
+  }
 }
 
 fn joined(early: Subtitle, late: Subtitle, rules: Rules, dash: Str) -> Subtitle? {

@@ -18,17 +18,21 @@ const most_offers = 5
 const most_extra_cost = 40
 
 // A refit moves both ends the same way, but by different amounts.
-pub type Kind = rebreak | extend | shift | refit | trim | delay_next | split | merge
+pub type Kind = rebreak | extend | shift | refit | trim | delay_next | advance_next | split | merge
 
 // `leaves` is the faults that the subtitle would still have. A merge is switched if it reads the
 // speakers the other way from the page's guess.
 pub data Offer {
   kind: Kind,
   repair: Repair,
+  rank: Int,
   cost: Int,
   leaves: List<Fault> = [],
   is_switched: Bool = false,
 }
+
+// The best offer has the least of this. Its rank is that of its two edges together.
+pub fn Offer.order(self) -> (Int, Int) { (@rank, @cost) }
 
 // Whether it's fit to apply unseen.
 pub fn Offer.is_easy(self, rules: Rules) -> Bool {
@@ -54,7 +58,7 @@ pub fn Offer.guess(self, episode: [Subtitle]) -> Join? {
   if joins.is_guess(early, late) { joins.between(early, late) } else { none }
 }
 
-// The workable repairs for the subtitle at `index`, gentlest first.
+// The workable repairs for the subtitle at `index`, best first.
 pub fn offers(episode: [Subtitle], index: Size, rules: Rules) -> List<Offer> {
   claim every offer in result {
     offer.repair.is_safe(episode, rules) and offer.repair.is_for(index)
@@ -82,7 +86,7 @@ fn fullest_proposals(episode: [Subtitle], index: Size, rules: Rules) -> List<Off
     found.retain(it => it.repair.is_safe(episode, rules))
     best = found.map(it => it.cost).min() else continue
     found.retain(it => it.kind != :split or it.cost <= best + most_extra_cost)
-    return found.sorted_by(it => it.cost)
+    return found.sorted_by(it => it.order())
   }
 
   []

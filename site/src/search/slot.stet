@@ -6,10 +6,12 @@ import ../rules/repair { Repair, Shape, must_end_by }
 import ../text/subtitle { Subtitle }
 import ../time/frames { Frame, Span }
 import ./borrowing { Lenders, leeway, most_lenders }
+import ./ranking
 
 // A start or an end, with the neighbors' new times, nearest first. A cost is roughly the frames
-// that move, weighted by how much a viewer would notice.
-pub data Edge { frame: Frame, moves: List<Span>, cost: Int }
+// that move, weighted by how much a viewer would notice. A lower rank comes first, whatever it
+// costs.
+pub data Edge { frame: Frame, moves: List<Span>, cost: Int, rank: Int }
 
 // What a subtitle asks of its times.
 pub data Demand { least: Int, most: Int, may_hang: Bool }
@@ -79,9 +81,12 @@ fn Slot.find_starts(self) -> List<Edge> {
 
     // The gap before it is the earlier subtitle's business, so long as this leaves that no worse.
     is_excused = frame == now or frame > now and not lenders.flickers_at(frame)
-    moves: List<Span> = if is_excused { [] } else { lenders.make_room(frame) else continue }
-    cost = 2 * (frame - now).abs() + @cost_of_loan(moves, @first - 1, -1)
-    edges.push(Edge { frame, moves, cost })
+    ways: List<List<Span>> = if is_excused { [[]] } else { lenders.ways_to_suit(frame) }
+    for moves in take ways {
+      cost = 2 * (frame - now).abs() + @cost_of_loan(moves, @first - 1, -1)
+      rank = ranking.of_start(@subject, frame, @episode.get(@first - 1), moves.first(), @rules)
+      edges.push(Edge { frame, moves, cost, rank })
+    }
   }
 
   edges
@@ -102,9 +107,13 @@ fn Slot.find_ends(self) -> List<Edge> {
       frame <= now and @allowed.has(:crowding)
     }
 
-    moves: List<Span> = if is_excused { [] } else { lenders.make_room(frame) else continue }
+    ways: List<List<Span>> = if is_excused { [[]] } else { lenders.ways_to_suit(frame) }
     own_cost = if frame >= now { frame - now } else { 2 * (now - frame) }
-    edges.push(Edge { frame, moves, cost: own_cost + @cost_of_loan(moves, @last + 1, 1) })
+    for moves in take ways {
+      cost = own_cost + @cost_of_loan(moves, @last + 1, 1)
+      rank = ranking.of_end(@subject, frame, @episode.get(@last + 1), moves.first(), @rules)
+      edges.push(Edge { frame, moves, cost, rank })
+    }
   }
 
   edges

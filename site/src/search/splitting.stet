@@ -35,7 +35,7 @@ pub fn propose(slot: Slot) -> List<Offer> {
     found.push(Offer { ..offer, cost: offer.cost + base_cost + 6 * awkwardness + imbalance })
   }
 
-  found.sort_by(it => it.cost)
+  found.sort_by(it => it.order())
   found.first_items(most_splits).list()
 }
 
@@ -98,17 +98,18 @@ fn best_timing(slot: Slot, early: Subtitle, late: Subtitle) -> Offer? {
   var best: Offer? = none
   for middle in late.spoken.start - limits.drift..=late.spoken.start + limits.drift {
     pause = middle - limits.gap
-    start = cheapest(slot.starts, it => slot.suits(it.frame, pause, first_wants)) else continue
-    end = cheapest(slot.ends, it => slot.suits(middle, it.frame, rest_wants)) else continue
+    start = best_edge(slot.starts, it => slot.suits(it.frame, pause, first_wants)) else continue
+    end = best_edge(slot.ends, it => slot.suits(middle, it.frame, rest_wants)) else continue
     if is_just_before_cut(pause, slot.rules) or is_just_after_cut(middle, slot.rules) { continue }
     spans = [Span { start: start.frame, end: pause }, Span { start: middle, end: end.frame }]
     cost = start.cost
       + end.cost
       + (middle - late.spoken.start).abs()
       + cost_of_cuts(spans, slot.rules.cuts)
-    if best is some(it) and it.cost <= cost { continue }
+    rank = start.rank + end.rank
+    if best is some(it) and it.order() <= (rank, cost) { continue }
     filling = [early.retimed(spans[0]), late.retimed(spans[1])]
-    best = Offer { kind: :split, cost, repair: slot.repair(start, filling, end) }
+    best = Offer { kind: :split, rank, cost, repair: slot.repair(start, filling, end) }
   }
 
   best
@@ -119,7 +120,7 @@ fn cost_of_cuts(spans: [Span], cuts: [Frame]) -> Int {
   cost_of_crossing * crossings + (if cuts.has(spans[1].start) { 0 } else { cost_of_missing_cut })
 }
 
-fn cheapest(edges: [Edge], is_usable: fn(Edge) -> Bool) -> read Edge? {
-  edge = try edges.min_by(it => (not is_usable(it), it.cost))
+fn best_edge(edges: [Edge], is_usable: fn(Edge) -> Bool) -> read Edge? {
+  edge = try edges.min_by(it => (not is_usable(it), it.rank, it.cost))
   if is_usable(edge) { edge } else { none }
 }
