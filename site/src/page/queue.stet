@@ -2,20 +2,26 @@
 import icons { Icon }
 import widgets/toasts
 import ../explain/faults_in_words { headline }
+import ../rules/faults { near_misses }
 import ../rules/job { Issue, Job }
 import ../time/timecode
 import ./desk
 import ./overview { Overview }
 
 fn fix_easy_ones() {
+  has_near_misses =
+    desk.open_issues.any(issue => issue.findings.any(it => near_misses.has(it.fault)))
   count = desk.apply_easy_repairs()
   if count == 0 {
     toasts.show("There are no easy ones. The rest need your decision.")
   } else {
-    toasts.show(
-      "Repaired {count.with_noun("subtitle", "subtitles")} without moving a neighbor.",
-      kind: :success,
-    )
+    how = if has_near_misses {
+      ", moving at most a neighbor's nearer start or end"
+    } else {
+      " without moving a neighbor"
+    }
+
+    toasts.show("Repaired {count.with_noun("subtitle", "subtitles")}{how}.", kind: :success)
   }
 }
 
@@ -32,7 +38,7 @@ pub view Queue(job: Job) {
       <h2>"To review " <span class="badge">"{desk.open_issues.size}"</span></h2>
       <button
         class="small"
-        data-tip="Applies each repair that clears a subtitle without moving another"
+        data-tip="Applies each repair that clears a subtitle by itself. Near a cut or a flicker, it may also move a neighbor's nearer start or end"
         disabled={desk.open_issues.is_empty()}
         on.click={fix_easy_ones()}
       >

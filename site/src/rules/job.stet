@@ -1,7 +1,7 @@
 // An episode under review, and all that the editor can do to it. No other file can change one, and
 // only `reword` here changes any word.
 import json { Json }
-import ../search/offers { Offer, offers }
+import ../search/easy
 import ../text/joins
 import ../text/subtitle { Line, Subtitle }
 import ../text/subtitle_file { Format, SubtitleFile }
@@ -50,8 +50,8 @@ pub fn Job.apply(edit self, repair: Repair) -> Bool {
   true
 }
 
-// Applies each repair that clears a subtitle's faults without touching a neighbor, and returns how
-// many there were.
+// Applies easy repairs until none is left, and returns how many there were. That has an end, since
+// each one clears a subtitle, which no later one can give a fault.
 pub fn Job.apply_easy_repairs(edit self) -> Int {
   claim @rules == old @rules and dialogue(@subtitles) == dialogue(old @subtitles)
   claim @subtitles.size == old @subtitles.size
@@ -63,9 +63,15 @@ pub fn Job.apply_easy_repairs(edit self) -> Int {
     @subtitles[index] == was or is_easily_cleared(old @subtitles, @subtitles, index, @rules)
   }
 
-  var applied = 0
-  for index in 0..@subtitles.size {
-    if @apply_easy_repair(index) { applied += 1 }
+  var applied = 0, index = 0, passed = 0
+  while passed < @subtitles.size {
+    if @apply_easy_repair(index) {
+      // That may have made room for either of the two before it. Going back at once saves a round
+      // of the whole episode for each link in a chain.
+      (applied, index, passed) = (applied + 1, max(index - 2, 0), 0)
+    } else {
+      (index, passed) = (if index + 1 < @subtitles.size { index + 1 } else { 0 }, passed + 1)
+    }
   }
 
   applied
@@ -83,10 +89,9 @@ fn Job.apply_easy_repair(edit self, index: Size) -> Bool {
   issue = @issue_at(index) else return false
   if issue.waiver is not none { return false }
   prove excess_at(@subtitles, index, issue.findings[0].fault, @rules) > 0
-  found = offers(@subtitles, index, @rules)
-  easy = found.first_where(it => it.is_easy(@rules)) else return false
-  if not @apply(easy.repair) { return false }
-  proof promises.clears_gently(easy.repair, old @subtitles, @subtitles, @rules)
+  offer = easy.repair_for(@subtitles, index, @rules) else return false
+  if not @apply(offer.repair) { return false }
+  proof promises.clears_gently(offer.repair, old @subtitles, @subtitles, @rules)
   true
 }
 

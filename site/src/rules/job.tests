@@ -1,4 +1,5 @@
-import ../search/crowded { Row, build }
+import ../search/crowded { Row, build, build_with_waivers }
+import ../search/offers { offers }
 import ../text/markup
 import ./fixtures { listing, one_second, script, strict, two_seconds }
 
@@ -41,16 +42,73 @@ test "the easy repairs are counted, and none is passed over" (rows: List<Row>) {
   count = job.apply_easy_repairs()
   var changed = 0
   for index, it in job.subtitles {
-    if it != episode[index] {
-      changed += 1
-    } else {
-      // Each one's turn comes after those before it have been repaired.
-      at_its_turn = job.subtitles[..index].list() + episode[index..].list()
-      expect not offers(at_its_turn, index, rules).any(offer => offer.is_easy(rules))
-    }
+    if it != episode[index] { changed += 1 }
+    expect not offers(job.subtitles, index, rules)
+      .any(offer => easy.is_easy(offer, job.subtitles, rules))
   }
 
   expect count == changed and job.repair_count == changed
+}
+
+test "one press leaves nothing for a second, and moves no waived subtitle" (
+  rows: List<Row>,
+  waived: List<u8>,
+) {
+  (episode, rules) = build_with_waivers(rows, waived, true)
+  var job = Job("Test", SubtitleFile { format: :subrip, subtitles: episode }, rules)
+  listed = job.issues().filter(it => it.waiver is not none)
+  _ = job.apply_easy_repairs()
+  for it in listed { expect job.subtitles[it.index] == episode[it.index] }
+  for index in 0..episode.size {
+    expect not offers(job.subtitles, index, rules)
+      .any(offer => easy.is_easy(offer, job.subtitles, rules))
+  }
+
+  expect job.apply_easy_repairs() == 0
+}
+
+test "an easy repair that makes room for an earlier one is followed by that, in the same press" {
+  // The first has no free time until the second has moved off its cut.
+  var job = job_of([(100, 146, two_seconds), (148, 200, "Next.")], cuts: [100, 152])
+  expect job.apply_easy_repairs() == 2
+  expect times(job) == [(100, 150), (152, 200)]
+}
+
+fn strict_job(rows: [(Int, Int, Str)], cuts: List<Frame>) -> Job {
+  Job("Test", SubtitleFile { format: :subrip, subtitles: script(rows) }, strict(cuts: cuts))
+}
+
+fn times(job: Job) -> List<(Int, Int)> {
+  job.subtitles.map(it => (Int(it.span.start), Int(it.span.end)))
+}
+
+test "an easy repair of a near miss may move the nearer edge of each neighbor" {
+  var job = strict_job([(50, 100, "One."), (102, 198, "Two."), (207, 250, "Three.")], [100, 200])
+  expect job.apply_easy_repairs() == 1
+  expect times(job) == [(50, 98), (100, 198), (200, 250)] and job.issues().is_empty()
+}
+
+test "an easy repair doesn't move a neighbor's far edge, but backs away" {
+  var job = strict_job([(75, 100, one_second), (102, 200, "Two.")], [100])
+  expect offers(job.subtitles, 1, job.rules)[0].repair.subtitles[0].span.start == 73
+  expect job.apply_easy_repairs() == 1 and times(job) == [(75, 100), (112, 200)]
+}
+
+test "an easy repair of any other fault still moves no neighbor" {
+  var job = strict_job([(100, 144, two_seconds), (146, 250, "Next.")], [100])
+  expect job.apply_easy_repairs() == 0
+}
+
+test "a waived subtitle stays put, even once the same press has cured its gap" {
+  // The first can't back away, as it needs all of its time. It could only be cleared by drawing
+  // the second along, once the third has moved onto its cut.
+  var job =
+    strict_job([(73, 98, one_second), (107, 198, "Two."), (205, 250, "Three.")], [73, 100, 200])
+  job.set_rules(Limits { ..strict().limits, near_cut: 6 }, copy job.rules.cuts)
+  job.waive(1, "Agreed")
+  expect job.apply_easy_repairs() == 1 and times(job) == [(73, 98), (107, 198), (200, 250)]
+  expect job.apply_easy_repairs() == 0
+  expect offers(job.subtitles, 0, job.rules)[0].kind == :advance_next
 }
 
 test "an extension doesn't open the way to a merge across a long silence" {

@@ -34,12 +34,6 @@ pub data Offer {
 // The best offer has the least of this. Its rank is that of its two edges together.
 pub fn Offer.order(self) -> (Int, Int) { (@rank, @cost) }
 
-// Whether it's fit to apply unseen.
-pub fn Offer.is_easy(self, rules: Rules) -> Bool {
-  moves_only_itself = @repair.shape == :whole and @repair.subtitles.size == 1
-  moves_only_itself and @leaves.is_empty() and not @cuts_speech_short(rules)
-}
-
 // Whether it puts the words on different lines.
 pub fn Offer.rearranges(self, episode: [Subtitle]) -> Bool {
   @repair.subject().lines != episode[@repair.at].lines
@@ -113,7 +107,7 @@ fn propose(episode: [Subtitle], index: Size, allowed: [Fault], rules: Rules) -> 
 }
 
 // The subtitle with its lines broken afresh if they have to be, or none if the words won't fit.
-fn with_lines_mended(it: Subtitle, allowed: [Fault], rules: Rules, dash: Str) -> Subtitle? {
+pub fn with_lines_mended(it: Subtitle, allowed: [Fault], rules: Rules, dash: Str) -> Subtitle? {
   needs_mending = [Fault.long_line, Fault.many_lines].any(
     fault => faults.own_excess(it, fault, rules) > 0 and not allowed.has(fault)
   )
