@@ -18,16 +18,24 @@ test "the sample's faults are queued in order" {
   tab = open_sample()
   expect queue(tab) == [
     "#3 · 00:00:08:14 Too fast",
-    "#5 · 00:00:13:05 Long line",
+    "#4 · 00:00:10:06 Ends just before a cut",
+    "#5 · 00:00:13:05 Long line · Starts just after a cut",
     "#7 · 00:00:19:21 Hangs over a cut",
     "#8 · 00:00:23:00 Too brief",
+    "#11 · 00:00:32:00 Starts just after a cut",
     "#12 · 00:00:34:18 Overlap",
-    "#14 · 00:00:40:00 Long line",
+    "#13 · 00:00:37:03 Flickers",
+    "#14 · 00:00:40:00 Long line · Ends just before a cut",
+    "#15 · 00:00:47:15 Starts just after a cut",
     "#16 · 00:00:51:00 Too fast",
+    "#19 · 00:01:02:00 Ends just before a cut · Flickers",
     "#20 · 00:01:05:00 Too fast",
-    "#23 · 00:01:11:15 Too many lines",
-    "#27 · 00:01:25:00 Too fast",
+    "#23 · 00:01:11:15 Too many lines · Starts just after a cut",
+    "#24 · 00:01:16:00 Ends just before a cut",
+    "#25 · 00:01:19:00 Starts just after a cut · Flickers",
+    "#27 · 00:01:25:00 Too fast · Ends just before a cut",
     "#28 · 00:01:30:00 Stays too long",
+    "#29 · 00:01:39:05 Starts just after a cut",
   ]
   expect tab.is_visible("29 subtitles · 17 cuts · 25 fps")
 }
@@ -108,7 +116,7 @@ test "an episode outlasts a reload, and is only closed after asking" {
   tab.reload()
   tab.click("New episode")
   tab.click("Cancel")
-  expect queue(tab).size == 11
+  expect queue(tab).size == 19
   tab.click("New episode")
   tab.click("Close it")
   tab.reload()
@@ -134,7 +142,7 @@ test "a damaged save is owned up to, and doesn't stop a new start" {
   tab.reload()
   expect tab.has_text(css(".alert"), "can't be read")
   tab.click("Try a sample episode")
-  expect queue(tab).size == 11
+  expect queue(tab).size == 19
 }
 
 test "a new episode starts at the top of its queue, with nothing to undo" {

@@ -78,6 +78,8 @@ test "the downloads have the repairs, the waivers and what nobody reviewed" {
     On screen: 20 frames to 7 seconds
     Gap: 2 frames
     Across a cut: 12 frames on each side (4 cuts given)
+    Near a cut: 12 frames
+    Shortest pause: 12 frames
 
     2 exceptions in 4 subtitles.
 

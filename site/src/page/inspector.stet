@@ -140,7 +140,10 @@ view Diagnosis(job: Job, issue: Issue, axis: Span) {
     </h2>
     <ul class="findings">
       for finding in issue.findings key finding.fault {
-        <li><strong>"{headline(finding, job.rules)}. "</strong>{detail(finding, job.subtitles, issue.index, job.rules)}</li>
+        <li>
+          <strong>"{headline(finding, job.rules)}. "</strong>
+          {detail(finding, job.subtitles, issue.index, job.rules)}
+        </li>
       }
     </ul>
     <Choices issue={issue}>

@@ -6,8 +6,8 @@ with test_tabs
 test "the queue can be worked from the keyboard" {
   tab = open_sample()
   tab.press("k")
-  expect selected(tab) == "Subtitle 28"
-  for key in ["j", "j"] { tab.press(key) }
+  expect selected(tab) == "Subtitle 29"
+  for key in ["j", "j", "j"] { tab.press(key) }
   expect selected(tab) == "Subtitle 5"
   tab.press("2")
   expect tab.is_visible("30 subtitles · 17 cuts · 25 fps") and selected(tab) == "Subtitle 8"
@@ -16,6 +16,7 @@ test "the queue can be worked from the keyboard" {
   tab.press("p")
   wait(100ms)
   expect tab.count(css(".playhead")) == 1
+  tab.click("Subtitle 27")
   tab.press("?")
   expect tab.has_text(css("dialog"), "Apply repair 2")
     and not tab.has_text(css("dialog"), "Apply repair 3")
@@ -26,7 +27,7 @@ test "a key that's held down applies one repair" {
   tab.key_down("1")
   for _ in 0..3 { tab.key_repeat("1") }
   tab.key_up("1")
-  expect queue(tab).size == 10
+  expect queue(tab).size == 18
 }
 
 test "nothing is repaired from a dialog or from the delivery screen" {

@@ -18,7 +18,7 @@ test "each timeline plays in real time, with its own subtitles" {
   expect on_screen(tab) == ["Since the tide turned. Six hours."]
   expect tab.has_text(css("figcaption"), "Repair 1") and tab.count(css(".playhead")) == 1
 
-  wait(3s)
+  wait(7s)
   expect tab.is_visible("Play repair 1") and tab.count(css(".playhead")) == 0
 }
 

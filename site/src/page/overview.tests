@@ -9,12 +9,12 @@ test "each subtitle has a bar, whose height is its speed and whose color is its 
   tab.click("Song lyric")
   tab.click("Add to exceptions")
   expect ["sound", "open", "waived"].map(state => tab.count(css(".overview .{state}")))
-    == [18, 10, 1]
+    == [10, 18, 1]
 
   // The third subtitle runs at 20.7, and the limit of 17 is at 60.
   expect tab.attribute(css(".overview .waived"), "x") == "2.1"
   expect tab.attribute(css(".overview .waived"), "height") == "73"
-  expect tab.attribute(css(".overview .here"), "x") == "4"
+  expect tab.attribute(css(".overview .here"), "x") == "3"
 }
 
 test "a click goes to the nearest offender" {

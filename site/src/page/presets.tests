@@ -14,15 +14,15 @@ test "a subtitle that's too brief at 25 frames a second is too brief at 50" {
 }
 
 fn figures(tab: BrowserTab) -> List<Int> {
-  ["Gap", "Shortest", "Across a cut", "Repairs may move"].map(
+  ["Gap", "Shortest", "Across a cut", "Repairs may move", "Near a cut", "Shortest pause"].map(
     name => tab.value(name).to_int() else panic("{name} isn't a number")
   )
 }
 
 table Typical | label: Str   | milliseconds: List<Int> {
-  broadcast   | "Broadcast"  | [80, 800, 480, 480]
-  streaming   | "Streaming"  | [80, 800, 480, 480]
-  children    | "Children's" | [80, 1200, 480, 480]
+  broadcast   | "Broadcast"  | [80, 800, 480, 480, 480, 480]
+  streaming   | "Streaming"  | [80, 800, 480, 480, 480, 480]
+  children    | "Children's" | [80, 1200, 480, 480, 480, 480]
 }
 
 fn expect_same_times(tab: BrowserTab, preset: Typical, rate: Rate) {
@@ -60,10 +60,10 @@ test "in “Limits and cuts”, a preset stands for the same times at every rate
 
 test "the starting figures follow the rate, and aren't taken for typing" {
   (rate, expected) = each(
-    ("50", [4, 40, 24, 24]),
-    ("29.97 drop-frame", [2, 24, 14, 14]),
-    ("29.97 non-drop", [2, 24, 14, 14]),
-    ("24", [2, 19, 12, 12]),
+    ("50", [4, 40, 24, 24, 24, 24]),
+    ("29.97 drop-frame", [2, 24, 14, 14, 14, 14]),
+    ("29.97 non-drop", [2, 24, 14, 14, 14, 14]),
+    ("24", [2, 19, 12, 12, 12, 12]),
   )
   tab = open_tab("/")
   tab.type("Frames a second", rate)
@@ -76,17 +76,17 @@ test "a preset that's chosen after the rate has that rate's figures" {
   tab = open_tab("/")
   tab.type("Frames a second", "50")
   tab.click("Children's")
-  expect figures(tab) == [4, 60, 24, 24] and tab.value("Reading speed") == "13.0"
+  expect figures(tab) == [4, 60, 24, 24, 24, 24] and tab.value("Reading speed") == "13.0"
 }
 
 test "limits that match no preset stay as they were typed, and a saved episode keeps them" {
   tab = open_tab("/")
   tab.type("Shortest", "25")
   tab.type("Frames a second", "50")
-  expect figures(tab) == [2, 25, 12, 12]
+  expect figures(tab) == [2, 25, 12, 12, 12, 12]
   paste(tab, [("10.000", "10.600", "No!")])
   tab.click("Find the faults")
   tab.reload()
   tab.click("Limits and cuts")
-  expect figures(tab) == [2, 25, 12, 12]
+  expect figures(tab) == [2, 25, 12, 12, 12, 12]
 }

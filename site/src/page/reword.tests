@@ -21,7 +21,7 @@ test "the gauges follow the wording, and a subtitle that fits leaves the queue" 
   tab.type("Wording", "I suppose he was really frightened.")
   expect tab.texts(css(".verdict")) == ["11.7 characters a second. Within the limits."]
   tab.click("Save wording")
-  expect selected(tab) == "Subtitle 20" and queue(tab).size == 10
+  expect selected(tab) == "Subtitle 19" and queue(tab).size == 18
 }
 
 test "a wording that needs a repair too stays selected, and gets the promised repair" {

@@ -11,10 +11,12 @@ test "looser limits and fewer cuts shorten the queue, and Undo restores it" {
   tab.type("Reading speed", "24")
   tab.type("Picture cuts", "")
   tab.click("Check again")
-  expect tab.texts(css(".faults"))
-    == ["Long line", "Too brief", "Overlap", "Long line", "Too many lines", "Stays too long"]
+  expect tab.texts(css(".faults")) == [
+    "Long line", "Too brief", "Overlap", "Flickers", "Long line", "Flickers", "Too many lines",
+    "Flickers", "Stays too long",
+  ]
   tab.click("Undo")
-  expect queue(tab).size == 11 and tab.is_visible("29 subtitles · 17 cuts · 25 fps")
+  expect queue(tab).size == 19 and tab.is_visible("29 subtitles · 17 cuts · 25 fps")
 }
 
 test "a canceled or empty change leaves nothing to undo" {

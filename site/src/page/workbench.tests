@@ -70,7 +70,7 @@ test "work carries on when the browser can't save it" {
   tab = open_sample()
   tab.set_storage_full(true)
   tab.click("Apply repair 1")
-  expect queue(tab).size == 10
+  expect queue(tab).size == 18
   expect tab.count(test_tabs.role(:alert)) == 1
 }
 

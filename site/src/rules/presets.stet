@@ -2,10 +2,12 @@
 import ../time/frames { Rate }
 import ./limits { Limits }
 
+const usual = Limits { near_cut: 12, shortest_pause: 12 }
+
 pub table Preset | label: Str   | at_25: Limits {
-  broadcast      | "Broadcast"  | Limits {}
-  streaming      | "Streaming"  | Limits { reading_speed: 20.0, line_length: 42 }
-  children       | "Children's" | Limits { reading_speed: 13.0, shortest_frames: 30 }
+  broadcast      | "Broadcast"  | usual
+  streaming      | "Streaming"  | Limits { ..usual, reading_speed: 20.0, line_length: 42 }
+  children       | "Children's" | Limits { ..usual, reading_speed: 13.0, shortest_frames: 30 }
 }
 
 pub fn Preset.limits(self, rate: Rate) -> Limits {
@@ -13,6 +15,8 @@ pub fn Preset.limits(self, rate: Rate) -> Limits {
     and lasts_as_long(result.shortest_frames, rate, @at_25.shortest_frames)
     and lasts_as_long(result.cut_clearance, rate, @at_25.cut_clearance)
     and lasts_as_long(result.drift, rate, @at_25.drift)
+    and lasts_as_long(result.near_cut, rate, @at_25.near_cut)
+    and lasts_as_long(result.shortest_pause, rate, @at_25.shortest_pause)
 
   Limits {
     ..@at_25,
@@ -20,6 +24,8 @@ pub fn Preset.limits(self, rate: Rate) -> Limits {
     shortest_frames: converted(@at_25.shortest_frames, rate),
     cut_clearance: converted(@at_25.cut_clearance, rate),
     drift: converted(@at_25.drift, rate),
+    near_cut: converted(@at_25.near_cut, rate),
+    shortest_pause: converted(@at_25.shortest_pause, rate),
   }
 }
 

@@ -34,17 +34,24 @@ fn moves_only_nearer_edges(repair: Repair, episode: [Subtitle], rules: Rules) ->
 // for the next easy repair to move.
 fn had_its_gap_waived(episode: [Subtitle], index: Size, rules: Rules) -> Bool {
   waiver = episode[index].waiver else return false
-  waiver.findings.any(it => it.fault is :crowding | :flicker) and findings(episode, index, rules).is_empty()
+  waiver.findings.any(it => it.fault is :crowding | :flicker)
+    and findings(episode, index, rules).is_empty()
 }
 
 // The best easy repair for the subtitle at `index`.
 pub fn repair_for(episode: [Subtitle], index: Size, rules: Rules) -> Offer? {
   claim if result is some(offer) {
-    offer.repair.is_safe(episode, rules) and offer.repair.at == index and is_easy(offer, episode, rules)
+    offer.repair.is_safe(episode, rules)
+      and offer.repair.at == index
+      and is_easy(offer, episode, rules)
   }
 
   found = propose(episode, index, rules)
-  copy found.first_where(it => it.repair.at == index and it.repair.is_safe(episode, rules) and is_easy(it, episode, rules))
+  copy found.first_where(
+    it => it.repair.at == index
+      and it.repair.is_safe(episode, rules)
+      and is_easy(it, episode, rules)
+  )
 }
 
 // The search only gets the edges that could be easy. That's quick, and a cheaper repair that isn't
@@ -55,7 +62,10 @@ fn propose(episode: [Subtitle], index: Size, rules: Rules) -> List<Offer> {
   if has_near_miss(episode, index, rules) {
     earliest_end = leeway(episode[index], rules).earliest_end
     slot.starts.retain(it => it.moves.all(moved => moved.start == episode[index - 1].span.start))
-    slot.ends.retain(it => it.frame >= earliest_end and it.moves.all(moved => moved.end == episode[index + 1].span.end))
+    slot.ends.retain(
+      it => it.frame >= earliest_end
+        and it.moves.all(moved => moved.end == episode[index + 1].span.end)
+    )
   } else {
     slot.starts.retain(it => it.moves.is_empty())
     slot.ends.retain(it => it.moves.is_empty())

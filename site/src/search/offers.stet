@@ -78,7 +78,7 @@ fn fullest_proposals(episode: [Subtitle], index: Size, rules: Rules) -> List<Off
       .filter(allowed => allowed.size == count)
       .flat_map(allowed => propose(episode, index, allowed, rules))
     found.retain(it => it.repair.is_safe(episode, rules))
-    best = found.map(it => it.cost).min() else continue
+    best = found.min_by(it => it.order())?.cost else continue
     found.retain(it => it.kind != :split or it.cost <= best + most_extra_cost)
     return found.sorted_by(it => it.order())
   }
