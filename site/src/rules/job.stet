@@ -54,18 +54,25 @@ pub fn Job.apply(edit self, repair: Repair) -> Bool {
 // each one clears a subtitle, which no later one can give a fault.
 pub fn Job.apply_easy_repairs(edit self) -> Int {
   claim @rules == old @rules and dialogue(@subtitles) == dialogue(old @subtitles)
-  claim @subtitles.size == old @subtitles.size
-  claim promises.adds_no_overlap(old @subtitles, @subtitles)
-  claim promises.worsens_no_fault(old @subtitles, @subtitles, @rules)
+  claim promises.is_eased(old @subtitles, @subtitles, @rules)
+  claim every at in 0..@subtitles.size { easy_repair(@subtitles, at, @rules) is none }
 
-  // A subtitle is either untouched, or it was in the queue and has been gently cleared.
-  claim every index, was in old @subtitles {
-    @subtitles[index] == was or is_easily_cleared(old @subtitles, @subtitles, index, @rules)
-  }
-
+  // It goes round the episode until it has passed every subtitle since the last repair.
   var applied = 0, index = 0, passed = 0
   while passed < @subtitles.size {
+    invariant @rules == old @rules and dialogue(@subtitles) == dialogue(old @subtitles)
+    invariant promises.is_eased(old @subtitles, @subtitles, @rules)
+    invariant 0 <= index and 0 <= passed and (index < @subtitles.size or @subtitles.is_empty())
+    invariant every at in 0..@subtitles.size {
+      if index - passed <= at < index or at >= index - passed + @subtitles.size {
+        easy_repair(@subtitles, at, @rules) is none
+      }
+    }
+
+    spec so_far = @subtitles
     if @apply_easy_repair(index) {
+      proof promises.eases_in_turn(old @subtitles, so_far, @subtitles, @rules)
+
       // That may have made room for either of the two before it. Going back at once saves a round
       // of the whole episode for each link in a chain.
       (applied, index, passed) = (applied + 1, max(index - 2, 0), 0)
@@ -79,32 +86,30 @@ pub fn Job.apply_easy_repairs(edit self) -> Int {
 
 // Returns false if the subtitle at `index` isn't in the queue, or has no easy repair.
 fn Job.apply_easy_repair(edit self, index: Size) -> Bool {
+  require index < @subtitles.size
   claim @rules == old @rules and dialogue(@subtitles) == dialogue(old @subtitles)
-  claim @subtitles.size == old @subtitles.size
-  claim promises.adds_no_overlap(old @subtitles, @subtitles)
-  claim promises.worsens_no_fault(old @subtitles, @subtitles, @rules)
-  claim every at, was in old @subtitles { @subtitles[at] == was or result and at == index }
-  claim if result { is_easily_cleared(old @subtitles, @subtitles, index, @rules) }
+  claim if result {
+    promises.is_eased(old @subtitles, @subtitles, @rules)
+  } else {
+    identical(self, old self) and easy_repair(@subtitles, index, @rules) is none
+  }
 
-  issue = @issue_at(index) else return false
-  if issue.waiver is not none { return false }
-  prove excess_at(@subtitles, index, issue.findings[0].fault, @rules) > 0
-  offer = easy.repair_for(@subtitles, index, @rules) else return false
-  if not @apply(offer.repair) { return false }
-  proof promises.clears_gently(offer.repair, old @subtitles, @subtitles, @rules)
+  repair = easy_repair(@subtitles, index, @rules) else return false
+  if not @apply(repair) { return false }
+  proof promises.clears_gently(repair, old @subtitles, @subtitles, @rules)
   true
 }
 
-spec fn is_easily_cleared(
-  before: [Subtitle],
-  after: [Subtitle],
-  index: Size,
-  rules: Rules,
-) -> Bool {
-  not is_waived(before, index, rules)
-    and (any fault: Fault { excess_at(before, index, fault, rules) > 0 })
-    and (every fault: Fault { excess_at(after, index, fault, rules) == 0 })
-    and promises.is_gentle(after[index], before[index], rules)
+fn easy_repair(episode: [Subtitle], index: Size, rules: Rules) -> Repair? {
+  claim if result is some(repair) {
+    repair.at == index and promises.has_fault(episode, index, rules)
+  }
+
+  if findings(episode, index, rules).is_empty() or is_listed_as_waived(episode, index, rules) {
+    return none
+  }
+
+  easy.repair_for(episode, index, rules)?.repair
 }
 
 // The editor says that the guess at who speaks after the subtitle at `index` is wrong.

@@ -1,9 +1,13 @@
 // What a safe repair means for the whole episode. `Repair.is_safe` only looks at a short stretch,
 // and these are proved for every subtitle, however long and however faulty the episode is.
+import ../search/easy
 import ../text/joins
 import ../text/subtitle { Subtitle }
 import ../time/frames { Frame, Span }
-import ./faults { Fault, can_be_read, excess_at, hangs_over, is_waived, own_excess }
+import ./faults {
+  Fault, can_be_read, ends_off_a_cut, excess_at, hangs_over, is_waived, own_excess,
+  starts_off_a_cut,
+}
 import ./limits { Rules }
 import ./repair { Repair, dialogue, shows_who_speaks }
 
@@ -266,6 +270,63 @@ pub proof fn spares_the_neighbors_at_each_cut(
   claim hangs_no_worse(after[index].span, before[repair.origin(index)].span, rules)
 }
 
+// The picture is blank for a few frames between the subtitle at `index` and the next.
+spec fn blinks_after(episode: [Subtitle], index: Int, rules: Rules) -> Bool {
+  0 <= index < episode.size - 1
+    and episode[index].span.end + rules.limits.gap < episode[index + 1].span.start
+    and episode[index + 1].span.start < episode[index].span.end + rules.limits.shortest_pause
+}
+
+spec fn has_clear_start(episode: [Subtitle], index: Size, rules: Rules) -> Bool {
+  not starts_off_a_cut(episode[index].span.start, rules)
+    and not blinks_after(episode, index - 1, rules)
+}
+
+spec fn has_clear_end(episode: [Subtitle], index: Size, rules: Rules) -> Bool {
+  not ends_off_a_cut(episode[index].span.end, rules) and not blinks_after(episode, index, rules)
+}
+
+// Every start or end that a repair moves or makes lands clear, whoever's it is, and whether or not
+// it was clear before.
+pub proof fn lands_clear(
+  repair: Repair,
+  before: [Subtitle],
+  after: [Subtitle],
+  rules: Rules,
+  index: Size,
+) {
+  require repairs(repair, before, after, rules) and index < after.size
+
+  spec (new, was) = (after[index].span, before[repair.origin(index)].span)
+  claim has_clear_start(after, index, rules)
+    or new.start == was.start and not (repair.shape == :split and index == repair.at + 1)
+  claim has_clear_end(after, index, rules)
+    or new.end == was.end and not (repair.shape != :whole and index == repair.at)
+}
+
+// This doesn't go by who moved or by the list of faults. Whatever jump or blink a viewer sees after
+// a repair was there before it, on the very same frames.
+pub proof fn adds_no_jump_or_blink(
+  repair: Repair,
+  before: [Subtitle],
+  after: [Subtitle],
+  rules: Rules,
+  index: Size,
+) {
+  require repairs(repair, before, after, rules) and index < after.size
+
+  spec from = repair.origin(index)
+  spec (new, was) = (after[index].span, before[from].span)
+  claim if starts_off_a_cut(new.start, rules) { new.start == was.start }
+  claim if ends_off_a_cut(new.end, rules) { new.end == was.end }
+  claim if blinks_after(after, index, rules) {
+    new.end == was.end and after[index + 1].span.start == before[from + 1].span.start
+  }
+
+  lands_clear(repair, before, after, rules, index)
+  if index + 1 < after.size { lands_clear(repair, before, after, rules, index + 1) }
+}
+
 // Its start is within the limit of its speech's, or no further from that than it was.
 spec fn starts_no_further(new: Subtitle, was: Subtitle, rules: Rules) -> Bool {
   (new.span.start - new.spoken.start).abs()
@@ -379,7 +440,7 @@ pub proof fn every_overlap_is_a_fault(
   claim excess_at(episode, a, :crowding, rules) > 0
 }
 
-// These three say what the easy repairs may do. Those never split or merge, so each subtitle keeps
+// The rest says what the easy repairs may do. Those never split or merge, so each subtitle keeps
 // its index.
 pub spec fn adds_no_overlap(before: [Subtitle], after: [Subtitle]) -> Bool {
   every b in 0..after.size {
@@ -413,16 +474,75 @@ pub spec fn is_gentle(new: Subtitle, was: Subtitle, rules: Rules) -> Bool {
     and not is_cut_short(new, was, rules)
 }
 
-// What follows for a repair that moves only its own subtitle, and leaves that no fault.
+pub spec fn has_fault(episode: [Subtitle], index: Size, rules: Rules) -> Bool {
+  any fault: Fault { excess_at(episode, index, fault, rules) > 0 }
+}
+
+// It's listed as waived, or it was until its gap was cured from the other side.
+spec fn is_held(episode: [Subtitle], index: Size, rules: Rules) -> Bool {
+  is_waived(episode, index, rules)
+    and (has_fault(episode, index, rules)
+      or episode[index].waiver is some(given)
+        and any it in given.findings { it.fault == :crowding or it.fault == :flicker })
+}
+
+spec fn is_cleared(before: [Subtitle], after: [Subtitle], index: Size, rules: Rules) -> Bool {
+  has_fault(before, index, rules) and not has_fault(after, index, rules)
+}
+
+spec fn is_cleared_of_near_miss(
+  before: [Subtitle],
+  after: [Subtitle],
+  index: Int,
+  rules: Rules,
+) -> Bool {
+  0 <= index < before.size
+    and (excess_at(before, index, :after_cut, rules) > 0
+      or excess_at(before, index, :before_cut, rules) > 0
+      or excess_at(before, index, :flicker, rules) > 0)
+    and not has_fault(after, index, rules)
+}
+
+// It keeps its lines, and an edge of it has only moved to clear a near miss on that side.
+spec fn has_only_lent(before: [Subtitle], after: [Subtitle], index: Size, rules: Rules) -> Bool {
+  spec (new, was) = (after[index], before[index])
+  new.lines == was.lines
+    and (new.span.start == was.span.start
+      or is_cleared_of_near_miss(before, after, index - 1, rules))
+    and (new.span.end == was.span.end or is_cleared_of_near_miss(before, after, index + 1, rules))
+    and (is_cleared_of_near_miss(before, after, index - 1, rules)
+      or is_cleared_of_near_miss(before, after, index + 1, rules))
+}
+
+// It's untouched, or else it wasn't waived, and it has been gently cleared or has lent an edge.
+spec fn is_eased_at(before: [Subtitle], after: [Subtitle], index: Size, rules: Rules) -> Bool {
+  spec (new, was) = (after[index], before[index])
+  new == was
+    or not is_held(before, index, rules)
+      and new.waiver is none
+      and is_gentle(new, was, rules)
+      and (new.span.start == was.span.start or has_clear_start(after, index, rules))
+      and (new.span.end == was.span.end or has_clear_end(after, index, rules))
+      and (is_cleared(before, after, index, rules) or has_only_lent(before, after, index, rules))
+}
+
+// All that any number of easy repairs may make of an episode.
+pub spec fn is_eased(before: [Subtitle], after: [Subtitle], rules: Rules) -> Bool {
+  after.size == before.size
+    and adds_no_overlap(before, after)
+    and worsens_no_fault(before, after, rules)
+    and every index in 0..before.size { is_eased_at(before, after, index, rules) }
+}
+
+// What follows for one easy repair, of a subtitle that's in the queue.
 pub proof fn clears_gently(repair: Repair, before: [Subtitle], after: [Subtitle], rules: Rules) {
-  require repairs(repair, before, after, rules)
-  require repair.shape == :whole and repair.subtitles.size == 1
+  require repairs(repair, before, after, rules) and repair.shape == :whole
+  require has_fault(before, repair.at, rules)
+  require repair.subtitles.size == 1 or easy.moves_only_nearer_edges(repair, before, rules)
   require repair.faults_left(before, rules).is_empty()
   require not is_cut_short(after[repair.at], before[repair.at], rules)
   claim every fault: Fault { excess_at(after, repair.at, fault, rules) == 0 }
-  claim adds_no_overlap(before, after)
-  claim worsens_no_fault(before, after, rules)
-  claim is_gentle(after[repair.at], before[repair.at], rules)
+  claim is_eased(before, after, rules)
 
   prove every fault: Fault { excess_at(after, repair.at, fault, rules) == 0 } by {
     says_what_it_leaves(repair, before, after, rules, fault)
@@ -451,6 +571,106 @@ pub proof fn clears_gently(repair: Repair, before: [Subtitle], after: [Subtitle]
     makes_no_overlap(repair, before, after, rules, a, b, frame)
   }
 
-  starts_with_the_speech(repair, before, after, rules, repair.at)
-  goes_soon_after_the_speech(repair, before, after, rules, repair.at)
+  prove every index in 0..before.size { is_eased_at(before, after, index, rules) } by {
+    if repair.from <= index < repair.new_end() {
+      moves_gently(repair, before, after, rules, index)
+      lands_clear(repair, before, after, rules, index)
+      moves_none_that_is_held(repair, before, after, rules, index)
+      if index != repair.at { only_borrows_an_edge(repair, before, after, rules, index) }
+    }
+  }
+}
+
+proof fn moves_gently(
+  repair: Repair,
+  before: [Subtitle],
+  after: [Subtitle],
+  rules: Rules,
+  index: Size,
+) {
+  require repairs(repair, before, after, rules) and repair.shape == :whole
+  require repair.from <= index < repair.new_end()
+  require not has_fault(after, repair.at, rules)
+  require not is_cut_short(after[repair.at], before[repair.at], rules)
+  claim is_gentle(after[index], before[index], rules)
+
+  prove excess_at(after, repair.at, :on_cut, rules) == 0
+  prove every at in repair.from..repair.new_end() {
+    at == repair.at or after[at].lines == before[at].lines
+  }
+
+  prove after[index].lines.flat_map(line => line.words)
+      == before[index].lines.flat_map(line => line.words) by {
+    if index == repair.at { keeps_its_own_words(repair, before, after, rules) }
+  }
+
+  starts_with_the_speech(repair, before, after, rules, index)
+  goes_soon_after_the_speech(repair, before, after, rules, index)
+  lasts_for_the_speech(repair, before, after, rules, index)
+}
+
+// No word can pass to a neighbor, since those keep their lines.
+proof fn keeps_its_own_words(repair: Repair, before: [Subtitle], after: [Subtitle], rules: Rules) {
+  require repairs(repair, before, after, rules) and repair.shape == :whole
+  claim after[repair.at].lines.flat_map(line => line.words)
+    == before[repair.at].lines.flat_map(line => line.words)
+
+  spec at = repair.at
+  prove every index in 0..after.size { index == at or after[index].lines == before[index].lines }
+  keeps_every_word(repair, before, after, rules)
+  same_lines_have_same_words(after[..at], before[..at])
+  same_lines_have_same_words(after[at + 1..], before[at + 1..])
+  prove dialogue(after)
+    == dialogue(after[..at])
+      + after[at].lines.flat_map(line => line.words)
+      + dialogue(after[at + 1..])
+  prove dialogue(before)
+    == dialogue(before[..at])
+      + before[at].lines.flat_map(line => line.words)
+      + dialogue(before[at + 1..])
+}
+
+proof fn same_lines_have_same_words(a: [Subtitle], b: [Subtitle]) {
+  require a.size == b.size and every index in 0..a.size { a[index].lines == b[index].lines }
+  claim dialogue(a) == dialogue(b)
+
+  if a.size > 0 { same_lines_have_same_words(a[..a.size - 1], b[..b.size - 1]) }
+}
+
+proof fn moves_none_that_is_held(
+  repair: Repair,
+  before: [Subtitle],
+  after: [Subtitle],
+  rules: Rules,
+  index: Size,
+) {
+  require repairs(repair, before, after, rules) and repair.shape == :whole
+  require repair.from <= index < repair.new_end()
+  require has_fault(before, repair.at, rules)
+  require repair.subtitles.size == 1 or easy.moves_only_nearer_edges(repair, before, rules)
+  claim not is_held(before, index, rules)
+
+  prove not faults.is_listed_as_waived(before, index, rules)
+}
+
+proof fn only_borrows_an_edge(
+  repair: Repair,
+  before: [Subtitle],
+  after: [Subtitle],
+  rules: Rules,
+  index: Size,
+) {
+  require repairs(repair, before, after, rules) and repair.shape == :whole
+  require repair.from <= index < repair.new_end() and index != repair.at
+  require easy.moves_only_nearer_edges(repair, before, rules)
+    and not has_fault(after, repair.at, rules)
+  claim has_only_lent(before, after, index, rules)
+
+  prove is_cleared_of_near_miss(before, after, repair.at, rules)
+}
+
+// Easy repairs can't add up to more than one of them may do.
+pub proof fn eases_in_turn(first: [Subtitle], middle: [Subtitle], last: [Subtitle], rules: Rules) {
+  require is_eased(first, middle, rules) and is_eased(middle, last, rules)
+  claim is_eased(first, last, rules)
 }

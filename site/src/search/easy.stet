@@ -18,7 +18,7 @@ pub fn is_easy(offer: Offer, episode: [Subtitle], rules: Rules) -> Bool {
 }
 
 // To clear a near miss, it may move the end of the subtitle before and the start of the one after.
-fn moves_only_nearer_edges(repair: Repair, episode: [Subtitle], rules: Rules) -> Bool {
+pub fn moves_only_nearer_edges(repair: Repair, episode: [Subtitle], rules: Rules) -> Bool {
   for index in repair.from..repair.new_end() {
     if index == repair.at { continue }
     (new, was) = (repair.subtitles[index - repair.from].span, episode[index].span)
