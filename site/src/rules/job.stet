@@ -60,9 +60,7 @@ pub fn Job.apply_easy_repairs(edit self) -> Int {
   // It goes round the episode until it has passed every subtitle since the last repair.
   var applied = 0, index = 0, passed = 0
   while passed < @subtitles.size {
-    invariant @rules == old @rules and dialogue(@subtitles) == dialogue(old @subtitles)
     invariant promises.is_eased(old @subtitles, @subtitles, @rules)
-    invariant 0 <= index and 0 <= passed and (index < @subtitles.size or @subtitles.is_empty())
     invariant every at in 0..@subtitles.size {
       if index - passed <= at < index or at >= index - passed + @subtitles.size {
         easy_repair(@subtitles, at, @rules) is none

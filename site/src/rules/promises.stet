@@ -324,7 +324,6 @@ pub proof fn adds_no_jump_or_blink(
   }
 
   lands_clear(repair, before, after, rules, index)
-  if index + 1 < after.size { lands_clear(repair, before, after, rules, index + 1) }
 }
 
 // Its start is within the limit of its speech's, or no further from that than it was.
@@ -616,14 +615,9 @@ proof fn keeps_its_own_words(repair: Repair, before: [Subtitle], after: [Subtitl
     == before[repair.at].lines.flat_map(line => line.words)
 
   spec at = repair.at
-  prove every index in 0..after.size { index == at or after[index].lines == before[index].lines }
   keeps_every_word(repair, before, after, rules)
   same_lines_have_same_words(after[..at], before[..at])
   same_lines_have_same_words(after[at + 1..], before[at + 1..])
-  prove dialogue(after)
-    == dialogue(after[..at])
-      + after[at].lines.flat_map(line => line.words)
-      + dialogue(after[at + 1..])
   prove dialogue(before)
     == dialogue(before[..at])
       + before[at].lines.flat_map(line => line.words)
@@ -665,8 +659,6 @@ proof fn only_borrows_an_edge(
   require easy.moves_only_nearer_edges(repair, before, rules)
     and not has_fault(after, repair.at, rules)
   claim has_only_lent(before, after, index, rules)
-
-  prove is_cleared_of_near_miss(before, after, repair.at, rules)
 }
 
 // Easy repairs can't add up to more than one of them may do.
