@@ -38,10 +38,12 @@ It's written in Stet. Stet's pages are experimental, and this one has only been 
   or end along, which is shown and worded as a loan.
 - **The order of offers.** Moving onto the cut and closing the gap come first, and keeping the
   earlier subtitle up comes ahead of bringing the later one forward. Backing away comes after
-  those, even where it moves fewer frames.
+  those, even where it moves fewer frames, and so does merging a subtitle that has a near miss. An
+  end that's on a cut is only taken off it to open a gap if no other retiming will do.
 - **An easy repair** is a full one that splits, merges and cuts short nothing, and moves no other
   subtitle. For a subtitle with a near miss, it may also move the end of the one just before and the
-  start of the one just after. One press leaves none for a second press.
+  start of the one just after. One press leaves none for a second press. It backs away if moving
+  onto the cut or closing the gap isn't easy.
 - **Who's speaking.** Voice tags say so, and so does a dash, a name (`MARA:`, `Mara:` or `[Mara]`)
   or `>>` at the start of a line or after a sentence. Unless the later subtitle opens with such a
   mark, a merge is a guess, and its offer says so. The guess is one speaker if the first ends in a
@@ -58,6 +60,8 @@ It's written in Stet. Stet's pages are experimental, and this one has only been 
 - **A waiver means "leave this as it is",** whatever the reason. While a subtitle is listed as
   waived, no repair moves or merges it, and the timelines mark it. Once it's back in the queue, or
   has no fault left, it lends time like any other. If it does, its old waiver is gone for good.
+  But one whose waived gap has been cured from the other side isn't moved by **Fix the easy ones**,
+  since that could happen within one press.
 - **The three presets** are typical figures, and not any broadcaster's own. Their six figures in
   frames are those for 25, and at another rate each is the nearest to the same length of time.
   Limits that match a preset follow it when the rate changes. Others stay as they were typed, and a
@@ -89,6 +93,9 @@ it, for any episode (site/src/rules/promises.stet).
   worse. It only gives up frames that it doesn't need for reading, and none from a side of a cut
   that would then be short of its clearance. The repaired one gains no new kind of fault, and a
   merged one has none at all.
+- **Whatever moves lands clear.** No start that a repair moves or makes is just after a cut, no such
+  end is just before one, and neither is beside a gap that flickers. So any near miss that's there
+  after a repair was there before it, on the same frames.
 - **Every word stays in order,** with its speaker and its tags. Where a repair makes new lines, no
   line has two speakers, and a change of speaker between them has a dash or a label. Working out the
   speakers from the file is only tested. So is keeping a label or a hyphenated word with what
@@ -115,9 +122,11 @@ it, for any episode (site/src/rules/promises.stet).
   allows. The repaired subtitle may be, but only if it stayed too long or crowded the next, and by
   no more than that fault and a cut's clearance.
 - **An offer names just the faults that it leaves.** Putting them into words is only tested.
-- **Fixing the easy ones** adds no overlap and makes no fault worse. It only changes subtitles that
-  were in the queue, and leaves each of those with no fault. They keep their words and their place,
-  cross no new cut, stay with their speech and aren't cut short.
+- **Fixing the easy ones** adds no overlap and makes no fault worse. Each subtitle that it changes
+  was in the queue and is left with no fault, or has only moved the edge nearer to one whose near
+  miss was cleared. None was listed as waived. They keep their words and their place, cross no new
+  cut, land clear, stay with their speech and aren't cut short. Afterward the search finds no easy
+  repair, so a second press has nothing to do.
 - **All times are whole frames,** since there's no other way to hold one. Milliseconds go to their
   nearest frame, and a frame's milliseconds lead back to the same frame. Reading and writing them as
   text is only tested.
@@ -141,8 +150,9 @@ and the page's code uses no network.
 - That repairs are found, and that they help, since a page that offered none would keep every rule
   above. On generated episodes, there's a full repair whenever a slow search can make one from free
   time, no easy repair is passed over, and the check refuses nothing that the search proposes,
-  unless it would put subtitles out of order. The search can still miss one that needs its
-  neighbors.
+  unless it would put subtitles out of order. A near miss has an easy repair whenever a slow search
+  finds one. The search can still miss one that needs its neighbors.
+- The order of the offers, and that a neighbor is drawn along.
 - That a merge which guesses its speakers says so, and which way. A test draws each kind of opening
   and ending, and compares the caution with the lines that a viewer would see.
 - Reading and writing files, timecodes (including drop-frame) and tags, and choosing line breaks.
@@ -163,9 +173,11 @@ and the page's code uses no network.
   its cuts. So 1 frame before a cut is worse than 11, and a waiver for 11 doesn't cover it. Nor does
   a waiver for the start cover the end.
 - Besides extending, shifting, splitting and merging, a repair can trim a subtitle, delay the next
-  one or break the lines afresh. At most five are shown, gentlest first.
+  one, bring it forward or break the lines afresh. At most five are shown, and
+  apart from the order above, the gentlest is first.
 - A repair borrows from up to three subtitles on each side.
 - A subtitle that's still in the queue at delivery is listed as an exception, marked "Not reviewed".
+  The list's heading gives Near a cut and Shortest pause, unless they're off.
 - Cuts can be timecodes, clock times or plain seconds. If they count from another hour than the
   subtitles, the page offers to line them up, and leaves out any that would then come before zero. A
   timecode with a semicolon is only read at 29.97 drop-frame. To change the frame rate, start the
@@ -191,7 +203,7 @@ and the page's code uses no network.
 | time | Frames, timecodes and lists of cuts |
 | text | Subtitles, speakers, tags, codes, line breaks and files |
 | rules | Limits, presets, faults, the check on a repair, its proofs, and the job that the editor works on |
-| search | Borrowing time, retiming, splitting and merging |
+| search | Borrowing time, retiming, splitting, merging, ranking, and the easy repairs |
 | explain | What the timelines show, and the words for faults, repairs and exceptions |
 | page | The state and the views |
 
