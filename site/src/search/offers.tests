@@ -1,4 +1,4 @@
-import ../rules/fixtures { listing, one_second, script, two_seconds }
+import ../rules/fixtures { listing, one_second, script, strict, two_seconds }
 import ../text/subtitle { Position }
 import ../time/frames { Frame, Rate }
 import ./crowded { Row, build_with_waivers }
@@ -215,6 +215,13 @@ test "the check passes what the search proposes" (
       }
     }
   }
+}
+
+test "the next subtitle isn't drawn up against an earlier one that outlasts the offender" {
+  episode = script([(10, 20, "No."), (18, 28, two_seconds), (28, 38, "No.")])
+  rules = strict(cuts: [31])
+  found = propose(episode, 1, [:too_fast, :too_brief], rules)
+  expect not found.is_empty() and found.all(it => it.repair.is_safe(episode, rules))
 }
 
 // When a repair leaves an overlap, the search relies on the check to keep the subtitles in order.

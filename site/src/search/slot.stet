@@ -95,6 +95,9 @@ fn Slot.find_starts(self) -> List<Edge> {
 fn Slot.find_ends(self) -> List<Edge> {
   lenders = Lenders.after(@episode, @last, @rules)
   now = @subject.span.end
+
+  // An earlier subtitle may outlast this one, and the next can't be drawn up against that.
+  taken_until = @episode[..@first].map(it => it.span.end + @rules.limits.gap).max() else 0
   var edges = List<Edge>()
   for frame in @end_frames() {
     if is_just_before_cut(frame, @rules) and not (frame == now and @allowed.has(:before_cut)) {
@@ -110,6 +113,11 @@ fn Slot.find_ends(self) -> List<Edge> {
     ways: List<List<Span>> = if is_excused { [[]] } else { lenders.ways_to_suit(frame) }
     own_cost = if frame >= now { frame - now } else { 2 * (now - frame) }
     for moves in take ways {
+      if moves.first() is some(next)
+          and next.start < min(taken_until, @episode[@last + 1].span.start) {
+        continue
+      }
+
       cost = own_cost + @cost_of_loan(moves, @last + 1, 1)
       rank = ranking.of_end(@subject, frame, @episode.get(@last + 1), moves.first(), @rules)
       edges.push(Edge { frame, moves, cost, rank })
