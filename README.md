@@ -11,15 +11,23 @@ It's written in Stet. Stet's pages are experimental, and this one has only been 
     stet test --thorough --scripts    # runs the tests, some of them in Chromium
     stet release                      # writes the site to site/dist
 
+## Open question
+
+- **Should her own times be free of the limits that keep a subtitle with its speech?** She has the
+  picture, and the page only has the times that came with the file. But those rules hold for every
+  repair, and the ticket for **Set the times** doesn't lift them. So today she can hold a line for
+  at most a second and a half after its speech. She can only start it, or take it away early, as far
+  from its speech as **Repairs may move** allows, which she can raise to 50 frames.
+
 ## Using it
 
 1. Paste or drop SubRip or WebVTT subtitles and the times of the cuts, and set the limits and the
    frame rate. Or press **Try a sample episode**.
 2. Each offender is shown on a timeline, with its repairs lined up beneath it and their effects on
-   nearby lines. **Play** runs any of them at real speed. **Apply** one, **Shorten the wording** or
-   **Waive** it with a reason. **Fix the easy ones** applies every easy repair (see below). A merge
-   that has to guess who speaks can be switched between **One speaker** and **Two speakers**. All of
-   these can be undone, and `?` lists the keys.
+   nearby lines. **Play** runs any of them at real speed. **Apply** one, **Shorten the wording**, **Set
+   the times** or **Waive** it with a reason. **Fix the easy ones** applies every easy repair (see
+   below). A merge that has to guess who speaks can be switched between **One speaker** and **Two
+   speakers**. All of these can be undone, and `?` lists the keys.
 3. **Deliver** has the corrected file, the list of exceptions and a comparison with the original.
 
 ## Settled rules
@@ -44,6 +52,16 @@ It's written in Stet. Stet's pages are experimental, and this one has only been 
   subtitle. For a subtitle with a near miss, it may also move the end of the one just before and the
   start of the one just after. One press leaves none for a second press. It backs away if moving
   onto the cut or closing the gap isn't easy.
+- **Set the times** (`t`) opens Start and End for any subtitle in the queue. A time is typed as a
+  cut is, and goes to the nearest frame. The up and down arrows move it by a frame, but not before
+  zero. Once either differs, her times are offered above the other repairs as **Your timing**, and
+  Enter in a field applies it. Cancel or Escape forgets what she typed. So does going to another
+  subtitle or to Deliver, and any change to the episode.
+- **Your timing is exactly what she typed, or nothing.** It keeps the subtitle's words, lines and
+  place, and moves no neighbor. It may leave faults, and says which. It's a repair, so it has to
+  keep every rule that the others do, and one sentence says why if it doesn't. It can't add an
+  overlap, a crossing of a cut or a new kind of fault, move an edge onto a near miss, or take the
+  subtitle from its speech.
 - **Who's speaking.** Voice tags say so, and so does a dash, a name (`MARA:`, `Mara:` or `[Mara]`)
   or `>>` at the start of a line or after a sentence. Unless the later subtitle opens with such a
   mark, a merge is a guess, and its offer says so. The guess is one speaker if the first ends in a
