@@ -12,13 +12,24 @@ pub fn read(text: Str, rate: Rate) -> List<Frame> {
   var cuts = Set<Frame>()
   for index, line in text.lines() {
     for entry in line.words() {
-      time = entry.trim_end_chars(ascii_set(",;"))
-      cut = timecode.read(time, rate) else fail NotATime { line_number: index + 1, text: entry }
+      cut = read_one(entry, rate) else fail NotATime { line_number: index + 1, text: entry }
       cuts.add(cut)
     }
   }
 
   cuts.keys().sorted()
+}
+
+// One time, with any spaces around it, and any comma or semicolon that parted it from the next.
+pub fn read_one(text: Str, rate: Rate) -> Frame? {
+  timecode.read(text.trim().trim_end_chars(ascii_set(",;")), rate)
+}
+
+// The timecode that's some frames on from a typed time. It's none if either of them isn't a time,
+// as before zero.
+pub fn nudged(text: Str, by_frames: Int, rate: Rate) -> Text? {
+  moved = timecode.write(try Frame.of(try read_one(text, rate) + by_frames), rate)
+  if read_one(moved, rate) is none { none } else { moved }
 }
 
 pub fn write(cuts: [Frame], rate: Rate) -> Text {

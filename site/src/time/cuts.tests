@@ -23,3 +23,26 @@ test "cuts can be moved by whole hours, if they're written with hours" {
   expect moved_by(-10, "10:05") is none
   expect moved_by(-10, "10:00:05:00 09:59:00:00") == "00:00:05:00"
 }
+
+test "a time by itself can take any form that it could in a list" {
+  text = each("00:00:12:10", "00:00:12,400", "00:12.4", "12.41", "12,39", " 12.4, ", "12.4;")
+  expect read_one(text, :pal) == 310 and read(text, :pal) == [310]
+}
+
+test "a blank, or two times, isn't one time" {
+  expect read_one(each("", " ", ",", "12 12", "12, 13"), :pal) is none
+}
+
+test "a nudge moves a time in any form by a frame, and writes it as a timecode" {
+  expect nudged("00:00:11:24", 1, :pal) == "00:00:12:00"
+  expect nudged("12.41", -1, :pal) == "00:00:12:09"
+  expect nudged("00:01:00;02", -1, :ntsc_drop) == "00:00:59;29"
+  expect nudged("00:00:59;29", 1, :ntsc_drop) == "00:01:00;02"
+}
+
+test "a nudge stops at zero and at the last timecode, and can't move what isn't a time" {
+  expect nudged("00:00:00:01", -1, :pal) == "00:00:00:00"
+  expect nudged("00:00:00:00", -1, :pal) is none
+  expect nudged("99:59:59:24", 1, :pal) is none
+  expect nudged(each("", "soon"), 1, :pal) is none
+}
