@@ -21,6 +21,7 @@ pub fn title(offer: Offer, episode: [Subtitle], index: Size) -> Text {
     :advance_next => "Bring #{index + 2} forward"
     :split => "Split after “{it.words().last()?.shown() else ""}”"
     :merge => "Merge with #{if repair.at == index { index + 2 } else { index }}"
+    :typed => "Your timing"
   }
 
   has_new_lines = repair.shape == :whole and offer.kind != :rebreak and offer.rearranges(episode)
