@@ -11,13 +11,17 @@ It's written in Stet. Stet's pages are experimental, and this one has only been 
     stet test --thorough --scripts    # runs the tests, some of them in Chromium
     stet release                      # writes the site to site/dist
 
-## Open question
+## Open questions
 
 - **Should her own times be free of the limits that keep a subtitle with its speech?** She has the
   picture, and the page only has the times that came with the file. But those rules hold for every
   repair, and the ticket for **Set the times** doesn't lift them. So today she can hold a line for
   at most a second and a half after its speech. She can only start it, or take it away early, as far
   from its speech as **Repairs may move** allows, which she can raise to 50 frames.
+- **Should a speed be shown to the nearest tenth?** That ticket's first case has 13.3 cps for 32
+  characters in 2.4 seconds, and Your timing says 13.4. The page rounds every speed up, so that one
+  which breaks the limit never looks equal to it. Showing 13.3 would either change the figures on
+  the other offers, which are to stay as they are, or give the same times two speeds on one screen.
 
 ## Using it
 

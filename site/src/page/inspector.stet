@@ -15,6 +15,7 @@ import ../time/timecode
 import ./desk
 import ./timeline { Lane, Legend, Ruler }
 import ./monitor { Monitor, PlayButton }
+import ./timing { TimeFields }
 
 // A merge that guesses who speaks has an `other` reading, if that fits.
 data Proposal { offer: Offer, other: Offer? }
@@ -37,7 +38,7 @@ task start_at_the_guesses {
   @switched = []
 }
 
-// Everything that shows, plays or applies a repair takes it from here.
+// The repairs that the search found, as she has switched them.
 pub live offered: List<Offer> = @proposals.map(it => {
   if it.other is some(other) and @switched.has(it.offer.repair) {
     copy other
@@ -45,6 +46,19 @@ pub live offered: List<Offer> = @proposals.map(it => {
     copy it.offer
   }
 })
+
+// Everything that shows, plays or applies a repair takes it from here. Her own timing comes last, so
+// that the others keep their numbers.
+live repairs: List<Offer> = if timing.offer is some(own) { @offered + [own] } else { @offered }
+live own_number = @offered.size + 1
+
+fn name_of(number: Int) -> Text {
+  if number == @own_number { "your timing" } else { "repair {number}" }
+}
+
+fn caption(lane: Int) -> Text {
+  if lane == 0 { "As it is" } else if lane == @own_number { "Your timing" } else { "Repair {lane}" }
+}
 
 pub fn can_switch(number: Int) -> Bool { @proposals.get(number - 1)?.other is not none }
 
@@ -61,7 +75,7 @@ pub fn switch_speakers(number: Int) {
 pub fn apply_offer(number: Int) {
   job = desk.current else return
   issue = desk.selected else return
-  offer = @offered.get(number - 1) else return
+  offer = @repairs.get(number - 1) else return
   summary = "#{issue.index + 1}: {title(offer, job.subtitles, issue.index)}."
   if desk.apply(offer) { toasts.show(summary, kind: :success, duration: 3s) }
 }
@@ -69,12 +83,12 @@ pub fn apply_offer(number: Int) {
 pub fn play_as_it_is() {
   job = desk.current else return
   issue = desk.selected else return
-  monitor.toggle(0, scene.axis(job.subtitles, issue.index, @offered, job.rules), job.rules.rate)
+  monitor.toggle(0, scene.axis(job.subtitles, issue.index, @repairs, job.rules), job.rules.rate)
 }
 
 // What one of the timelines shows. Lane 0 is the episode as it is.
 fn lane_blocks(job: Job, index: Size, lane: Int, axis: Span) -> List<Block> {
-  offer = @offered.get(lane - 1) else return scene.as_it_is(job.subtitles, index, axis, job.rules)
+  offer = @repairs.get(lane - 1) else return scene.as_it_is(job.subtitles, index, axis, job.rules)
   if not offer.is_switched {
     return scene.after(offer.repair, job.subtitles, axis, job.rules)
   }
@@ -83,12 +97,12 @@ fn lane_blocks(job: Job, index: Size, lane: Int, axis: Span) -> List<Block> {
 }
 
 pub view Inspector(job: Job, issue: Issue) {
-  live axis = scene.axis(job.subtitles, issue.index, @offered, job.rules)
+  live axis = scene.axis(job.subtitles, issue.index, @repairs, job.rules)
   live watched_lane = monitor.playhead?.lane else 0
   live watched = lane_blocks(job, issue.index, @watched_lane, @axis).map(it => copy it.subtitle)
 
   task stop_playing_what_has_changed {
-    restart on @offered, @axis
+    restart on @repairs, @axis
 
     monitor.stop()
   }
@@ -99,7 +113,7 @@ pub view Inspector(job: Job, issue: Issue) {
         <Monitor
           subtitles={@watched}
           frame={monitor.playhead?.frame else job.subtitles[issue.index].span.start}
-          caption={if @watched_lane == 0 { "As it is" } else { "Repair {@watched_lane}" }}
+          caption={caption(@watched_lane)}
           rules={job.rules}
         />
         <Diagnosis job={job} issue={issue} axis={@axis}/>
@@ -116,12 +130,18 @@ pub view Inspector(job: Job, issue: Issue) {
         />
       </section>
     </div>
+    if timing.is_open {
+      <TimeFields job={job} index={issue.index} on.apply={apply_offer(@own_number)}/>
+    }
     <ol class="offers" aria-label="Repairs">
+      if timing.offer is some(own) {
+        <OfferCard number={@own_number} offer={own} job={job} index={issue.index} axis={@axis}/>
+      }
       for position, offer in @offered key position {
         <OfferCard number={position + 1} offer={offer} job={job} index={issue.index} axis={@axis}/>
       }
     </ol>
-    if @offered.is_empty() and issue.waiver is none {
+    if @repairs.is_empty() and issue.waiver is none {
       <p class="no-offers">
         <strong>"No repair fits. "</strong>
         "None was found that keeps to the limits, the cuts and the speech without harming a neighbor. Shorten the wording, or waive it."
@@ -165,6 +185,9 @@ view Choices(issue: Issue, children: view()) {
       <button class.primary={@offered.is_empty()} on.click={desk.ask(:reword(issue.index))}>
         <Icon name={icons.pencil_line}/>"Shorten the wording"
       </button>
+      <button id="set-the-times" on.click={timing.open(issue.index)}>
+        <Icon name={icons.timer}/>"Set the times"
+      </button>
       <button on.click={desk.ask(:waive(issue.index))}><Icon name={icons.flag}/>"Waive"</button>
     }
   </div>
@@ -175,12 +198,12 @@ view OfferCard(number: Int, offer: Offer, job: Job, index: Size, axis: Span) {
 
   <li class="offer">
     <header>
-      <kbd>"{number}"</kbd>
+      if offer.kind != :typed { <kbd>"{number}"</kbd> }
       <h3>{title(offer, job.subtitles, index)}</h3>
       <PlayButton
         class="ghost small"
         lane={number}
-        what="repair {number}"
+        what={name_of(number)}
         axis={axis}
         rate={job.rules.rate}
       />
@@ -188,15 +211,15 @@ view OfferCard(number: Int, offer: Offer, job: Job, index: Size, axis: Span) {
       // unseen.
       <button
         class="small"
-        class.primary={number == 1}
-        aria-label="Apply repair {number}"
+        class.primary={number == 1 or offer.kind == :typed}
+        aria-label="Apply {name_of(number)}"
         on.click={if event.click_count < 2 { apply_offer(number) }}
       >
         "Apply"
       </button>
     </header>
     <Lane
-      label="After repair {number}"
+      label="After {name_of(number)}"
       blocks={@blocks}
       playhead={monitor.frame_in(number)}
       axis={axis}

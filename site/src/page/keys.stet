@@ -3,6 +3,7 @@ import widgets/dialog
 import widgets/shortcuts { Command }
 import ./desk
 import ./inspector
+import ./timing
 
 type Action =
   | next
@@ -11,6 +12,8 @@ type Action =
   | switch_speakers(Int)
   | play
   | reword
+  | set_times
+  | cancel_times
   | waive
   | undo
   | redo
@@ -23,6 +26,7 @@ const queue_commands: List<Command<Action>> = [
   Command { id: :previous, label: "Previous in the queue", keys: "k" },
   Command { id: :play, label: "Play it as it is", keys: "p" },
   Command { id: :reword, label: "Shorten the wording", keys: "s" },
+  Command { id: :set_times, label: "Set the times", keys: "t" },
   Command { id: :waive, label: "Waive", keys: "w" },
 ]
 
@@ -49,9 +53,15 @@ fn commands_for(number: Int) -> List<Command<Action>> {
 
 live repair_commands = List.filled_by(inspector.offered.size, i => i + 1).flat_map(commands_for)
 
+live timing_commands: List<Command<Action>> = if timing.is_open {
+  [Command { id: :cancel_times, label: "Cancel your timing", keys: "escape" }]
+} else {
+  []
+}
+
 live commands: List<Command<Action>> = match (desk.current, desk.stage) {
   (none, _) => []
-  (_, :review) => @repair_commands + queue_commands + general_commands
+  (_, :review) => @repair_commands + queue_commands + @timing_commands + general_commands
   (_, :deliver) => general_commands
 }
 
@@ -73,6 +83,8 @@ pub fn press(key: KeyEvent) {
     :switch_speakers(number) => inspector.switch_speakers(number)
     :play => inspector.play_as_it_is()
     :reword => desk.ask(:reword(open_index else return))
+    :set_times => timing.open(open_index else return)
+    :cancel_times => timing.cancel()
     :waive => desk.ask(:waive(open_index else return))
     :undo => desk.step_back()
     :redo => desk.step_forward()

@@ -1,0 +1,116 @@
+// Typing a subtitle's times, as the editor sees it.
+import test_tabs { BrowserTab, css, open_tab }
+import ./steps { open_episode, queue, titles }
+
+with test_tabs
+
+const question = "Where were you on Tuesday night?"
+const apply = "Apply your timing"
+
+fn open_fields() -> BrowserTab {
+  tab = open_episode([("10.000", "11.600", question), ("20.000", "22.000", "Home.")])
+  tab.press("t")
+  tab
+}
+
+fn fields(tab: BrowserTab) -> List<Text> { [tab.value("Start"), tab.value("End")] }
+
+// What Your timing says that it does.
+fn effects(tab: BrowserTab) -> List<Text> {
+  expect titles(tab)[0] == "Your timing"
+  tab.texts(css(".offer:first-child .effects li"))
+}
+
+// The first subtitle in the corrected file: its times, and then its lines.
+fn first_delivered(tab: BrowserTab) -> List<Text> {
+  tab.click("Deliver")
+  tab.click("Copy subtitles")
+  tab.click("Review")
+  file = tab.copied() else panic("nothing was copied")
+  file.split_text("\n\n")[0].lines()[1..].map(line => Text(line))
+}
+
+test "a new end is offered, applied, and taken back by one Undo" {
+  tab = open_fields()
+  expect fields(tab) == ["00:00:10:00", "00:00:11:15"] and not tab.is_visible(apply)
+  tab.type("End", each("00:00:12:10", "12.41", "00:00:12,400"))
+
+  // This is 13.33, and the page rounds every speed up.
+  expect effects(tab) == ["#1 ends 20 frames later (20.0 → 13.4 cps)"]
+  tab.click(apply)
+  expect queue(tab).is_empty()
+  expect first_delivered(tab) == ["00:00:10,000 --> 00:00:12,400", question]
+  tab.click("Undo")
+  expect first_delivered(tab) == ["00:00:10,000 --> 00:00:11,600", question]
+  expect tab.is_disabled("Undo")
+}
+
+test "a new start and end outlast a reload" {
+  tab = open_fields()
+  tab.type("Start", "00:00:09:20")
+  tab.type("End", "00:00:11:20")
+  expect effects(tab) == ["#1 starts 5 frames earlier, ends 5 frames later (20.0 → 16.0 cps)"]
+  tab.click(apply)
+  tab.reload()
+  expect first_delivered(tab) == ["00:00:09,800 --> 00:00:11,800", question]
+  expect queue(tab).is_empty() and tab.browser_messages().is_empty()
+}
+
+test "the up arrow moves a time by a frame, and a timing that leaves a fault says so" {
+  tab = open_fields()
+  for _ in 0..4 { tab.press_in("End", "up") }
+  expect fields(tab) == ["00:00:10:00", "00:00:11:19"]
+  expect effects(tab)
+    == ["#1 ends 4 frames later (20.0 → 18.2 cps)", "Stays in the queue: too fast."]
+  tab.click(apply)
+  expect not tab.is_visible("End") and tab.has_text(css(".findings"), "It needs 4 more frames.")
+  expect first_delivered(tab) == ["00:00:10,000 --> 00:00:11,760", question]
+}
+
+test "an end that can't be used gets a sentence, and Escape or Cancel forgets it" {
+  (text, sentence) = each(
+    ("soon", "End isn't a time at 25 fps."),
+    ("00:00:11:25", "End isn't a time at 25 fps."),
+    ("00:00:10:00", "End has to be after Start."),
+    ("00:00:09:00", "End has to be after Start."),
+    ("", "End needs a time."),
+    ("20.5", "It would overlap #2, which starts at 00:00:20:00."),
+  )
+  tab = open_fields()
+  tab.type("End", text)
+  expect tab.texts(css(".times [role=status]")) == [sentence] and not tab.is_visible(apply)
+  tab.press("enter")
+  if each(true, false) { tab.press("escape") } else { tab.click("Cancel") }
+  expect not tab.is_visible("End") and tab.is_disabled("Undo")
+  expect tab.texts(css(".inspector h2")) == ["Subtitle 1 00:00:10:00 → 00:00:11:15"]
+  tab.press("t")
+  expect fields(tab) == ["00:00:10:00", "00:00:11:15"]
+}
+
+test "the arrows pass over the numbers that drop-frame skips" {
+  tab = open_tab("/")
+  tab.type("Subtitles", "00:01:00,060 --> 00:01:01,662\n{question}")
+  tab.type("Frames a second", "29.97 drop-frame")
+  tab.click("Find the faults")
+  tab.click("Set the times")
+  expect fields(tab) == ["00:01:00;02", "00:01:01;20"]
+  tab.press_in("Start", "down")
+  expect tab.value("Start") == "00:00:59;29" and tab.is_visible(apply)
+  tab.press_in("Start", "up")
+  expect tab.value("Start") == "00:01:00;02" and not tab.is_visible(apply)
+  tab.type("End", "00:01:02;02")
+  tab.click(apply)
+  expect queue(tab).is_empty()
+  expect first_delivered(tab) == ["00:01:00,060 --> 00:01:02,062", question]
+}
+
+test "a long line, its code and its tags stay as they were" {
+  line = `{\an8}<i>I did, twice, and she gave me the same answer.</i>`
+  tab = open_episode([("10.000", "12.000", line)])
+  expect queue(tab) == ["#1 · 00:00:10:00 Too fast · Long line"]
+  tab.press("t")
+  tab.type("End", "00:00:13:00")
+  tab.click(apply)
+  expect first_delivered(tab) == ["00:00:10,000 --> 00:00:13,000", line]
+  expect queue(tab) == ["#1 · 00:00:10:00 Long line"]
+}
