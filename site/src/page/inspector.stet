@@ -47,8 +47,8 @@ pub live offered: List<Offer> = @proposals.map(it => {
   }
 })
 
-// Everything that shows, plays or applies a repair takes it from here. Her own timing comes last, so
-// that the others keep their numbers.
+// Everything that shows, plays or applies a repair takes it from here. Her own timing comes last,
+// so that the others keep their numbers.
 live repairs: List<Offer> = if timing.offer is some(own) { @offered + [own] } else { @offered }
 live own_number = @offered.size + 1
 

@@ -112,3 +112,14 @@ test "the timeline and the figures show the extra time that the other reading ta
     == ["#1+2 shows for 30 frames (16.7 cps)"]
   expect tab.count(css(".offer:nth-child({number}) .gained")) == 1
 }
+
+test "a switched merge stays switched while she types times of her own" {
+  tab = open_interruption()
+  tab.click("Two speakers")
+  tab.click("Set the times")
+  tab.press_in("End", "up")
+  expect titles(tab)[0] == "Your timing" and chosen(tab) == ["Two speakers"]
+  tab.click("Apply your timing")
+  expect delivered(tab)
+    == "1/00:00:10,000 --> 00:00:11,400/If you go,//2/00:00:11,480 --> 00:00:11,920/No!"
+}

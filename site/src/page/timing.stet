@@ -41,6 +41,7 @@ pub fn open(index: Size) {
   }
 
   Window.focus("time-{Field.start.name}")
+  Window.scroll_into_view("times")
 }
 
 pub fn cancel() {
@@ -49,7 +50,7 @@ pub fn cancel() {
 }
 
 pub view TimeFields(job: Job, index: Size, on.apply) {
-  <div class="times" role="group" aria-label="Times of subtitle {index + 1}">
+  <div id="times" class="times" role="group" aria-label="Times of subtitle {index + 1}">
     <TimeField field={:start} text={edit @start} rate={job.rules.rate} on.enter={on.apply()}/>
     <TimeField field={:end} text={edit @end} rate={job.rules.rate} on.enter={on.apply()}/>
     <p role="status">

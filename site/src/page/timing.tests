@@ -1,6 +1,6 @@
 // Typing a subtitle's times, as the editor sees it.
-import test_tabs { BrowserTab, css, open_tab }
-import ./steps { open_episode, queue, titles }
+import test_tabs { BrowserTab, css, open_tab, wait }
+import ./steps { open_episode, open_sample, queue, titles }
 
 with test_tabs
 
@@ -113,4 +113,108 @@ test "a long line, its code and its tags stay as they were" {
   tab.click(apply)
   expect first_delivered(tab) == ["00:00:10,000 --> 00:00:13,000", line]
   expect queue(tab) == ["#1 · 00:00:10:00 Long line"]
+}
+
+test "the down arrow stops at zero, and neither arrow changes what isn't a time" {
+  tab = open_episode([("00.040", "01.600", question)])
+  tab.press("t")
+  for _ in 0..3 { tab.press("down") }
+  tab.type("End", "soon")
+  tab.press(each("up", "down"))
+  expect fields(tab) == ["00:00:00:00", "soon"]
+}
+
+test "Your timing plays with her times, until she types others" {
+  tab = open_fields()
+  tab.type("End", "13")
+
+  // Play starts at 9.52, so this is 12.8, which is after the end that any other repair gives it.
+  tab.click("Play your timing")
+  wait(3280ms)
+  expect tab.texts(css(".screen p")) == [question]
+    and tab.has_text(css("figcaption"), "Your timing")
+  expect tab.count(css(`[aria-label="After your timing"] .playhead`)) == 1
+  tab.press_in("End", "up")
+  wait(100ms)
+  expect tab.count(css(".playhead")) == 0
+}
+
+test "Enter applies it, and it's counted and compared as any repair is" {
+  tab = open_fields()
+  tab.type("End", "12.4")
+  tab.press("enter")
+  expect tab.is_visible("#1: Your timing.")
+  tab.click("Deliver")
+  expect tab.texts(css(".stats dd")) == ["2", "1", "0", "0", "0"]
+  tab.click("What changed")
+  expect tab.has_text(css(".delivery"), "00:00:10:00 → 00:00:12:10")
+}
+
+test "a subtitle with no offers can be timed, but a waived one can't" {
+  tab = open_sample()
+  tab.click("Subtitle 16")
+  tab.click("Set the times")
+  expect titles(tab).is_empty()
+  tab.type("End", "00:00:53:15")
+  expect effects(tab)
+    == ["#16 ends 10 frames earlier (23.7 → 27.4 cps)", "Stays in the queue: too fast."]
+  tab.click("Waive")
+  tab.click("Held to the picture")
+  tab.click("Add to exceptions")
+  tab.click("Subtitle 16")
+  tab.press("t")
+  expect not tab.is_visible("Set the times") and not tab.is_visible("End")
+}
+
+test "the other offers keep their numbers and their keys, but not while she's in a field" {
+  tab = open_fields()
+  others = titles(tab)
+  tab.press("1")
+  expect tab.is_disabled("Undo")
+  tab.type("Start", "10")
+  tab.type("End", "13")
+  expect titles(tab)[1..] == others
+  tab.press_in("Set the times", "t")
+  expect fields(tab) == ["10", "13"] and tab.is_focused("Start")
+  tab.press_in("Cancel", "1")
+  expect first_delivered(tab) == ["00:00:10,000 --> 00:00:11,920", question]
+}
+
+test "what she typed is forgotten when she moves on, or the episode changes" {
+  tab = open_sample()
+  tab.press("t")
+  tab.type("End", "00:00:09:19")
+  expect tab.is_visible(apply)
+  steps: List<Text> =
+    each(["Subtitle 4", "Subtitle 3"], ["Deliver", "Review"], ["Apply repair 1", "Undo"])
+  for step in steps {
+    tab.click(step)
+    expect not tab.is_visible("End") and not tab.is_visible(apply)
+  }
+
+  tab.press("t")
+  expect fields(tab) == ["00:00:08:14", "00:00:10:04"]
+}
+
+test "the fields close if another tab saves, even with the same number still selected" {
+  tab = open_fields()
+  tab.type("End", "12.4")
+  other = open_tab("/")
+  other.press("t")
+  other.type("End", "11.76")
+  other.click(apply)
+  expect not tab.is_visible("End") and not tab.is_visible(apply)
+  tab.press("t")
+  expect fields(tab) == ["00:00:10:00", "00:00:11:19"]
+}
+
+test "the fields come into sight when the repairs have been scrolled" {
+  tab = open_sample()
+  tab.resize(1360, 800)
+  tab.scroll_by(css(".inspector"), 0, each(150, 2000))
+  wait(500ms)
+  tab.press("t")
+  wait(500ms)
+  above = tab.bounding_box(css(".present"))
+  expect tab.bounding_box("Start").y >= above.y + above.height
 }

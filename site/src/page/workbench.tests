@@ -61,6 +61,10 @@ test "every screen fits a phone" {
   tab.click("Try a sample episode")
   expect not tab.overflows_horizontally(css("html"))
     and not tab.overflows_horizontally(css(".stage"))
+  tab.click("Set the times")
+  tab.press_in("End", "down")
+  expect not tab.overflows_horizontally(css("html"))
+    and not tab.overflows_horizontally(css(".stage"))
   tab.click("Deliver")
   expect not tab.overflows_horizontally(css("html"))
     and not tab.overflows_horizontally(css(".stage"))
@@ -89,6 +93,7 @@ test "on every screen, a reload asks first just when something has been typed th
     (none, "Line length"),
     (none, "Title"),
     (some("Shorten the wording"), "Wording"),
+    (some("Set the times"), "End"),
     (some("Waive"), "Reason"),
     (some("Limits and cuts"), "Picture cuts"),
     (some("Limits and cuts"), "Line length"),

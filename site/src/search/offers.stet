@@ -17,8 +17,19 @@ const most_offers = 5
 // worth showing.
 const most_extra_cost = 40
 
-// A refit moves both ends the same way, but by different amounts. Only the editor makes a typed one.
-pub type Kind = rebreak | extend | shift | refit | trim | delay_next | advance_next | split | merge | typed
+// A refit moves both ends the same way, but by different amounts. Only the editor makes a typed
+// one.
+pub type Kind =
+  | rebreak
+  | extend
+  | shift
+  | refit
+  | trim
+  | delay_next
+  | advance_next
+  | split
+  | merge
+  | typed
 
 // `leaves` is the faults that the subtitle would still have. A merge is switched if it reads the
 // speakers the other way from the page's guess.
