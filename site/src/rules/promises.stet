@@ -3,6 +3,7 @@
 import ../search/easy
 import ../text/joins
 import ../text/subtitle { Subtitle }
+import ../time/cuts
 import ../time/frames { Frame, Span }
 import ./faults {
   Fault, can_be_read, ends_off_a_cut, excess_at, hangs_over, is_waived, own_excess,
@@ -10,6 +11,7 @@ import ./faults {
 }
 import ./limits { Rules }
 import ./repair { Repair, dialogue, shows_who_speaks }
+import ./typed
 
 pub spec fn is_in_order(episode: [Subtitle]) -> Bool {
   every later in 0..episode.size {
@@ -437,6 +439,30 @@ pub proof fn every_overlap_is_a_fault(
   require is_in_order(episode) and a < b < episode.size
   require is_showing(episode[a], frame) and is_showing(episode[b], frame)
   claim excess_at(episode, a, :crowding, rules) > 0
+}
+
+// Your timing gives the subtitle the very frames that she typed, and changes nothing else that a
+// viewer sees. Since it's a safe repair, it keeps all of the promises above too.
+pub proof fn sets_just_what_she_typed(
+  before: [Subtitle],
+  after: [Subtitle],
+  rules: Rules,
+  index: Size,
+  start: Str,
+  end: Str,
+) {
+  require index < before.size
+  require typed.judge(before, index, start, end, rules) is :offered(offer)
+    and repairs(offer.repair, before, after, rules)
+  claim after.size == before.size
+  claim cuts.read_one(start, rules.rate) == some(after[index].span.start)
+  claim cuts.read_one(end, rules.rate) == some(after[index].span.end)
+  claim after[index].lines == before[index].lines
+    and after[index].position == before[index].position
+  claim every other in 0..before.size { other == index or after[other] == before[other] }
+
+  // The next repair is measured from the same speech, so her timings can't add up to more than one.
+  claim after[index].spoken == before[index].spoken
 }
 
 // The rest says what the easy repairs may do. Those never split or merge, so each subtitle keeps

@@ -42,14 +42,33 @@ pub type Verdict = unchanged | mistaken(Mistake) | refused(Span, Objection) | of
 pub fn judge(episode: [Subtitle], index: Size, start: Str, end: Str, rules: Rules) -> Verdict {
   require index < episode.size
 
+  // A new start and end are offered just when they pass the check on a repair.
+  claim (result is :offered(_))
+    == (cuts.read_one(start, rules.rate) is some(from)
+      and cuts.read_one(end, rules.rate) is some(to)
+      and from < to
+      and Span { start: from, end: to } != episode[index].span
+      and retiming(episode, index, Span { start: from, end: to }).is_safe(episode, rules))
+  claim if result is :offered(it) {
+    it.repair.is_safe(episode, rules)
+      and it.leaves == it.repair.faults_left(episode, rules)
+      and not it.is_switched
+  }
+
   first = cuts.read_one(start, rules.rate) else return unreadable(:start, start)
   last = cuts.read_one(end, rules.rate) else return unreadable(:end, end)
   if last <= first { return :mistaken(:backward) }
   span = Span { start: first, end: last }
   if span == episode[index].span { return :unchanged }
-  if objection(episode, index, span, rules) is some(why) { return :refused(span, why) }
 
   repair = retiming(episode, index, span)
+  if not repair.is_safe(episode, rules) {
+    return :refused(
+      span,
+      objection(episode, index, span, rules) else panic("the check has a reason"),
+    )
+  }
+
   :offered(Offer {
     kind: :typed,
     repair,
@@ -69,6 +88,14 @@ fn retiming(episode: [Subtitle], index: Size, span: Span) -> Repair {
 
 // Times can break several rules at once, so the plainest comes first.
 fn objection(episode: [Subtitle], index: Size, span: Span, rules: Rules) -> Objection? {
+  require index < episode.size
+  claim if retiming(episode, index, span).is_safe(episode, rules) returns is_safe {
+    (result is none) == is_safe
+  }
+
+  // Any other fault that new times could bring has an objection of its own.
+  claim if result is some(:gains(fault)) { fault is :too_fast | :too_brief | :too_long }
+
   it = episode[index]
   if is_listed_as_waived(episode, index, rules) { return :waived }
   if not span.overlaps(it.span) { return :elsewhere }
@@ -80,6 +107,20 @@ fn objection(episode: [Subtitle], index: Size, span: Span, rules: Rules) -> Obje
 }
 
 fn from_neighbors(episode: [Subtitle], index: Size, span: Span, rules: Rules) -> Objection? {
+  require index < episode.size
+  spec now = episode[index].span
+  claim (result is none)
+    == ((every other in episode[..index] {
+      other.span.end + rules.limits.gap <= span.start
+        or span.start >= now.start and min(span.end, other.span.end) <= now.end
+    })
+      and if episode.get(index + 1) is some(other) {
+        span.start <= other.span.start
+          and (span.end <= now.end or span.end + rules.limits.gap <= other.span.start)
+      })
+
+  claim result is none | some(:crowds(_) | :outlasted(_) | :passes_next)
+
   (was, gap) = (episode[index].span, rules.limits.gap)
   for earlier in reverse 0..index {
     end = episode[earlier].span.end
@@ -94,6 +135,14 @@ fn from_neighbors(episode: [Subtitle], index: Size, span: Span, rules: Rules) ->
 }
 
 fn from_cuts(was: Span, span: Span, rules: Rules) -> Objection? {
+  claim (result is none) == every cut in rules.cuts {
+    (was.crosses(cut) or not span.crosses(cut))
+      and (hangs_over(was, cut, rules.limits.cut_clearance)
+        or not hangs_over(span, cut, rules.limits.cut_clearance))
+  }
+
+  claim result is none | some(:crosses(_) | :hangs(_))
+
   clearance = rules.limits.cut_clearance
   for cut in rules.cuts {
     if span.crosses(cut) and not was.crosses(cut) { return :crosses(cut) }
