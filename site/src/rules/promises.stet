@@ -644,6 +644,8 @@ proof fn keeps_its_own_words(repair: Repair, before: [Subtitle], after: [Subtitl
   keeps_every_word(repair, before, after, rules)
   same_lines_have_same_words(after[..at], before[..at])
   same_lines_have_same_words(after[at + 1..], before[at + 1..])
+
+  // The words on each side are the same, so those between them have to be.
   prove dialogue(before)
     == dialogue(before[..at])
       + before[at].lines.flat_map(line => line.words)
