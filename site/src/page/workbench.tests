@@ -54,6 +54,19 @@ test "a feature-length episode can be worked on, saved and delivered" {
   expect tab.downloads()[0].text().count(" --> ") == 1200
 }
 
+test "times can be typed at the end of a feature-length episode" {
+  set_time_limit(120s)
+  tab = open_long_episode()
+  tab.press("k")
+  tab.press("t")
+  for _ in 0..3 { tab.press_in("End", "up") }
+  end = tab.value("End")
+  tab.click("Apply your timing")
+  tab.reload()
+  tab.press("k")
+  expect tab.has_text(css(".inspector h2"), "→ {end}")
+}
+
 test "every screen fits a phone" {
   tab = open_tab("/")
   tab.resize(390, 800)

@@ -8,6 +8,7 @@ import ../time/timecode
 import ./faults { Fault }
 import ./job { Job }
 import ./limits { Limits, Rules }
+import ./typed
 
 table Token  | source: Str {
   word       | "harbour "
@@ -31,7 +32,14 @@ type Pause = Int where -8 <= it <= 30
 type Length = Int where 10 <= it <= 200
 data Cue { pause: Pause, length: Length, tokens: List<Token>, cut_after: u8? }
 
-type Step = repair(index: u8, choice: u8) | fix_easy | waive(index: u8) | set_limits(Limits)
+type Move = Int where -12 <= it <= 12
+
+type Step =
+  | repair(index: u8, choice: u8)
+  | fix_easy
+  | waive(index: u8)
+  | set_limits(Limits)
+  | set_times(index: u8, start: Move, end: Move)
 
 fn text_of(tokens: [Token]) -> Text {
   text = tokens.first_items(12).map(it => Text(it.source)).join("") + "Go."
@@ -62,7 +70,21 @@ fn take_step(edit job: Job, step: Step) {
     :fix_easy => _ = job.apply_easy_repairs()
     :waive(index) => job.waive(index % job.subtitles.size, "Agreed")
     :set_limits(limits) => job.set_rules(limits, copy job.rules.cuts)
+    :set_times(index, start, end) => set_times(edit job, index % job.subtitles.size, start, end)
   }
+}
+
+// If her times are offered, a viewer gets just those, and all else as it was.
+fn set_times(edit job: Job, index: Size, start_move: Move, end_move: Move) {
+  rate = job.rules.rate
+  var wanted = watch(job.corrected_file(), rate)
+  wanted[index].start = max(wanted[index].start + start_move, 0)
+  wanted[index].end = max(wanted[index].end + end_move, 0)
+  start = timecode.write(wanted[index].start, rate)
+  end = timecode.write_clock(wanted[index].end, rate, ",")
+  :offered(offer) = typed.judge(job.subtitles, index, start, end, job.rules) else return
+  expect job.apply(offer.repair)
+  expect watch(job.corrected_file(), rate) == wanted
 }
 
 // A subtitle as a viewer gets it. All that follows is a plain model, which shares no code with the
