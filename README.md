@@ -18,6 +18,8 @@ It's written in Stet. Stet's pages are experimental, and this one has only been 
   repair, and the ticket for **Set the times** doesn't lift them. So today she can hold a line for
   at most a second and a half after its speech. She can only start it, or take it away early, as far
   from its speech as **Repairs may move** allows, which she can raise to 50 frames.
+- **Should her own times borrow from a neighbor?** The ticket doesn't ask for it, so they don't. An
+  edge that's just a gap from a neighbor can then only back away, by enough to leave a pause.
 - **Should a speed be shown to the nearest tenth?** That ticket's first case has 13.3 cps for 32
   characters in 2.4 seconds, and Your timing says 13.4. The page rounds every speed up, so that one
   which breaks the limit never looks equal to it. Showing 13.3 would either change the figures on
@@ -144,6 +146,11 @@ it, for any episode (site/src/rules/promises.stet).
   allows. The repaired subtitle may be, but only if it stayed too long or crowded the next, and by
   no more than that fault and a cut's clearance.
 - **An offer names just the faults that it leaves.** Putting them into words is only tested.
+- **Your timing gives the subtitle the start and end that are read from her two fields,** and keeps
+  its words, lines and place, and every other subtitle, as they were. New times are offered just
+  when they pass the same check, so they keep all of the rules above, and a refusal always has a
+  reason. Reading the fields' text, the arrow keys, and that the sentence gives the right reason
+  and figures, are only tested.
 - **Fixing the easy ones** adds no overlap and makes no fault worse. Each subtitle that it changes
   was in the queue and is left with no fault, or has only moved the edge nearer to one whose near
   miss was cleared. None was listed as waived. They keep their words and their place, cross no new
@@ -195,8 +202,8 @@ and the page's code uses no network.
   its cuts. So 1 frame before a cut is worse than 11, and a waiver for 11 doesn't cover it. Nor does
   a waiver for the start cover the end.
 - Besides extending, shifting, splitting and merging, a repair can trim a subtitle, delay the next
-  one, bring it forward or break the lines afresh. At most five are shown, and
-  apart from the order above, the gentlest is first.
+  one, bring it forward or break the lines afresh. At most five are shown, and apart from the order
+  above, the gentlest is first. Your timing is in addition to those, and has no number.
 - A repair borrows from up to three subtitles on each side.
 - A subtitle that's still in the queue at delivery is listed as an exception, marked "Not reviewed".
   The list's heading gives Near a cut and Shortest pause, unless they're off.
@@ -224,9 +231,9 @@ and the page's code uses no network.
 |-|-|
 | time | Frames, timecodes and lists of cuts |
 | text | Subtitles, speakers, tags, codes, line breaks and files |
-| rules | Limits, presets, faults, the check on a repair, its proofs, and the job that the editor works on |
+| rules | Limits, presets, faults, the check on a repair, its proofs, her typed times, and the job that the editor works on |
 | search | Borrowing time, retiming, splitting, merging, ranking, and the easy repairs |
-| explain | What the timelines show, and the words for faults, repairs and exceptions |
+| explain | What the timelines show, and the words for faults, repairs, refusals and exceptions |
 | page | The state and the views |
 
 The page uses Stet's look, icons, dialogs, tabs, toasts, tooltips, shortcuts, uploads, undo,
