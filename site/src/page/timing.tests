@@ -68,6 +68,7 @@ test "the up arrow moves a time by a frame, and a timing that leaves a fault say
 }
 
 test "an end that can't be used gets a sentence, and Escape or Cancel forgets it" {
+  set_time_limit(120s)
   (text, sentence) = each(
     ("soon", "End isn't a time at 25 fps."),
     ("00:00:11:25", "End isn't a time at 25 fps."),

@@ -107,6 +107,8 @@ fn easy_repair(episode: [Subtitle], index: Size, rules: Rules) -> Repair? {
     return none
   }
 
+  // Without this step, the proof needs a long search.
+  prove excess_at(episode, index, findings(episode, index, rules)[0].fault, rules) > 0
   easy.repair_for(episode, index, rules)?.repair
 }
 
