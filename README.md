@@ -17,7 +17,8 @@ It's written in Stet. Stet's pages are experimental, and this one has only been 
   picture, and the page only has the times that came with the file. But those rules hold for every
   repair, and the ticket for **Set the times** doesn't lift them. So today she can hold a line for
   at most a second and a half after its speech. She can only start it, or take it away early, as far
-  from its speech as **Repairs may move** allows, which she can raise to 50 frames.
+  from its speech as **Repairs may move** allows, which she can raise to 50 frames. One that stays
+  too long or crowds the next can also go as early as curing that takes.
 - **Should her own times borrow from a neighbor?** The ticket doesn't ask for it, so they don't. An
   edge that's just a gap from a neighbor can then only back away, by enough to leave a pause.
 - **Should a speed be shown to the nearest tenth?** That ticket's first case has 13.3 cps for 32
@@ -30,10 +31,10 @@ It's written in Stet. Stet's pages are experimental, and this one has only been 
 1. Paste or drop SubRip or WebVTT subtitles and the times of the cuts, and set the limits and the
    frame rate. Or press **Try a sample episode**.
 2. Each offender is shown on a timeline, with its repairs lined up beneath it and their effects on
-   nearby lines. **Play** runs any of them at real speed. **Apply** one, **Shorten the wording**, **Set
-   the times** or **Waive** it with a reason. **Fix the easy ones** applies every easy repair (see
-   below). A merge that has to guess who speaks can be switched between **One speaker** and **Two
-   speakers**. All of these can be undone, and `?` lists the keys.
+   nearby lines. **Play** runs any of them at real speed. **Apply** one, **Shorten the wording**,
+   **Set the times** or **Waive** it with a reason. **Fix the easy ones** applies every easy repair
+   (see below). A merge that has to guess who speaks can be switched between **One speaker** and
+   **Two speakers**. All of these can be undone, and `?` lists the keys.
 3. **Deliver** has the corrected file, the list of exceptions and a comparison with the original.
 
 ## Settled rules
