@@ -111,66 +111,72 @@ The search for repairs (site/src/search) isn't proved. Instead, one small check
 applied. It's proved that a repair which fails the check is refused, and what follows from passing
 it, for any episode (site/src/rules/promises.stet).
 
-**Proved**, for calls that return:
+**The proofs are about the episode as the page has read it.** Reading the file and writing it out
+are only tested. That includes telling words from tags and codes, counting characters, and finding
+each subtitle's speakers and its place on the screen. So if the page takes words for a tag, or
+misses a speaker's label, no rule below protects them. REVIEWS.md has cases of both.
+
+**Proved,** for any step that finishes:
 
 - **No new overlap.** After a repair, two subtitles share a frame only if they shared it before.
 - **No harm to a neighbor.** Every other subtitle keeps its lines, gains no fault, and has none made
   worse. It only gives up frames that it doesn't need for reading, and none from a side of a cut
-  that would then be short of its clearance. The repaired one gains no new kind of fault, and a
+  that would then be short of its clearance.
+- **The repaired subtitle gains no new kind of fault,** though one that it keeps may get worse. A
   merged one has none at all.
 - **Whatever moves lands clear.** No start that a repair moves or makes is just after a cut, no such
-  end is just before one, and neither is beside a gap that flickers. So any near miss that's there
-  after a repair was there before it, on the same frames.
-- **Every word stays in order,** with its speaker and its tags. Where a repair makes new lines, no
-  line has two speakers, and a change of speaker between them has a dash or a label. Working out the
-  speakers from the file is only tested. So is keeping a label or a hyphenated word with what
-  follows it, and adding no dash within one speaker's words.
-- **Either reading of a merge** passes the same check, and so keeps all of these. The editor's
-  switch comes first, and changes no word, time, waiver or fault. It only gives a new speaker to
-  words after the join that have no mark of their own. That it turns the join the other way, and
-  leaves the other changes of speaker, is only tested.
-- **A subtitle keeps its place on the screen,** in both halves of a split. Only subtitles in the
-  same place are merged, and never across a pause of over a second, on the screen or in the speech.
-  Finding the place in the file, and refusing one that's typed into a rewording, are only tested.
-- **A subtitle with a code among its words** is never split or merged. Finding the code is only
-  tested.
-- **Only the editor changes wording.** Repairs, waivers and new limits change no word, and a
-  rewording changes just the one subtitle.
+  end is just before one, and neither is beside a gap that flickers. A gap is only measured from one
+  subtitle to the next in the file. So where one outlasts the next, as a sign over dialogue may, a
+  flicker after it isn't listed, and a repair can make one.
+- **Only the editor changes wording.** Repairs, waivers and new limits keep every word in order,
+  with its speaker and its tags. A rewording changes just the one subtitle. A dash that opens a line
+  usually counts as a speaker's mark and not as wording, so a repair that makes new lines may add,
+  drop or restyle one, even the minus in `-$500`.
+- **New lines show who's speaking.** No line that a repair makes has two speakers, and a change of
+  speaker between its lines has a dash or a label. Keeping a label or a hyphenated word with what
+  follows it, and adding no dash within one speaker's words, are only tested.
+- **A merge keeps all of these rules, as One speaker or as Two speakers.** Switching between them
+  changes no word, time, waiver or fault. It can only change the speaker of words after the join
+  that have no mark of their own. That it gives the reading that she chose, and leaves the other
+  changes of speaker, is only tested.
+- **A subtitle keeps its place on the screen,** in both halves of a split. Refusing a position
+  that's typed into a rewording is only tested.
+- **Only subtitles in the same place on the screen are merged,** and never across a pause of over a
+  second, on the screen or in the speech.
+- **A subtitle with a code among its words** is never split or merged.
 - **Cuts are respected.** A repair never makes a subtitle cross a cut that it didn't (or, for a
   merge, that neither part did), or hang over one that it didn't.
 - **A subtitle stays with its speech,** which is taken to be the times that it came with. However
-  many repairs there are, none takes a start further from that than the limit allows, or than it
-  already was, and none extends an end to more than a second and a half after it. A merge counts as
-  one speech, from its first part's start to the later end. The halves of a split divide their
-  speech at an estimate, which is only tested, and the first ends just a gap before the second.
-- **No neighbor is cut short,** that is, trimmed to end further before its speech than the limit
-  allows. The repaired subtitle may be, but only if it stayed too long or crowded the next, and by
-  no more than that fault and a cut's clearance.
+  many repairs there are, none takes its start further from the speech than **Repairs may move**
+  allows, or than it already was. None extends its end to more than a second and a half after the
+  speech. A merge counts as one speech, from its first part's start to the later end. A split
+  divides the speech at an estimate, which is only tested, and leaves just a gap between its halves.
+- **No neighbor is cut short,** that is, trimmed to end more than **Repairs may move** before its
+  speech does. The repaired subtitle may be, but only if it stayed too long or crowded the next, and
+  by no more than that fault and a cut's clearance.
 - **An offer names just the faults that it leaves.** Putting them into words is only tested.
 - **Your timing gives the subtitle the start and end that are read from her two fields,** and keeps
   its words, lines and place, and every other subtitle, as they were. New times are offered just
-  when they pass the same check, so they keep all of the rules above, and a refusal always has a
-  reason. Reading the fields' text, the arrow keys, and that the sentence gives the right reason
-  and figures, are only tested.
-- **Fixing the easy ones** adds no overlap and makes no fault worse. Each subtitle that it changes
-  was in the queue and is left with no fault, or has only moved the edge nearer to one whose near
-  miss was cleared. None was listed as waived. They keep their words and their place, cross no new
-  cut, land clear, stay with their speech and aren't cut short. Afterward the search finds no easy
-  repair, so a second press has nothing to do.
+  when they pass the check on a repair, so they keep all of the rules above, and a refusal always
+  has a reason. Reading the fields' text, the arrow keys, and that the sentence gives the right
+  reason and figures, are only tested.
+- **Fix the easy ones** keeps the rules above, makes no fault worse, cuts nothing short, and changes
+  no subtitle that's listed as waived. Each one that it changes either leaves the queue with no
+  fault, or only moves its nearer edge to clear a neighbor's near miss. A second press has nothing
+  to do.
 - **All times are whole frames,** since there's no other way to hold one. Milliseconds go to their
-  nearest frame, and a frame's milliseconds lead back to the same frame. Reading and writing them as
-  text is only tested.
+  nearest frame, and a frame's milliseconds lead back to the same frame.
 - **A preset's figures in frames** stand for the same times at every rate, to within half a frame.
   That the fields show them, and follow a change of rate, is only tested.
 - **The list of faults is exact.** The queue and the exceptions are made from one list, which has
   every fault, only real ones, and no subtitle twice. A subtitle has a fault just when it breaks
-  that limit, and every overlap is one. Counting characters, and the size of a hang over a cut, are
-  only tested.
+  that limit. An overlap is a fault of the earlier subtitle, listed once however many it overlaps.
+  The size of a hang over a cut is only tested.
 - **A waiver only covers what was waived.** A subtitle is listed as waived, with the editor's
   reason, just while its faults are no worse than those that she accepted, and neither end hangs
   worse over a cut. No repair makes a waiver, and a rewording drops one.
 - **A waived subtitle is left alone.** No repair moves, splits or merges one that's listed as
-  waived, or leaves a lapsed waiver on one that it has moved.
+  waived. If its waiver has lapsed and a repair moves it, the waiver can't come back.
 
 **Checked by the compiler** (site/src/app.stet): only the editor's two dialogs can reword or waive,
 and the page's code uses no network.
@@ -188,8 +194,8 @@ and the page's code uses no network.
 - Reading and writing files, timecodes (including drop-frame) and tags, and choosing line breaks.
   After generated repairs, a plain model reads the delivered file, and has to find the pasted words
   in their places, every time on a whole frame, and just the faults that are listed. Others check
-  each letter's style, each code's place, and that a viewer can tell who's speaking however the file
-  marks it.
+  each letter's style, each code's place, and that a viewer can tell who's speaking where the file uses
+  common dashes, plain names or `>>`.
 - All that the page shows and does: its figures, timelines, downloads, Undo, keys and saving, two
   tabs at once, a phone's width, and an episode of 1,200 subtitles. That includes sorting the list
   into open and waived, and the caution on a repair that cuts a subtitle short.
