@@ -103,3 +103,113 @@ Each of these was seen, and could hurt a user. README.md names most of them.
 - **A merge can give an answer or a question away early, or hold it long.** `No.` at 01.000–01.300
   and `Then tell me where you were.` at 01.400–07.000 show together for six seconds.
 - **A save in another tab throws away a rewording that's being typed,** without asking.
+
+## 2027-01-09, second review, at aef3ffc
+
+The code is the same as above, so those four bugs still stand. This review looked elsewhere.
+
+**Tried,** in the built page in Chromium: rewordings that are then merged or delivered; a delivered
+WebVTT file in Chromium's own parser; songs, style codes, title cards, signs and other scripts; a
+file pasted twice; one episode after another; lining up hours at 23.976; held keys, double clicks
+and Ctrl+Z in a time field; small windows; and Deliver with 2,000 exceptions.
+
+I also tried the proved rules on 169 random episodes, at all seven frame rates, with varied limits,
+cuts, overlaps and plainly marked speakers. After each of about 1,500 steps, a separate checker read
+the delivered file. It found no lost word, mixed speakers, new overlap, harmed neighbor, moved
+waiver, unlisted fault or time off a frame, and each offer's stated moves were the ones delivered.
+Undo, Redo, a reload and pasting the delivered file back all gave the same file. Nothing panicked.
+
+As above, everything is at 25 frames a second, with Broadcast and no cuts, unless it says otherwise.
+
+### Bugs, worst first
+
+**5. In WebVTT, viewers lose all that follows a `<` in a rewording, with no warning.**
+
+- *Input:* a WebVTT file with `I can be there in under five minutes.` at 10.000–11.600. Shorten the
+  wording to `Be there in <5 minutes.`, save it, and download the file.
+- *Right:* a viewer sees what she typed, which WebVTT writes as `&lt;5`, or else the wording is
+  refused, as one with `-->` is. The page showed and counted those words.
+- *Seen:* the dialog says "Within the limits", and the file has a bare `<5 minutes.` Loaded as a
+  video's track in Chromium, the subtitle's text is just `Be there in `. Unlike in bug 1, the words
+  are still on the page, so nothing there shows the loss.
+
+**6. A speaker's label that she types is ignored, and a merge puts it on another speaker's line.**
+
+- *Input:* these two. Shorten #2 to `Tom: Out.`, and Apply repair 2, "Merge with #1".
+
+      01.000–03.000  And you were,
+      03.080–03.700  out all the evening with her.
+
+- *Right:* `And you were, / Tom: Out.`, which is what's offered if #2 is pasted with those words.
+  README.md says that a merge gives such an opening a line of its own, and isn't a guess.
+- *Seen:* the one line `And you were, Tom: Out.` The offer says "The file doesn't say who speaks, so
+  one speaker is a guess", and can be switched. `[Tom] Out.` and `>> Out.` are offered the same way.
+  `TOM: Out.` is right.
+
+**7. A style runs on past the code that ends it, in a subtitle that nobody touched.**
+
+- *Input:* 01.000–05.000, `{\i1}Titanic{\r} sank / in the night.`, and then Deliver.
+- *Right:* only `Titanic` is in italics, since `{\r}` ends every style. README.md says that a code
+  for a style becomes a tag, and that the file keeps its tags.
+- *Seen:* `<i>Titanic{\r} sank</i> / <i>in the night.</i>`, while What changed says "Nothing has
+  been changed." `{\i}` in place of `{\r}` does the same.
+- *Also:* `{\b700}Never{\b0} say that.` is delivered as `{\b700}Never say that.`, with nothing left
+  to end the bold.
+
+**8. One title card changes the speakers' dashes in later repairs, unseen.**
+
+- *Input:* these four, and **Fix the easy ones**.
+
+      01.000–04.000  — London, 1984 —
+      05.000–07.000  - Ready? / - Yes.
+      08.000–13.000  - Where were you on Tuesday? / - At home, / asleep.
+      15.000–17.000  - Sure? / - Yes.
+
+- *Right:* #3 keeps the `- ` that it had, and that every exchange in the file has. README.md lets a
+  repair restyle a dash, but no owner would want one to break the house style.
+- *Seen:* `— Where were you on Tuesday? / — At home, asleep.`, between two exchanges that still have
+  hyphens. An interrupted `—I was saying.` as the first subtitle does the same, with no space.
+
+**9. A song's opening note is parted from its words.**
+
+- *Input:* 01.000–06.000, `♪ Somewhere beyond the harbour lights ♪`, and **Fix the easy ones**.
+- *Right:* `♪ Somewhere beyond / the harbour lights ♪`. That's the break that it gets if the song is
+  marked with `#`.
+- *Seen:* `♪ / Somewhere beyond the harbour lights ♪`, applied unseen.
+- *Also:* for `♪ Remember everything I promised you then ♪` at 01.000–08.400, the first split that's
+  offered makes a subtitle of `♪` alone. For
+  `♪ I walked the long and lonely road ♪ / ♪ That leads me back to you ♪` at 01.000–09.000, repair 2
+  ends one half with `road ♪ ♪`, and opens the other with no note.
+
+### For the owner to decide
+
+Each of these was seen, and could hurt a user.
+
+- **A new episode starts with the last one's cuts.** After **New episode**, opening `Ep 2.srt`
+  replaces the subtitles and the title, but the old cuts stay in their box, with a summary and no
+  warning. Episode 2 is then checked against them.
+- **A subtitle that has left the queue can't be opened again.** A typo in a rewording that cleared
+  its faults can only be reached by undoing every later step, and after a reload not at all.
+- **At 23.976, Line up the hours can leave every cut 3.6 seconds out for each hour that it adds.**
+  A subtitle at 00:00:05,839–00:00:08,000 hangs over the cut at `00:00:06:00`. With the subtitles an
+  hour later by the clock, the button clears the warning, and the hang is never listed. Which kind
+  of hour does such a file start from?
+- **Changing one limit and then the frame rate leaves the rest at their figures for 25.** The form
+  asks in that order. With Reading speed 15 and then 50 frames a second, Shortest stays at 20 frames,
+  so `No.` passes at 0.44 seconds. README.md names this, but the page gives no warning.
+- **Dialogue under a sign can't be given more time.** Take `{\an8}HARBOUR POLICE` at 01.000–06.000,
+  and `Where were you on Tuesday night?` at 02.000–03.600. The only offer for the sign takes four of
+  its five seconds. If it's waived, the fast line has no offers, and Your timing refuses an End of 4.
+- **`<br>` and `\N` count as text, and not as line breaks.** **Fix the easy ones** turns
+  `Where were you on Tuesday?<br>At home with my mother.` into
+  `Where were you on Tuesday?<br>At home / with my mother.`, which is three lines wherever `<br>`
+  breaks one.
+- **New line breaks are applied unseen in any script.** A Hebrew line between the direction marks
+  U+202B and U+202C becomes two lines with one mark each. Three lines of Japanese are joined with
+  spaces that weren't there.
+- **Some WebVTT is misread.** A cue whose first line is one space is refused as "This text has no
+  times above it." Cues that are pasted without the `WEBVTT` line are delivered as SubRip, with
+  their `<v Mara>` and `line:0` still in them.
+- **In a small window, the list of faults can cover the offers,** since it stays put as they scroll.
+  At 1024 by 768, a subtitle with six faults leaves them 145 pixels, and one with eight leaves 38,
+  which shows an offer's Apply button but not its timeline.
