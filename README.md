@@ -11,21 +11,6 @@ It's written in Stet. Stet's pages are experimental, and this one has only been 
     stet test --thorough --scripts    # runs the tests, some of them in Chromium
     stet release                      # writes the site to site/dist
 
-## Open questions
-
-- **Should her own times be free of the limits that keep a subtitle with its speech?** She has the
-  picture, and the page only has the times that came with the file. But those rules hold for every
-  repair, and the ticket for **Set the times** doesn't lift them. So today she can hold a line for
-  at most a second and a half after its speech. She can only start it, or take it away early, as far
-  from its speech as **Repairs may move** allows, which she can raise to 50 frames. One that stays
-  too long or crowds the next can also go as early as curing that takes.
-- **Should her own times borrow from a neighbor?** The ticket doesn't ask for it, so they don't. An
-  edge that's just a gap from a neighbor can then only back away, by enough to leave a pause.
-- **Should a speed be shown to the nearest tenth?** That ticket's first case has 13.3 cps for 32
-  characters in 2.4 seconds, and Your timing says 13.4. The page rounds every speed up, so that one
-  which breaks the limit never looks equal to it. Showing 13.3 would either change the figures on
-  the other offers, which are to stay as they are, or give the same times two speeds on one screen.
-
 ## Using it
 
 1. Paste or drop SubRip or WebVTT subtitles and the times of the cuts, and set the limits and the
@@ -68,7 +53,9 @@ It's written in Stet. Stet's pages are experimental, and this one has only been 
   place, and moves no neighbor. It may leave faults, and says which. It's a repair, so it has to
   keep every rule that the others do, and one sentence says why if it doesn't. It can't add an
   overlap, a crossing of a cut or a new kind of fault, move an edge onto a near miss, or take the
-  subtitle from its speech.
+  subtitle from its speech. So she can hold a line for a second and a half after its speech, and
+  start or end it as far from its speech as **Repairs may move** allows. One that stays too long or
+  crowds the next can also go as early as curing that takes.
 - **Who's speaking.** Voice tags say so, and so does a dash, a name (`MARA:`, `Mara:` or `[Mara]`)
   or `>>` at the start of a line or after a sentence. Unless the later subtitle opens with such a
   mark, a merge is a guess, and its offer says so. The guess is one speaker if the first ends in a
@@ -92,7 +79,7 @@ It's written in Stet. Stet's pages are experimental, and this one has only been 
   Limits that match a preset follow it when the rate changes. Others stay as they were typed, and a
   saved episode keeps its own.
 - **Reading speed** counts each character that a viewer sees, with spaces and dashes, but not tags,
-  codes or line breaks.
+  codes or line breaks. It's rounded up, so that one which breaks the limit never looks equal to it.
 - **A merge holds all its words** from the first part's start to the later end, so a short "No." can
   stay for six seconds. Only the longest time on screen limits that.
 - **A partial repair may worsen a fault that it leaves.** If no repair clears every fault, those
