@@ -1,0 +1,49 @@
+// Words and numbers that could be taken for something else, from the paste to the delivered file.
+import test_tabs { css, open_tab }
+import ./steps { delivered, open_episode, queue }
+
+with test_tabs
+
+test "words in angle brackets are delivered just as they were pasted" {
+  tab = open_episode([
+    ("01.000", "03.000", "What did she say?"),
+    ("05.000", "07.000", "<I never loved him.>"),
+    ("09.000", "12.000", "<He is lying.>\n<I saw him there.>"),
+    ("14.000", "16.000", "<U.S. Embassy, Moscow>"),
+  ])
+  expect queue(tab).is_empty()
+  expect delivered(tab).split_text("//") == [
+    "1/00:00:01,000 --> 00:00:03,000/What did she say?",
+    "2/00:00:05,000 --> 00:00:07,000/<I never loved him.>",
+    "3/00:00:09,000 --> 00:00:12,000/<He is lying.>/<I saw him there.>",
+    "4/00:00:14,000 --> 00:00:16,000/<U.S. Embassy, Moscow>",
+  ]
+}
+
+test "words in angle brackets take time to read" {
+  tab = open_episode([("01.000", "02.000", "<I never loved him.>")])
+  expect tab.texts(css(".findings li"))
+    == ["Too fast. 20.0 characters a second, against a limit of 17. It needs 5 more frames."]
+}
+
+test "words that she types in angle brackets are counted and delivered" {
+  tab = open_episode([("01.000", "03.000", "He said that he had never loved her.")])
+  tab.click("Shorten the wording")
+  tab.type("Wording", "He said:\n<I never loved her>")
+  expect tab.texts(css(".figure"))[0] == "27 of 34 characters"
+  tab.click("Save wording")
+  expect delivered(tab) == "1/00:00:01,000 --> 00:00:03,000/He said:/<I never loved her>"
+}
+
+test "real tags still count as no characters" {
+  (header, text) = each(
+    ("", `<I>Hello</I> <font color="red">there</font>.`),
+    ("WEBVTT\n\n", "<v Mara><c.yellow>Hello there.</c>"),
+  )
+  tab = open_tab("/")
+  tab.type("Subtitles", "{header}00:01.000 --> 00:03.000\nHe said that he had never loved her.")
+  tab.click("Find the faults")
+  tab.click("Shorten the wording")
+  tab.type("Wording", text)
+  expect tab.texts(css(".figure"))[0] == "12 of 34 characters"
+}
