@@ -1,0 +1,97 @@
+// The proofs take the reading of a file on trust. Here the test knows what is words and what is
+// tags, and it plays the delivered file to see that a viewer gets all of the words.
+import ../search/offers { offers }
+import ../text/subtitle_file
+import ../text/wording
+import ./job { Job }
+import ./limits { Rules }
+
+table Tag | opening: Str                               | closing: Str {
+  italic  | "<i>"                                      | "</i>"
+  capital | "<I>"                                      | "</I>"
+  color   | `<font color="red">`                       | "</font>"
+  face    | `<FONT face='Times New Roman' size = 20 >` | "</FONT>"
+  span    | `<span style="color: red">`                | "</span>"
+  voice   | "<v.loud Ines Roe>"                        | "</v>"
+  class   | "<c.yellow.bg_blue>"                       | "</c.yellow.bg_blue>"
+  french  | "<lang fr-CA>"                             | "</lang>"
+  ruby    | "<ruby>"                                   | "</ruby>"
+}
+
+// Words in brackets open with one of these, nearly all of which spell a tag's name.
+type FirstWord = Int where 0 <= it < first_words.size
+
+const first_words: List<Text> = [
+  "I", "i", "B", "b", "U", "S", "C", "c", "V", "Font", "span", "Lang", "Ruby", "RT", "He",
+]
+
+table Sequel | source: Str {
+  sentence   | " never loved him."
+  word       | " again"
+  initials   | ".S. Embassy, Moscow"
+  stop       | "."
+  dots       | "..."
+  year       | ".1984"
+  formula    | " said x=3"
+  pun        | " love=hate him"
+}
+
+table Plain  | source: Str {
+  word       | "harbour"
+  phrase     | "Nobody has seen him since."
+  line_break | "boat\n"
+  name       | "<Ruby>"
+  lap_time   | "<1:02.500>"
+}
+
+type Piece = plain(Plain) | bracketed(FirstWord, Sequel)
+
+fn words_of(piece: Piece) -> Text {
+  match piece {
+    :plain(it) => it.source
+    :bracketed(first, sequel) => "<{first_words[first]}{sequel.source}>"
+  }
+}
+
+fn source_of(piece: Piece, tag: Tag?) -> Text {
+  "{tag?.opening else ""}{words_of(piece)}{tag?.closing else ""}"
+}
+
+// All of a file's text, without its tags.
+fn play(file: Str) -> Text {
+  var seen = file.split_text("\n\n")
+    .map(block => Text((block.cut_text(" --> ").1 else "").cut('\n').1 else ""))
+    .join("\n")
+  for tag in Tag.all { seen = seen.replace(tag.opening, "") }
+  for name in ["i", "font", "span", "v", "c", "lang", "ruby"] {
+    seen = seen.replace("</{name}>", "")
+  }
+
+  seen
+}
+
+// Repairs move the line breaks, and add a dash where the voice changes.
+fn without_layout(text: Str) -> Text {
+  text.words().filter(word => word != "-").map(word => Text(word)).join(" ")
+}
+
+test "whatever she pastes or types is counted and reaches the viewer, after any repairs" (
+  pieces: List<(Piece, Tag?)>,
+  is_typed: Bool,
+  choices: List<u8>,
+) {
+  drawn = pieces.first_items(6)
+  text = drawn.map(((piece, tag)) => source_of(piece, tag) + " ").join("") + "Go."
+  words = without_layout(drawn.map(it => words_of(it.0) + " ").join("") + "Go.")
+  file = "00:04,000 --> 00:14,000\n{if is_typed { "Hello." } else { text[..] }}"
+  var job = Job("Test", subtitle_file.read(file, :pal), Rules {})
+  if is_typed { job.reword(0, wording.reworded(job.subtitles, 0, text)) }
+  expect job.subtitles[0].shown() == words
+
+  for choice in choices.first_items(3) {
+    found = offers(job.subtitles, job.subtitles.size - 1, job.rules)
+    if not found.is_empty() { expect job.apply(found[choice % found.size].repair) }
+  }
+
+  expect without_layout(play(job.corrected_file())) == words
+}
