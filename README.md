@@ -56,6 +56,11 @@ It's written in Stet. Stet's pages are experimental, and this one has only been 
   subtitle from its speech. So she can hold a line for a second and a half after its speech, and
   start or end it as far from its speech as **Repairs may move** allows. One that stays too long or
   crowds the next can also go as early as curing that takes.
+- **Angle brackets hold words, unless all that's in them is written as a tag is.** So
+  `<I never loved him.>`, `<U.S.>` and `<Ruby>` are counted and delivered. The tags are `i`, `b`,
+  `u`, `s`, `font` and `span`, in capitals or not, with nothing but settings such as `color="red"`,
+  and WebVTT's own in small letters: `<v Mara>`, `<lang fr>`, `<c>`, `<ruby>`, `<rt>`, classes as in
+  `<c.yellow>`, and a word's timing as in `<01:02.500>`. To show `<B>` itself, write `&lt;B>`.
 - **Who's speaking.** Voice tags say so, and so does a dash, a name (`MARA:`, `Mara:` or `[Mara]`)
   or `>>` at the start of a line or after a sentence. Unless the later subtitle opens with such a
   mark, a merge is a guess, and its offer says so. The guess is one speaker if the first ends in a

@@ -4,8 +4,7 @@ import unicode
 import ./codes
 import ./subtitle { Line, Run, Word }
 
-// Anything else in angle brackets, such as <laughs>, is text.
-const tag_names: List<Text> = ["i", "b", "u", "s", "font", "span", "c", "v", "lang", "ruby", "rt"]
+const html_tags: List<Text> = ["i", "b", "u", "s", "font", "span"]
 
 const dashes: List<Text> = ["-", "–", "—"]
 const blanks = ascii_set(" \t")
@@ -63,8 +62,8 @@ fn follow_tag(inside: Str, edit open_tags: List<Text>) -> Bool {
   // A time for a single word would be wrong after a repair, so it's left out.
   if is_word_timing(inside) { return true }
 
+  if not is_tag(inside.trim_prefix("/")) { return false }
   name = tag_name(inside)
-  if not tag_names.has(name) { return false }
   is_closing = inside.starts_with("/")
 
   // A voice needn't be closed before the next one opens.
@@ -78,10 +77,49 @@ fn follow_tag(inside: Str, edit open_tags: List<Text>) -> Bool {
   true
 }
 
-// WebVTT always gives the milliseconds, as in <01:02.500>.
+// Words that are taken for a tag are lost, so all of it has to be written as a tag is. WebVTT's own
+// tags are only in small letters, as is any that has classes, such as <i.loud>.
+fn is_tag(inside: Str) -> Bool {
+  (head, rest) = inside.cut(' ')
+  (name, classes) = head.cut('.')
+  if classes is some(it) and not it.split_text(".").all(is_class) { return false }
+  more = (rest else "").trim()
+  match name {
+    "v" => true
+    "lang" => more.cut('-').0.size <= 3 and not more.has(' ')
+    "c" | "ruby" | "rt" => more.is_empty()
+    else => html_tags.has(if classes is none { name.lower_ascii() } else { Text(name) })
+      and are_settings(more)
+  }
+}
+
+fn is_class(text: Str) -> Bool { text.get(0) is some(first) and not first.is_digit() }
+
+// Whether it's nothing but settings, as in: color="red" size=20
+fn are_settings(text: Str) -> Bool {
+  var rest = text
+  while not rest.is_empty() {
+    (name, some(after)) = rest.cut('=') else return false
+    if name.words().list().size != 1 { return false }
+    value = after.trim_start()
+    others = match value.get(0) {
+      some('"') => value[1..].cut('"').1
+      some('\'') => value[1..].cut('\'').1
+      else => value.cut(' ').1
+    }
+
+    rest = (others else "").trim_start()
+  }
+
+  true
+}
+
+// WebVTT always gives two digits for the minutes, and the milliseconds, as in <01:02.500>.
 fn is_word_timing(inside: Str) -> Bool {
   (clock, some(fraction)) = inside.cut('.') else return false
-  clock.has(':') and fraction.size == 3 and inside.trim_chars(ascii_set("0123456789:.")).is_empty()
+  [.., minutes, seconds] = clock.split_text(":") else return false
+  (minutes.size, seconds.size, fraction.size) == (2, 2, 3)
+    and inside.trim_chars(ascii_set("0123456789:.")).is_empty()
 }
 
 pub fn tag_name(tag: Str) -> Text {
