@@ -1,0 +1,51 @@
+// Repairs of a subtitle that has two speakers, or may have.
+import test_tabs { BrowserTab, css }
+import ./steps { delivered, number_of, open_episode, queue, titles }
+
+with test_tabs
+
+const question = "Where on earth were you on Tuesday night?"
+
+// What each offer delivers, as the lines of each subtitle.
+fn outcomes(tab: BrowserTab) -> List<List<Text>> {
+  var found = List<List<Text>>()
+  for number in 1..=titles(tab).size {
+    tab.press("{number}")
+    found.push(delivered(tab).split_text("//").map(it => Text(it.split_n('/', 3)[2])))
+    tab.click("Undo")
+  }
+
+  found
+}
+
+test "a label with small letters in round brackets stays with its words, off the other's line" {
+  tab = open_episode([
+    (
+      "01.000",
+      "07.000",
+      "MARA: Where were you?\nTOM (on phone): I was at my mother's house all evening long.",
+    ),
+  ])
+  found = outcomes(tab)
+  expect found[number_of(tab, "Split after “you?”") - 1]
+    == ["MARA: Where were you?", "TOM (on phone): I was at my mother's/house all evening long."]
+  for subtitles in found {
+    expect subtitles.join("/").contains("MARA: Where were you?/TOM (on phone): I")
+  }
+}
+
+test "a small name in square brackets, a long label and U+2010 each mark a reply" {
+  (first, reply) = each(
+    (question, "[man] At home."),
+    (question, "MAN ON THE RADIO: At home."),
+    ("\u{2010} {question}", "\u{2010} At home."),
+  )
+  tab = open_episode([("01.000", "06.000", "{first}\n{reply}")])
+  expect titles(tab).has("Split after “night?”")
+  for subtitles in outcomes(tab) {
+    expect [reply, "At home."].has(subtitles.join("/").cut_text("night?/").1 else "")
+  }
+
+  tab.click("Fix the easy ones")
+  expect queue(tab) == ["#1 · 00:00:01:00 Long line"]
+}
