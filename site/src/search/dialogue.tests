@@ -8,20 +8,29 @@ import ./offers { offers }
 const letters = ["x", "y", "z"]
 const names = ["Tom", "Ann", "Bob"]
 
-table Mark   | source: Str {
-  hyphen     | "- "
-  bare       | "-"
-  en_dash    | "– "
-  bare_en    | "–"
-  bare_em    | "—"
-  directed   | "&lrm;-"
-  label      | "TOM: "
-  title      | "DR. TOM: "
-  name       | "Tom: "
-  full_name  | "Tom Roe: "
-  bracket    | "[Tom] "
-  dash_label | "- TOM: "
-  chevrons   | ">> "
+table Mark         | source: Str {
+  hyphen           | "- "
+  bare             | "-"
+  en_dash          | "– "
+  bare_en          | "–"
+  bare_em          | "—"
+  directed         | "&lrm;-"
+  label            | "TOM: "
+  title            | "DR. TOM: "
+  name             | "Tom: "
+  full_name        | "Tom Roe: "
+  bracket          | "[Tom] "
+  dash_label       | "- TOM: "
+  chevrons         | ">> "
+  true_hyphen      | "\u{2010} "
+  bare_true_hyphen | "\u{2010}"
+  aside            | "TOM (on phone): "
+  asides           | "TOM (V.O.) (on phone): "
+  long_label       | "TOM ON THE OLD SEA WALL: "
+  long_title       | "DET. SGT. TOM (on the phone): "
+  dash_long_label  | "- TOM ON THE OLD SEA WALL: "
+  small_bracket    | "[tom] "
+  long_bracket     | "[tom on the old sea wall] "
 }
 
 type Style = plain | italic_words | italic_mark | number_first
@@ -30,7 +39,10 @@ data Turn { words: WordCount, style: Style, shares_line: Bool, adds_sentence: Bo
 
 fn spoken(turn: Turn, mark: Mark, speaker: Int) -> Text {
   (letter, name) = (letters[speaker], names[speaker])
-  opening = mark.source.replace("Tom", name).replace("TOM", name.upper_ascii())
+  opening = mark.source
+    .replace("Tom", name)
+    .replace("TOM", name.upper_ascii())
+    .replace("tom", name.lower_ascii())
   first_word = letter.upper_ascii() + letter
   sentence = first_word + " {letter.repeat(5)}".repeat(turn.words - 1) + "."
   words = if turn.adds_sentence { "{sentence} {first_word}?" } else { sentence }
