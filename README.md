@@ -65,8 +65,13 @@ It's written in Stet. Stet's pages are experimental, and this one has only been 
   or `>>` at the start of a line or after a sentence. Unless the later subtitle opens with such a
   mark, a merge is a guess, and its offer says so. The guess is one speaker if the first ends in a
   comma, or is unfinished and the second goes on in small letters, and otherwise two.
-- **Which openings are a speaker's mark.** `Listen:` and `[Sighs]` can't be told from `Tom:` and
-  `[Tom]`, and a dash from an earlier merge can't be told from the file's own if it brings in a new
+- **How a mark is written.** A dash is `-`, `–`, `—` or the hyphen U+2010. A label in capitals has up
+  to six words, and those in round brackets just before its colon may be in small letters, as in
+  `TOM (on phone):`. A name in square brackets has up to six in any letters, as in `[man]`, and any
+  other name up to three. In a label of over three, a full stop has to follow initials or a common
+  title or rank, so that `I WAS AT HOME. TOM:` isn't one label.
+- **Which openings are a speaker's mark.** `Listen:` and `[sighs]` can't be told from `Tom:` and
+  `[tom]`, and a dash from an earlier merge can't be told from the file's own if it brings in a new
   speaker. So a merge gives them a line of their own and a caution, but no choice. `[SIGHS]`,
   `(Sighs)` and `-5` don't count as marks, so their merges are guesses.
 - **The editor can switch a guess,** with the offer's buttons, or with `b` for the merge with the

@@ -29,6 +29,7 @@ table Mark         | source: Str {
   long_label       | "TOM ON THE OLD SEA WALL: "
   long_title       | "DET. SGT. TOM (on the phone): "
   dash_long_label  | "- TOM ON THE OLD SEA WALL: "
+  sound_label      | "[phone rings] TOM: "
   small_bracket    | "[tom] "
   long_bracket     | "[tom on the old sea wall] "
 }

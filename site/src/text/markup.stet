@@ -6,7 +6,8 @@ import ./subtitle { Line, Run, Word }
 
 const html_tags: List<Text> = ["i", "b", "u", "s", "font", "span"]
 
-const dashes: List<Text> = ["-", "–", "—"]
+const hyphens: List<Text> = ["-", "\u{2010}"]
+const dashes: List<Text> = hyphens + ["–", "—"]
 const blanks = ascii_set(" \t")
 
 // Reads the lines that have any words. Their speakers are still to be worked out.
@@ -36,10 +37,12 @@ pub fn read(text: Str) -> List<Line> {
 }
 
 fn ends_in_hyphen(word: Word) -> Bool {
-  word.shown().strip_suffix("-") is some(stem)
-    and stem.char_list().last() is some(last)
-    and unicode.is_word_char(last)
+  word.shown().char_list() is [.., letter, last]
+    and unicode.is_word_char(letter)
+    and is_hyphen(last)
 }
+
+fn is_hyphen(character: Char) -> Bool { hyphens.has("{character}") }
 
 fn read_runs(line: Str, edit open_tags: List<Text>) -> List<Run> {
   var runs = List<Run>()
@@ -199,14 +202,16 @@ pub fn starts_with_dash(word: Word) -> Bool { dashes.any(dash => word.shown().st
 
 // Whether it's like "-Yes" or "-20", which may open a speaker's turn.
 pub fn has_bare_dash(word: Word) -> Bool {
-  starts_with_dash(word) and not is_dash(word) and not word.shown().starts_with("--")
+  starts_with_dash(word)
+    and not is_dash(word)
+    and not word.shown().char_list().first_items(2).all(is_hyphen)
 }
 
 // In "-5 degrees", "--and then" and "—and then", the dash belongs to the word.
 pub fn can_follow_bare_dash(dash: Str, text: Str) -> Bool {
   text.char_list().first() is some(first)
-    and not (first.is_digit() or first == '-')
-    and (dash.ends_with("-") or not unicode.is_lower(first))
+    and not (first.is_digit() or is_hyphen(first))
+    and (hyphens.any(it => dash.ends_with(it)) or not unicode.is_lower(first))
 }
 
 // Each line closes its own tags, since some players forget them at a line's end.

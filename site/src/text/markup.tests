@@ -120,3 +120,14 @@ test "a code is written back just where it stood, and takes no room" {
 test "a code on a line with no words goes to the next word, or else to the last" {
   expect write(read("Go\n\{\\fs20}\non\n\{\\fs9}")) == "Go\n\{\\fs20}on\{\\fs9}"
 }
+
+test "the hyphen U+2010 is read just as the plain one is" (tokens: List<Token>) {
+  text = tokens.map(token => Text(source(token))).join("")
+  [plain, other] = [text, text.replace("-", "\u{2010}")].map(it => {
+    read(it).map(
+      line => (line.dash is none, line.words.map(word => (word.is_hyphenated, has_bare_dash(word))))
+    )
+  }) else panic("there are two")
+
+  expect other == plain
+}

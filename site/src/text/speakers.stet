@@ -4,8 +4,15 @@ import unicode
 import ./markup
 import ./subtitle { Line, Speaker, Subtitle, Word }
 
-const most_words_in_label = 3
+// Capitals or square brackets set a label apart from speech, so it can be longer than a plain name.
+const most_words_in_name = 3
+const most_words_in_label = 6
 const titles: List<Text> = ["mr.", "mrs.", "ms.", "dr."]
+
+const short_forms: List<Text> = [
+  "CAPT.", "COL.", "CPL.", "DET.", "GEN.", "INSP.", "LT.", "MAJ.", "PROF.", "REV.", "SGT.", "ST.",
+  "SUPT.",
+]
 
 // Follows the dialogue from one subtitle to the next.
 pub data Dialogue { turns: Int = 0, last_word: Word? = none }
@@ -129,41 +136,78 @@ fn label_size(line: Line, at: Int, turn: Turn) -> Int {
 fn mark_size(words: [Word]) -> Int {
   name = name_size(words)
   if name > 0 { return name }
-  stands_alone = markup.is_dash(words[0]) or words[0].shown() == ">>"
-  if markup.has_bare_dash(words[0]) or stands_alone and words.size > 1 { 1 } else { 0 }
+  if markup.has_bare_dash(words[0]) or is_lone_mark(words[0]) and words.size > 1 { 1 } else { 0 }
 }
 
-// How many of these words make up a name such as "DR. ASH:", "Tom:" or "[Tom]".
+fn is_lone_mark(word: Word) -> Bool { markup.is_dash(word) or word.shown() == ">>" }
+
+// How many of these words make up a name such as "DR. ASH (on phone):", "Tom:" or "[man]".
 fn name_size(words: [Word]) -> Int {
-  opening = words.first_items(most_words_in_label)
-  ending = match opening[0].shown().get(0) {
+  ending = match words[0].shown().get(0) {
     some('[') => "]"
     some('(') => ")"
     else => ":"
   }
 
-  last = opening.find_where(word => word.shown().ends_with(ending)) else return 0
-  name = opening[..=last]
+  name = up_to(ending, words) else return 0
   is_name = name.any(word => first_letter(word) is not none)
-    and not name.any(starts_small)
-    and not name[..last].any(is_sentence)
+    and (ending == "]" or is_plain_name(name) or is_label_in_capitals(name))
+  if not is_name { return 0 }
+  if ending == ":" { return name.size }
 
-  // With no words after it, "[SIGHS]" is a sound.
-  if is_name and (ending == ":" or name.size < words.size) { name.size } else { 0 }
+  // With no words after it, "[SIGHS]" is a sound. In "[sighs] TOM:" it goes with the label.
+  rest = words[name.size..]
+  if rest.is_empty() { return 0 }
+  name.size
+    + (if up_to(":", rest) is some(label) and is_label_in_capitals(label) { label.size } else { 0 })
+}
+
+// The words up to the first that has this ending, if they're few enough for a label.
+fn up_to(ending: Str, words: [Word]) -> [Word]? {
+  most = if is_lone_mark(words[0]) { 1 + most_words_in_label } else { most_words_in_label }
+  words[..=try words.first_items(most).find_where(word => word.shown().ends_with(ending))]
+}
+
+fn is_plain_name(name: [Word]) -> Bool {
+  name.size <= most_words_in_name
+    and not name.any(starts_small)
+    and not name[..name.size - 1].any(is_sentence)
 }
 
 // The "Why?" in "Why? TOM:" is no part of the name, but the "SGT." in "SGT. ROE:" is.
 fn is_sentence(word: Word) -> Bool {
-  is_short_form = last_mark(word) == '.' and not word.shown().char_list().any(unicode.is_lower)
-  ends_sentence(word) and not is_short_form and not markup.is_dash(word)
+  may_be_short_form = last_mark(word) == '.' and not word.shown().char_list().any(unicode.is_lower)
+  ends_sentence(word) and not may_be_short_form and not markup.is_dash(word)
 }
 
-// Only a label such as "MARA:" is surely a name.
+// There's room here for a sentence in capitals, as in "I WAS AT HOME. TOM:", so a full stop has to
+// be one that's known to shorten a word.
+fn is_label_in_capitals(label: [Word]) -> Bool {
+  words = if is_lone_mark(label[0]) { label[1..] } else { label }
+  if name_in_capitals(words) is none { return false }
+  text = words.map(word => word.shown()).join(" ")
+  size = without_asides(text.trim_suffix(":")).words().list().size
+  words[..size - 1].all(word => not ends_sentence(word) or is_short_form(word.shown()))
+}
+
+fn is_short_form(text: Str) -> Bool {
+  is_initials = text.split_text(".").all(part => part.char_count() <= 1) and text != "I."
+  text.ends_with(".") and (is_initials or short_forms.has(text))
+}
+
+// Only a label such as "MARA:" or "MARA (on phone):" is surely a name.
 fn name_in_capitals(label: [Word]) -> Text? {
   text = label.filter(word => not markup.is_dash(word)).map(word => word.shown()).join(" ")
   name = try text.strip_suffix(":")
-  letters = name.char_list()
+  letters = without_asides(name).char_list()
   if letters.any(unicode.is_upper) and not letters.any(unicode.is_lower) { name } else { none }
+}
+
+// "TOM (V.O.) (on phone)" becomes "TOM".
+fn without_asides(name: Str) -> Str {
+  var rest = name.trim_end()
+  while rest.ends_with(")") and rest.cut_last('(') is (before, some(_)) { rest = before.trim_end() }
+  rest
 }
 
 fn first_letter(word: Word) -> Char? {
@@ -193,7 +237,8 @@ fn runs_on(last: Word, next: [Word]) -> Bool {
 pub fn ends_sentence(word: Word) -> Bool {
   last_mark(word) is some(mark)
     and not titles.has(word.shown().lower_ascii())
-    and mark is '.' | '?' | '!' | '…' | ']' | ')' | '♪' | '-' | '–' | '—' | '。' | '？' | '！' | '؟'
+    and mark is '.' | '?' | '!' | '…' | ']' | ')' | '♪' | '-' | '\u{2010}' | '–' | '—' | '。' | '？'
+      | '！' | '؟'
 }
 
 // A word's last character, apart from any closing quotes.

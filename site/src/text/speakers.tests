@@ -79,3 +79,21 @@ test "with no punctuation to go by, one speaker is only assumed if the next word
   text = openings.map(it => Text(it.source)).join("") + sequel.source
   expect (speakers_in(["Where are you going", text]) == ["1", "1"]) == sequel.shows_it_runs_on
 }
+
+test "a label in capitals has up to six words, and small letters only just before its colon" {
+  (label, found) = each(
+    ("ONE TWO THREE FOUR FIVE SIX:", "1 ONE TWO THREE FOUR FIVE SIX"),
+    ("ONE TWO THREE FOUR FIVE SIX SEVEN:", "1"),
+    ("U.S. NAVY RADIO OPERATOR:", "1 U.S. NAVY RADIO OPERATOR"),
+    ("TOM(on phone):", "1 TOM(on phone)"),
+    ("TOM on the phone:", "1"),
+    ("I told him (twice):", "1"),
+    ("Here is what I know:", "1"),
+  )
+  expect speakers_in(["Who's there?\n{label} Me."]) == [found]
+}
+
+test "a sentence in capitals is no part of the label after it" {
+  sentence = each("I WAS AT HOME.", "SO DO I.", "AND WHERE WERE YOU?", "BUT I WAS -")
+  expect speakers_in(["{sentence} TOM: NO."]) == ["1 TOM"]
+}
