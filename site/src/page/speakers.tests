@@ -49,3 +49,21 @@ test "a small name in square brackets, a long label and U+2010 each mark a reply
   tab.click("Fix the easy ones")
   expect queue(tab) == ["#1 · 00:00:01:00 Long line"]
 }
+
+const caution = "This joins two lines at the end of a sentence, and these may be two speakers."
+
+test "running a line on after a sentence has a caution, and isn't easy" {
+  tab = open_episode([("01.000", "06.000", "{question}\nAt home.")])
+  expect outcomes(tab)[0] == ["Where on earth were you/on Tuesday night? At home."]
+  expect tab.texts(css(".offer:nth-child(1) .warning")) == [caution]
+  tab.click("Fix the easy ones")
+  expect queue(tab) == ["#1 · 00:00:01:00 Long line"]
+}
+
+test "running a line on within a sentence has no caution, and is easy" {
+  tab = open_episode([("01.000", "06.000", "Where on earth were you on Tuesday night,\nMr Hale?")])
+  expect not titles(tab).is_empty() and tab.count(css(".offer .warning")) == 0
+  tab.click("Fix the easy ones")
+  expect delivered(tab)
+    == "1/00:00:01,000 --> 00:00:06,000/Where on earth were you/on Tuesday night, Mr Hale?"
+}
