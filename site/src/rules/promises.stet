@@ -2,7 +2,8 @@
 // and these are proved for every subtitle, however long and however faulty the episode is.
 import ../search/easy
 import ../text/joins
-import ../text/subtitle { Subtitle }
+import ../text/speakers
+import ../text/subtitle { Line, Subtitle }
 import ../time/cuts
 import ../time/frames { Frame, Span }
 import ./faults {
@@ -487,10 +488,26 @@ pub spec fn worsens_no_fault(before: [Subtitle], after: [Subtitle], rules: Rules
   }
 }
 
+// A line ends after this many of the words, and a sentence ends with it.
+pub spec fn breaks_after_sentence(lines: [Line], count: Int) -> Bool {
+  any number in 0..lines.size {
+    lines[..=number].sum(line => line.words.size) == count
+      and speakers.line_ends_sentence(lines[number])
+  }
+}
+
+// Whatever followed a line that ended a sentence still starts a line, as it may be a reply.
+pub spec fn runs_no_line_on(new: Subtitle, was: Subtitle) -> Bool {
+  every count: Int {
+    if breaks_after_sentence(was.lines, count) { breaks_after_sentence(new.lines, count) }
+  }
+}
+
 // It keeps its words and its place on the screen, respects the cuts, and stays with its speech.
 pub spec fn is_gentle(new: Subtitle, was: Subtitle, rules: Rules) -> Bool {
   new.lines.flat_map(line => line.words) == was.lines.flat_map(line => line.words)
     and (new.lines == was.lines or shows_who_speaks(new))
+    and runs_no_line_on(new, was)
     and new.position == was.position
     and hangs_no_worse(new.span, was.span, rules)
     and new.spoken == was.spoken

@@ -241,6 +241,11 @@ pub fn ends_sentence(word: Word) -> Bool {
       | '！' | '؟'
 }
 
+// A closing quote may stand apart from the last word, as it does in French.
+pub fn line_ends_sentence(line: Line) -> Bool {
+  line.words.last_where(word => last_mark(word) is not none) is some(last) and ends_sentence(last)
+}
+
 // A word's last character, apart from any closing quotes.
 pub fn last_mark(word: Word) -> Char? {
   copy word.shown().char_list().last_where(c => c is not '"' | '\'' | '”' | '’' | '»')
