@@ -40,10 +40,10 @@ It's written in Stet. Stet's pages are experimental, and this one has only been 
   earlier subtitle up comes ahead of bringing the later one forward. Backing away comes after
   those, even where it moves fewer frames, and so does merging a subtitle that has a near miss. An
   end that's on a cut is only taken off it to open a gap if no other retiming will do.
-- **An easy repair** is a full one that splits, merges and cuts short nothing, and moves no other
-  subtitle. For a subtitle with a near miss, it may also move the end of the one just before and the
-  start of the one just after. One press leaves none for a second press. It backs away if moving
-  onto the cut or closing the gap isn't easy.
+- **An easy repair** is a full one that splits, merges and cuts short nothing, runs no line on after
+  a sentence, and moves no other subtitle. For a subtitle with a near miss, it may also move the end
+  of the one just before and the start of the one just after. One press leaves none for a second
+  press. It backs away if moving onto the cut or closing the gap isn't easy.
 - **Set the times** (`t`) opens Start and End for any subtitle in the queue. A time is typed as a
   cut is, and goes to the nearest frame. The up and down arrows move it by a frame, but not before
   zero. Once either differs, her times are offered above the other repairs as **Your timing**, and
@@ -70,6 +70,13 @@ It's written in Stet. Stet's pages are experimental, and this one has only been 
   `TOM (on phone):`. A name in square brackets has up to six in any letters, as in `[man]`, and any
   other name up to three. In a label of over three, a full stop has to follow initials or a common
   title or rank, so that `I WAS AT HOME. TOM:` isn't one label.
+- **The page can't know every mark,** so one rule covers the rest. If a line of a subtitle ends a
+  sentence, a repair that runs the next line on after it is never easy, and its offer cautions that
+  these may be two speakers. That's so even under one voice tag. The end of a sound, a song's line
+  or an interruption counts as a sentence's, and `Mr.` doesn't. The join of a merge just has the
+  cautions below, though this rule still goes for the lines within its two parts. **A speaker with
+  an unknown mark or none gets no such protection** after a line that doesn't end a sentence, or in
+  the middle of a line.
 - **Which openings are a speaker's mark.** `Listen:` and `[sighs]` can't be told from `Tom:` and
   `[tom]`, and a dash from an earlier merge can't be told from the file's own if it brings in a new
   speaker. So a merge gives them a line of their own and a caution, but no choice. `[SIGHS]`,
@@ -161,6 +168,8 @@ misses a speaker's label, no rule below protects them. REVIEWS.md has cases of b
   no subtitle that's listed as waived. Each one that it changes either leaves the queue with no
   fault, or only moves its nearer edge to clear a neighbor's near miss. A second press has nothing
   to do.
+- **Fix the easy ones never runs a line on after one that ended a sentence.** Telling which lines
+  end one, and the caution on the offers that do run one on, are only tested.
 - **All times are whole frames,** since there's no other way to hold one. Milliseconds go to their
   nearest frame, and a frame's milliseconds lead back to the same frame.
 - **A preset's figures in frames** stand for the same times at every rate, to within half a frame.

@@ -66,6 +66,10 @@ pub fn cautions(offer: Offer, episode: [Subtitle], rules: Rules) -> List<Text> {
     notes.push("Check that nobody is still speaking when it goes.")
   }
 
+  if repair.runs_a_line_on(episode) {
+    notes.push("This joins two lines at the end of a sentence, and these may be two speakers.")
+  }
+
   if offer.guess(episode) is some(join) {
     notes.push(about_guess(join, offer.is_switched))
   } else if repair.shape == :merged

@@ -6,9 +6,9 @@ with test_tabs
 test "the easy faults are fixed in one step, which leaves those that need a decision" {
   tab = open_sample()
   tab.click("Fix the easy ones")
-  expect tab.is_visible("Repaired 12 subtitles, moving at most a neighbor's nearer start or end.")
+  expect tab.is_visible("Repaired 11 subtitles, moving at most a neighbor's nearer start or end.")
   expect queue(tab).map(entry => Text(entry.cut(' ').0))
-    == ["#3", "#8", "#14", "#16", "#20", "#27", "#28"]
+    == ["#3", "#8", "#14", "#16", "#20", "#23", "#27", "#28"]
 
   tab.click("Fix the easy ones")
   expect tab.is_visible("There are no easy ones. The rest need your decision.")
@@ -23,9 +23,9 @@ test "with the near misses turned off, the easy repairs move no neighbor" {
   tab.click("Check again")
   expect queue(tab).size == 11
   tab.click("Fix the easy ones")
-  expect tab.is_visible("Repaired 5 subtitles without moving a neighbor.")
+  expect tab.is_visible("Repaired 4 subtitles without moving a neighbor.")
   expect queue(tab).map(entry => Text(entry.cut(' ').0))
-    == ["#3", "#14", "#16", "#20", "#27", "#28"]
+    == ["#3", "#14", "#16", "#20", "#23", "#27", "#28"]
 }
 
 test "the queue scrolls to keep the selected subtitle in sight" {

@@ -2,8 +2,7 @@
 // and these are proved for every subtitle, however long and however faulty the episode is.
 import ../search/easy
 import ../text/joins
-import ../text/speakers
-import ../text/subtitle { Line, Subtitle }
+import ../text/subtitle { Subtitle }
 import ../time/cuts
 import ../time/frames { Frame, Span }
 import ./faults {
@@ -11,7 +10,7 @@ import ./faults {
   starts_off_a_cut,
 }
 import ./limits { Rules }
-import ./repair { Repair, dialogue, shows_who_speaks }
+import ./repair { Repair, breaks_after_sentence, dialogue, shows_who_speaks }
 import ./typed
 
 pub spec fn is_in_order(episode: [Subtitle]) -> Bool {
@@ -488,14 +487,6 @@ pub spec fn worsens_no_fault(before: [Subtitle], after: [Subtitle], rules: Rules
   }
 }
 
-// A line ends after this many of the words, and a sentence ends with it.
-pub spec fn breaks_after_sentence(lines: [Line], count: Int) -> Bool {
-  any number in 0..lines.size {
-    lines[..=number].sum(line => line.words.size) == count
-      and speakers.line_ends_sentence(lines[number])
-  }
-}
-
 // Whatever followed a line that ended a sentence still starts a line, as it may be a reply.
 pub spec fn runs_no_line_on(new: Subtitle, was: Subtitle) -> Bool {
   every count: Int {
@@ -581,7 +572,7 @@ pub proof fn clears_gently(repair: Repair, before: [Subtitle], after: [Subtitle]
   require repairs(repair, before, after, rules) and repair.shape == :whole
   require has_fault(before, repair.at, rules)
   require repair.subtitles.size == 1 or easy.moves_only_nearer_edges(repair, before, rules)
-  require repair.faults_left(before, rules).is_empty()
+  require repair.faults_left(before, rules).is_empty() and not repair.runs_a_line_on(before)
   require not is_cut_short(after[repair.at], before[repair.at], rules)
   claim every fault: Fault { excess_at(after, repair.at, fault, rules) == 0 }
   claim is_eased(before, after, rules)
@@ -632,7 +623,7 @@ proof fn moves_gently(
 ) {
   require repairs(repair, before, after, rules) and repair.shape == :whole
   require repair.from <= index < repair.new_end()
-  require not has_fault(after, repair.at, rules)
+  require not has_fault(after, repair.at, rules) and not repair.runs_a_line_on(before)
   require not is_cut_short(after[repair.at], before[repair.at], rules)
   claim is_gentle(after[index], before[index], rules)
 

@@ -1,7 +1,8 @@
 // A repair, and the check that it has to pass before it's offered or applied. The search for
 // repairs can be as clever as it likes, since only this file is trusted. promises.stet proves what
 // follows for the whole episode.
-import ../text/subtitle { Subtitle, Word }
+import ../text/speakers
+import ../text/subtitle { Line, Subtitle, Word }
 import ./faults {
   Fault, excess_at, flickers, hangs_over, is_just_after_cut, is_just_before_cut,
   is_listed_as_waived, own_excess, spares_cut,
@@ -67,6 +68,43 @@ pub fn Repair.faults_left(self, episode: [Subtitle], rules: Rules) -> List<Fault
     fault => excess_at(stretch, first, fault, rules) > 0
       or excess_at(stretch, last, fault, rules) > 0
   )
+}
+
+// Whether a line that ended a sentence now has the next one after it. That may be a reply whose
+// mark the page doesn't know. The join of a merge is left out, since joins.stet deals with that.
+pub fn Repair.runs_a_line_on(self, episode: [Subtitle]) -> Bool {
+  (was, new) = (episode[@at], @subject())
+  (had, has) = match @shape {
+    :whole => (sentence_breaks(was.lines), sentence_breaks(new.lines))
+    :split =>
+      (sentence_breaks(was.lines), sentence_breaks(new.lines + @subtitles[@at + 1 - @from].lines))
+    :merged => (
+      sentence_breaks(was.lines + episode[@at + 1].lines),
+      sentence_breaks(new.lines) + [Int(was.words().size)],
+    )
+  }
+
+  had.any(count => not has.has(count))
+}
+
+fn sentence_breaks(lines: [Line]) -> List<Int> {
+  claim every count: Int { result.has(count) == breaks_after_sentence(lines, count) }
+
+  var found = List<Int>(), words = 0
+  for line in lines {
+    words += line.words.size
+    if speakers.line_ends_sentence(line) { found.push(words) }
+  }
+
+  found
+}
+
+// A line ends after this many of the words, and a sentence ends with it.
+pub spec fn breaks_after_sentence(lines: [Line], count: Int) -> Bool {
+  any number in 0..lines.size {
+    lines[..=number].sum(line => line.words.size) == count
+      and speakers.line_ends_sentence(lines[number])
+  }
 }
 
 fn all_words(subtitles: [Subtitle]) -> List<Word> {

@@ -8,11 +8,13 @@ import ./offers { Offer, dash_style, with_lines_mended }
 import ./retiming
 import ./slot { Slot }
 
-// It's a full repair that splits, merges and cuts short nothing, and asks little of the neighbors.
+// It's a full repair that splits, merges and cuts short nothing, can't mix two speakers, and asks
+// little of the neighbors.
 pub fn is_easy(offer: Offer, episode: [Subtitle], rules: Rules) -> Bool {
   repair = offer.repair
   repair.shape == :whole
     and not offer.cuts_speech_short(rules)
+    and not repair.runs_a_line_on(episode)
     and (repair.subtitles.size == 1 or moves_only_nearer_edges(repair, episode, rules))
     and repair.faults_left(episode, rules).is_empty()
 }

@@ -238,7 +238,7 @@ pub fn ends_sentence(word: Word) -> Bool {
   last_mark(word) is some(mark)
     and not titles.has(word.shown().lower_ascii())
     and mark is '.' | '?' | '!' | '…' | ']' | ')' | '♪' | '-' | '\u{2010}' | '–' | '—' | '。' | '？'
-      | '！' | '؟'
+      | '！' | '؟' | '۔' | '।'
 }
 
 // A closing quote may stand apart from the last word, as it does in French.
@@ -246,7 +246,12 @@ pub fn line_ends_sentence(line: Line) -> Bool {
   line.words.last_where(word => last_mark(word) is not none) is some(last) and ends_sentence(last)
 }
 
-// A word's last character, apart from any closing quotes.
+// A word's last character, apart from any closing quotes and the unbreakable spaces beside them.
 pub fn last_mark(word: Word) -> Char? {
-  copy word.shown().char_list().last_where(c => c is not '"' | '\'' | '”' | '’' | '»')
+  copy word.shown()
+    .char_list()
+    .last_where(
+      c => c is not '"' | '\'' | '”' | '’' | '“' | '»' | '«' | '>' | '」' | '』' | '\u{a0}'
+        | '\u{202f}'
+    )
 }
