@@ -67,3 +67,15 @@ test "running a line on within a sentence has no caution, and is easy" {
   expect delivered(tab)
     == "1/00:00:01,000 --> 00:00:06,000/Where on earth were you/on Tuesday night, Mr Hale?"
 }
+
+test "a label that she types keeps a line of its own in a merge" {
+  reply = each("Tom: Out.", "[man] Out.", ">> Out.")
+  tab = open_episode([
+    ("01.000", "03.000", "MARA: And you were,"),
+    ("03.080", "03.500", "out all the evening with her."),
+  ])
+  tab.click("Shorten the wording")
+  tab.type("Wording", reply)
+  tab.click("Save wording")
+  expect outcomes(tab)[number_of(tab, "Merge with #1") - 1] == ["MARA: And you were,/{reply}"]
+}
