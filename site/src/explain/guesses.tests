@@ -3,22 +3,26 @@
 import ../rules/fixtures { script }
 import ../rules/limits { Limits, Rules }
 import ../search/offers { offers }
+import ../text/wording
 import ./offers_in_words { cautions }
 
-table Opening | source: Str | is_mark: Bool {
-  nothing     | ""          | false
-  small       | "and "      | false
-  quote       | "“"         | false
-  italic      | "<i>"       | false
-  minus       | "-5 "       | false
-  sound       | "[SIGHS] "  | false
-  voice       | "<v Tom>"   | true
-  label       | "TOM: "     | true
-  name        | "Tom: "     | true
-  bracket     | "[Tom] "    | true
-  dash        | "- "        | true
-  bare_dash   | "–"         | true
-  chevrons    | ">> "       | true
+table Opening | source: Str        | is_mark: Bool {
+  nothing     | ""                 | false
+  small       | "and "             | false
+  quote       | "“"                | false
+  italic      | "<i>"              | false
+  minus       | "-5 "              | false
+  sound       | "[SIGHS] "         | false
+  voice       | "<v Tom>"          | true
+  label       | "TOM: "            | true
+  name        | "Tom: "            | true
+  bracket     | "[Tom] "           | true
+  dash        | "- "               | true
+  bare_dash   | "–"                | true
+  chevrons    | ">> "              | true
+  aside       | "TOM (on phone): " | true
+  small_name  | "[man] "           | true
+  true_hyphen | "\u{2010} "        | true
 }
 
 table Ending | source: Str {
@@ -66,4 +70,20 @@ test "a merge follows the later subtitle's mark, or else says what it guessed" (
       )
     }
   }
+}
+
+test "a merge follows a mark that she types, whatever the subtitle opened with before" (
+  early: Cue,
+  was: Opening,
+  typed: Opening,
+) {
+  if not typed.is_mark { return }
+  first =
+    early.opening.source.replace("Tom", "Ann").replace("TOM", "ANN") + "Xx" + early.ending.source
+  var episode = script([(100, 110, first[..]), (112, 180, "{was.source}yy and so on.")])
+  episode[1].lines = wording.reworded(episode, 1, "{typed.source}Yy.")
+  merge =
+    copy offers(episode, 0, Rules {}).first_where(it => it.kind == :merge) else panic("no merge")
+  expect merge.repair.subject().lines.map(line => line.shown().contains("Yy")) == [false, true]
+  expect merge.guess(episode) is none
 }
