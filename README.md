@@ -62,9 +62,10 @@ It's written in Stet. Stet's pages are experimental, and this one has only been 
   and WebVTT's own in small letters: `<v Mara>`, `<lang fr>`, `<c>`, `<ruby>`, `<rt>`, classes as in
   `<c.yellow>`, and a word's timing as in `<01:02.500>`. To show `<B>` itself, write `&lt;B>`.
 - **Who's speaking.** Voice tags say so, and so does a dash, a name (`MARA:`, `Mara:` or `[Mara]`)
-  or `>>` at the start of a line or after a sentence. Unless the later subtitle opens with such a
-  mark, a merge is a guess, and its offer says so. The guess is one speaker if the first ends in a
-  comma, or is unfinished and the second goes on in small letters, and otherwise two.
+  or `>>` at the start of a line or after a sentence, whether it's pasted or typed. Unless the later
+  subtitle opens with such a mark, a merge is a guess, and its offer says so. The guess is one
+  speaker if the first ends in a comma, or is unfinished and the second goes on in small letters,
+  and otherwise two.
 - **How a mark is written.** A dash is `-`, `–`, `—` or the hyphen U+2010. A label in capitals has up
   to six words, and those in round brackets just before its colon may be in small letters, as in
   `TOM (on phone):`. A name in square brackets has up to six in any letters, as in `[man]`, and any

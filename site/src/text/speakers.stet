@@ -105,12 +105,16 @@ fn opens_with_dash(line: Line) -> Bool {
 // Whether the word is a speaker's mark, or has a voice tag.
 pub fn is_announced(word: Word) -> Bool { word.is_label or voice_of(word) is not none }
 
-// Whether the words open with "Tom:", "[Tom]" or ">>". "[SIGHS]" and "(Sighs)" are likelier sounds.
-pub fn opens_with_name(words: [Word]) -> Bool {
+pub fn opens_with_name(words: [Word]) -> Bool { opening_name(words) is not none }
+
+// The "Tom:", "[Tom]" or ">>" that the words open with. "[SIGHS]" and "(Sighs)" are likelier
+// sounds.
+pub fn opening_name(words: [Word]) -> Text? {
   mark = words[..mark_size(words)].map(word => word.shown()).join(" ")
-  mark == ">>"
+  is_name = mark == ">>"
     or mark.ends_with(":")
     or mark.ends_with("]") and mark.char_list().any(unicode.is_lower)
+  if is_name { mark } else { none }
 }
 
 // How many words announce a speaker at `at`. A mark that's mistaken does little harm, since it only
