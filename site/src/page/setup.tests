@@ -1,0 +1,67 @@
+// Starting one episode after another.
+import test_tabs { BrowserTab, open_tab }
+import ./steps { paste, queue }
+
+with test_tabs
+
+const warning = "These cuts are from the last episode."
+const next_episode = "1\n00:00:06,200 --> 00:00:08,200\nIs he awake yet?\n"
+
+fn close_episode(tab: BrowserTab) {
+  tab.click("New episode")
+  tab.click("Close it")
+}
+
+fn after_an_episode() -> BrowserTab {
+  tab = open_tab("/")
+  paste(tab, [("01.000", "03.000", "Where is he?")])
+  tab.type("Picture cuts", "6\n13")
+  tab.type("Line length", "40")
+  tab.click("Find the faults")
+  close_episode(tab)
+  tab
+}
+
+fn open_file(tab: BrowserTab, box: Str, text: Str) {
+  tab.add_file("Ep 2.txt", "text/plain", text.bytes)
+  tab.drop_files(box, ["Ep 2.txt"])
+}
+
+test "the last episode's cuts get a warning under new subtitles, and can be cleared" {
+  tab = after_an_episode()
+  expect not tab.is_visible(warning) and not tab.is_visible("Clear the cuts")
+  tab.type("Frames a second", "50")
+  if each(true, false) {
+    open_file(tab, "Subtitles", next_episode)
+  } else {
+    tab.type("Subtitles", next_episode)
+  }
+
+  expect tab.is_visible(warning)
+  tab.click("Clear the cuts")
+  expect tab.value("Picture cuts") == "" and not tab.is_visible(warning)
+  expect tab.value("Line length") == "40"
+  tab.click("Find the faults")
+  expect tab.is_visible("1 subtitle · 0 cuts · 50 fps") and queue(tab).is_empty()
+}
+
+test "she can go on with the last episode's cuts" {
+  tab = after_an_episode()
+  tab.type("Subtitles", next_episode)
+  expect tab.is_visible(warning)
+  tab.click("Find the faults")
+  expect queue(tab) == ["#1 · 00:00:06:05 Starts just after a cut"]
+}
+
+test "the warning goes if she edits or replaces the cuts" {
+  tab = after_an_episode()
+  tab.type("Subtitles", next_episode)
+  expect tab.is_visible(warning)
+  if each(true, false) {
+    tab.type("Picture cuts", "6\n14")
+  } else {
+    open_file(tab, "Picture cuts", "6\n13")
+  }
+
+  expect not tab.is_visible(warning)
+}
