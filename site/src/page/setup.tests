@@ -65,3 +65,62 @@ test "the warning goes if she edits or replaces the cuts" {
 
   expect not tab.is_visible(warning)
 }
+
+// An episode may be pasted with spare blank lines, which don't make it another.
+table Episode | text: Str {
+  first       | "Where is he?"
+  second      | "Is he awake yet?"
+}
+
+table Cuts | text: Str {
+  blank    | ""
+  early    | "6\n13"
+  late     | "7\n20"
+}
+
+type Step =
+  | type_subtitles(Episode, is_padded: Bool)
+  | type_cuts(Cuts)
+  | open_cuts(Cuts)
+  | change_rate
+  | check_and_close
+  | try_the_sample
+
+test "the warning shows just while untouched cuts stand under other subtitles than they were used with" (
+  steps: List<Step>,
+) {
+  set_time_limit(120s)
+  tab = open_tab("/")
+  var episode = Episode.first, has_cuts = true, used_with: Episode? = none
+  paste(tab, [("05.010", "08.010", episode.text)])
+  tab.type("Picture cuts", Cuts.early.text)
+  for step in [Step.check_and_close].list() + steps.first_items(8) {
+    match step {
+      :type_subtitles(next, is_padded) => {
+        paste(tab, [("05.010", "08.010", next.text + (if is_padded { "\n\n" } else { "" }))])
+        episode = next
+      }
+      :type_cuts(cuts) | :open_cuts(cuts) => {
+        if step is :open_cuts(_) {
+          open_file(tab, "Picture cuts", cuts.text)
+        } else {
+          tab.type("Picture cuts", cuts.text)
+        }
+
+        (has_cuts, used_with) = (cuts != :blank, none)
+      }
+      :change_rate => tab.type("Frames a second", "50")
+      :check_and_close => {
+        tab.click("Find the faults")
+        close_episode(tab)
+        used_with = episode
+      }
+      :try_the_sample => {
+        tab.click("Try a sample episode")
+        close_episode(tab)
+      }
+    }
+
+    expect tab.is_visible(warning) == (has_cuts and used_with is some(last) and last != episode)
+  }
+}
