@@ -107,6 +107,9 @@ It's written in Stet. Stet's pages are experimental, and this one has only been 
   speakers, codes and hyphens until it's pasted again, though a code that was left within a word
   counts as no characters. Its waivers for hanging over a cut go by the frames lacking in all, and
   not at each end, and one that counted cuts and not frames returns to the queue once.
+- **The first screen keeps the last episode's cuts,** since the next may be a new draft of it. While
+  the subtitles differ from that episode's and she hasn't touched the cuts, it warns "These cuts are
+  from the last episode." and offers **Clear the cuts**. She can still go on with them.
 - **When another tab saves,** an open dialog closes without asking, even if it has typing in it.
 
 ## The rules, and how they're kept

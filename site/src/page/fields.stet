@@ -104,8 +104,9 @@ pub type Reading =
   | doubtful(words: Text, remedy: Text?)
   | refused(Text)
 
-// A box to paste into, which also takes a file. `on.opened` gives the file's name.
-pub view PasteField(name: Str, edit text: Text, example: Str, reading: Reading, on.opened: Text) {
+// A box to paste into, which also takes a file. `on.opened` gives the file's name, and `on.edited`
+// hears whenever she changes or replaces the text. `children` go above the reading.
+pub view PasteField(name: Str, edit text: Text, example: Str, reading: Reading, children: view(), on.opened: Text, on.edited) {
   var is_unreadable = false
 
   action open(files: List<File>) {
@@ -115,6 +116,7 @@ pub view PasteField(name: Str, edit text: Text, example: Str, reading: Reading, 
     contents = await Files.read_text(file)
     @is_unreadable = contents is none
     @text = contents else return
+    await on.edited()
     await on.opened(Files.name(file))
   }
 
@@ -136,9 +138,10 @@ pub view PasteField(name: Str, edit text: Text, example: Str, reading: Reading, 
       spellcheck="false"
       placeholder={example}
       value={edit @text}
-      on.input={@is_unreadable = false}
+      on.input={@is_unreadable = false; on.edited()}
     ></textarea>
     <p class="reading" role="status">
+      children()
       if @is_unreadable {
         <span class="danger">
           "That file isn't UTF-8 text. Save it as UTF-8, or paste it here."
@@ -150,7 +153,7 @@ pub view PasteField(name: Str, edit text: Text, example: Str, reading: Reading, 
           :doubtful(words, remedy) => {
             <span class="warning">"{words} "</span>
             if remedy is some(mended) {
-              <button type="button" class="link" on.click={@text = mended}>
+              <button type="button" class="link" on.click={@text = mended; on.edited()}>
                 "Line up the hours"
               </button>
             }

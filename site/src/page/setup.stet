@@ -23,6 +23,14 @@ live pasted_subtitles = pasted.read_subtitles(@subtitle_text, @rate)
 live pasted_cuts = pasted.read_cuts(@cut_text, @rate, @pasted_subtitles.value?.subtitles else [])
 live is_ready = @pasted_subtitles.value is not none and @pasted_cuts.value is not none
 
+// The subtitles that the cuts were last used with, for as long as she leaves the cuts alone.
+var cuts_used_with: Text? = none
+live last_subtitles = @cuts_used_with.map(text => pasted.read_subtitles(text, @rate))
+
+live has_old_cuts = not @cut_text.is_blank()
+  and @last_subtitles is some(last)
+  and last.value != @pasted_subtitles.value
+
 live is_touched = @title != ""
   or @subtitle_text != ""
   or @cut_text != ""
@@ -37,6 +45,7 @@ fn begin() {
   file = @pasted_subtitles.value else return
   cuts = @pasted_cuts.value else return
   name = if @title.is_blank() { "Untitled episode" } else { @title.trim() }
+  @cuts_used_with = @subtitle_text
   desk.begin(Job(name, file, Rules { rate: @rate, limits: @chosen_limits, cuts }))
 }
 
@@ -72,7 +81,15 @@ pub view Setup() {
         text={edit @cut_text}
         example={"00:00:06:00\n00:00:13:00"}
         reading={@pasted_cuts.reading}
-      />
+        on.edited={@cuts_used_with = none}
+      >
+        if @has_old_cuts {
+          <span class="old-cuts">
+            <span class="warning">"These cuts are from the last episode."</span>
+            <button type="button" class="small" on.click={@cut_text = ""}>"Clear the cuts"</button>
+          </span>
+        }
+      </PasteField>
       <section class="delivery">
         <h2>"The broadcaster's limits"</h2>
         <LimitFields limits={edit @chosen_limits} rate={@rate}/>

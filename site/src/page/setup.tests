@@ -5,6 +5,7 @@ import ./steps { paste, queue }
 with test_tabs
 
 const warning = "These cuts are from the last episode."
+const last_cuts = "00:00:06:00\n00:00:13:00"
 const next_episode = "1\n00:00:06,200 --> 00:00:08,200\nIs he awake yet?\n"
 
 fn close_episode(tab: BrowserTab) {
@@ -15,7 +16,7 @@ fn close_episode(tab: BrowserTab) {
 fn after_an_episode() -> BrowserTab {
   tab = open_tab("/")
   paste(tab, [("01.000", "03.000", "Where is he?")])
-  tab.type("Picture cuts", "6\n13")
+  tab.type("Picture cuts", last_cuts)
   tab.type("Line length", "40")
   tab.click("Find the faults")
   close_episode(tab)
@@ -60,7 +61,7 @@ test "the warning goes if she edits or replaces the cuts" {
   if each(true, false) {
     tab.type("Picture cuts", "6\n14")
   } else {
-    open_file(tab, "Picture cuts", "6\n13")
+    open_file(tab, "Picture cuts", last_cuts)
   }
 
   expect not tab.is_visible(warning)
@@ -86,15 +87,38 @@ type Step =
   | check_and_close
   | try_the_sample
 
-test "the warning shows just while untouched cuts stand under other subtitles than they were used with" (
-  steps: List<Step>,
-) {
+const every_step: List<Step> = [
+  :type_subtitles(:first, true), :type_subtitles(:second, false), :type_cuts(:blank),
+  :type_cuts(:early), :open_cuts(:early), :open_cuts(:late), :change_rate, :check_and_close,
+  :try_the_sample,
+]
+
+// Each step is taken before and after the subtitles change. It's all one walk, since each run of a
+// page in Chromium takes seconds.
+fn walk() -> List<Step> {
+  (first, second) = (Step.type_subtitles(:first, false), Step.type_subtitles(:second, false))
+  every_step.flat_map(
+    step => [
+      first,
+      :type_cuts(:early),
+      :check_and_close,
+      step,
+      second,
+      first,
+      :type_cuts(:early),
+      :check_and_close,
+      second,
+      step,
+      first,
+    ].list()
+  )
+}
+
+test "the warning shows just while untouched cuts stand under other subtitles than they were used with" {
   set_time_limit(120s)
   tab = open_tab("/")
-  var episode = Episode.first, has_cuts = true, used_with: Episode? = none
-  paste(tab, [("05.010", "08.010", episode.text)])
-  tab.type("Picture cuts", Cuts.early.text)
-  for step in [Step.check_and_close].list() + steps.first_items(8) {
+  var episode = Episode.first, has_cuts = false, used_with: Episode? = none
+  for number, step in walk() {
     match step {
       :type_subtitles(next, is_padded) => {
         paste(tab, [("05.010", "08.010", next.text + (if is_padded { "\n\n" } else { "" }))])
@@ -109,7 +133,7 @@ test "the warning shows just while untouched cuts stand under other subtitles th
 
         (has_cuts, used_with) = (cuts != :blank, none)
       }
-      :change_rate => tab.type("Frames a second", "50")
+      :change_rate => tab.type("Frames a second", if number % 2 == 0 { "50" } else { "25" })
       :check_and_close => {
         tab.click("Find the faults")
         close_episode(tab)
@@ -123,4 +147,12 @@ test "the warning shows just while untouched cuts stand under other subtitles th
 
     expect tab.is_visible(warning) == (has_cuts and used_with is some(last) and last != episode)
   }
+}
+
+test "the last episode's cuts can be lined up, which counts as editing them" {
+  tab = after_an_episode()
+  tab.type("Subtitles", next_episode.replace("00:00:0", "10:00:0"))
+  expect tab.is_visible(warning)
+  tab.click("Line up the hours")
+  expect not tab.is_visible(warning)
 }
