@@ -41,6 +41,8 @@ table Plain  | source: Str {
   phrase     | "Nobody has seen him since."
   line_break | "boat\n"
   name       | "<Ruby>"
+  under      | "<5"
+  sign       | "<"
   lap_time   | "<1:02.500>"
 }
 
@@ -59,15 +61,27 @@ fn source_of(piece: Piece, tag: Tag?) -> Text {
 
 // All of a file's text, without its tags.
 fn play(file: Str) -> Text {
-  var seen = file.split_text("\n\n")
+  texts = file.split_text("\n\n")
     .map(block => Text((block.cut_text(" --> ").1 else "").cut('\n').1 else ""))
+  texts
+    .map(text => if file.starts_with("WEBVTT") { play_webvtt(text) } else { play_subrip(text) })
     .join("\n")
+}
+
+fn play_subrip(text: Str) -> Text {
+  var seen = Text(text)
   for tag in Tag.all { seen = seen.replace(tag.opening, "") }
   for name in ["i", "font", "span", "v", "c", "lang", "ruby"] {
     seen = seen.replace("</{name}>", "")
   }
 
   seen
+}
+
+// A browser takes every < for the start of a tag, which lasts to the next > or else to the end.
+fn play_webvtt(text: Str) -> Text {
+  (seen, some(tag)) = text.cut('<') else return text.replace("&lt;", "<")
+  seen.replace("&lt;", "<") + play_webvtt(tag.cut('>').1 else "")
 }
 
 // Repairs move the line breaks, and add a dash where the voice changes.
@@ -78,12 +92,14 @@ fn without_layout(text: Str) -> Text {
 test "whatever she pastes or types is counted and reaches the viewer, after any repairs" (
   pieces: List<(Piece, Tag?)>,
   is_typed: Bool,
+  is_webvtt: Bool,
   choices: List<u8>,
 ) {
   drawn = pieces.first_items(6)
   text = drawn.map(((piece, tag)) => source_of(piece, tag) + " ").join("") + "Go."
   words = without_layout(drawn.map(it => words_of(it.0) + " ").join("") + "Go.")
-  file = "00:04,000 --> 00:14,000\n{if is_typed { "Hello." } else { text[..] }}"
+  header = if is_webvtt { "WEBVTT\n\n" } else { "" }
+  file = "{header}00:04.000 --> 00:14.000\n{if is_typed { "Hello." } else { text[..] }}"
   var job = Job("Test", subtitle_file.read(file, :pal), Rules {})
   if is_typed { job.reword(0, wording.reworded(job.subtitles, 0, text)) }
   expect job.subtitles[0].shown() == words
@@ -93,5 +109,7 @@ test "whatever she pastes or types is counted and reaches the viewer, after any 
     if not found.is_empty() { expect job.apply(found[choice % found.size].repair) }
   }
 
-  expect without_layout(play(job.corrected_file())) == words
+  delivered = job.corrected_file()
+  expect without_layout(play(delivered)) == words
+  expect Job("Test", subtitle_file.read(delivered, :pal), Rules {}).corrected_file() == delivered
 }
