@@ -233,6 +233,8 @@ and the page's code uses no network.
   notes after the first subtitle. A position code such as `{\an8}` moves to the front of its
   subtitle, and one for a style, such as `{\i1}`, becomes a tag. Text that belongs to no subtitle
   is refused, with its line number.
+- In WebVTT, each `<` that the page shows as text is delivered as `&lt;`, whether it was pasted or
+  typed, and counts as one character. SubRip keeps the bare sign.
 - Any other code among the words, such as `{\fs20}`, counts as no characters and is delivered where
   it stood, or with the next word if it had a line to itself. The page can't tell what it does, so
   **that subtitle is never split or merged.** It can still be retimed, or have its lines broken

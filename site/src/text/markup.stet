@@ -214,15 +214,18 @@ pub fn can_follow_bare_dash(dash: Str, text: Str) -> Bool {
     and (hyphens.any(it => dash.ends_with(it)) or not unicode.is_lower(first))
 }
 
-// Each line closes its own tags, since some players forget them at a line's end.
-pub fn write(lines: [Line]) -> Text { lines.map(write_line).join("\n") }
+// Each line closes its own tags, since some players forget them at a line's end. `less_than` is how
+// to write a "<" that's text.
+pub fn write(lines: [Line], less_than: Str = "<") -> Text {
+  lines.map(line => write_line(line, less_than)).join("\n")
+}
 
-fn write_line(line: Line) -> Text {
+fn write_line(line: Line, less_than: Str) -> Text {
   var text = "", open_tags = List<Text>()
   for run in runs_of(line) + [Run { text: "" }] {
     kept = open_tags.common_prefix(run.tags).size
     for tag in reverse open_tags[kept..] { text.add("</{tag_name(tag)}>") }
-    text.add(run.tags[kept..].join("") + run.text)
+    text.add(run.tags[kept..].join("") + run.text.replace("<", less_than))
     open_tags = copy run.tags
   }
 

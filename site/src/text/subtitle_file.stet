@@ -115,18 +115,18 @@ pub fn write(subtitles: [Subtitle], format: Format, rate: Rate) -> Text {
   var parts = List<Text>()
   if format is :webvtt(header) { parts.push(header + "\n") }
   for index, it in subtitles {
-    parts.push(match format {
-      :subrip => "{index + 1}\n{write_subtitle(it, rate, ",")}"
-      :webvtt(_) => write_subtitle(it, rate, ".")
-    })
+    number = if format is :subrip { "{index + 1}\n" } else { "" }
+    parts.push(number + write_subtitle(it, format, rate))
   }
 
   parts.join("\n")
 }
 
-fn write_subtitle(it: Subtitle, rate: Rate, decimal_mark: Str) -> Text {
+// A player of WebVTT takes any "<" for the start of a tag, and SubRip has no escapes.
+fn write_subtitle(it: Subtitle, format: Format, rate: Rate) -> Text {
+  (decimal_mark, less_than) = if format is :subrip { (",", "<") } else { (".", "&lt;") }
   start = timecode.write_clock(it.span.start, rate, decimal_mark)
   end = timecode.write_clock(it.span.end, rate, decimal_mark)
   timing = "{start} --> {end} {it.position.settings}"
-  "{timing.trim_end()}\n{it.position.code}{markup.write(it.lines)}\n"
+  "{timing.trim_end()}\n{it.position.code}{markup.write(it.lines, less_than: less_than)}\n"
 }
