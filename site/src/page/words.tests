@@ -1,6 +1,6 @@
 // Words and numbers that could be taken for something else, from the paste to the delivered file.
 import test_tabs { BrowserTab, css, open_tab }
-import ./steps { delivered, open_episode, queue }
+import ./steps { delivered, number_of, open_episode, queue }
 
 with test_tabs
 
@@ -79,4 +79,27 @@ test "in WebVTT, a < that she types is one character, and is delivered as an esc
 test "in WebVTT, a pasted < is escaped too, but not a tag's" {
   tab = open_file("{webvtt_opening}<i><I never loved him.></i>")
   expect delivered_webvtt(tab) == "{webvtt_opening}<i>&lt;I never loved him.></i>\n"
+}
+
+test "a split keeps the minus of a sum or a fraction, and no offer adds a dash" {
+  number = each("-$500", "-£500", "-.5")
+  tab = open_episode([
+    ("01.000", "09.000", "The balance of your account is now\n{number}, I'm afraid."),
+  ])
+  for offer in 1..=tab.count(css(".offer")) {
+    shown = tab.texts(css(".offer:nth-child({offer}) .new-lines p")).join(" ")
+    expect shown.is_empty() or shown == "The balance of your account is now {number}, I'm afraid."
+  }
+
+  tab.click("Apply repair {number_of(tab, "Split after “now”")}")
+  expect delivered(tab).ends_with("/{number}, I'm afraid.")
+}
+
+test "the easy repairs don't restyle a minus as a speaker's dash" {
+  tab = open_episode([
+    ("01.000", "04.000", "- Ready?\n- Yes."),
+    ("06.000", "11.000", "-$500 is what the account showed this morning."),
+  ])
+  tab.click("Fix the easy ones")
+  expect delivered(tab).ends_with("11,000/-$500 is what the account/showed this morning.")
 }
