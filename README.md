@@ -71,6 +71,9 @@ It's written in Stet. Stet's pages are experimental, and this one has only been 
   `TOM (on phone):`. A name in square brackets has up to six in any letters, as in `[man]`, and any
   other name up to three. In a label of over three, a full stop has to follow initials or a common
   title or rank, so that `I WAS AT HOME. TOM:` isn't one label.
+- **A minus is part of its number.** That's a dash with at most a currency sign and a decimal point
+  between it and a digit, as in `-5`, `-$500` and `-.5`. No repair drops it, restyles it or parts it
+  from the number.
 - **The page can't know every mark,** so one rule covers the rest. If a line of a subtitle ends a
   sentence, a repair that runs the next line on after it is never easy, and its offer cautions that
   these may be two speakers. That's so even under one voice tag. The end of a sound, a song's line
@@ -139,7 +142,7 @@ misses a speaker's label, no rule below protects them. REVIEWS.md has cases of b
 - **Only the editor changes wording.** Repairs, waivers and new limits keep every word in order,
   with its speaker and its tags. A rewording changes just the one subtitle. A dash that opens a line
   usually counts as a speaker's mark and not as wording, so a repair that makes new lines may add,
-  drop or restyle one, even the minus in `-$500`.
+  drop or restyle one. Telling it from a minus is only tested.
 - **New lines show who's speaking.** No line that a repair makes has two speakers, and a change of
   speaker between its lines has a dash or a label. Keeping a label or a hyphenated word with what
   follows it, and adding no dash within one speaker's words, are only tested.

@@ -207,11 +207,21 @@ pub fn has_bare_dash(word: Word) -> Bool {
     and not word.shown().char_list().first_items(2).all(is_hyphen)
 }
 
-// In "-5 degrees", "--and then" and "—and then", the dash belongs to the word.
+// In "-5 degrees", "-$500", "--and then" and "—and then", the dash belongs to the word.
 pub fn can_follow_bare_dash(dash: Str, text: Str) -> Bool {
   text.char_list().first() is some(first)
-    and not (first.is_digit() or is_hyphen(first))
+    and not (opens_with_number(text) or is_hyphen(first))
     and (hyphens.any(it => dash.ends_with(it)) or not unicode.is_lower(first))
+}
+
+// A minus, a currency sign and a decimal point may come before the first digit, in that order.
+fn opens_with_number(text: Str) -> Bool {
+  var rest = text.char_list()
+  for sign in [unicode.Category.dash_punctuation, :currency_symbol] {
+    if rest.first() is some(first) and unicode.category(first) == sign { _ = rest.remove(0) }
+  }
+
+  rest is ['.', digit, ..] | [digit, ..] and unicode.is_digit(digit)
 }
 
 // Each line closes its own tags, since some players forget them at a line's end. `less_than` is how

@@ -53,6 +53,11 @@ test "a dash marks a speaker unless it's part of a word" {
   expect lines.map(line => line.words[0].shown()) == ["Yes", "No", "Maybe", "-5", "--and", "-"]
 }
 
+test "a dash is a minus if only a currency sign or a decimal point comes before the digit" {
+  lines = read("-$5\n-.5\n-€.5\n-...5\n-$ 5\n-.\n- $5")
+  expect lines.map(line => line.dash is none) == [true, true, true, false, false, false, false]
+}
+
 type Token = word | space | line_break | dash | italic | end_italic | voice | bracket
 
 table source(token: Token) -> Str {
