@@ -103,3 +103,18 @@ test "the easy repairs don't restyle a minus as a speaker's dash" {
   tab.click("Fix the easy ones")
   expect delivered(tab).ends_with("11,000/-$500 is what the account/showed this morning.")
 }
+
+const year = "00:00:01,000 --> 00:00:04,000\nThe year was\n1984\n"
+const rain = "00:00:05,000 --> 00:00:07,000\nAnd it rained."
+
+test "a number just above the times is refused, unless it's the next subtitle's" {
+  tab = open_tab("/")
+  tab.type("Subtitles", year + rain)
+  expect tab.texts(css(".reading .danger")) == [
+    "Line 3: “1984” may be words or a subtitle's number. Add a blank line between the two subtitles.",
+  ]
+  expect tab.is_disabled("Find the faults")
+  tab.type("Subtitles", each("1\n{year}2\n{rain}", "{year}\n{rain}"))
+  tab.click("Find the faults")
+  expect delivered(tab) == "1\n{year}\n2\n{rain}".replace("\n", "/")
+}
