@@ -86,3 +86,42 @@ test "what can't be read is refused, with its line" {
 test "any text is either read or refused" (text: Text, rate: Rate) {
   _ = read("00:01,000 --> 00:02,000\n{text}", rate) catch _ { return }
 }
+
+table LastLine | source: Str            | is_number: Bool {
+  word         | "rain"                 | false
+  price        | "3.50"                 | false
+  year         | "1984"                 | true
+  zero         | "0"                    | true
+  minus        | "-5"                   | true
+  plus         | "+8"                   | true
+  huge         | "99999999999999999999" | true
+}
+
+data Cue { is_numbered: Bool, follows_blank: Bool, last_line: LastLine }
+
+test "whichever blank lines and numbers are missing, every line is kept or the doubtful one is refused" (
+  cues: List<Cue>,
+  is_webvtt: Bool,
+) {
+  var lines: List<Text> = if is_webvtt { ["WEBVTT", ""] } else { [] }, doubtful = List<Int>()
+  drawn = cues.first_items(4)
+  for index, cue in drawn {
+    if cue.follows_blank { lines.push("") }
+    if cue.is_numbered { lines.push("{index + 7}") }
+    if index > 0 and not cue.follows_blank {
+      last = drawn[index - 1]
+      is_doubtful = if cue.is_numbered { not last.is_numbered } else { last.last_line.is_number }
+      if is_doubtful { doubtful.push(lines.size) }
+    }
+
+    lines.extend(["00:0{index}.000 --> 00:0{index}.500", "It was", Text(cue.last_line.source)])
+  }
+
+  file = read(lines.join("\n"), :pal) catch problem {
+    expect doubtful.first() == problem.line_number and problem.reason.contains("blank line")
+    return
+  }
+
+  expect doubtful.is_empty()
+  expect file.subtitles.map(it => it.shown()) == drawn.map(it => "It was {it.last_line.source}")
+}
