@@ -236,6 +236,9 @@ and the page's code uses no network.
   notes after the first subtitle. A position code such as `{\an8}` moves to the front of its
   subtitle, and one for a style, such as `{\i1}`, becomes a tag. Text that belongs to no subtitle
   is refused, with its line number.
+- Where the blank line between two subtitles is missing, a number just above the times is the next
+  subtitle's only if it's one more than the last one's number. Otherwise the paste is refused, with
+  that line's number, until she adds the blank line.
 - In WebVTT, each `<` that the page shows as text is delivered as `&lt;`, whether it was pasted or
   typed, and counts as one character. SubRip keeps the bare sign.
 - Any other code among the words, such as `{\fs20}`, counts as no characters and is delivered where

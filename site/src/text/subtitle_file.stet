@@ -64,7 +64,13 @@ fn blocks(source: Str) -> List<Block> {
       continue
     }
 
-    is_number = line.to_int() is not none and lines.get(index + 1) is some(next) and is_timing(next)
+    is_number = is_whole_number(line) and lines.get(index + 1) is some(next) and is_timing(next)
+    if is_open and has_times and is_number and not is_next_number(line, found[found.size - 1]) {
+      reason =
+        "“{line}” may be words or a subtitle's number. Add a blank line between the two subtitles."
+      fail Unreadable { line_number: index + 1, reason }
+    }
+
     if not is_open or has_times and (is_number or is_timing(line)) {
       found.push(Block { line_number: index + 1, lines: [] })
       (is_open, has_times) = (true, false)
@@ -75,6 +81,16 @@ fn blocks(source: Str) -> List<Block> {
   }
 
   found
+}
+
+fn is_whole_number(line: Str) -> Bool {
+  digits = line.trim_start_chars(ascii_set("+-"))
+  not digits.is_empty() and digits.bytes.all(byte => byte.is_digit())
+}
+
+// Any other number may be the last line of that subtitle, as a year could be.
+fn is_next_number(line: Str, last: Block) -> Bool {
+  line.parse_digits(10) is some(number) and last.lines[0].to_int() == number - 1
 }
 
 fn read_subtitle(block: Block, rate: Rate, is_webvtt: Bool) -> Subtitle {
