@@ -118,3 +118,10 @@ test "a number just above the times is refused, unless it's the next subtitle's"
   tab.click("Find the faults")
   expect delivered(tab) == "1\n{year}\n2\n{rain}".replace("\n", "/")
 }
+
+test "words on the same line as their times are refused" {
+  tab = open_tab("/")
+  tab.type("Subtitles", "{year}\n{rain.replace("\n", " ")}")
+  expect tab.texts(css(".reading .danger"))
+    == ["Line 5: “And” comes after the times. A subtitle's words go on the line below them."]
+}
