@@ -125,3 +125,25 @@ test "whichever blank lines and numbers are missing, every line is kept or the d
   expect doubtful.is_empty()
   expect file.subtitles.map(it => it.shown()) == drawn.map(it => "It was {it.last_line.source}")
 }
+
+table AfterTimes | source: Str              | is_setting: Bool {
+  line           | "line:-1"                | true
+  position       | "position:10%,line-left" | true
+  box            | "X1:040"                 | true
+  word           | "Hello."                 | false
+  label          | "TOM:"                   | false
+  clock          | "10:30"                  | false
+  year           | "1984"                   | false
+}
+
+test "what follows the times is kept if it's all settings, and is otherwise refused" (
+  pieces: List<AfterTimes>,
+) {
+  settings = pieces.map(it => Text(it.source)).join(" ")
+  file = read("00:01.000 --> 00:02.000 {settings}\nGo.", :pal) catch problem {
+    expect problem.line_number == 1 and not pieces.all(it => it.is_setting)
+    return
+  }
+
+  expect pieces.all(it => it.is_setting) and file.subtitles[0].position.settings == settings
+}
