@@ -235,7 +235,7 @@ and the page's code uses no network.
   It leaves out spare spaces, subtitles with no words, and WebVTT's cue names, word timings and any
   notes after the first subtitle. A position code such as `{\an8}` moves to the front of its
   subtitle, and one for a style, such as `{\i1}`, becomes a tag. Text that belongs to no subtitle
-  is refused, with its line number.
+  is refused, with its line number, and so is any beside the times but settings such as `line:0`.
 - Where the blank line between two subtitles is missing, a number just above the times is the next
   subtitle's only if it's one more than the last one's number. Otherwise the paste is refused, with
   that line's number, until she adds the blank line.

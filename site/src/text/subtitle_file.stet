@@ -118,8 +118,18 @@ fn read_timing(line: Str, line_number: Int, rate: Rate) -> (Span, Text) {
     fail Unreadable { line_number, reason: "This subtitle ends before it starts." }
   }
 
+  if (settings else "").words().list().first_where(it => not is_setting(it)) is some(word) {
+    reason = "“{word}” comes after the times. A subtitle's words go on the line below them."
+    fail Unreadable { line_number, reason }
+  }
+
   // One that's shorter than a frame is given one, and turns up in the queue as too brief.
   (Span { start, end: max(end, start + 1) }, (settings else "").trim())
+}
+
+// Whether it's like "line:0" or "X1:40".
+fn is_setting(word: Str) -> Bool {
+  word[0] is 'a'..='z' | 'A'..='Z' and word.cut(':').1 is some(value) and not value.is_empty()
 }
 
 fn read_time(text: Str, line_number: Int, rate: Rate) -> frames.Frame {
