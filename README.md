@@ -66,11 +66,13 @@ It's written in Stet. Stet's pages are experimental, and this one has only been 
   subtitle opens with such a mark, a merge is a guess, and its offer says so. The guess is one
   speaker if the first ends in a comma, or is unfinished and the second goes on in small letters,
   and otherwise two.
-- **How a mark is written.** A dash is `-`, `–`, `—` or the hyphen U+2010. A label in capitals has up
-  to six words, and those in round brackets just before its colon may be in small letters, as in
-  `TOM (on phone):`. A name in square brackets has up to six in any letters, as in `[man]`, and any
-  other name up to three. In a label of over three, a full stop has to follow initials or a common
-  title or rank, so that `I WAS AT HOME. TOM:` isn't one label.
+- **How a mark is written.** A dash is `-`, `–`, `—` or the hyphen U+2010. A label in capitals has
+  up to six words, and those in round brackets just before its colon may be in small letters, as in
+  `TOM (on phone):`. A name in square brackets has up to six in any letters, as in `[man]`, and
+  needs words after it on its line. Any other name has up to three, and each opens with a capital.
+  In a label of over three, a full stop has to follow initials or a common title or rank, so that
+  `I WAS AT HOME. TOM:` isn't one label. Under a voice tag, the only name that brings in another
+  speaker is a label in capitals.
 - **A minus is part of its number.** That's a dash with at most a currency sign and a decimal point
   between it and a digit, as in `-5`, `-$500` and `-.5`. No repair drops it, restyles it or parts it
   from the number.
@@ -107,9 +109,10 @@ It's written in Stet. Stet's pages are experimental, and this one has only been 
   that clear some are offered, and say what they leave. That can get worse, as when trimming an
   overlap makes a fast subtitle faster. Such a repair is never applied unseen.
 - **An episode that an earlier version saved** isn't read afresh. It keeps that version's reading of
-  speakers, codes and hyphens until it's pasted again, though a code that was left within a word
-  counts as no characters. Its waivers for hanging over a cut go by the frames lacking in all, and
-  not at each end, and one that counted cuts and not frames returns to the queue once.
+  speakers, angle brackets, minus signs, codes and hyphens until it's pasted again, though a code
+  that was left within a word counts as no characters. Its waivers for hanging over a cut go by the
+  frames lacking in all, and not at each end, and one that counted cuts and not frames returns to
+  the queue once.
 - **The first screen keeps the last episode's cuts,** since the next may be a new draft of it. While
   the subtitles differ from that episode's and she hasn't touched the cuts, it warns "These cuts are
   from the last episode." and offers **Clear the cuts**. She can still go on with them.
@@ -125,7 +128,7 @@ it, for any episode (site/src/rules/promises.stet).
 **The proofs are about the episode as the page has read it.** Reading the file and writing it out
 are only tested. That includes telling words from tags and codes, counting characters, and finding
 each subtitle's speakers and its place on the screen. So if the page takes words for a tag, or
-misses a speaker's label, no rule below protects them. REVIEWS.md has cases of both.
+misses a speaker's label, the rules below about words and speakers don't protect them.
 
 **Proved,** for any step that finishes:
 
@@ -207,11 +210,15 @@ and the page's code uses no network.
 - Reading and writing files, timecodes (including drop-frame) and tags, and choosing line breaks.
   After generated repairs, a plain model reads the delivered file, and has to find the pasted words
   in their places, every time on a whole frame, and just the faults that are listed. Others check
-  each letter's style, each code's place, and that a viewer can tell who's speaking where the file uses
-  common dashes, plain names or `>>`.
+  each letter's style, each code's place, and that a viewer can tell who's speaking where the file
+  uses the marks above, or she types them.
+- That every word and number that she pastes or types reaches the viewer, or is refused with a
+  reason. Tests draw words in angle brackets among real tags and play the file in both formats,
+  draw numbers with and without a minus, and leave out a file's blank lines and numbers.
 - All that the page shows and does: its figures, timelines, downloads, Undo, keys and saving, two
   tabs at once, a phone's width, and an episode of 1,200 subtitles. That includes sorting the list
-  into open and waived, and the caution on a repair that cuts a subtitle short.
+  into open and waived, the caution on a repair that cuts a subtitle short, and the warning about
+  the last episode's cuts.
 
 ## Other things that you'd notice
 

@@ -1,5 +1,8 @@
 # Reviews
 
+Each review is as it was written. Of their bugs, 4, 7, 8 and 9 still stand, and the rest are fixed.
+README.md has today's rules, which settle some of the gaps that were left for the owner.
+
 ## 2027-01-09, at 77f211c
 
 **Tried,** in the page, mostly in Chromium: text that looks like tags, dashes and speakers' labels;

@@ -106,7 +106,15 @@ pub type Reading =
 
 // A box to paste into, which also takes a file. `on.opened` gives the file's name, and `on.edited`
 // hears whenever she changes or replaces the text. `children` go above the reading.
-pub view PasteField(name: Str, edit text: Text, example: Str, reading: Reading, children: view(), on.opened: Text, on.edited) {
+pub view PasteField(
+  name: Str,
+  edit text: Text,
+  example: Str,
+  reading: Reading,
+  children: view(),
+  on.opened: Text,
+  on.edited,
+) {
   var is_unreadable = false
 
   action open(files: List<File>) {
@@ -138,7 +146,10 @@ pub view PasteField(name: Str, edit text: Text, example: Str, reading: Reading, 
       spellcheck="false"
       placeholder={example}
       value={edit @text}
-      on.input={@is_unreadable = false; on.edited()}
+      on.input={
+        @is_unreadable = false
+        on.edited()
+      }
     ></textarea>
     <p class="reading" role="status">
       children()
@@ -153,7 +164,14 @@ pub view PasteField(name: Str, edit text: Text, example: Str, reading: Reading, 
           :doubtful(words, remedy) => {
             <span class="warning">"{words} "</span>
             if remedy is some(mended) {
-              <button type="button" class="link" on.click={@text = mended; on.edited()}>
+              <button
+                type="button"
+                class="link"
+                on.click={
+                  @text = mended
+                  on.edited()
+                }
+              >
                 "Line up the hours"
               </button>
             }

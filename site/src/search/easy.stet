@@ -8,8 +8,8 @@ import ./offers { Offer, dash_style, with_lines_mended }
 import ./retiming
 import ./slot { Slot }
 
-// It's a full repair that splits, merges and cuts short nothing, can't mix two speakers, and asks
-// little of the neighbors.
+// It's a full repair that splits, merges and cuts short nothing, runs no line on after a
+// sentence, and asks little of the neighbors.
 pub fn is_easy(offer: Offer, episode: [Subtitle], rules: Rules) -> Bool {
   repair = offer.repair
   repair.shape == :whole
