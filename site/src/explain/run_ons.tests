@@ -74,3 +74,11 @@ test "a repair has a caution just if it runs a line on after a sentence, and no 
   _ = job.apply_easy_repairs()
   expect not runs_on(rows, job.subtitles)
 }
+
+test "a closing quote that's left on a line by itself isn't a line run on" {
+  episode = script([(100, 250, "Xx ? »\nYy harbour ? »")])
+  rules = Rules { limits: Limits { line_length: 10, line_count: 1 } }
+  split = copy offers(episode, 0, rules)[0]
+  expect split.repair.subtitles.map(it => it.shown("/")) == ["Xx ?", "»/Yy harbour ? »"]
+  expect not cautions(split, episode, rules).any(it => it.contains("two speakers"))
+}

@@ -245,9 +245,10 @@ pub fn ends_sentence(word: Word) -> Bool {
       | '！' | '؟' | '۔' | '।'
 }
 
-// A closing quote may stand apart from the last word, as it does in French.
+// A closing quote may stand apart from the last word, as it does in French, and so can be left on a
+// line by itself.
 pub fn line_ends_sentence(line: Line) -> Bool {
-  line.words.last_where(word => last_mark(word) is not none) is some(last) and ends_sentence(last)
+  ends_sentence(line.words.last_where(word => last_mark(word) is not none) else return true)
 }
 
 // A word's last character, apart from any closing quotes and the unbreakable spaces beside them.
