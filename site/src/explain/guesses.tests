@@ -50,7 +50,9 @@ test "a merge follows the later subtitle's mark, or else says what it guessed" (
 
   // The first and the last are too brief.
   var episode = script([(100, 110, texts[0]), (112, 180, texts[1]), (182, 192, texts[2])])
-  rules = Rules { limits: Limits { line_count } }
+
+  // With lines this long, only a change of speaker starts a new one.
+  rules = Rules { limits: Limits { line_count, line_length: 80 } }
   if merges_the_last_two_first {
     merge = copy offers(episode, 2, rules).first_where(it => it.kind == :merge) else return
     episode = merge.repair.applied_to(episode)
