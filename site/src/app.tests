@@ -1,6 +1,6 @@
 // The first screen, and the queue that it leads to.
 import test_tabs { css, open_tab }
-import ./page/steps { open_sample, queue, selected }
+import ./page/steps { close_episode, drop_file, open_sample, queue, selected }
 
 with test_tabs
 
@@ -102,11 +102,9 @@ test "a limit that's blank or out of range stops the check" {
 
 test "a file can be opened in place of pasting, and names the episode" {
   tab = open_tab("/")
-  tab.add_file("latin.srt", "text/plain", [0xe9, 0x20])
-  tab.drop_files("Subtitles", ["latin.srt"])
+  drop_file(tab, "Subtitles", "latin.srt", [0xe9, 0x20])
   expect tab.has_text(css(".reading .danger"), "isn't UTF-8")
-  tab.add_file("Ep 4.srt", "text/plain", two_subtitles.bytes)
-  tab.drop_files("Subtitles", ["Ep 4.srt"])
+  drop_file(tab, "Subtitles", "Ep 4.srt", two_subtitles.bytes)
   tab.click("Find the faults")
   expect tab.texts(css("h1")) == ["Ep 4"]
 }
@@ -117,8 +115,7 @@ test "an episode outlasts a reload, and is only closed after asking" {
   tab.click("New episode")
   tab.click("Cancel")
   expect queue(tab).size == 19
-  tab.click("New episode")
-  tab.click("Close it")
+  close_episode(tab)
   tab.reload()
   expect tab.is_visible("Try a sample episode")
 }
@@ -127,8 +124,7 @@ test "a question that was left open doesn't close the episode that another tab b
   first = open_sample()
   first.click("New episode")
   second = open_tab("/")
-  second.click("New episode")
-  second.click("Close it")
+  close_episode(second)
   second.type("Subtitles", two_subtitles)
   second.click("Find the faults")
   first.click("Close it")
@@ -150,8 +146,7 @@ test "a new episode starts at the top of its queue, with nothing to undo" {
   tab.click("Subtitle 20")
   tab.click("Apply repair 1")
   tab.click("Deliver")
-  tab.click("New episode")
-  tab.click("Close it")
+  close_episode(tab)
   tab.click("Try a sample episode")
   expect selected(tab) == "Subtitle 3" and tab.is_disabled("Undo")
 }

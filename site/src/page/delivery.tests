@@ -1,5 +1,5 @@
 import test_tabs { BrowserTab, css, open_tab }
-import ./steps { open_sample }
+import ./steps { corrected_file, open_sample, type_wording }
 
 with test_tabs
 
@@ -94,14 +94,12 @@ test "the downloads have the repairs, the waivers and what nobody reviewed" {
       Reason: Not reviewed
 
     """
-  tab.click("Copy subtitles")
-  expect tab.copied() == subtitles.text()
+  expect corrected_file(tab) == subtitles.text()
 }
 
 test "an empty queue leads to delivery, which shows the exceptions and the changes" {
   tab = worked_episode()
-  tab.click("Shorten the wording")
-  tab.type("Wording", "So has this.")
+  type_wording(tab, "So has this.")
   tab.click("Save wording")
   expect tab.is_visible("The queue is empty")
   tab.click("Go to delivery")
@@ -134,4 +132,5 @@ test "WebVTT is delivered as WebVTT, with each word's voice" {
     .contains(
       "00:00:06.000 --> 00:00:10.160\n<v Mara>- How long has he been out there?</v>\n<v Tom>- Since the tide turned. Six hours.</v>\n"
     )
+  expect corrected_file(tab) == tab.downloads()[0].text()
 }

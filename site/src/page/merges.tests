@@ -1,6 +1,6 @@
 // A merge that has to guess who speaks, and the editor's say in it.
 import test_tabs { BrowserTab, css, wait }
-import ./steps { delivered, number_of, open_episode, titles }
+import ./steps { delivered, number_of, open_episode, set_limit, titles }
 
 with test_tabs
 
@@ -50,9 +50,7 @@ test "a guess of two speakers can be switched to one, which holds after a reload
   expect delivered(tab) == "1/00:00:10,000 --> 00:00:12,400/He told me that I had to go."
 
   tab.reload()
-  tab.click("Limits and cuts")
-  tab.type("Line length", "20")
-  tab.click("Check again")
+  set_limit(tab, "Line length", 20)
   tab.click("Apply repair {number_of(tab, "Break the lines afresh")}")
   expect delivered(tab) == "1/00:00:10,000 --> 00:00:12,400/He told me/that I had to go."
 }

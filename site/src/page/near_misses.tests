@@ -1,57 +1,21 @@
 // Timing to the cuts and closing gaps, as the editor sees it.
 import test_tabs { BrowserTab, css, open_tab }
-import ./steps { open_sample, paste, queue, titles }
+import ./steps {
+  corrected_file, open_episode, open_sample, outcomes, paste, queue, set_limit, times_in, titles,
+  waive,
+}
 
 with test_tabs
 
 const a = "Where were you?"
 const b = "At my sister's."
 
-fn open_with_cuts(cuts: Str, cues: [(Str, Str, Str)]) -> BrowserTab {
-  tab = open_tab("/")
-  paste(tab, cues)
-  tab.type("Picture cuts", cuts)
-  tab.click("Find the faults")
-  tab
-}
-
 fn faults(tab: BrowserTab) -> List<Text> { tab.texts(css("#open-issues .faults")) }
 
-// The corrected file's times, as in "10.000–12.000 12.080–14.000". It's copied, since a browser
-// stops a page after ten quick downloads.
-fn times(tab: BrowserTab) -> Text {
-  tab.click("Deliver")
-  tab.click("Copy subtitles")
-  tab.click("Review")
-  (tab.copied() else panic("nothing was copied")).lines()
-    .filter(line => line.contains(" --> "))
-    .map(line => line.replace("00:00:", "").replace(" --> ", "–").replace(",", "."))
-    .join(" ")
-}
-
 // The times that each of a subtitle's offers would give.
-fn outcomes(tab: BrowserTab, subtitle: Int) -> List<Text> {
+fn offered_times(tab: BrowserTab, subtitle: Int) -> List<Text> {
   tab.click("Subtitle {subtitle}")
-  var found = List<Text>()
-  for number in 1..=titles(tab).size {
-    tab.click("Apply repair {number}")
-    found.push(times(tab))
-    tab.click("Undo")
-  }
-
-  found
-}
-
-fn waive(tab: BrowserTab) {
-  tab.click("Waive")
-  tab.click("Held to the picture")
-  tab.click("Add to exceptions")
-}
-
-fn set_limit(tab: BrowserTab, name: Str, frames: Int) {
-  tab.click("Limits and cuts")
-  tab.type(name, "{frames}")
-  tab.click("Check again")
+  outcomes(tab).map(file => times_in(file))
 }
 
 fn report(tab: BrowserTab) -> Text {
@@ -62,22 +26,22 @@ fn report(tab: BrowserTab) -> Text {
 
 test "a start just after a cut is moved onto it" {
   (start, by) = each(("10.200", "5 frames"), ("10.040", "1 frame"), ("10.440", "11 frames"))
-  tab = open_with_cuts("10", [(start, "12.000", a)])
+  tab = open_episode([(start, "12.000", a)], cuts: "10")
   expect tab.texts(css(".findings li")) == [
     "Starts just after a cut. It starts {by} after the cut at 00:00:10:00, and has to start on it or at least 12 after.",
   ]
   expect tab.count(css(".track .trouble")) == 1
-  expect outcomes(tab, 1)[..2] == ["10.000–12.000", "10.480–12.000"]
+  expect offered_times(tab, 1)[..2] == ["10.000–12.000", "10.480–12.000"]
 }
 
 test "an end just before a cut is moved onto it" {
   (end, by) = each(("11.720", 7), ("11.560", 11), ("11.880", 3))
-  tab = open_with_cuts("12", [("10.000", end, a)])
+  tab = open_episode([("10.000", end, a)], cuts: "12")
   expect tab.texts(css(".findings li")) == [
     "Ends just before a cut. It ends {by} frames before the cut at 00:00:12:00, and has to end on it or at least 12 before.",
   ]
   expect tab.count(css(".track .trouble")) == 1
-  expect outcomes(tab, 1)[..2] == ["10.000–11.920", "10.000–11.520"]
+  expect offered_times(tab, 1)[..2] == ["10.000–11.920", "10.000–11.520"]
 }
 
 test "a start or an end that's on a cut, or clear of it, is no fault" {
@@ -89,19 +53,20 @@ test "a start or an end that's on a cut, or clear of it, is no fault" {
     ("12", "10.000", "11.960"),
     ("12", "10.000", "12.000"),
   )
-  expect open_with_cuts(cut, [(start, end, a)]).is_visible("The queue is empty")
+  expect open_episode([(start, end, a)], cuts: cut).is_visible("The queue is empty")
 }
 
 test "a gap of 3 to 11 frames flickers" {
   (start, does) = each(("12.080", false), ("12.120", true), ("12.440", true), ("12.480", false))
-  tab = open_with_cuts("", [("10.000", "12.000", a), (start, "14.000", b)])
+  tab = open_episode([("10.000", "12.000", a), (start, "14.000", b)])
   expect queue(tab) == if does { ["#1 · 00:00:10:00 Flickers"] } else { [] }
 }
 
 test "a flicker is closed by the earlier subtitle, or waived and listed with its gap" {
-  tab = open_with_cuts("", [("10.000", "12.000", a), ("12.240", "14.000", b)])
+  tab = open_episode([("10.000", "12.000", a), ("12.240", "14.000", b)])
   expect queue(tab) == ["#1 · 00:00:10:00 Flickers"] and tab.count(css(".track .trouble")) == 1
-  expect outcomes(tab, 1)[..2] == ["10.000–12.160 12.240–14.000", "10.000–12.000 12.080–14.000"]
+  expect offered_times(tab, 1)[..2]
+    == ["10.000–12.160 12.240–14.000", "10.000–12.000 12.080–14.000"]
   waive(tab)
   expect report(tab).contains(
     "  Flickers. It leaves 6 frames before the next subtitle, and has to leave 2 or at least 12.\n  Reason: Held to the picture\n"
@@ -109,51 +74,51 @@ test "a flicker is closed by the earlier subtitle, or waived and listed with its
 }
 
 test "two subtitles that change just after a cut move onto it together" {
-  tab = open_with_cuts("12", [("10.000", "12.200", a), ("12.280", "14.000", b)])
+  tab = open_episode([("10.000", "12.200", a), ("12.280", "14.000", b)], cuts: "12")
   expect faults(tab) == ["Hangs over a cut", "Starts just after a cut"]
   expect titles(tab)[0] == "Trim, borrowing from #2"
   expect tab.texts(css(".offer:nth-child(1) [data-role=lender] b")) == ["#2"]
 
   on_cut = "10.000–11.920 12.000–14.000"
-  for_first = outcomes(tab, 1)
+  for_first = offered_times(tab, 1)
   expect for_first[0] == on_cut and not for_first.has("10.000–12.000 12.280–14.000")
-  expect outcomes(tab, 2)[0] == on_cut
+  expect offered_times(tab, 2)[0] == on_cut
 
   tab.click("Fix the easy ones")
-  expect times(tab) == on_cut and tab.is_visible("The queue is empty")
+  expect times_in(corrected_file(tab)) == on_cut and tab.is_visible("The queue is empty")
   tab.click("Undo")
-  expect times(tab) == "10.000–12.200 12.280–14.000" and tab.is_disabled("Undo")
+  expect times_in(corrected_file(tab)) == "10.000–12.200 12.280–14.000" and tab.is_disabled("Undo")
 }
 
 test "an easy repair takes the gap from a subtitle that ends on the cut" {
-  tab = open_with_cuts("12", [("10.000", "12.000", a), ("12.080", "14.000", b)])
+  tab = open_episode([("10.000", "12.000", a), ("12.080", "14.000", b)], cuts: "12")
   expect queue(tab) == ["#2 · 00:00:12:02 Starts just after a cut"]
   tab.click("Fix the easy ones")
-  expect times(tab) == "10.000–11.920 12.000–14.000"
+  expect times_in(corrected_file(tab)) == "10.000–11.920 12.000–14.000"
 }
 
 test "a start backs away from a cut that a waived subtitle ends on" {
-  tab = open_with_cuts("12", [("03.000", "12.000", a), ("12.080", "14.000", b)])
+  tab = open_episode([("03.000", "12.000", a), ("12.080", "14.000", b)], cuts: "12")
   waive(tab)
-  expect outcomes(tab, 2) == ["03.000–12.000 12.480–14.000", "03.000–12.000 12.480–14.400"]
+  expect offered_times(tab, 2) == ["03.000–12.000 12.480–14.000", "03.000–12.000 12.480–14.400"]
 }
 
 test "an extension closes the gap that it would leave flickering" {
-  tab = open_with_cuts("", [
+  tab = open_episode([
     ("00.000", "01.600", "Where were you on Tuesday night?"),
     ("02.160", "04.000", "Home."),
   ])
   expect faults(tab) == ["Too fast"]
-  expect outcomes(tab, 1) == ["00.000–02.080 02.160–04.000", "00.000–04.000"]
+  expect offered_times(tab, 1) == ["00.000–02.080 02.160–04.000", "00.000–04.000"]
   set_limit(tab, "Shortest pause", 0)
-  expect outcomes(tab, 1)[0] == "00.000–01.920 02.160–04.000"
+  expect offered_times(tab, 1)[0] == "00.000–01.920 02.160–04.000"
 }
 
 test "a flicker across a cut is closed by starting the later subtitle on it" {
-  tab = open_with_cuts("12", [("10.000", "11.920", a), ("12.280", "14.000", b)])
+  tab = open_episode([("10.000", "11.920", a), ("12.280", "14.000", b)], cuts: "12")
   expect faults(tab) == ["Flickers", "Starts just after a cut"]
   subtitle = each(1, 2)
-  found = outcomes(tab, subtitle)
+  found = offered_times(tab, subtitle)
   expect found[0] == "10.000–11.920 12.000–14.000"
   expect found[1..].all(it => it.starts_with("10.000–11.920 12.480–"))
   tab.click("Apply repair 1")

@@ -1,13 +1,11 @@
 import test_tabs { css }
-import ./steps { open_sample, selected }
+import ./steps { open_sample, selected, waive }
 
 with test_tabs
 
 test "each subtitle has a bar, whose height is its speed and whose color is its state" {
   tab = open_sample()
-  tab.click("Waive")
-  tab.click("Song lyric")
-  tab.click("Add to exceptions")
+  waive(tab, reason: "Song lyric")
   expect ["sound", "open", "waived"].map(state => tab.count(css(".overview .{state}")))
     == [10, 18, 1]
 

@@ -1,13 +1,12 @@
 import test_tabs { BrowserTab, css, open_tab }
-import ./steps { open_sample, queue, selected }
+import ./steps { open_sample, queue, selected, type_wording }
 
 with test_tabs
 
 fn reword(number: Int, text: Str) -> BrowserTab {
   tab = open_sample()
   tab.click("Subtitle {number}")
-  tab.click("Shorten the wording")
-  tab.type("Wording", text)
+  type_wording(tab, text)
   tab
 }
 

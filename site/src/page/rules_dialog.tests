@@ -1,5 +1,5 @@
 import test_tabs { css }
-import ./steps { open_sample, queue }
+import ./steps { open_sample, queue, set_limit, waive }
 
 with test_tabs
 
@@ -34,11 +34,7 @@ test "a canceled or empty change leaves nothing to undo" {
 
 test "tighter limits bring a waived subtitle back" {
   tab = open_sample()
-  tab.click("Waive")
-  tab.click("Must be verbatim")
-  tab.click("Add to exceptions")
-  tab.click("Limits and cuts")
-  tab.type("Reading speed", "16")
-  tab.click("Check again")
+  waive(tab, reason: "Must be verbatim")
+  set_limit(tab, "Reading speed", 16)
   expect queue(tab).has("#3 · 00:00:08:14 Too fast")
 }

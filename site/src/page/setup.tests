@@ -1,17 +1,12 @@
 // Starting one episode after another.
 import test_tabs { BrowserTab, open_tab }
-import ./steps { paste, queue }
+import ./steps { close_episode, drop_file, paste, queue }
 
 with test_tabs
 
 const warning = "These cuts are from the last episode."
 const last_cuts = "00:00:06:00\n00:00:13:00"
 const next_episode = "1\n00:00:06,200 --> 00:00:08,200\nIs he awake yet?\n"
-
-fn close_episode(tab: BrowserTab) {
-  tab.click("New episode")
-  tab.click("Close it")
-}
 
 fn after_an_episode() -> BrowserTab {
   tab = open_tab("/")
@@ -23,17 +18,12 @@ fn after_an_episode() -> BrowserTab {
   tab
 }
 
-fn open_file(tab: BrowserTab, box: Str, text: Str) {
-  tab.add_file("Ep 2.txt", "text/plain", text.bytes)
-  tab.drop_files(box, ["Ep 2.txt"])
-}
-
 test "the last episode's cuts get a warning under new subtitles, and can be cleared" {
   tab = after_an_episode()
   expect not tab.is_visible(warning) and not tab.is_visible("Clear the cuts")
   tab.type("Frames a second", "50")
   if each(true, false) {
-    open_file(tab, "Subtitles", next_episode)
+    drop_file(tab, "Subtitles", "Ep 2.txt", next_episode.bytes)
   } else {
     tab.type("Subtitles", next_episode)
   }
@@ -61,7 +51,7 @@ test "the warning goes if she edits or replaces the cuts" {
   if each(true, false) {
     tab.type("Picture cuts", "6\n14")
   } else {
-    open_file(tab, "Picture cuts", last_cuts)
+    drop_file(tab, "Picture cuts", "Ep 2.txt", last_cuts.bytes)
   }
 
   expect not tab.is_visible(warning)
@@ -126,7 +116,7 @@ test "the warning shows just while untouched cuts stand under other subtitles th
       }
       :type_cuts(cuts) | :open_cuts(cuts) => {
         if step is :open_cuts(_) {
-          open_file(tab, "Picture cuts", cuts.text)
+          drop_file(tab, "Picture cuts", "Ep 2.txt", cuts.text.bytes)
         } else {
           tab.type("Picture cuts", cuts.text)
         }

@@ -1,22 +1,12 @@
 // Repairs of a subtitle that has two speakers, or may have.
-import test_tabs { BrowserTab, css }
-import ./steps { delivered, number_of, open_episode, queue, titles }
+import test_tabs { css }
+import ./steps {
+  delivered, number_of, open_episode, outcomes, queue, texts_in, titles, type_wording,
+}
 
 with test_tabs
 
 const question = "Where on earth were you on Tuesday night?"
-
-// What each offer delivers, as the lines of each subtitle.
-fn outcomes(tab: BrowserTab) -> List<List<Text>> {
-  var found = List<List<Text>>()
-  for number in 1..=titles(tab).size {
-    tab.press("{number}")
-    found.push(delivered(tab).split_text("//").map(it => Text(it.split_n('/', 3)[2])))
-    tab.click("Undo")
-  }
-
-  found
-}
 
 test "a label with small letters in round brackets stays with its words, off the other's line" {
   tab = open_episode([
@@ -26,7 +16,7 @@ test "a label with small letters in round brackets stays with its words, off the
       "MARA: Where were you?\nTOM (on phone): I was at my mother's house all evening long.",
     ),
   ])
-  found = outcomes(tab)
+  found = outcomes(tab).map(file => texts_in(file))
   expect found[number_of(tab, "Split after “you?”") - 1]
     == ["MARA: Where were you?", "TOM (on phone): I was at my mother's/house all evening long."]
   for subtitles in found {
@@ -42,8 +32,8 @@ test "a small name in square brackets, a long label and U+2010 each mark a reply
   )
   tab = open_episode([("01.000", "06.000", "{first}\n{reply}")])
   expect titles(tab).has("Split after “night?”")
-  for subtitles in outcomes(tab) {
-    expect [reply, "At home."].has(subtitles.join("/").cut_text("night?/").1 else "")
+  for file in outcomes(tab) {
+    expect [reply, "At home."].has(texts_in(file).join("/").cut_text("night?/").1 else "")
   }
 
   tab.click("Fix the easy ones")
@@ -54,7 +44,7 @@ const caution = "This joins two lines at the end of a sentence, and these may be
 
 test "running a line on after a sentence has a caution, and isn't easy" {
   tab = open_episode([("01.000", "06.000", "{question}\nAt home.")])
-  expect outcomes(tab)[0] == ["Where on earth were you/on Tuesday night? At home."]
+  expect texts_in(outcomes(tab)[0]) == ["Where on earth were you/on Tuesday night? At home."]
   expect tab.texts(css(".offer:nth-child(1) .warning")) == [caution]
   tab.click("Fix the easy ones")
   expect queue(tab) == ["#1 · 00:00:01:00 Long line"]
@@ -74,8 +64,8 @@ test "a label that she types keeps a line of its own in a merge" {
     ("01.000", "03.000", "MARA: And you were,"),
     ("03.080", "03.500", "out all the evening with her."),
   ])
-  tab.click("Shorten the wording")
-  tab.type("Wording", reply)
+  type_wording(tab, reply)
   tab.click("Save wording")
-  expect outcomes(tab)[number_of(tab, "Merge with #1") - 1] == ["MARA: And you were,/{reply}"]
+  expect texts_in(outcomes(tab)[number_of(tab, "Merge with #1") - 1])
+    == ["MARA: And you were,/{reply}"]
 }

@@ -1,6 +1,6 @@
 // Typing a subtitle's times, as the editor sees it.
 import test_tabs { BrowserTab, css, open_tab, wait }
-import ./steps { open_episode, open_sample, queue, titles }
+import ./steps { delivered, open_episode, open_sample, queue, titles, waive }
 
 with test_tabs
 
@@ -13,21 +13,15 @@ fn open_fields() -> BrowserTab {
   tab
 }
 
+// The second of those subtitles, as it's delivered.
+const second = "2/00:00:20,000 --> 00:00:22,000/Home."
+
 fn fields(tab: BrowserTab) -> List<Text> { [tab.value("Start"), tab.value("End")] }
 
 // What Your timing says that it does.
 fn effects(tab: BrowserTab) -> List<Text> {
   expect titles(tab)[0] == "Your timing"
   tab.texts(css(".offer:first-child .effects li"))
-}
-
-// The first subtitle in the corrected file: its times, and then its lines.
-fn first_delivered(tab: BrowserTab) -> List<Text> {
-  tab.click("Deliver")
-  tab.click("Copy subtitles")
-  tab.click("Review")
-  file = tab.copied() else panic("nothing was copied")
-  file.split_text("\n\n")[0].lines()[1..].map(line => Text(line))
 }
 
 test "a new end is offered, applied, and taken back by one Undo" {
@@ -39,9 +33,9 @@ test "a new end is offered, applied, and taken back by one Undo" {
   expect effects(tab) == ["#1 ends 20 frames later (20.0 → 13.4 cps)"]
   tab.click(apply)
   expect queue(tab).is_empty()
-  expect first_delivered(tab) == ["00:00:10,000 --> 00:00:12,400", question]
+  expect delivered(tab) == "1/00:00:10,000 --> 00:00:12,400/{question}//{second}"
   tab.click("Undo")
-  expect first_delivered(tab) == ["00:00:10,000 --> 00:00:11,600", question]
+  expect delivered(tab) == "1/00:00:10,000 --> 00:00:11,600/{question}//{second}"
   expect tab.is_disabled("Undo")
 }
 
@@ -52,7 +46,7 @@ test "a new start and end outlast a reload" {
   expect effects(tab) == ["#1 starts 5 frames earlier, ends 5 frames later (20.0 → 16.0 cps)"]
   tab.click(apply)
   tab.reload()
-  expect first_delivered(tab) == ["00:00:09,800 --> 00:00:11,800", question]
+  expect delivered(tab) == "1/00:00:09,800 --> 00:00:11,800/{question}//{second}"
   expect queue(tab).is_empty() and tab.browser_messages().is_empty()
 }
 
@@ -64,7 +58,7 @@ test "the up arrow moves a time by a frame, and a timing that leaves a fault say
     == ["#1 ends 4 frames later (20.0 → 18.2 cps)", "Stays in the queue: too fast."]
   tab.click(apply)
   expect not tab.is_visible("End") and tab.has_text(css(".findings"), "It needs 4 more frames.")
-  expect first_delivered(tab) == ["00:00:10,000 --> 00:00:11,760", question]
+  expect delivered(tab) == "1/00:00:10,000 --> 00:00:11,760/{question}//{second}"
 }
 
 test "an end that can't be used gets a sentence, and Escape or Cancel forgets it" {
@@ -102,7 +96,7 @@ test "the arrows pass over the numbers that drop-frame skips" {
   tab.type("End", "00:01:02;02")
   tab.click(apply)
   expect queue(tab).is_empty()
-  expect first_delivered(tab) == ["00:01:00,060 --> 00:01:02,062", question]
+  expect delivered(tab) == "1/00:01:00,060 --> 00:01:02,062/{question}"
 }
 
 test "a long line, its code and its tags stay as they were" {
@@ -112,7 +106,7 @@ test "a long line, its code and its tags stay as they were" {
   tab.press("t")
   tab.type("End", "00:00:13:00")
   tab.click(apply)
-  expect first_delivered(tab) == ["00:00:10,000 --> 00:00:13,000", line]
+  expect delivered(tab) == "1/00:00:10,000 --> 00:00:13,000/{line}"
   expect queue(tab) == ["#1 · 00:00:10:00 Long line"]
 }
 
@@ -159,9 +153,7 @@ test "a subtitle with no offers can be timed, but a waived one can't" {
   tab.type("End", "00:00:53:15")
   expect effects(tab)
     == ["#16 ends 10 frames earlier (23.7 → 27.4 cps)", "Stays in the queue: too fast."]
-  tab.click("Waive")
-  tab.click("Held to the picture")
-  tab.click("Add to exceptions")
+  waive(tab)
   tab.click("Subtitle 16")
   tab.press("t")
   expect not tab.is_visible("Set the times") and not tab.is_visible("End")
@@ -178,7 +170,7 @@ test "the other offers keep their numbers and their keys, but not while she's in
   tab.press_in("Set the times", "t")
   expect fields(tab) == ["10", "13"] and tab.is_focused("Start")
   tab.press_in("Cancel", "1")
-  expect first_delivered(tab) == ["00:00:10,000 --> 00:00:11,920", question]
+  expect delivered(tab) == "1/00:00:10,000 --> 00:00:11,920/{question}//{second}"
 }
 
 test "what she typed is forgotten when she moves on, or the episode changes" {

@@ -1,5 +1,5 @@
 import test_tabs { BrowserTab, css }
-import ./steps { open_episode, open_sample, queue, selected, titles }
+import ./steps { open_episode, open_sample, queue, selected, set_limit, titles, waive }
 
 with test_tabs
 
@@ -30,12 +30,6 @@ test "one subtitle's half-typed reason isn't offered for the next" {
   expect tab.value("Reason") == ""
 }
 
-fn waive_the_first(tab: BrowserTab) {
-  tab.click("Waive")
-  tab.click("Held to the picture")
-  tab.click("Add to exceptions")
-}
-
 fn open_with_a_sign() -> BrowserTab {
   open_episode([
     ("10.000", "19.000", "HARBOUR OFFICE"),
@@ -46,7 +40,7 @@ fn open_with_a_sign() -> BrowserTab {
 
 test "a waived sign lends no time until it's back in the queue" {
   tab = open_with_a_sign()
-  waive_the_first(tab)
+  waive(tab)
   expect titles(tab) == ["Extend, borrowing from #3", "Merge with #3"]
   tab.click("Subtitle 1")
   tab.click("Put back in the queue")
@@ -59,20 +53,18 @@ test "a waived subtitle isn't merged" {
     ("10.000", "10.400", "No!"),
     ("10.480", "12.080", "Where were you on Tuesday night?"),
   ])
-  waive_the_first(tab)
+  waive(tab)
   expect titles(tab) == ["Extend into free time"]
 }
 
 test "every timeline marks a waived neighbor, for as long as it's listed as waived" {
   tab = open_with_a_sign()
-  waive_the_first(tab)
+  waive(tab)
   expect tab.texts(css(".tile.waived b")) == ["#1", "#1", "#1"]
   expect tab.texts(css(".track .tile em")) == ["Waived"]
 
   // The sign is either back in the queue, or has no fault left.
-  tab.click("Limits and cuts")
-  tab.type("Longest", each("6", "10"))
-  tab.click("Check again")
+  set_limit(tab, "Longest", each(6, 10))
   tab.click("Subtitle 2")
   expect tab.count(css(".tile.waived")) == 0 and titles(tab).has("Extend, borrowing from #1")
 }

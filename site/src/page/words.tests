@@ -1,15 +1,10 @@
 // Words and numbers that could be taken for something else, from the paste to the delivered file.
-import test_tabs { BrowserTab, css, open_tab }
-import ./steps { delivered, number_of, open_episode, queue }
+import test_tabs { css, open_tab }
+import ./steps {
+  corrected_file, delivered, number_of, open_episode, open_pasted, queue, type_wording,
+}
 
 with test_tabs
-
-fn open_file(text: Str) -> BrowserTab {
-  tab = open_tab("/")
-  tab.type("Subtitles", text)
-  tab.click("Find the faults")
-  tab
-}
 
 test "words in angle brackets are delivered just as they were pasted" {
   tab = open_episode([
@@ -35,8 +30,7 @@ test "words in angle brackets take time to read" {
 
 test "words that she types in angle brackets are counted and delivered" {
   tab = open_episode([("01.000", "03.000", "He said that he had never loved her.")])
-  tab.click("Shorten the wording")
-  tab.type("Wording", "He said:\n<I never loved her>")
+  type_wording(tab, "He said:\n<I never loved her>")
   expect tab.texts(css(".figure"))[0] == "27 of 34 characters"
   tab.click("Save wording")
   expect delivered(tab) == "1/00:00:01,000 --> 00:00:03,000/He said:/<I never loved her>"
@@ -47,38 +41,30 @@ test "real tags still count as no characters" {
     ("", `<I>Hello</I> <font color="red">there</font>.`),
     ("WEBVTT\n\n", "<v Mara><c.yellow>Hello there.</c>"),
   )
-  tab = open_file("{header}00:01.000 --> 00:03.000\nHe said that he had never loved her.")
-  tab.click("Shorten the wording")
-  tab.type("Wording", text)
+  tab = open_pasted("{header}00:01.000 --> 00:03.000\nHe said that he had never loved her.")
+  type_wording(tab, text)
   expect tab.texts(css(".figure"))[0] == "12 of 34 characters"
 }
 
 const webvtt_opening = "WEBVTT\n\n00:00:10.000 --> 00:00:11.600\n"
 
-fn delivered_webvtt(tab: BrowserTab) -> Text {
-  tab.click("Deliver")
-  tab.click("Download .vtt")
-  tab.downloads()[0].text()
-}
-
 test "in WebVTT, a < that she types is one character, and is delivered as an escape" {
-  tab = open_file("{webvtt_opening}I can be there in under five minutes.")
-  tab.click("Shorten the wording")
-  tab.type("Wording", "Be there in <5 minutes.")
+  tab = open_pasted("{webvtt_opening}I can be there in under five minutes.")
+  type_wording(tab, "Be there in <5 minutes.")
   expect tab.texts(css(".figure"))[0] == "23 of 27 characters"
   tab.click("Save wording")
-  file = delivered_webvtt(tab)
+  file = corrected_file(tab)
   expect file == "{webvtt_opening}Be there in &lt;5 minutes.\n"
 
   other = open_tab("/", browser: "another")
   other.type("Subtitles", file)
   other.click("Find the faults")
-  expect delivered_webvtt(other) == file
+  expect corrected_file(other) == file
 }
 
 test "in WebVTT, a pasted < is escaped too, but not a tag's" {
-  tab = open_file("{webvtt_opening}<i><I never loved him.></i>")
-  expect delivered_webvtt(tab) == "{webvtt_opening}<i>&lt;I never loved him.></i>\n"
+  tab = open_pasted("{webvtt_opening}<i><I never loved him.></i>")
+  expect corrected_file(tab) == "{webvtt_opening}<i>&lt;I never loved him.></i>\n"
 }
 
 test "a split keeps the minus of a sum or a fraction, and no offer adds a dash" {
