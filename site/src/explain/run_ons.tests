@@ -1,11 +1,9 @@
 // The proofs take the ends of sentences on trust. Here the test knows which lines end one, and it
 // judges a repair by the lines that a viewer would see and the cautions that the editor would.
-import ../rules/fixtures { script }
-import ../rules/job { Job }
+import ../rules/fixtures { job_of, script }
 import ../rules/limits { Limits, Rules }
 import ../search/offers { offers }
 import ../text/subtitle { Subtitle }
-import ../text/subtitle_file { SubtitleFile }
 import ./offers_in_words { cautions }
 
 table Ending | source: Str      | is_sentence: Bool {
@@ -70,7 +68,7 @@ test "a repair has a caution just if it runs a line on after a sentence, and no 
     }
   }
 
-  var job = Job("Test", SubtitleFile { format: :subrip, subtitles: episode }, rules)
+  var job = job_of(episode, rules)
   _ = job.apply_easy_repairs()
   expect not runs_on(rows, job.subtitles)
 }

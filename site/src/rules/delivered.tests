@@ -1,11 +1,10 @@
 // The proofs stop at the episode in memory. This works on generated files as an editor might, and
 // then judges the text that she'd deliver, as a broadcaster would who knew nothing of this code.
 import ../explain/exceptions
-import ../search/offers { offers }
-import ../text/subtitle_file
 import ../time/frames { Frame, Rate }
 import ../time/timecode
 import ./faults { Fault }
+import ./fixtures { apply_drawn_offer, pasted_job }
 import ./job { Job }
 import ./limits { Limits, Rules }
 import ./typed
@@ -63,10 +62,7 @@ fn pasted(cues: [Cue], rate: Rate, is_webvtt: Bool) -> (Text, List<Frame>) {
 
 fn take_step(edit job: Job, step: Step) {
   match step {
-    :repair(index, choice) => {
-      found = offers(job.subtitles, index % job.subtitles.size, job.rules)
-      if not found.is_empty() { expect job.apply(found[choice % found.size].repair) }
-    }
+    :repair(index, choice) => apply_drawn_offer(edit job, index, choice)
     :fix_easy => _ = job.apply_easy_repairs()
     :waive(index) => job.waive(index % job.subtitles.size, "Agreed")
     :set_limits(limits) => job.set_rules(limits, copy job.rules.cuts)
@@ -195,11 +191,8 @@ test "the delivered file has the pasted words in their places, and just the list
 ) {
   if cues.is_empty() { return }
   (file, cuts) = pasted(cues, rate, is_webvtt)
-  var job = Job("Test", subtitle_file.read(file, rate), Rules {
-    rate,
-    limits: Limits { near_cut, shortest_pause },
-    cuts,
-  })
+  var job =
+    pasted_job(file, rules: Rules { rate, limits: Limits { near_cut, shortest_pause }, cuts })
 
   original = watch(file, rate)
   var ends = original.flat_map(it => words(it).map(_ => it.end))

@@ -1,9 +1,6 @@
 // A speaker's dash comes and goes with repairs, so no proof covers it. Here the test knows which
 // dashes are minus signs.
-import ../search/offers { offers }
-import ../text/subtitle_file
-import ./job { Job }
-import ./limits { Rules }
+import ./fixtures { apply_drawn_offer, pasted_job }
 
 table Sign    | source: Str {
   positive    | ""
@@ -72,11 +69,8 @@ test "no repair drops a minus, restyles it, parts it from its number or adds one
     00:13.080 --> 00:13.400
     {text_of(late)}
     """
-  var job = Job("Test", subtitle_file.read(file, :pal), Rules {})
-  for (index, choice) in picks.first_items(3) {
-    found = offers(job.subtitles, index % job.subtitles.size, job.rules)
-    if not found.is_empty() { expect job.apply(found[choice % found.size].repair) }
-  }
+  var job = pasted_job(file)
+  for (index, choice) in picks.first_items(3) { apply_drawn_offer(edit job, index, choice) }
 
   _ = job.apply_easy_repairs()
   expect numbers_in(job.corrected_file()) == numbers_in(file)

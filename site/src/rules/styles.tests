@@ -1,8 +1,5 @@
 // Judges a delivered file's styles as a player would, which takes tags and codes alike.
-import ../search/offers { offers }
-import ../text/subtitle_file
-import ./job { Job }
-import ./limits { Rules }
+import ./fixtures { apply_drawn_offer, pasted_job }
 
 table Piece     | source: Str {
   word          | "harbour "
@@ -46,11 +43,10 @@ test "every letter looks the same after any repairs, and no code is measured as 
 ) {
   text = pieces.first_items(12).map(it => Text(it.source)).join("") + "Go."
   file = "00:04,000 --> 00:14,000\n{text}"
-  var job = Job("Test", subtitle_file.read(file, :pal), Rules {})
+  var job = pasted_job(file)
   expect job.subtitles[0].shown().replace(" ", "").size == play(file).size
   for choice in choices.first_items(4) {
-    found = offers(job.subtitles, job.subtitles.size - 1, job.rules)
-    if not found.is_empty() { expect job.apply(found[choice % found.size].repair) }
+    apply_drawn_offer(edit job, job.subtitles.size - 1, choice)
   }
 
   expect play(job.corrected_file()) == play(file)

@@ -1,7 +1,6 @@
 import ../search/crowded { Row, build_with_waivers }
 import ../time/timecode
-import ./faults { Waiver, findings }
-import ./fixtures { listing, one_second, script, strict, two_seconds }
+import ./fixtures { add_waiver, listing, one_second, script, strict, two_seconds }
 
 fn judge_frames(
   episode: [Subtitle],
@@ -101,7 +100,7 @@ test "her times can worsen a fault, but not add one" {
 
 test "a waived subtitle is left alone" {
   var episode = script([(100, 140, two_seconds)])
-  episode[0].waiver = Waiver { reason: "Agreed", findings: findings(episode, 0, strict()) }
+  add_waiver(edit episode, 0, strict())
   expect broken(episode, 0, 100, 150, strict()) == :waived
 }
 

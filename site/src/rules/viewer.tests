@@ -1,10 +1,7 @@
 // The proofs take the reading of a file on trust. Here the test knows what is words and what is
 // tags, and it plays the delivered file to see that a viewer gets all of the words.
-import ../search/offers { offers }
-import ../text/subtitle_file
 import ../text/wording
-import ./job { Job }
-import ./limits { Rules }
+import ./fixtures { apply_drawn_offer, pasted_job }
 
 table Tag | opening: Str                               | closing: Str {
   italic  | "<i>"                                      | "</i>"
@@ -100,16 +97,15 @@ test "whatever she pastes or types is counted and reaches the viewer, after any 
   words = without_layout(drawn.map(it => words_of(it.0) + " ").join("") + "Go.")
   header = if is_webvtt { "WEBVTT\n\n" } else { "" }
   file = "{header}00:04.000 --> 00:14.000\n{if is_typed { "Hello." } else { text[..] }}"
-  var job = Job("Test", subtitle_file.read(file, :pal), Rules {})
+  var job = pasted_job(file)
   if is_typed { job.reword(0, wording.reworded(job.subtitles, 0, text)) }
   expect job.subtitles[0].shown() == words
 
   for choice in choices.first_items(3) {
-    found = offers(job.subtitles, job.subtitles.size - 1, job.rules)
-    if not found.is_empty() { expect job.apply(found[choice % found.size].repair) }
+    apply_drawn_offer(edit job, job.subtitles.size - 1, choice)
   }
 
   delivered = job.corrected_file()
   expect without_layout(play(delivered)) == words
-  expect Job("Test", subtitle_file.read(delivered, :pal), Rules {}).corrected_file() == delivered
+  expect pasted_job(delivered).corrected_file() == delivered
 }

@@ -1,6 +1,5 @@
 // Builds episodes that are crowded and full of faults, out of generated rows.
-import ../rules/faults { Waiver, findings }
-import ../rules/fixtures { script, strict }
+import ../rules/fixtures { add_waiver, script, strict }
 import ../rules/limits { Rules }
 import ../text/subtitle { Position, Subtitle }
 import ../time/frames { Frame }
@@ -42,9 +41,9 @@ pub fn build(rows: [Row], is_strict: Bool = false) -> (List<Subtitle>, Rules) {
 pub fn build_with_waivers(rows: [Row], chosen: [u8], is_strict: Bool) -> (List<Subtitle>, Rules) {
   (built, rules) = build(rows, is_strict: is_strict)
   var episode = copy built
-  for index, edit it in episode {
+  for index in 0..built.size {
     if chosen.first_items(3).any(pick => pick % built.size == index) {
-      it.waiver = Waiver { reason: "Agreed", findings: findings(built, index, rules) }
+      add_waiver(edit episode, index, rules)
     }
   }
 

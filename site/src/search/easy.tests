@@ -1,7 +1,5 @@
 // Compares the search with one that tries every timing, on episodes that are full of near misses.
-import ../rules/fixtures { one_second, script, strict }
-import ../rules/job { Job }
-import ../text/subtitle_file { SubtitleFile }
+import ../rules/fixtures { job_of, one_second, script, strict }
 import ../time/frames { Frame, Span }
 
 type Blank = Int where 0 <= it <= 16
@@ -103,6 +101,6 @@ test "a long chain of repairs, each waiting for the one after it, is done in one
   // Each starts a frame before a cut and has none to spare, so only the last is free to move.
   subtitles = script(List.filled_by(1200, i => (27 * i, 27 * i + 25, one_second[..])))
   cuts = List.filled_by(1200, i => Frame(27 * i + 1))
-  var job = Job("Test", SubtitleFile { format: :subrip, subtitles }, Rules { cuts })
+  var job = job_of(subtitles, Rules { cuts })
   expect job.apply_easy_repairs() == 1200 and job.issues().is_empty()
 }

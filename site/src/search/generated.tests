@@ -3,7 +3,7 @@
 // they help, and that the written file says the same as the episode.
 import ../explain/scene
 import ../rules/faults { findings }
-import ../rules/fixtures { script }
+import ../rules/fixtures { apply_drawn_offer, job_of, script }
 import ../rules/limits { Limits, Rules }
 import ../text/subtitle { Subtitle }
 import ../text/subtitle_file
@@ -69,16 +69,11 @@ test "after any run of repairs, the file has the same words and the same times" 
 ) {
   (original, rules) = build(rows, is_strict: is_strict)
   if original.is_empty() { return }
-  var episode = copy original
-  for (index, choice) in picks.first_items(10) {
-    found = offers(episode, index % episode.size, rules)
-    if not found.is_empty() {
-      episode = found[choice % found.size].repair.applied_to(episode)
-    }
-  }
+  var job = job_of(original, rules)
+  for (index, choice) in picks.first_items(10) { apply_drawn_offer(edit job, index, choice) }
 
-  text = subtitle_file.write(episode, :subrip, rules.rate)
-  read_back = subtitle_file.read(text, rules.rate).subtitles
+  episode = job.subtitles
+  read_back = subtitle_file.read(job.corrected_file(), rules.rate).subtitles
   expect read_back.map(it => (it.span, it.shown("/")))
     == episode.map(it => (it.span, it.shown("/")))
   expect styled_words(read_back) == styled_words(original)

@@ -1,12 +1,6 @@
-import ../rules/fixtures { listing, script }
-import ../rules/job { Job }
+import ../rules/fixtures { job_of, listing, script }
 import ../rules/limits { Limits }
-import ../text/subtitle_file { SubtitleFile }
 import ./crowded { Row, build }
-
-fn job_of(episode: [Subtitle], rules: Rules) -> Job {
-  Job("Test", SubtitleFile { format: :subrip, subtitles: episode.list() }, rules)
-}
 
 // The episode after the first two subtitles are merged against the guess, if they can be.
 fn against_the_guess(rows: [(Int, Int, Str)], rules: Rules = Rules {}) -> List<Subtitle>? {

@@ -1,16 +1,7 @@
 // The offers when near misses are faults, in the order that the editor sees them.
-import ../rules/faults
-import ../rules/fixtures { script, strict, two_seconds }
+import ../rules/fixtures { add_waiver, offered, script, strict, two_seconds }
 import ../rules/limits { Limits, Rules }
 import ./offers { offers }
-
-// Writes each offer as its kind, and then the new times of all that it touches.
-fn offered(rows: [(Int, Int, Str)], index: Size, rules: Rules) -> List<Text> {
-  offers(script(rows), index, rules).map(it => {
-    times = it.repair.subtitles.map(each => "{each.span.start}-{each.span.end}").join(" ")
-    "{it.kind.name} {times}" + it.leaves.map(fault => ", leaves {fault.name}").join("")
-  })
-}
 
 // Two of these have too many speakers to be merged.
 const pair = "- A.\n- B."
@@ -82,11 +73,7 @@ test "an end only leaves its cut to open a gap if the next subtitle can't move" 
 
   var episode = script([(250, 298, pair), (307, 350, pair)])
   rules = strict(cuts: [300])
-  episode[1].waiver = faults.Waiver {
-    reason: "Agreed",
-    findings: faults.findings(episode, 1, rules),
-  }
-
+  add_waiver(edit episode, 1, rules)
   expect offers(episode, 0, rules).map(it => Int(it.repair.subject().span.end)) == [288, 288]
 }
 

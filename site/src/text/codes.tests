@@ -1,7 +1,6 @@
 // Codes that the page can't interpret, wherever they stand among the words.
-import ../rules/job { Job }
+import ../rules/fixtures { apply_drawn_offer, pasted_job }
 import ../rules/limits { Limits, Rules }
-import ../search/offers { offers }
 import ./subtitle_file
 
 table Token  | source: Str              | is_code: Bool {
@@ -59,11 +58,8 @@ test "after any repairs, each code is between the same letters of the same subti
   line_count: limits.LineCount,
 ) {
   file = file_of(tokens.first_items(12))
-  var job = Job("Test", subtitle_file.read(file, :pal), Rules { limits: Limits { line_count } })
-  for (index, choice) in picks.first_items(4) {
-    found = offers(job.subtitles, index % job.subtitles.size, job.rules)
-    if not found.is_empty() { expect job.apply(found[choice % found.size].repair) }
-  }
+  var job = pasted_job(file, rules: Rules { limits: Limits { line_count } })
+  for (index, choice) in picks.first_items(4) { apply_drawn_offer(edit job, index, choice) }
 
   expect coded_subtitles(job.corrected_file()) == coded_subtitles(file)
 }
