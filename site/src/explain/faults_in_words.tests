@@ -1,4 +1,4 @@
-import ../rules/fixtures { script, strict, two_seconds }
+import ../rules/fixtures { script, two_seconds, with_near_misses }
 
 fn told(rows: [(Int, Int, Str)], rules: Rules = Rules {}) -> List<Text> {
   episode = script(rows)
@@ -31,9 +31,10 @@ test "subtitles that only touch have no gap, but don't overlap" {
 }
 
 test "a near miss is told with its frames, from the nearest cut" {
-  expect told([(255, 293, "A."), (302, 350, "B.")], strict(cuts: [246, 250, 300, 302])) == [
-    "Starts just after a cut: It starts 5 frames after the cut at 00:00:10:00, and has to start on it or at least 12 after.",
-    "Ends just before a cut: It ends 7 frames before the cut at 00:00:12:00, and has to end on it or at least 12 before.",
-    "Flickers: It leaves 9 frames before the next subtitle, and has to leave 2 or at least 12.",
-  ]
+  expect told([(255, 293, "A."), (302, 350, "B.")], with_near_misses(cuts: [246, 250, 300, 302]))
+    == [
+      "Starts just after a cut: It starts 5 frames after the cut at 00:00:10:00, and has to start on it or at least 12 after.",
+      "Ends just before a cut: It ends 7 frames before the cut at 00:00:12:00, and has to end on it or at least 12 before.",
+      "Flickers: It leaves 9 frames before the next subtitle, and has to leave 2 or at least 12.",
+    ]
 }

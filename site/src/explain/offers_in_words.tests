@@ -1,5 +1,5 @@
 import ../rules/faults { findings }
-import ../rules/fixtures { one_second, script, strict, two_seconds }
+import ../rules/fixtures { one_second, script, two_seconds, with_near_misses }
 import ../search/crowded { Row, build }
 import ../time/frames { Frame }
 
@@ -8,9 +8,10 @@ fn told(
   rows: [(Int, Int, Str)],
   index: Size,
   cuts: List<Frame> = [],
-  is_strict: Bool = false,
+  near_misses_on: Bool = false,
 ) -> List<List<Text>> {
-  (episode, rules) = (script(rows), if is_strict { strict(cuts: cuts) } else { Rules { cuts } })
+  (episode, rules) =
+    (script(rows), if near_misses_on { with_near_misses(cuts: cuts) } else { Rules { cuts } })
   found = offers.offers(episode, index, rules)
   axis = scene.axis(episode, index, found, rules)
   found.map(offer => {
@@ -31,16 +32,18 @@ test "a loan that's passed along tells of each neighbor" {
 }
 
 test "a neighbor that's drawn along is told of as a lender is" {
-  expect told([(250, 305, "One."), (307, 350, "Two.")], 0, cuts: [300], is_strict: true)[0] == [
-    "Trim, borrowing from #2",
-    "1 ends 7 frames earlier, 1.9 → 2.1 cps",
-    "2 starts 7 frames earlier, 2.4 → 2.0 cps",
-  ]
-  expect told([(250, 298, "One."), (307, 350, "Two.")], 0, cuts: [300], is_strict: true)[0] == [
-    "Bring #2 forward",
-    "1 keeps its times, 2.1 cps",
-    "2 starts 7 frames earlier, 2.4 → 2.0 cps",
-  ]
+  expect told([(250, 305, "One."), (307, 350, "Two.")], 0, cuts: [300], near_misses_on: true)[0]
+    == [
+      "Trim, borrowing from #2",
+      "1 ends 7 frames earlier, 1.9 → 2.1 cps",
+      "2 starts 7 frames earlier, 2.4 → 2.0 cps",
+    ]
+  expect told([(250, 298, "One."), (307, 350, "Two.")], 0, cuts: [300], near_misses_on: true)[0]
+    == [
+      "Bring #2 forward",
+      "1 keeps its times, 2.1 cps",
+      "2 starts 7 frames earlier, 2.4 → 2.0 cps",
+    ]
 }
 
 test "a merge owns up to not knowing the speakers" {
@@ -75,9 +78,9 @@ test "a repair that leaves an overlap calls it that" {
 test "an offer names what it leaves just as the queue then will" (
   rows: List<Row>,
   inset: u8,
-  is_strict: Bool,
+  near_misses_on: Bool,
 ) {
-  (built, rules) = build(rows, is_strict: is_strict)
+  (built, rules) = build(rows, near_misses_on: near_misses_on)
   var episode = built
 
   // The second subtitle may start so early that no repair can clear it.

@@ -1,4 +1,4 @@
-import ../rules/fixtures { script, strict, two_seconds }
+import ../rules/fixtures { script, two_seconds, with_near_misses }
 import ../rules/limits { Limits }
 
 fn marks(rows: [(Int, Int, Str)], cuts: List<Frame> = []) -> List<(Int, Int)> {
@@ -29,7 +29,8 @@ test "a neighbor's own faults show, even one with a subtitle beyond the edge" {
 
 test "a near miss is marked over the frames that it misses by" {
   episode = script([(255, 293, "One."), (302, 350, "Two.")])
-  expect trouble(episode, 0, strict(cuts: [250, 300])).map(it => (Int(it.start), Int(it.end)))
+  expect trouble(episode, 0, with_near_misses(cuts: [250, 300]))
+      .map(it => (Int(it.start), Int(it.end)))
     == [(250, 255), (293, 300), (293, 302)]
 }
 

@@ -1,8 +1,14 @@
-import ../rules/fixtures { one_second, script, strict, two_seconds }
+import ../rules/fixtures { one_second, script, two_seconds, with_near_misses }
 import ../search/crowded { Row, build }
 
 // What's said of these times, which are in seconds.
-fn said(episode: [Subtitle], index: Size, start: Str, end: Str, rules: Rules = strict()) -> Text {
+fn said(
+  episode: [Subtitle],
+  index: Size,
+  start: Str,
+  end: Str,
+  rules: Rules = with_near_misses(),
+) -> Text {
   match typed.judge(episode, index, start, end, rules) {
     :mistaken(it) => mistake(it, rules.rate)
     :refused(span, why) => objection(why, span, episode, index, rules)
@@ -38,7 +44,7 @@ test "a neighbor that's in the way is named, with its nearer edge" {
 
 test "a cut that's in the way is given by its time" {
   episode = script([(100, 140, two_seconds)])
-  rules = strict(cuts: [88, 120, 160])
+  rules = with_near_misses(cuts: [88, 120, 160])
   expect said(episode, 0, "4", "7", rules: rules) == "It would cross the cut at 00:00:06:10."
   expect said(episode, 0, "4", "5.2", rules: rules)
     == "It would hang over the cut at 00:00:04:20, and has to show for 12 frames on each side."
@@ -73,10 +79,10 @@ type Move = Int where -40 <= it <= 40
 
 test "whatever is refused gets one sentence" (
   rows: List<Row>,
-  is_strict: Bool,
+  near_misses_on: Bool,
   moves: List<(Move, Move)>,
 ) {
-  (episode, rules) = build(rows, is_strict: is_strict)
+  (episode, rules) = build(rows, near_misses_on: near_misses_on)
   for index, it in episode {
     for (start, end) in moves.first_items(10) {
       times = [it.span.start + start / 3, it.span.end + end].map(

@@ -1,4 +1,4 @@
-import ./fixtures { one_second, script, strict, two_seconds }
+import ./fixtures { one_second, script, two_seconds, with_near_misses }
 import ./limits { Limits }
 
 fn found(rows: [(Int, Int, Str)], rules: Rules = Rules {}) -> List<(Fault, Int)> {
@@ -59,18 +59,18 @@ test "a small gap or an overlap counts against the earlier subtitle" {
 test "a start is on a cut, or clear of the one before it" {
   start = each(250..=263)
   expected: List<(Fault, Int)> = if 251 <= start <= 261 { [(:after_cut, 1)] } else { [] }
-  expect found([(start, 300, "No.")], strict(cuts: [250])) == expected
+  expect found([(start, 300, "No.")], with_near_misses(cuts: [250])) == expected
 }
 
 test "an end is on a cut, up to a gap before it, or clear of it" {
   end = each(287..=300)
   expected: List<(Fault, Int)> = if 289 <= end <= 297 { [(:before_cut, 1)] } else { [] }
-  expect found([(250, end, "No.")], strict(cuts: [300])) == expected
+  expect found([(250, end, "No.")], with_near_misses(cuts: [300])) == expected
 }
 
 test "a start or an end that's on one cut is fine, however near another is" {
-  expect found([(250, 298, "No.")], strict(cuts: [245, 250, 300, 305])).is_empty()
-  expect found([(251, 297, "No.")], strict(cuts: [245, 250, 300, 305]))
+  expect found([(250, 298, "No.")], with_near_misses(cuts: [245, 250, 300, 305])).is_empty()
+  expect found([(251, 297, "No.")], with_near_misses(cuts: [245, 250, 300, 305]))
     == [(:after_cut, 1), (:before_cut, 1)]
 }
 
@@ -78,7 +78,8 @@ test "a gap between the least and a pause flickers, which counts against the ear
   start = each(302..=313)
   rows = [(250, 300, "One."), (start, 350, "Two.")]
   expected: List<(Fault, Int)> = if 303 <= start <= 311 { [(:flicker, 1)] } else { [] }
-  expect found(rows, strict()) == expected and findings(script(rows), 1, strict()).is_empty()
+  expect found(rows, with_near_misses()) == expected
+    and findings(script(rows), 1, with_near_misses()).is_empty()
 }
 
 test "each limit turns off its own near misses at 0" {

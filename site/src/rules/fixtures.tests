@@ -58,6 +58,6 @@ pub const one_second = "Seventeen letters"
 pub const two_seconds = "This one has thirty-four in total."
 
 // The usual limits at 25 frames a second, with the near misses turned on.
-pub fn strict(cuts: List<Frame> = []) -> Rules {
+pub fn with_near_misses(cuts: List<Frame> = []) -> Rules {
   Rules { limits: Limits { near_cut: 12, shortest_pause: 12 }, cuts }
 }

@@ -1,7 +1,7 @@
 import ../search/crowded { Row, build, build_with_waivers }
 import ../search/offers { offers }
 import ../text/markup
-import ./fixtures { job_of, listing, one_second, pasted_job, script, strict, two_seconds }
+import ./fixtures { job_of, listing, one_second, pasted_job, script, two_seconds, with_near_misses }
 
 fn scripted_job(rows: [(Int, Int, Str)], cuts: List<Frame> = []) -> Job {
   job_of(script(rows), Rules { cuts })
@@ -80,21 +80,21 @@ fn times(job: Job) -> List<(Int, Int)> {
 
 test "an easy repair of a near miss may move the nearer edge of each neighbor" {
   rows = [(50, 100, "One."), (102, 198, "Two."), (207, 250, "Three.")]
-  var job = job_of(script(rows), strict(cuts: [100, 200]))
+  var job = job_of(script(rows), with_near_misses(cuts: [100, 200]))
   expect job.apply_easy_repairs() == 1
   expect times(job) == [(50, 98), (100, 198), (200, 250)] and job.issues().is_empty()
 }
 
 test "an easy repair doesn't move a neighbor's far edge, but backs away" {
   rows = [(75, 100, one_second), (102, 200, "Two.")]
-  var job = job_of(script(rows), strict(cuts: [100]))
+  var job = job_of(script(rows), with_near_misses(cuts: [100]))
   expect offers(job.subtitles, 1, job.rules)[0].repair.subtitles[0].span.start == 73
   expect job.apply_easy_repairs() == 1 and times(job) == [(75, 100), (112, 200)]
 }
 
 test "an easy repair of any other fault still moves no neighbor" {
   rows = [(100, 144, two_seconds), (146, 250, "Next.")]
-  var job = job_of(script(rows), strict(cuts: [100]))
+  var job = job_of(script(rows), with_near_misses(cuts: [100]))
   expect job.apply_easy_repairs() == 0
 }
 
@@ -102,8 +102,8 @@ test "a waived subtitle stays put, even once the same press has cured its gap" {
   // The first can't back away, as it needs all of its time. It could only be cleared by drawing
   // the second along, once the third has moved onto its cut.
   rows = [(73, 98, one_second), (107, 198, "Two."), (205, 250, "Three.")]
-  var job = job_of(script(rows), strict(cuts: [73, 100, 200]))
-  job.set_rules(Limits { ..strict().limits, near_cut: 6 }, copy job.rules.cuts)
+  var job = job_of(script(rows), with_near_misses(cuts: [73, 100, 200]))
+  job.set_rules(Limits { ..with_near_misses().limits, near_cut: 6 }, copy job.rules.cuts)
   job.waive(1, "Agreed")
   expect job.apply_easy_repairs() == 1 and times(job) == [(73, 98), (107, 198), (200, 250)]
   expect job.apply_easy_repairs() == 0
@@ -175,11 +175,11 @@ test "a waiver outlasts new cuts just if neither end hangs more briefly than it 
 
 test "a waiver for a near miss covers it at any distance, but doesn't cover another" {
   var job = scripted_job([(100, 150, one_second)])
-  job.set_rules(strict().limits, [95])
+  job.set_rules(with_near_misses().limits, [95])
   job.waive(0, "Agreed")
-  job.set_rules(strict().limits, [each(Frame(89), Frame(99))])
+  job.set_rules(with_near_misses().limits, [each(Frame(89), Frame(99))])
   expect waivers(job) == [some("Agreed")]
-  job.set_rules(strict().limits, [95, 155])
+  job.set_rules(with_near_misses().limits, [95, 155])
   expect waivers(job) == [none]
 }
 

@@ -1,4 +1,4 @@
-import ./fixtures { listing, one_second, script, strict, two_seconds }
+import ./fixtures { listing, one_second, script, two_seconds, with_near_misses }
 import ../text/subtitle { Position }
 import ../time/frames
 
@@ -44,20 +44,22 @@ test "a neighbor that hangs over a cut can't be left with fewer frames there" {
 
 test "a start or an end that's moved can't land beside a gap that flickers" {
   // Both gaps flicker already, which is only allowed while neither side of them moves.
-  expect retiming([(0, 60), (70, 118), (120, 150)]).is_safe(episode(), strict())
-  expect retiming([(0, 58), (70, 110), (122, 150)]).is_safe(episode(), strict())
-  expect not retiming([(0, 60), (70, 117), (120, 150)]).is_safe(episode(), strict())
-  expect not retiming([(0, 60), (63, 118), (120, 150)]).is_safe(episode(), strict())
-  expect not retiming([(0, 59), (70, 118), (120, 150)]).is_safe(episode(), strict())
-  expect not retiming([(0, 60), (70, 110), (121, 150)]).is_safe(episode(), strict())
+  expect retiming([(0, 60), (70, 118), (120, 150)]).is_safe(episode(), with_near_misses())
+  expect retiming([(0, 58), (70, 110), (122, 150)]).is_safe(episode(), with_near_misses())
+  expect not retiming([(0, 60), (70, 117), (120, 150)]).is_safe(episode(), with_near_misses())
+  expect not retiming([(0, 60), (63, 118), (120, 150)]).is_safe(episode(), with_near_misses())
+  expect not retiming([(0, 59), (70, 118), (120, 150)]).is_safe(episode(), with_near_misses())
+  expect not retiming([(0, 60), (70, 110), (121, 150)]).is_safe(episode(), with_near_misses())
 }
 
 test "a repair can't open a flicker beside a neighbor that it doesn't move" {
   before = script([(0, 50, "One."), (62, 110, "Two."), (122, 150, "Three.")])
   (start, end, is_safe) = each((52, 120, true), (61, 110, false), (62, 111, false))
   moved = before[1].retimed(frames.Span { start, end })
-  expect Repair { from: 1, at: 1, shape: :whole, subtitles: [moved] }.is_safe(before, strict())
-    == is_safe
+  expect Repair { from: 1, at: 1, shape: :whole, subtitles: [moved] }.is_safe(
+    before,
+    with_near_misses(),
+  ) == is_safe
 }
 
 test "a neighbor that's just off a cut stays there, or lands clear" {
@@ -67,9 +69,10 @@ test "a neighbor that's just off a cut stays there, or lands clear" {
   var subtitles = copy before
   subtitles[0].span.end = first_end
   subtitles[2].span.start = last_start
-  expect Repair { from: 0, at: 1, shape: :whole, subtitles }.is_safe(before, strict(cuts: [
-    50, 100,
-  ])) == is_safe
+  expect Repair { from: 0, at: 1, shape: :whole, subtitles }.is_safe(
+    before,
+    with_near_misses(cuts: [50, 100]),
+  ) == is_safe
 }
 
 test "a split can't be made just off a cut, and a merge can't flicker" {
@@ -80,7 +83,7 @@ test "a split can't be made just off a cut, and a merge can't flicker" {
 
   parts = script([(0, 15, "Only"), (17, 60, "the ferryman."), (65, 99, "Who?")])
   merge = merge_of(parts[0], parts[1])
-  expect merge.is_safe(parts, Rules {}) and not merge.is_safe(parts, strict())
+  expect merge.is_safe(parts, Rules {}) and not merge.is_safe(parts, with_near_misses())
 }
 
 test "a repair can't carry a subtitle away from its speech" {

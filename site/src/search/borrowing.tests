@@ -1,4 +1,4 @@
-import ../rules/fixtures { one_second, script, strict }
+import ../rules/fixtures { one_second, script, with_near_misses }
 
 // What the others do so that the first subtitle can end at `edge`.
 fn pushed(rows: [(Int, Int, Str)], edge: Frame, cuts: List<Frame> = []) -> List<(Int, Int)>? {
@@ -67,16 +67,17 @@ test "earlier neighbors lend in the same way, but can't start before the program
 
 test "a neighbor's start isn't left just after a cut, or a flicker away" {
   episode = script([(0, 90, "First."), (100, 200, one_second)])
-  expect Lenders.after(episode, 0, strict(cuts: [100])).make_room(100)
+  expect Lenders.after(episode, 0, with_near_misses(cuts: [100])).make_room(100)
     == some([Span { start: 112, end: 200 }])
-  expect Lenders.after(episode, 0, strict(cuts: [100])).make_room(101) is none
-  expect Lenders.after(episode, 0, strict()).make_room(93) == some([Span { start: 105, end: 200 }])
+  expect Lenders.after(episode, 0, with_near_misses(cuts: [100])).make_room(101) is none
+  expect Lenders.after(episode, 0, with_near_misses()).make_room(93)
+    == some([Span { start: 105, end: 200 }])
 }
 
 test "a neighbor's end that has to move goes on to the cut, or closes the gap" {
   rows = [(0, 90, "First."), (100, 125, one_second), (137, 200, "Last.")]
-  expect Lenders.after(script(rows), 0, strict()).make_room(99)
+  expect Lenders.after(script(rows), 0, with_near_misses()).make_room(99)
     == some([Span { start: 101, end: 135 }])
-  expect Lenders.after(script(rows[..2]), 0, strict(cuts: [137])).make_room(99)
+  expect Lenders.after(script(rows[..2]), 0, with_near_misses(cuts: [137])).make_room(99)
     == some([Span { start: 101, end: 135 }])
 }

@@ -1,5 +1,5 @@
 // Builds episodes that are crowded and full of faults, out of generated rows.
-import ../rules/fixtures { add_waiver, script, strict }
+import ../rules/fixtures { add_waiver, script, with_near_misses }
 import ../rules/limits { Rules }
 import ../text/subtitle { Position, Subtitle }
 import ../time/frames { Frame }
@@ -21,8 +21,7 @@ pub type Pause = Int where -8 <= it <= 30
 pub type Length = Int where 10 <= it <= 200
 pub data Row { pause: Pause, length: Length, text: u8, cut_after: u8?, place: u8 }
 
-// Near misses are only faults if it's strict.
-pub fn build(rows: [Row], is_strict: Bool = false) -> (List<Subtitle>, Rules) {
+pub fn build(rows: [Row], near_misses_on: Bool = false) -> (List<Subtitle>, Rules) {
   var timed = List<(Int, Int, Str)>(), cuts = List<Frame>(), time = 10
   for row in rows.first_items(8) {
     start = time + row.pause
@@ -34,12 +33,16 @@ pub fn build(rows: [Row], is_strict: Bool = false) -> (List<Subtitle>, Rules) {
   var episode = script(timed)
   for index, edit it in episode { it.position = position(rows[index].place) }
   cuts = Set.of(cuts).keys().sorted()
-  (episode, if is_strict { strict(cuts: cuts) } else { Rules { cuts } })
+  (episode, if near_misses_on { with_near_misses(cuts: cuts) } else { Rules { cuts } })
 }
 
 // The same, with the faults of the chosen subtitles waived.
-pub fn build_with_waivers(rows: [Row], chosen: [u8], is_strict: Bool) -> (List<Subtitle>, Rules) {
-  (built, rules) = build(rows, is_strict: is_strict)
+pub fn build_with_waivers(
+  rows: [Row],
+  chosen: [u8],
+  near_misses_on: Bool,
+) -> (List<Subtitle>, Rules) {
+  (built, rules) = build(rows, near_misses_on: near_misses_on)
   var episode = copy built
   for index in 0..built.size {
     if chosen.first_items(3).any(pick => pick % built.size == index) {

@@ -1,5 +1,5 @@
 // Compares the search with one that tries every timing, on episodes that are full of near misses.
-import ../rules/fixtures { job_of, one_second, script, strict }
+import ../rules/fixtures { job_of, one_second, script, with_near_misses }
 import ../time/frames { Frame, Span }
 
 type Blank = Int where 0 <= it <= 16
@@ -18,7 +18,7 @@ fn build(cues: [Cue]) -> (List<Subtitle>, Rules) {
     if cue.cut is some(offset) { cuts.add(start + offset) }
   }
 
-  (script(rows), strict(cuts: cuts.keys().sorted()))
+  (script(rows), with_near_misses(cuts: cuts.keys().sorted()))
 }
 
 // The times that a subtitle can be cleared at, if each neighbor's nearer edge stays, or comes to a

@@ -13,9 +13,9 @@ import ./offers { offers }
 
 test "an offer leaves just the faults that it says, and always helps" (
   rows: List<Row>,
-  is_strict: Bool,
+  near_misses_on: Bool,
 ) {
-  (episode, rules) = build(rows, is_strict: is_strict)
+  (episode, rules) = build(rows, near_misses_on: near_misses_on)
   for index in 0..episode.size {
     had = findings(episode, index, rules).size
     for offer in offers(episode, index, rules) {
@@ -30,9 +30,9 @@ test "an offer leaves just the faults that it says, and always helps" (
 
 test "if free time alone can clear a subtitle's faults, a full repair is offered" (
   rows: List<Row>,
-  is_strict: Bool,
+  near_misses_on: Bool,
 ) {
-  (episode, rules) = build(rows, is_strict: is_strict)
+  (episode, rules) = build(rows, near_misses_on: near_misses_on)
   for index, it in episode {
     if findings(episode, index, rules).is_empty() { continue }
     if not can_use_free_time(episode, index, rules) { continue }
@@ -64,10 +64,10 @@ fn can_use_free_time(episode: [Subtitle], index: Int, rules: Rules) -> Bool {
 
 test "after any run of repairs, the file has the same words and the same times" (
   rows: List<Row>,
-  is_strict: Bool,
+  near_misses_on: Bool,
   picks: List<(u8, u8)>,
 ) {
-  (original, rules) = build(rows, is_strict: is_strict)
+  (original, rules) = build(rows, near_misses_on: near_misses_on)
   if original.is_empty() { return }
   var job = job_of(original, rules)
   for (index, choice) in picks.first_items(10) { apply_drawn_offer(edit job, index, choice) }

@@ -1,4 +1,4 @@
-import ../rules/fixtures { listing, offered, one_second, script, strict, two_seconds }
+import ../rules/fixtures { listing, offered, one_second, script, two_seconds, with_near_misses }
 import ../text/subtitle { Position }
 import ../time/frames { Frame, Rate }
 import ./crowded { Row, build_with_waivers }
@@ -197,9 +197,9 @@ test "subtitles at the top of the screen are split and merged there" {
 test "the check passes what the search proposes" (
   rows: List<Row>,
   waived: List<u8>,
-  is_strict: Bool,
+  near_misses_on: Bool,
 ) {
-  (episode, rules) = build_with_waivers(rows, waived, is_strict)
+  (episode, rules) = build_with_waivers(rows, waived, near_misses_on)
   for index in 0..episode.size {
     present = findings(episode, index, rules).map(it => it.fault)
     if present.is_empty() or episode[index].waiver is not none { continue }
@@ -213,7 +213,7 @@ test "the check passes what the search proposes" (
 
 test "the next subtitle isn't drawn up against an earlier one that outlasts the offender" {
   episode = script([(10, 20, "No."), (18, 28, two_seconds), (28, 38, "No.")])
-  rules = strict(cuts: [31])
+  rules = with_near_misses(cuts: [31])
   found = propose(episode, 1, [:too_fast, :too_brief], rules)
   expect not found.is_empty() and found.all(it => it.repair.is_safe(episode, rules))
 }
