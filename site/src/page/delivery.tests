@@ -1,5 +1,5 @@
 import test_tabs { BrowserTab, css, open_tab }
-import ./steps { corrected_file, open_sample, type_wording }
+import ./steps { corrected_file, open_episode, open_sample, type_wording }
 
 with test_tabs
 
@@ -133,4 +133,16 @@ test "WebVTT is delivered as WebVTT, with each word's voice" {
       "00:00:06.000 --> 00:00:10.160\n<v Mara>- How long has he been out there?</v>\n<v Tom>- Since the tide turned. Six hours.</v>\n"
     )
   expect corrected_file(tab) == tab.downloads()[0].text()
+}
+
+test "an episode with no title and no exceptions still has both of its downloads" {
+  tab = open_episode([("01.000", "03.000", "Hello.")])
+  tab.click("Deliver")
+  expect tab.is_visible("There are no exceptions.")
+  tab.click("Download .srt")
+  tab.click("Download exceptions")
+  [subtitles, report] = tab.downloads() else panic("expected two downloads")
+  expect subtitles.name == "Untitled episode corrected.srt"
+  expect report.name == "Untitled episode exceptions.txt"
+  expect report.text().ends_with("\n0 exceptions in 1 subtitle.\n")
 }

@@ -1,5 +1,5 @@
 import test_tabs { BrowserTab, css, open_tab }
-import ./steps { open_sample, queue, selected, titles }
+import ./steps { open_episode, open_sample, outcomes, queue, selected, texts_in, times_in, titles }
 
 with test_tabs
 
@@ -109,4 +109,36 @@ test "each tile has the speed and the speakers that its timeline gives it" {
     == ["12.5 cps", "Mara", "16.9 cps", "Tom", "10.3 cps", "Mara", "13.4 cps", "Tom"]
   expect tab.texts(css(".offer:nth-child(3) .heading span"))
     == ["16.4 cps", "Mara, Tom", "8.8 cps", "Mara", "13.4 cps", "Tom"]
+}
+
+test "an overlap can be trimmed, delayed, shifted or merged away, in that order" {
+  tab = open_episode([
+    ("10.000", "12.200", "Where were you?"),
+    ("12.000", "14.000", "At my sister's."),
+  ])
+  expect titles(tab) == ["Trim", "Delay #2", "Shift earlier", "Merge with #2"]
+  expect outcomes(tab).map(file => times_in(file)) == [
+    "10.000–11.920 12.000–14.000",
+    "10.000–12.200 12.280–14.000",
+    "09.720–11.920 12.000–14.000",
+    "10.000–14.000",
+  ]
+}
+
+test "a long line that hangs over a cut gets new line breaks with each of its retimings" {
+  tab = open_episode(
+    [("09.800", "13.000", "If he comes, tell him that the boat has gone.")],
+    cuts: "10",
+  )
+  expect titles(tab) == [
+    "Trim, with new line breaks",
+    "Extend into free time, with new line breaks",
+    "Shift later, with new line breaks",
+  ]
+
+  files = outcomes(tab)
+  expect files.map(file => times_in(file)) == ["10.000–13.000", "09.520–13.000", "10.000–13.200"]
+  for file in files {
+    expect texts_in(file) == ["If he comes,/tell him that the boat has gone."]
+  }
 }

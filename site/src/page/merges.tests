@@ -121,3 +121,10 @@ test "a switched merge stays switched while she types times of her own" {
   expect delivered(tab)
     == "1/00:00:10,000 --> 00:00:11,400/If you go,//2/00:00:11,480 --> 00:00:11,920/No!"
 }
+
+test "a sound in round brackets is no speaker's mark, so its merge is a guess" {
+  tab = open_interruption(late: "(Sighs) No!")
+  expect cautions(tab) == ["The file doesn't say who speaks, so one speaker is a guess."]
+  tab.click("Apply repair {number_of(tab, "Merge with #1")}")
+  expect delivered(tab) == "1/00:00:10,000 --> 00:00:11,880/If you go, (Sighs) No!"
+}

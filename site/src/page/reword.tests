@@ -59,3 +59,11 @@ test "a position code can't be saved as if it were wording" {
   expect tab.is_disabled("Save wording")
   expect tab.has_text(css(".verdict"), "whole subtitle")
 }
+
+test "wording that's blank, or has the arrow of a file's times, is told why it won't do" {
+  (text, sentence) = each(
+    ("", "A subtitle needs at least one word."),
+    ("Go --> there", "A subtitle file can't have “-->” in its text."),
+  )
+  expect reword(3, text).texts(css(".verdict")) == [sentence]
+}

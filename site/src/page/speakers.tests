@@ -1,7 +1,8 @@
 // Repairs of a subtitle that has two speakers, or may have.
 import test_tabs { css }
 import ./steps {
-  delivered, number_of, open_episode, outcomes, queue, texts_in, titles, type_wording,
+  corrected_file, delivered, number_of, open_episode, outcomes, queue, texts_in, titles,
+  type_wording,
 }
 
 with test_tabs
@@ -68,4 +69,22 @@ test "a label that she types keeps a line of its own in a merge" {
   tab.click("Save wording")
   expect texts_in(outcomes(tab)[number_of(tab, "Merge with #1") - 1])
     == ["MARA: And you were,/{reply}"]
+}
+
+test "small letters in square brackets after a sentence start a line, as a speaker's label would" {
+  tab = open_episode([
+    ("01.000", "06.000", "I told you. [sighs] I was at my mother's house all evening."),
+  ])
+  expect titles(tab) == ["Split after “you.”", "Split after “was”"]
+  tab.click("Fix the easy ones")
+  expect queue(tab) == ["#1 · 00:00:01:00 Long line"]
+}
+
+test "a plain word in the same place doesn't, so its new line breaks are easy" {
+  tab = open_episode([
+    ("01.000", "06.000", "I told you. Sighing, I was at my mother's house all evening."),
+  ])
+  tab.click("Fix the easy ones")
+  expect texts_in(corrected_file(tab))
+    == ["I told you. Sighing, I was/at my mother's house all evening."]
 }

@@ -1,6 +1,8 @@
 // Typing a subtitle's times, as the editor sees it.
 import test_tabs { BrowserTab, css, open_tab, wait }
-import ./steps { delivered, open_episode, open_sample, queue, titles, waive }
+import ./steps {
+  corrected_file, delivered, open_episode, open_sample, queue, times_in, titles, waive,
+}
 
 with test_tabs
 
@@ -210,4 +212,30 @@ test "the fields come into sight when the repairs have been scrolled" {
   wait(500ms)
   above = tab.bounding_box(css(".present"))
   expect tab.bounding_box("Start").y >= above.y + above.height
+}
+
+test "Your timing comes above a full five offers, and doesn't take the place of the fifth" {
+  tab = open_episode(
+    [
+      ("08.000", "09.720", "Who is it?"), ("09.800", "11.200", "Me."),
+      ("11.280", "13.000", "Come in."),
+    ],
+    cuts: "10",
+  )
+  tab.click("Subtitle 2")
+  others = titles(tab)
+  expect others.size == 5 and others[4] == "Extend, borrowing from #1"
+  tab.click("Set the times")
+  tab.type("End", "10.8")
+  expect titles(tab)[0] == "Your timing" and titles(tab)[1..] == others
+  expect tab.texts(css(".offer header kbd")) == ["1", "2", "3", "4", "5"]
+  expect tab.count(css(".offer:first-child kbd")) == 0
+
+  repaired = "08.000–09.440 09.520–11.200 11.280–13.000"
+  if each(true, false) { tab.click("Apply repair 5") } else { tab.press_in("Cancel", "5") }
+  expect times_in(corrected_file(tab)) == repaired
+  tab.press("ctrl+z")
+  expect times_in(corrected_file(tab)) == "08.000–09.720 09.800–11.200 11.280–13.000"
+  tab.press("ctrl+shift+z")
+  expect times_in(corrected_file(tab)) == repaired
 }

@@ -111,3 +111,25 @@ test "words on the same line as their times are refused" {
   expect tab.texts(css(".reading .danger"))
     == ["Line 5: “And” comes after the times. A subtitle's words go on the line below them."]
 }
+
+test "a WebVTT header with nothing after it is refused" {
+  tab = open_tab("/")
+  tab.type("Subtitles", "WEBVTT")
+  expect tab.texts(css(".reading .danger")) == ["There are no subtitles in this."]
+  expect tab.is_disabled("Find the faults")
+}
+
+test "WebVTT's regions and ruby text are delivered just as they were pasted" {
+  file = """
+    WEBVTT
+
+    REGION
+    id:top
+
+    00:00:01.000 --> 00:00:03.000 region:top
+    <ruby>Tokyo<rt>east</rt></ruby> at last.
+
+    """
+  tab = open_pasted(file)
+  expect tab.is_visible("The queue is empty") and corrected_file(tab) == file
+}
