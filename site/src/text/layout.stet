@@ -1,7 +1,7 @@
 // Puts words on lines, breaking them where a subtitler would. Each speaker gets a line of their
 // own.
 import ../rules/limits { Limits }
-import ./markup
+import ./dashes
 import ./speakers
 import ./subtitle { Line, Run, Subtitle, Word }
 
@@ -29,7 +29,7 @@ pub fn awkwardness(words: [Word], at: Int) -> Int? {
   if starts_turn(words, at) { return 0 }
 
   // A label stays with its words, and a dash at the start of a line would look like a new speaker.
-  if before.is_label or markup.starts_with_dash(after) { return none }
+  if before.is_label or dashes.starts_with_dash(after) { return none }
   if is_clinging(before) { return 12 }
   if speakers.ends_sentence(before) { return 0 }
   if speakers.last_mark(before) is some(',' | ';' | ':') { return 1 }
@@ -51,7 +51,7 @@ fn starts_turn(words: [Word], at: Int) -> Bool {
 pub fn arrange(words: [Word], limits: Limits, dash: Str, keeps_dash: Bool = false) -> List<Line>? {
   if width(words) > limits.line_count * (limits.line_length + 1) { return none }
   turns = into_turns(words)
-  has_dashes = keeps_dash or turns[1..].any(turn => not turn[0].is_label or markup.is_dash(turn[0]))
+  has_dashes = keeps_dash or turns[1..].any(turn => not turn[0].is_label or dashes.is_dash(turn[0]))
   var lines = List<Line>()
   for turn in turns {
     mark = if has_dashes { dash_before(turn[0], dash) } else { none }
@@ -85,11 +85,11 @@ fn into_turns(words: [Word]) -> List<[Word]> {
 
 fn dash_before(word: Word, dash: Str) -> Run? {
   // Such a label is a dash already, or may not be a speaker's at all.
-  if word.is_label and (markup.starts_with_dash(word) or word.speaker is :unnamed(_)) {
+  if word.is_label and (dashes.starts_with_dash(word) or word.speaker is :unnamed(_)) {
     return none
   }
 
-  fits = dash.ends_with(" ") or markup.can_follow_bare_dash(dash, word.shown())
+  fits = dash.ends_with(" ") or dashes.can_follow_bare_dash(dash, word.shown())
   text = if fits { dash } else { "{dash} " }
 
   Run { text, tags: copy word.runs[0].tags }

@@ -1,4 +1,5 @@
 import ../rules/fixtures { script }
+import ./markup
 
 fn arranged(text: Str, dash: Str = "- ", limits: Limits = Limits {}) -> Text? {
   markup.write(try arrange(script([(0, 50, text)])[0].words(), limits, dash))

@@ -1,13 +1,10 @@
 // Reads and writes a subtitle's text, with the tags that SubRip and WebVTT allow in it. Each word
 // carries its own tags, so italics and colors follow it wherever a repair puts it.
-import unicode
 import ./codes
+import ./dashes
 import ./subtitle { Line, Run, Word }
 
 const html_tags: List<Text> = ["i", "b", "u", "s", "font", "span"]
-
-const hyphens: List<Text> = ["-", "\u{2010}"]
-const dashes: List<Text> = hyphens + ["–", "—"]
 const blanks = ascii_set(" \t")
 
 // Reads the lines that have any words. Their speakers are still to be worked out.
@@ -22,11 +19,11 @@ pub fn read(text: Str) -> List<Line> {
       continue
     }
 
-    line = with_dash_set_apart(with_lone_codes_attached(words))
+    line = dashes.into_line(with_lone_codes_attached(words))
     if line.dash is none
         and edit lines.last() is some(above)
         and edit above.words.last() is some(last) {
-      last.is_hyphenated = ends_in_hyphen(last)
+      last.is_hyphenated = dashes.ends_in_hyphen(last)
     }
 
     lines.push(line)
@@ -35,14 +32,6 @@ pub fn read(text: Str) -> List<Line> {
   if edit lines.last() is some(line) { line.words[line.words.size - 1].runs.append(lone_codes) }
   lines
 }
-
-fn ends_in_hyphen(word: Word) -> Bool {
-  word.shown().char_list() is [.., letter, last]
-    and unicode.is_word_char(letter)
-    and is_hyphen(last)
-}
-
-fn is_hyphen(character: Char) -> Bool { hyphens.has("{character}") }
 
 fn read_runs(line: Str, edit open_tags: List<Text>) -> List<Run> {
   var runs = List<Run>()
@@ -172,56 +161,6 @@ fn with_lone_codes_attached(take words: List<Word>) -> List<Word> {
   }
 
   attached
-}
-
-// A dash may be dropped when the lines are broken afresh, so one that has a code stays a word.
-fn with_dash_set_apart(take words: List<Word>) -> Line {
-  first = copy words[0].runs[0]
-  if is_dash(words[0]) and not words[0].has_code() and words.size > 1 {
-    text = words[0].runs.map(run => copy run.text).join("") + " "
-    return Line { dash: Run { ..first, text }, words: words[1..].list() }
-  }
-
-  // A mark of direction may come before a bare dash, and a tag after it.
-  for dash in dashes {
-    (before, some(rest)) = first.text.cut_text(dash) else continue
-    if codes.has_code(before) { continue }
-    speech = words[0].shown().trim_prefix(dash)
-    if (Run { text: before }).shown() != "" or not can_follow_bare_dash(dash, speech) { continue }
-    words[0].runs[0].text = rest
-    words[0].runs.retain(run => not run.text.is_empty())
-    return Line { dash: Run { ..first, text: before + dash }, words }
-  }
-
-  Line { words }
-}
-
-pub fn is_dash(word: Word) -> Bool { dashes.has(word.shown()) }
-
-pub fn starts_with_dash(word: Word) -> Bool { dashes.any(dash => word.shown().starts_with(dash)) }
-
-// Whether it's like "-Yes" or "-20", which may open a speaker's turn.
-pub fn has_bare_dash(word: Word) -> Bool {
-  starts_with_dash(word)
-    and not is_dash(word)
-    and not word.shown().char_list().first_items(2).all(is_hyphen)
-}
-
-// In "-5 degrees", "-$500", "--and then" and "—and then", the dash belongs to the word.
-pub fn can_follow_bare_dash(dash: Str, text: Str) -> Bool {
-  text.char_list().first() is some(first)
-    and not (opens_with_number(text) or is_hyphen(first))
-    and (hyphens.any(it => dash.ends_with(it)) or not unicode.is_lower(first))
-}
-
-// A minus, a currency sign and a decimal point may come before the first digit, in that order.
-fn opens_with_number(text: Str) -> Bool {
-  var rest = text.char_list()
-  for sign in [unicode.Category.dash_punctuation, :currency_symbol] {
-    if rest.first() is some(first) and unicode.category(first) == sign { _ = rest.remove(0) }
-  }
-
-  rest is ['.', digit, ..] | [digit, ..] and unicode.is_digit(digit)
 }
 
 // Each line closes its own tags, since some players forget them at a line's end. `less_than` is how

@@ -47,17 +47,6 @@ test "an escaped character counts once, and a mark of direction not at all" {
   expect lines.map(line => line.length()) == [11, 6, 4]
 }
 
-test "a dash marks a speaker unless it's part of a word" {
-  lines = read("- Yes\n-No\n– Maybe\n-5 degrees\n--and then\n-")
-  expect lines.map(line => line.dash?.text else "") == ["- ", "-", "– ", "", "", ""]
-  expect lines.map(line => line.words[0].shown()) == ["Yes", "No", "Maybe", "-5", "--and", "-"]
-}
-
-test "a dash is a minus if only a currency sign or a decimal point comes before the digit" {
-  lines = read("-$5\n-.5\n-€.5\n-...5\n-$ 5\n-.\n- $5")
-  expect lines.map(line => line.dash is none) == [true, true, true, false, false, false, false]
-}
-
 type Token = word | space | line_break | dash | italic | end_italic | voice | bracket
 
 table source(token: Token) -> Str {
@@ -130,7 +119,10 @@ test "the hyphen U+2010 is read just as the plain one is" (tokens: List<Token>) 
   text = tokens.map(token => Text(source(token))).join("")
   [plain, other] = [text, text.replace("-", "\u{2010}")].map(it => {
     read(it).map(
-      line => (line.dash is none, line.words.map(word => (word.is_hyphenated, has_bare_dash(word))))
+      line => (
+        line.dash is none,
+        line.words.map(word => (word.is_hyphenated, dashes.has_bare_dash(word))),
+      )
     )
   }) else panic("there are two")
 

@@ -1,6 +1,7 @@
 // Works out who says each word. A file can show that by a voice tag (<v Mara>), a label (MARA:) or
 // a dash. Where it doesn't, words are only taken for one speaker's while a sentence runs on.
 import unicode
+import ./dashes
 import ./markup
 import ./subtitle { Line, Speaker, Subtitle, Word }
 
@@ -47,7 +48,7 @@ fn Dialogue.assign_line(edit self, edit line: Line, edit turn: Turn) {
       label = line.words[at..label_end]
 
       // The voice is that of the first spoken word, which in "-Yes." is the label itself.
-      spoken = if markup.has_bare_dash(line.words[at]) and label.size == 1 { at } else { label_end }
+      spoken = if dashes.has_bare_dash(line.words[at]) and label.size == 1 { at } else { label_end }
       voice = voice_of(line.words[min(spoken, line.words.size - 1)])
 
       // A voice that was never closed doesn't hide the next speaker's dash or label.
@@ -65,7 +66,7 @@ fn Dialogue.assign_line(edit self, edit line: Line, edit turn: Turn) {
     edit word = line.words[at]
     word.speaker = copy turn.speaker
     word.is_label = at < label_end
-    turn.may_end = ends_sentence(word) and (not word.is_label or markup.has_bare_dash(word))
+    turn.may_end = ends_sentence(word) and (not word.is_label or dashes.has_bare_dash(word))
   }
 }
 
@@ -94,12 +95,7 @@ fn is_exchange(lines: [Line]) -> Bool {
     if ends_sentence(words[at - 1]) and mark_size(words[at..]) > 0 { return true }
   }
 
-  lines.any(opens_with_dash)
-}
-
-// A dash that has a code isn't set apart from the line's words.
-fn opens_with_dash(line: Line) -> Bool {
-  line.dash is not none or line.words[0].has_code() and markup.starts_with_dash(line.words[0])
+  lines.any(dashes.opens_with_dash)
 }
 
 // Whether the word is a speaker's mark, or has a voice tag.
@@ -127,8 +123,8 @@ fn label_size(line: Line, at: Int, turn: Turn) -> Int {
   if not turn.may_end or at == 0 and line.dash is not none { return 0 }
 
   // In "Wait... - what?" the dash is punctuation, and where a voice is named, "Listen:" is speech.
-  is_doubtful = if markup.is_dash(words[0]) {
-    not opens_with_dash(line) and words.get(1) is some(next) and starts_small(next)
+  is_doubtful = if dashes.is_dash(words[0]) {
+    not dashes.opens_with_dash(line) and words.get(1) is some(next) and starts_small(next)
   } else {
     name > 0 and voice_of(words[0]) is not none
   }
@@ -140,10 +136,10 @@ fn label_size(line: Line, at: Int, turn: Turn) -> Int {
 fn mark_size(words: [Word]) -> Int {
   name = name_size(words)
   if name > 0 { return name }
-  if markup.has_bare_dash(words[0]) or is_lone_mark(words[0]) and words.size > 1 { 1 } else { 0 }
+  if dashes.has_bare_dash(words[0]) or is_lone_mark(words[0]) and words.size > 1 { 1 } else { 0 }
 }
 
-fn is_lone_mark(word: Word) -> Bool { markup.is_dash(word) or word.shown() == ">>" }
+fn is_lone_mark(word: Word) -> Bool { dashes.is_dash(word) or word.shown() == ">>" }
 
 // How many of these words make up a name such as "DR. ASH (on phone):", "Tom:" or "[man]".
 fn name_size(words: [Word]) -> Int {
@@ -181,7 +177,7 @@ fn is_plain_name(name: [Word]) -> Bool {
 // The "Why?" in "Why? TOM:" is no part of the name, but the "SGT." in "SGT. ROE:" is.
 fn is_sentence(word: Word) -> Bool {
   may_be_short_form = last_mark(word) == '.' and not word.shown().char_list().any(unicode.is_lower)
-  ends_sentence(word) and not may_be_short_form and not markup.is_dash(word)
+  ends_sentence(word) and not may_be_short_form and not dashes.is_dash(word)
 }
 
 // There's room here for a sentence in capitals, as in "I WAS AT HOME. TOM:", so a full stop has to
@@ -201,7 +197,7 @@ fn is_short_form(text: Str) -> Bool {
 
 // Only a label such as "MARA:" or "MARA (on phone):" is surely a name.
 fn name_in_capitals(label: [Word]) -> Text? {
-  text = label.filter(word => not markup.is_dash(word)).map(word => word.shown()).join(" ")
+  text = label.filter(word => not dashes.is_dash(word)).map(word => word.shown()).join(" ")
   name = try text.strip_suffix(":")
   letters = without_asides(name).char_list()
   if letters.any(unicode.is_upper) and not letters.any(unicode.is_lower) { name } else { none }
@@ -241,8 +237,8 @@ fn runs_on(last: Word, next: [Word]) -> Bool {
 pub fn ends_sentence(word: Word) -> Bool {
   last_mark(word) is some(mark)
     and not titles.has(word.shown().lower_ascii())
-    and mark is '.' | '?' | '!' | '…' | ']' | ')' | '♪' | '-' | '\u{2010}' | '–' | '—' | '。' | '？'
-      | '！' | '؟' | '۔' | '।'
+    and (dashes.is_dash_character(mark)
+      or mark is '.' | '?' | '!' | '…' | ']' | ')' | '♪' | '。' | '？' | '！' | '؟' | '۔' | '।')
 }
 
 // A closing quote may stand apart from the last word, as it does in French, and so can be left on a
