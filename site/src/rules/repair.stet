@@ -1,7 +1,7 @@
 // A repair, and the check that it has to pass before it's offered or applied. The search for
 // repairs can be as clever as it likes, since only this file is trusted. promises.stet proves what
 // follows for the whole episode.
-import ../text/speakers
+import ../text/sentences
 import ../text/subtitle { Line, Subtitle, Word }
 import ./faults {
   Fault, excess_at, flickers, hangs_over, is_just_after_cut, is_just_before_cut,
@@ -93,7 +93,7 @@ fn sentence_breaks(lines: [Line]) -> List<Int> {
   var found = List<Int>(), words = 0
   for line in lines {
     words += line.words.size
-    if speakers.line_ends_sentence(line) { found.push(words) }
+    if sentences.line_ends_sentence(line) { found.push(words) }
   }
 
   found
@@ -103,7 +103,7 @@ fn sentence_breaks(lines: [Line]) -> List<Int> {
 pub spec fn breaks_after_sentence(lines: [Line], count: Int) -> Bool {
   any number in 0..lines.size {
     lines[..=number].sum(line => line.words.size) == count
-      and speakers.line_ends_sentence(lines[number])
+      and sentences.line_ends_sentence(lines[number])
   }
 }
 

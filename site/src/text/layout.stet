@@ -2,7 +2,7 @@
 // own.
 import ../rules/limits { Limits }
 import ./dashes
-import ./speakers
+import ./sentences
 import ./subtitle { Line, Run, Subtitle, Word }
 
 // A break reads well before these, and badly after them.
@@ -31,10 +31,10 @@ pub fn awkwardness(words: [Word], at: Int) -> Int? {
   // A label stays with its words, and a dash at the start of a line would look like a new speaker.
   if before.is_label or dashes.starts_with_dash(after) { return none }
   if is_clinging(before) { return 12 }
-  if speakers.ends_sentence(before) { return 0 }
-  if speakers.last_mark(before) is some(',' | ';' | ':') { return 1 }
+  if sentences.ends_sentence(before) { return 0 }
+  if sentences.last_character(before) is some(',' | ';' | ':') { return 1 }
   is_first_of_sentence =
-    at > 1 and speakers.ends_sentence(words[at - 2]) and not is_clinging(words[at - 2])
+    at > 1 and sentences.ends_sentence(words[at - 2]) and not is_clinging(words[at - 2])
   if is_first_of_sentence { return 12 }
   if joining_words.has(before.shown().lower_ascii()) { return 9 }
   if joining_words.has(after.shown().lower_ascii()) { 3 } else { 6 }

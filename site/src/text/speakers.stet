@@ -3,17 +3,12 @@
 import unicode
 import ./dashes
 import ./markup
+import ./sentences { ends_sentence, first_letter, is_abbreviation, runs_on, starts_small }
 import ./subtitle { Line, Speaker, Subtitle, Word }
 
 // Capitals or square brackets set a label apart from speech, so it can be longer than a plain name.
 const most_words_in_name = 3
 const most_words_in_label = 6
-const titles: List<Text> = ["mr.", "mrs.", "ms.", "dr."]
-
-const short_forms: List<Text> = [
-  "CAPT.", "COL.", "CPL.", "DET.", "GEN.", "INSP.", "LT.", "MAJ.", "PROF.", "REV.", "SGT.", "ST.",
-  "SUPT.",
-]
 
 // Follows the dialogue from one subtitle to the next.
 pub data Dialogue { turns: Int = 0, last_word: Word? = none }
@@ -168,16 +163,15 @@ fn up_to(ending: Str, words: [Word]) -> [Word]? {
   words[..=try words.first_items(most).find_where(word => word.shown().ends_with(ending))]
 }
 
+// The "Why?" in "Why? TOM:" is no part of the name, but the "SGT." in "SGT. ROE:" is.
 fn is_plain_name(name: [Word]) -> Bool {
   name.size <= most_words_in_name
     and not name.any(starts_small)
-    and not name[..name.size - 1].any(is_sentence)
-}
-
-// The "Why?" in "Why? TOM:" is no part of the name, but the "SGT." in "SGT. ROE:" is.
-fn is_sentence(word: Word) -> Bool {
-  may_be_short_form = last_mark(word) == '.' and not word.shown().char_list().any(unicode.is_lower)
-  ends_sentence(word) and not may_be_short_form and not dashes.is_dash(word)
+    and not name[..name.size - 1].any(
+      word => ends_sentence(word)
+        and not is_abbreviation(word, :capitals)
+        and not dashes.is_dash(word)
+    )
 }
 
 // There's room here for a sentence in capitals, as in "I WAS AT HOME. TOM:", so a full stop has to
@@ -187,12 +181,7 @@ fn is_label_in_capitals(label: [Word]) -> Bool {
   if name_in_capitals(words) is none { return false }
   text = words.map(word => word.shown()).join(" ")
   size = without_asides(text.trim_suffix(":")).words().list().size
-  words[..size - 1].all(word => not ends_sentence(word) or is_short_form(word.shown()))
-}
-
-fn is_short_form(text: Str) -> Bool {
-  is_initials = text.split_text(".").all(part => part.char_count() <= 1) and text != "I."
-  text.ends_with(".") and (is_initials or short_forms.has(text))
+  words[..size - 1].all(word => not ends_sentence(word) or is_abbreviation(word, :initials_or_rank))
 }
 
 // Only a label such as "MARA:" or "MARA (on phone):" is surely a name.
@@ -210,49 +199,9 @@ fn without_asides(name: Str) -> Str {
   rest
 }
 
-fn first_letter(word: Word) -> Char? {
-  copy word.shown().char_list().first_where(unicode.is_letter)
-}
-
-fn starts_small(word: Word) -> Bool {
-  first_letter(word) is some(first) and unicode.is_lower(first)
-}
-
 fn voice_of(word: Word) -> Text? {
   run = try word.runs.first_where(it => not it.is_only_codes())
   tag = try run.tags.first_where(it => markup.tag_name(it) == "v")
   name = (try tag.trim_suffix(">").cut(' ').1).trim()
   if name.is_empty() { none } else { name }
-}
-
-// It takes a comma, or else a small letter after an unfinished sentence.
-fn runs_on(last: Word, next: [Word]) -> Bool {
-  if last_mark(last) is some(',' | '،' | '、' | '，') { return true }
-  is_sound = next[0].shown().char_list().first() is some('[' | '(' | '♪')
-  opening = next.first_where(word => first_letter(word) is not none) else return false
-  starts_small(opening) and not is_sound and not ends_sentence(last)
-}
-
-// The end of a sound's description, a song's line or an interruption counts too.
-pub fn ends_sentence(word: Word) -> Bool {
-  last_mark(word) is some(mark)
-    and not titles.has(word.shown().lower_ascii())
-    and (dashes.is_dash_character(mark)
-      or mark is '.' | '?' | '!' | '…' | ']' | ')' | '♪' | '。' | '？' | '！' | '؟' | '۔' | '।')
-}
-
-// A closing quote may stand apart from the last word, as it does in French, and so can be left on a
-// line by itself.
-pub fn line_ends_sentence(line: Line) -> Bool {
-  ends_sentence(line.words.last_where(word => last_mark(word) is not none) else return true)
-}
-
-// A word's last character, apart from any closing quotes and the unbreakable spaces beside them.
-pub fn last_mark(word: Word) -> Char? {
-  copy word.shown()
-    .char_list()
-    .last_where(
-      c => c is not '"' | '\'' | '”' | '’' | '“' | '»' | '«' | '>' | '」' | '』' | '\u{a0}'
-        | '\u{202f}'
-    )
 }
