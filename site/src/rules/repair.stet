@@ -290,7 +290,7 @@ pub fn must_end_by(it: Subtitle, next: read Subtitle?, rules: Rules) -> Int {
 // How many frames a subtitle's start is from the start of its speech.
 fn drift(it: Subtitle) -> Int { (it.span.start - it.spoken.start).abs() }
 
-// No line has two speakers, and a line that changes the speaker opens with a dash or a label.
+// No line has two speakers, and a line that changes the speaker opens with a mark.
 pub fn shows_who_speaks(it: Subtitle) -> Bool {
   claim result == every index, line in it.lines {
     not line.words.is_empty()

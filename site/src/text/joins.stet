@@ -1,5 +1,6 @@
 // Where two subtitles meet, one speaker carries on or another comes in. A merge has to show which,
 // and the file often doesn't say.
+import ./marks
 import ./speakers
 import ./subtitle { Line, Speaker, Subtitle, Word }
 
@@ -21,7 +22,7 @@ pub fn between(early: Subtitle, late: Subtitle) -> Join {
 pub fn is_guess(early: Subtitle, late: Subtitle) -> Bool {
   line = late.lines[0]
   if speakers.is_announced(line.words[0]) { return false }
-  is_marked = line.dash is not none or speakers.opens_with_name(line.words)
+  is_marked = line.dash is not none or marks.introduction(line.words) is not none
   not is_marked or between(early, late) == :one_speaker
 }
 

@@ -28,7 +28,7 @@ pub fn awkwardness(words: [Word], at: Int) -> Int? {
   after = words[at]
   if starts_turn(words, at) { return 0 }
 
-  // A label stays with its words, and a dash at the start of a line would look like a new speaker.
+  // A mark stays with its words, and a dash at the start of a line would look like a new speaker.
   if before.is_label or dashes.starts_with_dash(after) { return none }
   if is_clinging(before) { return 12 }
   if sentences.ends_sentence(before) { return 0 }
@@ -84,7 +84,7 @@ fn into_turns(words: [Word]) -> List<[Word]> {
 }
 
 fn dash_before(word: Word, dash: Str) -> Run? {
-  // Such a label is a dash already, or may not be a speaker's at all.
+  // Such a mark is a dash already, or may not be a speaker's at all.
   if word.is_label and (dashes.starts_with_dash(word) or word.speaker is :unnamed(_)) {
     return none
   }

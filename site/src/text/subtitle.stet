@@ -12,11 +12,12 @@ pub data Run { text: Text, tags: List<Text> = [] }
 // Where a file doesn't say who's talking, each turn in the dialogue gets a number of its own.
 pub type Speaker = named(Text) | unnamed(Int)
 
-// A word has several runs if its style changes partway, as in "<i>Titanic</i>,". A label is a word
-// that announces a speaker, such as "MARA:", or the "-Yes." in "-Ready? -Yes."
+// A word has several runs if its style changes partway, as in "<i>Titanic</i>,".
 pub data Word {
   runs: List<Run>,
   speaker: Speaker = :unnamed(0),
+  // It's part of a speaker's mark of any kind, such as "MARA:", or the "-Yes." in "-Ready? -Yes."
+  // The field is saved under this name, though marks.stet only calls the first of those a label.
   is_label: Bool = false,
   // It may go on in the next line, as "well-" does in "known", so it has to stay at a line's end.
   is_hyphenated: Bool = false,

@@ -1,5 +1,6 @@
 // The editor's own changes to a subtitle's words.
 import ./codes
+import ./marks
 import ./markup
 import ./speakers { Dialogue }
 import ./subtitle { Line, Subtitle }
@@ -28,17 +29,17 @@ pub fn reworded(episode: [Subtitle], index: Size, text: Str) -> List<Line> {
   if subtitle_file.is_timing(written) { fail Refusal.has_arrow }
   if typed.position != "" or codes.separate(written).position != "" { fail Refusal.has_position }
 
-  // A name that she adds is read as a pasted one is, which goes by the word before it.
-  name = speakers.opening_name(lines[0].words)
-  adds_name = name is not none and name != speakers.opening_name(was.lines[0].words)
+  // A mark that she adds is read as a pasted one is, which goes by the word before it.
+  mark = marks.introduction(lines[0].words)
+  adds_mark = mark is not none and mark != marks.introduction(was.lines[0].words)
   var dialogue = Dialogue { turns: speakers.last_turn(episode) }
-  if adds_name and index > 0 { dialogue.last_word = copy episode[index - 1].words().last() }
+  if adds_mark and index > 0 { dialogue.last_word = copy episode[index - 1].words().last() }
   dialogue.assign_speakers(edit lines)
 
-  // A lone speaker is still the same person, who may go on talking in the next subtitle. A name or
-  // a dash that she adds says otherwise.
+  // A lone speaker is still the same person, who may go on talking in the next subtitle. A mark
+  // that she adds says otherwise.
   adds_dash = lines[0].dash is not none and was.lines[0].dash is none
-  if not (adds_name or adds_dash)
+  if not (adds_mark or adds_dash)
       and was.speakers() is [speaker]
       and (Subtitle { ..was, lines }).speakers() is [:unnamed(_)] {
     for edit line in lines {
