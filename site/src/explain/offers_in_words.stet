@@ -1,4 +1,5 @@
 // Says what a repair does, to the offender and to each neighbor.
+import ../rules/easy { cuts_speech_short, runs_a_line_on }
 import ../rules/faults { Finding, excess_at }
 import ../rules/limits { Rules }
 import ../search/offers { Offer }
@@ -62,11 +63,11 @@ pub fn cautions(offer: Offer, episode: [Subtitle], rules: Rules) -> List<Text> {
     notes.push("Stays in the queue: {listed(names)}.")
   }
 
-  if offer.cuts_speech_short(rules) {
+  if cuts_speech_short(repair, rules) {
     notes.push("Check that nobody is still speaking when it goes.")
   }
 
-  if repair.runs_a_line_on(episode) {
+  if runs_a_line_on(repair, episode) {
     notes.push("This joins two lines at the end of a sentence, and these may be two speakers.")
   }
 

@@ -1,12 +1,13 @@
 // An episode under review, and all that the editor can do to it. No other file can change one, and
 // only `reword` here changes any word.
 import json { Json }
-import ../search/easy
+import ../search/easy_proposals
 import ../text/joins
 import ../text/subtitle { Line, Subtitle }
 import ../text/subtitle_file { Format, SubtitleFile }
 import ../time/frames { Frame, Rate }
 import ../time/timecode
+import ./easy { is_easy }
 import ./faults {
   Fault, Finding, Waiver, excess_at, findings, hang_of, is_listed_as_waived, is_waived,
 }
@@ -109,7 +110,21 @@ fn easy_repair(episode: [Subtitle], index: Size, rules: Rules) -> Repair? {
 
   // Without this step, the proof needs a long search.
   prove excess_at(episode, index, findings(episode, index, rules)[0].fault, rules) > 0
-  easy.repair_for(episode, index, rules)?.repair
+  best_easy_proposal(episode, index, rules)
+}
+
+// The search only proposes, and the two checks decide.
+pub fn best_easy_proposal(episode: [Subtitle], index: Size, rules: Rules) -> Repair? {
+  claim if result is some(repair) {
+    repair.is_safe(episode, rules) and repair.at == index and is_easy(repair, episode, rules)
+  }
+
+  found = easy_proposals.propose(episode, index, rules)
+  copy found.first_where(
+    it => it.repair.at == index
+      and it.repair.is_safe(episode, rules)
+      and is_easy(it.repair, episode, rules)
+  )?.repair
 }
 
 // The editor says that the guess at who speaks after the subtitle at `index` is wrong.

@@ -44,7 +44,7 @@ test "the easy repairs are counted, and none is passed over" (rows: List<Row>) {
   for index, it in job.subtitles {
     if it != episode[index] { changed += 1 }
     expect not offers(job.subtitles, index, rules)
-      .any(offer => easy.is_easy(offer, job.subtitles, rules))
+      .any(offer => is_easy(offer.repair, job.subtitles, rules))
   }
 
   expect count == changed and job.repair_count == changed
@@ -61,7 +61,7 @@ test "one press leaves nothing for a second, and moves no waived subtitle" (
   for it in listed { expect job.subtitles[it.index] == episode[it.index] }
   for index in 0..episode.size {
     expect not offers(job.subtitles, index, rules)
-      .any(offer => easy.is_easy(offer, job.subtitles, rules))
+      .any(offer => is_easy(offer.repair, job.subtitles, rules))
   }
 
   expect job.apply_easy_repairs() == 0

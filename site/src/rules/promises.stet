@@ -1,16 +1,16 @@
 // What a safe repair means for the whole episode. `Repair.is_safe` only looks at a short stretch,
 // and these are proved for every subtitle, however long and however faulty the episode is.
-import ../search/easy
 import ../text/joins
 import ../text/subtitle { Subtitle }
 import ../time/cuts
 import ../time/frames { Frame, Span }
+import ./easy { breaks_after_sentence }
 import ./faults {
   Fault, can_be_read, ends_off_a_cut, excess_at, hangs_over, is_waived, own_excess,
   starts_off_a_cut,
 }
 import ./limits { Rules }
-import ./repair { Repair, breaks_after_sentence, dialogue, shows_who_speaks }
+import ./repair { Repair, dialogue, shows_who_speaks }
 import ./typed
 
 pub spec fn is_in_order(episode: [Subtitle]) -> Bool {
@@ -572,7 +572,7 @@ pub proof fn clears_gently(repair: Repair, before: [Subtitle], after: [Subtitle]
   require repairs(repair, before, after, rules) and repair.shape == :whole
   require has_fault(before, repair.at, rules)
   require repair.subtitles.size == 1 or easy.moves_only_nearer_edges(repair, before, rules)
-  require repair.faults_left(before, rules).is_empty() and not repair.runs_a_line_on(before)
+  require repair.faults_left(before, rules).is_empty() and not easy.runs_a_line_on(repair, before)
   require not is_cut_short(after[repair.at], before[repair.at], rules)
   claim every fault: Fault { excess_at(after, repair.at, fault, rules) == 0 }
   claim is_eased(before, after, rules)
@@ -623,7 +623,7 @@ proof fn moves_gently(
 ) {
   require repairs(repair, before, after, rules) and repair.shape == :whole
   require repair.from <= index < repair.new_end()
-  require not has_fault(after, repair.at, rules) and not repair.runs_a_line_on(before)
+  require not has_fault(after, repair.at, rules) and not easy.runs_a_line_on(repair, before)
   require not is_cut_short(after[repair.at], before[repair.at], rules)
   claim is_gentle(after[index], before[index], rules)
 

@@ -1,8 +1,8 @@
-// A repair, and the check that it has to pass before it's offered or applied. The search for
-// repairs can be as clever as it likes, since only this file is trusted. promises.stet proves what
-// follows for the whole episode.
-import ../text/sentences
-import ../text/subtitle { Line, Subtitle, Word }
+// A repair, and the check that it has to pass before it's offered or applied: `Repair.is_safe`. The
+// search can be as clever as it likes, since nothing that it proposes is trusted. promises.stet
+// proves what follows from the check for the whole episode, and easy.stet has the further check on
+// a repair that's applied unseen.
+import ../text/subtitle { Subtitle, Word }
 import ./faults {
   Fault, excess_at, flickers, hangs_over, is_just_after_cut, is_just_before_cut,
   is_listed_as_waived, own_excess, spares_cut,
@@ -70,54 +70,7 @@ pub fn Repair.faults_left(self, episode: [Subtitle], rules: Rules) -> List<Fault
   )
 }
 
-// Whether a line that ended a sentence now has the next one after it. That may be a reply whose
-// mark the page doesn't know. The join of a merge is left out, since joins.stet deals with that.
-pub fn Repair.runs_a_line_on(self, episode: [Subtitle]) -> Bool {
-  (was, new) = (episode[@at], @subject())
-  (had, has) = match @shape {
-    :whole => (sentence_breaks(was.lines), sentence_breaks(new.lines))
-    :split =>
-      (sentence_breaks(was.lines), sentence_breaks(new.lines + @subtitles[@at + 1 - @from].lines))
-    :merged => (
-      sentence_breaks(was.lines + episode[@at + 1].lines),
-      sentence_breaks(new.lines) + [Int(was.words().size)],
-    )
-  }
-
-  had.any(count => not has.has(count))
-}
-
-fn sentence_breaks(lines: [Line]) -> List<Int> {
-  claim every count: Int { result.has(count) == breaks_after_sentence(lines, count) }
-
-  var found = List<Int>(), words = 0
-  for line in lines {
-    words += line.words.size
-    if sentences.line_ends_sentence(line) { found.push(words) }
-  }
-
-  found
-}
-
-// A line ends after this many of the words, and a sentence ends with it.
-pub spec fn breaks_after_sentence(lines: [Line], count: Int) -> Bool {
-  any number in 0..lines.size {
-    lines[..=number].sum(line => line.words.size) == count
-      and sentences.line_ends_sentence(lines[number])
-  }
-}
-
-fn all_words(subtitles: [Subtitle]) -> List<Word> {
-  claim result == dialogue(subtitles)
-
-  subtitles.flat_map(it => it.words())
-}
-
-// Every word of every line, in order. A word holds its speaker and its tags.
-pub spec fn dialogue(subtitles: [Subtitle]) -> [Word] {
-  subtitles.flat_map(it => it.lines.flat_map(line => line.words))
-}
-
+// The check. All that follows in this file is a part of it.
 pub fn Repair.is_safe(self, episode: [Subtitle], rules: Rules) -> Bool {
   if not @fits(episode) or all_words(@subtitles) != all_words(episode[@from..@old_end()]) {
     return false
@@ -136,6 +89,17 @@ pub fn Repair.is_safe(self, episode: [Subtitle], rules: Rules) -> Bool {
 
 pub fn Repair.fits(self, episode: [Subtitle]) -> Bool {
   @from <= @at < @new_end() and @at < @old_end() <= episode.size
+}
+
+fn all_words(subtitles: [Subtitle]) -> List<Word> {
+  claim result == dialogue(subtitles)
+
+  subtitles.flat_map(it => it.words())
+}
+
+// Every word of every line, in order. A word holds its speaker and its tags.
+pub spec fn dialogue(subtitles: [Subtitle]) -> [Word] {
+  subtitles.flat_map(it => it.lines.flat_map(line => line.words))
 }
 
 fn Repair.is_safe_at(self, index: Size, episode: [Subtitle], rules: Rules) -> Bool {

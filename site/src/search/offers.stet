@@ -50,12 +50,6 @@ pub fn Offer.rearranges(self, episode: [Subtitle]) -> Bool {
   @repair.subject().lines != episode[@repair.at].lines
 }
 
-// Whether it takes the words away well before the time that they came with.
-pub fn Offer.cuts_speech_short(self, rules: Rules) -> Bool {
-  it = @repair.subject()
-  @repair.shape == :whole and it.span.end < it.spoken.end - rules.limits.drift
-}
-
 // What the page guesses about the speakers, if it's a merge and the file doesn't say.
 pub fn Offer.guess(self, episode: [Subtitle]) -> Join? {
   if @repair.shape != :merged { return none }

@@ -1,5 +1,8 @@
 // Compares the search with one that tries every timing, on episodes that are full of near misses.
+import ../rules/faults { findings }
 import ../rules/fixtures { job_of, one_second, script, with_near_misses }
+import ../rules/job { best_easy_proposal }
+import ../rules/repair { Repair }
 import ../time/frames { Frame, Span }
 
 type Blank = Int where 0 <= it <= 16
@@ -80,10 +83,10 @@ test "a near miss has an easy repair if trying every timing finds one, and onto 
   possible = easy_times(episode, index, rules)
   if possible.is_empty() { return }
 
-  found = repair_for(episode, index, rules) else panic("none was found")
+  found = best_easy_proposal(episode, index, rules) else panic("none was found")
   first = offers.offers(episode, index, rules)[0]
   expect first.leaves.is_empty()
-  for repair in [found.repair, first.repair] {
+  for repair in [found, first.repair] {
     span = repair.subject().span
     match findings(episode, index, rules)
         .map(it => it.fault)
