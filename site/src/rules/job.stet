@@ -8,6 +8,7 @@ import ../text/subtitle_file { Format, SubtitleFile }
 import ../time/frames { Frame, Rate }
 import ../time/timecode
 import ./easy { is_easy }
+import ./easy_promises
 import ./faults {
   Fault, Finding, Waiver, excess_at, findings, hang_of, is_listed_as_waived, is_waived,
 }
@@ -55,13 +56,13 @@ pub fn Job.apply(edit self, repair: Repair) -> Bool {
 // each one clears a subtitle, which no later one can give a fault.
 pub fn Job.apply_easy_repairs(edit self) -> Int {
   claim @rules == old @rules and dialogue(@subtitles) == dialogue(old @subtitles)
-  claim promises.is_eased(old @subtitles, @subtitles, @rules)
+  claim easy_promises.is_eased(old @subtitles, @subtitles, @rules)
   claim every at in 0..@subtitles.size { easy_repair(@subtitles, at, @rules) is none }
 
   // It goes round the episode until it has passed every subtitle since the last repair.
   var applied = 0, index = 0, passed = 0
   while passed < @subtitles.size {
-    invariant promises.is_eased(old @subtitles, @subtitles, @rules)
+    invariant easy_promises.is_eased(old @subtitles, @subtitles, @rules)
     invariant every at in 0..@subtitles.size {
       if index - passed <= at < index or at >= index - passed + @subtitles.size {
         easy_repair(@subtitles, at, @rules) is none
@@ -70,7 +71,7 @@ pub fn Job.apply_easy_repairs(edit self) -> Int {
 
     spec so_far = @subtitles
     if @apply_easy_repair(index) {
-      proof promises.eases_in_turn(old @subtitles, so_far, @subtitles, @rules)
+      proof easy_promises.eases_in_turn(old @subtitles, so_far, @subtitles, @rules)
 
       // That may have made room for either of the two before it. Going back at once saves a round
       // of the whole episode for each link in a chain.
@@ -88,20 +89,20 @@ fn Job.apply_easy_repair(edit self, index: Size) -> Bool {
   require index < @subtitles.size
   claim @rules == old @rules and dialogue(@subtitles) == dialogue(old @subtitles)
   claim if result {
-    promises.is_eased(old @subtitles, @subtitles, @rules)
+    easy_promises.is_eased(old @subtitles, @subtitles, @rules)
   } else {
     identical(self, old self) and easy_repair(@subtitles, index, @rules) is none
   }
 
   repair = easy_repair(@subtitles, index, @rules) else return false
   if not @apply(repair) { return false }
-  proof promises.clears_gently(repair, old @subtitles, @subtitles, @rules)
+  proof easy_promises.clears_gently(repair, old @subtitles, @subtitles, @rules)
   true
 }
 
 fn easy_repair(episode: [Subtitle], index: Size, rules: Rules) -> Repair? {
   claim if result is some(repair) {
-    repair.at == index and promises.has_fault(episode, index, rules)
+    repair.at == index and easy_promises.has_fault(episode, index, rules)
   }
 
   if findings(episode, index, rules).is_empty() or is_listed_as_waived(episode, index, rules) {

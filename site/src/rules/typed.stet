@@ -9,6 +9,7 @@ import ./faults {
   own_excess,
 }
 import ./limits { Rules }
+import ./promises
 import ./repair { Repair, must_end_by }
 
 pub table Field | label: Str {
@@ -76,6 +77,30 @@ pub fn judge(episode: [Subtitle], index: Size, start: Str, end: Str, rules: Rule
     cost: 0,
     leaves: repair.faults_left(episode, rules),
   })
+}
+
+// Your timing gives the subtitle the very frames that she typed, and changes nothing else that a
+// viewer sees. Since it's a safe repair, it keeps all that promises.stet proves too.
+pub proof fn sets_just_what_she_typed(
+  before: [Subtitle],
+  after: [Subtitle],
+  rules: Rules,
+  index: Size,
+  start: Str,
+  end: Str,
+) {
+  require index < before.size
+  require judge(before, index, start, end, rules) is :offered(offer)
+    and promises.repairs(offer.repair, before, after, rules)
+  claim after.size == before.size
+  claim cuts.read_one(start, rules.rate) == some(after[index].span.start)
+  claim cuts.read_one(end, rules.rate) == some(after[index].span.end)
+  claim after[index].lines == before[index].lines
+    and after[index].position == before[index].position
+  claim every other in 0..before.size { other == index or after[other] == before[other] }
+
+  // The next repair is measured from the same speech, so her timings can't add up to more than one.
+  claim after[index].spoken == before[index].spoken
 }
 
 fn unreadable(field: Field, text: Str) -> Verdict {
