@@ -1,6 +1,6 @@
 // What "Fix the easy ones" may do to an episode, however many repairs it applies. They never split
-// or merge, so each subtitle keeps its index. `is_eased` sums it up, `Job.apply_easy_repairs`
-// claims that, and the lemmas here prove it from the checks in repair.stet and easy.stet.
+// or merge, so each subtitle keeps its index. `has_only_easy_changes` sums it up, and the lemmas
+// after it prove that for `Job.apply_easy_repairs`, from the checks in repair.stet and easy.stet.
 import ../text/subtitle { Subtitle }
 import ../time/frames { Frame }
 import ./easy { breaks_after_sentence }
@@ -42,7 +42,7 @@ pub spec fn runs_no_line_on(new: Subtitle, was: Subtitle) -> Bool {
 }
 
 // It keeps its words and its place on the screen, respects the cuts, and stays with its speech.
-pub spec fn is_gentle(new: Subtitle, was: Subtitle, rules: Rules) -> Bool {
+pub spec fn keeps_text_and_sync(new: Subtitle, was: Subtitle, rules: Rules) -> Bool {
   new.lines.flat_map(line => line.words) == was.lines.flat_map(line => line.words)
     and (new.lines == was.lines or shows_who_speaks(new))
     and runs_no_line_on(new, was)
@@ -59,7 +59,7 @@ pub spec fn has_fault(episode: [Subtitle], index: Size, rules: Rules) -> Bool {
 }
 
 // It's listed as waived, or it was until its gap was cured from the other side.
-spec fn is_held(episode: [Subtitle], index: Size, rules: Rules) -> Bool {
+spec fn is_frozen_by_waiver(episode: [Subtitle], index: Size, rules: Rules) -> Bool {
   is_waived(episode, index, rules)
     and (has_fault(episode, index, rules)
       or episode[index].waiver is some(given)
@@ -94,35 +94,45 @@ spec fn has_only_lent(before: [Subtitle], after: [Subtitle], index: Size, rules:
       or is_cleared_of_near_miss(before, after, index + 1, rules))
 }
 
-// It's untouched, or else it wasn't waived, and it has been gently cleared or has lent an edge.
-spec fn is_eased_at(before: [Subtitle], after: [Subtitle], index: Size, rules: Rules) -> Bool {
+// It's untouched, or else it wasn't waived, and it has been cleared or has lent an edge.
+spec fn has_only_easy_changes_at(
+  before: [Subtitle],
+  after: [Subtitle],
+  index: Size,
+  rules: Rules,
+) -> Bool {
   spec (new, was) = (after[index], before[index])
   new == was
-    or not is_held(before, index, rules)
+    or not is_frozen_by_waiver(before, index, rules)
       and new.waiver is none
-      and is_gentle(new, was, rules)
+      and keeps_text_and_sync(new, was, rules)
       and (new.span.start == was.span.start or has_clear_start(after, index, rules))
       and (new.span.end == was.span.end or has_clear_end(after, index, rules))
       and (is_cleared(before, after, index, rules) or has_only_lent(before, after, index, rules))
 }
 
 // All that any number of easy repairs may make of an episode.
-pub spec fn is_eased(before: [Subtitle], after: [Subtitle], rules: Rules) -> Bool {
+pub spec fn has_only_easy_changes(before: [Subtitle], after: [Subtitle], rules: Rules) -> Bool {
   after.size == before.size
     and adds_no_overlap(before, after)
     and worsens_no_fault(before, after, rules)
-    and every index in 0..before.size { is_eased_at(before, after, index, rules) }
+    and every index in 0..before.size { has_only_easy_changes_at(before, after, index, rules) }
 }
 
 // What follows for one easy repair, of a subtitle that's in the queue.
-pub proof fn clears_gently(repair: Repair, before: [Subtitle], after: [Subtitle], rules: Rules) {
+pub proof fn makes_only_easy_changes(
+  repair: Repair,
+  before: [Subtitle],
+  after: [Subtitle],
+  rules: Rules,
+) {
   require repairs(repair, before, after, rules) and repair.shape == :whole
   require has_fault(before, repair.at, rules)
   require repair.subtitles.size == 1 or easy.moves_only_nearer_edges(repair, before, rules)
   require repair.faults_left(before, rules).is_empty() and not easy.runs_a_line_on(repair, before)
   require not is_cut_short(after[repair.at], before[repair.at], rules)
   claim every fault: Fault { excess_at(after, repair.at, fault, rules) == 0 }
-  claim is_eased(before, after, rules)
+  claim has_only_easy_changes(before, after, rules)
 
   prove every fault: Fault { excess_at(after, repair.at, fault, rules) == 0 } by {
     says_what_it_leaves(repair, before, after, rules, fault)
@@ -151,17 +161,17 @@ pub proof fn clears_gently(repair: Repair, before: [Subtitle], after: [Subtitle]
     makes_no_overlap(repair, before, after, rules, a, b, frame)
   }
 
-  prove every index in 0..before.size { is_eased_at(before, after, index, rules) } by {
+  prove every index in 0..before.size { has_only_easy_changes_at(before, after, index, rules) } by {
     if repair.from <= index < repair.new_end() {
-      moves_gently(repair, before, after, rules, index)
+      leaves_text_and_sync_intact(repair, before, after, rules, index)
       lands_clear(repair, before, after, rules, index)
-      moves_none_that_is_held(repair, before, after, rules, index)
+      moves_none_frozen_by_waiver(repair, before, after, rules, index)
       if index != repair.at { only_borrows_an_edge(repair, before, after, rules, index) }
     }
   }
 }
 
-proof fn moves_gently(
+proof fn leaves_text_and_sync_intact(
   repair: Repair,
   before: [Subtitle],
   after: [Subtitle],
@@ -172,7 +182,7 @@ proof fn moves_gently(
   require repair.from <= index < repair.new_end()
   require not has_fault(after, repair.at, rules) and not easy.runs_a_line_on(repair, before)
   require not is_cut_short(after[repair.at], before[repair.at], rules)
-  claim is_gentle(after[index], before[index], rules)
+  claim keeps_text_and_sync(after[index], before[index], rules)
 
   prove excess_at(after, repair.at, :on_cut, rules) == 0
   prove every at in repair.from..repair.new_end() {
@@ -214,7 +224,7 @@ proof fn same_lines_have_same_words(a: [Subtitle], b: [Subtitle]) {
   if a.size > 0 { same_lines_have_same_words(a[..a.size - 1], b[..b.size - 1]) }
 }
 
-proof fn moves_none_that_is_held(
+proof fn moves_none_frozen_by_waiver(
   repair: Repair,
   before: [Subtitle],
   after: [Subtitle],
@@ -225,7 +235,7 @@ proof fn moves_none_that_is_held(
   require repair.from <= index < repair.new_end()
   require has_fault(before, repair.at, rules)
   require repair.subtitles.size == 1 or easy.moves_only_nearer_edges(repair, before, rules)
-  claim not is_held(before, index, rules)
+  claim not is_frozen_by_waiver(before, index, rules)
 
   prove not faults.is_listed_as_waived(before, index, rules)
 }
@@ -245,7 +255,12 @@ proof fn only_borrows_an_edge(
 }
 
 // Easy repairs can't add up to more than one of them may do.
-pub proof fn eases_in_turn(first: [Subtitle], middle: [Subtitle], last: [Subtitle], rules: Rules) {
-  require is_eased(first, middle, rules) and is_eased(middle, last, rules)
-  claim is_eased(first, last, rules)
+pub proof fn easy_changes_stay_easy(
+  first: [Subtitle],
+  middle: [Subtitle],
+  last: [Subtitle],
+  rules: Rules,
+) {
+  require has_only_easy_changes(first, middle, rules) and has_only_easy_changes(middle, last, rules)
+  claim has_only_easy_changes(first, last, rules)
 }

@@ -56,13 +56,13 @@ pub fn Job.apply(edit self, repair: Repair) -> Bool {
 // each one clears a subtitle, which no later one can give a fault.
 pub fn Job.apply_easy_repairs(edit self) -> Int {
   claim @rules == old @rules and dialogue(@subtitles) == dialogue(old @subtitles)
-  claim easy_promises.is_eased(old @subtitles, @subtitles, @rules)
+  claim easy_promises.has_only_easy_changes(old @subtitles, @subtitles, @rules)
   claim every at in 0..@subtitles.size { easy_repair(@subtitles, at, @rules) is none }
 
   // It goes round the episode until it has passed every subtitle since the last repair.
   var applied = 0, index = 0, passed = 0
   while passed < @subtitles.size {
-    invariant easy_promises.is_eased(old @subtitles, @subtitles, @rules)
+    invariant easy_promises.has_only_easy_changes(old @subtitles, @subtitles, @rules)
     invariant every at in 0..@subtitles.size {
       if index - passed <= at < index or at >= index - passed + @subtitles.size {
         easy_repair(@subtitles, at, @rules) is none
@@ -71,7 +71,7 @@ pub fn Job.apply_easy_repairs(edit self) -> Int {
 
     spec so_far = @subtitles
     if @apply_easy_repair(index) {
-      proof easy_promises.eases_in_turn(old @subtitles, so_far, @subtitles, @rules)
+      proof easy_promises.easy_changes_stay_easy(old @subtitles, so_far, @subtitles, @rules)
 
       // That may have made room for either of the two before it. Going back at once saves a round
       // of the whole episode for each link in a chain.
@@ -89,14 +89,14 @@ fn Job.apply_easy_repair(edit self, index: Size) -> Bool {
   require index < @subtitles.size
   claim @rules == old @rules and dialogue(@subtitles) == dialogue(old @subtitles)
   claim if result {
-    easy_promises.is_eased(old @subtitles, @subtitles, @rules)
+    easy_promises.has_only_easy_changes(old @subtitles, @subtitles, @rules)
   } else {
     identical(self, old self) and easy_repair(@subtitles, index, @rules) is none
   }
 
   repair = easy_repair(@subtitles, index, @rules) else return false
   if not @apply(repair) { return false }
-  proof easy_promises.clears_gently(repair, old @subtitles, @subtitles, @rules)
+  proof easy_promises.makes_only_easy_changes(repair, old @subtitles, @subtitles, @rules)
   true
 }
 
