@@ -10,7 +10,7 @@ table name(fault: Fault) -> Str {
   :many_lines => "Too many lines"
   :too_brief  => "Too brief"
   :too_long   => "Stays too long"
-  :on_cut     => "Hangs over a cut"
+  :hanging    => "Hangs over a cut"
   :crowding   => "No gap"
   :after_cut  => "Starts just after a cut"
   :before_cut => "Ends just before a cut"
@@ -33,7 +33,7 @@ pub fn detail(finding: Finding, episode: [Subtitle], index: Size, rules: Rules) 
     :too_brief =>
       "It shows for {frames(it.span.duration())}, and has to show for {limits.shortest_frames}."
     :too_long => "It shows for {frames(finding.excess)} more than the limit of {limits.longest_seconds} seconds."
-    :on_cut => hanging(it, rules)
+    :hanging => hanging(it, rules)
     :crowding => crowding(limits.gap - finding.excess, limits.gap)
     :after_cut => {
       missed = missed_frames(episode, index, :after_cut, rules)

@@ -23,7 +23,7 @@ pub data Block {
   role: Role,
   is_half: Bool,
   is_faulty: Bool,
-  is_waived: Bool,
+  is_listed_as_waived: Bool,
 }
 
 pub fn Block.gained(self) -> List<Span> { outside(@subtitle.span, @was) }
@@ -78,7 +78,7 @@ pub fn after(repair: Repair, episode: [Subtitle], axis: Span, rules: Rules) -> L
       role: role(repair, index),
       is_half: repair.shape == :split and repair.is_subject(index),
       is_faulty: not findings(stretch, index - from, rules).is_empty(),
-      is_waived: is_listed_as_waived(episode, repair.origin(index), rules),
+      is_listed_as_waived: is_listed_as_waived(episode, repair.origin(index), rules),
     })
   }
 
@@ -115,7 +115,7 @@ pub fn trouble(episode: [Subtitle], index: Size, rules: Rules) -> List<Span> {
       :too_fast | :too_brief => marks.push(Span { start: span.end, end: span.end + finding.excess })
       :too_long | :crowding =>
         marks.push(Span { start: max(span.end - finding.excess, span.start), end: span.end })
-      :on_cut => marks.append(rules.cuts.filter_map(cut => sliver(span, cut, rules)))
+      :hanging => marks.append(rules.cuts.filter_map(cut => sliver(span, cut, rules)))
       :after_cut | :before_cut | :flicker =>
         marks.push(missed_frames(episode, index, finding.fault, rules))
       :long_line | :many_lines => {}

@@ -78,13 +78,13 @@ view Tile(block: Block, axis: Span, rules: Rules) {
     class="tile"
     data-role={block.role.name}
     class.faulty={block.is_faulty}
-    class.waived={block.is_waived}
+    class.waived={block.is_listed_as_waived}
     span={it.span}
     axis={axis}
   >
     <div class="heading">
       <b>"#{block.label}"</b>
-      if block.is_waived { <em>"Waived"</em> }
+      if block.is_listed_as_waived { <em>"Waived"</em> }
       <span>"{speed_of(it, rules)} cps"</span>
       <span>{speaker_names(block)}</span>
     </div>

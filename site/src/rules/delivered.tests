@@ -129,7 +129,7 @@ fn has_fault(episode: [Shown], index: Int, fault: Fault, rules: Rules) -> Bool {
     :many_lines => it.lines.size > limits.line_count
     :too_brief => frames < limits.shortest_frames
     :too_long => frames * rate.seconds > limits.longest_seconds * rate.frames
-    :on_cut => rules.cuts.any(cut => 0 < min(cut - it.start, it.end - cut) < limits.cut_clearance)
+    :hanging => rules.cuts.any(cut => 0 < min(cut - it.start, it.end - cut) < limits.cut_clearance)
     :crowding => episode[index + 1..].any(later => later.start < it.end + limits.gap)
     :after_cut => {
       last = rules.cuts.last_where(cut => cut <= it.start) else return false

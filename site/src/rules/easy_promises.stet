@@ -4,7 +4,7 @@
 import ../text/subtitle { Subtitle }
 import ../time/frames { Frame }
 import ./easy { breaks_after_sentence }
-import ./faults { Fault, excess_at, is_waived }
+import ./faults { Fault, excess_at, is_covered_by_waiver }
 import ./limits { Rules }
 import ./promises {
   goes_soon_after_the_speech, hangs_no_worse, has_clear_end, has_clear_start, is_cut_short,
@@ -60,7 +60,7 @@ pub spec fn has_fault(episode: [Subtitle], index: Size, rules: Rules) -> Bool {
 
 // It's listed as waived, or it was until its gap was cured from the other side.
 spec fn is_frozen_by_waiver(episode: [Subtitle], index: Size, rules: Rules) -> Bool {
-  is_waived(episode, index, rules)
+  is_covered_by_waiver(episode, index, rules)
     and (has_fault(episode, index, rules)
       or episode[index].waiver is some(given)
         and any it in given.findings { it.fault == :crowding or it.fault == :flicker })
@@ -184,7 +184,7 @@ proof fn leaves_text_and_sync_intact(
   require not is_cut_short(after[repair.at], before[repair.at], rules)
   claim keeps_text_and_sync(after[index], before[index], rules)
 
-  prove excess_at(after, repair.at, :on_cut, rules) == 0
+  prove excess_at(after, repair.at, :hanging, rules) == 0
   prove every at in repair.from..repair.new_end() {
     at == repair.at or after[at].lines == before[at].lines
   }

@@ -12,13 +12,14 @@ pub type Fault =
   | many_lines
   | too_brief
   | too_long
-  | on_cut
+  | hanging
   | crowding
   | after_cut
   | before_cut
   | flicker
 
-pub Fault is Json
+// Saved waivers know a hang over a cut by its old name.
+pub Fault is Json { hanging as "on_cut" }
 
 // These just miss a cut or the next subtitle, and are no worse at one distance than at another.
 pub const near_misses: List<Fault> = [:after_cut, :before_cut, :flicker]
@@ -49,7 +50,7 @@ pub fn Waiver.covers(self, now: [Finding], hang: Hang) -> Bool {
 // Whether the subtitle is on the list of waived ones: it has faults, and a waiver that covers them.
 pub fn is_listed_as_waived(subtitles: [Subtitle], index: Size, rules: Rules) -> Bool {
   claim result
-    == (is_waived(subtitles, index, rules)
+    == (is_covered_by_waiver(subtitles, index, rules)
       and any fault: Fault { excess_at(subtitles, index, fault, rules) > 0 })
 
   it = subtitles[index]
@@ -59,8 +60,9 @@ pub fn is_listed_as_waived(subtitles: [Subtitle], index: Size, rules: Rules) -> 
 }
 
 // The editor accepted each of this subtitle's faults when that was at least as bad as it is now.
-// A hang at one end can't be set against one that has gone from the other.
-pub spec fn is_waived(episode: [Subtitle], index: Size, rules: Rules) -> Bool {
+// A hang at one end can't be set against one that has gone from the other. This also holds once
+// every fault has gone, when the subtitle is no longer listed as waived.
+pub spec fn is_covered_by_waiver(episode: [Subtitle], index: Size, rules: Rules) -> Bool {
   spec hang = hang_of(episode[index].span, rules)
   episode[index].waiver is some(given)
     and (if given.hang is some(then) {
@@ -144,18 +146,18 @@ pub fn own_excess(it: Subtitle, fault: Fault, rules: Rules) -> Int {
   }
 
   // This one adds up several cuts, and its size is only tested.
-  claim if fault == :on_cut {
+  claim if fault == :hanging {
     (result > 0) == any cut in rules.cuts {
       0 < min(cut - it.span.start, it.span.end - cut) < limits.cut_clearance
     }
   }
 
   claim if fault == :after_cut {
-    result == if starts_off_a_cut(it.span.start, rules) { 1 } else { 0 }
+    result == if is_just_after_cut_spec(it.span.start, rules) { 1 } else { 0 }
   }
 
   claim if fault == :before_cut {
-    result == if ends_off_a_cut(it.span.end, rules) { 1 } else { 0 }
+    result == if is_just_before_cut_spec(it.span.end, rules) { 1 } else { 0 }
   }
 
   over = match fault {
@@ -164,7 +166,7 @@ pub fn own_excess(it: Subtitle, fault: Fault, rules: Rules) -> Int {
     :many_lines => it.lines.size - rules.limits.line_count
     :too_brief => rules.limits.shortest_frames - it.span.duration()
     :too_long => it.span.duration() - rules.longest_frames()
-    :on_cut => rules.cuts.sum(cut => frames_lacking(it.span, cut, rules.limits.cut_clearance))
+    :hanging => rules.cuts.sum(cut => frames_lacking(it.span, cut, rules.limits.cut_clearance))
     :after_cut => if is_just_after_cut(it.span.start, rules) { 1 } else { 0 }
     :before_cut => if is_just_before_cut(it.span.end, rules) { 1 } else { 0 }
     :crowding | :flicker => 0
@@ -173,26 +175,27 @@ pub fn own_excess(it: Subtitle, fault: Fault, rules: Rules) -> Int {
   max(over, 0)
 }
 
-pub spec fn starts_off_a_cut(start: Frame, rules: Rules) -> Bool {
-  (any cut in rules.cuts { cut + 1 <= start and start < cut + rules.limits.near_cut })
-    and every cut in rules.cuts { start != cut }
-}
-
-pub spec fn ends_off_a_cut(end: Frame, rules: Rules) -> Bool {
-  (any cut in rules.cuts {
-    end + rules.limits.gap < cut and cut < end + rules.limits.near_cut
-  }) and every cut in rules.cuts { cut < end or end + rules.limits.gap < cut }
-}
-
 // A subtitle that comes up a few frames after a cut makes the picture seem to jump twice.
 pub fn is_just_after_cut(start: Frame, rules: Rules) -> Bool {
   near = rules.limits.near_cut
   near > 0 and rules.cuts.any(cut => 0 < start - cut < near) and not rules.cuts.has(start)
 }
 
+// The claims say the same in words of their own, so that a slip in the code can't change them too.
+pub spec fn is_just_after_cut_spec(start: Frame, rules: Rules) -> Bool {
+  (any cut in rules.cuts { cut + 1 <= start and start < cut + rules.limits.near_cut })
+    and every cut in rules.cuts { start != cut }
+}
+
 pub fn is_just_before_cut(end: Frame, rules: Rules) -> Bool {
   near = rules.limits.near_cut
   near > 0 and rules.cuts.any(cut => 0 < cut - end < near) and not ends_on_cut(end, rules)
+}
+
+pub spec fn is_just_before_cut_spec(end: Frame, rules: Rules) -> Bool {
+  (any cut in rules.cuts {
+    end + rules.limits.gap < cut and cut < end + rules.limits.near_cut
+  }) and every cut in rules.cuts { cut < end or end + rules.limits.gap < cut }
 }
 
 // It may leave room for the gap before a subtitle that starts on the cut.

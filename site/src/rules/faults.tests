@@ -43,10 +43,10 @@ test "a cut has to be clear of both ends, or not be crossed at all" {
 }
 
 test "hanging over a cut is measured in the frames that each side lacks" {
-  expect found([(100, 150, "No.")], Rules { cuts: [111] }) == [(:on_cut, 1)]
-  expect found([(100, 150, "No.")], Rules { cuts: [101] }) == [(:on_cut, 11)]
-  expect found([(100, 120, "No.")], Rules { cuts: [109] }) == [(:on_cut, 3 + 1)]
-  expect found([(100, 150, "No.")], Rules { cuts: [105, 125, 148] }) == [(:on_cut, 7 + 10)]
+  expect found([(100, 150, "No.")], Rules { cuts: [111] }) == [(:hanging, 1)]
+  expect found([(100, 150, "No.")], Rules { cuts: [101] }) == [(:hanging, 11)]
+  expect found([(100, 120, "No.")], Rules { cuts: [109] }) == [(:hanging, 3 + 1)]
+  expect found([(100, 150, "No.")], Rules { cuts: [105, 125, 148] }) == [(:hanging, 7 + 10)]
 }
 
 test "a small gap or an overlap counts against the earlier subtitle" {

@@ -10,7 +10,7 @@ import ../time/timecode
 import ./easy { is_easy }
 import ./easy_promises
 import ./faults {
-  Fault, Finding, Waiver, excess_at, findings, hang_of, is_listed_as_waived, is_waived,
+  Fault, Finding, Waiver, excess_at, findings, hang_of, is_covered_by_waiver, is_listed_as_waived,
 }
 import ./limits { Limits, Rules }
 import ./promises
@@ -155,7 +155,7 @@ pub fn Job.waive(edit self, index: Size, reason: Str) {
   claim changes_only_a_waiver(old self, self, index)
 
   // She accepts the faults that it has now, and nothing more.
-  claim is_waived(@subtitles, index, @rules)
+  claim is_covered_by_waiver(@subtitles, index, @rules)
   claim @subtitles[index].waiver is some(given)
     and given.reason == reason
     and are_real(given.findings, old @subtitles, index, @rules)
@@ -230,7 +230,7 @@ spec fn is_true(issue: Issue, episode: [Subtitle], rules: Rules) -> Bool {
   issue.index < episode.size
     and not issue.findings.is_empty()
     and are_real(issue.findings, episode, issue.index, rules)
-    and if is_waived(episode, issue.index, rules) {
+    and if is_covered_by_waiver(episode, issue.index, rules) {
       episode[issue.index].waiver is some(given) and issue.waiver == some(given.reason)
     } else {
       issue.waiver is none

@@ -248,6 +248,14 @@ test "a waiver that was saved without its hang still holds" {
   expect waivers(json.decode<Job>(before + after)) == [some("Agreed")]
 }
 
+test "a waiver for hanging over a cut is saved and read under that fault's old name" {
+  var job = scripted_job([(100, 200, one_second)], cuts: [101])
+  job.waive(0, "Agreed")
+  text = json.encode(job)
+  expect text.contains(`"findings":[{"fault":"on_cut","excess":11}]`)
+  expect waivers(json.decode<Job>(text)) == [some("Agreed")]
+}
+
 test "a job is saved whole, and one that's out of order isn't read" {
   var job = scripted_job([(100, 140, "<i>- Who?\n- Me."), (130, 150, "TOM: No.")])
   job.waive(0, "Agreed")

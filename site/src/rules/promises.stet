@@ -5,8 +5,8 @@ import ../text/joins
 import ../text/subtitle { Subtitle }
 import ../time/frames { Frame, Span }
 import ./faults {
-  Fault, can_be_read, ends_off_a_cut, excess_at, hangs_over, is_waived, own_excess,
-  starts_off_a_cut,
+  Fault, can_be_read, excess_at, hangs_over, is_covered_by_waiver, is_just_after_cut_spec,
+  is_just_before_cut_spec, own_excess,
 }
 import ./limits { Rules }
 import ./repair { Repair, dialogue, shows_who_speaks }
@@ -125,7 +125,7 @@ pub proof fn leaves_the_waived_alone(
   fault: Fault,
 ) {
   require repairs(repair, before, after, rules) and index < before.size
-  require is_waived(before, index, rules) and excess_at(before, index, fault, rules) > 0
+  require is_covered_by_waiver(before, index, rules) and excess_at(before, index, fault, rules) > 0
   claim not repair.is_for(index)
   claim after[if index < repair.at { index } else { index + repair.shape.growth }] == before[index]
 }
@@ -278,12 +278,13 @@ spec fn blinks_after(episode: [Subtitle], index: Int, rules: Rules) -> Bool {
 }
 
 pub spec fn has_clear_start(episode: [Subtitle], index: Size, rules: Rules) -> Bool {
-  not starts_off_a_cut(episode[index].span.start, rules)
+  not is_just_after_cut_spec(episode[index].span.start, rules)
     and not blinks_after(episode, index - 1, rules)
 }
 
 pub spec fn has_clear_end(episode: [Subtitle], index: Size, rules: Rules) -> Bool {
-  not ends_off_a_cut(episode[index].span.end, rules) and not blinks_after(episode, index, rules)
+  not is_just_before_cut_spec(episode[index].span.end, rules)
+    and not blinks_after(episode, index, rules)
 }
 
 // Every start or end that a repair moves or makes lands clear, whoever's it is, and whether or not
@@ -317,8 +318,8 @@ pub proof fn adds_no_jump_or_blink(
 
   spec from = repair.origin(index)
   spec (new, was) = (after[index].span, before[from].span)
-  claim if starts_off_a_cut(new.start, rules) { new.start == was.start }
-  claim if ends_off_a_cut(new.end, rules) { new.end == was.end }
+  claim if is_just_after_cut_spec(new.start, rules) { new.start == was.start }
+  claim if is_just_before_cut_spec(new.end, rules) { new.end == was.end }
   claim if blinks_after(after, index, rules) {
     new.end == was.end and after[index + 1].span.start == before[from + 1].span.start
   }

@@ -157,7 +157,7 @@ pub fn demand(it: Subtitle, allowed: [Fault], rules: Rules) -> Demand {
   to_read = if allowed.has(:too_fast) { 1 } else { rules.frames_to_read(it.characters()) }
   shortest = if allowed.has(:too_brief) { 1 } else { rules.limits.shortest_frames }
   most = if allowed.has(:too_long) { frames.last_frame } else { rules.longest_frames() }
-  Demand { least: max(to_read, shortest), most, may_hang: allowed.has(:on_cut) }
+  Demand { least: max(to_read, shortest), most, may_hang: allowed.has(:hanging) }
 }
 
 // Whether a subtitle could run from `start` to `end` in this slot.

@@ -45,7 +45,7 @@ fn is_called_for(slot: Slot) -> Bool {
   (it, rules) = (slot.subject, slot.rules)
   of_size = [Fault.long_line, Fault.many_lines, Fault.too_long]
   if of_size.any(fault => slot.allowed.has(fault)) { return needs_several_splits(slot) }
-  has = [Fault.long_line, Fault.many_lines, Fault.on_cut].any(
+  has = [Fault.long_line, Fault.many_lines, Fault.hanging].any(
     fault => faults.own_excess(it, fault, rules) > 0 and not slot.allowed.has(fault)
   )
   lasts = max(it.span.duration(), rules.frames_to_read(it.characters()))
