@@ -7,80 +7,57 @@ import ../rules/faults {
 import ../rules/limits { Rules }
 import ../text/subtitle { Subtitle }
 import ../time/frames { Frame, Span, last_frame }
+import ./leeway { Leeway }
 
 // A repair disturbs at most this many subtitles on each side.
 pub const most_lenders = 3
-
-// How far a subtitle's start and end may go, while it still belongs with its speech.
-pub data Leeway {
-  earliest_start: Frame,
-  latest_start: Frame,
-  earliest_end: Frame,
-  latest_end: Frame,
-}
-
-pub fn leeway(it: Subtitle, rules: Rules) -> Leeway {
-  (drift, lingering) = (rules.limits.drift, rules.lingering_frames())
-  Leeway {
-    earliest_start: min(max(it.spoken.start - drift, 0), it.span.start),
-    latest_start: max(min(it.spoken.start + drift, last_frame), it.span.start),
-    earliest_end: min(max(it.spoken.end - drift, 0), it.span.end),
-    latest_end: max(min(it.spoken.end + lingering, last_frame), it.span.end),
-  }
-}
 
 pub fn frames_needed(it: Subtitle, rules: Rules) -> Int {
   max(rules.frames_to_read(it.characters()), rules.limits.shortest_frames)
 }
 
 // `keeps` is the frames that it can't do without.
-data Lender {
-  span: Span,
-  keeps: Int,
-  earliest_start: Frame,
-  latest_start: Frame,
-  latest_end: Frame,
-}
+data Lender { span: Span, keeps: Int, leeway: Leeway }
 
 // The neighbors on one side, nearest first. Those on the earlier side are held with time running
 // backward, so that one search serves for both.
 pub type Lenders { row: List<Lender>, rules: Rules, is_backward: Bool }
 
 pub fn Lenders.after(episode: [Subtitle], index: Int, rules: Rules) -> Lenders {
-  row = List.filled_by(min(episode.size - index - 1, most_lenders + 1), distance => {
-    it = episode[index + 1 + distance]
-    room = room_to_lend(episode, index + 1 + distance, rules)
-    Lender {
-      span: it.span,
-      keeps: keeps(it, rules),
-      earliest_start: room.earliest_start,
-      latest_start: room.latest_start,
-      latest_end: room.latest_end,
-    }
-  })
-
+  count = min(episode.size - index - 1, most_lenders + 1)
+  row = List.filled_by(count, distance => Lender.at(episode, index + 1 + distance, rules))
   Lenders { row, rules, is_backward: false }
 }
 
 pub fn Lenders.before(episode: [Subtitle], index: Int, rules: Rules) -> Lenders {
-  row = List.filled_by(min(index, most_lenders + 1), distance => {
-    it = episode[index - 1 - distance]
-    room = room_to_lend(episode, index - 1 - distance, rules)
-    Lender {
-      span: mirrored_span(it.span),
-      keeps: keeps(it, rules),
-      earliest_start: mirrored(room.latest_end),
-      latest_start: mirrored(room.earliest_end),
-      latest_end: mirrored(room.earliest_start),
-    }
-  })
-
+  count = min(index, most_lenders + 1)
+  row = List.filled_by(
+    count,
+    distance => Lender.at(episode, index - 1 - distance, rules).backward(),
+  )
   Lenders { row, rules, is_backward: true }
 }
 
+fn Lender.at(episode: [Subtitle], index: Int, rules: Rules) -> Lender {
+  it = episode[index]
+  Lender { span: it.span, keeps: keeps(it, rules), leeway: leeway_to_lend(episode, index, rules) }
+}
+
+// The same lender with time running backward, where its start is its end.
+fn Lender.backward(self) -> Lender {
+  leeway = Leeway {
+    earliest_start: mirrored(@leeway.latest_end),
+    latest_start: mirrored(@leeway.earliest_end),
+    earliest_end: mirrored(@leeway.latest_start),
+    latest_end: mirrored(@leeway.earliest_start),
+  }
+
+  Lender { span: mirrored_span(@span), keeps: @keeps, leeway }
+}
+
 // A waived subtitle stays just where it is.
-fn room_to_lend(episode: [Subtitle], index: Int, rules: Rules) -> Leeway {
-  if not is_listed_as_waived(episode, index, rules) { return leeway(episode[index], rules) }
+fn leeway_to_lend(episode: [Subtitle], index: Int, rules: Rules) -> Leeway {
+  if not is_listed_as_waived(episode, index, rules) { return Leeway.of(episode[index], rules) }
   (start, end) = (episode[index].span.start, episode[index].span.end)
   Leeway { earliest_start: start, latest_start: start, earliest_end: end, latest_end: end }
 }
@@ -122,7 +99,7 @@ pub fn Lenders.ways_to_suit(self, edge: Frame) -> List<List<Span>> {
 fn Lenders.draw_along(self, edge: Frame) -> Span? {
   if not @flickers_at(edge) { return none }
   (lender, start) = (@row[0], @turned(edge) + @rules.limits.gap)
-  if start < lender.earliest_start or @start_misses_cut(start) { return none }
+  if start < lender.leeway.earliest_start or @start_misses_cut(start) { return none }
   drawn = Span { start, end: lender.span.end }
   if @spares(lender, drawn) { @turned_span(drawn) } else { none }
 }
@@ -148,7 +125,7 @@ pub fn Lenders.make_room(self, edge: Frame) -> List<Span>? {
 fn Lenders.step_aside(self, distance: Int, taken_until: Frame) -> Span? {
   lender = @row[distance]
   from = max(taken_until + @rules.limits.gap, lender.span.start)
-  for start in from..=min(lender.latest_start, lender.span.end - 1) {
+  for start in from..=min(lender.leeway.latest_start, lender.span.end - 1) {
     if flickers(start - taken_until, @rules) or @start_misses_cut(start) { continue }
     moved = Span { start, end: try @first_end(distance, start + lender.keeps) }
     if @spares(lender, moved) { return moved }
@@ -161,7 +138,7 @@ fn Lenders.step_aside(self, distance: Int, taken_until: Frame) -> Span? {
 fn Lenders.first_end(self, distance: Int, least: Int) -> Frame? {
   lender = @row[distance]
   if least <= lender.span.end { return lender.span.end }
-  for end in least..=lender.latest_end {
+  for end in least..=lender.leeway.latest_end {
     if not @end_misses_cut(end) and not @flickers_before(distance + 1, end) { return end }
   }
 

@@ -2,7 +2,7 @@
 import ../rules/faults { has_near_miss }
 import ../rules/limits { Rules }
 import ../text/subtitle { Subtitle }
-import ./borrowing { leeway }
+import ./leeway { Leeway }
 import ./offers { Offer, dash_style, with_lines_mended }
 import ./retiming
 import ./slot { Slot }
@@ -13,7 +13,7 @@ pub fn propose(episode: [Subtitle], index: Size, rules: Rules) -> List<Offer> {
   subject = with_lines_mended(episode[index], [], rules, dash_style(episode)) else return []
   var slot = Slot(episode, index, subject, :whole, [], rules)
   if has_near_miss(episode, index, rules) {
-    earliest_end = leeway(episode[index], rules).earliest_end
+    earliest_end = Leeway.of(episode[index], rules).earliest_end
     slot.starts.retain(it => it.moves.all(moved => moved.start == episode[index - 1].span.start))
     slot.ends.retain(
       it => it.frame >= earliest_end

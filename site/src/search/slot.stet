@@ -5,7 +5,8 @@ import ../rules/limits { Rules }
 import ../rules/repair { Repair, Shape, must_end_by }
 import ../text/subtitle { Subtitle }
 import ../time/frames { Frame, Span }
-import ./borrowing { Lenders, leeway, most_lenders }
+import ./borrowing { Lenders, most_lenders }
+import ./leeway { Leeway }
 import ./ranking
 
 // A start or an end, with the neighbors' new times, nearest first. A cost is roughly the frames
@@ -58,7 +59,7 @@ pub fn Slot.new(
 
 // The search looks at the cuts thousands of times, so it only gets those within reach.
 fn with_cuts_near(nearby: [Subtitle], rules: Rules) -> Rules {
-  rooms = nearby.map(it => leeway(it, rules))
+  rooms = nearby.map(it => Leeway.of(it, rules))
   from = rooms.map(it => it.earliest_start).min() else 0
   to = rooms.map(it => it.latest_end).max() else 0
   near = rules.limits.near_cut
@@ -71,7 +72,7 @@ fn with_cuts_near(nearby: [Subtitle], rules: Rules) -> Rules {
 
 fn Slot.find_starts(self) -> List<Edge> {
   lenders = Lenders.before(@episode, @first, @rules)
-  room = leeway(@subject, @rules)
+  room = Leeway.of(@subject, @rules)
   now = @subject.span.start
   var edges = List<Edge>()
   for frame in room.earliest_start..=room.latest_start {
@@ -130,7 +131,7 @@ fn Slot.find_ends(self) -> List<Edge> {
 // A subtitle ends near the end of its speech. One that stays too long or runs into the next may
 // also be cut short, as far as it has to be, but not in the course of a split or a merge.
 fn Slot.end_frames(self) -> List<Frame> {
-  room = leeway(@subject, @rules)
+  room = Leeway.of(@subject, @rules)
   var ends = List<Frame>()
   for frame in room.earliest_end..=room.latest_end { ends.push(frame) }
 
