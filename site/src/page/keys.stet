@@ -2,7 +2,8 @@
 import widgets/dialog
 import widgets/shortcuts { Command }
 import ./desk
-import ./inspector
+import ./lanes
+import ./monitor
 import ./timing
 
 type Action =
@@ -40,18 +41,18 @@ fn commands_for(number: Int) -> List<Command<Action>> {
   var found: List<Command<Action>> = [
     Command { id: :apply(number), label: "Apply repair {number}", keys: "{number}" },
   ]
-  if inspector.can_switch(number) {
+  if lanes.can_switch(number) {
     found.push(Command {
       id: :switch_speakers(number),
       label: "One speaker or two in repair {number}",
-      keys: inspector.switch_key(number),
+      keys: lanes.switch_key(number),
     })
   }
 
   found
 }
 
-live repair_commands = List.filled_by(inspector.offered.size, i => i + 1).flat_map(commands_for)
+live repair_commands = List.filled_by(lanes.numbered_offers.size, i => i + 1).flat_map(commands_for)
 
 live timing_commands: List<Command<Action>> = if timing.is_open {
   [Command { id: :cancel_times, label: "Cancel your timing", keys: "escape" }]
@@ -79,9 +80,9 @@ pub fn press(key: KeyEvent) {
   match action {
     :next => desk.select_next()
     :previous => desk.select_previous()
-    :apply(number) => inspector.apply_offer(number)
-    :switch_speakers(number) => inspector.switch_speakers(number)
-    :play => inspector.play_as_it_is()
+    :apply(number) => lanes.apply(:numbered(number))
+    :switch_speakers(number) => lanes.switch_speakers(number)
+    :play => play_as_it_is()
     :reword => desk.ask(:reword(open_index else return))
     :set_times => timing.open(open_index else return)
     :cancel_times => timing.cancel()
@@ -90,6 +91,12 @@ pub fn press(key: KeyEvent) {
     :redo => desk.step_forward()
     :help => desk.ask(:keys)
   }
+}
+
+fn play_as_it_is() {
+  job = desk.current else return
+  issue = desk.selected else return
+  monitor.toggle(:as_it_is, lanes.axis(job, issue.index), job.rules.rate)
 }
 
 pub view KeysDialog() {

@@ -6,15 +6,15 @@ import ../text/markup
 import ../text/subtitle { Subtitle }
 import ../time/frames { Frame, Rate, Span }
 import ../time/timecode
+import ./lanes { LaneId }
 
 // monitor.css has a backdrop for each.
 const backdrops = 4
 
-// Lane 0 is the episode as it is, and the others are the repairs, by number.
-pub data Playhead { lane: Int, frame: Frame }
+pub data Playhead { lane: LaneId, frame: Frame }
 pub var playhead: Playhead? = none
 
-action play(lane: Int, axis: Span, rate: Rate) {
+action play(lane: LaneId, axis: Span, rate: Rate) {
   restart if running
 
   @playhead = Playhead { lane, frame: axis.start }
@@ -34,18 +34,18 @@ pub fn stop() {
   @playhead = none
 }
 
-pub fn toggle(lane: Int, axis: Span, rate: Rate) {
+pub fn toggle(lane: LaneId, axis: Span, rate: Rate) {
   if frame_in(lane) is none { play(lane, axis, rate) } else { stop() }
 }
 
-pub fn frame_in(lane: Int) -> Frame? {
+pub fn frame_in(lane: LaneId) -> Frame? {
   if @playhead is some(it) and it.lane == lane { it.frame } else { none }
 }
 
-pub view PlayButton(lane: Int, what: Str, axis: Span, rate: Rate, ...button) {
+pub view PlayButton(lane: LaneId, axis: Span, rate: Rate, ...button) {
   live verb = if frame_in(lane) is none { "Play" } else { "Stop" }
 
-  <button ... aria-label="{@verb} {what}" on.click={toggle(lane, axis, rate)}>
+  <button ... aria-label="{@verb} {lane.phrase()}" on.click={toggle(lane, axis, rate)}>
     <Icon name={if frame_in(lane) is none { icons.play } else { icons.square }}/>
     {@verb}
   </button>
