@@ -19,82 +19,31 @@ pub view LimitFields(edit limits: Limits, rate: Rate) {
       }
     </div>
     <div class="limit-grid">
-      <Limit name="Reading speed" unit="characters a second">
-        <input
-          aria-label="Reading speed"
-          required
-          inputmode="decimal"
-          value={edit @limits.reading_speed}
-        />
-      </Limit>
-      <Limit name="Line length" unit="characters">
-        <input
-          aria-label="Line length"
-          required
-          inputmode="numeric"
-          value={edit @limits.line_length}
-        />
-      </Limit>
-      <Limit name="Most lines" unit="in a subtitle">
-        <input
-          aria-label="Most lines"
-          required
-          inputmode="numeric"
-          value={edit @limits.line_count}
-        />
-      </Limit>
-      <Limit name="Gap" unit="frames between subtitles">
-        <input aria-label="Gap" required inputmode="numeric" value={edit @limits.gap}/>
-      </Limit>
-      <Limit name="Shortest" unit="frames on screen">
-        <input
-          aria-label="Shortest"
-          required
-          inputmode="numeric"
-          value={edit @limits.shortest_frames}
-        />
-      </Limit>
-      <Limit name="Longest" unit="seconds on screen">
-        <input
-          aria-label="Longest"
-          required
-          inputmode="numeric"
-          value={edit @limits.longest_seconds}
-        />
-      </Limit>
-      <Limit name="Across a cut" unit="frames on each side">
-        <input
-          aria-label="Across a cut"
-          required
-          inputmode="numeric"
-          value={edit @limits.cut_clearance}
-        />
-      </Limit>
-      <Limit name="Near a cut" unit="frames, or 0 for off">
-        <input aria-label="Near a cut" required inputmode="numeric" value={edit @limits.near_cut}/>
-      </Limit>
-      <Limit name="Shortest pause" unit="frames, or 0 for off">
-        <input
-          aria-label="Shortest pause"
-          required
-          inputmode="numeric"
-          value={edit @limits.shortest_pause}
-        />
-      </Limit>
-      <Limit name="Repairs may move" unit="frames from the speech">
-        <input
-          aria-label="Repairs may move"
-          required
-          inputmode="numeric"
-          value={edit @limits.drift}
-        />
-      </Limit>
+      <Limit
+        name="Reading speed"
+        unit="characters a second"
+        value={edit @limits.reading_speed}
+        inputmode="decimal"
+      />
+      <Limit name="Line length" unit="characters" value={edit @limits.line_length}/>
+      <Limit name="Most lines" unit="in a subtitle" value={edit @limits.line_count}/>
+      <Limit name="Gap" unit="frames between subtitles" value={edit @limits.gap}/>
+      <Limit name="Shortest" unit="frames on screen" value={edit @limits.shortest_frames}/>
+      <Limit name="Longest" unit="seconds on screen" value={edit @limits.longest_seconds}/>
+      <Limit name="Across a cut" unit="frames on each side" value={edit @limits.cut_clearance}/>
+      <Limit name="Near a cut" unit="frames, or 0 for off" value={edit @limits.near_cut}/>
+      <Limit name="Shortest pause" unit="frames, or 0 for off" value={edit @limits.shortest_pause}/>
+      <Limit name="Repairs may move" unit="frames from the speech" value={edit @limits.drift}/>
     </div>
   </div>
 }
 
-view Limit(name: Str, unit: Str, children: view()) {
-  <label><span class="name">{name}</span> children() <small>{unit}</small></label>
+view Limit(name: Str, unit: Str, ...input) {
+  <label>
+    <span class="name">{name}</span>
+    <input aria-label={name} required inputmode="numeric" .../>
+    <small>{unit}</small>
+  </label>
 }
 
 // What a field makes of its text, as it's typed. A remedy is the text as it was probably meant.

@@ -38,3 +38,10 @@ test "tighter limits bring a waived subtitle back" {
   set_limit(tab, "Reading speed", 16)
   expect queue(tab).has("#3 · 00:00:08:14 Too fast")
 }
+
+test "a phone's keypad has a decimal point for the reading speed, which alone may need one" {
+  tab = open_sample()
+  tab.click("Limits and cuts")
+  expect tab.attribute("Reading speed", "inputmode") == "decimal"
+  expect tab.count(css(".limit-grid input[inputmode=numeric]")) == 9
+}
