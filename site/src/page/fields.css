@@ -20,3 +20,4 @@ textarea {
 }
 
 .reading { min-height: 2.6em; font-size: 0.82rem; line-height: 1.3; overflow-wrap: anywhere; }
+.reminder { display: grid; justify-items: start; gap: 0.35rem; margin-bottom: 0.5rem; }

@@ -46,25 +46,37 @@ view Limit(name: Str, unit: Str, ...input) {
   </label>
 }
 
-// What a field makes of its text, as it's typed. A remedy is the text as it was probably meant.
-pub type Reading =
+// Other text for a box, and the label of the button that puts it there.
+pub data Remedy { label: Text, text: Text }
+
+// What's said under a box. A reminder is about where the text came from, and has a line of its own.
+// The others say what the page makes of the text, as it's typed.
+pub type Remark =
+  | reminder(words: Text, remedy: Remedy)
   | hint(Text)
   | understood(Text)
-  | doubtful(words: Text, remedy: Text?)
+  | doubtful(words: Text, remedy: Remedy?)
   | refused(Text)
 
-// A box to paste into, which also takes a file. `on.opened` gives the file's name, and `on.edited`
-// hears whenever she changes or replaces the text. `children` go above the reading.
+const unreadable_file = "That file isn't UTF-8 text. Save it as UTF-8, or paste it here."
+
+// A box to paste into, which also takes a file. The caller keeps the text, and `on.edited` gives it
+// the new text whenever she types, opens a file or takes a remedy. `on.opened` gives a file's name.
 pub view PasteField(
   name: Str,
-  edit text: Text,
+  text: Text,
   example: Str,
-  reading: Reading,
-  children: view(),
+  remarks: [Remark],
+  on.edited: Text,
   on.opened: Text,
-  on.edited,
 ) {
   var is_unreadable = false
+
+  live shown: List<Remark> = if @is_unreadable {
+    remarks.filter(it => it is :reminder(_, _)) + [Remark.refused(unreadable_file)]
+  } else {
+    remarks.list()
+  }
 
   action open(files: List<File>) {
     restart if running
@@ -72,8 +84,7 @@ pub view PasteField(
     file = files.first() else return
     contents = await Files.read_text(file)
     @is_unreadable = contents is none
-    @text = contents else return
-    await on.edited()
+    await on.edited(contents else return)
     await on.opened(Files.name(file))
   }
 
@@ -94,40 +105,36 @@ pub view PasteField(
       aria-label={name}
       spellcheck="false"
       placeholder={example}
-      value={edit @text}
+      value={text}
       on.input={
         @is_unreadable = false
-        on.edited()
+        on.edited(value)
       }
     ></textarea>
     <p class="reading" role="status">
-      children()
-      if @is_unreadable {
-        <span class="danger">
-          "That file isn't UTF-8 text. Save it as UTF-8, or paste it here."
-        </span>
-      } else {
-        match reading {
-          :hint(words) => <span class="muted">{words}</span>
-          :understood(words) => <span class="success">{words}</span>
-          :doubtful(words, remedy) => {
-            <span class="warning">"{words} "</span>
-            if remedy is some(mended) {
-              <button
-                type="button"
-                class="link"
-                on.click={
-                  @text = mended
-                  on.edited()
-                }
-              >
-                "Line up the hours"
-              </button>
-            }
-          }
-          :refused(words) => <span class="danger">{words}</span>
-        }
+      for position, remark in @shown key position {
+        <RemarkText remark={remark} on.remedied={on.edited(value)}/>
       }
     </p>
   </uploads.DropZone>
+}
+
+view RemarkText(remark: Remark, on.remedied: Text) {
+  match remark {
+    :reminder(words, remedy) => <span class="reminder">
+      <span class="warning">{words}</span>
+      <button type="button" class="small" on.click={on.remedied(remedy.text)}>
+        {remedy.label}
+      </button>
+    </span>
+    :hint(words) => <span class="muted">{words}</span>
+    :understood(words) => <span class="success">{words}</span>
+    :doubtful(words, remedy) => {
+      <span class="warning">"{words} "</span>
+      if remedy is some(it) {
+        <button type="button" class="link" on.click={on.remedied(it.text)}>{it.label}</button>
+      }
+    }
+    :refused(words) => <span class="danger">{words}</span>
+  }
 }

@@ -29,12 +29,12 @@ test "cuts are doubted just when they count from another hour, and are then put 
 ) {
   leader = if has_leader and cuts_from != :zero { "{cuts_from.hour - 1}:59:50:00\n" } else { "" }
   subtitles = subtitles_for(minutes, subtitles_from, rate)
-  reading = read_cuts(leader + cut_list(minutes, cuts_from), rate, subtitles).reading
+  remark = read_cuts(leader + cut_list(minutes, cuts_from), rate, subtitles).remark
   if cuts_from == subtitles_from {
-    expect reading is :understood(_)
+    expect remark is :understood(_)
   } else {
-    expect reading is :doubtful(_, some(remedy))
-      and remedy.lines().last_items(minutes) == cut_list(minutes, subtitles_from).lines()
+    expect remark is :doubtful(_, some(remedy))
+      and remedy.text.lines().last_items(minutes) == cut_list(minutes, subtitles_from).lines()
   }
 }
 
@@ -44,5 +44,5 @@ test "subtitles for the first part of a programme don't cast doubt on its cuts" 
   origin: Origin,
 ) {
   subtitles = subtitles_for(part, origin, :pal)
-  expect read_cuts(cut_list(part + rest, origin), :pal, subtitles).reading is :understood(_)
+  expect read_cuts(cut_list(part + rest, origin), :pal, subtitles).remark is :understood(_)
 }

@@ -25,9 +25,10 @@ pub view RulesDialog(job: Job) {
       </section>
       <PasteField
         name="Picture cuts"
-        text={edit @cut_text}
+        text={@cut_text}
         example="00:00:06:00"
-        reading={@pasted_cuts.reading}
+        remarks={[@pasted_cuts.remark]}
+        on.edited={@cut_text = value}
       />
       <footer>
         <p class="muted">

@@ -30,7 +30,6 @@ form {
   background: var(--card);
 }
 
-.old-cuts { display: grid; justify-items: start; gap: 0.35rem; margin-bottom: 0.5rem; }
 .delivery h2 { margin-bottom: 0.5rem; line-height: 2rem; }
 
 footer {

@@ -6,7 +6,7 @@ import ../rules/presets { Preset }
 import ../sample/sample
 import ../time/frames { Rate }
 import ./desk
-import ./fields { LimitFields, PasteField }
+import ./fields { LimitFields, PasteField, Remark, Remedy }
 import ./leaving { AskBeforeLeaving }
 import ./pasted
 import ./teaser { Teaser }
@@ -31,10 +31,26 @@ live has_old_cuts = not @cut_text.is_blank()
   and @last_subtitles is some(last)
   and last.value != @pasted_subtitles.value
 
+const old_cuts_reminder = Remark.reminder("These cuts are from the last episode.", Remedy {
+  label: "Clear the cuts",
+  text: "",
+})
+
+live cut_remarks: List<Remark> = if @has_old_cuts {
+  [old_cuts_reminder, @pasted_cuts.remark]
+} else {
+  [@pasted_cuts.remark]
+}
+
 live is_touched = @title != ""
   or @subtitle_text != ""
   or @cut_text != ""
   or @chosen_limits != Preset.broadcast.limits(@rate)
+
+fn edit_cuts(text: Str) {
+  @cut_text = text
+  @cuts_used_with = none
+}
 
 fn choose_rate(chosen: Rate) {
   @chosen_limits = presets.carried_over(@chosen_limits, @rate, chosen)
@@ -71,25 +87,19 @@ pub view Setup() {
     <form on.submit={begin()}>
       <PasteField
         name="Subtitles"
-        text={edit @subtitle_text}
+        text={@subtitle_text}
         example={"1\n00:00:08,560 --> 00:00:10,160\nSince the tide turned. Six hours."}
-        reading={@pasted_subtitles.reading}
+        remarks={[@pasted_subtitles.remark]}
+        on.edited={@subtitle_text = value}
         on.opened={@title = value.cut_last('.').0}
       />
       <PasteField
         name="Picture cuts"
-        text={edit @cut_text}
+        text={@cut_text}
         example={"00:00:06:00\n00:00:13:00"}
-        reading={@pasted_cuts.reading}
-        on.edited={@cuts_used_with = none}
-      >
-        if @has_old_cuts {
-          <span class="old-cuts">
-            <span class="warning">"These cuts are from the last episode."</span>
-            <button type="button" class="small" on.click={@cut_text = ""}>"Clear the cuts"</button>
-          </span>
-        }
-      </PasteField>
+        remarks={@cut_remarks}
+        on.edited={edit_cuts(value)}
+      />
       <section class="delivery">
         <h2>"The broadcaster's limits"</h2>
         <LimitFields limits={edit @chosen_limits} rate={@rate}/>

@@ -1,5 +1,5 @@
 // Starting one episode after another.
-import test_tabs { BrowserTab, open_tab }
+import test_tabs { BrowserTab, css, open_tab }
 import ./steps { close_episode, drop_file, paste, queue }
 
 with test_tabs
@@ -55,6 +55,16 @@ test "the warning goes if she edits or replaces the cuts" {
   }
 
   expect not tab.is_visible(warning)
+}
+
+test "a file that can't be read leaves the cuts as they were, and so the warning too" {
+  tab = after_an_episode()
+  tab.type("Subtitles", next_episode)
+  drop_file(tab, "Picture cuts", "latin.txt", [0xe9, 0x20])
+  expect tab.value("Picture cuts") == last_cuts and tab.is_visible(warning)
+  expect tab.texts(css(".reading .danger"))
+    == ["That file isn't UTF-8 text. Save it as UTF-8, or paste it here."]
+  expect tab.count(css(".reading .success")) == 1
 }
 
 // An episode may be pasted with spare blank lines, which don't make it another.
