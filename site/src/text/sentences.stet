@@ -16,9 +16,9 @@ const ranks: List<Text> = [
 // The end of a sound's description, a song's line or an interruption counts too.
 pub fn ends_sentence(word: Word) -> Bool {
   last_character(word) is some(last)
-    and not titles.has(word.shown().lower_ascii())
     and (dashes.is_dash_character(last)
       or last is '.' | '?' | '!' | '…' | ']' | ')' | '♪' | '。' | '？' | '！' | '؟' | '۔' | '।')
+    and not titles.has(word.shown().lower_ascii())
 }
 
 // A closing quote may stand apart from the last word, as it does in French, and so can be left on a
